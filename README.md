@@ -1,0 +1,3 @@
+# trays
+
+Proposes trims and mergers of surgical trays, as SPEC.md describes.

@@ -1,0 +1,152 @@
+// Reads the four CSV files, and refuses anything that would have to be guessed at.
+import csv
+import unicode
+import ./hospital { Hospital, Instrument, Procedure, Tray }
+import ./kit { Kit, Line, Pieces, max_pieces }
+
+pub table Sheet | columns: List<Text> {
+  instruments   | ["instrument", "grams"]
+  trays         | ["tray", "instrument", "quantity"]
+  procedures    | ["procedure", "per_year"]
+  needs         | ["procedure", "instrument", "quantity"]
+}
+
+pub fn Sheet.file_name(self) -> Text { "{@name}.csv" }
+
+pub data Sheets { instruments: Text, trays: Text, procedures: Text, needs: Text }
+pub data Mistake { sheet: Sheet, message: Text }
+
+pub fn read_hospital(sheets: Sheets) -> Hospital {
+  var instrument_names = Names { column: "instrument", sheet: :instruments }
+  var instruments = List<Instrument>()
+  each_row(:instruments, sheets.instruments, row => {
+    name = instrument_names.declare(row)
+    instruments.push(Instrument { name, grams: u32(row.number("grams", u32.max_value())) })
+  })
+
+  trays = read_trays(sheets.trays, instrument_names)
+  Hospital { instruments, trays, procedures: read_procedures(sheets, instrument_names) }
+}
+
+fn read_trays(text: Str, instruments: Names) -> List<Tray> {
+  var listed = Map<Text, (Text, List<Line>)>()
+  each_row(:trays, text, row => {
+    name = row.name("tray")
+    line = row.line(instruments)
+    if line.quantity > 0 {
+      listed.get_or_insert_by(unicode.name_key(name), () => (name, [])).1.push(line)
+    }
+  })
+
+  listed.map((_, (name, lines)) => Tray { name, contents: kit_of(:trays, name, lines) })
+}
+
+type Listing { name: Text, per_year: u32, needs: List<Line> = [], emergency: List<Line> = [] }
+
+fn read_procedures(sheets: Sheets, instruments: Names) -> List<Procedure> {
+  var names = Names { column: "procedure", sheet: :procedures }, listings = List<Listing>()
+  each_row(:procedures, sheets.procedures, row => {
+    name = names.declare(row)
+    listings.push(Listing { name, per_year: u32(row.number("per_year", u32.max_value())) })
+  })
+
+  each_row(:needs, sheets.needs, row => {
+    edit listing = listings[names.find(row)]
+    line = row.line(instruments)
+    listing.needs.push(line)
+    if row.is_emergency() { listing.emergency.push(line) }
+  })
+
+  listings.map(listing => {
+    name = listing.name
+    needs = kit_of(:needs, name, listing.needs)
+
+    // Its list has probably been left out, and going on would trim away all that it uses.
+    if needs.is_empty() {
+      fail Mistake { sheet: :needs, message: "\"{name}\" requires nothing" }
+    }
+
+    emergency = kit_of(:needs, name, listing.emergency)
+    Procedure { name, per_year: listing.per_year, needs, emergency }
+  })
+}
+
+fn kit_of(sheet: Sheet, name: Str, lines: [Line]) -> Kit {
+  Kit.of(lines) else fail Mistake {
+    sheet,
+    message: "\"{name}\" has over {max_pieces.with_commas()} instruments",
+  }
+}
+
+// The names that one sheet declares and another refers to, each with its position.
+type Names { column: Text, sheet: Sheet, positions: Map<Text, Size> = Map() }
+
+fn Names.declare(edit self, row: Row) -> Text {
+  name = row.name(@column)
+  key = unicode.name_key(name)
+  if @positions.has(key) { fail row.mistake("\"{name}\" is listed twice") }
+  @positions[key] = @positions.size
+  name
+}
+
+fn Names.find(self, row: Row) -> Size {
+  name = row.name(@column)
+  @positions.get(unicode.name_key(name))
+    else fail row.mistake("\"{name}\" isn't in {@sheet.file_name()}")
+}
+
+type Row { sheet: Sheet, reader: read csv.Reader }
+
+fn each_row(sheet: Sheet, text: Str, visit: fn(Row) fails Mistake) {
+  {
+    var reader = csv.named_reader(text, ',')
+    reader.rename_columns(name => name.trim().lower_ascii())
+    if sheet.columns.first_where(column => not reader.names.has(column)) is some(missing) {
+      fail Mistake { sheet, message: "there's no column named {missing}" }
+    }
+
+    while reader.next() {
+      // A spreadsheet saves an empty row as a line of commas.
+      if not reader.row.all(cell => cell.is_blank()) { visit(Row { sheet, reader }) }
+    }
+  } catch csv.ParseError(error) {
+    fail Mistake { sheet, message: "{error}" }
+  }
+}
+
+fn Row.mistake(self, message: Str) -> Mistake {
+  Mistake { sheet: @sheet, message: "line {@reader.line}: {message}" }
+}
+
+// Only the emergency column can be missing, and then it's blank.
+fn Row.cell(self, column: Str) -> Str { unicode.trim(@reader.get(column) else "") }
+
+fn Row.name(self, column: Str) -> Text {
+  name = @cell(column)
+  if name.is_empty() { fail @mistake("the {column} has no name") }
+
+  // A line break in a name could pass for a line of a packing list.
+  if name.chars.any(char => char.is_unsafe_to_print() or char is '\n' | '\t') {
+    fail @mistake("the {column}'s name has a control character")
+  }
+
+  name
+}
+
+fn Row.number(self, column: Str, most: Int) -> Int {
+  if @cell(column).parse_digits(10) is some(number) and number <= most { return Int(number) }
+  fail @mistake("{column} must be a whole number from 0 to {most.with_commas()}")
+}
+
+fn Row.line(self, instruments: Names) -> Line {
+  instrument = u32(instruments.find(self))
+  Line { instrument, quantity: Pieces(@number("quantity", max_pieces)) }
+}
+
+fn Row.is_emergency(self) -> Bool {
+  match @cell("emergency").lower_ascii() {
+    "yes" => true
+    "no" | "" => false
+    else => fail @mistake("emergency must be yes, no or blank")
+  }
+}

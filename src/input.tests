@@ -1,0 +1,80 @@
+fn sample() -> Sheets {
+  Sheets {
+    instruments: "instrument,grams\nClamp,40\nSaw,900\n",
+    trays: "tray,instrument,quantity\nMajor,Saw,1\nMajor,Clamp,4\n",
+    procedures: "procedure,per_year\nHernia,120\n",
+    needs: "procedure,instrument,quantity,emergency\nHernia,Clamp,2,\nHernia,Clamp,1,yes\n",
+  }
+}
+
+// Adds a row to one of the sample's sheets, and returns the complaint about it.
+fn complaint(sheet: Sheet, row: Str) -> Text {
+  var sheets = sample()
+  match sheet {
+    :instruments => sheets.instruments += row
+    :trays => sheets.trays += row
+    :procedures => sheets.procedures += row
+    :needs => sheets.needs += row
+  }
+
+  _ = read_hospital(sheets) catch mistake { return "{mistake.sheet.name}: {mistake.message}" }
+  "none"
+}
+
+test "emergency instruments are required on top of the routine ones" {
+  hernia = read_hospital(sample()).procedures[0]
+  expect hernia.per_year == 120
+  expect hernia.needs.lines == [Line { instrument: 0, quantity: 3 }]
+  expect hernia.emergency.lines == [Line { instrument: 0, quantity: 1 }]
+}
+
+test "a spreadsheet's export is read, whatever its case, spacing and order of columns" {
+  trays = "\u{feff}Quantity, Tray ,Instrument,Note\r\n1,Major,saw,\r\n,,,\r\n 3 ,MAJOR, Clamp,x\r\n"
+    + "1,major,clamp,\r\n0,Unpacked,Saw,\r\n"
+  hospital = read_hospital(Sheets { ..sample(), trays })
+  expect hospital == read_hospital(sample())
+  expect hospital.weight(hospital.trays[0].contents) == 1060
+}
+
+test "the emergency column may be left out, and no other" {
+  needs = "procedure,instrument,quantity\nHernia,Saw,1\n"
+  expect read_hospital(Sheets { ..sample(), needs }).procedures[0].emergency.is_empty()
+  expect read_hospital(Sheets {
+    ..sample(),
+    trays: each("", "instrument,quantity\n"),
+  }) fails Mistake { sheet: :trays, message: "there's no column named tray" }
+}
+
+test "a name that's unknown, repeated, blank or unprintable is refused" {
+  expect complaint(:trays, "Major,Sow,1") == `trays: line 4: "Sow" isn't in instruments.csv`
+  expect complaint(:needs, "Hernia,Sow,0,") == `needs: line 4: "Sow" isn't in instruments.csv`
+  expect complaint(:needs, "Hip,Saw,1,") == `needs: line 4: "Hip" isn't in procedures.csv`
+  expect complaint(:instruments, "saw,1") == `instruments: line 4: "saw" is listed twice`
+  expect complaint(:procedures, "Hernia,1") == `procedures: line 3: "Hernia" is listed twice`
+  expect complaint(:trays, " ,Saw,1") == "trays: line 4: the tray has no name"
+  expect complaint(:trays, "\"a{each("\n", "\r", "\t", "\u{1b}")}b\",Saw,1")
+    == "trays: line 4: the tray's name has a control character"
+}
+
+test "a number that's out of range is refused" {
+  expect complaint(:trays, "Major,Saw,{each("", "-1", "1.5", "65536", "9".repeat(30))}")
+    == "trays: line 4: quantity must be a whole number from 0 to 65,535"
+  expect complaint(:instruments, "Rod,4294967296")
+    == "instruments: line 4: grams must be a whole number from 0 to 4,294,967,295"
+  expect complaint(:trays, "Major,Saw,65530") == "none"
+  expect complaint(:trays, "Major,Saw,65531") == `trays: "Major" has over 65,535 instruments`
+  expect complaint(:needs, "Hernia,Saw,65533,yes") == `needs: "Hernia" has over 65,535 instruments`
+}
+
+test "an unclear emergency mark, a short row and a missing requirement list are refused" {
+  expect complaint(:needs, "Hernia,Saw,1,2") == "needs: line 4: emergency must be yes, no or blank"
+  expect complaint(:trays, "Major,Saw")
+    == "trays: a row has a different number of cells than the header, on line 4"
+  expect complaint(:procedures, "Hip,3") == `needs: "Hip" requires nothing`
+}
+
+test "a damaged sheet is read or refused, and never crashes" (at: u8, byte: u8) {
+  var needs = sample().needs.into_bytes()
+  needs[Int(at) % needs.size] = byte
+  _ = read_hospital(Sheets { ..sample(), needs: needs.utf8_lossy() }) catch _ { return }
+}

@@ -1,0 +1,41 @@
+// Quantity vectors. A hospital has thousands of instruments and a tray has a few dozen, so a vector
+// lists only the instruments that it has.
+
+// A position in the hospital's list of instruments.
+pub type InstrumentId = u32
+
+// A whole kit's count fits in 16 bits, so that one vector lane can add up any part of it.
+pub type Pieces = u16
+pub const max_pieces = 65_535
+
+pub data Line { instrument: InstrumentId, quantity: Pieces }
+
+// What a tray holds, or what a procedure requires. Each instrument has one line, in order of id.
+pub type Kit { pub readonly lines: List<Line>, pub readonly pieces: Pieces }
+  claim @pieces == @lines.sum(line => Int(line.quantity))
+
+pub fn Kit.empty() -> Kit { Kit { lines: [], pieces: 0 } }
+
+// Adds up lines that are in any order. Returns none if they come to more than max_pieces.
+pub fn Kit.of(lines: [Line]) -> Kit? {
+  _ = try Pieces.of(lines.sum(line => Int(line.quantity)))
+  var merged = List<Line>()
+  for line in lines.sorted_by(line => line.instrument) {
+    if line.quantity == 0 { continue }
+    if edit merged.last() is some(last) and last.instrument == line.instrument {
+      last.quantity += line.quantity
+    } else {
+      merged.push(line)
+    }
+  }
+
+  pieces = Pieces(merged.sum(line => Int(line.quantity)))
+  Kit { lines: merged, pieces }
+}
+
+pub fn Kit.is_empty(self) -> Bool { @pieces == 0 }
+
+pub fn Kit.quantity_of(self, instrument: InstrumentId) -> Pieces {
+  at = @lines.partition_point(line => line.instrument < instrument)
+  if @lines.get(at) is some(line) and line.instrument == instrument { line.quantity } else { 0 }
+}
