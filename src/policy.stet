@@ -1,0 +1,18 @@
+// The hospital's prices and its weight limit.
+import ./hospital { Grams }
+
+type Money = Decimal(2)
+
+// With this range, and 65,535 pieces to a kit, the cost of one case always fits in an Int.
+pub type Price = Money where 0 <= it <= 1_000_000
+
+// A yearly amount of money, in cents.
+pub type YearlyCents = i128
+
+pub data Policy {
+  max_grams: Grams = 10_000,  // the most that the instruments on a tray may weigh
+  clean: Price = 0.50,        // the cost of cleaning one instrument
+  open: Price = 6,            // the cost of each opened tray, besides its instruments
+  wrap: Price = 2,            // the cost of each separate pack, besides its instrument
+  upkeep: Price = 300,        // the yearly cost of keeping a kind of tray
+}
