@@ -23,3 +23,13 @@ test "a kit holds up to 65,535 pieces" {
   expect Kit.of([most, Line { instrument: 0, quantity: 1 }])?.pieces == 65_535
   expect Kit.of([most, Line { instrument: 1, quantity: 2 }]) is none
 }
+
+test "minus subtracts each quantity, and stops at nothing" (a: [SmallLine], b: [SmallLine]) {
+  needs = Kit.of(lines_of(a)) else panic("the lines are small")
+  tray = Kit.of(lines_of(b)) else panic("the lines are small")
+  expected = needs.lines.map(line => {
+    Line { ..line, quantity: line.quantity.saturating_sub(tray.quantity_of(line.instrument)) }
+  })
+
+  expect needs.minus(tray) == Kit.of(expected)
+}

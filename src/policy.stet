@@ -1,5 +1,6 @@
 // The hospital's prices and its weight limit.
 import ./hospital { Grams }
+import ./kit { Pieces }
 
 type Money = Decimal(2)
 
@@ -15,4 +16,16 @@ pub data Policy {
   open: Price = 6,            // the cost of each opened tray, besides its instruments
   wrap: Price = 2,            // the cost of each separate pack, besides its instrument
   upkeep: Price = 300,        // the yearly cost of keeping a kind of tray
+}
+
+// What the parts of one case cost, in cents.
+pub data Rates { open: Int, clean: Int, wrapped_piece: Int }
+
+pub fn Policy.rates(self) -> Rates {
+  Rates { open: @open.units, clean: @clean.units, wrapped_piece: @clean.units + @wrap.units }
+}
+
+// A tray that's gone isn't opened, so it's free.
+pub fn Rates.tray(self, pieces: Pieces) -> Int {
+  if pieces == 0 { 0 } else { @open + @clean * pieces }
 }
