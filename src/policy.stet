@@ -2,7 +2,7 @@
 import ./hospital { Grams }
 import ./kit { Pieces }
 
-type Money = Decimal(2)
+pub type Money = Decimal(2)
 
 // With this range, and 65,535 pieces to a kit, the cost of one case always fits in an Int.
 pub type Price = Money where 0 <= it <= 1_000_000
