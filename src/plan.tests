@@ -1,0 +1,104 @@
+import random
+import ./kit { Kit }
+import ./samples { hospital_of, kit_of, random_hospital, random_policy }
+
+fn opened(plan: Plan) -> List<List<TrayId>> { plan.revised.picks.map(pick => copy pick.trays) }
+
+// The model lays a kit out as one item for each piece.
+fn laid_out(kit: Kit) -> List<u32> {
+  kit.lines.flat_map(line => List.filled(line.quantity, line.instrument))
+}
+
+fn grams_of(hospital: Hospital, kit: Kit) -> Int {
+  laid_out(kit).sum(piece => Int(hospital.instruments[piece].grams))
+}
+
+// Takes each wanted piece from the table, and returns what's left.
+fn take_pieces(take table: List<u32>, wanted: [u32]) -> List<u32> {
+  for piece in wanted {
+    _ = table.remove(table.find(piece) else panic("a piece is missing"))
+  }
+
+  table
+}
+
+// Sets up each procedure's table, checks what's left on it, and returns the year's cost.
+fn model_cost(hospital: Hospital, policy: Policy, tally: Tally) -> Int {
+  var cost = policy.upkeep * tally.trays.count(tray => not tray.lines.is_empty())
+  for id, procedure in hospital.procedures {
+    pick = tally.picks[id]
+    expect Set.of(pick.trays).size == pick.trays.size
+    var table = pick.trays.flat_map(tray => laid_out(tally.trays[tray]))
+    var case_cost = policy.open * pick.trays.size
+    for instrument, count in pick.wrapped {
+      table.grow_by(count, instrument)
+      case_cost += policy.wrap * count
+    }
+
+    cost += (case_cost + policy.clean * table.size) * Int(procedure.per_year)
+    expect take_pieces(table, laid_out(procedure.needs)).size == pick.surplus_pieces()
+  }
+
+  cost.units
+}
+
+test "any hospital's plan keeps every rule" (seed: Int) {
+  var rng = random.new(seed)
+  hospital = random_hospital(edit rng)
+  policy = random_policy(edit rng)
+  plan = Plan.of(hospital, policy) catch Overweight { trays } {
+    expect not trays.is_empty()
+    for id in trays {
+      expect grams_of(hospital, hospital.trays[id].contents) > policy.max_grams
+    }
+
+    return
+  }
+
+  saving = model_cost(hospital, policy, plan.today) - model_cost(hospital, policy, plan.revised)
+  expect plan.steps.sum(step => step.saving) == saving
+  expect plan.today.trays == hospital.trays.map(tray => copy tray.contents)
+  expect plan.sources.flat_map(sources => copy sources).sorted()
+    == List.filled_by(hospital.trays.size, id => TrayId(id))
+  for id, tray in plan.revised.trays {
+    expect grams_of(hospital, tray) <= policy.max_grams
+    stock = plan.sources[id].flat_map(source => laid_out(hospital.trays[source].contents))
+    _ = take_pieces(stock, laid_out(tray))
+  }
+}
+
+test "an instrument for a rare procedure is wrapped, and one that nobody needs is dropped" {
+  plan = Plan.of(hospital_of([[8, 1, 3]], [(200, [6]), (3, [6, 1])]), Policy {})
+  expect plan.revised.trays == [kit_of([6])] and opened(plan) == [[0], [0]]
+  expect plan.revised.picks[1].wrapped == Map.of_pairs([(u32(1), 1)])
+}
+
+test "a busy procedure that borrows one instrument doesn't cost a tray its real users" {
+  plan = Plan.of(hospital_of([[9], [0, 1, 20]], [(900, [9, 1]), (40, [0, 1, 18])]), Policy {})
+  expect plan.revised.trays == [kit_of([9]), kit_of([0, 1, 18])] and opened(plan) == [[0], [1]]
+}
+
+test "a tray is retired if nobody opens it, or if its upkeep is more than it saves" {
+  hospital = hospital_of([[20, 1], [20], [0, 0, 5]], [(500, [20, 1]), (10, [20])])
+  plan = Plan.of(hospital, Policy {})
+  expect plan.revised.trays == [kit_of([20, 1]), Kit.empty(), Kit.empty()]
+  expect opened(plan) == [[0], [0]]
+  expect Plan.of(hospital, Policy { upkeep: 0 }).steps.is_empty()
+}
+
+test "a procedure that's never done is still supplied, even from no tray" {
+  plan = Plan.of(hospital_of([[9], [0, 9]], [(100, [9]), (0, [9, 9, 1])]), Policy {})
+  expect plan.revised.picks[1].wrapped == Map.of_pairs([(u32(1), 9), (u32(2), 1)])
+}
+
+test "an overweight tray is lightened if that saves money, and reported if it doesn't" {
+  policy = Policy { max_grams: 2000 }
+  expect Plan.of(hospital_of([[21, 9]], [(100, [21])]), policy).revised.trays == [kit_of([20])]
+  expect Plan.of(hospital_of([[21]], [(100, [21])]), policy) fails Overweight { trays: [0] }
+}
+
+test "the largest counts and prices don't overflow" {
+  hospital = hospital_of([[65_535], [1, 65_534]], [(u32.max_value(), [65_000, 535])])
+  most = Policy { max_grams: u32.max_value(), clean: 1_000_000, open: 1_000_000, wrap: 1_000_000 }
+  expect Plan.of(hospital, most).revised.totals(hospital).surplus == 0
+}
