@@ -74,7 +74,7 @@ test "an instrument for a rare procedure is wrapped, and one that nobody needs i
 }
 
 test "a busy procedure that borrows one instrument doesn't cost a tray its real users" {
-  plan = Plan.of(hospital_of([[9], [0, 1, 20]], [(900, [9, 1]), (40, [0, 1, 18])]), Policy {})
+  plan = Plan.of(hospital_of([[9], [0, 1, 20]], [(900, [9, 1]), (70, [0, 1, 18])]), Policy {})
   expect plan.revised.trays == [kit_of([9]), kit_of([0, 1, 18])] and opened(plan) == [[0], [1]]
 }
 

@@ -1,10 +1,16 @@
 // Proposes changes until none is accepted. It ends because each one saves at least a cent.
 import parallel
 import ./draft { Change, Draft }
+import ./grid { Grid }
 import ./hospital { ProcedureId, TrayId }
+import ./mergers { merger, promising_pairs }
+import ./policy { YearlyCents }
 import ./repack { Trimming, repack }
 
 pub fn improve(edit draft: Draft) {
+  needs = draft.hospital.procedures.map(procedure => copy procedure.needs)
+  all_needs = Grid.of(draft.hospital.instruments.size, needs)
+
   // At first some procedures open a whole tray for one instrument. A deeper trim now would fit the
   // tray to them, just before they stop opening it.
   trim_trays(edit draft, :unneeded)
@@ -14,7 +20,8 @@ pub fn improve(edit draft: Draft) {
     rechoose_trays(edit draft)
     trim_trays(edit draft, :costly)
 
-    // A tray that's retired can't come back, so that waits until nothing else helps.
+    // Mergers and retirements can't be undone, so they wait until nothing else helps.
+    if draft.steps.size == steps_before { merge_trays(edit draft, all_needs) }
     if draft.steps.size == steps_before { retire_trays(edit draft) }
     if draft.steps.size == steps_before { return }
   }
@@ -42,11 +49,29 @@ fn rechoose_trays(edit draft: Draft) {
   }
 }
 
+fn merge_trays(edit draft: Draft, all_needs: Grid) {
+  pairs = promising_pairs(draft)
+  savings = parallel.map(pairs, ((a, b)) => {
+    if merger(draft, all_needs, a, b) is some(change) { draft.saving(change) } else { 0 }
+  })
+
+  for at in best_first(savings) {
+    // An earlier merger may have changed these trays or their openers, so it's worked out again.
+    (a, b) = pairs[at]
+    if merger(draft, all_needs, a, b) is some(change) { draft.accept(change) }
+  }
+}
+
+// Returns the positions of the real savings, from the largest down.
+fn best_first(savings: [YearlyCents]) -> List<Size> {
+  positions = List.filled_by(savings.size, at => Size(at))
+  positions.filter(at => savings[at] > 0).sorted_by(at => -savings[at])
+}
+
 fn retire_trays(edit draft: Draft) {
   savings =
     parallel.filled_by(draft.shelf.trays.size, tray => draft.saving(retirement(draft, tray)))
-  ids = List.filled_by(savings.size, tray => TrayId(tray))
-  for tray in ids.filter(tray => savings[tray] > 0).sorted_by(tray => -savings[tray]) {
+  for tray in best_first(savings) {
     // An earlier retirement may have sent more procedures to this tray, so it's worked out again.
     draft.accept(retirement(draft, tray))
   }

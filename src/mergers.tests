@@ -1,0 +1,50 @@
+import ./hospital { Hospital }
+import ./kit { Kit }
+import ./plan { Plan }
+import ./policy { Policy }
+import ./samples { hospital_of, kit_of }
+
+fn revised_trays(hospital: Hospital, policy: Policy) -> List<Kit> {
+  Plan.of(hospital, policy).revised.trays
+}
+
+test "trays that are opened together merge into their sum, if that's within the weight limit" {
+  hospital = hospital_of([[6, 2], [4, 0, 8]], [(100, [10, 2, 8])])
+  expect revised_trays(hospital, Policy { max_grams: 2000 }) == [Kit.empty(), kit_of([10, 2, 8])]
+  expect revised_trays(hospital, Policy { max_grams: 1200 }) == [kit_of([6, 2]), kit_of([4, 0, 8])]
+}
+
+test "similar trays merge without doubling what they share, unless they're too busy" {
+  trays: List<List<Int>> = [[20, 3], [20, 0, 3]]
+  quiet = hospital_of(trays, [(60, [20, 3]), (60, [20, 0, 3])])
+  expect revised_trays(quiet, Policy {}) == [kit_of([20, 3, 3]), Kit.empty()]
+  busy = hospital_of(trays, [(101, [20, 3]), (101, [20, 0, 3])])
+  expect revised_trays(busy, Policy {}) == trays.map(tray => kit_of(tray))
+}
+
+test "a tray that's too small to open is merged, so that its instruments needn't be wrapped" {
+  hospital = hospital_of([[20], [0, 2]], [(100, [20, 2])])
+  expect revised_trays(hospital, Policy {}) == [kit_of([20, 2]), Kit.empty()]
+}
+
+test "an unopened tray with nothing to add is retired, and not called a merger" {
+  plan = Plan.of(hospital_of([[20], [0, 30]], [(100, [20])]), Policy {})
+  expect plan.steps.map(step => step.action) == [:retire(1)]
+}
+
+test "a procedure that opens neither tray is moved to the merged one if that's cheaper" {
+  hospital = hospital_of([[8], [0, 8], [8, 8, 5]], [(10, [8]), (10, [0, 8]), (500, [8, 8])])
+  draft = Draft.of_today(hospital, Policy {})
+  expect draft.opened == [[0], [1], [2]]
+  all_needs = Grid.of(8, hospital.procedures.map(procedure => copy procedure.needs))
+  change = merger(draft, all_needs, 0, 1) else panic("the merger saves money")
+  expect change.contents == kit_of([8, 8]) and change.opened[2] == [0]
+}
+
+test "among many trays, the pair that's opened together is proposed" {
+  var trays = List.filled_by(30, id => List.filled(1, id + 10))
+  var procedures = List.filled_by(30, id => (u32(50), List.filled(1, id + 10)))
+  trays.append([[0, 30], [0, 0, 30]])
+  procedures.push((500, [0, 30, 30]))
+  expect promising_pairs(Draft.of_today(hospital_of(trays, procedures), Policy {})).has((30, 31))
+}
