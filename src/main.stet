@@ -4,11 +4,16 @@
 import cli
 import io
 import system
+import ./hospital { Hospital }
 import ./input { Sheet, Sheets }
+import ./plan { Overweight, Plan }
+import ./policy { Policy }
+import ./report { Report }
 
 // Proposes trims and mergers of surgical trays that lower the yearly cost.
 data Options {
   folder: cli.File,  // has instruments.csv, trays.csv, procedures.csv and needs.csv
+  policy: Policy,
 }
 
 Options is cli.Cli { folder as "FOLDER" }
@@ -28,6 +33,15 @@ fn stop(exit_code: u8, message: Str) -> u8 {
   io.report(exit_code, "trays: {system.unquoted_line(message)}")
 }
 
+fn refuse_overweight(hospital: Hospital, policy: Policy, overweight: Overweight) -> u8 {
+  for id in overweight.trays {
+    tray = hospital.trays[id]
+    _ = stop(1, "\"{tray.name}\" weighs {hospital.weight(tray.contents)} g")
+  }
+
+  stop(1, "no way was found to get under {policy.max_grams} g at a saving; split each tray above")
+}
+
 fn main() -> u8 {
   options = cli.read<Options>("trays") catch error { return cli.report(error) }
   sheets = read_sheets(options.folder.path()) catch error { return stop(2, "{error}") }
@@ -35,6 +49,14 @@ fn main() -> u8 {
     return stop(2, "{mistake.sheet.file_name()}: {mistake.message}")
   }
 
-  Console.print("{hospital.trays.size} trays, {hospital.procedures.size} procedures")
+  policy = options.policy
+  plan = Plan.of(hospital, policy) catch overweight {
+    return refuse_overweight(hospital, policy, overweight)
+  }
+
+  io.write_stdout(Report { hospital, policy, plan }.text()) catch error {
+    return stop(3, "the plan is incomplete: {error}")
+  }
+
   0
 }

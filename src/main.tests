@@ -17,7 +17,6 @@ fn with_ward(scene: fn()) {
 
 test "a file that's missing or has a mistake is named" with scenarios {
   with_ward(() => {
-    expect run_command("ward").exit_code == 0
     expect run_command("x") == CommandResult {
       exit_code: 2,
       stderr: "trays: \"x/instruments.csv\": no such file or folder\n",
@@ -28,5 +27,94 @@ test "a file that's missing or has a mistake is named" with scenarios {
       exit_code: 2,
       stderr: "trays: needs.csv: line 2: \"Clmap\" isn't in instruments.csv\n",
     }
+  })
+}
+
+test "the plan has the savings, the packing list and what's wrapped" with scenarios {
+  with_ward(() => {
+    write_file("ward/procedures.csv", "procedure,per_year\nHernia,100\nSternotomy,2\n")
+    write_file(
+      "ward/needs.csv",
+      "procedure,instrument,quantity,emergency\nHernia,Clamp,6,\n"
+        + "Sternotomy,Clamp,6,no\nSternotomy,Saw,1,yes\n",
+    )
+
+    expect run_command("ward") == CommandResult { stdout: ward_plan + "\n" }
+  })
+}
+
+// The figures here were worked out by hand.
+const ward_plan = """
+  SAVINGS
+
+                                 Today   Revised   Saved
+  Kinds of tray                      1         1       0
+  Trays opened a year              102       102       0
+  Instruments cleaned a year       918       614     304
+    surplus                        304         0     304
+    wrapped separately               0         2      -2
+  Yearly cost                 1,371.00  1,223.00  148.00
+
+  Prices: 0.50 to clean an instrument, 2.00 to wrap one, 6.00 to open a tray,
+  and 300.00 a year for each kind of tray. Weight limit: 10,000 g.
+
+  ACCEPTED CHANGES
+
+         Count  Saved a year
+  Trims      2        148.00
+
+  PACKING LISTS
+
+  Major: 6 instruments, 240 g
+    Pack  Today  Instrument
+       6      8  Clamp
+       0      1  Saw
+
+  RETIRED TRAYS
+
+  None.
+
+  WRAPPED SEPARATELY
+
+  Packs a year  Today  Instrument
+             2      0  Saw
+
+  WHAT EACH PROCEDURE OPENS
+
+  Hernia: 100 a year
+    open       Major
+    surplus    0 a case, against 3 today
+
+  Sternotomy: 2 a year
+    open       Major
+    wrapped    1 x Saw
+    emergency  1 x Saw (included)
+    surplus    0 a case, against 2 today
+  """
+
+test "an overweight tray that can't be mended at a saving stops the plan" with scenarios {
+  with_ward(() => {
+    write_file("ward/trays.csv", "tray,instrument,quantity\nMajor,Clamp,6\n")
+    expect run_command("ward --max-grams 240").exit_code == 0
+    expect run_command("ward --max-grams 239") == CommandResult {
+      exit_code: 1,
+      stderr: "trays: \"Major\" weighs 240 g\n"
+        + "trays: no way was found to get under 239 g at a saving; split each tray above\n",
+    }
+  })
+}
+
+test "files with only their headings give an empty plan" with scenarios {
+  with_ward(() => {
+    write_file("ward/trays.csv", "tray,instrument,quantity\n")
+    write_file("ward/procedures.csv", "procedure,per_year\n")
+    write_file("ward/needs.csv", "procedure,instrument,quantity\n")
+    expect run_command("ward").stdout.count("None.") == 5
+  })
+}
+
+test "a price that's negative or finer than a cent is refused" with scenarios {
+  with_ward(() => {
+    expect run_command("ward --wrap {each("-1", "0.001", "1000001")}").exit_code == 2
   })
 }

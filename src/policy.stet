@@ -1,4 +1,5 @@
 // The hospital's prices and its weight limit.
+import cli
 import ./hospital { Grams }
 import ./kit { Pieces }
 
@@ -17,6 +18,8 @@ pub data Policy {
   wrap: Price = 2,            // the cost of each separate pack, besides its instrument
   upkeep: Price = 300,        // the yearly cost of keeping a kind of tray
 }
+
+pub Policy is cli.Cli
 
 // What the parts of one case cost, in cents.
 pub data Rates { open: Int, clean: Int, wrapped_piece: Int }
