@@ -54,7 +54,7 @@ fn main() -> u8 {
     return refuse_overweight(hospital, policy, overweight)
   }
 
-  io.write_stdout(Report { hospital, policy, plan }.text()) catch error {
+  io.with_stdout(add => add(Report { hospital, policy, plan }.text())) catch error {
     return stop(3, "the plan is incomplete: {error}")
   }
 
