@@ -8,8 +8,8 @@ import ./kit { Kit, Pieces, max_pieces }
 import ./policy { Rates }
 
 // A search ends with the best that it has found once it has done this much work, where looking at a
-// tray counts as 1. That's enough to try every set of 8 trays, and it also bounds the recursion.
-const work_limit = 12_000
+// tray counts as 1. That's enough to try every set of 13 trays, and it also bounds the recursion.
+const work_limit = 500_000
 const work_per_step = 32
 
 pub type Shelf { pub readonly trays: List<Kit>, grid: Grid }
