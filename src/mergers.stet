@@ -46,18 +46,12 @@ fn best_partners(draft: Draft, tray: TrayId, cases: [F64]) -> List<TrayId> {
     if other == tray or not draft.is_kept(other) { continue }
 
     // A piece that only one of the two has is either cleaned in the other's cases too, or wrapped.
-    burden = F64(shelf.trays[tray].pieces - shared) * min(
-      clean * (cases[other] - together[other]),
-      wrap * cases[tray],
-    )
-      + F64(shelf.trays[other].pieces - shared) * min(
-        clean * (cases[tray] - together[other]),
-        wrap * cases[other],
-      )
-    estimate = F64(policy.open.units) * together[other]
-      + unwrapping[other]
-      - burden
-      + F64(upkeep_at_stake(draft, other))
+    our_piece = min(clean * (cases[other] - together[other]), wrap * cases[tray])
+    their_piece = min(clean * (cases[tray] - together[other]), wrap * cases[other])
+    loss = our_piece * F64(shelf.trays[tray].pieces - shared)
+      + their_piece * F64(shelf.trays[other].pieces - shared)
+    fewer_trays = F64(upkeep_at_stake(draft, other)) + F64(policy.open.units) * together[other]
+    estimate = fewer_trays + unwrapping[other] - loss
 
     if best.size == partners_per_tray and estimate <= best[partners_per_tray - 1].0 { continue }
     best.insert(best.partition_point(((higher, _)) => higher >= estimate), (estimate, other))
@@ -97,9 +91,8 @@ pub fn merger(draft: Draft, all_needs: Grid, a: TrayId, b: TrayId) -> Change? {
     if tray_cost >= rates.wrapped_piece * overlap { continue }
     ceiling = draft.case_costs[id] - tray_cost
     if rates.clean * (draft.needs(id).pieces - overlap) >= ceiling or opened.has(id) { continue }
-    if shelf.cheaper(draft.needs(id).minus(contents), ceiling, [a, b], rates) is some(choice) {
-      opened[id] = choice.trays + [kept]
-    }
+    choice = shelf.without_spare_trays(draft.needs(id).minus(contents), draft.opened[id], rates)
+    if choice.cost < ceiling { opened[id] = choice.trays + [kept] }
   }
 
   change = Change { action: :merge(kept, absorbed), contents, opened }

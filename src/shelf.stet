@@ -86,7 +86,7 @@ fn Shelf.best_value(self, missing: Kit, opened: [TrayId], rates: Rates) -> TrayI
 }
 
 // A tray that was chosen early may have been made unnecessary by later ones.
-fn Shelf.without_spare_trays(self, needs: Kit, opened: [TrayId], rates: Rates) -> Choice {
+pub fn Shelf.without_spare_trays(self, needs: Kit, opened: [TrayId], rates: Rates) -> Choice {
   var best = Choice { trays: opened.sorted(), cost: @case_cost(needs, opened, rates) }
   for spare in opened {
     trays = best.trays.filter(tray => tray != spare)
