@@ -7,9 +7,12 @@ import ./hospital { TrayId }
 import ./kit { Kit, Pieces, max_pieces }
 import ./policy { Rates }
 
-// A search ends with the best that it has found once it has done this much work, where looking at a
-// tray counts as 1. That's enough to try every set of 13 trays, and it also bounds the recursion.
-const work_limit = 500_000
+// A search ends with the best that it has found once it has done its work, where looking at a tray
+// counts as 1. That also bounds the recursion. A choice is made again in every round, and has
+// enough to try every set of 8 trays. A cover is made once, and a poor one would overstate the
+// savings.
+const work_for_choice = 12_000
+const work_for_cover = 500_000
 const work_per_step = 32
 
 pub type Shelf { pub readonly trays: List<Kit>, grid: Grid }
@@ -44,7 +47,10 @@ pub fn Shelf.case_cost(self, needs: Kit, opened: [TrayId], rates: Rates) -> Int 
 // Looks for the cheapest choice that costs less than the ceiling and opens none of the barred
 // trays.
 pub fn Shelf.cheaper(self, needs: Kit, ceiling: Int, barred: [TrayId], rates: Rates) -> Choice? {
-  var search = Search { rates, ceiling }
+  @search(needs, barred, Search { rates, ceiling, work_left: work_for_choice })
+}
+
+fn Shelf.search(self, needs: Kit, barred: [TrayId], take search: Search) -> Choice? {
   var overlaps = @overlaps(needs)
   for tray in barred { overlaps[tray] = 0 }
   var offers = List<Offer>()
@@ -53,7 +59,7 @@ pub fn Shelf.cheaper(self, needs: Kit, ceiling: Int, barred: [TrayId], rates: Ra
   }
 
   search.branch(self, needs, 0, offers)
-  @without_spare_trays(needs, try search.best, rates)
+  @without_spare_trays(needs, try search.best, search.rates)
 }
 
 // Returns trays that supply all that the whole shelf could, as cheaply as it can find.
@@ -68,7 +74,8 @@ pub fn Shelf.cover(self, needs: Kit, rates: Rates) -> List<TrayId> {
 
   stocked = needs.minus(missing)
   greedy = @without_spare_trays(stocked, opened, unwrapped)
-  (@cheaper(stocked, greedy.cost, [], unwrapped) else greedy).trays
+  search = Search { rates: unwrapped, ceiling: greedy.cost, work_left: work_for_cover }
+  (@search(stocked, [], search) else greedy).trays
 }
 
 // Returns the unopened tray that supplies missing pieces at the lowest cost each.
@@ -107,9 +114,9 @@ fn Offer.is_better_value(self, other: Offer) -> Bool {
 type Search {
   rates: Rates,
   ceiling: Int,  // the cost to beat
+  work_left: Int,
   best: List<TrayId>? = none,
   opened: List<TrayId> = [],
-  work: Int = 0,
 }
 
 // Returns none if the tray can't be in a choice that's under the ceiling. Opening more trays only
@@ -139,11 +146,11 @@ fn Search.branch(edit self, shelf: Shelf, missing: Kit, spent: Int, take offers:
 
   offers.sort_with((a, b) => a.is_better_value(b))
   for at, offer in offers {
-    if @work >= work_limit { return }
+    if @work_left <= 0 { return }
     if spent + least_cost(offers[at..], missing.pieces, @rates) >= @ceiling { return }
 
     later = offers[at + 1..]
-    @work += work_per_step + later.size
+    @work_left -= work_per_step + later.size
     rest = missing.minus(shelf.trays[offer.tray])
     overlaps = if later.is_empty() { List<Pieces>() } else { shelf.overlaps(rest) }
     still_useful = later.filter_map(other => {
