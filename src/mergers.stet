@@ -7,9 +7,11 @@ import parallel
 import ./draft { Change, Draft }
 import ./grid { Grid }
 import ./hospital { ProcedureId, TrayId }
+import ./kit { Kit }
 import ./repack { repack }
 
 const partners_per_tray = 8
+const newcomers_per_merger = 16
 
 // Returns each promising pair once, with the lower id first.
 pub fn promising_pairs(draft: Draft) -> List<(TrayId, TrayId)> {
@@ -86,18 +88,40 @@ pub fn merger(draft: Draft, all_needs: Grid, a: TrayId, b: TrayId) -> Change? {
     opened[id] = if tray_cost < rates.wrapped_piece * supplied { others + [kept] } else { others }
   }
 
-  // Any other procedure may be better off with it, if few enough of its pieces would be surplus.
-  for id, overlap in all_needs.overlaps(contents) {
-    if tray_cost >= rates.wrapped_piece * overlap { continue }
-    ceiling = draft.case_costs[id] - tray_cost
-    if rates.clean * (draft.needs(id).pieces - overlap) >= ceiling or opened.has(id) { continue }
+  for id in likely_newcomers(draft, all_needs, contents, [a, b]) {
     choice = shelf.without_spare_trays(draft.needs(id).minus(contents), draft.opened[id], rates)
-    if choice.cost < ceiling { opened[id] = choice.trays + [kept] }
+    if tray_cost + choice.cost < draft.case_costs[id] { opened[id] = choice.trays + [kept] }
   }
 
   change = Change { action: :merge(kept, absorbed), contents, opened }
   saved_anyway = draft.policy.upkeep.units - upkeep_at_stake(draft, absorbed)
   if draft.saving(change) > saved_anyway { change } else { none }
+}
+
+// Compares a merged tray with every procedure. Of those that open neither of its two trays and
+// could gain by it, returns the few that would leave the least surplus. If the merger is accepted,
+// the next round of choices offers it to the rest.
+fn likely_newcomers(
+  draft: Draft,
+  all_needs: Grid,
+  contents: Kit,
+  replaced: [TrayId],
+) -> List<ProcedureId> {
+  rates = draft.policy.rates()
+  tray_cost = rates.tray(contents.pieces)
+  overlaps = all_needs.overlaps(contents)
+  var newcomers = List<ProcedureId>()
+  for id, overlap in overlaps {
+    if tray_cost >= rates.wrapped_piece * overlap { continue }
+    least_cost = tray_cost + rates.clean * (draft.needs(id).pieces - overlap)
+    if least_cost < draft.case_costs[id] and not draft.opened[id].any(tray => replaced.has(tray)) {
+      newcomers.push(id)
+    }
+  }
+
+  newcomers.sort_by_int(id => contents.pieces - overlaps[id])
+  newcomers.truncate(newcomers_per_merger)
+  newcomers
 }
 
 // A merged tray keeps the name of the larger of its two, unless nobody opens that one.

@@ -1,5 +1,4 @@
 import ./hospital { Hospital }
-import ./kit { Kit }
 import ./plan { Plan }
 import ./policy { Policy }
 import ./samples { hospital_of, kit_of }
