@@ -83,13 +83,15 @@ const ward_plan = """
 
   Hernia: 100 a year
     open       Major
-    surplus    0 a case, against 3 today
+    surplus    0 a case
+    today      3 surplus, from Major
 
   Sternotomy: 2 a year
     open       Major
     wrapped    1 x Saw
     emergency  1 x Saw (included)
-    surplus    0 a case, against 2 today
+    surplus    0 a case
+    today      2 surplus, from Major
   """
 
 test "an overweight tray that can't be mended at a saving stops the plan" with scenarios {

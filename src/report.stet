@@ -148,14 +148,10 @@ fn Report.pick_list(self, id: Int) -> Text {
     text.add("  emergency  {line.quantity} x {@instrument_name(line.instrument)} (included)\n")
   }
 
-  text.add(
-    "  surplus    {revised.surplus_pieces()} a case, against {today.surplus_pieces()} today\n"
-  )
-  for tray in today.trays {
-    if not revised.trays.has(tray) { text.add("  no longer  {@tray_name(tray)}\n") }
-  }
-
-  text
+  text.add("  surplus    {revised.surplus_pieces()} a case\n")
+  todays_trays = today.trays.map(tray => Text(@tray_name(tray))).join(" + ")
+  source = if todays_trays.is_empty() { "no tray" } else { todays_trays }
+  text + "  today      {today.surplus_pieces()} surplus, from {source}\n"
 }
 
 fn Report.tray_name(self, id: TrayId) -> Str { @hospital.trays[id].name }

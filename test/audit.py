@@ -1,10 +1,11 @@
-"""Checks a printed plan against the CSV files, by a plain tally that shares nothing with the program."""
+"""Runs $PROGRAM, and checks the plan that it prints against the CSV files by a tally of its own."""
 import csv
+import os
 import re
+import subprocess
 from collections import Counter, defaultdict
 
-# The default prices, in cents.
-CLEAN, WRAP, OPEN, UPKEEP = 50, 200, 600, 30000
+DEFAULTS = {"max-grams": 10000, "clean": 0.5, "wrap": 2, "open": 6, "upkeep": 300}
 
 
 def rows(folder, name):
@@ -23,51 +24,80 @@ def number(text):
     return int(text.replace(",", "").replace(".", ""))
 
 
-def audit(folder, plan, max_grams):
-    grams = {row["instrument"]: int(row["grams"]) for row in rows(folder, "instruments")}
-    per_year = {row["procedure"]: int(row["per_year"]) for row in rows(folder, "procedures")}
-    todays_trays = kits(folder, "trays", "tray")
-    needs = kits(folder, "needs", "procedure")
-    _, savings, changes, packing, retired, wrapped, picks = (
-        part.strip("\n") for part in re.split(r"^[A-Z ]+\n\n", plan, flags=re.M))
-
-    trays, accounted_for = {}, [] if retired == "None." else retired.splitlines()
+def read_packing_lists(packing, todays_trays, grams, max_grams):
+    """Returns the revised trays, and the names of all of today's trays that went into them."""
+    trays, all_sources = {}, []
     for block in packing.split("\n\n"):
         name, pieces, weight = re.match(r"(.*): (\d+) instruments?, ([\d,]+) g", block).groups()
         sources = [name] + re.findall(r"merged with (.*)", block)
-        lines = re.findall(r"^ +(\d+) +(\d+)  (.*)", block, flags=re.M)
-        tray = Counter({each: int(pack) for pack, _, each in lines})
-        stock = Counter({each: int(today) for _, today, each in lines})
+        lines = re.findall(r"^ +([\d,]+) +([\d,]+)  (.*)", block, flags=re.M)
+        tray = Counter({each: number(pack) for pack, _, each in lines})
+        stock = Counter({each: number(today) for _, today, each in lines})
         assert stock == sum((todays_trays[source] for source in sources), Counter()), name
         assert not tray - stock and sum(tray.values()) == int(pieces), name
         assert sum(grams[each] * n for each, n in tray.items()) == number(weight) <= max_grams, name
         trays[name] = tray
-        accounted_for += sources
-    assert sorted(accounted_for) == sorted(todays_trays)
+        all_sources += sources
+    return trays, all_sources
 
-    opened = cleaned = surplus = 0
-    packs, supplied = Counter(), []
-    for block in picks.split("\n\n"):
-        name = re.match(r"(.*): [\d,]+ a year", block)[1]
+
+class Year:
+    """A year's work with one set of trays."""
+
+    def __init__(self, trays):
+        self.trays, self.packs = trays, Counter()
+        self.opened = self.cleaned = self.surplus = 0
+
+    def add(self, cases, needs, opens, loose):
+        """Sets up a procedure's table, and returns its surplus."""
+        table = sum((self.trays[tray] for tray in opens), loose)
+        assert not needs - table and len(set(opens)) == len(opens)
+        surplus = sum((table - needs).values())
+        self.opened += cases * len(opens)
+        self.cleaned += cases * sum(table.values())
+        self.surplus += cases * surplus
+        self.packs.update({each: cases * n for each, n in loose.items()})
+        return surplus
+
+    def column(self, options):
+        kinds, packs = len(self.trays), sum(self.packs.values())
+        amounts = {"upkeep": kinds, "open": self.opened, "clean": self.cleaned, "wrap": packs}
+        cents = sum(round(100 * options[price]) * n for price, n in amounts.items())
+        return [kinds, self.opened, self.cleaned, self.surplus, packs, cents]
+
+
+def run_and_audit(folder, chosen={}):
+    arguments = [f"--{name}={value}" for name, value in chosen.items()]
+    plan = subprocess.check_output([os.environ["PROGRAM"], folder] + arguments, text=True)
+    options = DEFAULTS | chosen
+    _, savings, changes, packing, retired, wrapped, picks = (
+        part.strip("\n") for part in re.split(r"^[A-Z ]+\n\n", plan, flags=re.M))
+
+    grams = {row["instrument"]: int(row["grams"]) for row in rows(folder, "instruments")}
+    per_year = {row["procedure"]: int(row["per_year"]) for row in rows(folder, "procedures")}
+    needs = kits(folder, "needs", "procedure")
+    today = Year(kits(folder, "trays", "tray"))
+    trays, sources = read_packing_lists(packing, today.trays, grams, options["max-grams"])
+    revised = Year(trays)
+    assert sorted(sources + ([] if retired == "None." else retired.splitlines())) == sorted(today.trays)
+
+    blocks = picks.split("\n\n")
+    assert len(blocks) == len(per_year)
+    for block, (name, cases) in zip(blocks, per_year.items()):
+        assert block.startswith(f"{name}: {cases:,} a year\n")
         opens = re.findall(r"^  open +(.*)", block, flags=re.M)
         loose = Counter({each: int(n) for n, each in re.findall(r"wrapped +(\d+) x (.*)", block)})
-        table = sum((trays[tray] for tray in opens), loose)
-        assert not needs[name] - table, name
-        left = sum((table - needs[name]).values())
-        assert left == int(re.search(r"surplus +(\d+)", block)[1]), name
-        opened += per_year[name] * len(opens)
-        cleaned += per_year[name] * sum(table.values())
-        surplus += per_year[name] * left
-        packs.update({each: per_year[name] * n for each, n in loose.items()})
-        supplied.append(name)
-    assert supplied == list(per_year)
+        assert f"surplus    {revised.add(cases, needs[name], opens, loose)} a case" in block, name
 
-    listed = re.findall(r"^ *([\d,]+) +[\d,]+  (.*)", wrapped, flags=re.M)
-    assert {each: number(n) for n, each in listed} == dict(packs)
+        surplus, listed = re.search(r"today +(\d+) surplus, from (.*)", block).groups()
+        opens = [] if listed == "no tray" else listed.split(" + ")
+        loose = needs[name] - sum((today.trays[tray] for tray in opens), Counter())
+        assert today.add(cases, needs[name], opens, loose) == int(surplus), name
 
-    cost = UPKEEP * len(trays) + OPEN * opened + CLEAN * cleaned + WRAP * sum(packs.values())
+    listed = re.findall(r"^ *([\d,]+) +([\d,]+)  (.*)", wrapped, flags=re.M)
+    assert {each: (number(packs), number(before)) for packs, before, each in listed} == {
+        each: (packs, today.packs[each]) for each, packs in revised.packs.items()}
+
     table = [[number(cell) for cell in line.split()[-3:]] for line in savings.splitlines()[1:7]]
-    expected = [len(trays), opened, cleaned, surplus, sum(packs.values()), cost]
-    assert [revised for _, revised, _ in table] == expected
-    assert all(today - revised == saved for today, revised, saved in table)
+    assert table == [[a, b, a - b] for a, b in zip(today.column(options), revised.column(options))]
     assert sum(number(line.split()[-1]) for line in changes.splitlines()[1:]) == table[-1][2] > 0
