@@ -28,13 +28,13 @@ def read_packing_lists(packing, todays_trays, grams, max_grams):
     """Returns the revised trays, and the names of all of today's trays that went into them."""
     trays, all_sources = {}, []
     for block in packing.split("\n\n"):
-        name, pieces, weight = re.match(r"(.*): (\d+) instruments?, ([\d,]+) g", block).groups()
+        name, pieces, weight = re.match(r"(.*): ([\d,]+) instruments?, ([\d,]+) g", block).groups()
         sources = [name] + re.findall(r"merged with (.*)", block)
         lines = re.findall(r"^ +([\d,]+) +([\d,]+)  (.*)", block, flags=re.M)
         tray = Counter({each: number(pack) for pack, _, each in lines})
         stock = Counter({each: number(today) for _, today, each in lines})
         assert stock == sum((todays_trays[source] for source in sources), Counter()), name
-        assert not tray - stock and sum(tray.values()) == int(pieces), name
+        assert not tray - stock and sum(tray.values()) == number(pieces), name
         assert sum(grams[each] * n for each, n in tray.items()) == number(weight) <= max_grams, name
         trays[name] = tray
         all_sources += sources

@@ -8,6 +8,12 @@ import random
 import sys
 
 
+def write_sheet(folder, name, heading, rows):
+    os.makedirs(folder, exist_ok=True)
+    with open(f"{folder}/{name}.csv", "w", newline="") as file:
+        csv.writer(file).writerows([heading.split()] + rows)
+
+
 def write_hospital(folder, instrument_count, tray_count, procedure_count, seed=1):
     rng = random.Random(seed)
     specialties = max(1, tray_count // 100)
@@ -44,20 +50,14 @@ def write_hospital(folder, instrument_count, tray_count, procedure_count, seed=1
         if rng.random() < 0.3:
             needs.append((f"P{procedure}", f"I{some_instrument(specialty)}", 1, "no"))
 
-    os.makedirs(folder, exist_ok=True)
-
-    def write(name, heading, rows):
-        with open(f"{folder}/{name}.csv", "w", newline="") as file:
-            csv.writer(file).writerows([heading.split()] + rows)
-
-    write("instruments", "instrument grams",
-          [(f"I{each}", rng.randint(10, 90)) for each in range(instrument_count)])
-    write("trays", "tray instrument quantity",
-          [(f"T{tray}", f"I{each}", count)
-           for tray, (_, contents) in enumerate(trays) for each, count in contents.items()])
-    write("procedures", "procedure per_year",
-          [(f"P{each}", int(rng.lognormvariate(3, 1.3))) for each in range(procedure_count)])
-    write("needs", "procedure instrument quantity emergency", needs)
+    write_sheet(folder, "instruments", "instrument grams",
+                [(f"I{each}", rng.randint(10, 90)) for each in range(instrument_count)])
+    write_sheet(folder, "trays", "tray instrument quantity",
+                [(f"T{tray}", f"I{each}", count)
+                 for tray, (_, contents) in enumerate(trays) for each, count in contents.items()])
+    write_sheet(folder, "procedures", "procedure per_year",
+                [(f"P{each}", int(rng.lognormvariate(3, 1.3))) for each in range(procedure_count)])
+    write_sheet(folder, "needs", "procedure instrument quantity emergency", needs)
 
 
 if __name__ == "__main__":

@@ -1,8 +1,13 @@
 #!/usr/bin/env python3
-"""Runs the built program on a large hospital, and audits the plan that it prints."""
+"""Runs the built program on a large hospital, and audits the plan that it prints.
+
+Run it in an empty folder, with the path of an optimized build in $PROGRAM.
+"""
+import os
 import sys
 
 sys.dont_write_bytecode = True
+sys.path.insert(0, os.path.join(os.path.dirname(__file__), "..", "test"))
 from audit import run_and_audit
 from made_up import write_hospital
 
