@@ -120,3 +120,28 @@ test "a price that's negative or finer than a cent is refused" with scenarios {
     expect run_command("ward --wrap {each("-1", "0.001", "1000001")}").exit_code == 2
   })
 }
+
+test "the plan names mergers, retirements and what no tray has" with scenarios {
+  with_ward(() => {
+    write_file("ward/instruments.csv", "instrument,grams\nClamp,40\nSaw,900\nHook,9\nRod,5\n")
+    write_file("ward/trays.csv", "tray,instrument,quantity\nA,Clamp,9\nB,Saw,2\nC,Saw,30\n")
+    write_file("ward/procedures.csv", "procedure,per_year\nHip,100\nWart,7\n")
+    write_file(
+      "ward/needs.csv",
+      "procedure,instrument,quantity\nHip,Clamp,9\nHip,Saw,2\nWart,Hook,1\nWart,Rod,2\n",
+    )
+
+    plan = run_command("ward").stdout
+    expect plan.contains(
+      each(
+        "New choices of trays      1        200.00\nMergers                   1        700.00\n"
+          + "Retirements               1        300.00\n",
+        "A: 11 instruments, 2,160 g\n  merged with B\n",
+        "RETIRED TRAYS\n\nC\n\n",
+        "          14     14  Rod\n           7      7  Hook\n",
+        "  today      0 surplus, from A + B\n",
+        "  today      0 surplus, from no tray\n",
+      )
+    )
+  })
+}
