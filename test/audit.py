@@ -30,7 +30,7 @@ def read_packing_lists(packing, todays_trays, grams, max_grams):
     for block in packing.split("\n\n"):
         name, pieces, weight = re.match(r"(.*): ([\d,]+) instruments?, ([\d,]+) g", block).groups()
         sources = [name] + re.findall(r"merged with (.*)", block)
-        lines = re.findall(r"^ +([\d,]+) +([\d,]+)  (.*)", block, flags=re.M)
+        lines = re.findall(r"^ *([\d,]+) +([\d,]+)  (.*)", block, flags=re.M)
         tray = Counter({each: number(pack) for pack, _, each in lines})
         stock = Counter({each: number(today) for _, today, each in lines})
         assert stock == sum((todays_trays[source] for source in sources), Counter()), name
