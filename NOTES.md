@@ -19,3 +19,19 @@
 4. A change is accepted only if it lowers the total yearly cost.
 5. A revised tray holds only instruments from the trays that it was made from.
 6. A mistake in my files stops the run. No row is guessed at or left out.
+
+## Other rules
+- Names match whatever their case and the spaces around them, and are printed as first written. A
+  name with a control character is refused.
+- Rows for the same instrument on one tray, or for one procedure, are added up. An instrument or a
+  procedure that's declared twice is refused, and so is one that's used and never declared.
+- A quantity may be 0. A tray with only such rows doesn't exist.
+- A procedure that requires nothing is refused, since its list has probably been left out.
+- A procedure with 0 cases a year is still supplied. It adds no cost, so what only it needs is
+  usually wrapped.
+- A procedure opens at most one of each kind of tray. Whatever its trays lack is wrapped, one
+  instrument to a pack.
+- A piece that costs the same on its tray as wrapped stays on the tray.
+- A merged tray keeps the name of the larger of its two, unless nobody opens that one.
+- The count of accepted changes counts each one, and a tray can be trimmed more than once.
+- Nothing is charged for making the changes, or for how many copies of a tray the hospital needs.

@@ -1,3 +1,79 @@
 # trays
 
-Proposes trims and mergers of surgical trays, as SPEC.md describes.
+Every instrument on an opened surgical tray is cleaned again, used or not. This command compares
+every tray with every procedure's needs, and proposes trims and mergers that lower the yearly cost
+without leaving anything out. It prints the work saved, revised packing lists, the instruments that
+are better wrapped separately, and what each procedure should open.
+
+    stet build -o tmp/trays
+    tmp/trays demo
+    tmp/trays demo --max-grams 3000 --wrap 3.50
+
+The first run's plan begins:
+
+                                    Today    Revised      Saved
+    Kinds of tray                       6          3          3
+    Trays opened a year             1,306        912        394
+    Instruments cleaned a year     47,308     24,036     23,272
+      surplus                      26,060      2,788     23,272
+      wrapped separately                0         36        -36
+    Yearly cost                 33,290.00  18,462.00  14,828.00
+
+"Today" is an estimate, since the files don't say which trays a procedure opens now. It's the
+cheapest set found of today's trays that supplies all that they can.
+
+## Input
+The folder has four CSV files, as demo/ does. Other columns are ignored.
+
+| File | Columns |
+|-|-|
+| instruments.csv | `instrument`, `grams` |
+| trays.csv | `tray`, `instrument`, `quantity` |
+| procedures.csv | `procedure`, `per_year` |
+| needs.csv | `procedure`, `instrument`, `quantity`, and optionally `emergency` (yes, no or blank) |
+
+Numbers are whole. A tray or a procedure can have up to 65,535 instruments. The yearly cost is the
+sum of the four prices below, which are in any one currency. Their defaults are only placeholders.
+
+| Option | Default | Meaning |
+|-|-|-|
+| `--clean` | 0.50 | Cleaning one instrument, whether it was on a tray or wrapped |
+| `--open` | 6.00 | Each opened tray, besides its instruments |
+| `--wrap` | 2.00 | Each separately wrapped instrument, besides its cleaning |
+| `--upkeep` | 300.00 | Keeping one kind of tray for a year |
+| `--max-grams` | 10000 | The most that a tray's instruments may weigh. Subtract the container yourself |
+
+The exit code is 0 for a plan, 1 if a tray is overweight and couldn't be mended at a saving, 2 for a
+mistake in the files or options, and 3 if the plan couldn't be written.
+
+## How it works
+src/grid.stet compares one quantity vector with all trays, or with all procedures, 16 at a time by
+SIMD. With that, src/search.stet proposes new choices of trays, trims, mergers and retirements until
+src/draft.stet accepts no more. Every pair of trays is scored, and each tray's 8 best mergers are
+packed and compared with every procedure. This is a local search, so a cheaper plan may exist.
+src/tally.stet then counts the answer again, with none of the search's code.
+
+At the default prices on four cores, a made-up hospital of 2,000 trays and 5,000 procedures takes
+about 4 s and 50 MB, and one four times that size takes 45 s and 180 MB. Some prices take five times
+as long.
+
+## What's proved, and what isn't
+**Proved,** for the hospital as it was read and the plan before it's printed:
+- Every procedure receives at least the required number of every instrument, from its trays and its
+  separate packs together.
+- A procedure's surplus of each instrument is exactly what it receives minus what it requires.
+- A change is accepted only if the saving worked out for it is above zero, and a refused change
+  alters nothing. That the saving is worked out correctly is only tested.
+
+**Checked on every run,** before anything is printed:
+- No tray in the plan is over the weight limit. It's proved that no plan gets past this check. Adding
+  up a tray's weight is only tested.
+- The accepted savings add up to the fall in yearly cost by the plain tally, to the cent.
+
+**Only tested:**
+- Reading the files, which includes adding emergency instruments to what's required.
+- The SIMD comparison against a plain one, and the choice of trays against trying every set.
+- Each accepted change lowers the plainly tallied cost by its own saving.
+- A revised tray holds only instruments from the trays that it was made from.
+- The yearly totals and the printed plan, which test/audit.py checks against the files by a tally of
+  its own.
