@@ -57,3 +57,55 @@ pub fn random_policy(edit rng: random.Rng) -> Policy {
 }
 
 fn cents(count: Int) -> Price { Price.units(count) }
+
+// A hospital in the shape of a real one: a few instruments are common, trays come in near copies,
+// and a procedure uses part of up to three trays. Some have quantities that need more than a byte,
+// or yearly counts so large that floats round their costs.
+pub fn lifelike_hospital(
+  edit rng: random.Rng,
+  tray_count: Size,
+  procedure_count: Size,
+) -> Hospital {
+  instrument_count = 10 + rng.below(10 * tray_count)
+  (is_bulky, is_busy) = (rng.chance(0.2), rng.chance(0.2))
+  most_lines = if rng.chance(0.2) { 40 } else { 10 }
+
+  var trays = List<Tray>()
+  for id in 0..tray_count {
+    var lines = List<Line>()
+    if trays.last() is some(last) and rng.chance(0.4) {
+      lines = last.contents.lines.filter(_ => rng.chance(0.9))
+    }
+
+    for _ in 0..=rng.below(if lines.is_empty() { most_lines } else { 2 }) {
+      instrument = u32(rng.below(if rng.chance(0.3) { 10 } else { instrument_count }))
+      most = if is_bulky and rng.chance(0.3) { 400 } else { 5 }
+      lines.push(Line { instrument, quantity: u16(1 + rng.below(most)) })
+    }
+
+    trays.push(Tray { name: "T{id}", contents: Kit.of(lines) else panic("a tray is too large") })
+  }
+
+  var procedures = List<Procedure>()
+  for id in 0..procedure_count {
+    var lines: List<Line> = [Line { instrument: u32(rng.below(instrument_count)), quantity: 1 }]
+    for _ in 0..=rng.below(3) {
+      for line in trays[rng.below(tray_count)].contents.lines {
+        if rng.chance(0.7) {
+          lines.push(Line { ..line, quantity: u16(1 + rng.below(line.quantity)) })
+        }
+      }
+    }
+
+    procedures.push(Procedure {
+      name: "P{id}",
+      per_year: u32(if is_busy { rng.below(1 << 32) } else { rng.below(7).pow(3) }),
+      needs: Kit.of(lines) else panic("a procedure is too large"),
+      emergency: Kit.empty(),
+    })
+  }
+
+  instruments =
+    List.filled_by(instrument_count, id => Instrument { name: "I{id}", grams: u32(rng.below(40)) })
+  Hospital { instruments, trays, procedures }
+}

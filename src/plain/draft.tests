@@ -1,0 +1,115 @@
+// The plain draft, which works out each procedure's cost from the start whenever it may change.
+import ../draft { Action, Step }
+import ../hospital { Hospital, ProcedureId, TrayId }
+import ../kit { Kit }
+import ../policy { Policy, YearlyCents }
+import ./shelf { Shelf }
+import ../tally { Layout }
+
+pub data Change {
+  action: Action,
+  // What a trimmed or merged tray will hold.
+  contents: Kit = Kit.empty(),
+  // The procedures that will open other trays than they do now.
+  opened: Map<ProcedureId, List<TrayId>> = Map(),
+}
+
+pub type Draft {
+  pub readonly hospital: read Hospital,
+  pub readonly policy: Policy,
+  pub shelf: Shelf,
+  pub readonly sources: List<List<TrayId>>,       // by tray: today's trays that it's made from
+  pub readonly openers: List<List<ProcedureId>>,  // by tray
+  pub readonly opened: List<List<TrayId>>,        // by procedure
+  pub readonly case_costs: List<Int>,             // by procedure
+  pub readonly steps: List<Step> = [],
+}
+
+// Starts from today's trays, with nothing wrapped separately that a tray could supply.
+pub fn Draft.of_today(hospital: Hospital, policy: Policy) -> Draft {
+  rates = policy.rates()
+  shelf = Shelf { trays: hospital.trays.map(tray => copy tray.contents) }
+  opened = hospital.procedures.map(procedure => shelf.cover(procedure.needs, rates))
+
+  var openers = List.filled_by(hospital.trays.size, _ => List<ProcedureId>())
+  var case_costs = List<Int>()
+  for id, procedure in hospital.procedures {
+    for tray in opened[id] { openers[tray].push(id) }
+    case_costs.push(shelf.case_cost(procedure.needs, opened[id], rates))
+  }
+
+  sources = List.filled_by(hospital.trays.size, tray => List.filled(1, TrayId(tray)))
+  Draft { hospital, policy, shelf, sources, openers, opened, case_costs }
+}
+
+pub fn Draft.layout(self) -> Layout { Layout { trays: @shelf.trays, opened: @opened } }
+pub fn Draft.needs(self, id: ProcedureId) -> read Kit { @hospital.procedures[id].needs }
+pub fn Draft.per_year(self, id: ProcedureId) -> Int { @hospital.procedures[id].per_year }
+pub fn Draft.is_kept(self, tray: TrayId) -> Bool { not @shelf.trays[tray].is_empty() }
+
+// Makes the change if it lowers the yearly cost and packs no tray over the weight limit.
+pub fn Draft.accept(edit self, change: Change) -> ignorable Bool {
+  if @hospital.weight(change.contents) > @policy.max_grams { return false }
+  saving = @saving(change)
+  if saving <= 0 { return false }
+
+  affected = @affected_by(change)
+  for tray in change.action.trays() { @shelf.trays[tray] = change.contents_of(tray) }
+  if change.action is :merge(kept, absorbed) {
+    @sources[kept].append(replace(edit @sources[absorbed], []))
+  }
+
+  for id, trays in affected { @reopen(id, trays) }
+  @steps.push(Step { action: change.action, saving })
+  true
+}
+
+// Returns how much the change would lower the total yearly cost. It's negative for a rise.
+pub fn Draft.saving(self, change: Change) -> YearlyCents {
+  rates = @policy.rates()
+  touched = change.action.trays()
+  var saving: YearlyCents = 0
+  for tray in touched {
+    trays_saved = Int(@is_kept(tray)) - Int(not change.contents_of(tray).is_empty())
+    saving += trays_saved * @policy.upkeep.units
+  }
+
+  for id, trays in @affected_by(change) {
+    var missing = copy @needs(id), cost = 0
+    for tray in trays {
+      contents = if touched.has(tray) { change.contents_of(tray) } else { @shelf.trays[tray] }
+      cost += rates.tray(contents.pieces)
+      missing = missing.minus(contents)
+    }
+
+    cost += rates.wrapped_piece * missing.pieces
+    saving += i128(@per_year(id)) * (@case_costs[id] - cost)
+  }
+
+  saving
+}
+
+// Returns each procedure whose cost may change, with the trays that it would open.
+fn Draft.affected_by(self, change: Change) -> Map<ProcedureId, List<TrayId>> {
+  var affected = copy change.opened
+  for tray in change.action.trays() {
+    for id in @openers[tray] {
+      if not affected.has(id) { affected[id] = @opened[id] }
+    }
+  }
+
+  affected
+}
+
+fn Draft.reopen(edit self, id: ProcedureId, trays: [TrayId]) {
+  for tray in @opened[id] { @openers[tray].retain(opener => opener != id) }
+  @opened[id] = trays.filter(tray => @is_kept(tray)).sorted()
+  for tray in @opened[id] { @openers[tray].push(id) }
+  @case_costs[id] = @shelf.case_cost(@needs(id), @opened[id], @policy.rates())
+}
+
+const nothing = Kit.empty()
+
+fn Change.contents_of(self, tray: TrayId) -> read Kit {
+  if @action is :trim(kept) | :merge(kept, _) and kept == tray { @contents } else { nothing }
+}
