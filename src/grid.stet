@@ -1,63 +1,177 @@
 // Compares one kit with thousands of others at once, by SIMD.
 //
-// The grid has a row for each instrument and a column for each kit, so one vector holds the
-// quantities of an instrument in 16 kits. A comparison reads only the rows of the instruments that
-// it asks about. Most instruments are in few kits, so a row leaves out its blocks of zeros.
+// The grid has a row for each instrument and a column for each kit. An instrument that's in many
+// kits has a dense row, with a byte for each column, so one vector holds its quantities in 32 or 64
+// kits. The others only list the columns that have them. A comparison reads just the rows of the
+// instruments that it asks about.
 import ./kit { Kit, Line, Pieces }
 
-const lanes = 16
+// Columns are compared a block at a time.
+pub const block_size = 128
+pub type BlockId = u32
 
-type Block { first_column: u32, quantities: [Pieces; lanes] }
+const lanes = 64
+type Vector = [u8; lanes]
 
-// Each row's blocks are in order of their columns.
-pub type Grid { rows: List<List<Block>>, column_count: Size }
+// Below one kit in this many, a list of cells is quicker to add up than a dense row.
+const columns_per_cell = 64
 
-pub fn Grid.of(instrument_count: Size, kits: [Kit]) -> Grid {
-  var grid = Grid { rows: List.filled_by(instrument_count, _ => []), column_count: kits.size }
-  for column, kit in kits { grid.replace(column, Kit.empty(), kit) }
+type Cell { column: u32, quantity: Pieces }
+
+// The bytes of a dense row hold up to 255 of each quantity, and its cells hold any more.
+type Row {
+  in_bytes: u8 = 0,  // 255 for a dense row, and otherwise 0
+  first_vector: u32 = 0,
+  first_cell: u32 = 0,
+  cell_count: u32 = 0,
+  room: u32 = 0,  // for cells
+}
+
+pub type Grid {
+  pub readonly blocks: List<BlockId>,  // all of them
+  rows: List<Row>,
+  vectors: List<Vector>,
+  cells: List<Cell>,
+}
+
+pub fn Grid.of(instrument_count: Size, column_count: Size, kit_at: fn(Size) -> read Kit) -> Grid {
+  blocks = List.filled_by(column_count.ceil_div(block_size), block => BlockId(block))
+  var rows = List.filled(instrument_count, Row {})
+  for column in 0..column_count {
+    for line in kit_at(column).lines { rows[line.instrument].room += 1 }
+  }
+
+  var vector_count = 0, cell_count = 0
+  for edit row in rows {
+    if Int(row.room) * columns_per_cell > blocks.size * block_size {
+      row = Row { in_bytes: 255, first_vector: u32(vector_count) }
+      vector_count += blocks.size * (block_size / lanes)
+    } else {
+      row.first_cell = u32(cell_count)
+      cell_count += row.room
+    }
+  }
+
+  vectors = List.filled(vector_count, [u8(0); lanes])
+  cells = List.filled(cell_count, Cell { column: 0, quantity: 0 })
+  var grid = Grid { blocks, rows, vectors, cells }
+  for column in 0..column_count {
+    for line in kit_at(column).lines { grid.add(u32(column), line) }
+  }
+
   grid
 }
 
+// The number of columns, with the empty ones that fill the last block.
+pub fn Grid.width(self) -> Size { @blocks.size * block_size }
+
 // `before` is the kit that the column has now.
 pub fn Grid.replace(edit self, column: Size, before: Kit, after: Kit) {
-  require column < @column_count
+  require column < @width()
 
-  for line in before.lines { set_cell(edit @rows[line.instrument], column, 0) }
-  for line in after.lines { set_cell(edit @rows[line.instrument], column, line.quantity) }
+  for line in before.lines { @remove(u32(column), line) }
+  for line in after.lines { @add(u32(column), line) }
 }
 
-fn set_cell(edit row: List<Block>, column: Size, quantity: Pieces) {
-  first_column = u32(column.round_down(lanes))
-  at = row.partition_point(block => block.first_column < first_column)
-  if row.get(at)?.first_column != first_column {
-    row.insert(at, Block { first_column, quantities: [0; lanes] })
+inline fn Grid.add(edit self, column: u32, line: Line) {
+  edit row = @rows[line.instrument]
+  in_byte = min(line.quantity, Pieces(row.in_bytes))
+  if in_byte > 0 {
+    @vectors[row.first_vector + column / lanes][column % lanes] = u8(in_byte)
   }
 
-  row[at].quantities[column % lanes] = quantity
+  if in_byte == line.quantity { return }
+
+  if row.cell_count == row.room {
+    moved_to = @cells.size
+    row.room = 2 * row.room + 1
+    @cells.grow_by(row.room, Cell { column: 0, quantity: 0 })
+    @cells.copy_items(row.first_cell, moved_to, row.cell_count)
+    row.first_cell = u32(moved_to)
+  }
+
+  @cells[row.first_cell + row.cell_count] = Cell { column, quantity: line.quantity - in_byte }
+  row.cell_count += 1
 }
 
-// Returns how many pieces each column has in common with the kit. If one of the two is a tray and
-// the other is a procedure, the rest of the tray is surplus, and the rest of the needs is missing.
-pub fn Grid.overlaps(self, kit: Kit) -> List<Pieces> {
-  var totals = List.filled(@column_count.round_up(lanes), Pieces(0))
-  add_overlaps(@rows, kit.lines, edit totals)
-  totals.truncate(@column_count)
-  totals
+inline fn Grid.remove(edit self, column: u32, line: Line) {
+  edit row = @rows[line.instrument]
+  if row.in_bytes > 0 {
+    @vectors[row.first_vector + column / lanes][column % lanes] = 0
+  }
+
+  if line.quantity <= row.in_bytes { return }
+
+  edit cells = @cells[row.first_cell..row.first_cell + row.cell_count]
+  at = cells.find_where(cell => cell.column == column) else panic("the column has this line")
+  cells[at] = cells[cells.size - 1]
+  row.cell_count -= 1
 }
 
-simd fn add_overlaps(rows: [List<Block>], lines: [Line], edit totals: [Pieces]) {
+// A dense row, and how many of its instrument are asked about.
+type Term { first_vector: u32, quantity: u8 }
+
+const most_terms = 64
+
+// Works out how many pieces each column has in common with a kit's lines. If one of the two is a
+// tray and the other is a procedure, the rest of the tray is surplus, and the rest of the needs is
+// missing. Only the totals in the given blocks mean anything afterward.
+pub simd fn Grid.compare(self, lines: [Line], blocks: [BlockId], edit totals: [Pieces]) {
+  require totals.size == @width()
+
+  // Dense rows are added up in bytes, in groups whose quantities come to no more than 255.
+  var terms = [Term { first_vector: 0, quantity: 0 }; most_terms]
+  var count: Size = 0, pieces = 0, is_first = true
   for line in lines {
-    for block in rows[line.instrument] {
-      add_block(block.quantities, line.quantity, edit totals, block.first_column)
+    row = @rows[line.instrument]
+    quantity = u8(min(line.quantity, Pieces(row.in_bytes)))
+    if count == most_terms or pieces + quantity > 255 {
+      add_terms(@vectors, terms[..count], blocks, is_first, edit totals)
+      (count, pieces, is_first) = (0, 0, false)
+    }
+
+    terms[count] = Term { first_vector: row.first_vector, quantity }
+    count += Int(quantity > 0)
+    pieces += quantity
+  }
+
+  add_terms(@vectors, terms[..count], blocks, is_first, edit totals)
+
+  for line in lines {
+    row = @rows[line.instrument]
+    beyond_bytes = line.quantity.saturating_sub(row.in_bytes)
+    for cell in @cells[row.first_cell..Int(row.first_cell) + row.cell_count] {
+      // Only a total that's outside the blocks, and so was never cleared, can wrap.
+      totals[cell.column] = totals[cell.column] +% min(cell.quantity, beyond_bytes)
     }
   }
 }
 
-// A total is at most the kit's pieces, so it never wraps, and the lanes need no guard.
-inline fn add_block(quantities: [Pieces; lanes], most: Pieces, edit totals: [Pieces], at: Size) {
-  require at + lanes <= totals.size
+// A byte's sum is at most its terms' quantities, and a total is at most the kit's pieces. So
+// neither wraps, and the lanes need no guard.
+simd fn add_terms(
+  vectors: [Vector],
+  terms: [Term],
+  blocks: [BlockId],
+  is_first: Bool,
+  edit totals: [Pieces],
+) {
+  for block in blocks {
+    var low = [u8(0); lanes], high = [u8(0); lanes]
+    for term in terms {
+      at = Int(term.first_vector) + 2 * Int(block)
+      pair = vectors[at..at + 2]
+      for k in 0..lanes { low[k] = low[k] +% min(pair[0][k], term.quantity) }
+      for k in 0..lanes { high[k] = high[k] +% min(pair[1][k], term.quantity) }
+    }
 
-  var sums = [Pieces(0); lanes]
-  for k in 0..lanes { sums[k] = totals[at + k] +% min(quantities[k], most) }
-  for k in 0..lanes { totals[at + k] = sums[k] }
+    edit sums = totals[Int(block) * block_size..Int(block) * block_size + block_size]
+    if is_first {
+      for k in 0..lanes { sums[k] = low[k] }
+      for k in 0..lanes { sums[lanes + k] = high[k] }
+    } else {
+      for k in 0..lanes { sums[k] = sums[k] +% Pieces(low[k]) }
+      for k in 0..lanes { sums[lanes + k] = sums[lanes + k] +% Pieces(high[k]) }
+    }
+  }
 }

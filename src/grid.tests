@@ -13,6 +13,16 @@ fn plain_overlap(a: Kit, b: Kit) -> Int {
   total
 }
 
+fn grid_of(instrument_count: Size, kits: [Kit]) -> Grid {
+  Grid.of(instrument_count, kits.size, column => kits[column])
+}
+
+fn Grid.overlaps(self, kit: Kit) -> List<Pieces> {
+  var totals = List.filled(@width(), Pieces(65_535))
+  @compare(kit.lines, @blocks, edit totals)
+  totals
+}
+
 // Most quantities are 0, and a few need more than a byte.
 fn random_kit(edit rng: random.Rng) -> Kit {
   kit_of(List.filled_by(8, _ => if rng.chance(0.7) { 0 } else { rng.below(20).pow(3) }))
@@ -20,11 +30,13 @@ fn random_kit(edit rng: random.Rng) -> Kit {
 
 test "every column's overlap is the plain one, as columns are replaced" (seed: Int, columns: u8) {
   var rng = random.new(seed)
-  var kits = List.filled_by(columns % 70 + 1, _ => random_kit(edit rng))
-  var grid = Grid.of(8, kits)
+  var kits = List.filled_by(Int(columns) + 1, _ => random_kit(edit rng))
+  var grid = grid_of(8, kits)
   for _ in 0..6 {
     asked = random_kit(edit rng)
-    expect grid.overlaps(asked).map(n => Int(n)) == kits.map(kit => plain_overlap(asked, kit))
+    overlaps = grid.overlaps(asked).map(n => Int(n))
+    expect overlaps[..kits.size] == kits.map(kit => plain_overlap(asked, kit))
+    expect overlaps[kits.size..].all(n => n == 0)
 
     column = rng.below(kits.size)
     next = random_kit(edit rng)
@@ -33,10 +45,10 @@ test "every column's overlap is the plain one, as columns are replaced" (seed: I
   }
 }
 
-test "a column can be filled in a block that its row left out" {
+test "a column can be filled in a row that had no room for it" {
   var kits = List.filled(49, Kit.empty())
   kits[48] = kit_of([3])
-  var grid = Grid.of(1, kits)
+  var grid = grid_of(1, kits)
   grid.replace(17, Kit.empty(), kit_of([9]))
   overlaps = grid.overlaps(kit_of([5]))
   expect overlaps[17] == 5 and overlaps[48] == 3 and overlaps.count(n => n > 0) == 2
@@ -44,6 +56,14 @@ test "a column can be filled in a block that its row left out" {
 
 test "the largest kit fills a lane without wrapping, and an empty grid has no columns" {
   full = kit_of([40_000, 25_535])
-  expect Grid.of(2, [full, kit_of([65_535])]).overlaps(full) == [65_535, 40_000]
-  expect Grid.of(2, []).overlaps(full).is_empty()
+  expect grid_of(2, [full, kit_of([65_535])]).overlaps(full)[..2] == [65_535, 40_000]
+  expect grid_of(2, []).overlaps(full).is_empty()
+}
+
+test "a kit with more lines or pieces than a byte can add up is compared in the blocks asked for" {
+  kit = kit_of(List.filled(each(64, 65, 150), each(1, 4, 255, 256)))
+  grid = grid_of(150, List.filled(130, kit))
+  var totals = List.filled(grid.width(), Pieces(7))
+  grid.compare(kit.lines, [1], edit totals)
+  expect totals[128..131] == [kit.pieces, kit.pieces, 0]
 }

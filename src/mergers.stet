@@ -109,7 +109,8 @@ fn likely_newcomers(
 ) -> List<ProcedureId> {
   rates = draft.policy.rates()
   tray_cost = rates.tray(contents.pieces)
-  overlaps = all_needs.overlaps(contents)
+  var overlaps = List.filled(all_needs.width(), u16(0))
+  all_needs.compare(contents.lines, all_needs.blocks, edit overlaps)
   var newcomers = List<ProcedureId>()
   for id, overlap in overlaps {
     if tray_cost >= rates.wrapped_piece * overlap { continue }

@@ -8,8 +8,7 @@ import ./policy { YearlyCents }
 import ./repack { Trimming, repack }
 
 pub fn improve(edit draft: Draft) {
-  needs = draft.hospital.procedures.map(procedure => copy procedure.needs)
-  all_needs = Grid.of(draft.hospital.instruments.size, needs)
+  all_needs = Grid.of(draft.hospital.instruments.size, draft.opened.size, id => draft.needs(id))
 
   // At first some procedures open a whole tray for one instrument. A deeper trim now would fit the
   // tray to them, just before they stop opening it.

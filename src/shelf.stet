@@ -21,7 +21,7 @@ pub type Shelf { pub readonly trays: List<Kit>, grid: Grid }
 pub data Choice { trays: List<TrayId>, cost: Int }
 
 pub fn Shelf.of(instrument_count: Size, take trays: List<Kit>) -> Shelf {
-  Shelf { grid: Grid.of(instrument_count, trays), trays }
+  Shelf { grid: Grid.of(instrument_count, trays.size, tray => trays[tray]), trays }
 }
 
 pub fn Shelf.replace(edit self, tray: TrayId, take contents: Kit) {
@@ -30,7 +30,12 @@ pub fn Shelf.replace(edit self, tray: TrayId, take contents: Kit) {
 }
 
 // Returns how many pieces each tray has in common with the kit.
-pub fn Shelf.overlaps(self, kit: Kit) -> List<Pieces> { @grid.overlaps(kit) }
+pub fn Shelf.overlaps(self, kit: Kit) -> List<Pieces> {
+  var totals = List.filled(@grid.width(), Pieces(0))
+  @grid.compare(kit.lines, @grid.blocks, edit totals)
+  totals.truncate(@trays.size)
+  totals
+}
 
 pub fn Shelf.missing(self, needs: Kit, opened: [TrayId]) -> Kit {
   [first, ..] = opened else return needs
