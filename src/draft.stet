@@ -1,5 +1,7 @@
 // The plan while it's being improved. Other modules only propose changes, and `accept` decides.
-import parallel
+import ./batches { in_batches }
+import ./choice { Chooser }
+import ./needs { Needs }
 import ./hospital { Hospital, ProcedureId, TrayId }
 import ./kit { Kit }
 import ./policy { Policy, YearlyCents }
@@ -37,14 +39,17 @@ pub type Draft {
 // Starts from today's trays, with nothing wrapped separately that a tray could supply.
 pub fn Draft.of_today(hospital: Hospital, policy: Policy) -> Draft {
   rates = policy.rates()
-  shelf = Shelf.of(hospital.instruments.size, hospital.trays.map(tray => copy tray.contents))
-  opened = parallel.map(hospital.procedures, procedure => shelf.cover(procedure.needs, rates))
+  shelf = Shelf.of(hospital.instruments.size, hospital.trays.map(tray => copy tray.contents), rates)
+  opened = in_batches(hospital.procedures.size, 32, (start, end) => {
+    var chooser = Chooser.new(shelf)
+    hospital.procedures[start..end].map(procedure => chooser.cover(Needs.of(procedure.needs)))
+  })
 
   var openers = List.filled_by(hospital.trays.size, _ => List<ProcedureId>())
   var case_costs = List<Int>()
   for id, procedure in hospital.procedures {
     for tray in opened[id] { openers[tray].push(id) }
-    case_costs.push(shelf.case_cost(procedure.needs, opened[id], rates))
+    case_costs.push(shelf.case_cost(procedure.needs, opened[id]))
   }
 
   sources = List.filled_by(hospital.trays.size, tray => List.filled(1, TrayId(tray)))
@@ -117,7 +122,7 @@ fn Draft.reopen(edit self, id: ProcedureId, trays: [TrayId]) {
   for tray in @opened[id] { @openers[tray].retain(opener => opener != id) }
   @opened[id] = trays.filter(tray => @is_kept(tray)).sorted()
   for tray in @opened[id] { @openers[tray].push(id) }
-  @case_costs[id] = @shelf.case_cost(@needs(id), @opened[id], @policy.rates())
+  @case_costs[id] = @shelf.case_cost(@needs(id), @opened[id])
 }
 
 // The trays whose contents it changes.

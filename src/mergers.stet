@@ -8,7 +8,9 @@ import ./draft { Change, Draft }
 import ./grid { Grid }
 import ./hospital { ProcedureId, TrayId }
 import ./kit { Kit }
+import ./needs { Needs }
 import ./repack { repack }
+import ./spares { Sparer }
 
 const partners_per_tray = 8
 const newcomers_per_merger = 16
@@ -88,8 +90,10 @@ pub fn merger(draft: Draft, all_needs: Grid, a: TrayId, b: TrayId) -> Change? {
     opened[id] = if tray_cost < rates.wrapped_piece * supplied { others + [kept] } else { others }
   }
 
+  var sparer = Sparer.new()
   for id in likely_newcomers(draft, all_needs, contents, [a, b]) {
-    choice = shelf.without_spare_trays(draft.needs(id).minus(contents), draft.opened[id], rates)
+    rest = Needs.of(draft.needs(id).minus(contents))
+    choice = sparer.without_spare_trays(shelf, rest, draft.opened[id], rates.wrapped_piece)
     if tray_cost + choice.cost < draft.case_costs[id] { opened[id] = choice.trays + [kept] }
   }
 

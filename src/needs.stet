@@ -26,6 +26,13 @@ pub fn Needs.of(kit: Kit) -> Needs {
   Needs { instruments, required, pieces: kit.pieces }
 }
 
+// Returns these needs without the given quantities.
+pub fn Needs.less(self, quantities: [Vector]) -> Needs {
+  required = List.filled_by(@size(), at => minus(@required[at], quantities[at]))
+  pieces = @pieces - Pieces(quantities.sum(vector => Int(total(vector))))
+  Needs { instruments: @instruments, required, pieces }
+}
+
 // The number of vectors that one quantity of each instrument takes.
 pub inline fn Needs.size(self) -> Size { @required.size }
 

@@ -1,7 +1,7 @@
 // The hospital's prices and its weight limit.
 import cli
 import ./hospital { Grams }
-import ./kit { Pieces }
+import ./kit { Pieces, max_pieces }
 
 pub type Money = Decimal(2)
 
@@ -31,4 +31,10 @@ pub fn Policy.rates(self) -> Rates {
 // A tray that's gone isn't opened, so it's free.
 pub fn Rates.tray(self, pieces: Pieces) -> Int {
   if pieces == 0 { 0 } else { @open + @clean * pieces }
+}
+
+// The most pieces that are no dearer to wrap than a tray of this size is to open.
+pub fn Rates.break_even(self, pieces: Pieces) -> Pieces {
+  if @wrapped_piece == 0 { return max_pieces }
+  Pieces(min(@tray(pieces) / @wrapped_piece, max_pieces))
 }

@@ -1,5 +1,8 @@
 // Proposes changes until none is accepted. It ends because each one saves at least a cent.
 import parallel
+import ./batches { in_batches }
+import ./choice { Chooser }
+import ./needs { Needs }
 import ./draft { Change, Draft }
 import ./grid { Grid }
 import ./hospital { ProcedureId, TrayId }
@@ -36,9 +39,11 @@ fn trim_trays(edit draft: Draft, trimming: Trimming) {
 
 // Compares every procedure with every tray.
 fn rechoose_trays(edit draft: Draft) {
-  rates = draft.policy.rates()
-  choices = parallel.filled_by(draft.opened.size, id => {
-    draft.shelf.cheaper(draft.needs(id), draft.case_costs[id], [], rates)
+  choices = in_batches(draft.opened.size, 64, (start, end) => {
+    var chooser = Chooser.new(draft.shelf)
+    List.filled_by(end - start, at => {
+      chooser.cheaper(Needs.of(draft.needs(start + at)), draft.case_costs[start + at], [])
+    })
   })
 
   for id, found in choices {
@@ -78,12 +83,12 @@ fn retire_trays(edit draft: Draft) {
 
 // Sends each of the tray's openers to the best of the other trays.
 fn retirement(draft: Draft, tray: TrayId) -> Change {
-  rates = draft.policy.rates()
+  var chooser = Chooser.new(draft.shelf)
   var change = Change { action: :retire(tray) }
   for id in draft.openers[tray] {
     others = draft.opened[id].filter(other => other != tray)
-    ceiling = draft.shelf.case_cost(draft.needs(id), others, rates)
-    if draft.shelf.cheaper(draft.needs(id), ceiling, [tray], rates) is some(choice) {
+    ceiling = draft.shelf.case_cost(draft.needs(id), others)
+    if chooser.cheaper(Needs.of(draft.needs(id)), ceiling, [tray]) is some(choice) {
       change.opened[id] = choice.trays
     }
   }
