@@ -1,10 +1,11 @@
 // The plan while it's being improved. Other modules only propose changes, and `accept` decides.
 import ./batches { in_batches }
 import ./choice { Chooser }
-import ./needs { Needs }
+import ./needs { Needs, Vector }
 import ./hospital { Hospital, ProcedureId, TrayId }
 import ./kit { Kit }
 import ./policy { Policy, YearlyCents }
+import ./setup { Setup }
 import ./shelf { Shelf }
 import ./tally { Layout }
 
@@ -28,38 +29,65 @@ pub type Draft {
   pub readonly hospital: read Hospital,
   pub readonly policy: Policy,
   pub readonly shelf: Shelf,
+  pub readonly setups: List<Setup>,               // by procedure
   pub readonly sources: List<List<TrayId>>,       // by tray: today's trays that it's made from
-  pub readonly openers: List<List<ProcedureId>>,  // by tray
-  pub readonly opened: List<List<TrayId>>,        // by procedure
-  pub readonly case_costs: List<Int>,             // by procedure
+  pub readonly openers: List<List<ProcedureId>>,  // by tray, in no order
+  // By procedure: the order in which changes last affected them. Sums of floats follow it.
+  turns: List<Int>,
+  next_turn: Int,
   pub readonly steps: List<Step> = [],
 }
   claim every step in @steps { step.saving > 0 }
 
 // Starts from today's trays, with nothing wrapped separately that a tray could supply.
 pub fn Draft.of_today(hospital: Hospital, policy: Policy) -> Draft {
-  rates = policy.rates()
-  shelf = Shelf.of(hospital.instruments.size, hospital.trays.map(tray => copy tray.contents), rates)
-  opened = in_batches(hospital.procedures.size, 32, (start, end) => {
+  trays = hospital.trays.map(tray => copy tray.contents)
+  shelf = Shelf.of(hospital.instruments.size, trays, policy.rates())
+  setups = in_batches(hospital.procedures.size, 32, (start, end) => {
     var chooser = Chooser.new(shelf)
-    hospital.procedures[start..end].map(procedure => chooser.cover(Needs.of(procedure.needs)))
+    hospital.procedures[start..end].map(procedure => {
+      needs = Needs.of(procedure.needs)
+      opened = chooser.cover(needs)
+      Setup.of(needs, procedure.per_year, opened, shelf)
+    })
   })
 
   var openers = List.filled_by(hospital.trays.size, _ => List<ProcedureId>())
-  var case_costs = List<Int>()
-  for id, procedure in hospital.procedures {
-    for tray in opened[id] { openers[tray].push(id) }
-    case_costs.push(shelf.case_cost(procedure.needs, opened[id]))
+  for id, setup in setups {
+    for tray in setup.opened { openers[tray].push(id) }
   }
 
   sources = List.filled_by(hospital.trays.size, tray => List.filled(1, TrayId(tray)))
-  Draft { hospital, policy, shelf, sources, openers, opened, case_costs }
+  turns = List.filled_by(setups.size, id => Int(id))
+  Draft { hospital, policy, shelf, setups, sources, openers, turns, next_turn: turns.size }
 }
 
-pub fn Draft.layout(self) -> Layout { Layout { trays: @shelf.trays, opened: @opened } }
+pub fn Draft.layout(self) -> Layout {
+  Layout { trays: @shelf.trays, opened: @setups.map(setup => copy setup.opened) }
+}
+
 pub fn Draft.needs(self, id: ProcedureId) -> read Kit { @hospital.procedures[id].needs }
-pub fn Draft.per_year(self, id: ProcedureId) -> Int { @hospital.procedures[id].per_year }
-pub fn Draft.is_kept(self, tray: TrayId) -> Bool { not @shelf.trays[tray].is_empty() }
+pub fn Draft.per_year(self, id: ProcedureId) -> Int { @setups[id].per_year }
+pub fn Draft.is_kept(self, tray: TrayId) -> Bool { @shelf.pieces[tray] > 0 }
+
+pub fn Draft.in_turn(self, take procedures: List<ProcedureId>) -> List<ProcedureId> {
+  procedures.sort_by_int(id => @turns[id])
+  procedures
+}
+
+// Returns those who open any of these trays: the first tray's in turn, and then the second's.
+pub fn Draft.openers_in_turn(self, trays: [TrayId]) -> List<ProcedureId> {
+  var all = List<ProcedureId>()
+  for at, tray in trays {
+    all.append(@in_turn(@openers[tray].filter(id => at == 0 or not @opens(id, trays[0]))))
+  }
+
+  all
+}
+
+pub inline fn Draft.opens(self, id: ProcedureId, tray: TrayId) -> Bool {
+  @setups[id].opened.has(tray)
+}
 
 // Makes the change if it lowers the yearly cost and packs no tray over the weight limit.
 pub fn Draft.accept(edit self, change: Change) -> ignorable Bool {
@@ -70,20 +98,14 @@ pub fn Draft.accept(edit self, change: Change) -> ignorable Bool {
   saving = @saving(change)
   if saving <= 0 { return false }
 
-  affected = @affected_by(change)
-  for tray in change.action.trays() { @shelf.replace(tray, change.contents_of(tray)) }
-  if change.action is :merge(kept, absorbed) {
-    @sources[kept].append(replace(edit @sources[absorbed], []))
-  }
-
-  for id, trays in affected { @reopen(id, trays) }
+  @apply(change)
   @steps.push(Step { action: change.action, saving })
   true
 }
 
 // Returns how much the change would lower the total yearly cost. It's negative for a rise.
 pub fn Draft.saving(self, change: Change) -> YearlyCents {
-  rates = @policy.rates()
+  rates = @shelf.rates
   touched = change.action.trays()
   var saving: YearlyCents = 0
   for tray in touched {
@@ -91,38 +113,71 @@ pub fn Draft.saving(self, change: Change) -> YearlyCents {
     saving += trays_saved * @policy.upkeep.units
   }
 
-  for id, trays in @affected_by(change) {
-    var missing = copy @needs(id), cost = 0
+  var missing = List<Vector>()
+  for id, trays in change.opened {
+    setup = @setups[id]
+    missing.clear()
+    missing.extend(setup.needs.required)
+    var cost = 0, left = setup.needs.pieces
     for tray in trays {
       contents = if touched.has(tray) { change.contents_of(tray) } else { @shelf.trays[tray] }
       cost += rates.tray(contents.pieces)
-      missing = missing.minus(contents)
+      left = setup.needs.subtract(contents, edit missing)
     }
 
-    cost += rates.wrapped_piece * missing.pieces
-    saving += i128(@per_year(id)) * (@case_costs[id] - cost)
+    saving += i128(setup.per_year) * (setup.cost - cost - rates.wrapped_piece * left)
+  }
+
+  // The rest go on opening the same trays. Only the first that's touched can have any contents.
+  for at, tray in touched {
+    for id in @openers[tray] {
+      if change.opened.has(id) or (at > 0 and @opens(id, touched[0])) { continue }
+      setup = @setups[id]
+      cost = setup.cost_with(@shelf, touched, change.contents_of(tray))
+      saving += i128(setup.per_year) * (setup.cost - cost)
+    }
   }
 
   saving
 }
 
-// Returns each procedure whose cost may change, with the trays that it would open.
-fn Draft.affected_by(self, change: Change) -> Map<ProcedureId, List<TrayId>> {
-  var affected = copy change.opened
-  for tray in change.action.trays() {
-    for id in @openers[tray] {
-      if not affected.has(id) { affected[id] = @opened[id] }
+fn Draft.apply(edit self, change: Change) {
+  touched = change.action.trays()
+  var others = @openers_in_turn(touched)
+  others.retain(id => not change.opened.has(id))
+  for tray in touched { @shelf.replace(tray, change.contents_of(tray)) }
+  if change.action is :merge(kept, absorbed) { @sources[kept].append(@sources[absorbed].take()) }
+
+  for id, trays in change.opened { @reopen(id, trays) }
+  for id in others {
+    if change.action is :trim(tray) and @is_kept(tray) {
+      _ = @setups[id].refresh(tray, @shelf)
+      @take_turn(id)
+    } else {
+      @reopen(id, @setups[id].opened)
     }
   }
-
-  affected
 }
 
 fn Draft.reopen(edit self, id: ProcedureId, trays: [TrayId]) {
-  for tray in @opened[id] { @openers[tray].retain(opener => opener != id) }
-  @opened[id] = trays.filter(tray => @is_kept(tray)).sorted()
-  for tray in @opened[id] { @openers[tray].push(id) }
-  @case_costs[id] = @shelf.case_cost(@needs(id), @opened[id])
+  opened = trays.filter(tray => @is_kept(tray))
+  for tray in @setups[id].opened {
+    if opened.has(tray) { continue }
+    at = @openers[tray].find(id) else panic("a tray lists its openers")
+    @openers[tray].swap_remove(at)
+  }
+
+  for tray in opened {
+    if not @opens(id, tray) { @openers[tray].push(id) }
+  }
+
+  @setups[id].open(opened, @shelf)
+  @take_turn(id)
+}
+
+fn Draft.take_turn(edit self, id: ProcedureId) {
+  @turns[id] = @next_turn
+  @next_turn += 1
 }
 
 // The trays whose contents it changes.

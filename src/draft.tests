@@ -41,7 +41,8 @@ test "a change that costs the same is refused, and one that saves a cent is acce
   var draft = Draft.of_today(hospital, Policy { wrap: 0, upkeep: 0.01, open: 0 })
   expect draft.saving(trim) == 0 and not draft.accept(trim)
   expect draft.accept(Change { action: :retire(0) })
-  expect draft.steps == [Step { action: :retire(0), saving: 1 }] and draft.opened[0].is_empty()
+  expect draft.steps == [Step { action: :retire(0), saving: 1 }]
+    and draft.setups[0].opened.is_empty()
 }
 
 test "a merger is accepted at the weight limit, and refused a gram over it" {
@@ -52,5 +53,5 @@ test "a merger is accepted at the weight limit, and refused a gram over it" {
 
   var within = Draft.of_today(hospital, Policy { max_grams: 500 })
   expect within.accept(merger)
-  expect within.opened[0] == [0] and within.sources[0] == [0, 1] and not within.is_kept(1)
+  expect within.setups[0].opened == [0] and within.sources[0] == [0, 1] and not within.is_kept(1)
 }

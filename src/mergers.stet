@@ -35,12 +35,12 @@ fn best_partners(draft: Draft, tray: TrayId, cases: [F64]) -> List<TrayId> {
 
   // A partner helps if it's opened in the same cases, or if it has what those cases get wrapped.
   var together = List.filled(cases.size, 0.0), unwrapping = List.filled(cases.size, 0.0)
-  for id in draft.openers[tray] {
+  for id in draft.openers_in_turn([tray]) {
     per_year = F64(draft.per_year(id))
-    for other in draft.opened[id] { together[other] += per_year }
+    for other in draft.setups[id].opened { together[other] += per_year }
     benefit = (clean + wrap) * per_year - clean * cases[tray]
     if benefit <= 0.0 { continue }
-    for other, overlap in shelf.overlaps(shelf.missing(draft.needs(id), draft.opened[id])) {
+    for other, overlap in shelf.overlaps(shelf.missing(draft.needs(id), draft.setups[id].opened)) {
       unwrapping[other] += benefit * F64(overlap)
     }
   }
@@ -76,7 +76,7 @@ pub fn merger(draft: Draft, all_needs: Grid, a: TrayId, b: TrayId) -> Change? {
   if not draft.is_kept(a) or not draft.is_kept(b) { return none }
   (shelf, rates) = (draft.shelf, draft.policy.rates())
   (kept, absorbed) = if prominence(draft, a) >= prominence(draft, b) { (a, b) } else { (b, a) }
-  openers = draft.openers[a] + draft.openers[b].filter(id => not draft.opened[id].has(a))
+  openers = draft.openers_in_turn([a, b])
   contents = repack(draft, [a, b], openers, :costly)
   if contents.is_empty() { return none }
   tray_cost = rates.tray(contents.pieces)
@@ -84,7 +84,7 @@ pub fn merger(draft: Draft, all_needs: Grid, a: TrayId, b: TrayId) -> Change? {
   // Those who open either tray now open the merged one, unless they're better off without it.
   var opened = Map<ProcedureId, List<TrayId>>()
   for id in openers {
-    others = draft.opened[id].filter(tray => tray != a and tray != b)
+    others = draft.setups[id].opened.filter(tray => tray != a and tray != b)
     missing = shelf.missing(draft.needs(id), others)
     supplied = missing.pieces - missing.minus(contents).pieces
     opened[id] = if tray_cost < rates.wrapped_piece * supplied { others + [kept] } else { others }
@@ -93,8 +93,8 @@ pub fn merger(draft: Draft, all_needs: Grid, a: TrayId, b: TrayId) -> Change? {
   var sparer = Sparer.new()
   for id in likely_newcomers(draft, all_needs, contents, [a, b]) {
     rest = Needs.of(draft.needs(id).minus(contents))
-    choice = sparer.without_spare_trays(shelf, rest, draft.opened[id], rates.wrapped_piece)
-    if tray_cost + choice.cost < draft.case_costs[id] { opened[id] = choice.trays + [kept] }
+    choice = sparer.without_spare_trays(shelf, rest, draft.setups[id].opened, rates.wrapped_piece)
+    if tray_cost + choice.cost < draft.setups[id].cost { opened[id] = choice.trays + [kept] }
   }
 
   change = Change { action: :merge(kept, absorbed), contents, opened }
@@ -119,7 +119,8 @@ fn likely_newcomers(
   for id, overlap in overlaps {
     if tray_cost >= rates.wrapped_piece * overlap { continue }
     least_cost = tray_cost + rates.clean * (draft.needs(id).pieces - overlap)
-    if least_cost < draft.case_costs[id] and not draft.opened[id].any(tray => replaced.has(tray)) {
+    if least_cost < draft.setups[id].cost
+        and not draft.setups[id].opened.any(tray => replaced.has(tray)) {
       newcomers.push(id)
     }
   }

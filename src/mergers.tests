@@ -34,7 +34,7 @@ test "an unopened tray with nothing to add is retired, and not called a merger" 
 test "a procedure that opens neither tray is moved to the merged one if that's cheaper" {
   hospital = hospital_of([[8], [0, 8], [8, 8, 5]], [(10, [8]), (10, [0, 8]), (500, [8, 8])])
   draft = Draft.of_today(hospital, Policy {})
-  expect draft.opened == [[0], [1], [2]]
+  expect draft.layout().opened == [[0], [1], [2]]
   all_needs = Grid.of(8, 3, id => draft.needs(id))
   change = merger(draft, all_needs, 0, 1) else panic("the merger saves money")
   expect change.contents == kit_of([8, 8]) and change.opened[2] == [0]

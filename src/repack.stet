@@ -43,7 +43,7 @@ fn demands_on(draft: Draft, replaced: [TrayId], openers: [ProcedureId]) -> List<
   stock = stock_of(draft, replaced)
   var demands = List<Demand>()
   for id in openers {
-    others = draft.opened[id].filter(tray => not replaced.has(tray))
+    others = draft.setups[id].opened.filter(tray => not replaced.has(tray))
     for line in draft.shelf.missing(draft.needs(id), others).lines {
       available = stock.get(line.instrument) else continue
       quantity = Pieces(min(Int(line.quantity), available))

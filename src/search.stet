@@ -2,7 +2,6 @@
 import parallel
 import ./batches { in_batches }
 import ./choice { Chooser }
-import ./needs { Needs }
 import ./draft { Change, Draft }
 import ./grid { Grid }
 import ./hospital { ProcedureId, TrayId }
@@ -11,7 +10,7 @@ import ./policy { YearlyCents }
 import ./repack { Trimming, repack }
 
 pub fn improve(edit draft: Draft) {
-  all_needs = Grid.of(draft.hospital.instruments.size, draft.opened.size, id => draft.needs(id))
+  all_needs = Grid.of(draft.hospital.instruments.size, draft.setups.size, id => draft.needs(id))
 
   // At first some procedures open a whole tray for one instrument. A deeper trim now would fit the
   // tray to them, just before they stop opening it.
@@ -39,10 +38,10 @@ fn trim_trays(edit draft: Draft, trimming: Trimming) {
 
 // Compares every procedure with every tray.
 fn rechoose_trays(edit draft: Draft) {
-  choices = in_batches(draft.opened.size, 64, (start, end) => {
+  choices = in_batches(draft.setups.size, 64, (start, end) => {
     var chooser = Chooser.new(draft.shelf)
     List.filled_by(end - start, at => {
-      chooser.cheaper(Needs.of(draft.needs(start + at)), draft.case_costs[start + at], [])
+      chooser.cheaper(draft.setups[start + at].needs, draft.setups[start + at].cost, [])
     })
   })
 
@@ -85,10 +84,9 @@ fn retire_trays(edit draft: Draft) {
 fn retirement(draft: Draft, tray: TrayId) -> Change {
   var chooser = Chooser.new(draft.shelf)
   var change = Change { action: :retire(tray) }
-  for id in draft.openers[tray] {
-    others = draft.opened[id].filter(other => other != tray)
-    ceiling = draft.shelf.case_cost(draft.needs(id), others)
-    if chooser.cheaper(Needs.of(draft.needs(id)), ceiling, [tray]) is some(choice) {
+  for id in draft.openers_in_turn([tray]) {
+    ceiling = draft.setups[id].cost_without(draft.shelf, [tray])
+    if chooser.cheaper(draft.setups[id].needs, ceiling, [tray]) is some(choice) {
       change.opened[id] = choice.trays
     }
   }

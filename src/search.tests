@@ -14,6 +14,7 @@ fn expect_plain_steps(hospital: Hospital, policy: Policy) {
   plain_search.improve(edit plain)
   expect draft.steps == plain.steps
   expect draft.layout() == plain.layout() and draft.sources == plain.sources
+  for tray, openers in plain.openers { expect draft.openers_in_turn([tray]) == openers }
 }
 
 test "in a tiny hospital, the search takes the plain search's steps" (seed: Int) {

@@ -54,7 +54,3 @@ pub fn Shelf.missing(self, needs: Kit, opened: [TrayId]) -> Kit {
   for tray in opened[1..] { missing = missing.minus(@trays[tray]) }
   missing
 }
-
-pub fn Shelf.case_cost(self, needs: Kit, opened: [TrayId]) -> Int {
-  opened.sum(tray => @cost(tray)) + @rates.wrapped_piece * @missing(needs, opened).pieces
-}
