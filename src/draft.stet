@@ -3,7 +3,7 @@ import ./batches { in_batches }
 import ./choice { Chooser }
 import ./needs { Needs, Vector }
 import ./hospital { Hospital, ProcedureId, TrayId }
-import ./kit { Kit }
+import ./kit { Kit, Line, merge_lines }
 import ./policy { Policy, YearlyCents }
 import ./setup { Setup }
 import ./shelf { Shelf }
@@ -31,7 +31,11 @@ pub type Draft {
   pub readonly shelf: Shelf,
   pub readonly setups: List<Setup>,               // by procedure
   pub readonly sources: List<List<TrayId>>,       // by tray: today's trays that it's made from
+  pub readonly stocks: List<List<Line>>,          // by tray: all that its sources hold
   pub readonly openers: List<List<ProcedureId>>,  // by tray, in no order
+  // By tray: how many steps had been taken when it, its openers or what their trays supply to them
+  // last changed. Nothing else decides how it's best packed.
+  pub readonly changed_at: List<Size>,
   // By procedure: the order in which changes last affected them. Sums of floats follow it.
   turns: List<Int>,
   next_turn: Int,
@@ -59,7 +63,18 @@ pub fn Draft.of_today(hospital: Hospital, policy: Policy) -> Draft {
 
   sources = List.filled_by(hospital.trays.size, tray => List.filled(1, TrayId(tray)))
   turns = List.filled_by(setups.size, id => Int(id))
-  Draft { hospital, policy, shelf, setups, sources, openers, turns, next_turn: turns.size }
+  Draft {
+    hospital,
+    policy,
+    shelf,
+    setups,
+    sources,
+    stocks: hospital.trays.map(tray => copy tray.contents.lines),
+    openers,
+    changed_at: List.filled(hospital.trays.size, Size(0)),
+    turns,
+    next_turn: turns.size,
+  }
 }
 
 pub fn Draft.layout(self) -> Layout {
@@ -98,8 +113,8 @@ pub fn Draft.accept(edit self, change: Change) -> ignorable Bool {
   saving = @saving(change)
   if saving <= 0 { return false }
 
-  @apply(change)
   @steps.push(Step { action: change.action, saving })
+  @apply(change)
   true
 }
 
@@ -145,13 +160,22 @@ fn Draft.apply(edit self, change: Change) {
   touched = change.action.trays()
   var others = @openers_in_turn(touched)
   others.retain(id => not change.opened.has(id))
-  for tray in touched { @shelf.replace(tray, change.contents_of(tray)) }
-  if change.action is :merge(kept, absorbed) { @sources[kept].append(@sources[absorbed].take()) }
+  for tray in touched {
+    @shelf.replace(tray, change.contents_of(tray))
+    @changed_at[tray] = @steps.size
+  }
+
+  if change.action is :merge(kept, absorbed) {
+    @sources[kept].append(@sources[absorbed].take())
+    var stock = List<Line>()
+    merge_lines(@stocks[kept], @stocks[absorbed], line => stock.push(line))
+    (@stocks[kept], @stocks[absorbed]) = (stock, [])
+  }
 
   for id, trays in change.opened { @reopen(id, trays) }
   for id in others {
     if change.action is :trim(tray) and @is_kept(tray) {
-      _ = @setups[id].refresh(tray, @shelf)
+      if @setups[id].refresh(tray, @shelf) { @note_new_supplies(id) }
       @take_turn(id)
     } else {
       @reopen(id, @setups[id].opened)
@@ -171,8 +195,14 @@ fn Draft.reopen(edit self, id: ProcedureId, trays: [TrayId]) {
     if not @opens(id, tray) { @openers[tray].push(id) }
   }
 
+  @note_new_supplies(id)
   @setups[id].open(opened, @shelf)
+  @note_new_supplies(id)
   @take_turn(id)
+}
+
+fn Draft.note_new_supplies(edit self, id: ProcedureId) {
+  for tray in @setups[id].opened { @changed_at[tray] = @steps.size }
 }
 
 fn Draft.take_turn(edit self, id: ProcedureId) {

@@ -18,7 +18,9 @@ pub fn Kit.empty() -> Kit { Kit { lines: [], pieces: 0 } }
 
 // Adds up lines that are in any order. Returns none if they come to more than max_pieces.
 pub fn Kit.of(lines: [Line]) -> Kit? {
-  _ = try Pieces.of(lines.sum(line => Int(line.quantity)))
+  total = try Pieces.of(lines.sum(line => Int(line.quantity)))
+  if is_in_order(lines) { return Kit { lines, pieces: total } }
+
   var merged = List<Line>()
   for line in lines.sorted_by(line => line.instrument) {
     if line.quantity == 0 { continue }
@@ -31,6 +33,33 @@ pub fn Kit.of(lines: [Line]) -> Kit? {
 
   pieces = Pieces(merged.sum(line => Int(line.quantity)))
   Kit { lines: merged, pieces }
+}
+
+// Whether the lines are already as a kit keeps them.
+fn is_in_order(lines: [Line]) -> Bool {
+  var least = 0
+  for line in lines {
+    if line.instrument < least or line.quantity == 0 { return false }
+    least = Int(line.instrument) + 1
+  }
+
+  true
+}
+
+// Passes `visit` the sum of two lists that are in order of instrument. No kit can take more than
+// max_pieces of anything, so a larger quantity is given as that.
+pub inline fn merge_lines(a: [Line], b: [Line], visit: fn(Line)) {
+  var i: Size = 0, j: Size = 0
+  while i < a.size and j < b.size {
+    instrument = min(a[i].instrument, b[j].instrument)
+    (in_a, in_b) = (Int(a[i].instrument == instrument), Int(b[j].instrument == instrument))
+    quantity = Pieces(min(in_a * a[i].quantity + in_b * b[j].quantity, max_pieces))
+    visit(Line { instrument, quantity })
+    i += in_a
+    j += in_b
+  }
+
+  for line in if i < a.size { a[i..] } else { b[j..] } { visit(line) }
 }
 
 pub fn Kit.is_empty(self) -> Bool { @pieces == 0 }

@@ -9,7 +9,7 @@ import ./grid { Grid }
 import ./hospital { ProcedureId, TrayId }
 import ./kit { Kit }
 import ./needs { Needs }
-import ./repack { repack }
+import ./repack { Packer }
 import ./spares { Sparer }
 
 const partners_per_tray = 8
@@ -72,12 +72,12 @@ fn upkeep_at_stake(draft: Draft, tray: TrayId) -> Int {
 
 // Returns the merger of two trays, if it saves more than retiring an unopened one of them would.
 // `all_needs` has a column for each procedure.
-pub fn merger(draft: Draft, all_needs: Grid, a: TrayId, b: TrayId) -> Change? {
+pub fn merger(draft: Draft, edit packer: Packer, all_needs: Grid, a: TrayId, b: TrayId) -> Change? {
   if not draft.is_kept(a) or not draft.is_kept(b) { return none }
   (shelf, rates) = (draft.shelf, draft.policy.rates())
   (kept, absorbed) = if prominence(draft, a) >= prominence(draft, b) { (a, b) } else { (b, a) }
   openers = draft.openers_in_turn([a, b])
-  contents = repack(draft, [a, b], openers, :costly)
+  contents = packer.repack(draft, [a, b], :costly)
   if contents.is_empty() { return none }
   tray_cost = rates.tray(contents.pieces)
 

@@ -36,7 +36,8 @@ test "a procedure that opens neither tray is moved to the merged one if that's c
   draft = Draft.of_today(hospital, Policy {})
   expect draft.layout().opened == [[0], [1], [2]]
   all_needs = Grid.of(8, 3, id => draft.needs(id))
-  change = merger(draft, all_needs, 0, 1) else panic("the merger saves money")
+  var packer = Packer.new(draft)
+  change = merger(draft, edit packer, all_needs, 0, 1) else panic("the merger saves money")
   expect change.contents == kit_of([8, 8]) and change.opened[2] == [0]
 }
 

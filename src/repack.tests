@@ -4,9 +4,14 @@ import ./hospital { Hospital }
 import ./policy { Policy }
 import ./samples { hospital_of, kit_of, random_hospital, random_policy }
 
+fn repack(draft: Draft, replaced: [TrayId], trimming: Trimming) -> Kit {
+  var packer = Packer.new(draft)
+  packer.repack(draft, replaced, trimming)
+}
+
 fn trimmed(hospital: Hospital, policy: Policy, trimming: Trimming) -> Kit {
   draft = Draft.of_today(hospital, policy)
-  repack(draft, [0], draft.openers[0], trimming)
+  repack(draft, [0], trimming)
 }
 
 test "what nobody needs comes off, and then what's cheaper to wrap" {
@@ -35,7 +40,7 @@ test "under a weight limit, the pieces with the most benefit per gram stay" {
 test "two full trays are packed into no more pieces than one can hold" {
   hospital = hospital_of([[65_535], [0, 65_535]], [(1, [65_535]), (1, [0, 65_535])])
   draft = Draft.of_today(hospital, Policy { max_grams: u32.max_value() })
-  expect repack(draft, [0, 1], [0, 1], :costly).pieces == 65_535
+  expect repack(draft, [0, 1], :costly) == kit_of([65_535])
 }
 
 test "with no weight limit, no other quantity of any instrument is cheaper" (seed: Int) {
@@ -43,7 +48,7 @@ test "with no weight limit, no other quantity of any instrument is cheaper" (see
   hospital = random_hospital(edit rng)
   if hospital.trays.is_empty() { return }
   draft = Draft.of_today(hospital, Policy { ..random_policy(edit rng), max_grams: 99_999 })
-  best = repack(draft, [0], draft.openers[0], :costly)
+  best = repack(draft, [0], :costly)
   if best.is_empty() { return }
 
   saving = draft.saving(Change { action: :trim(0), contents: best })

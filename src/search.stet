@@ -7,19 +7,26 @@ import ./grid { Grid }
 import ./hospital { ProcedureId, TrayId }
 import ./mergers { merger, promising_pairs }
 import ./policy { YearlyCents }
-import ./repack { Trimming, repack }
+import ./repack { Packer, Trimming }
 
 pub fn improve(edit draft: Draft) {
   all_needs = Grid.of(draft.hospital.instruments.size, draft.setups.size, id => draft.needs(id))
 
   // At first some procedures open a whole tray for one instrument. A deeper trim now would fit the
   // tray to them, just before they stop opening it.
-  trim_trays(edit draft, :unneeded)
+  var packer = Packer.new(draft)
+  for tray in 0..draft.shelf.trays.size { trim(edit draft, edit packer, tray, :unneeded) }
 
+  // By tray: how many steps had been taken when it was last tried.
+  var trimmed_at = List.filled(draft.shelf.trays.size, -1)
   loop {
     steps_before = draft.steps.size
     rechoose_trays(edit draft)
-    trim_trays(edit draft, :costly)
+    for tray, edit tried_at in trimmed_at {
+      if draft.changed_at[tray] <= tried_at { continue }
+      trim(edit draft, edit packer, tray, :costly)
+      tried_at = draft.steps.size
+    }
 
     // Mergers and retirements can't be undone, so they wait until nothing else helps.
     if draft.steps.size == steps_before { merge_trays(edit draft, all_needs) }
@@ -28,12 +35,10 @@ pub fn improve(edit draft: Draft) {
   }
 }
 
-fn trim_trays(edit draft: Draft, trimming: Trimming) {
-  for tray in 0..draft.shelf.trays.size {
-    contents = repack(draft, [tray], draft.openers[tray], trimming)
-    if contents.is_empty() or contents == draft.shelf.trays[tray] { continue }
-    draft.accept(Change { action: :trim(tray), contents })
-  }
+fn trim(edit draft: Draft, edit packer: Packer, tray: TrayId, trimming: Trimming) {
+  contents = packer.repack(draft, [tray], trimming)
+  if contents.is_empty() or contents == draft.shelf.trays[tray] { return }
+  draft.accept(Change { action: :trim(tray), contents })
 }
 
 // Compares every procedure with every tray.
@@ -54,14 +59,22 @@ fn rechoose_trays(edit draft: Draft) {
 
 fn merge_trays(edit draft: Draft, all_needs: Grid) {
   pairs = promising_pairs(draft)
-  savings = parallel.map(pairs, ((a, b)) => {
-    if merger(draft, all_needs, a, b) is some(change) { draft.saving(change) } else { 0 }
+  savings = in_batches(pairs.size, 32, (start, end) => {
+    var packer = Packer.new(draft)
+    pairs[start..end].map(((a, b)) => {
+      if merger(draft, edit packer, all_needs, a, b) is some(change) {
+        draft.saving(change)
+      } else {
+        0
+      }
+    })
   })
 
+  var packer = Packer.new(draft)
   for at in best_first(savings) {
     // An earlier merger may have changed these trays or their openers, so it's worked out again.
     (a, b) = pairs[at]
-    if merger(draft, all_needs, a, b) is some(change) { draft.accept(change) }
+    if merger(draft, edit packer, all_needs, a, b) is some(change) { draft.accept(change) }
   }
 }
 
