@@ -22,6 +22,9 @@ type Goal = cheapest | cover
 // One search's state. Its lists are used again by the next.
 pub type Chooser {
   shelf: read Shelf,
+  // What the last search showed: no tray that's added to the shelf could make its answer cheaper,
+  // unless it costs less than this for each needed piece. It's infinite if the work ran out.
+  pub readonly threshold: F64 = 0.0,
   goal: Goal = :cheapest,
   wrapped_piece: Int = 0,
   ceiling: Int = 0,  // the cost to beat
@@ -80,7 +83,7 @@ fn Chooser.best_value(edit self, needs: Needs, missing: [Vector], opened: [TrayI
 }
 
 fn Chooser.search(edit self, needs: Needs, ceiling: Int, barred: [TrayId], work: Int) -> Choice? {
-  (@ceiling, @work_left, @best) = (ceiling, work, none)
+  (@ceiling, @work_left, @best, @threshold) = (ceiling, work, none, 0.0)
   @missing.clear()
   @missing.extend(needs.required)
   if @terms(needs.pieces, 0) is some(terms) {
@@ -116,7 +119,11 @@ fn Chooser.branch(edit self, needs: Needs, missing: Pieces, spent: Int) {
   (start, size) = (depth * needs.size(), needs.size())
   var at: Size = 0
   while @could_do_better(at, missing, spent) {
-    if @work_left <= 0 { return }
+    if @work_left <= 0 {
+      @threshold = F64.infinity()
+      return
+    }
+
     offer = @offers[depth].ranked[at]
     at += 1
     later = @offers[depth].count - at
@@ -148,7 +155,11 @@ fn Chooser.could_do_better(edit self, first: Size, missing: Pieces, spent: Int) 
   depth = @opened.size
   var room = @ceiling - spent, left = Int(missing), at = first
   while room > 0 {
-    if at == @offers[depth].count { return @wrapped_piece * left < room }
+    if at == @offers[depth].count {
+      if @wrapped_piece * left < room { return true }
+      break
+    }
+
     if at == @offers[depth].ranked.size {
       if F64(left) > F64(room) * @offers[depth].rest_below * 1.001 { break }
       @offers[depth].rank_more(@shelf, @offers[..depth])
@@ -160,6 +171,11 @@ fn Chooser.could_do_better(edit self, first: Size, missing: Pieces, spent: Int) 
     if offer.cost * left / offer.overlap >= room { break }
     if offer.overlap >= left { return true }
     (room, left, at) = (room - offer.cost, left - offer.overlap, at + 1)
+  }
+
+  // The answer would be the same with any more offers that are no cheaper by the piece than this.
+  if room > 0 and @ceiling - spent > @shelf.rates.open + @shelf.rates.clean * missing {
+    @threshold = max(@threshold, F64(room) / F64(left))
   }
 
   false

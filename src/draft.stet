@@ -36,6 +36,8 @@ pub type Draft {
   // By tray: how many steps had been taken when it, its openers or what their trays supply to them
   // last changed. Nothing else decides how it's best packed.
   pub readonly changed_at: List<Size>,
+  // By procedure: the same, for its choice of trays, what they supply, or a rise in its cost.
+  pub readonly disturbed_at: List<Size>,
   // By procedure: the order in which changes last affected them. Sums of floats follow it.
   turns: List<Int>,
   next_turn: Int,
@@ -72,6 +74,7 @@ pub fn Draft.of_today(hospital: Hospital, policy: Policy) -> Draft {
     stocks: hospital.trays.map(tray => copy tray.contents.lines),
     openers,
     changed_at: List.filled(hospital.trays.size, Size(0)),
+    disturbed_at: List.filled(setups.size, Size(0)),
     turns,
     next_turn: turns.size,
   }
@@ -175,7 +178,9 @@ fn Draft.apply(edit self, change: Change) {
   for id, trays in change.opened { @reopen(id, trays) }
   for id in others {
     if change.action is :trim(tray) and @is_kept(tray) {
+      cost = @setups[id].cost
       if @setups[id].refresh(tray, @shelf) { @note_new_supplies(id) }
+      if @setups[id].cost > cost { @disturbed_at[id] = @steps.size }
       @take_turn(id)
     } else {
       @reopen(id, @setups[id].opened)
@@ -202,6 +207,7 @@ fn Draft.reopen(edit self, id: ProcedureId, trays: [TrayId]) {
 }
 
 fn Draft.note_new_supplies(edit self, id: ProcedureId) {
+  @disturbed_at[id] = @steps.size
   for tray in @setups[id].opened { @changed_at[tray] = @steps.size }
 }
 

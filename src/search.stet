@@ -1,5 +1,4 @@
 // Proposes changes until none is accepted. It ends because each one saves at least a cent.
-import parallel
 import ./batches { in_batches }
 import ./choice { Chooser }
 import ./draft { Change, Draft }
@@ -7,6 +6,7 @@ import ./grid { Grid }
 import ./hospital { ProcedureId, TrayId }
 import ./mergers { merger, promising_pairs }
 import ./policy { YearlyCents }
+import ./rechoice { Rechooser }
 import ./repack { Packer, Trimming }
 
 pub fn improve(edit draft: Draft) {
@@ -19,9 +19,10 @@ pub fn improve(edit draft: Draft) {
 
   // By tray: how many steps had been taken when it was last tried.
   var trimmed_at = List.filled(draft.shelf.trays.size, -1)
+  var rechooser = Rechooser.new(draft, all_needs)
   loop {
     steps_before = draft.steps.size
-    rechoose_trays(edit draft)
+    rechooser.rechoose(edit draft, all_needs)
     for tray, edit tried_at in trimmed_at {
       if draft.changed_at[tray] <= tried_at { continue }
       trim(edit draft, edit packer, tray, :costly)
@@ -30,7 +31,7 @@ pub fn improve(edit draft: Draft) {
 
     // Mergers and retirements can't be undone, so they wait until nothing else helps.
     if draft.steps.size == steps_before { merge_trays(edit draft, all_needs) }
-    if draft.steps.size == steps_before { retire_trays(edit draft) }
+    if draft.steps.size == steps_before { retire_trays(edit draft, rechooser) }
     if draft.steps.size == steps_before { return }
   }
 }
@@ -39,22 +40,6 @@ fn trim(edit draft: Draft, edit packer: Packer, tray: TrayId, trimming: Trimming
   contents = packer.repack(draft, [tray], trimming)
   if contents.is_empty() or contents == draft.shelf.trays[tray] { return }
   draft.accept(Change { action: :trim(tray), contents })
-}
-
-// Compares every procedure with every tray.
-fn rechoose_trays(edit draft: Draft) {
-  choices = in_batches(draft.setups.size, 64, (start, end) => {
-    var chooser = Chooser.new(draft.shelf)
-    List.filled_by(end - start, at => {
-      chooser.cheaper(draft.setups[start + at].needs, draft.setups[start + at].cost, [])
-    })
-  })
-
-  for id, found in choices {
-    choice = found else continue
-    opened = Map.of_pairs([(ProcedureId(id), choice.trays)])
-    draft.accept(Change { action: :rechoose(id), opened })
-  }
 }
 
 fn merge_trays(edit draft: Draft, all_needs: Grid) {
@@ -84,9 +69,13 @@ fn best_first(savings: [YearlyCents]) -> List<Size> {
   positions.filter(at => savings[at] > 0).sorted_by(at => -savings[at])
 }
 
-fn retire_trays(edit draft: Draft) {
-  savings =
-    parallel.filled_by(draft.shelf.trays.size, tray => draft.saving(retirement(draft, tray)))
+// Nothing has changed since the rechooser's last round.
+fn retire_trays(edit draft: Draft, rechooser: Rechooser) {
+  savings = in_batches(draft.shelf.trays.size, 8, (start, end) => {
+    var chooser = Chooser.new(draft.shelf)
+    List.filled_by(end - start, at => retirement_saving(draft, edit chooser, rechooser, start + at))
+  })
+
   for tray in best_first(savings) {
     // An earlier retirement may have sent more procedures to this tray, so it's worked out again.
     draft.accept(retirement(draft, tray))
@@ -95,14 +84,37 @@ fn retire_trays(edit draft: Draft) {
 
 // Sends each of the tray's openers to the best of the other trays.
 fn retirement(draft: Draft, tray: TrayId) -> Change {
-  var chooser = Chooser.new(draft.shelf)
-  var change = Change { action: :retire(tray) }
+  var chooser = Chooser.new(draft.shelf), change = Change { action: :retire(tray) }
   for id in draft.openers_in_turn([tray]) {
-    ceiling = draft.setups[id].cost_without(draft.shelf, [tray])
-    if chooser.cheaper(draft.setups[id].needs, ceiling, [tray]) is some(choice) {
+    setup = draft.setups[id]
+    ceiling = setup.cost_without(draft.shelf, [tray])
+    if chooser.cheaper(setup.needs, ceiling, [tray]) is some(choice) {
       change.opened[id] = choice.trays
     }
   }
 
   change
+}
+
+// Returns what `retirement` would save, or 0 if it wouldn't save anything.
+fn retirement_saving(
+  draft: Draft,
+  edit chooser: Chooser,
+  rechooser: Rechooser,
+  tray: TrayId,
+) -> YearlyCents {
+  if not draft.is_kept(tray) { return 0 }
+
+  // A settled procedure can only lose by it, and the busiest usually loses more than the upkeep.
+  openers = draft.openers[tray].sorted_by(id => (rechooser.is_settled(id), -draft.per_year(id)))
+  var saving: YearlyCents = draft.policy.upkeep.units
+  for id in openers {
+    if saving <= 0 and rechooser.is_settled(id) { break }
+    setup = draft.setups[id]
+    ceiling = setup.cost_without(draft.shelf, [tray])
+    cost = chooser.cheaper(setup.needs, ceiling, [tray])?.cost else ceiling
+    saving += i128(setup.per_year) * (setup.cost - cost)
+  }
+
+  max(saving, 0)
 }
