@@ -1,74 +1,14 @@
 // Proposes mergers of two trays.
-//
-// A large hospital has millions of pairs. Each tray is compared with all the others to estimate
-// what a merger would save, and only its likeliest partners are packed and tried on every
-// procedure.
-import parallel
 import ./draft { Change, Draft }
 import ./grid { Grid }
 import ./hospital { ProcedureId, TrayId }
 import ./kit { Kit }
 import ./needs { Needs }
+import ./partners { upkeep_at_stake }
 import ./repack { Packer }
 import ./spares { Sparer }
 
-const partners_per_tray = 8
 const newcomers_per_merger = 16
-
-// Returns each promising pair once, with the lower id first.
-pub fn promising_pairs(draft: Draft) -> List<(TrayId, TrayId)> {
-  cases = draft.openers.map(openers => F64(openers.sum(id => draft.per_year(id))))
-  var pairs = Set<(TrayId, TrayId)>()
-  for tray, partners in parallel.filled_by(cases.size, tray => best_partners(draft, tray, cases)) {
-    for partner in partners { pairs.add((min(tray, partner), max(tray, partner))) }
-  }
-
-  pairs.keys()
-}
-
-// `cases` is how often each tray is opened in a year. The estimates only rank the partners, so
-// floats are good enough.
-fn best_partners(draft: Draft, tray: TrayId, cases: [F64]) -> List<TrayId> {
-  if draft.openers[tray].is_empty() { return [] }
-  (shelf, policy) = (draft.shelf, draft.policy)
-  (clean, wrap) = (F64(policy.clean.units), F64(policy.wrap.units))
-
-  // A partner helps if it's opened in the same cases, or if it has what those cases get wrapped.
-  var together = List.filled(cases.size, 0.0), unwrapping = List.filled(cases.size, 0.0)
-  for id in draft.openers_in_turn([tray]) {
-    per_year = F64(draft.per_year(id))
-    for other in draft.setups[id].opened { together[other] += per_year }
-    benefit = (clean + wrap) * per_year - clean * cases[tray]
-    if benefit <= 0.0 { continue }
-    for other, overlap in shelf.overlaps(shelf.missing(draft.needs(id), draft.setups[id].opened)) {
-      unwrapping[other] += benefit * F64(overlap)
-    }
-  }
-
-  var best = List<(F64, TrayId)>()
-  for other, shared in shelf.overlaps(shelf.trays[tray]) {
-    if other == tray or not draft.is_kept(other) { continue }
-
-    // A piece that only one of the two has is either cleaned in the other's cases too, or wrapped.
-    our_piece = min(clean * (cases[other] - together[other]), wrap * cases[tray])
-    their_piece = min(clean * (cases[tray] - together[other]), wrap * cases[other])
-    loss = our_piece * F64(shelf.trays[tray].pieces - shared)
-      + their_piece * F64(shelf.trays[other].pieces - shared)
-    fewer_trays = F64(upkeep_at_stake(draft, other)) + F64(policy.open.units) * together[other]
-    estimate = fewer_trays + unwrapping[other] - loss
-
-    if best.size == partners_per_tray and estimate <= best[partners_per_tray - 1].0 { continue }
-    best.insert(best.partition_point(((higher, _)) => higher >= estimate), (estimate, other))
-    best.truncate(partners_per_tray)
-  }
-
-  best.map(((_, other)) => other)
-}
-
-// A tray that nobody opens will be retired anyway, so its upkeep is no reason to merge it.
-fn upkeep_at_stake(draft: Draft, tray: TrayId) -> Int {
-  if draft.openers[tray].is_empty() { 0 } else { draft.policy.upkeep.units }
-}
 
 // Returns the merger of two trays, if it saves more than retiring an unopened one of them would.
 // `all_needs` has a column for each procedure.

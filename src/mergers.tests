@@ -40,11 +40,3 @@ test "a procedure that opens neither tray is moved to the merged one if that's c
   change = merger(draft, edit packer, all_needs, 0, 1) else panic("the merger saves money")
   expect change.contents == kit_of([8, 8]) and change.opened[2] == [0]
 }
-
-test "among many trays, the pair that's opened together is proposed" {
-  var trays = List.filled_by(30, id => List.filled(1, id + 10))
-  var procedures = List.filled_by(30, id => (u32(50), List.filled(1, id + 10)))
-  trays.append([[0, 30], [0, 0, 30]])
-  procedures.push((500, [0, 30, 30]))
-  expect promising_pairs(Draft.of_today(hospital_of(trays, procedures), Policy {})).has((30, 31))
-}

@@ -4,7 +4,8 @@ import ./choice { Chooser }
 import ./draft { Change, Draft }
 import ./grid { Grid }
 import ./hospital { ProcedureId, TrayId }
-import ./mergers { merger, promising_pairs }
+import ./mergers { merger }
+import ./partners { promising_pairs }
 import ./policy { YearlyCents }
 import ./rechoice { Rechooser }
 import ./repack { Packer, Trimming }

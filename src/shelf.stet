@@ -40,14 +40,6 @@ fn Shelf.price(edit self, tray: TrayId) {
 // What it costs to open the tray once.
 pub inline fn Shelf.cost(self, tray: TrayId) -> Int { @rates.tray(@pieces[tray]) }
 
-// Returns how many pieces each tray has in common with the kit.
-pub fn Shelf.overlaps(self, kit: Kit) -> List<Pieces> {
-  var totals = List.filled(@grid.width(), Pieces(0))
-  @grid.compare(kit.lines, @grid.blocks, edit totals)
-  totals.truncate(@trays.size)
-  totals
-}
-
 pub fn Shelf.missing(self, needs: Kit, opened: [TrayId]) -> Kit {
   [first, ..] = opened else return needs
   var missing = needs.minus(@trays[first])
