@@ -39,8 +39,8 @@ pub type Draft {
   // By procedure: the same, for its choice of trays, what they supply, or a rise in its cost.
   pub readonly disturbed_at: List<Size>,
   // By procedure: the order in which changes last affected them. Sums of floats follow it.
-  turns: List<Int>,
-  next_turn: Int,
+  pub readonly turns: List<Int>,
+  pub readonly next_turn: Int,
   pub readonly steps: List<Step> = [],
 }
   claim every step in @steps { step.saving > 0 }
@@ -214,6 +214,12 @@ fn Draft.note_new_supplies(edit self, id: ProcedureId) {
 fn Draft.take_turn(edit self, id: ProcedureId) {
   @turns[id] = @next_turn
   @next_turn += 1
+}
+
+// Returns the positions of the real savings, from the largest down.
+pub fn best_first(savings: [YearlyCents]) -> List<Size> {
+  positions = List.filled_by(savings.size, at => Size(at))
+  positions.filter(at => savings[at] > 0).sorted_by(at => -savings[at])
 }
 
 // The trays whose contents it changes.

@@ -1,76 +1,142 @@
-// Proposes mergers of two trays.
-import ./draft { Change, Draft }
+// Packs the promising pairs of trays, and makes the mergers that save the most first.
+//
+// Most pairs come up again in the next round, with little changed. So each keeps its working, and
+// does again only the part that a change has reached.
+import parallel
+import ./draft { Change, Draft, best_first }
 import ./grid { Grid }
 import ./hospital { ProcedureId, TrayId }
 import ./kit { Kit }
-import ./needs { Needs }
-import ./partners { upkeep_at_stake }
+import ./newcomers { Scout, Shortlist }
+import ./partners { promising_pairs, upkeep_at_stake }
+import ./policy { YearlyCents }
 import ./repack { Packer }
-import ./spares { Sparer }
 
-const newcomers_per_merger = 16
+// The pairs are shared among the cores in this many parts, of about equal work. Packing a pair is
+// about as much work as this many openers are.
+const part_count = 64
+const work_per_pair = 20
 
-// Returns the merger of two trays, if it saves more than retiring an unopened one of them would.
-// `all_needs` has a column for each procedure.
-pub fn merger(draft: Draft, edit packer: Packer, all_needs: Grid, a: TrayId, b: TrayId) -> Change? {
-  if not draft.is_kept(a) or not draft.is_kept(b) { return none }
-  (shelf, rates) = (draft.shelf, draft.policy.rates())
-  (kept, absorbed) = if prominence(draft, a) >= prominence(draft, b) { (a, b) } else { (b, a) }
-  openers = draft.openers_in_turn([a, b])
-  contents = packer.repack(draft, [a, b], :costly)
-  if contents.is_empty() { return none }
-  tray_cost = rates.tray(contents.pieces)
-
-  // Those who open either tray now open the merged one, unless they're better off without it.
-  var opened = Map<ProcedureId, List<TrayId>>()
-  for id in openers {
-    others = draft.setups[id].opened.filter(tray => tray != a and tray != b)
-    missing = shelf.missing(draft.needs(id), others)
-    supplied = missing.pieces - missing.minus(contents).pieces
-    opened[id] = if tray_cost < rates.wrapped_piece * supplied { others + [kept] } else { others }
-  }
-
-  var sparer = Sparer.new()
-  for id in likely_newcomers(draft, all_needs, contents, [a, b]) {
-    rest = Needs.of(draft.needs(id).minus(contents))
-    choice = sparer.without_spare_trays(shelf, rest, draft.setups[id].opened, rates.wrapped_piece)
-    if tray_cost + choice.cost < draft.setups[id].cost { opened[id] = choice.trays + [kept] }
-  }
-
-  change = Change { action: :merge(kept, absorbed), contents, opened }
-  saved_anyway = draft.policy.upkeep.units - upkeep_at_stake(draft, absorbed)
-  if draft.saving(change) > saved_anyway { change } else { none }
+type Proposal {
+  trays: [TrayId; 2],
+  packed_at: Size? = none,  // how many steps had been taken
+  contents: Kit = Kit.empty(),
+  openers_saving: YearlyCents = 0,
+  shortlist: Shortlist = Shortlist.new(),
+  saving: YearlyCents = 0,
 }
 
-// Compares a merged tray with every procedure. Of those that open neither of its two trays and
-// could gain by it, returns the few that would leave the least surplus. If the merger is accepted,
-// the next round of choices offers it to the rest.
-fn likely_newcomers(
-  draft: Draft,
-  all_needs: Grid,
-  contents: Kit,
-  replaced: [TrayId],
-) -> List<ProcedureId> {
-  rates = draft.policy.rates()
-  tray_cost = rates.tray(contents.pieces)
-  var overlaps = List.filled(all_needs.width(), u16(0))
-  all_needs.compare(contents.lines, all_needs.blocks, edit overlaps)
-  var newcomers = List<ProcedureId>()
-  for id, overlap in overlaps {
-    if tray_cost >= rates.wrapped_piece * overlap { continue }
-    least_cost = tray_cost + rates.clean * (draft.needs(id).pieces - overlap)
-    if least_cost < draft.setups[id].cost
-        and not draft.setups[id].opened.any(tray => replaced.has(tray)) {
-      newcomers.push(id)
+pub type Mergers { proposals: List<Proposal> = [] }
+
+pub fn Mergers.new() -> Mergers { Mergers {} }
+
+// `all_needs` has a column for each procedure.
+pub fn Mergers.merge(edit self, edit draft: Draft, all_needs: Grid) {
+  @renew(promising_pairs(draft))
+  parallel.parts(edit @proposals, equal_parts(draft, @proposals), (_, edit part) => {
+    if part.is_empty() { return }
+    var packer = Packer.new(draft), scout = Scout.new(all_needs)
+    for edit proposal in part { proposal.work_out(draft, edit packer, edit scout) }
+  })
+
+  var packer = Packer.new(draft), scout = Scout.new(all_needs)
+  for at in best_first(@proposals.map(proposal => proposal.saving)) {
+    // An earlier merger may have changed these trays or their openers, so it's worked out again.
+    edit proposal = @proposals[at]
+    proposal.work_out(draft, edit packer, edit scout)
+    if proposal.saving > 0 {
+      draft.accept(proposal.change(draft, edit packer, edit scout))
     }
   }
+}
 
-  newcomers.sort_by_int(id => contents.pieces - overlaps[id])
-  newcomers.truncate(newcomers_per_merger)
-  newcomers
+// Keeps the last round's working for the pairs that have come up again.
+fn Mergers.renew(edit self, pairs: [(TrayId, TrayId)]) {
+  var earlier = @proposals.take()
+  positions = Map.of_pairs(List.filled_by(earlier.size, at => (earlier[at].trays, at)))
+  @proposals = pairs.map(((a, b)) => {
+    fresh = Proposal { trays: [a, b] }
+    if positions.get([a, b]) is some(at) { replace(edit earlier[at], fresh) } else { fresh }
+  })
+}
+
+// Returns where each part starts, and where the last one ends.
+fn equal_parts(draft: Draft, proposals: [Proposal]) -> List<Int> {
+  work = proposals.map(proposal => {
+    work_per_pair + proposal.trays.sum(tray => Int(draft.openers[tray].size))
+  })
+
+  share = max(work.sum() / part_count, 10 * work_per_pair)
+  var bounds: List<Int> = [0], so_far = 0
+  for at, amount in work {
+    so_far += amount
+    if so_far >= share * bounds.size { bounds.push(at + 1) }
+  }
+
+  bounds + [work.size]
+}
+
+// Sets the saving, which is 0 unless it's more than retiring an unopened one of the trays would
+// save.
+fn Proposal.work_out(edit self, draft: Draft, edit packer: Packer, edit scout: Scout) {
+  @saving = 0
+  if not @trays.all(tray => draft.is_kept(tray)) { return }
+  is_current = @packed_at is some(at) and @trays.all(tray => draft.changed_at[tray] <= at)
+  if not is_current { @pack(draft, edit packer) }
+  if @contents.is_empty() { return }
+
+  var saving = @openers_saving + draft.policy.upkeep.units
+  scout.each_newcomer(draft, @contents, @trays, edit @shortlist, (id, gain, _) => {
+    saving += i128(draft.per_year(id)) * gain
+  })
+
+  (_, absorbed) = @kept_and_absorbed(draft)
+  saved_anyway = draft.policy.upkeep.units - upkeep_at_stake(draft, absorbed)
+  if saving > saved_anyway { @saving = saving }
+}
+
+// Those who open either tray now open the merged one, unless they're better off without it.
+fn Proposal.pack(edit self, draft: Draft, edit packer: Packer) {
+  contents = packer.repack(draft, @trays, :costly)
+  if contents != @contents { (@contents, @shortlist) = (contents, Shortlist.new()) }
+  @packed_at = draft.steps.size
+
+  rates = draft.shelf.rates
+  tray_cost = rates.tray(@contents.pieces)
+  @openers_saving = 0
+  packer.each_opener((id, cost_without, supplied) => {
+    cost = cost_without - max(rates.wrapped_piece * supplied - tray_cost, 0)
+    @openers_saving += i128(draft.per_year(id)) * (draft.setups[id].cost - cost)
+  })
+}
+
+// Spells out a proposal that has just been worked out.
+fn Proposal.change(edit self, draft: Draft, edit packer: Packer, edit scout: Scout) -> Change {
+  (kept, absorbed) = @kept_and_absorbed(draft)
+  var opened = Map<ProcedureId, List<TrayId>>()
+  for id in draft.openers_in_turn(@trays) {
+    opened[id] = draft.setups[id].opened.filter(tray => not @trays.has(tray))
+  }
+
+  contents = packer.repack(draft, @trays, :costly)
+  break_even = draft.shelf.rates.break_even(contents.pieces)
+  packer.each_opener((id, _, supplied) => {
+    if supplied > break_even { opened[id].push(kept) }
+  })
+
+  scout.each_newcomer(draft, contents, @trays, edit @shortlist, (id, _, others) => {
+    opened[id] = others + [kept]
+  })
+
+  Change { action: :merge(kept, absorbed), contents, opened }
 }
 
 // A merged tray keeps the name of the larger of its two, unless nobody opens that one.
+fn Proposal.kept_and_absorbed(self, draft: Draft) -> (TrayId, TrayId) {
+  [a, b] = @trays
+  if prominence(draft, a) >= prominence(draft, b) { (a, b) } else { (b, a) }
+}
+
 fn prominence(draft: Draft, tray: TrayId) -> (Bool, Int) {
-  (not draft.openers[tray].is_empty(), Int(draft.shelf.trays[tray].pieces))
+  (not draft.openers[tray].is_empty(), Int(draft.shelf.pieces[tray]))
 }

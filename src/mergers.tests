@@ -37,6 +37,10 @@ test "a procedure that opens neither tray is moved to the merged one if that's c
   expect draft.layout().opened == [[0], [1], [2]]
   all_needs = Grid.of(8, 3, id => draft.needs(id))
   var packer = Packer.new(draft)
-  change = merger(draft, edit packer, all_needs, 0, 1) else panic("the merger saves money")
+  var scout = Scout.new(all_needs)
+  var proposal = Proposal { trays: [0, 1] }
+  proposal.work_out(draft, edit packer, edit scout)
+  change = proposal.change(draft, edit packer, edit scout)
+  expect proposal.saving > 0 and proposal.saving == draft.saving(change)
   expect change.contents == kit_of([8, 8]) and change.opened[2] == [0]
 }

@@ -1,11 +1,10 @@
 // Proposes changes until none is accepted. It ends because each one saves at least a cent.
 import ./batches { in_batches }
 import ./choice { Chooser }
-import ./draft { Change, Draft }
+import ./draft { Change, Draft, best_first }
 import ./grid { Grid }
 import ./hospital { ProcedureId, TrayId }
-import ./mergers { merger }
-import ./partners { promising_pairs }
+import ./mergers { Mergers }
 import ./policy { YearlyCents }
 import ./rechoice { Rechooser }
 import ./repack { Packer, Trimming }
@@ -20,7 +19,7 @@ pub fn improve(edit draft: Draft) {
 
   // By tray: how many steps had been taken when it was last tried.
   var trimmed_at = List.filled(draft.shelf.trays.size, -1)
-  var rechooser = Rechooser.new(draft, all_needs)
+  var rechooser = Rechooser.new(draft, all_needs), mergers = Mergers.new()
   loop {
     steps_before = draft.steps.size
     rechooser.rechoose(edit draft, all_needs)
@@ -31,7 +30,7 @@ pub fn improve(edit draft: Draft) {
     }
 
     // Mergers and retirements can't be undone, so they wait until nothing else helps.
-    if draft.steps.size == steps_before { merge_trays(edit draft, all_needs) }
+    if draft.steps.size == steps_before { mergers.merge(edit draft, all_needs) }
     if draft.steps.size == steps_before { retire_trays(edit draft, rechooser) }
     if draft.steps.size == steps_before { return }
   }
@@ -41,33 +40,6 @@ fn trim(edit draft: Draft, edit packer: Packer, tray: TrayId, trimming: Trimming
   contents = packer.repack(draft, [tray], trimming)
   if contents.is_empty() or contents == draft.shelf.trays[tray] { return }
   draft.accept(Change { action: :trim(tray), contents })
-}
-
-fn merge_trays(edit draft: Draft, all_needs: Grid) {
-  pairs = promising_pairs(draft)
-  savings = in_batches(pairs.size, 32, (start, end) => {
-    var packer = Packer.new(draft)
-    pairs[start..end].map(((a, b)) => {
-      if merger(draft, edit packer, all_needs, a, b) is some(change) {
-        draft.saving(change)
-      } else {
-        0
-      }
-    })
-  })
-
-  var packer = Packer.new(draft)
-  for at in best_first(savings) {
-    // An earlier merger may have changed these trays or their openers, so it's worked out again.
-    (a, b) = pairs[at]
-    if merger(draft, edit packer, all_needs, a, b) is some(change) { draft.accept(change) }
-  }
-}
-
-// Returns the positions of the real savings, from the largest down.
-fn best_first(savings: [YearlyCents]) -> List<Size> {
-  positions = List.filled_by(savings.size, at => Size(at))
-  positions.filter(at => savings[at] > 0).sorted_by(at => -savings[at])
 }
 
 // Nothing has changed since the rechooser's last round.

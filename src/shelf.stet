@@ -39,10 +39,3 @@ fn Shelf.price(edit self, tray: TrayId) {
 
 // What it costs to open the tray once.
 pub inline fn Shelf.cost(self, tray: TrayId) -> Int { @rates.tray(@pieces[tray]) }
-
-pub fn Shelf.missing(self, needs: Kit, opened: [TrayId]) -> Kit {
-  [first, ..] = opened else return needs
-  var missing = needs.minus(@trays[first])
-  for tray in opened[1..] { missing = missing.minus(@trays[tray]) }
-  missing
-}

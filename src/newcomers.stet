@@ -1,0 +1,183 @@
+// Compares a merged tray with every procedure, to find those that open neither of its two trays but
+// would gain by opening it. Only the few that would leave the least surplus are tried. If the
+// merger is accepted, the next round of choices offers it to the rest.
+import masks
+import ./draft { Draft }
+import ./grid { Grid, block_size }
+import ./hospital { ProcedureId, TrayId }
+import ./kit { Kit, Pieces }
+import ./needs { Vector, minus }
+import ./spares { Sparer }
+
+const newcomers_per_merger = 16
+
+// A shortlist goes on for this many more, so that it's still long enough after a few drop out.
+const spare_newcomers = 4
+
+// What's known of a procedure, until a change affects it.
+type Standing = unknown | unsuited | suited | tried_in_vain
+
+type Entry { id: u32, overlap: Pieces, standing: Standing }
+
+// The procedures that have the most in common with one merged tray, in that order and then by id.
+// Needs never change, so it holds for as long as the tray's contents do.
+pub type Shortlist {
+  entries: List<Entry> = [],
+  has_all: Bool = false,  // of those for which the tray is cheaper than wrapping
+  as_of_turn: Int = 0,
+}
+
+pub fn Shortlist.new() -> Shortlist { Shortlist {} }
+
+// Scratch space. `all_needs` has a column for each procedure.
+pub type Scout {
+  all_needs: read Grid,
+  overlaps: List<Pieces>,
+  highest: List<Pieces>,  // by block, of the overlaps that haven't been listed yet
+  entries: List<Entry> = [],
+  wanted: List<Vector> = [],
+  sparer: Sparer = Sparer.new(),
+}
+
+pub fn Scout.new(all_needs: Grid) -> Scout {
+  Scout {
+    all_needs,
+    overlaps: List.filled(all_needs.width(), Pieces(0)),
+    highest: List.filled(all_needs.blocks.size.round_up(32), Pieces(0)),
+  }
+}
+
+// Passes `visit` each newcomer that gains, its gain per case, and which of its trays it still
+// opens.
+pub fn Scout.each_newcomer(
+  edit self,
+  draft: Draft,
+  contents: Kit,
+  replaced: [TrayId; 2],
+  edit shortlist: Shortlist,
+  visit: fn(ProcedureId, Int, [TrayId]),
+) {
+  var suited = 0
+  for edit entry in shortlist.entries {
+    if entry.standing is :unknown or draft.turns[entry.id] >= shortlist.as_of_turn {
+      entry.standing = standing_of(draft, contents, replaced, entry.id, entry.overlap)
+    }
+
+    suited += Int(entry.standing is not :unsuited)
+  }
+
+  if suited < newcomers_per_merger and not shortlist.has_all {
+    shortlist = @shortlist(draft, contents, replaced)
+  }
+
+  shortlist.as_of_turn = draft.next_turn
+  var tried = 0
+  for edit entry in shortlist.entries {
+    if entry.standing is :unsuited { continue }
+    if entry.standing is :suited {
+      gain = @gain(draft, contents, entry.id)
+      if gain > 0 { visit(entry.id, gain, @sparer.kept) } else { entry.standing = :tried_in_vain }
+    }
+
+    tried += 1
+    if tried == newcomers_per_merger { break }
+  }
+}
+
+// A procedure is suited if it opens neither tray, and cleaning alone leaves it room to gain.
+inline fn standing_of(
+  draft: Draft,
+  contents: Kit,
+  replaced: [TrayId; 2],
+  id: ProcedureId,
+  overlap: Pieces,
+) -> Standing {
+  (setup, rates) = (draft.setups[id], draft.shelf.rates)
+  least_cost = rates.tray(contents.pieces) + rates.clean * (setup.needs.pieces - overlap)
+  if least_cost >= setup.cost { return :unsuited }
+  if setup.opened.any(tray => replaced.has(tray)) { :unsuited } else { :suited }
+}
+
+// Lists the procedures for one overlap after another, from the highest down.
+simd fn Scout.shortlist(
+  edit self,
+  draft: Draft,
+  contents: Kit,
+  replaced: [TrayId; 2],
+) -> Shortlist {
+  @all_needs.compare(contents.lines, @all_needs.blocks, edit @overlaps)
+  for block in 0..@all_needs.blocks.size {
+    @highest[block] = highest_under(@overlaps.chunk(block, block_size), 1 << 16)
+  }
+
+  break_even = draft.shelf.rates.break_even(contents.pieces)
+  @entries.clear()
+  var suited = 0
+  loop {
+    var overlap = Pieces(0)
+    for highest in @highest { overlap = max(overlap, highest) }
+    if overlap <= break_even { return Shortlist { entries: @entries, has_all: true } }
+
+    first_new = @entries.size
+    @list_all_at(overlap)
+    for at in first_new..@entries.size {
+      edit entry = @entries[at]
+      entry.standing = standing_of(draft, contents, replaced, entry.id, overlap)
+      suited += Int(entry.standing is :suited)
+      if suited == newcomers_per_merger + spare_newcomers {
+        return Shortlist { entries: @entries[..at + 1] }
+      }
+    }
+  }
+}
+
+inline fn Scout.list_all_at(edit self, overlap: Pieces) {
+  for first in 0..@highest.size by 32 {
+    highest = @highest[first..first + 32]
+    var blocks = u64(masks.bitmask_x32(k => highest[k] == overlap))
+    while blocks != 0 {
+      block = first + masks.first_set_bit(blocks)
+      blocks = masks.clear_first_set_bit(blocks)
+      overlaps = @overlaps.chunk(block, block_size)
+      @highest[block] = highest_under(overlaps, overlap)
+      for half in 0..block_size / 64 {
+        var found = masks.bitmask_x64(k => overlaps[64 * half + k] == overlap)
+        while found != 0 {
+          id = u32(block * block_size + 64 * half + masks.first_set_bit(found))
+          found = masks.clear_first_set_bit(found)
+          @entries.push(Entry { id, overlap, standing: :unknown })
+        }
+      }
+    }
+  }
+}
+
+inline fn highest_under(overlaps: [Pieces], limit: Int) -> Pieces {
+  require overlaps.size == block_size, 0 < limit <= 1 << 16
+
+  most = Pieces(limit - 1)
+  var lanes = [Pieces(0); 32]
+  for part in 0..block_size / 32 {
+    for k in 0..32 {
+      overlap = overlaps[32 * part + k]
+      lanes[k] = max(lanes[k], if overlap <= most { overlap } else { 0 })
+    }
+  }
+
+  var highest = Pieces(0)
+  for k in 0..32 { highest = max(highest, lanes[k]) }
+  highest
+}
+
+// What a case saves by opening the merged tray, and closing whichever of its own are then spare.
+simd fn Scout.gain(edit self, draft: Draft, contents: Kit, id: ProcedureId) -> Int {
+  (setup, shelf) = (draft.setups[id], draft.shelf)
+  @wanted.clear()
+  setup.needs.each_supplied(contents, (at, supplied) => {
+    @wanted.push(minus(setup.needs.required[at], supplied))
+  })
+
+  rest =
+    @sparer.drop_spares(shelf, @wanted, setup.opened, setup.supplies, shelf.rates.wrapped_piece)
+  setup.cost - shelf.rates.tray(contents.pieces) - rest
+}
