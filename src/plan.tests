@@ -1,5 +1,5 @@
 import random
-import ./kit { Kit }
+import ./kit { Kit, Line }
 import ./samples { hospital_of, kit_of, random_hospital, random_policy }
 
 fn opened(plan: Plan) -> List<List<TrayId>> { plan.revised.picks.map(pick => copy pick.trays) }
@@ -30,13 +30,13 @@ fn model_cost(hospital: Hospital, policy: Policy, tally: Tally) -> Int {
     expect Set.of(pick.trays).size == pick.trays.size
     var table = pick.trays.flat_map(tray => laid_out(tally.trays[tray]))
     var case_cost = policy.open * pick.trays.size
-    for instrument, count in pick.wrapped {
+    for Line { instrument, quantity: count } in pick.wrapped {
       table.grow_by(count, instrument)
-      case_cost += policy.wrap * count
+      case_cost += policy.wrap * Int(count)
     }
 
     cost += (case_cost + policy.clean * table.size) * Int(procedure.per_year)
-    expect take_pieces(table, laid_out(procedure.needs)).size == pick.surplus_pieces()
+    expect take_pieces(table, laid_out(procedure.needs)).size == pick.surplus
   }
 
   cost.units
@@ -70,7 +70,7 @@ test "any hospital's plan keeps every rule" (seed: Int) {
 test "an instrument for a rare procedure is wrapped, and one that nobody needs is dropped" {
   plan = Plan.of(hospital_of([[8, 1, 3]], [(200, [6]), (3, [6, 1])]), Policy {})
   expect plan.revised.trays == [kit_of([6])] and opened(plan) == [[0], [0]]
-  expect plan.revised.picks[1].wrapped == Map.of_pairs([(u32(1), 1)])
+  expect plan.revised.picks[1].wrapped == kit_of([0, 1]).lines
 }
 
 test "a busy procedure that borrows one instrument doesn't cost a tray its real users" {
@@ -88,7 +88,7 @@ test "a tray is retired if nobody opens it, or if its upkeep is more than it sav
 
 test "a procedure that's never done is still supplied, even from no tray" {
   plan = Plan.of(hospital_of([[9], [0, 9]], [(100, [9]), (0, [9, 9, 1])]), Policy {})
-  expect plan.revised.picks[1].wrapped == Map.of_pairs([(u32(1), 9), (u32(2), 1)])
+  expect plan.revised.picks[1].wrapped == kit_of([0, 9, 1]).lines
 }
 
 test "an overweight tray is lightened if that saves money, and reported if it doesn't" {

@@ -2,10 +2,10 @@
 import unicode { format_table }
 import ./draft { Action }
 import ./hospital { Hospital, TrayId }
-import ./kit { InstrumentId }
+import ./kit { InstrumentId, Line }
 import ./plan { Plan }
 import ./policy { Policy, YearlyCents }
-import ./tally { Counts, Tally }
+import ./tally { Tally }
 
 pub data Report { hospital: read Hospital, policy: Policy, plan: read Plan }
 
@@ -82,7 +82,7 @@ fn Report.packing_list(self, id: TrayId) -> Text {
   tray = @plan.revised.trays[id]
   var text = "{@tray_name(id)}: {Int(tray.pieces).with_noun("instrument", "instruments")}, "
     + "{number(@hospital.weight(tray))} g\n"
-  var today = Counts()
+  var today = Map<InstrumentId, Int>()
   for source in @plan.sources[id] {
     if source != id { text.add("  merged with {@tray_name(source)}\n") }
     for line in @hospital.trays[source].contents.lines {
@@ -123,7 +123,7 @@ fn Report.wrapped_instruments(self) -> Text {
 fn Report.yearly_packs(self, tally: Tally) -> Map<InstrumentId, i128> {
   var packs = Map<InstrumentId, i128>()
   for id, pick in tally.picks {
-    for instrument, count in pick.wrapped {
+    for Line { instrument, quantity: count } in pick.wrapped {
       packs.get_or_insert(instrument, 0) += i128(@hospital.procedures[id].per_year) * count
     }
   }
@@ -140,18 +140,18 @@ fn Report.pick_list(self, id: Int) -> Text {
   (today, revised) = (@plan.today.picks[id], @plan.revised.picks[id])
   var text = "{procedure.name}: {number(procedure.per_year)} a year\n"
   for tray in revised.trays { text.add("  open       {@tray_name(tray)}\n") }
-  for instrument in revised.wrapped.keys().sorted() {
-    text.add("  wrapped    {revised.wrapped[instrument]} x {@instrument_name(instrument)}\n")
+  for line in revised.wrapped {
+    text.add("  wrapped    {line.quantity} x {@instrument_name(line.instrument)}\n")
   }
 
   for line in procedure.emergency.lines {
     text.add("  emergency  {line.quantity} x {@instrument_name(line.instrument)} (included)\n")
   }
 
-  text.add("  surplus    {revised.surplus_pieces()} a case\n")
+  text.add("  surplus    {revised.surplus} a case\n")
   todays_trays = today.trays.map(tray => Text(@tray_name(tray))).join(" + ")
   source = if todays_trays.is_empty() { "no tray" } else { todays_trays }
-  text + "  today      {today.surplus_pieces()} surplus, from {source}\n"
+  text + "  today      {today.surplus} surplus, from {source}\n"
 }
 
 fn Report.tray_name(self, id: TrayId) -> Str { @hospital.trays[id].name }

@@ -1,9 +1,11 @@
 import ./samples { hospital_of, kit_of }
 
 test "what the trays lack is wrapped, and what they have too much of is surplus" {
-  pick = pick_for(kit_of([5, 1, 0, 2]), [kit_of([2, 1, 3]), kit_of([9]), kit_of([2, 2])], [0, 2])
-  expect pick.wrapped == Map.of_pairs([(u32(0), 1), (u32(3), 2)])
-  expect pick.surplus == Map.of_pairs([(u32(1), 2), (u32(2), 3)])
+  trays: List<Kit> = [kit_of([2, 1, 3]), kit_of([9]), kit_of([2, 2])]
+  var lacking = List.filled(4, Pieces(0))
+  pick = pick_for(kit_of([5, 1, 0, 2]), trays, [0, 2], edit lacking)
+  expect pick.wrapped == kit_of([1, 0, 0, 2]).lines and pick.surplus == 2 + 3
+  expect lacking == [0, 0, 0, 0]
 }
 
 test "a year's work and its cost, worked out by hand" {
