@@ -216,12 +216,6 @@ fn Draft.take_turn(edit self, id: ProcedureId) {
   @next_turn += 1
 }
 
-// Returns the positions of the real savings, from the largest down.
-pub fn best_first(savings: [YearlyCents]) -> List<Size> {
-  positions = List.filled_by(savings.size, at => Size(at))
-  positions.filter(at => savings[at] > 0).sorted_by(at => -savings[at])
-}
-
 // The trays whose contents it changes.
 pub fn Action.trays(self) -> List<TrayId> {
   match self {

@@ -54,7 +54,7 @@ fn main() -> u8 {
     return refuse_overweight(hospital, policy, overweight)
   }
 
-  io.with_stdout(add => add(Report { hospital, policy, plan }.text())) catch error {
+  io.with_stdout(add => Report { hospital, policy, plan }.write(add)) catch error {
     return stop(3, "the plan is incomplete: {error}")
   }
 

@@ -3,11 +3,12 @@
 // Most pairs come up again in the next round, with little changed. So each keeps its working, and
 // does again only the part that a change has reached.
 import parallel
-import ./draft { Change, Draft, best_first }
+import ./draft { Change, Draft }
 import ./grid { Grid }
 import ./hospital { ProcedureId, TrayId }
 import ./kit { Kit }
 import ./newcomers { Scout, Shortlist }
+import ./ordering { best_first }
 import ./partners { promising_pairs, upkeep_at_stake }
 import ./policy { YearlyCents }
 import ./repack { Packer }

@@ -4,24 +4,52 @@ import ./draft { Action }
 import ./hospital { Hospital, TrayId }
 import ./kit { InstrumentId, Line }
 import ./plan { Plan }
+import ./ordering { sort_descending }
 import ./policy { Policy, YearlyCents }
 import ./tally { Tally }
 
+// The long sections are written on all cores, a wave of pieces at a time, so that little of the
+// text is ever in memory.
+const items_per_piece = 32
+const pieces_per_wave = 32
+
 pub data Report { hospital: read Hospital, policy: Policy, plan: read Plan }
 
-pub fn Report.text(self) -> Text {
-  [
-    section("SAVINGS", @savings()),
-    section("ACCEPTED CHANGES", @changes()),
-    section("PACKING LISTS", @packing_lists()),
-    section("RETIRED TRAYS", @retired_trays()),
-    section("WRAPPED SEPARATELY", @wrapped_instruments()),
-    section("WHAT EACH PROCEDURE OPENS", @pick_lists()),
-  ].join("\n")
+pub fn Report.write<E>(self, add: fn([u8]) fails E) {
+  add(section("SAVINGS", @savings()))
+  add(section("\nACCEPTED CHANGES", @changes()))
+
+  trays = @plan.revised.trays
+  kept = List.filled_by(trays.size, id => TrayId(id)).filter(id => not trays[id].is_empty())
+  add("\nPACKING LISTS\n")
+  write_paragraphs(kept.size, (at, edit text) => @add_packing_list(kept[at], edit text), add)
+
+  add(section("\nRETIRED TRAYS", @retired_trays()))
+  add(section("\nWRAPPED SEPARATELY", @wrapped_instruments()))
+  add("\nWHAT EACH PROCEDURE OPENS\n")
+  write_paragraphs(@hospital.procedures.size, (id, edit text) => @add_pick_list(id, edit text), add)
 }
 
 fn section(title: Str, body: Str) -> Text {
   "{title}\n\n{if body.is_empty() { "None.\n" } else { body }}"
+}
+
+// Each has a blank line before it.
+fn write_paragraphs<E>(count: Size, paragraph: pure fn(Size, edit Text), add: fn([u8]) fails E) {
+  if count == 0 { add("\nNone.\n") }
+  var pieces = List.filled(min(count.ceil_div(items_per_piece), pieces_per_wave), Text(""))
+  for first in 0..count by items_per_piece * pieces_per_wave {
+    pieces.parallel_each((nth, edit text) => {
+      text.clear()
+      start = first + nth * items_per_piece
+      for at in start..min(start + items_per_piece, count) {
+        text.push('\n')
+        paragraph(at, edit text)
+      }
+    })
+
+    for piece in pieces { add(piece) }
+  }
 }
 
 fn Report.savings(self) -> Text {
@@ -56,47 +84,65 @@ table kind_of(action: Action) -> Str {
 }
 
 fn Report.changes(self) -> Text {
-  var by_kind = Map<Text, List<YearlyCents>>()
+  var by_kind = Map<Text, (Int, YearlyCents)>()
   for step in @plan.steps {
-    by_kind.get_or_insert(kind_of(step.action), []).push(step.saving)
+    edit sum = by_kind.get_or_insert(kind_of(step.action), (0, 0))
+    sum = (sum.0 + 1, sum.1 + step.saving)
   }
 
   var rows: List<List<Text>> = [["", "Count", "Saved a year"]]
-  for kind, savings in by_kind {
-    rows.push([kind, number(savings.size), money(savings.sum())])
-  }
+  for kind, (count, saving) in by_kind { rows.push([kind, number(count), money(saving)]) }
 
   if by_kind.is_empty() { "" } else { format_table(rows, [:left, :right, :right]) }
 }
 
-fn Report.packing_lists(self) -> Text {
-  var lists = List<Text>()
-  for id, tray in @plan.revised.trays {
-    if not tray.is_empty() { lists.push(@packing_list(id)) }
-  }
-
-  lists.join("\n")
-}
-
-fn Report.packing_list(self, id: TrayId) -> Text {
+fn Report.add_packing_list(self, id: TrayId, edit text: Text) {
   tray = @plan.revised.trays[id]
-  var text = "{@tray_name(id)}: {Int(tray.pieces).with_noun("instrument", "instruments")}, "
-    + "{number(@hospital.weight(tray))} g\n"
-  var today = Map<InstrumentId, Int>()
+  text.add("{@tray_name(id)}: {Int(tray.pieces).with_noun("instrument", "instruments")}, ")
+  text.add("{number(@hospital.weight(tray))} g\n")
+  var lines = List<Line>()
   for source in @plan.sources[id] {
     if source != id { text.add("  merged with {@tray_name(source)}\n") }
-    for line in @hospital.trays[source].contents.lines {
-      today.get_or_insert(line.instrument, 0) += line.quantity
-    }
+    lines.extend(@hospital.trays[source].contents.lines)
   }
 
-  var rows: List<List<Text>> = [["  Pack", "Today", "Instrument"]]
-  for instrument in today.keys().sorted_by(each => (tray.quantity_of(each) == 0, each)) {
-    quantity = tray.quantity_of(instrument)
-    rows.push([number(quantity), number(today[instrument]), @instrument_name(instrument)])
+  lines.sort_by(line => line.instrument)
+  var packed = List<Row>(), taken_off = List<Row>()
+  for same in lines.chunks_by(line => line.instrument) {
+    instrument = same[0].instrument
+    today = same.sum(line => Int(line.quantity))
+    row = Row { revised: tray.quantity_of(instrument), today, instrument }
+    if row.revised > 0 { packed.push(row) } else { taken_off.push(row) }
   }
 
-  text + format_table(rows, [:right, :right])
+  @add_table("  Pack", packed + taken_off, edit text)
+}
+
+// An instrument's count in the plan, and today.
+type Row { revised: i128, today: i128, instrument: InstrumentId }
+
+fn Report.add_table(self, heading: Str, rows: [Row], edit text: Text) {
+  var most_revised: i128 = 0, most_today: i128 = 0
+  for row in rows {
+    (most_revised, most_today) = (max(most_revised, row.revised), max(most_today, row.today))
+  }
+
+  first_width = max(heading.size, number(most_revised).size)
+  second_width = 2 + max("Today".size, number(most_today).size)
+  text.add("{heading.pad_start(first_width)}{"Today".pad_start(second_width)}  Instrument\n")
+  for row in rows {
+    add_aligned(edit text, row.revised, first_width)
+    add_aligned(edit text, row.today, second_width)
+    text.add("  {@instrument_name(row.instrument)}\n")
+  }
+}
+
+const spaces = " ".repeat(64)  // The widest i128 takes 51.
+
+fn add_aligned(edit text: Text, count: i128, width: Int) {
+  if count >= 1000 { return text.add(number(count).pad_start(width)) }
+  text.add(spaces[..width - 1 - Int(count >= 10) - Int(count >= 100)])
+  text.add_int(Int(count))
 }
 
 fn Report.retired_trays(self) -> Text {
@@ -111,34 +157,35 @@ fn Report.retired_trays(self) -> Text {
 
 fn Report.wrapped_instruments(self) -> Text {
   (today, revised) = (@yearly_packs(@plan.today), @yearly_packs(@plan.revised))
-  var rows: List<List<Text>> = [["Packs a year", "Today", "Instrument"]]
-  for instrument in revised.keys().sorted_by(each => (-revised[each], each)) {
-    packs_today = today.get(instrument) else 0
-    rows.push([number(revised[instrument]), number(packs_today), @instrument_name(instrument)])
+  var rows = List<Row>()
+  for id, found in revised {
+    packs = found else continue
+    rows.push(Row { revised: packs, today: today[id] else 0, instrument: u32(id) })
   }
 
-  if revised.is_empty() { "" } else { format_table(rows, [:right, :right]) }
+  var text = ""
+  sort_descending(edit rows, row => row.revised)
+  if not rows.is_empty() { @add_table("Packs a year", rows, edit text) }
+  text
 }
 
-fn Report.yearly_packs(self, tally: Tally) -> Map<InstrumentId, i128> {
-  var packs = Map<InstrumentId, i128>()
+// By instrument, and none for one that no procedure has wrapped.
+fn Report.yearly_packs(self, tally: Tally) -> List<i128?> {
+  var packs = List<i128?>.filled(@hospital.instruments.size, none)
   for id, pick in tally.picks {
-    for Line { instrument, quantity: count } in pick.wrapped {
-      packs.get_or_insert(instrument, 0) += i128(@hospital.procedures[id].per_year) * count
+    per_year = Int(@hospital.procedures[id].per_year)
+    for line in pick.wrapped {
+      packs[line.instrument] = (packs[line.instrument] else 0) + per_year * line.quantity
     }
   }
 
   packs
 }
 
-fn Report.pick_lists(self) -> Text {
-  List.filled_by(@hospital.procedures.size, id => @pick_list(id)).join("\n")
-}
-
-fn Report.pick_list(self, id: Int) -> Text {
+fn Report.add_pick_list(self, id: Size, edit text: Text) {
   procedure = @hospital.procedures[id]
   (today, revised) = (@plan.today.picks[id], @plan.revised.picks[id])
-  var text = "{procedure.name}: {number(procedure.per_year)} a year\n"
+  text.add("{procedure.name}: {Int(procedure.per_year).with_commas()} a year\n")
   for tray in revised.trays { text.add("  open       {@tray_name(tray)}\n") }
   for line in revised.wrapped {
     text.add("  wrapped    {line.quantity} x {@instrument_name(line.instrument)}\n")
@@ -148,10 +195,12 @@ fn Report.pick_list(self, id: Int) -> Text {
     text.add("  emergency  {line.quantity} x {@instrument_name(line.instrument)} (included)\n")
   }
 
-  text.add("  surplus    {revised.surplus} a case\n")
-  todays_trays = today.trays.map(tray => Text(@tray_name(tray))).join(" + ")
-  source = if todays_trays.is_empty() { "no tray" } else { todays_trays }
-  text + "  today      {today.surplus} surplus, from {source}\n"
+  text.add("  surplus    {revised.surplus} a case\n  today      {today.surplus} surplus, from ")
+  for at, tray in today.trays {
+    text.add("{if at > 0 { " + " } else { "" }}{@tray_name(tray)}")
+  }
+
+  text.add(if today.trays.is_empty() { "no tray\n" } else { "\n" })
 }
 
 fn Report.tray_name(self, id: TrayId) -> Str { @hospital.trays[id].name }

@@ -1,10 +1,11 @@
 // Proposes changes until none is accepted. It ends because each one saves at least a cent.
 import ./batches { in_batches }
 import ./choice { Chooser }
-import ./draft { Change, Draft, best_first }
+import ./draft { Change, Draft }
 import ./grid { Grid }
 import ./hospital { ProcedureId, TrayId }
 import ./mergers { Mergers }
+import ./ordering { best_first }
 import ./policy { YearlyCents }
 import ./rechoice { Rechooser }
 import ./repack { Packer, Trimming }
