@@ -1,0 +1,120 @@
+// Splits some whole lines of a CSV file into cells. Lines with no quotes are split by SIMD.
+import arrays
+import csv
+import masks
+
+// The quick reader has met something that it leaves to the plain one, which is usually a mistake.
+pub data Unusual {}
+
+// The cells of the wanted columns, in the order that they were asked for. The rest are blank.
+pub type Cells = [Str; 4]
+
+// How many cells a row has, and where the wanted ones are.
+pub type Heading { size: Size, positions: [Size?; 4] }
+
+pub fn Heading.of(line: Str, required: [Text], optional: [Text]) -> Heading {
+  var reader = csv.named_reader(line, ',') catch _ { fail Unusual {} }
+  reader.rename_columns(name => name.trim().lower_ascii()) catch _ { fail Unusual {} }
+  if not required.all(name => reader.names.has(name)) { fail Unusual {} }
+
+  var positions: [Size?; 4] = [none; 4]
+  for at, name in required + optional {
+    if reader.names.find(name) is some(position) { positions[at] = position }
+  }
+
+  Heading { size: reader.names.size, positions }
+}
+
+// Leaves out blank rows.
+pub inline fn Heading.each_row(self, text: Str, visit: fn(Cells) fails Unusual) {
+  if cell_ends(text.bytes) is some(ends) {
+    var first: Size = 1
+    for last in ends.lines {
+      bounds = ends.cells[first - 1..last + 1]
+      first = last + 1
+      if bounds.size != @size + 1 {
+        if bounds.size == 2 and cell(text, bounds, 0).is_empty() { continue }
+        fail Unusual {}
+      }
+
+      cells = arrays.map(@positions, position => if position is some(at) {
+        cell(text, bounds, at)
+      } else {
+        ""
+      })
+
+      if may_be_blank(cells[0]) and is_blank_row(text, bounds) { continue }
+      visit(cells)
+    }
+  } else {
+    // A reader would take this for the mark at the start of a file, and drop it.
+    if text.starts_with("\u{feff}") { fail Unusual {} }
+    var reader = csv.reader(text, ',')
+    while (reader.next() catch _ { fail Unusual {} }) {
+      if reader.row.size != @size { fail Unusual {} }
+      if reader.row.all(each => each.is_blank()) { continue }
+      visit(arrays.map(@positions, position => if position is some(at) {
+        reader.row[at][..]
+      } else {
+        ""
+      }))
+    }
+  }
+}
+
+// `bounds` has where each of a row's cells starts, and then where the next row does.
+inline fn cell(text: Str, bounds: [u32], at: Size) -> Str {
+  (start, end) = (Int(bounds[at]), Int(bounds[at + 1]) - 1)
+  if end > start and text[end - 1] == '\r' { text[start..end - 1] } else { text[start..end] }
+}
+
+inline fn may_be_blank(cell: Str) -> Bool { cell.is_empty() or cell[0] is not '!'..='~' }
+
+fn is_blank_row(text: Str, bounds: [u32]) -> Bool {
+  for at in 0..bounds.size - 1 {
+    if not cell(text, bounds, at).is_blank() { return false }
+  }
+
+  true
+}
+
+// `cells` has 0, and then the position after each comma or line feed. `lines` says which of those
+// items end a line.
+type Ends { cells: List<u32>, lines: List<u32> }
+
+// Returns none if there's a quote or a stray CR, or the last line has no ending.
+simd fn cell_ends(bytes: [u8]) -> Ends? {
+  if bytes.last() != '\n' { return none }
+  var ends = Ends { cells: [0], lines: [] }
+  ends.cells.reserve(bytes.size / 8)
+  var after_return = u64(0), odd = u64(0)
+  for start in 0..bytes.size by 64 {
+    var block = [u8(0); 64]
+    if start + 64 <= bytes.size {
+      for k in 0..64 { block[k] = bytes[start + k] }
+    } else {
+      block = padded(bytes[start..])
+    }
+
+    feeds = masks.bitmask_x64(k => block[k] == '\n')
+    returns = masks.bitmask_x64(k => block[k] == '\r')
+    odd |= masks.bitmask_x64(k => block[k] == '"') | (((returns <<% 1) | after_return) & ~feeds)
+    after_return = returns >> 63
+
+    var found = feeds | masks.bitmask_x64(k => block[k] == ',')
+    while found != 0 {
+      k = masks.first_set_bit(found)
+      if (feeds >> k) & 1 == 1 { ends.lines.push(u32(ends.cells.size)) }
+      ends.cells.push(u32(start + k + 1))
+      found = masks.clear_first_set_bit(found)
+    }
+  }
+
+  if odd == 0 { ends } else { none }
+}
+
+fn padded(bytes: [u8]) -> [u8; 64] {
+  var block = [u8(0); 64]
+  block[..bytes.size].copy_from(bytes)
+  block
+}
