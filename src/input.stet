@@ -12,6 +12,7 @@ pub table Sheet | columns: List<Text> {
 }
 
 pub fn Sheet.file_name(self) -> Text { "{@name}.csv" }
+pub fn Sheet.path_in(self, folder: Path) -> Path { "{folder}/{@file_name()}" }
 
 pub data Sheets { instruments: Text, trays: Text, procedures: Text, needs: Text }
 pub data Mistake { sheet: Sheet, message: Text }

@@ -4,8 +4,9 @@
 import cli
 import io
 import system
+import ./bulk/reader
 import ./hospital { Hospital }
-import ./input { Sheet, Sheets }
+import ./input { Mistake, Sheet, Sheets }
 import ./plan { Overweight, Plan }
 import ./policy { Policy }
 import ./report { Report }
@@ -18,7 +19,7 @@ data Options {
 
 Options is cli.Cli { folder as "FOLDER" }
 
-fn read_sheet(folder: Path, sheet: Sheet) -> Text { io.read_text("{folder}/{sheet.file_name()}") }
+fn read_sheet(folder: Path, sheet: Sheet) -> Text { io.read_text(sheet.path_in(folder)) }
 
 fn read_sheets(folder: Path) -> Sheets {
   Sheets {
@@ -27,6 +28,10 @@ fn read_sheets(folder: Path) -> Sheets {
     procedures: read_sheet(folder, :procedures),
     needs: read_sheet(folder, :needs),
   }
+}
+
+fn read_hospital(folder: Path) -> Hospital {
+  reader.read_hospital(folder) else input.read_hospital(read_sheets(folder))
 }
 
 fn stop(exit_code: u8, message: Str) -> u8 {
@@ -44,9 +49,11 @@ fn refuse_overweight(hospital: Hospital, policy: Policy, overweight: Overweight)
 
 fn main() -> u8 {
   options = cli.read<Options>("trays") catch error { return cli.report(error) }
-  sheets = read_sheets(options.folder.path()) catch error { return stop(2, "{error}") }
-  hospital = input.read_hospital(sheets) catch mistake {
-    return stop(2, "{mistake.sheet.file_name()}: {mistake.message}")
+  hospital = read_hospital(options.folder.path()) catch failure {
+    return match failure {
+      io.Error(error) => stop(2, "{error}")
+      Mistake(mistake) => stop(2, "{mistake.sheet.file_name()}: {mistake.message}")
+    }
   }
 
   policy = options.policy

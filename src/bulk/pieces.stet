@@ -1,0 +1,49 @@
+// Reads a CSV file a piece at a time, on all cores.
+//
+// Pieces are cut at line feeds. One that's cut inside a quoted cell ends with its quote open, and
+// so is refused.
+import cores
+import io
+import ./rows { Heading, Unusual }
+
+// A piece is read with this much more, in which its last line has to end.
+const overhang = 4096
+
+// `parse` gets the heading and some whole lines, and `add` gets its results in the file's order.
+pub fn fold_pieces<S: Owned, R: Copy + Owned>(
+  path: Path,
+  required: [Text],
+  optional: [Text],
+  piece_size: Size,
+  take initial: S,
+  parse: concurrent fn(Heading, Str) -> R fails Unusual,
+  add: concurrent fn(edit S, take R) fails Unusual,
+) -> S {
+  require piece_size > 0
+
+  file = io.open(path)
+  before = file.stat()
+  size = before.size
+  first_bytes = file.read_exact(0, min(overhang, size)) else fail Unusual {}
+  body = next_line(first_bytes, 0, first_bytes.size == size)
+  heading = Heading.of(first_bytes[..body].utf8() else fail Unusual {}, required, optional)
+
+  starts = List.filled_by((size - body).ceil_div(piece_size), nth => body + nth * piece_size)
+  result = cores.fold(starts, :in_order, initial, start => {
+    // A piece has the lines that start in it, and the byte before it says whether one starts there.
+    end = min(start + piece_size + overhang, size)
+    bytes = file.read_exact(start - 1, end - start + 1) else fail Unusual {}
+    lines = bytes[next_line(bytes, 0, end == size)..next_line(bytes, piece_size, end == size)]
+    parse(heading, lines.utf8() else fail Unusual {})
+  }, add)
+
+  if file.stat() != before { fail Unusual {} }
+  result
+}
+
+// Returns the position after the first line feed from `at` on.
+fn next_line(bytes: [u8], at: Size, is_last: Bool) -> Size {
+  if at < bytes.size and bytes[at..].find('\n') is some(found) { return at + found + 1 }
+  if not is_last { fail Unusual {} }
+  bytes.size
+}

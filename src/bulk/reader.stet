@@ -1,0 +1,176 @@
+// The quick reader, which takes the four files in pieces on all cores. It only ever succeeds, with
+// what ../input.stet would have read, or gives up. That one then explains any mistake.
+import io
+import parallel
+import unicode
+import ../hospital { Hospital, Instrument, Procedure, Tray }
+import ../input { Sheet }
+import ../kit { Kit, Line, Pieces }
+import ./names { Names, name_in }
+import ./pieces { fold_pieces }
+import ./rows { Heading, Unusual }
+
+const usual_piece_size = 128 * 1024
+
+pub fn read_hospital(folder: Path, piece_size: Size = usual_piece_size) -> Hospital? {
+  require piece_size > 0
+
+  read_or_fail(folder, piece_size) catch _ { none }
+}
+
+fn read_or_fail(folder: Path, piece_size: Size) -> Hospital {
+  // A pipe can only be read once, so it mustn't even be opened here.
+  for sheet in Sheet.all {
+    if io.stat(sheet.path_in(folder))?.kind != :file { fail Unusual {} }
+  }
+
+  instruments = read_declared(folder, :instruments, piece_size)
+  procedures = read_declared(folder, :procedures, piece_size)
+  trays = read_lists(folder, :trays, piece_size, instruments.names, Names.new())
+  needs = read_lists(folder, :needs, piece_size, instruments.names, take procedures.names)
+
+  (grams, per_year) = (take instruments.numbers, take procedures.numbers)
+  var hospital = Hospital { instruments: [], trays: [], procedures: [] }
+  hospital.instruments.reserve_exact(grams.size)
+  for id, name in take (take instruments.names).into_list() {
+    hospital.instruments.push(Instrument { name, grams: grams[id] })
+  }
+
+  hospital.trays = parallel.filled_by(trays.lines.size, id => {
+    Tray { name: trays.names.list[id], contents: kit_of(trays.lines[id]) }
+  })
+
+  hospital.procedures = parallel.filled_by(per_year.size, id => {
+    if needs.lines[id].is_empty() { fail Unusual {} }
+    Procedure {
+      name: needs.names.list[id],
+      per_year: per_year[id],
+      needs: kit_of(needs.lines[id]),
+      emergency: kit_of(needs.emergency[id]),
+    }
+  })
+
+  hospital
+}
+
+fn kit_of(lines: [Line]) -> Kit { Kit.of(lines) else fail Unusual {} }
+
+// The instruments and their weights, or the procedures and their yearly counts.
+type Declared { names: Names, numbers: List<u32> = [] }
+
+fn read_declared(folder: Path, sheet: Sheet, piece_size: Size) -> Declared {
+  fold_pieces(
+    sheet.path_in(folder),
+    sheet.columns,
+    [],
+    piece_size,
+    Declared { names: Names.new() },
+    (heading, text) => {
+      var rows = List<(Text, u32)>()
+      heading.each_row(text, cells => {
+        name = name_in(cells[0]) else fail Unusual {}
+        rows.push((Text(name), u32.of(number_in(cells[1])) else fail Unusual {}))
+      })
+
+      rows
+    },
+    (edit declared, take rows) => {
+      for (name, number) in take rows {
+        if declared.names.add(name) != declared.numbers.size { fail Unusual {} }
+        declared.numbers.push(number)
+      }
+    },
+  )
+}
+
+// Each tray's or procedure's lines, as they come.
+type Lists { names: Names, lines: List<List<Line>>, emergency: List<List<Line>> }
+
+// `names` has the procedures. Trays are added to it as they're met.
+fn read_lists(
+  folder: Path,
+  sheet: Sheet,
+  piece_size: Size,
+  instruments: Names,
+  take names: Names,
+) -> Lists {
+  none_yet = List.filled_by(names.list.size, _ => List<Line>())
+  optional: List<Text> = if sheet is :needs { ["emergency"] } else { [] }
+  fold_pieces(
+    sheet.path_in(folder),
+    sheet.columns,
+    optional,
+    piece_size,
+    Lists { names, lines: none_yet, emergency: none_yet },
+    (heading, text) => Piece.of(heading, text, instruments),
+    (edit lists, take piece) => lists.add(sheet, piece),
+  )
+}
+
+fn Lists.add(edit self, sheet: Sheet, piece: Piece) {
+  for at, run in piece.runs[..piece.runs.size - 1] {
+    next = piece.runs[at + 1]
+    name = piece.names[run.name..next.name]
+    lines = piece.lines[run.lines..next.lines]
+    if sheet is :needs {
+      id = @names.find(name) else fail Unusual {}
+      @lines[id].extend(lines)
+      @emergency[id].extend(piece.emergency[run.emergency..next.emergency])
+    } else {
+      checked = name_in(name) else fail Unusual {}
+      if lines.is_empty() { continue }
+      id = @names.find(checked) else @names.add(checked)
+      if id == @lines.size { @lines.push([]) }
+      @lines[id].extend(lines)
+    }
+  }
+}
+
+// Some rows in a row that are for the same tray or procedure. These are where its parts start.
+type Run { name: Size, lines: Size, emergency: Size }
+
+// It has one more run, where the last real one ends. Lines with a quantity of 0 are left out.
+type Piece {
+  runs: List<Run> = [],
+  names: Text = "",
+  lines: List<Line> = [],
+  emergency: List<Line> = [],
+}
+
+fn Piece.of(heading: Heading, text: Str, instruments: Names) -> Piece {
+  var piece = Piece {}
+  heading.each_row(text, cells => {
+    if not (piece.runs.last() is some(run) and piece.names[run.name..] == cells[0]) {
+      piece.start_run()
+      piece.names.add(cells[0])
+    }
+
+    instrument = instruments.find(cells[1]) else fail Unusual {}
+    quantity = Pieces.of(number_in(cells[2])) else fail Unusual {}
+    is_emergency = is_yes(cells[3])
+    if quantity > 0 {
+      piece.lines.push(Line { instrument, quantity })
+      if is_emergency { piece.emergency.push(Line { instrument, quantity }) }
+    }
+  })
+
+  piece.start_run()
+  piece
+}
+
+fn Piece.start_run(edit self) {
+  @runs.push(Run { name: @names.size, lines: @lines.size, emergency: @emergency.size })
+}
+
+inline fn number_in(cell: Str) -> Int {
+  if cell.size == 1 and cell[0].is_digit() { return Int(cell[0] - '0') }
+  unicode.trim(cell).parse_digits(10) else fail Unusual {}
+}
+
+inline fn is_yes(cell: Str) -> Bool {
+  if cell == "no" or cell.is_empty() { return false }
+  word = unicode.trim(cell)
+  if word.equals_no_case_ascii("yes") { return true }
+  if word.is_empty() or word.equals_no_case_ascii("no") { return false }
+  fail Unusual {}
+}

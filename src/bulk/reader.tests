@@ -1,0 +1,93 @@
+import random
+import system { FakeDisk }
+import ../input as plain
+
+with Fs, Disk, FileInfo, FileControl = FakeDisk.new()
+
+fn sample() -> List<Text> {
+  [
+    "\u{feff}Grams, instrument\r\n40,Clamp\r\n900, Saw\r\n,\r\n4294967295,\u{c9}carteur\r\n",
+    "tray,instrument,quantity,emergency\nMinor,Saw,0,x\nMajor,Saw,1,\n\nMajor,clamp,65530,\n"
+      + "MINOR,\"Clamp\", 2,\nmajor,\u{e9}carteur,1,\n\"Hip, \"\"left\"\"\",Saw,3,\n",
+    "procedure,per_year\nHernia,120\nHip,0",
+    "procedure,instrument,quantity,emergency\nHernia,Saw,2,\nHip,Saw,1,no\nHernia,Clamp,1, YES\n"
+      + "Hernia,Clamp,0,yes\nhip,Saw,1,yes\n",
+  ]
+}
+
+fn quick_reading(files: [Text], piece_size: Size) -> Hospital? {
+  for at, sheet in Sheet.all { Fs.files["ward/{sheet.file_name()}"] = copy files[at].bytes }
+  read_hospital("ward", piece_size)
+}
+
+fn plain_reading(files: [Text]) -> Hospital? {
+  sheets = plain.Sheets {
+    instruments: files[0],
+    trays: files[1],
+    procedures: files[2],
+    needs: files[3],
+  }
+
+  plain.read_hospital(sheets) catch _ { none }
+}
+
+test "the files are read as the plain reader reads them, wherever they're cut" {
+  expect plain_reading(sample()) is not none
+  expect quick_reading(sample(), each(1, 2, 7, 16, 17, 40, 4096)) == plain_reading(sample())
+}
+
+test "damaged files are read as the plain reader reads them, or given up" (seed: Int) {
+  var rng = random.new(seed), files = sample()
+  scraps: List<Text> = [
+    "",
+    ",",
+    "\n",
+    "\r",
+    "\"",
+    " ",
+    "\t",
+    "9",
+    "a",
+    "\u{feff}",
+    "Hip,1\n",
+    "\"\n\"",
+  ]
+  for _ in 0..=rng.below(2) {
+    edit file = files[rng.below(4)]
+    var bytes = file.into_bytes()
+    at = rng.below(bytes.size)
+    bytes.replace_range(at, at + rng.below(2), copy scraps[rng.below(scraps.size)].bytes)
+    file = bytes.utf8_lossy()
+  }
+
+  if quick_reading(files, 1 + rng.below(200)) is some(hospital) {
+    expect plain_reading(files) == hospital
+  }
+}
+
+test "each kind of mistake is left to the plain reader" {
+  mistakes: List<(Int, Text)> = [
+    (0, "1,saw\n"),
+    (0, "4294967296,Rod\n"),
+    (1, "Major,Sow,1,\n"),
+    (1, "Major,Saw,4,\n"),
+    (1, "Big,Saw,65536,\n"),
+    (1, " ,Saw,0,\n"),
+    (1, "Major,Saw\n"),
+    (2, "\nKnee,1\n"),
+    (3, "Knee,Saw,0,\n"),
+    (3, "Hip,Saw,0,maybe\n"),
+  ]
+
+  (sheet, row) = mistakes[each(0..10)]
+  var files = sample()
+  files[sheet] += row
+  expect plain_reading(files) is none and quick_reading(files, 50) is none
+}
+
+test "a line break inside a cell is read, unless a piece ends there" {
+  var files = sample()
+  files[1] += "Major,Saw,1,\"see\nMajor,Saw,1,note\"\n"
+  expect quick_reading(files, 4096) == plain_reading(files) and plain_reading(files) is not none
+  expect quick_reading(files, 1) is none
+}
