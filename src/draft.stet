@@ -2,7 +2,7 @@
 import ./batches { in_batches }
 import ./choice { Chooser }
 import ./needs { Needs, Vector }
-import ./hospital { Hospital, ProcedureId, TrayId }
+import ./hospital { Grams, Hospital, ProcedureId, TrayId }
 import ./kit { Kit, Line, merge_lines }
 import ./policy { Policy, YearlyCents }
 import ./setup { Setup }
@@ -28,6 +28,7 @@ pub data Step { action: Action, saving: YearlyCents }
 pub type Draft {
   pub readonly hospital: read Hospital,
   pub readonly policy: Policy,
+  pub readonly grams: List<Grams>,  // by instrument, packed closer than in the hospital
   pub readonly shelf: Shelf,
   pub readonly setups: List<Setup>,               // by procedure
   pub readonly sources: List<List<TrayId>>,       // by tray: today's trays that it's made from
@@ -68,6 +69,7 @@ pub fn Draft.of_today(hospital: Hospital, policy: Policy) -> Draft {
   Draft {
     hospital,
     policy,
+    grams: hospital.instruments.map(instrument => instrument.grams),
     shelf,
     setups,
     sources,

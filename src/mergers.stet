@@ -12,6 +12,7 @@ import ./ordering { best_first }
 import ./partners { promising_pairs, upkeep_at_stake }
 import ./policy { YearlyCents }
 import ./repack { Packer }
+import ./wants { Wants }
 
 // The pairs are shared among the cores in this many parts, of about equal work. Packing a pair is
 // about as much work as this many openers are.
@@ -31,22 +32,24 @@ pub type Mergers { proposals: List<Proposal> = [] }
 
 pub fn Mergers.new() -> Mergers { Mergers {} }
 
-// `all_needs` has a column for each procedure.
-pub fn Mergers.merge(edit self, edit draft: Draft, all_needs: Grid) {
+// `wants` is by tray, and fresh. `all_needs` has a column for each procedure.
+pub fn Mergers.merge(edit self, edit draft: Draft, edit wants: [Wants], all_needs: Grid) {
   @renew(promising_pairs(draft))
   parallel.parts(edit @proposals, equal_parts(draft, @proposals), (_, edit part) => {
     if part.is_empty() { return }
     var packer = Packer.new(draft), scout = Scout.new(all_needs)
-    for edit proposal in part { proposal.work_out(draft, edit packer, edit scout) }
+    for edit proposal in part { proposal.work_out(draft, wants, edit packer, edit scout) }
   })
 
   var packer = Packer.new(draft), scout = Scout.new(all_needs)
   for at in best_first(@proposals.map(proposal => proposal.saving)) {
     // An earlier merger may have changed these trays or their openers, so it's worked out again.
     edit proposal = @proposals[at]
-    proposal.work_out(draft, edit packer, edit scout)
+    if not proposal.trays.all(tray => draft.is_kept(tray)) { continue }
+    for tray in proposal.trays { wants[tray].refresh(draft, tray) }
+    proposal.work_out(draft, wants, edit packer, edit scout)
     if proposal.saving > 0 {
-      draft.accept(proposal.change(draft, edit packer, edit scout))
+      draft.accept(proposal.change(draft, wants, edit packer, edit scout))
     }
   }
 }
@@ -79,11 +82,16 @@ fn equal_parts(draft: Draft, proposals: [Proposal]) -> List<Int> {
 
 // Sets the saving, which is 0 unless it's more than retiring an unopened one of the trays would
 // save.
-fn Proposal.work_out(edit self, draft: Draft, edit packer: Packer, edit scout: Scout) {
+fn Proposal.work_out(
+  edit self,
+  draft: Draft,
+  wants: [Wants],
+  edit packer: Packer,
+  edit scout: Scout,
+) {
   @saving = 0
-  if not @trays.all(tray => draft.is_kept(tray)) { return }
   is_current = @packed_at is some(at) and @trays.all(tray => draft.changed_at[tray] <= at)
-  if not is_current { @pack(draft, edit packer) }
+  if not is_current { @pack(draft, wants, edit packer) }
   if @contents.is_empty() { return }
 
   var saving = @openers_saving + draft.policy.upkeep.units
@@ -97,32 +105,39 @@ fn Proposal.work_out(edit self, draft: Draft, edit packer: Packer, edit scout: S
 }
 
 // Those who open either tray now open the merged one, unless they're better off without it.
-fn Proposal.pack(edit self, draft: Draft, edit packer: Packer) {
-  contents = packer.repack(draft, @trays, :costly)
+fn Proposal.pack(edit self, draft: Draft, wants: [Wants], edit packer: Packer) {
+  contents = packer.repack(draft, wants, @trays, :costly)
   if contents != @contents { (@contents, @shortlist) = (contents, Shortlist.new()) }
   @packed_at = draft.steps.size
 
   rates = draft.shelf.rates
   tray_cost = rates.tray(@contents.pieces)
   @openers_saving = 0
-  packer.each_opener((id, cost_without, supplied) => {
-    cost = cost_without - max(rates.wrapped_piece * supplied - tray_cost, 0)
-    @openers_saving += i128(draft.per_year(id)) * (draft.setups[id].cost - cost)
+  packer.each_opener(draft, wants, @trays, @contents, (opener, old_cost, supplied) => {
+    old_benefit = rates.wrapped_piece * opener.supplied - old_cost
+    new_benefit = max(rates.wrapped_piece * supplied - tray_cost, 0)
+    @openers_saving += i128(opener.per_year) * (new_benefit - old_benefit)
   })
 }
 
 // Spells out a proposal that has just been worked out.
-fn Proposal.change(edit self, draft: Draft, edit packer: Packer, edit scout: Scout) -> Change {
+fn Proposal.change(
+  edit self,
+  draft: Draft,
+  wants: [Wants],
+  edit packer: Packer,
+  edit scout: Scout,
+) -> Change {
   (kept, absorbed) = @kept_and_absorbed(draft)
   var opened = Map<ProcedureId, List<TrayId>>()
   for id in draft.openers_in_turn(@trays) {
     opened[id] = draft.setups[id].opened.filter(tray => not @trays.has(tray))
   }
 
-  contents = packer.repack(draft, @trays, :costly)
+  contents = packer.repack(draft, wants, @trays, :costly)
   break_even = draft.shelf.rates.break_even(contents.pieces)
-  packer.each_opener((id, _, supplied) => {
-    if supplied > break_even { opened[id].push(kept) }
+  packer.each_opener(draft, wants, @trays, contents, (opener, _, supplied) => {
+    if supplied > break_even { opened[opener.id].push(kept) }
   })
 
   scout.each_newcomer(draft, contents, @trays, edit @shortlist, (id, _, others) => {

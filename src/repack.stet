@@ -1,9 +1,9 @@
 // Works out what one tray should hold, if it's to replace some trays for those who open them.
 import ./draft { Draft }
-import ./hospital { ProcedureId, TrayId }
+import ./hospital { TrayId }
 import ./kit { InstrumentId, Kit, Line, Pieces, max_pieces, merge_lines }
-import ./needs { each_above_zero, lanes, plus, total }
 import ./policy { YearlyCents }
+import ./wants { Opener, Wants }
 
 pub type Trimming =
   | unneeded  // Take off only what no opener requires.
@@ -18,26 +18,20 @@ type Slot {
   first_count: Size = 0,  // where its run in `cases_by_quantity` starts
 }
 
-// A procedure would take this many of a slot's instrument from the tray.
-type Demand { slot: u32, quantity: Pieces }
-
-// One that opens a replaced tray. `cost_without` is its cost per case if it opened none of them.
-type Opener { id: ProcedureId, cost_without: Int, end_of_demands: Size }
-
 // Some pieces of one instrument that the same procedures would take. Its rank is lower the more
 // that each gram of them saves on the tray, against packs of their own.
 type Tier { slot: u32, count: Pieces, rank: F64 }
 
-// Scratch space, which also remembers who would take what from the last tray that it packed.
+// Scratch space, which also remembers the last tray that it packed.
 pub type Packer {
   // By instrument. Slot 0 has no stock, and stands for every instrument that has no slot.
   slot_of: List<u32>,
   slots: List<Slot> = [],
   // For each slot and each quantity up to its stock, the cases a year that would take just so many.
   cases_by_quantity: List<Int> = [],
-  demands: List<Demand> = [],
-  openers: List<Opener> = [],
-  cases: Int = 0,
+  // Those who open both of the trays, and which of each tray's own openers they are.
+  joint: Wants = Wants.new(),
+  is_joint: List<Bool> = [],
   lines: List<Line> = [],
   tiers: List<Tier> = [],
 }
@@ -46,15 +40,26 @@ pub fn Packer.new(draft: Draft) -> Packer {
   Packer { slot_of: List.filled(draft.hospital.instruments.size, u32(0)) }
 }
 
-// Replaces one tray or two.
-pub fn Packer.repack(edit self, draft: Draft, replaced: [TrayId], trimming: Trimming) -> Kit {
+// Replaces one tray or two. `wants` is by tray, and has to be fresh for these.
+pub fn Packer.repack(
+  edit self,
+  draft: Draft,
+  wants: [Wants],
+  replaced: [TrayId],
+  trimming: Trimming,
+) -> Kit {
   @lay_out_stock(draft, replaced)
-  @count_demands(draft, replaced)
+  @find_joint_openers(draft, replaced)
+  var all_cases = 0
+  each_once(wants, replaced, @joint, @is_joint, (opener, lines, _) => {
+    all_cases += opener.per_year
+    count_demands(lines, opener.per_year, @slot_of, edit @slots, edit @cases_by_quantity)
+  })
 
   // A piece is worth its place if wrapping it for those who take it costs as much as cleaning it in
   // every case.
   rates = draft.shelf.rates
-  cleaning = i128(rates.clean) * @cases
+  cleaning = i128(rates.clean) * all_cases
   keeps_all = trimming is :unneeded or cleaning == 0
   least_cases = if keeps_all { 0 } else { Int((cleaning - 1) / rates.wrapped_piece) + 1 }
 
@@ -69,7 +74,7 @@ pub fn Packer.repack(edit self, draft: Draft, replaced: [TrayId], trimming: Trim
     }
 
     if quantity == 0 { continue }
-    grams += Int(quantity) * draft.hospital.instruments[slot.instrument].grams
+    grams += Int(quantity) * draft.grams[slot.instrument]
     slot.packed = quantity
     pieces += quantity
   }
@@ -94,16 +99,63 @@ pub fn Packer.repack(edit self, draft: Draft, replaced: [TrayId], trimming: Trim
   Kit.of(@lines) else panic("no more than max_pieces were packed")
 }
 
-// Passes `visit` each opener of the trays that were last replaced, what a case would cost it with
-// none of them, and how many pieces the new tray would supply to it.
-pub inline fn Packer.each_opener(self, visit: fn(ProcedureId, Int, Int)) {
-  var start: Size = 0
-  for opener in @openers {
-    demands = @demands[start..opener.end_of_demands]
-    supplied = demands.sum(demand => Int(min(demand.quantity, @slots[demand.slot].packed)))
-    visit(opener.id, opener.cost_without, supplied)
-    start = opener.end_of_demands
+// Passes `visit` each opener of the trays that were last replaced, what it pays to open them, and
+// how many pieces the new tray would supply to it.
+pub inline fn Packer.each_opener(
+  self,
+  draft: Draft,
+  wants: [Wants],
+  replaced: [TrayId],
+  contents: Kit,
+  visit: fn(Opener, Int, Int),
+) {
+  // A merger often just leaves one of its trays as it is.
+  unchanged = replaced.first_where(tray => draft.shelf.trays[tray] == contents) else -1
+  each_once(wants, replaced, @joint, @is_joint, (opener, lines, opened) => {
+    supplied = if opened.size == 1 and opened[0] == unchanged {
+      opener.supplied
+    } else {
+      lines.sum(line => Int(min(line.quantity, @slots[@slot_of[line.instrument]].packed)))
+    }
+
+    visit(opener, opened.sum(tray => draft.shelf.cost(tray)), supplied)
+  })
+}
+
+// Passes `visit` each opener, what it would lack without the replaced trays, and which it opens.
+inline fn each_once(
+  wants: [Wants],
+  replaced: [TrayId],
+  joint: Wants,
+  is_joint: [Bool],
+  visit: fn(Opener, [Line], [TrayId]),
+) {
+  var at: Size = 0
+  for nth, tray in replaced {
+    own = wants[tray]
+    for opener in own.openers {
+      if not is_joint[at] { visit(opener, own.lines_of(opener), replaced[nth..nth + 1]) }
+      at += 1
+    }
   }
+
+  for opener in joint.openers { visit(opener, joint.lines_of(opener), replaced) }
+}
+
+fn Packer.find_joint_openers(edit self, draft: Draft, replaced: [TrayId]) {
+  @joint.clear()
+  @is_joint.clear()
+  @is_joint.grow_to(replaced.sum(tray => Int(draft.openers[tray].size)), false)
+  [a, b] = replaced else return
+  (first, second) = (draft.openers[a][..], draft.openers[b][..])
+  (fewer, other) = if first.size <= second.size { (first, b) } else { (second, a) }
+  for id in fewer {
+    if draft.opens(id, other) { @joint.add(draft, id, replaced) }
+  }
+
+  if @joint.openers.is_empty() { return }
+  for at, id in first { @is_joint[at] = draft.opens(id, b) }
+  for at, id in second { @is_joint[first.size + at] = draft.opens(id, a) }
 }
 
 // The stock is all that these trays' sources hold today, so that a piece that was trimmed too early
@@ -127,46 +179,27 @@ fn Packer.lay_out_stock(edit self, draft: Draft, trays: [TrayId]) {
   @cases_by_quantity.grow_to(counts, 0)
 }
 
-// Notes what the openers' other trays don't supply.
-simd fn Packer.count_demands(edit self, draft: Draft, replaced: [TrayId]) {
-  @demands.clear()
-  @openers.clear()
-  @cases = 0
-  for nth, tray in replaced {
-    for id in draft.openers[tray] {
-      if nth > 0 and draft.opens(id, replaced[0]) { continue }
-      setup = draft.setups[id]
-      var all_missing = [Pieces(0); lanes]
-      for at, instruments in setup.needs.instruments {
-        missing = setup.missing_without(at, replaced)
-        all_missing = plus(all_missing, missing)
-        each_above_zero(missing, k => @count_demand(instruments[k], missing[k], setup.per_year))
-      }
-
-      cost_without = setup.tray_costs_without(draft.shelf, replaced)
-        + draft.shelf.rates.wrapped_piece * total(all_missing)
-      @openers.push(Opener { id, cost_without, end_of_demands: @demands.size })
-      @cases += setup.per_year
-    }
+inline fn count_demands(
+  lines: [Line],
+  cases: Int,
+  slot_of: [u32],
+  edit slots: [Slot],
+  edit cases_by_quantity: [Int],
+) {
+  for line in lines {
+    edit slot = slots[slot_of[line.instrument]]
+    quantity = min(line.quantity, slot.stock)
+    slot.most_taken = max(slot.most_taken, quantity)
+    cases_by_quantity[slot.first_count + quantity] += cases
   }
-}
-
-inline fn Packer.count_demand(edit self, instrument: InstrumentId, missing: Pieces, cases: Int) {
-  at = @slot_of[instrument]
-  edit slot = @slots[at]
-  quantity = min(missing, slot.stock)
-  slot.most_taken = max(slot.most_taken, quantity)
-  @cases_by_quantity[slot.first_count + quantity] += cases
-  @demands.push(Demand { slot: at, quantity })
 }
 
 // Packs again what didn't all fit. The pieces with the most benefit per gram go first.
 fn Packer.pack_within_weight(edit self, draft: Draft, cleaning: YearlyCents) {
-  instruments = draft.hospital.instruments
   @tiers.clear()
   for at, edit slot in @slots {
     if slot.packed == 0 { continue }
-    grams = F64(max(instruments[slot.instrument].grams, 1))
+    grams = F64(max(draft.grams[slot.instrument], 1))
     var cases = 0
     for quantity in reverse 1..=Int(slot.most_taken) {
       more = @cases_by_quantity[slot.first_count + quantity]
@@ -187,7 +220,7 @@ fn Packer.pack_within_weight(edit self, draft: Draft, cleaning: YearlyCents) {
   var grams_left = Int(draft.policy.max_grams), pieces_left = max_pieces
   for tier in @tiers {
     edit slot = @slots[tier.slot]
-    grams = Int(instruments[slot.instrument].grams)
+    grams = Int(draft.grams[slot.instrument])
     room = if grams == 0 { pieces_left } else { min(pieces_left, grams_left / grams) }
     quantity = Pieces(min(Int(tier.count), room))
     slot.packed += quantity

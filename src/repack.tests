@@ -2,11 +2,11 @@ import random
 import ./draft { Change }
 import ./hospital { Hospital }
 import ./policy { Policy }
-import ./samples { hospital_of, kit_of, random_hospital, random_policy }
+import ./samples { fresh_wants, hospital_of, kit_of, random_hospital, random_policy }
 
 fn repack(draft: Draft, replaced: [TrayId], trimming: Trimming) -> Kit {
   var packer = Packer.new(draft)
-  packer.repack(draft, replaced, trimming)
+  packer.repack(draft, fresh_wants(draft), replaced, trimming)
 }
 
 fn trimmed(hospital: Hospital, policy: Policy, trimming: Trimming) -> Kit {

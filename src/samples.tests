@@ -1,8 +1,10 @@
 // Small hospitals for the tests.
 import random
+import ./draft { Draft }
 import ./hospital { Hospital, Instrument, Procedure, Tray }
 import ./kit { Kit, Line }
 import ./policy { Policy, Price }
+import ./wants { Wants }
 
 // Makes a kit from the quantity of instrument 0, then that of instrument 1, and so on.
 pub fn kit_of(quantities: [Int]) -> Kit {
@@ -108,4 +110,10 @@ pub fn lifelike_hospital(
   instruments =
     List.filled_by(instrument_count, id => Instrument { name: "I{id}", grams: u32(rng.below(40)) })
   Hospital { instruments, trays, procedures }
+}
+
+pub fn fresh_wants(draft: Draft) -> List<Wants> {
+  var wants = List.filled(draft.shelf.trays.size, Wants.new())
+  for tray, edit own in wants { own.refresh(draft, tray) }
+  wants
 }

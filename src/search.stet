@@ -8,39 +8,28 @@ import ./mergers { Mergers }
 import ./ordering { best_first }
 import ./policy { YearlyCents }
 import ./rechoice { Rechooser }
-import ./repack { Packer, Trimming }
+import ./trims { Trimmer }
+import ./wants { Wants }
 
 pub fn improve(edit draft: Draft) {
   all_needs = Grid.of(draft.hospital.instruments.size, draft.setups.size, id => draft.needs(id))
 
   // At first some procedures open a whole tray for one instrument. A deeper trim now would fit the
   // tray to them, just before they stop opening it.
-  var packer = Packer.new(draft)
-  for tray in 0..draft.shelf.trays.size { trim(edit draft, edit packer, tray, :unneeded) }
+  var trimmer = Trimmer.new(draft), wants = List.filled(draft.shelf.trays.size, Wants.new())
+  trimmer.trim(edit draft, edit wants, :unneeded)
 
-  // By tray: how many steps had been taken when it was last tried.
-  var trimmed_at = List.filled(draft.shelf.trays.size, -1)
   var rechooser = Rechooser.new(draft, all_needs), mergers = Mergers.new()
   loop {
     steps_before = draft.steps.size
     rechooser.rechoose(edit draft, all_needs)
-    for tray, edit tried_at in trimmed_at {
-      if draft.changed_at[tray] <= tried_at { continue }
-      trim(edit draft, edit packer, tray, :costly)
-      tried_at = draft.steps.size
-    }
+    trimmer.trim(edit draft, edit wants, :costly)
 
     // Mergers and retirements can't be undone, so they wait until nothing else helps.
-    if draft.steps.size == steps_before { mergers.merge(edit draft, all_needs) }
+    if draft.steps.size == steps_before { mergers.merge(edit draft, edit wants, all_needs) }
     if draft.steps.size == steps_before { retire_trays(edit draft, rechooser) }
     if draft.steps.size == steps_before { return }
   }
-}
-
-fn trim(edit draft: Draft, edit packer: Packer, tray: TrayId, trimming: Trimming) {
-  contents = packer.repack(draft, [tray], trimming)
-  if contents.is_empty() or contents == draft.shelf.trays[tray] { return }
-  draft.accept(Change { action: :trim(tray), contents })
 }
 
 // Nothing has changed since the rechooser's last round.

@@ -30,3 +30,9 @@ test "in a lifelike hospital, the search takes the plain search's steps" (seed: 
   if rng.chance(0.1) { policy.wrap = Price.units(rng.below(100_000_000)) }
   expect_plain_steps(hospital, policy)
 }
+
+test "a merger is priced from what a tray supplies after its last trim" {
+  var rng = random.new(61)
+  hospital = random_hospital(edit rng)
+  expect_plain_steps(hospital, random_policy(edit rng))
+}

@@ -1,6 +1,6 @@
 // What one procedure opens, and what each of those trays supplies to it.
 import ./hospital { TrayId }
-import ./kit { Kit }
+import ./kit { Kit, Pieces }
 import ./needs { Needs, Vector, lanes, minus, plus, total }
 import ./shelf { Shelf }
 
@@ -9,7 +9,8 @@ pub type Setup {
   pub readonly per_year: Int,
   pub readonly opened: List<TrayId> = [],    // in order of id
   pub readonly supplies: List<Vector> = [],  // a run of vectors for each opened tray
-  pub readonly cost: Int = 0,                // of one case, in cents
+  pub readonly wrapped: Pieces = 0,
+  pub readonly cost: Int = 0,  // of one case, in cents
 }
 
 pub fn Setup.of(
@@ -23,13 +24,13 @@ pub fn Setup.of(
   setup
 }
 
-pub fn Setup.open(edit self, take trays: List<TrayId>, shelf: Shelf) {
+pub simd fn Setup.open(edit self, take trays: List<TrayId>, shelf: Shelf) {
   @opened = trays
   @opened.sort()
   @supplies.clear()
   @supplies.reserve_exact(@opened.size * @needs.size())
   for tray in @opened { @needs.add_supplied(shelf.trays[tray], edit @supplies) }
-  @cost = @cost_without(shelf, [])
+  @price(shelf)
 }
 
 // Takes note that an opened tray has been repacked. Returns whether it now supplies anything else.
@@ -42,8 +43,13 @@ pub simd fn Setup.refresh(edit self, tray: TrayId, shelf: Shelf) -> Bool {
     supply[at] = supplied
   })
 
-  @cost = @cost_without(shelf, [])
+  @price(shelf)
   differs
+}
+
+inline fn Setup.price(edit self, shelf: Shelf) {
+  @wrapped = @wrapped_without([])
+  @cost = @tray_costs_without(shelf, []) + shelf.rates.wrapped_piece * @wrapped
 }
 
 // Returns one vector of what would be missing if some trays were left closed.
@@ -60,9 +66,13 @@ pub inline fn Setup.missing_without(self, at: Size, closed: [TrayId]) -> Vector 
 
 // Returns the cost of a case if some trays were left closed, and what they supply were wrapped.
 pub simd fn Setup.cost_without(self, shelf: Shelf, closed: [TrayId]) -> Int {
-  var missing = [u16(0); lanes]
+  @tray_costs_without(shelf, closed) + shelf.rates.wrapped_piece * @wrapped_without(closed)
+}
+
+inline fn Setup.wrapped_without(self, closed: [TrayId]) -> Pieces {
+  var missing = [Pieces(0); lanes]
   for at in 0..@needs.size() { missing = plus(missing, @missing_without(at, closed)) }
-  @tray_costs_without(shelf, closed) + shelf.rates.wrapped_piece * total(missing)
+  total(missing)
 }
 
 // Returns the cost of a case if some trays were left closed, and one with these contents opened.
@@ -77,7 +87,7 @@ pub simd fn Setup.cost_with(self, shelf: Shelf, closed: [TrayId], contents: Kit)
     + shelf.rates.wrapped_piece * total(missing)
 }
 
-pub inline fn Setup.tray_costs_without(self, shelf: Shelf, closed: [TrayId]) -> Int {
+inline fn Setup.tray_costs_without(self, shelf: Shelf, closed: [TrayId]) -> Int {
   var cost = 0
   for tray in @opened { cost += Int(not is_among(tray, closed)) * shelf.cost(tray) }
   cost
