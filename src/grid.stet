@@ -108,6 +108,33 @@ inline fn Grid.remove(edit self, column: u32, line: Line) {
   row.cell_count -= 1
 }
 
+// Sorts the blocks by whether they have a cell for any of these lines.
+pub fn Grid.split_blocks(
+  self,
+  lines: [Line],
+  edit with_cells: List<BlockId>,
+  edit without: List<BlockId>,
+) {
+  var has_cells = List.filled(@blocks.size, false)
+  for line in lines {
+    row = @rows[line.instrument]
+    for cell in @cells[row.first_cell..Int(row.first_cell) + row.cell_count] {
+      has_cells[cell.column / block_size] = true
+    }
+  }
+
+  with_cells.clear()
+  without.clear()
+  for block in @blocks {
+    if has_cells[block] { with_cells.push(block) } else { without.push(block) }
+  }
+}
+
+// The most that a column in a block with no cells for these lines can have in common with them.
+pub fn Grid.most_in_dense_rows(self, lines: [Line]) -> Int {
+  lines.sum(line => min(Int(line.quantity), Int(@rows[line.instrument].in_bytes)))
+}
+
 // A dense row, and how many of its instrument are asked about.
 type Term { first_vector: u32, quantity: u8 }
 
@@ -116,7 +143,22 @@ const most_terms = 64
 // Works out how many pieces each column has in common with a kit's lines. If one of the two is a
 // tray and the other is a procedure, the rest of the tray is surplus, and the rest of the needs is
 // missing. Only the totals in the given blocks mean anything afterward.
-pub simd fn Grid.compare(self, lines: [Line], blocks: [BlockId], edit totals: [Pieces]) {
+pub fn Grid.compare(self, lines: [Line], blocks: [BlockId], edit totals: [Pieces]) {
+  require totals.size == @width()
+
+  @compare_dense_rows(lines, blocks, edit totals)
+  for line in lines {
+    row = @rows[line.instrument]
+    beyond_bytes = line.quantity.saturating_sub(row.in_bytes)
+    for cell in @cells[row.first_cell..Int(row.first_cell) + row.cell_count] {
+      // Only a total that's outside the blocks, and so was never cleared, can wrap.
+      totals[cell.column] = totals[cell.column] +% min(cell.quantity, beyond_bytes)
+    }
+  }
+}
+
+// The part of `compare` that's all there is to do for a block with no cells for these lines.
+pub simd fn Grid.compare_dense_rows(self, lines: [Line], blocks: [BlockId], edit totals: [Pieces]) {
   require totals.size == @width()
 
   // Dense rows are added up in bytes, in groups whose quantities come to no more than 255.
@@ -136,15 +178,6 @@ pub simd fn Grid.compare(self, lines: [Line], blocks: [BlockId], edit totals: [P
   }
 
   add_terms(@vectors, terms[..count], blocks, is_first, edit totals)
-
-  for line in lines {
-    row = @rows[line.instrument]
-    beyond_bytes = line.quantity.saturating_sub(row.in_bytes)
-    for cell in @cells[row.first_cell..Int(row.first_cell) + row.cell_count] {
-      // Only a total that's outside the blocks, and so was never cleared, can wrap.
-      totals[cell.column] = totals[cell.column] +% min(cell.quantity, beyond_bytes)
-    }
-  }
 }
 
 // A byte's sum is at most its terms' quantities, and a total is at most the kit's pieces. So

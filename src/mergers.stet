@@ -38,7 +38,13 @@ pub fn Mergers.merge(edit self, edit draft: Draft, edit wants: [Wants], all_need
   parallel.parts(edit @proposals, equal_parts(draft, @proposals), (_, edit part) => {
     if part.is_empty() { return }
     var packer = Packer.new(draft), scout = Scout.new(all_needs)
-    for edit proposal in part { proposal.work_out(draft, wants, edit packer, edit scout) }
+    for at in 0..part.size {
+      part.edit_item(at, (before, edit proposal, _) => {
+        proposal.pack(draft, wants, edit packer)
+        if before.last() is some(last) { proposal.share_shortlist(last) }
+        proposal.price(draft, edit scout)
+      })
+    }
   })
 
   var packer = Packer.new(draft), scout = Scout.new(all_needs)
@@ -47,7 +53,8 @@ pub fn Mergers.merge(edit self, edit draft: Draft, edit wants: [Wants], all_need
     edit proposal = @proposals[at]
     if not proposal.trays.all(tray => draft.is_kept(tray)) { continue }
     for tray in proposal.trays { wants[tray].refresh(draft, tray) }
-    proposal.work_out(draft, wants, edit packer, edit scout)
+    proposal.pack(draft, wants, edit packer)
+    proposal.price(draft, edit scout)
     if proposal.saving > 0 {
       draft.accept(proposal.change(draft, wants, edit packer, edit scout))
     }
@@ -82,16 +89,8 @@ fn equal_parts(draft: Draft, proposals: [Proposal]) -> List<Int> {
 
 // Sets the saving, which is 0 unless it's more than retiring an unopened one of the trays would
 // save.
-fn Proposal.work_out(
-  edit self,
-  draft: Draft,
-  wants: [Wants],
-  edit packer: Packer,
-  edit scout: Scout,
-) {
+fn Proposal.price(edit self, draft: Draft, edit scout: Scout) {
   @saving = 0
-  is_current = @packed_at is some(at) and @trays.all(tray => draft.changed_at[tray] <= at)
-  if not is_current { @pack(draft, wants, edit packer) }
   if @contents.is_empty() { return }
 
   var saving = @openers_saving + draft.policy.upkeep.units
@@ -106,6 +105,7 @@ fn Proposal.work_out(
 
 // Those who open either tray now open the merged one, unless they're better off without it.
 fn Proposal.pack(edit self, draft: Draft, wants: [Wants], edit packer: Packer) {
+  if @packed_at is some(at) and @trays.all(tray => draft.changed_at[tray] <= at) { return }
   contents = packer.repack(draft, wants, @trays, :costly)
   if contents != @contents { (@contents, @shortlist) = (contents, Shortlist.new()) }
   @packed_at = draft.steps.size
@@ -118,6 +118,11 @@ fn Proposal.pack(edit self, draft: Draft, wants: [Wants], edit packer: Packer) {
     new_benefit = max(rates.wrapped_piece * supplied - tray_cost, 0)
     @openers_saving += i128(opener.per_year) * (new_benefit - old_benefit)
   })
+}
+
+// A tray often comes to the same contents with one small partner after another.
+fn Proposal.share_shortlist(edit self, other: Proposal) {
+  if @shortlist.is_new() and @contents == other.contents { @shortlist = other.shortlist }
 }
 
 // Spells out a proposal that has just been worked out.

@@ -39,7 +39,8 @@ test "a procedure that opens neither tray is moved to the merged one if that's c
   var packer = Packer.new(draft)
   var scout = Scout.new(all_needs)
   var proposal = Proposal { trays: [0, 1] }
-  proposal.work_out(draft, fresh_wants(draft), edit packer, edit scout)
+  proposal.pack(draft, fresh_wants(draft), edit packer)
+  proposal.price(draft, edit scout)
   change = proposal.change(draft, fresh_wants(draft), edit packer, edit scout)
   expect proposal.saving > 0 and proposal.saving == draft.saving(change)
   expect change.contents == kit_of([8, 8]) and change.opened[2] == [0]

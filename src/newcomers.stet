@@ -3,7 +3,7 @@
 // merger is accepted, the next round of choices offers it to the rest.
 import masks
 import ./draft { Draft }
-import ./grid { Grid, block_size }
+import ./grid { BlockId, Grid, block_size }
 import ./hospital { ProcedureId, TrayId }
 import ./kit { Kit, Pieces }
 import ./needs { Vector, minus }
@@ -15,25 +15,30 @@ const newcomers_per_merger = 16
 const spare_newcomers = 4
 
 // What's known of a procedure, until a change affects it.
-type Standing = unknown | unsuited | suited | tried_in_vain
+type Standing = unsuited | suited | tried_in_vain
 
 type Entry { id: u32, overlap: Pieces, standing: Standing }
 
 // The procedures that have the most in common with one merged tray, in that order and then by id.
-// Needs never change, so it holds for as long as the tray's contents do.
+// Needs never change, so it holds for any merger that comes to the same contents.
 pub type Shortlist {
   entries: List<Entry> = [],
   has_all: Bool = false,  // of those for which the tray is cheaper than wrapping
+  // What the standings were worked out for.
+  replaced: [TrayId; 2] = [0, 0],
   as_of_turn: Int = 0,
 }
 
 pub fn Shortlist.new() -> Shortlist { Shortlist {} }
+pub fn Shortlist.is_new(self) -> Bool { @entries.is_empty() and not @has_all }
 
 // Scratch space. `all_needs` has a column for each procedure.
 pub type Scout {
   all_needs: read Grid,
   overlaps: List<Pieces>,
   highest: List<Pieces>,  // by block, of the overlaps that haven't been listed yet
+  seen: List<BlockId> = [],
+  unseen: List<BlockId> = [],
   entries: List<Entry> = [],
   wanted: List<Vector> = [],
   sparer: Sparer = Sparer.new(),
@@ -59,8 +64,12 @@ pub fn Scout.each_newcomer(
 ) {
   var suited = 0
   for edit entry in shortlist.entries {
-    if entry.standing is :unknown or draft.turns[entry.id] >= shortlist.as_of_turn {
-      entry.standing = standing_of(draft, contents, replaced, entry.id, entry.overlap)
+    is_stale = draft.turns[entry.id] >= shortlist.as_of_turn
+    if is_stale or shortlist.replaced != replaced {
+      standing = standing_of(draft, contents, replaced, entry.id, entry.overlap)
+      if is_stale or standing is :unsuited or entry.standing is :unsuited {
+        entry.standing = standing
+      }
     }
 
     suited += Int(entry.standing is not :unsuited)
@@ -70,7 +79,7 @@ pub fn Scout.each_newcomer(
     shortlist = @shortlist(draft, contents, replaced)
   }
 
-  shortlist.as_of_turn = draft.next_turn
+  (shortlist.replaced, shortlist.as_of_turn) = (replaced, draft.next_turn)
   var tried = 0
   for edit entry in shortlist.entries {
     if entry.standing is :unsuited { continue }
@@ -105,10 +114,13 @@ simd fn Scout.shortlist(
   contents: Kit,
   replaced: [TrayId; 2],
 ) -> Shortlist {
-  @all_needs.compare(contents.lines, @all_needs.blocks, edit @overlaps)
-  for block in 0..@all_needs.blocks.size {
-    @highest[block] = highest_under(@overlaps.chunk(block, block_size), 1 << 16)
-  }
+  // A procedure with none of the tray's rarer instruments has at most `most_unseen` in common with
+  // it. Often that's too little to matter, so blocks with only such procedures are left for later.
+  @highest.fill(0)
+  @all_needs.split_blocks(contents.lines, edit @seen, edit @unseen)
+  @all_needs.compare(contents.lines, @seen, edit @overlaps)
+  @note_highest(@seen)
+  var most_unseen = @all_needs.most_in_dense_rows(contents.lines)
 
   break_even = draft.shelf.rates.break_even(contents.pieces)
   @entries.clear()
@@ -116,6 +128,13 @@ simd fn Scout.shortlist(
   loop {
     var overlap = Pieces(0)
     for highest in @highest { overlap = max(overlap, highest) }
+    if most_unseen >= overlap and most_unseen > break_even {
+      @all_needs.compare_dense_rows(contents.lines, @unseen, edit @overlaps)
+      @note_highest(@unseen)
+      most_unseen = 0
+      continue
+    }
+
     if overlap <= break_even { return Shortlist { entries: @entries, has_all: true } }
 
     first_new = @entries.size
@@ -128,6 +147,12 @@ simd fn Scout.shortlist(
         return Shortlist { entries: @entries[..at + 1] }
       }
     }
+  }
+}
+
+inline fn Scout.note_highest(edit self, blocks: [BlockId]) {
+  for block in blocks {
+    @highest[block] = highest_under(@overlaps.chunk(block, block_size), 1 << 16)
   }
 }
 
@@ -145,7 +170,7 @@ inline fn Scout.list_all_at(edit self, overlap: Pieces) {
         while found != 0 {
           id = u32(block * block_size + 64 * half + masks.first_set_bit(found))
           found = masks.clear_first_set_bit(found)
-          @entries.push(Entry { id, overlap, standing: :unknown })
+          @entries.push(Entry { id, overlap, standing: :unsuited })
         }
       }
     }
