@@ -2,10 +2,12 @@
 //
 // That's a set cover, so it's done by branch and bound. Each step compares what's still missing
 // with every tray at once.
+import ./grid { block_size }
 import ./hospital { TrayId }
 import ./kit { Kit, Line, Pieces, max_pieces }
 import ./needs { Needs, Vector }
 import ./offers { Offers, Terms }
+import ./rack { Rack }
 import ./shelf { Shelf }
 import ./spares { Choice, Sparer }
 
@@ -16,6 +18,18 @@ import ./spares { Choice, Sparer }
 const work_for_choice = 12_000
 const work_for_cover = 500_000
 const work_per_step = 32
+
+// Copying some trays out of the rack takes about as long as looking through this many blocks, and
+// one more for every two trays.
+const blocks_per_excerpt = 40
+
+// What a search looks through: the shelf's own rack, or an excerpt with just the trays on offer.
+type Scope {
+  needs: read Needs,
+  rack: read Rack,
+  numbered: read Needs,  // the needs, with their instruments numbered as in the rack
+  trays: [u32],          // by column, or empty for the whole shelf
+}
 
 type Goal = cheapest | cover
 
@@ -29,6 +43,7 @@ pub type Chooser {
   wrapped_piece: Int = 0,
   ceiling: Int = 0,  // the cost to beat
   work_left: Int = 0,
+  blocks_left: Int = 0,  // to look through, before it's quicker to start again with an excerpt
   opened: List<TrayId> = [],
   best: List<TrayId>? = none,
   // These have an item, or a run of vectors, for each number of trays that are opened.
@@ -38,7 +53,7 @@ pub type Chooser {
   sparer: Sparer = Sparer.new(),
 }
 
-pub fn Chooser.new(shelf: Shelf) -> Chooser { Chooser { shelf, offers: [Offers.new(shelf)] } }
+pub fn Chooser.new(shelf: Shelf) -> Chooser { Chooser { shelf, offers: [Offers.new(shelf.rack)] } }
 
 // Looks for the cheapest choice that costs less than the ceiling and opens none of the barred
 // trays.
@@ -73,28 +88,46 @@ fn Chooser.improve_cover(edit self, stocked: Needs, opened: [TrayId]) -> List<Tr
 fn Chooser.best_value(edit self, needs: Needs, missing: [Vector], opened: [TrayId]) -> TrayId? {
   needs.list(missing, edit @lines)
   edit offers = @offers[0]
-  offers.gather(@shelf, @lines, opened, Terms {
+  offers.gather(@shelf.rack, @lines, opened, Terms {
     must_beat_wrapping: false,
     most_surplus: max_pieces,
   })
 
-  while offers.ranked.is_empty() and offers.count > 0 { offers.rank_more(@shelf, []) }
-  offers.ranked.first()?.tray
+  while offers.ranked.is_empty() and offers.count > 0 { offers.rank_more(@shelf.rack, 0.0, []) }
+  offers.ranked.first()?.column
 }
 
 fn Chooser.search(edit self, needs: Needs, ceiling: Int, barred: [TrayId], work: Int) -> Choice? {
-  (@ceiling, @work_left, @best, @threshold) = (ceiling, work, none, 0.0)
-  @missing.clear()
-  @missing.extend(needs.required)
-  if @terms(needs.pieces, 0) is some(terms) {
+  whole = Scope { needs, rack: @shelf.rack, numbered: needs, trays: [] }
+  @start(whole, ceiling, barred, work)
+  count = @offers[0].count
+  is_scattered = @offers[0].blocks.size > 3 * count.ceil_div(block_size)
+  if is_scattered { @blocks_left = blocks_per_excerpt + count / 2 }
+  @branch(whole, needs.pieces, 0)
+
+  if @blocks_left <= 0 {
+    trays = @offers[0].columns()
     needs.list(needs.required, edit @lines)
-    @offers[0].gather(@shelf, @lines, barred, terms)
+    (rack, numbered) = (@shelf.rack.excerpt(@lines, trays), needs.renumbered())
+    excerpt = Scope { needs, rack, numbered, trays }
+    @start(excerpt, ceiling, [], work)
+    @branch(excerpt, needs.pieces, 0)
+  }
+
+  @sparer.without_spare_trays(@shelf, needs, try @best.take(), @wrapped_piece)
+}
+
+fn Chooser.start(edit self, scope: Scope, ceiling: Int, barred: [TrayId], work: Int) {
+  (@ceiling, @work_left, @best, @threshold) = (ceiling, work, none, 0.0)
+  @blocks_left = Int.max_value()
+  @missing.clear()
+  @missing.extend(scope.needs.required)
+  if @terms(scope.needs.pieces, 0) is some(terms) {
+    scope.numbered.list(@missing, edit @lines)
+    @offers[0].gather(scope.rack, @lines, barred, terms)
   } else {
     @offers[0].clear()
   }
-
-  @branch(needs, needs.pieces, 0)
-  @sparer.without_spare_trays(@shelf, needs, try @best.take(), @wrapped_piece)
 }
 
 // A tray can only be in a choice that's under the ceiling if there's room to open it, clean every
@@ -108,7 +141,7 @@ fn Chooser.terms(self, missing: Pieces, spent: Int) -> Terms? {
 }
 
 // Tries each set of the offered trays on top of those that are opened, the best value first.
-fn Chooser.branch(edit self, needs: Needs, missing: Pieces, spent: Int) {
+fn Chooser.branch(edit self, scope: Scope, missing: Pieces, spent: Int) {
   with_rest_wrapped = spent + @wrapped_piece * missing
   if with_rest_wrapped < @ceiling {
     @ceiling = with_rest_wrapped
@@ -116,42 +149,50 @@ fn Chooser.branch(edit self, needs: Needs, missing: Pieces, spent: Int) {
   }
 
   depth = @opened.size
-  (start, size) = (depth * needs.size(), needs.size())
+  (start, size) = (depth * scope.needs.size(), scope.needs.size())
   var at: Size = 0
-  while @could_do_better(at, missing, spent) {
-    if @work_left <= 0 {
+  while @could_do_better(scope.rack, at, missing, spent) {
+    if @work_left <= 0 or @blocks_left <= 0 {
       @threshold = F64.infinity()
       return
     }
 
     offer = @offers[depth].ranked[at]
+    tray = if scope.trays.is_empty() { offer.column } else { TrayId(scope.trays[offer.column]) }
     at += 1
     later = @offers[depth].count - at
     @work_left -= work_per_step + later
-    @offers[depth].withdraw(offer.tray)
+    @offers[depth].withdraw(offer.column)
 
-    if @offers.size == depth + 1 { @offers.push(Offers.new(@shelf)) }
+    if @offers.size == depth + 1 { @offers.push(Offers.new(@shelf.rack)) }
     rest = missing - offer.overlap
     if later > 0 and @terms(rest, spent + offer.cost) is some(terms) {
       @missing.grow_to(start + 2 * size, [0; 16])
       @missing.copy_items(start, start + size, size)
       edit quantities = @missing[start + size..start + 2 * size]
-      _ = needs.subtract(@shelf.trays[offer.tray], edit quantities)
-      needs.list(quantities, edit @lines)
-      @offers[depth + 1].narrow(@shelf, @lines, @offers[depth], terms)
+      _ = scope.needs.subtract(@shelf.trays[tray], edit quantities)
+      scope.numbered.list(quantities, edit @lines)
+      @offers[depth + 1].narrow(scope.rack, @lines, @offers[depth], terms)
+      @blocks_left -= @offers[depth].blocks.size
     } else {
       @offers[depth + 1].clear()
     }
 
-    @opened.push(offer.tray)
-    @branch(needs, rest, spent + offer.cost)
+    @opened.push(tray)
+    @branch(scope, rest, spent + offer.cost)
     _ = @opened.pop()
   }
 }
 
 // Whether the offers from `first` on could get under the ceiling, if no two of them supplied the
 // same piece and part of a tray could be opened. It ranks only as many as it takes to tell.
-fn Chooser.could_do_better(edit self, first: Size, missing: Pieces, spent: Int) -> Bool {
+fn Chooser.could_do_better(
+  edit self,
+  rack: Rack,
+  first: Size,
+  missing: Pieces,
+  spent: Int,
+) -> Bool {
   depth = @opened.size
   var room = @ceiling - spent, left = Int(missing), at = first
   while room > 0 {
@@ -161,14 +202,15 @@ fn Chooser.could_do_better(edit self, first: Size, missing: Pieces, spent: Int) 
     }
 
     if at == @offers[depth].ranked.size {
-      if F64(left) > F64(room) * @offers[depth].rest_below * 1.001 { break }
-      @offers[depth].rank_more(@shelf, @offers[..depth])
+      wanted = F64(left) / F64(room)
+      if @offers[depth].rest_are_under(wanted) { break }
+      @offers[depth].rank_more(rack, wanted, @offers[..depth])
       continue
     }
 
     // The later offers are no cheaper by the piece than this one.
     offer = @offers[depth].ranked[at]
-    if offer.cost * left / offer.overlap >= room { break }
+    if i128(offer.cost * left) >= i128(room) * offer.overlap { break }
     if offer.overlap >= left { return true }
     (room, left, at) = (room - offer.cost, left - offer.overlap, at + 1)
   }

@@ -105,3 +105,24 @@ test "a search that runs out of work ends where the plain one does" {
   expect_plain_choices(edit chooser, kit_of(List.filled_by(8, _ => 2 + rng.below(12))))
   expect chooser.work_left <= 0
 }
+
+test "a long search among a few of many trays, which takes an excerpt, is the plain one" {
+  var rng = random.new(each(0..3))
+  scale = each(1, 150)
+  trays = List.filled_by(600, id => {
+    // The last instrument is in so few trays that its row isn't dense.
+    List.filled_by(8, at => if id % (if at == 7 { 100 } else { 20 }) == 0 {
+      scale * rng.below(4)
+    } else {
+      0
+    })
+  })
+
+  shelf = shelf_of(trays)
+  var chooser = Chooser.new(shelf)
+  expect_plain_choices(
+    edit chooser,
+    kit_of(List.filled_by(8, at => at % 5 * scale * (1 + rng.below(3)))),
+  )
+  expect chooser.offers[0].blocks == [0]
+}

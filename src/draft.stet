@@ -88,7 +88,7 @@ pub fn Draft.layout(self) -> Layout {
 
 pub fn Draft.needs(self, id: ProcedureId) -> read Kit { @hospital.procedures[id].needs }
 pub fn Draft.per_year(self, id: ProcedureId) -> Int { @setups[id].per_year }
-pub fn Draft.is_kept(self, tray: TrayId) -> Bool { @shelf.pieces[tray] > 0 }
+pub fn Draft.is_kept(self, tray: TrayId) -> Bool { @shelf.rack.pieces[tray] > 0 }
 
 pub fn Draft.in_turn(self, take procedures: List<ProcedureId>) -> List<ProcedureId> {
   procedures.sort_by_int(id => @turns[id])

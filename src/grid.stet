@@ -62,6 +62,35 @@ pub fn Grid.of(instrument_count: Size, column_count: Size, kit_at: fn(Size) -> r
   grid
 }
 
+// Returns a grid of just these columns, which are in order. Its instrument 0 is the first line's,
+// and so on.
+pub fn Grid.excerpt(self, lines: [Line], columns: [u32]) -> Grid {
+  blocks = List.filled_by(columns.size.ceil_div(block_size), block => BlockId(block))
+  width = blocks.size * block_size
+  rows =
+    List.filled_by(lines.size, at => Row { in_bytes: 255, first_vector: u32(at * width / lanes) })
+  vectors = List.filled(lines.size * width / lanes, [u8(0); lanes])
+  var excerpt = Grid { blocks, rows, vectors, cells: [] }
+  for nth, line in lines {
+    row = @rows[line.instrument]
+    if row.in_bytes > 0 {
+      from = @vectors[row.first_vector..]
+      edit to = excerpt.vectors[nth * width / lanes..]
+      for at, column in columns {
+        to[at / lanes][at % lanes] = from[column / lanes][column % lanes]
+      }
+    }
+
+    for cell in @cells[row.first_cell..Int(row.first_cell) + row.cell_count] {
+      at = columns.partition_point(column => column < cell.column)
+      if columns.get(at) != cell.column { continue }
+      excerpt.add(u32(at), Line { instrument: u32(nth), quantity: cell.quantity + row.in_bytes })
+    }
+  }
+
+  excerpt
+}
+
 // The number of columns, with the empty ones that fill the last block.
 pub fn Grid.width(self) -> Size { @blocks.size * block_size }
 

@@ -159,5 +159,5 @@ fn Proposal.kept_and_absorbed(self, draft: Draft) -> (TrayId, TrayId) {
 }
 
 fn prominence(draft: Draft, tray: TrayId) -> (Bool, Int) {
-  (not draft.openers[tray].is_empty(), Int(draft.shelf.pieces[tray]))
+  (not draft.openers[tray].is_empty(), Int(draft.shelf.rack.pieces[tray]))
 }

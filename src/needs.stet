@@ -33,6 +33,19 @@ pub fn Needs.less(self, quantities: [Vector]) -> Needs {
   Needs { instruments: @instruments, required, pieces }
 }
 
+// Returns these needs with the instruments that they require numbered from 0.
+pub fn Needs.renumbered(self) -> Needs {
+  var instruments = copy @instruments, next = u32(0)
+  for at, required in @required {
+    for k in 0..lanes {
+      instruments[at][k] = next
+      next += u32(required[k] > 0)
+    }
+  }
+
+  Needs { instruments, required: @required, pieces: @pieces }
+}
+
 // The number of vectors that one quantity of each instrument takes.
 pub inline fn Needs.size(self) -> Size { @required.size }
 

@@ -39,7 +39,7 @@ type Columns {
 }
 
 fn Columns.of(draft: Draft) -> Columns {
-  width = draft.shelf.grid.width()
+  width = draft.shelf.rack.grid.width()
   var cases = List.filled(width, 0.0), upkeep = List.filled(width, -F64.infinity())
   for tray, openers in draft.openers {
     cases[tray] = F64(openers.sum(id => draft.per_year(id)))
@@ -65,13 +65,13 @@ type Matcher {
 }
 
 fn Matcher.new(draft: Draft) -> Matcher {
-  zeros = List.filled(draft.shelf.grid.width(), 0.0)
+  zeros = List.filled(draft.shelf.rack.grid.width(), 0.0)
   Matcher { together: zeros, unwrapping: zeros, overlaps: List.filled(zeros.size, Pieces(0)) }
 }
 
 fn Matcher.best_partners(edit self, draft: Draft, columns: Columns, tray: TrayId) -> List<TrayId> {
   if draft.openers[tray].is_empty() { return [] }
-  (grid, policy) = (draft.shelf.grid, draft.policy)
+  (grid, policy) = (draft.shelf.rack.grid, draft.policy)
   (clean, wrap) = (F64(policy.clean.units), F64(policy.wrap.units))
   var is_unwrapping = false
   for id in draft.openers_in_turn([tray]) {
@@ -110,13 +110,13 @@ simd fn add_scaled(edit sums: [F64], scale: F64, counts: [Pieces]) {
 simd fn Matcher.best_estimates(self, draft: Draft, columns: Columns, tray: TrayId) -> List<TrayId> {
   policy = draft.policy
   (clean, wrap, open) = (F64(policy.clean.units), F64(policy.wrap.units), F64(policy.open.units))
-  (our_cases, our_pieces) = (columns.cases[tray], F64(draft.shelf.pieces[tray]))
+  (our_cases, our_pieces) = (columns.cases[tray], F64(draft.shelf.rack.pieces[tray]))
   var best = [(-F64.infinity(), TrayId(0)); partners_per_tray]
   for start in 0..@overlaps.size by 16 {
     end = start + 16
     (cases, upkeep) = (columns.cases[start..end], columns.upkeep[start..end])
     (together, unwrapping) = (@together[start..end], @unwrapping[start..end])
-    (overlaps, pieces) = (@overlaps[start..end], draft.shelf.pieces[start..end])
+    (overlaps, pieces) = (@overlaps[start..end], draft.shelf.rack.pieces[start..end])
     var estimates = [0.0; 16]
     for k in 0..16 {
       // A piece that only one of the two has is either cleaned in the other's cases too, or
