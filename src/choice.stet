@@ -10,6 +10,7 @@ import ./offers { Offers, Terms }
 import ./rack { Rack }
 import ./shelf { Shelf }
 import ./spares { Choice, Sparer }
+import ./thresholds { Thresholds }
 
 // A search ends with the best that it has found once it has done its work, where each tray that's
 // still on offer at a step counts as 1. That also bounds the recursion. A choice is made again and
@@ -36,9 +37,7 @@ type Goal = cheapest | cover
 // One search's state. Its lists are used again by the next.
 pub type Chooser {
   shelf: read Shelf,
-  // What the last search showed: no tray that's added to the shelf could make its answer cheaper,
-  // unless it costs less than this for each needed piece. It's infinite if the work ran out.
-  pub readonly threshold: F64 = 0.0,
+  pub readonly thresholds: Thresholds = Thresholds.new(),  // of the last search
   goal: Goal = :cheapest,
   wrapped_piece: Int = 0,
   ceiling: Int = 0,  // the cost to beat
@@ -118,7 +117,8 @@ fn Chooser.search(edit self, needs: Needs, ceiling: Int, barred: [TrayId], work:
 }
 
 fn Chooser.start(edit self, scope: Scope, ceiling: Int, barred: [TrayId], work: Int) {
-  (@ceiling, @work_left, @best, @threshold) = (ceiling, work, none, 0.0)
+  (@ceiling, @work_left, @best) = (ceiling, work, none)
+  @thresholds.reset(scope.needs)
   @blocks_left = Int.max_value()
   @missing.clear()
   @missing.extend(scope.needs.required)
@@ -151,9 +151,9 @@ fn Chooser.branch(edit self, scope: Scope, missing: Pieces, spent: Int) {
   depth = @opened.size
   (start, size) = (depth * scope.needs.size(), scope.needs.size())
   var at: Size = 0
-  while @could_do_better(scope.rack, at, missing, spent) {
+  while @could_do_better(scope, at, missing, spent) {
     if @work_left <= 0 or @blocks_left <= 0 {
-      @threshold = F64.infinity()
+      @thresholds.give_up()
       return
     }
 
@@ -166,7 +166,7 @@ fn Chooser.branch(edit self, scope: Scope, missing: Pieces, spent: Int) {
 
     if @offers.size == depth + 1 { @offers.push(Offers.new(@shelf.rack)) }
     rest = missing - offer.overlap
-    if later > 0 and @terms(rest, spent + offer.cost) is some(terms) {
+    if @terms(rest, spent + offer.cost) is some(terms) {
       @missing.grow_to(start + 2 * size, [0; 16])
       @missing.copy_items(start, start + size, size)
       edit quantities = @missing[start + size..start + 2 * size]
@@ -188,7 +188,7 @@ fn Chooser.branch(edit self, scope: Scope, missing: Pieces, spent: Int) {
 // same piece and part of a tray could be opened. It ranks only as many as it takes to tell.
 fn Chooser.could_do_better(
   edit self,
-  rack: Rack,
+  scope: Scope,
   first: Size,
   missing: Pieces,
   spent: Int,
@@ -204,7 +204,7 @@ fn Chooser.could_do_better(
     if at == @offers[depth].ranked.size {
       wanted = F64(left) / F64(room)
       if @offers[depth].rest_are_under(wanted) { break }
-      @offers[depth].rank_more(rack, wanted, @offers[..depth])
+      @offers[depth].rank_more(scope.rack, wanted, @offers[..depth])
       continue
     }
 
@@ -217,7 +217,7 @@ fn Chooser.could_do_better(
 
   // The answer would be the same with any more offers that are no cheaper by the piece than this.
   if room > 0 and @ceiling - spent > @shelf.rates.open + @shelf.rates.clean * missing {
-    @threshold = max(@threshold, F64(room) / F64(left))
+    @thresholds.raise(@missing.chunk(depth, scope.needs.size()), F32(room) / F32(left))
   }
 
   false

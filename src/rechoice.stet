@@ -2,7 +2,7 @@
 //
 // A search that runs to its end shows that nothing is cheaper than its answer. That stays true
 // until the procedure's own trays serve it differently, or another tray comes to supply its pieces
-// for less than the search's threshold.
+// for less than the search's thresholds.
 import masks
 import ./batches { in_batches }
 import ./choice { Chooser }
@@ -10,30 +10,28 @@ import ./draft { Change, Draft }
 import ./grid { Grid }
 import ./hospital { ProcedureId, TrayId }
 import ./kit { Pieces }
-
-// Far more than a product of F32s can be off by.
-const margin = 1.001
+import ./thresholds { Verdict }
 
 pub type Rechooser {
-  // By column of the procedures' grid, in cents a piece. It's infinite if there's been no search,
-  // or the last one ran out of work.
-  thresholds: List<F32>,
+  verdicts: List<Verdict>,  // by procedure
+  // Their highest thresholds, by column of the procedures' grid. It's 0 for one that's never done,
+  // since no choice saves it anything.
+  highest: List<F32>,
   // How many steps had been taken at the end of the last round.
   as_of: Size? = none,
 }
 
 // `all_needs` has a column for each procedure.
 pub fn Rechooser.new(draft: Draft, all_needs: Grid) -> Rechooser {
-  // No choice saves anything for a procedure that's never done.
-  thresholds = List.filled_by(all_needs.width(), id => {
+  highest = List.filled_by(all_needs.width(), id => {
     if id < draft.setups.size and draft.per_year(id) > 0 { F32.infinity() } else { F32(0) }
   })
 
-  Rechooser { thresholds }
+  Rechooser { verdicts: List.filled(draft.setups.size, Verdict.open()), highest }
 }
 
 // Whether the last round showed that no choice would save this procedure anything.
-pub fn Rechooser.is_settled(self, id: ProcedureId) -> Bool { @thresholds[id] < F32.infinity() }
+pub fn Rechooser.is_settled(self, id: ProcedureId) -> Bool { @highest[id] < F32.infinity() }
 
 pub fn Rechooser.rechoose(edit self, edit draft: Draft, all_needs: Grid) {
   doubtful = @doubtful(draft, all_needs)
@@ -41,13 +39,14 @@ pub fn Rechooser.rechoose(edit self, edit draft: Draft, all_needs: Grid) {
     var chooser = Chooser.new(draft.shelf)
     doubtful[start..end].map(id => {
       choice = chooser.cheaper(draft.setups[id].needs, draft.setups[id].cost, [])
-      (choice, F32(chooser.threshold * margin))
+      (choice, chooser.thresholds.verdict())
     })
   })
 
-  for at, (found, threshold) in take results {
+  for at, (found, verdict) in take results {
     id = doubtful[at]
-    @thresholds[id] = threshold
+    @highest[id] = verdict.highest
+    @verdicts[id] = verdict
     choice = found else continue
     draft.accept(Change { action: :rechoose(id), opened: Map.of_pairs([(id, choice.trays)]) })
   }
@@ -58,31 +57,29 @@ pub fn Rechooser.rechoose(edit self, edit draft: Draft, all_needs: Grid) {
 // Returns the procedures that may have a cheaper choice, in order.
 fn Rechooser.doubtful(self, draft: Draft, all_needs: Grid) -> List<ProcedureId> {
   // Before the first round nothing is settled, so there's no need to compare.
+  as_of = @as_of else draft.steps.size
   var repacked = List<TrayId>()
-  for step in draft.steps[(@as_of else draft.steps.size)..] {
+  for step in draft.steps[as_of..] {
     if step.action is :trim(tray) | :merge(tray, _) { repacked.push(tray) }
   }
 
-  tempted = in_batches(repacked.size, 8, (start, end) => {
+  var is_doubtful = List.filled_by(draft.setups.size, id => {
+    draft.per_year(id) > 0 and (draft.disturbed_at[id] > as_of or not @is_settled(id))
+  })
+
+  tempted = in_batches(repacked.size, repacked.size / 16 + 1, (start, end) => {
     var overlaps = List.filled(all_needs.width(), Pieces(0)), found = List<ProcedureId>()
+    var is_known = copy is_doubtful
     for tray in repacked[start..end] {
       all_needs.compare(draft.shelf.trays[tray].lines, all_needs.blocks, edit overlaps)
-      @add_tempted(draft, tray, overlaps, edit found)
+      @add_tempted(draft, tray, overlaps, edit is_known, edit found)
     }
 
     found
   })
 
-  var is_tempted = List.filled(draft.setups.size, false)
-  for id in tempted { is_tempted[id] = true }
-
-  var doubtful = List<ProcedureId>()
-  for id in 0..draft.setups.size {
-    is_doubtful = is_tempted[id] or draft.disturbed_at[id] > (@as_of else 0) or not @is_settled(id)
-    if is_doubtful and draft.per_year(id) > 0 { doubtful.push(id) }
-  }
-
-  doubtful
+  for id in tempted { is_doubtful[id] = true }
+  List.filled_by(draft.setups.size, id => ProcedureId(id)).filter(id => is_doubtful[id])
 }
 
 // Adds the procedures that don't open the tray, and would get pieces from it under their
@@ -92,16 +89,24 @@ simd fn Rechooser.add_tempted(
   draft: Draft,
   tray: TrayId,
   overlaps: [Pieces],
+  edit is_known: [Bool],
   edit tempted: List<ProcedureId>,
 ) {
-  cost = F32(draft.shelf.cost(tray))
+  (contents, cost) = (draft.shelf.trays[tray], draft.shelf.cost(tray))
+  rough_cost = F32(cost)
   for start in 0..overlaps.size by 64 {
-    (shared, thresholds) = (overlaps[start..start + 64], @thresholds[start..start + 64])
-    var found = masks.bitmask_x64(k => F32(i32(shared[k])) * thresholds[k] > cost)
+    (shared, highest) = (overlaps[start..start + 64], @highest[start..start + 64])
+    var found = masks.bitmask_x64(k => F32(i32(shared[k])) * highest[k] > rough_cost)
     while found != 0 {
       id = start + masks.first_set_bit(found)
       found = masks.clear_first_set_bit(found)
-      if not draft.opens(id, tray) { tempted.push(id) }
+      if is_known[id] or not @verdicts[id].is_undercut(draft.setups[id].needs, contents, cost) {
+        continue
+      }
+
+      if draft.opens(id, tray) { continue }
+      is_known[id] = true
+      tempted.push(id)
     }
   }
 }
