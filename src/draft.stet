@@ -151,7 +151,8 @@ pub fn Draft.saving(self, change: Change) -> YearlyCents {
   // The rest go on opening the same trays. Only the first that's touched can have any contents.
   for at, tray in touched {
     for id in @openers[tray] {
-      if change.opened.has(id) or (at > 0 and @opens(id, touched[0])) { continue }
+      is_moved = not change.opened.is_empty() and change.opened.has(id)
+      if is_moved or (at > 0 and @opens(id, touched[0])) { continue }
       setup = @setups[id]
       cost = setup.cost_with(@shelf, touched, change.contents_of(tray))
       saving += i128(setup.per_year) * (setup.cost - cost)
@@ -164,7 +165,7 @@ pub fn Draft.saving(self, change: Change) -> YearlyCents {
 fn Draft.apply(edit self, change: Change) {
   touched = change.action.trays()
   var others = @openers_in_turn(touched)
-  others.retain(id => not change.opened.has(id))
+  if not change.opened.is_empty() { others.retain(id => not change.opened.has(id)) }
   for tray in touched {
     @shelf.replace(tray, change.contents_of(tray))
     @changed_at[tray] = @steps.size

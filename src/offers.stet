@@ -7,6 +7,7 @@ import masks
 import ./grid { BlockId, block_size }
 import ./kit { Line, Pieces }
 import ./rack { Rack }
+import ./rough { products_within }
 
 // Each band reaches down to this share of the best value that's left.
 const band = 0.7
@@ -153,7 +154,7 @@ pub simd fn Offers.rank_more(edit self, rack: Rack, wanted: F64, earlier: [Offer
   // If trays cost nothing, they all have the same, infinite value.
   is_free = rack.rates.tray(1) == 0
   least = if is_free { 0.0 } else { max(F64(best) * band, wanted / margin / margin) }
-  roughly_least = F32(least / margin)
+  (roughly_least, roughly_most) = (F32(least / margin), F32(@rest_below * margin))
   first_new = @ranked.size
   for at, block in @blocks {
     if @best_values[at] < roughly_least { continue }
@@ -161,7 +162,7 @@ pub simd fn Offers.rank_more(edit self, rack: Rack, wanted: F64, earlier: [Offer
     for half in 0..block_size / 64 {
       start = Int(block) * block_size + 64 * half
       (overlaps, per_cent) = (@overlaps[start..start + 64], rack.per_cent[start..start + 64])
-      var found = masks.bitmask_x64(k => F32(i32(overlaps[k])) * per_cent[k] > roughly_least)
+      var found = products_within(overlaps, per_cent, roughly_least, roughly_most)
       while found != 0 {
         column = start + masks.first_set_bit(found)
         found = masks.clear_first_set_bit(found)

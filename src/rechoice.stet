@@ -10,6 +10,7 @@ import ./draft { Change, Draft }
 import ./grid { Grid }
 import ./hospital { ProcedureId, TrayId }
 import ./kit { Pieces }
+import ./rough { products_within }
 import ./thresholds { Verdict }
 
 pub type Rechooser {
@@ -96,7 +97,7 @@ simd fn Rechooser.add_tempted(
   rough_cost = F32(cost)
   for start in 0..overlaps.size by 64 {
     (shared, highest) = (overlaps[start..start + 64], @highest[start..start + 64])
-    var found = masks.bitmask_x64(k => F32(i32(shared[k])) * highest[k] > rough_cost)
+    var found = products_within(shared, highest, rough_cost, F32.infinity())
     while found != 0 {
       id = start + masks.first_set_bit(found)
       found = masks.clear_first_set_bit(found)
