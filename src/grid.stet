@@ -98,8 +98,18 @@ pub fn Grid.width(self) -> Size { @blocks.size * block_size }
 pub fn Grid.replace(edit self, column: Size, before: Kit, after: Kit) {
   require column < @width()
 
-  for line in before.lines { @remove(u32(column), line) }
-  for line in after.lines { @add(u32(column), line) }
+  // Most changes leave most lines as they are.
+  var at: Size = 0
+  for line in before.lines {
+    while at < after.lines.size and after.lines[at].instrument < line.instrument {
+      @add(u32(column), after.lines[at])
+      at += 1
+    }
+
+    if after.lines.get(at) == line { at += 1 } else { @remove(u32(column), line) }
+  }
+
+  for line in after.lines[at..] { @add(u32(column), line) }
 }
 
 inline fn Grid.add(edit self, column: u32, line: Line) {

@@ -59,6 +59,9 @@ pub fn Mergers.merge(edit self, edit draft: Draft, edit wants: [Wants], all_need
       draft.accept(proposal.change(draft, wants, edit packer, edit scout))
     }
   }
+
+  @proposals.retain(proposal => proposal.trays.all(tray => draft.is_kept(tray)))
+  @proposals.shrink_to_fit()
 }
 
 // Keeps the last round's working for the pairs that have come up again.

@@ -38,7 +38,7 @@ pub type Verdict { pub readonly highest: F32, shares: List<[u8; lanes]> = [] }
 // No tray can be ruled out.
 pub fn Verdict.open() -> Verdict { Verdict { highest: F32.infinity() } }
 
-pub simd fn Thresholds.verdict(self) -> Verdict {
+pub fn Thresholds.verdict(self) -> Verdict {
   if @is_endless { return Verdict.open() }
   var highest = F32(0)
   for prices in @by_lane {

@@ -57,7 +57,8 @@ pub fn Wants.refresh(edit self, draft: Draft, tray: TrayId) {
 
 fn Wants.compact(edit self) {
   var lines = List<Line>()
-  lines.reserve_exact(@openers.sum(opener => Int(opener.line_count)))
+  in_use = @openers.sum(opener => Int(opener.line_count))
+  lines.reserve_exact(in_use + in_use / 4)
   for edit opener in @openers {
     start = replace(edit opener.start, lines.size)
     lines.extend(@lines[start..start + opener.line_count])
