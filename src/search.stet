@@ -68,16 +68,24 @@ fn retirement_saving(
 ) -> YearlyCents {
   if not draft.is_kept(tray) { return 0 }
 
-  // A settled procedure can only lose by it, and the busiest usually loses more than the upkeep.
-  openers = draft.openers[tray].sorted_by(id => (rechooser.is_settled(id), -draft.per_year(id)))
-  var saving: YearlyCents = draft.policy.upkeep.units
+  // A settled procedure can only lose by it, and the busiest usually loses more than the upkeep. So
+  // those come first, and the saving starts from the most that it could be.
+  openers = draft.openers[tray].sorted_by(id => (not rechooser.is_settled(id), -draft.per_year(id)))
+  var saving = draft.policy.upkeep.units + openers.sum(id => most_gain(draft, rechooser, id))
   for id in openers {
-    if saving <= 0 and rechooser.is_settled(id) { break }
+    if saving <= 0 { break }
     setup = draft.setups[id]
     ceiling = setup.cost_without(draft.shelf, [tray])
     cost = chooser.cheaper(setup.needs, ceiling, [tray])?.cost else ceiling
-    saving += i128(setup.per_year) * (setup.cost - cost)
+    saving += i128(setup.per_year) * (setup.cost - cost) - most_gain(draft, rechooser, id)
   }
 
   max(saving, 0)
+}
+
+// Whatever a procedure opens, all that it requires has to be cleaned.
+fn most_gain(draft: Draft, rechooser: Rechooser, id: ProcedureId) -> YearlyCents {
+  if rechooser.is_settled(id) { return 0 }
+  setup = draft.setups[id]
+  i128(setup.per_year) * (setup.cost - draft.shelf.rates.clean * setup.needs.pieces)
 }
