@@ -39,9 +39,13 @@ pub fn Mergers.merge(edit self, edit draft: Draft, edit wants: [Wants], all_need
     if part.is_empty() { return }
     var packer = Packer.new(draft), scout = Scout.new(all_needs)
     for at in 0..part.size {
-      part.edit_item(at, (before, edit proposal, _) => {
+      part.edit_item(at, (edit before, edit proposal, _) => {
         proposal.pack(draft, wants, edit packer)
-        if before.last() is some(last) { proposal.share_shortlist(last) }
+        if edit before.last() is some(last) {
+          proposal.share_shortlist(last)
+          last.shortlist.forget_if_long()
+        }
+
         proposal.price(draft, edit scout)
       })
     }

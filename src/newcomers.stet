@@ -13,6 +13,7 @@ const newcomers_per_merger = 16
 
 // A shortlist goes on for this many more, so that it's still long enough after a few drop out.
 const spare_newcomers = 4
+const most_entries_kept = 100
 
 // What's known of a procedure, until a change affects it.
 type Standing = unsuited | suited | tried_in_vain
@@ -31,6 +32,11 @@ pub type Shortlist {
 
 pub fn Shortlist.new() -> Shortlist { Shortlist {} }
 pub fn Shortlist.is_new(self) -> Bool { @entries.is_empty() and not @has_all }
+
+// At some prices few procedures are suited, and a list for each pair would have nearly all of them.
+pub fn Shortlist.forget_if_long(edit self) {
+  if @entries.size > most_entries_kept { self = Shortlist.new() }
+}
 
 // Scratch space. `all_needs` has a column for each procedure.
 pub type Scout {
