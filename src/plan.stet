@@ -16,7 +16,7 @@ pub type Plan {
 pub data Overweight { trays: List<TrayId> }
 
 pub fn Plan.of(hospital: Hospital, policy: Policy) -> Plan {
-  tested claim if succeeds {
+  claim if succeeds {
     every id, procedure in hospital.procedures {
       is_supplied(procedure.needs, result.today.trays, result.today.picks[id])
         and is_supplied(procedure.needs, result.revised.trays, result.revised.picks[id])

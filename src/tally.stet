@@ -35,42 +35,99 @@ pub spec fn is_supplied(needs: Kit, trays: [Kit], pick: Pick) -> Bool {
   }
 }
 
+spec fn counted(counts: [Pieces], instrument: InstrumentId) -> Int { counts.get(instrument) else 0 }
+
+spec fn is_clear(counts: [Pieces]) -> Bool {
+  every instrument: InstrumentId { counted(counts, instrument) == 0 }
+}
+
 pub fn Tally.of(hospital: Hospital, layout: Layout) -> Tally {
-  tested claim result.picks.size == hospital.procedures.size
-  tested claim every id, procedure in hospital.procedures {
+  claim result.picks.size == hospital.procedures.size
+  claim every id, procedure in hospital.procedures {
     is_supplied(procedure.needs, result.trays, result.picks[id])
   }
 
   var picks = List<Pick>(), lacking = List.filled(hospital.instruments.size, Pieces(0))
   picks.reserve_exact(hospital.procedures.size)
   for id, procedure in hospital.procedures {
+    invariant is_clear(lacking)
+
     picks.push(pick_for(procedure.needs, layout.trays, layout.opened[id], edit lacking))
   }
 
   Tally { trays: layout.trays, picks }
 }
 
-// `lacking` is scratch space, with a 0 for each instrument before and after.
+// `lacking` is scratch space, by instrument.
 fn pick_for(needs: Kit, trays: [Kit], opened: [TrayId], edit lacking: [Pieces]) -> Pick {
-  for line in needs.lines { lacking[line.instrument] += line.quantity }
+  proved require is_clear(lacking)
+  claim is_clear(lacking)
+  claim result.trays == opened
+  claim is_supplied(needs, trays, result)
 
-  var received = 0
-  for tray in opened {
-    for line in trays[tray].lines {
-      lacking[line.instrument] = lacking[line.instrument].saturating_sub(line.quantity)
+  // Nothing is wrapped that the trays already supply.
+  claim every instrument: InstrumentId {
+    count_in(result.wrapped, instrument)
+      == max(0, count_in(needs.lines, instrument) - on_trays(trays, opened, instrument))
+  }
+
+  add_lines(edit lacking, needs.lines)
+  var from_trays = 0
+  for at, tray in opened {
+    invariant from_trays == pieces_on_trays(trays, opened[..at])
+    invariant every instrument: InstrumentId {
+      counted(lacking, instrument)
+        == max(0, count_in(needs.lines, instrument) - on_trays(trays, opened[..at], instrument))
     }
 
-    received += trays[tray].pieces
+    supply_lines(edit lacking, trays[tray].lines)
+    from_trays += trays[tray].pieces
   }
 
-  var wrapped = List<Line>()
-  for line in needs.lines {
+  wrapped = take_lines(edit lacking, needs.lines)
+  surplus = from_trays + wrapped.sum(line => Int(line.quantity)) - needs.pieces
+  Pick { trays: opened, wrapped, surplus }
+}
+
+fn add_lines(edit lacking: [Pieces], lines: [Line]) {
+  claim every instrument: InstrumentId {
+    counted(lacking, instrument) == counted(old lacking, instrument) + count_in(lines, instrument)
+  }
+
+  for line in lines { lacking[line.instrument] += line.quantity }
+}
+
+// Supplying more of an instrument than is lacking leaves none lacking.
+fn supply_lines(edit lacking: [Pieces], lines: [Line]) {
+  claim every instrument: InstrumentId {
+    counted(lacking, instrument)
+      == max(0, counted(old lacking, instrument) - count_in(lines, instrument))
+  }
+
+  for line in lines {
+    lacking[line.instrument] = lacking[line.instrument].saturating_sub(line.quantity)
+  }
+}
+
+// Moves what's lacking of these lines' instruments into a list.
+fn take_lines(edit lacking: [Pieces], lines: [Line]) -> List<Line> {
+  claim every instrument: InstrumentId {
+    counted(lacking, instrument) + count_in(result, instrument) == counted(old lacking, instrument)
+      and (counted(lacking, instrument) == 0 or count_in(lines, instrument) == 0)
+  }
+
+  var taken = List<Line>()
+  for at, line in lines {
+    invariant every instrument: InstrumentId {
+      counted(lacking, instrument) + count_in(taken, instrument) == counted(old lacking, instrument)
+        and (counted(lacking, instrument) == 0 or count_in(lines[..at], instrument) == 0)
+    }
+
     quantity = replace(edit lacking[line.instrument], 0)
-    if quantity > 0 { wrapped.push(Line { ..line, quantity }) }
-    received += quantity
+    if quantity > 0 { taken.push(Line { ..line, quantity }) }
   }
 
-  Pick { trays: opened, wrapped, surplus: received - needs.pieces }
+  taken
 }
 
 pub fn Pick.wrapped_pieces(self) -> Int { @wrapped.sum(line => Int(line.quantity)) }
