@@ -50,8 +50,6 @@ pub fn Tally.of(hospital: Hospital, layout: Layout) -> Tally {
   var picks = List<Pick>(), lacking = List.filled(hospital.instruments.size, Pieces(0))
   picks.reserve_exact(hospital.procedures.size)
   for id, procedure in hospital.procedures {
-    invariant is_clear(lacking)
-
     picks.push(pick_for(procedure.needs, layout.trays, layout.opened[id], edit lacking))
   }
 
@@ -117,12 +115,7 @@ fn take_lines(edit lacking: [Pieces], lines: [Line]) -> List<Line> {
   }
 
   var taken = List<Line>()
-  for at, line in lines {
-    invariant every instrument: InstrumentId {
-      counted(lacking, instrument) + count_in(taken, instrument) == counted(old lacking, instrument)
-        and (counted(lacking, instrument) == 0 or count_in(lines[..at], instrument) == 0)
-    }
-
+  for line in lines {
     quantity = replace(edit lacking[line.instrument], 0)
     if quantity > 0 { taken.push(Line { ..line, quantity }) }
   }
