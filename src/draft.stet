@@ -1,9 +1,9 @@
 // The plan while it's being improved. Other modules only propose changes, and `accept` decides.
 import ./batches { in_batches }
 import ./choice { Chooser }
-import ./needs { Needs, Vector }
 import ./hospital { Grams, Hospital, ProcedureId, TrayId }
 import ./kit { Kit, Line, merge_lines }
+import ./needs { Needs, Vector }
 import ./policy { Policy, YearlyCents }
 import ./setup { Setup }
 import ./shelf { Shelf }
@@ -90,16 +90,13 @@ pub fn Draft.needs(self, id: ProcedureId) -> read Kit { @hospital.procedures[id]
 pub fn Draft.per_year(self, id: ProcedureId) -> Int { @setups[id].per_year }
 pub fn Draft.is_kept(self, tray: TrayId) -> Bool { @shelf.rack.pieces[tray] > 0 }
 
-pub fn Draft.in_turn(self, take procedures: List<ProcedureId>) -> List<ProcedureId> {
-  procedures.sort_by_int(id => @turns[id])
-  procedures
-}
-
 // Returns those who open any of these trays: the first tray's in turn, and then the second's.
 pub fn Draft.openers_in_turn(self, trays: [TrayId]) -> List<ProcedureId> {
   var all = List<ProcedureId>()
   for at, tray in trays {
-    all.append(@in_turn(@openers[tray].filter(id => at == 0 or not @opens(id, trays[0]))))
+    start = all.size
+    all.append(@openers[tray].filter(id => at == 0 or not @opens(id, trays[0])))
+    all[start..].sort_by_int(id => @turns[id])
   }
 
   all

@@ -68,20 +68,3 @@ pub fn Kit.quantity_of(self, instrument: InstrumentId) -> Pieces {
   at = @lines.partition_point(line => line.instrument < instrument)
   if @lines.get(at) is some(line) and line.instrument == instrument { line.quantity } else { 0 }
 }
-
-// Returns what's still missing from this kit once the other has supplied all that it can.
-pub fn Kit.minus(self, other: Kit) -> Kit {
-  var lines = List<Line>(), pieces = 0, at: Size = 0
-  lines.reserve(@lines.size)
-  for line in @lines {
-    while at < other.lines.size and other.lines[at].instrument < line.instrument { at += 1 }
-    is_shared = at < other.lines.size and other.lines[at].instrument == line.instrument
-    supplied = if is_shared { other.lines[at].quantity } else { 0 }
-    if line.quantity > supplied {
-      lines.push(Line { ..line, quantity: line.quantity - supplied })
-      pieces += line.quantity - supplied
-    }
-  }
-
-  Kit { lines, pieces: Pieces(pieces) }
-}

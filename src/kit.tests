@@ -1,3 +1,5 @@
+import ./plain/kits { subtract }
+
 // With only a few instruments, generated lines often name the same one.
 type SmallLine { instrument: u8 where it < 6, quantity: u8 where it < 9 }
 
@@ -24,12 +26,12 @@ test "a kit holds up to 65,535 pieces" {
   expect Kit.of([most, Line { instrument: 1, quantity: 2 }]) is none
 }
 
-test "minus subtracts each quantity, and stops at nothing" (a: [SmallLine], b: [SmallLine]) {
+test "subtracting takes off each quantity, and stops at nothing" (a: [SmallLine], b: [SmallLine]) {
   needs = Kit.of(lines_of(a)) else panic("the lines are small")
   tray = Kit.of(lines_of(b)) else panic("the lines are small")
   expected = needs.lines.map(line => {
     Line { ..line, quantity: line.quantity.saturating_sub(tray.quantity_of(line.instrument)) }
   })
 
-  expect needs.minus(tray) == Kit.of(expected)
+  expect subtract(needs, tray) == Kit.of(expected)
 }

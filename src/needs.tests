@@ -1,4 +1,5 @@
 import random
+import ./plain/kits { subtract }
 import ./samples { kit_of }
 
 fn long_kit(edit rng: random.Rng) -> Kit {
@@ -13,12 +14,12 @@ test "what's supplied and what's missing are as a kit's own subtraction has them
 
   needs.add_supplied(first, edit supplied)
   needs.list(supplied, edit lines)
-  expect lines == kit.minus(kit.minus(first)).lines
+  expect lines == subtract(kit, subtract(kit, first)).lines
 
-  expect needs.subtract(first, edit missing) == kit.minus(first).pieces
-  expect needs.subtract(second, edit missing) == kit.minus(first).minus(second).pieces
+  expect needs.subtract(first, edit missing) == subtract(kit, first).pieces
+  expect needs.subtract(second, edit missing) == subtract(subtract(kit, first), second).pieces
   needs.list(missing, edit lines)
-  expect lines == kit.minus(first).minus(second).lines
+  expect lines == subtract(subtract(kit, first), second).lines
 }
 
 test "the largest kit is counted without wrapping" {

@@ -122,6 +122,8 @@ fn Report.add_packing_list(self, id: TrayId, edit text: Text) {
 type Row { revised: i128, today: i128, instrument: InstrumentId }
 
 fn Report.add_table(self, heading: Str, rows: [Row], edit text: Text) {
+  require heading.size <= spaces.size
+
   var most_revised: i128 = 0, most_today: i128 = 0
   for row in rows {
     (most_revised, most_today) = (max(most_revised, row.revised), max(most_today, row.today))

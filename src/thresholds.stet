@@ -1,6 +1,5 @@
 // What a search has shown about trays that it didn't see. A new tray can only lead to a cheaper
 // choice if it costs less than the needed pieces on it, each priced at its instrument's threshold.
-import arrays
 import ./kit { Kit }
 import ./needs { Needs, Vector, lanes }
 
@@ -49,9 +48,13 @@ pub fn Thresholds.verdict(self) -> Verdict {
 
   if highest == 0.0 { return Verdict { highest } }
   scale = 254.0 / highest
-  shares = @by_lane.map(
-    prices => arrays.map(prices, price => u8((price * scale).to_int_clamped(0, 254) + 1))
-  )
+  var shares = List.filled(@by_lane.size, [u8(0); lanes])
+  for at, prices in @by_lane {
+    for k in 0..lanes {
+      shares[at][k] = u8((prices[k] * scale).to_int_clamped(0, 254) + 1)
+    }
+  }
+
   Verdict { highest: highest * (255.0 / 254.0) * margin, shares }
 }
 

@@ -1,5 +1,6 @@
 import random
 import ./grid { Grid }
+import ./plain/kits { subtract }
 import ./rechoice { Rechooser }
 import ./samples { fresh_wants, lifelike_hospital, random_policy }
 import ./trims { Trimmer }
@@ -23,11 +24,11 @@ test "after trims and new choices, each opener's lines are what its other trays 
     for opener in own.openers {
       var lacking = copy draft.needs(opener.id)
       for other in draft.setups[opener.id].opened {
-        if other != tray { lacking = lacking.minus(draft.shelf.trays[other]) }
+        if other != tray { lacking = subtract(lacking, draft.shelf.trays[other]) }
       }
 
       expect own.lines_of(opener) == lacking.lines
-      expect opener.supplied == lacking.pieces - lacking.minus(draft.shelf.trays[tray]).pieces
+      expect opener.supplied == lacking.pieces - subtract(lacking, draft.shelf.trays[tray]).pieces
     }
   }
 }

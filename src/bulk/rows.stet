@@ -1,5 +1,4 @@
 // Splits some whole lines of a CSV file into cells. Lines with no quotes are split by SIMD.
-import arrays
 import csv
 import masks
 
@@ -37,12 +36,7 @@ pub inline fn Heading.each_row(self, text: Str, visit: fn(Cells) fails Unusual) 
         fail Unusual {}
       }
 
-      cells = arrays.map(@positions, position => if position is some(at) {
-        cell(text, bounds, at)
-      } else {
-        ""
-      })
-
+      cells = @wanted(at => cell(text, bounds, at))
       if may_be_blank(cells[0]) and is_blank_row(text, bounds) { continue }
       visit(cells)
     }
@@ -53,13 +47,18 @@ pub inline fn Heading.each_row(self, text: Str, visit: fn(Cells) fails Unusual) 
     while (reader.next() catch _ { fail Unusual {} }) {
       if reader.row.size != @size { fail Unusual {} }
       if reader.row.all(each => each.is_blank()) { continue }
-      visit(arrays.map(@positions, position => if position is some(at) {
-        reader.row[at][..]
-      } else {
-        ""
-      }))
+      visit(@wanted(at => reader.row[at][..]))
     }
   }
+}
+
+inline fn Heading.wanted(self, cell_at: fn(Size) -> Str) -> Cells {
+  var cells: Cells = [""; 4]
+  for nth in 0..4 {
+    if @positions[nth] is some(at) { cells[nth] = cell_at(at) }
+  }
+
+  cells
 }
 
 // `bounds` has where each of a row's cells starts, and then where the next row does.

@@ -3,6 +3,7 @@ import ../draft { Action, Step }
 import ../hospital { Hospital, ProcedureId, TrayId }
 import ../kit { Kit }
 import ../policy { Policy, YearlyCents }
+import ./kits { subtract }
 import ./shelf { Shelf }
 import ../tally { Layout }
 
@@ -79,7 +80,7 @@ pub fn Draft.saving(self, change: Change) -> YearlyCents {
     for tray in trays {
       contents = if touched.has(tray) { change.contents_of(tray) } else { @shelf.trays[tray] }
       cost += rates.tray(contents.pieces)
-      missing = missing.minus(contents)
+      missing = subtract(missing, contents)
     }
 
     cost += rates.wrapped_piece * missing.pieces

@@ -2,6 +2,7 @@
 import ./draft { Change, Draft }
 import ../hospital { ProcedureId, TrayId }
 import ../kit { Kit }
+import ./kits { subtract }
 import ./repack { repack }
 import ./shelf { shared_pieces }
 
@@ -78,12 +79,12 @@ pub fn merger(draft: Draft, a: TrayId, b: TrayId) -> Change? {
   for id in openers {
     others = draft.opened[id].filter(tray => tray != a and tray != b)
     missing = shelf.missing(draft.needs(id), others)
-    supplied = missing.pieces - missing.minus(contents).pieces
+    supplied = missing.pieces - subtract(missing, contents).pieces
     opened[id] = if tray_cost < rates.wrapped_piece * supplied { others + [kept] } else { others }
   }
 
   for id in likely_newcomers(draft, contents, [a, b]) {
-    choice = shelf.without_spare_trays(draft.needs(id).minus(contents), draft.opened[id], rates)
+    choice = shelf.without_spare_trays(subtract(draft.needs(id), contents), draft.opened[id], rates)
     if tray_cost + choice.cost < draft.case_costs[id] { opened[id] = choice.trays + [kept] }
   }
 

@@ -2,6 +2,7 @@
 import ../hospital { TrayId }
 import ../kit { Kit, Pieces, max_pieces }
 import ../policy { Rates }
+import ./kits { subtract }
 
 // A search ends with the best that it has found once it has done its work, where looking at a tray
 // counts as 1. That also bounds the recursion. A choice is made again in every round, and has
@@ -21,12 +22,12 @@ pub fn Shelf.overlaps(self, kit: Kit) -> List<Pieces> {
   @trays.map(tray => shared_pieces(tray, kit))
 }
 
-pub fn shared_pieces(a: Kit, b: Kit) -> Pieces { a.pieces - a.minus(b).pieces }
+pub fn shared_pieces(a: Kit, b: Kit) -> Pieces { a.pieces - subtract(a, b).pieces }
 
 pub fn Shelf.missing(self, needs: Kit, opened: [TrayId]) -> Kit {
   [first, ..] = opened else return needs
-  var missing = needs.minus(@trays[first])
-  for tray in opened[1..] { missing = missing.minus(@trays[tray]) }
+  var missing = subtract(needs, @trays[first])
+  for tray in opened[1..] { missing = subtract(missing, @trays[tray]) }
   missing
 }
 
@@ -60,10 +61,10 @@ pub fn Shelf.cover(self, needs: Kit, rates: Rates) -> List<TrayId> {
   var opened = List<TrayId>(), missing = needs
   while @best_value(missing, opened, rates) is some(tray) {
     opened.push(tray)
-    missing = missing.minus(@trays[tray])
+    missing = subtract(missing, @trays[tray])
   }
 
-  stocked = needs.minus(missing)
+  stocked = subtract(needs, missing)
   greedy = @without_spare_trays(stocked, opened, unwrapped)
   search = Search { rates: unwrapped, ceiling: greedy.cost, work_left: work_for_cover }
   (@search(stocked, [], search) else greedy).trays
@@ -142,7 +143,7 @@ fn Search.branch(edit self, shelf: Shelf, missing: Kit, spent: Int, take offers:
 
     later = offers[at + 1..]
     @work_left -= work_per_step + later.size
-    rest = missing.minus(shelf.trays[offer.tray])
+    rest = subtract(missing, shelf.trays[offer.tray])
     overlaps = if later.is_empty() { List<Pieces>() } else { shelf.overlaps(rest) }
     still_useful = later.filter_map(other => {
       @offer(shelf, other.tray, overlaps[other.tray], rest.pieces, spent + offer.cost)
