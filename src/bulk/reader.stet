@@ -1,6 +1,5 @@
 // The quick reader, which takes the four files in pieces on all cores. It only ever succeeds, with
 // what ../input.stet would have read, or gives up. That one then explains any mistake.
-import io
 import parallel
 import unicode
 import ../hospital { Hospital, Instrument, Procedure, Tray }
@@ -19,11 +18,6 @@ pub fn read_hospital(folder: Path, piece_size: Size = usual_piece_size) -> Hospi
 }
 
 fn read_or_fail(folder: Path, piece_size: Size) -> Hospital {
-  // A pipe can only be read once, so it mustn't even be opened here.
-  for sheet in Sheet.all {
-    if io.stat(sheet.path_in(folder))?.kind != :file { fail Unusual {} }
-  }
-
   instruments = read_declared(folder, :instruments, piece_size)
   procedures = read_declared(folder, :procedures, piece_size)
   trays = read_lists(folder, :trays, piece_size, instruments.names, Names.new())
