@@ -47,21 +47,32 @@ The exit code is 0 for a plan, 1 if a tray is overweight and couldn't be mended 
 mistake in the files or options, and 3 if the plan couldn't be written.
 
 ## How it works
-src/grid.stet compares one quantity vector with all trays, or with all procedures, 16 at a time by
-SIMD. With that, src/search.stet proposes new choices of trays, trims, mergers and retirements until
-src/draft.stet accepts no more. Every pair of trays is scored, and each tray's 8 best mergers are
-packed and compared with every procedure. This is a local search, so a cheaper plan may exist.
-src/tally.stet then counts the answer again, with none of the search's code.
+src/grid.stet compares one quantity vector with all trays, or with all procedures, up to 64 at a
+time by SIMD. With that, src/search.stet proposes new choices of trays, trims, mergers and
+retirements until src/draft.stet accepts no more. Every pair of trays is scored, and each tray's 8
+best mergers are packed and compared with every procedure. This is a local search, so a cheaper plan
+may exist. src/tally.stet then counts the answer again, with none of the search's code.
 
-At the default prices on four cores, a made-up hospital of 2,000 trays and 5,000 procedures takes
-about 4 s and 50 MB, and one four times that size takes 45 s and 180 MB. Some prices take five times
-as long.
+After the first round, the search skips whatever no change could have affected. It still takes
+exactly the steps of the plain search in src/plain/, which only the tests use, so change both
+together. Likewise src/bulk/ reads the files on all cores, and leaves any mistake or very long line
+to the plain reader in src/input.stet.
+
+These are the times on four cores, for the made-up hospital group that test/group.py writes. They
+grow faster than its size does.
+
+| Trays | Procedures | Default prices | `--wrap 8 --max-grams 4000` |
+|-|-|-|-|
+| 2,000 | 8,000 | 0.2 s, 40 MB | 0.2 s, 45 MB |
+| 8,000 | 32,000 | 1.8 s, 155 MB | 4.1 s, 160 MB |
+
+With both `--clean 0` and `--open 0`, every tray ties, and the smaller group takes 10 s.
 
 ## What's proved, and what isn't
 **Proved,** for the hospital as it was read and the plan before it's printed:
 - Every procedure receives at least the required number of every instrument, from its trays and its
   separate packs together.
-- A procedure's surplus of each instrument is exactly what it receives minus what it requires.
+- A procedure's surplus is exactly the pieces that it receives minus those that it requires.
 - A change is accepted only if the saving worked out for it is above zero, and a refused change
   alters nothing. That the saving is worked out correctly is only tested.
 
@@ -71,8 +82,11 @@ as long.
 - The accepted savings add up to the fall in yearly cost by the plain tally, to the cent.
 
 **Only tested:**
-- Reading the files, which includes adding emergency instruments to what's required.
+- Reading the files, which includes adding emergency instruments to what's required, and that the
+  quick reader agrees with the plain one.
 - The SIMD comparison against a plain one, and the choice of trays against trying every set.
+- The search takes the same steps as the plain one, and five large plans are byte for byte as they
+  were before it was tuned.
 - Each accepted change lowers the plainly tallied cost by its own saving.
 - A revised tray holds only instruments from the trays that it was made from.
 - The yearly totals and the printed plan, which test/audit.py checks against the files by a tally of
