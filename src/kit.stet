@@ -10,19 +10,48 @@ pub const max_pieces = 65_535
 
 pub data Line { instrument: InstrumentId, quantity: Pieces }
 
-// What a tray holds, or what a procedure requires. Each instrument has one line, in order of id.
+pub spec fn count_in(lines: [Line], instrument: InstrumentId) -> Int {
+  lines.sum(line => if line.instrument == instrument { Int(line.quantity) } else { 0 })
+}
+
+pub spec fn pieces_in(lines: [Line]) -> Int { lines.sum(line => Int(line.quantity)) }
+
+// Each instrument has at most one line, in order of id, and no quantity is 0.
+pub spec fn is_tidy(lines: [Line]) -> Bool {
+  (every line in lines { line.quantity > 0 }) and every later in 0..lines.size {
+    every at in 0..later { lines[at].instrument < lines[later].instrument }
+  }
+}
+
+// What a tray holds, or what a procedure requires.
 pub type Kit { pub readonly lines: List<Line>, pub readonly pieces: Pieces }
-  claim @pieces == @lines.sum(line => Int(line.quantity))
+  claim @pieces == pieces_in(@lines)
+  claim is_tidy(@lines)
 
 pub fn Kit.empty() -> Kit { Kit { lines: [], pieces: 0 } }
 
 // Adds up lines that are in any order. Returns none if they come to more than max_pieces.
 pub fn Kit.of(lines: [Line]) -> Kit? {
+  claim (result is none) == (pieces_in(lines) > max_pieces)
+  claim if result is some(kit) { kit.pieces == pieces_in(lines) }
+  claim if result is some(kit) {
+    every instrument: InstrumentId {
+      count_in(kit.lines, instrument) == count_in(lines, instrument)
+    }
+  }
+
   total = try Pieces.of(lines.sum(line => Int(line.quantity)))
   if is_in_order(lines) { return Kit { lines, pieces: total } }
 
   var merged = List<Line>()
-  for line in lines.sorted_by(line => line.instrument) {
+  sorted = lines.sorted_by(line => line.instrument)
+  for at, line in sorted {
+    invariant is_tidy(merged) and pieces_in(merged) == pieces_in(sorted[..at])
+    invariant every done in merged { at > 0 and done.instrument <= sorted[at - 1].instrument }
+    invariant every instrument: InstrumentId {
+      count_in(merged, instrument) == count_in(sorted[..at], instrument)
+    }
+
     if line.quantity == 0 { continue }
     if edit merged.last() is some(last) and last.instrument == line.instrument {
       last.quantity += line.quantity
@@ -31,14 +60,18 @@ pub fn Kit.of(lines: [Line]) -> Kit? {
     }
   }
 
-  pieces = Pieces(merged.sum(line => Int(line.quantity)))
-  Kit { lines: merged, pieces }
+  Kit { lines: merged, pieces: total }
 }
 
 // Whether the lines are already as a kit keeps them.
 fn is_in_order(lines: [Line]) -> Bool {
+  claim if result { is_tidy(lines) }
+
   var least = 0
-  for line in lines {
+  for at, line in lines {
+    invariant is_tidy(lines[..at])
+    invariant every done in lines[..at] { done.instrument < least }
+
     if line.instrument < least or line.quantity == 0 { return false }
     least = Int(line.instrument) + 1
   }
@@ -65,6 +98,28 @@ pub inline fn merge_lines(a: [Line], b: [Line], visit: fn(Line)) {
 pub fn Kit.is_empty(self) -> Bool { @pieces == 0 }
 
 pub fn Kit.quantity_of(self, instrument: InstrumentId) -> Pieces {
+  claim result == count_in(@lines, instrument)
+
   at = @lines.partition_point(line => line.instrument < instrument)
-  if @lines.get(at) is some(line) and line.instrument == instrument { line.quantity } else { 0 }
+  if @lines.get(at) is some(line) and line.instrument == instrument {
+    proof count_of_line(@lines, at)
+    return line.quantity
+  }
+
+  proof count_of_absent(@lines, instrument)
+  0
+}
+
+pub proof fn count_of_absent(lines: [Line], instrument: InstrumentId) {
+  require every line in lines { line.instrument != instrument }
+  claim count_in(lines, instrument) == 0
+}
+
+// An instrument's count is its own line's quantity.
+pub proof fn count_of_line(lines: [Line], at: Int) {
+  require is_tidy(lines), 0 <= at < lines.size
+  claim count_in(lines, lines[at].instrument) == lines[at].quantity
+
+  count_of_absent(lines[..at], lines[at].instrument)
+  count_of_absent(lines[at + 1..], lines[at].instrument)
 }

@@ -1,7 +1,7 @@
 // The plain tally. It lays out what each procedure opens and counts it a line at a time, with none
 // of the search's code. Everything that's printed about a procedure comes from here.
 import ./hospital { Hospital, TrayId }
-import ./kit { InstrumentId, Kit, Line, Pieces }
+import ./kit { InstrumentId, Kit, Line, Pieces, count_in, pieces_in }
 import ./policy { Policy, YearlyCents }
 
 // What each tray holds, and which trays each procedure opens. A tray that's gone is empty.
@@ -11,12 +11,6 @@ pub data Layout { trays: List<Kit>, opened: List<List<TrayId>> }
 pub data Pick { trays: List<TrayId>, wrapped: List<Line>, surplus: Int }
 
 pub data Tally { trays: List<Kit>, picks: List<Pick> }
-
-pub spec fn count_in(lines: [Line], instrument: InstrumentId) -> Int {
-  lines.sum(line => if line.instrument == instrument { Int(line.quantity) } else { 0 })
-}
-
-pub spec fn pieces_in(lines: [Line]) -> Int { lines.sum(line => Int(line.quantity)) }
 
 pub spec fn on_trays(trays: [Kit], opened: [TrayId], instrument: InstrumentId) -> Int {
   opened.sum(tray => if trays.get(tray) is some(kit) { count_in(kit.lines, instrument) } else { 0 })
