@@ -10,7 +10,7 @@ pub const max_pieces = 65_535
 
 pub data Line { instrument: InstrumentId, quantity: Pieces }
 
-pub spec fn count_in(lines: [Line], instrument: InstrumentId) -> Int {
+pub spec fn count_in(lines: [Line], instrument: Int) -> Int {
   lines.sum(line => if line.instrument == instrument { Int(line.quantity) } else { 0 })
 }
 
@@ -110,7 +110,7 @@ pub fn Kit.quantity_of(self, instrument: InstrumentId) -> Pieces {
   0
 }
 
-pub proof fn count_of_absent(lines: [Line], instrument: InstrumentId) {
+pub proof fn count_of_absent(lines: [Line], instrument: Int) {
   require every line in lines { line.instrument != instrument }
   claim count_in(lines, instrument) == 0
 }

@@ -3,7 +3,7 @@ import ./draft { Draft, Step }
 import ./hospital { Hospital, TrayId }
 import ./policy { Policy }
 import ./search
-import ./tally { Tally, is_supplied }
+import ./tally { Tally, is_exact, is_supplied }
 
 pub type Plan {
   pub readonly today: Tally,
@@ -20,6 +20,13 @@ pub fn Plan.of(hospital: Hospital, policy: Policy) -> Plan {
     every id, procedure in hospital.procedures {
       is_supplied(procedure.needs, result.today.trays, result.today.picks[id])
         and is_supplied(procedure.needs, result.revised.trays, result.revised.picks[id])
+    }
+  }
+
+  claim if succeeds {
+    every id, procedure in hospital.procedures {
+      is_exact(procedure.needs, result.today.trays, result.today.picks[id])
+        and is_exact(procedure.needs, result.revised.trays, result.revised.picks[id])
     }
   }
 

@@ -2,6 +2,9 @@
 // of the search's code. Everything that's printed about a procedure comes from here.
 import ./hospital { Hospital, TrayId }
 import ./kit { InstrumentId, Kit, Line, Pieces, count_in, pieces_in }
+import ./model {
+  all_beyond_needs_is_left_over, counts_on_table, laid_out, left_over, on_trays, pieces_on_trays,
+}
 import ./policy { Policy, YearlyCents }
 
 // What each tray holds, and which trays each procedure opens. A tray that's gone is empty.
@@ -12,21 +15,21 @@ pub data Pick { trays: List<TrayId>, wrapped: List<Line>, surplus: Int }
 
 pub data Tally { trays: List<Kit>, picks: List<Pick> }
 
-pub spec fn on_trays(trays: [Kit], opened: [TrayId], instrument: InstrumentId) -> Int {
-  opened.sum(tray => if trays.get(tray) is some(kit) { count_in(kit.lines, instrument) } else { 0 })
-}
-
-pub spec fn pieces_on_trays(trays: [Kit], opened: [TrayId]) -> Int {
-  opened.sum(tray => if trays.get(tray) is some(kit) { pieces_in(kit.lines) } else { 0 })
-}
-
-// The procedure gets all that it requires, and its surplus is exactly what it gets beyond that.
+// The procedure gets all that it requires, of every instrument.
 pub spec fn is_supplied(needs: Kit, trays: [Kit], pick: Pick) -> Bool {
-  received = pieces_on_trays(trays, pick.trays) + pieces_in(pick.wrapped)
-  pick.surplus == received - pieces_in(needs.lines) and every instrument: InstrumentId {
+  every instrument: InstrumentId {
     on_trays(trays, pick.trays, instrument) + count_in(pick.wrapped, instrument)
       >= count_in(needs.lines, instrument)
   }
+}
+
+// Just what its trays lack is wrapped, and its surplus is what's left over of each instrument.
+pub spec fn is_exact(needs: Kit, trays: [Kit], pick: Pick) -> Bool {
+  pick.surplus == left_over(needs.lines, laid_out(trays, pick.trays) + pick.wrapped)
+    and every instrument: InstrumentId {
+      count_in(pick.wrapped, instrument)
+        == max(0, count_in(needs.lines, instrument) - on_trays(trays, pick.trays, instrument))
+    }
 }
 
 spec fn counted(counts: [Pieces], instrument: InstrumentId) -> Int { counts.get(instrument) else 0 }
@@ -36,9 +39,11 @@ spec fn is_clear(counts: [Pieces]) -> Bool {
 }
 
 pub fn Tally.of(hospital: Hospital, layout: Layout) -> Tally {
-  claim result.picks.size == hospital.procedures.size
+  claim result.trays == layout.trays and result.picks.size == hospital.procedures.size
+  claim every id, pick in result.picks { layout.opened.get(id) == pick.trays }
   claim every id, procedure in hospital.procedures {
     is_supplied(procedure.needs, result.trays, result.picks[id])
+      and is_exact(procedure.needs, result.trays, result.picks[id])
   }
 
   var picks = List<Pick>(), lacking = List.filled(hospital.instruments.size, Pieces(0))
@@ -55,13 +60,7 @@ fn pick_for(needs: Kit, trays: [Kit], opened: [TrayId], edit lacking: [Pieces]) 
   proved require is_clear(lacking)
   claim is_clear(lacking)
   claim result.trays == opened
-  claim is_supplied(needs, trays, result)
-
-  // Nothing is wrapped that the trays already supply.
-  claim every instrument: InstrumentId {
-    count_in(result.wrapped, instrument)
-      == max(0, count_in(needs.lines, instrument) - on_trays(trays, opened, instrument))
-  }
+  claim is_supplied(needs, trays, result) and is_exact(needs, trays, result)
 
   add_lines(edit lacking, needs.lines)
   var from_trays = 0
@@ -78,6 +77,8 @@ fn pick_for(needs: Kit, trays: [Kit], opened: [TrayId], edit lacking: [Pieces]) 
 
   wrapped = take_lines(edit lacking, needs.lines)
   surplus = from_trays + wrapped.sum(line => Int(line.quantity)) - needs.pieces
+  proof counts_on_table(trays, opened)
+  proof all_beyond_needs_is_left_over(needs.lines, laid_out(trays, opened) + wrapped)
   Pick { trays: opened, wrapped, surplus }
 }
 

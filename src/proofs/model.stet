@@ -1,0 +1,65 @@
+part of model
+
+pub proof fn counts_on_table(trays: [Kit], opened: [TrayId]) {
+  claim every instrument: InstrumentId {
+    count_in(laid_out(trays, opened), instrument) == on_trays(trays, opened, instrument)
+  }
+
+  claim pieces_in(laid_out(trays, opened)) == pieces_on_trays(trays, opened)
+
+  if opened.size > 0 { counts_on_table(trays, opened[..opened.size - 1]) }
+}
+
+// Counting an instrument at a time counts every piece once.
+proof fn counts_add_up(lines: [Line], end: Int) {
+  require end >= 0
+  claim range_list(0, end).sum(id => count_in(lines, id))
+    == lines.sum(line => if line.instrument < end { Int(line.quantity) } else { 0 })
+
+  if end > 0 { counts_add_up(lines, end - 1) }
+}
+
+pub proof fn all_beyond_needs_is_left_over(needs: [Line], table: [Line]) {
+  require every instrument: InstrumentId {
+    count_in(table, instrument) >= count_in(needs, instrument)
+  }
+
+  claim left_over(needs, table) == pieces_in(table) - pieces_in(needs)
+
+  counts_add_up(needs, 1 << 32)
+  counts_add_up(table, 1 << 32)
+}
+
+// A list of just what's lacking has as many pieces as the shortfall.
+pub proof fn packs_make_up_shortfall(needs: [Line], table: [Line], packs: [Line]) {
+  require is_tidy(needs)
+  require every instrument: InstrumentId {
+    count_in(packs, instrument) == max(0, count_in(needs, instrument) - count_in(table, instrument))
+  }
+
+  claim pieces_in(packs) == shortfall(needs, table)
+
+  counts_add_up(packs, 1 << 32)
+  shortfall_by_instrument(needs, table, 1 << 32)
+}
+
+proof fn shortfall_by_instrument(needs: [Line], table: [Line], end: Int) {
+  require is_tidy(needs), end >= 0, every line in needs { line.instrument < end }
+  claim shortfall(needs, table)
+    == range_list(0, end).sum(id => max(0, count_in(needs, id) - count_in(table, id)))
+
+  if end == 0 { return }
+  if needs.last() is some(last) and last.instrument == end - 1 {
+    earlier = needs[..needs.size - 1]
+    shortfall_by_instrument(earlier, table, end - 1)
+    count_of_line(needs, needs.size - 1)
+    sum_same(
+      range_list(0, end - 1),
+      id => max(0, count_in(needs, id) - count_in(table, id)),
+      id => max(0, count_in(earlier, id) - count_in(table, id)),
+    )
+  } else {
+    shortfall_by_instrument(needs, table, end - 1)
+    count_of_absent(needs, end - 1)
+  }
+}
