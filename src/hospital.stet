@@ -21,6 +21,12 @@ pub data Procedure {
 
 pub data Hospital { instruments: List<Instrument>, trays: List<Tray>, procedures: List<Procedure> }
 
+pub spec fn Hospital.grams_in(self, kit: Kit) -> Int {
+  kit.lines.sum(line => line.quantity * (@instruments.get(line.instrument)?.grams else 0))
+}
+
 pub fn Hospital.weight(self, kit: Kit) -> Int {
+  claim result == @grams_in(kit)
+
   kit.lines.sum(line => Int(line.quantity) * @instruments[line.instrument].grams)
 }

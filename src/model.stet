@@ -1,9 +1,10 @@
 // The rules in their plainest terms: lay out what a procedure opens, and count it. Only claims use
 // these. Both the tally and the search's own sums are proved to agree with them.
-import ./hospital { TrayId }
+import ./hospital { Hospital, TrayId }
 import ./kit {
   InstrumentId, Kit, Line, count_in, count_of_absent, count_of_line, is_tidy, pieces_in,
 }
+import ./policy { Policy, Rates }
 
 part proofs/model
 
@@ -35,4 +36,50 @@ pub spec fn shortfall(needs: [Line], table: [Line]) -> Int {
 pub spec fn left_over(needs: [Line], table: [Line]) -> Int {
   opaque
   range_list(0, 1 << 32).sum(id => max(0, count_in(table, id) - count_in(needs, id)))
+}
+
+// A tray that's gone isn't opened, so it's free.
+pub spec fn tray_cost(rates: Rates, lines: [Line]) -> Int {
+  if pieces_in(lines) == 0 { 0 } else { rates.open + rates.clean * pieces_in(lines) }
+}
+
+pub spec fn opening_cost(rates: Rates, trays: [Kit], opened: [TrayId]) -> Int {
+  opened.sum(tray => tray_cost(rates, lines_on(trays, tray)))
+}
+
+// Whatever the opened trays lack is wrapped.
+pub spec fn case_cost(rates: Rates, needs: Kit, trays: [Kit], opened: [TrayId]) -> Int {
+  opening_cost(rates, trays, opened)
+    + rates.wrapped_piece * shortfall(needs.lines, laid_out(trays, opened))
+}
+
+pub spec fn kept_count(trays: [Kit]) -> Int { trays.count(tray => tray.pieces > 0) }
+
+// What one procedure costs in a year. `opened` is by procedure.
+pub spec fn procedure_cost(
+  hospital: Hospital,
+  rates: Rates,
+  trays: [Kit],
+  opened: [List<TrayId>],
+  id: Int,
+) -> Int {
+  procedure = hospital.procedures.get(id) else return 0
+  own = opened.get(id) else return 0
+  procedure.per_year * case_cost(rates, procedure.needs, trays, own)
+}
+
+pub spec fn yearly_cost(
+  hospital: Hospital,
+  policy: Policy,
+  trays: [Kit],
+  opened: [List<TrayId>],
+) -> Int {
+  policy.upkeep.units * kept_count(trays) + range_list(0, hospital.procedures.size)
+    .sum(id => procedure_cost(hospital, policy.rates(), trays, opened, id))
+}
+
+// Each of these trays is one that's kept, and none is opened twice.
+pub spec fn can_open(trays: [Kit], opened: [TrayId]) -> Bool {
+  opened.all_distinct(tray => tray)
+    and every tray in opened { tray < trays.size and trays[tray].pieces > 0 }
 }

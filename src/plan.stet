@@ -31,7 +31,7 @@ pub fn Plan.of(hospital: Hospital, policy: Policy) -> Plan {
   }
 
   claim if succeeds {
-    every tray in result.revised.trays { hospital.weight(tray) <= policy.max_grams }
+    every tray in result.revised.trays { hospital.grams_in(tray) <= policy.max_grams }
   }
 
   claim if succeeds {

@@ -3,9 +3,13 @@
 import ./hospital { Hospital, TrayId }
 import ./kit { InstrumentId, Kit, Line, Pieces, count_in, pieces_in }
 import ./model {
-  all_beyond_needs_is_left_over, counts_on_table, laid_out, left_over, on_trays, pieces_on_trays,
+  all_beyond_needs_is_left_over, can_open, case_cost, counts_on_table, kept_count, laid_out,
+  left_over, on_trays, opening_cost, packs_make_up_shortfall, pieces_on_trays, procedure_cost,
+  yearly_cost,
 }
-import ./policy { Policy, YearlyCents }
+import ./policy { Policy, Rates, YearlyCents }
+
+part proofs/tally
 
 // What each tray holds, and which trays each procedure opens. A tray that's gone is empty.
 pub data Layout { trays: List<Kit>, opened: List<List<TrayId>> }
@@ -38,13 +42,18 @@ spec fn is_clear(counts: [Pieces]) -> Bool {
   every instrument: InstrumentId { counted(counts, instrument) == 0 }
 }
 
+pub spec fn Tally.is_of(self, hospital: Hospital, layout: Layout) -> Bool {
+  @trays == layout.trays
+    and @picks.size == hospital.procedures.size <= layout.opened.size
+    and every id, pick in @picks {
+      pick.trays == layout.opened[id]
+        and is_supplied(hospital.procedures[id].needs, @trays, pick)
+        and is_exact(hospital.procedures[id].needs, @trays, pick)
+    }
+}
+
 pub fn Tally.of(hospital: Hospital, layout: Layout) -> Tally {
-  claim result.trays == layout.trays and result.picks.size == hospital.procedures.size
-  claim every id, pick in result.picks { layout.opened.get(id) == pick.trays }
-  claim every id, procedure in hospital.procedures {
-    is_supplied(procedure.needs, result.trays, result.picks[id])
-      and is_exact(procedure.needs, result.trays, result.picks[id])
-  }
+  claim result.is_of(hospital, layout)
 
   var picks = List<Pick>(), lacking = List.filled(hospital.instruments.size, Pieces(0))
   picks.reserve_exact(hospital.procedures.size)
@@ -129,11 +138,36 @@ pub data Totals {
   wrapped: i128 = 0,
 }
 
+pub spec fn pieces_received(trays: [Kit], pick: Pick) -> Int {
+  pieces_on_trays(trays, pick.trays) + pieces_in(pick.wrapped)
+}
+
+// Adds up an amount for each case in a year, of the first so many procedures.
+pub spec fn Tally.in_a_year(self, hospital: Hospital, count: Int, amount: fn(Pick) -> Int) -> Int {
+  range_list(0, count).sum(id => {
+    cases = hospital.procedures.get(id)?.per_year else 0
+    if @picks.get(id) is some(pick) { cases * amount(pick) } else { 0 }
+  })
+}
+
+pub spec fn Tally.comes_to(self, hospital: Hospital, count: Int, totals: Totals) -> Bool {
+  totals.trays_kept == kept_count(@trays)
+    and totals.trays_opened == @in_a_year(hospital, count, pick => pick.trays.size)
+    and totals.cleaned == @in_a_year(hospital, count, pick => pieces_received(@trays, pick))
+    and totals.surplus == @in_a_year(hospital, count, pick => pick.surplus)
+    and totals.wrapped == @in_a_year(hospital, count, pick => pieces_in(pick.wrapped))
+}
+
 pub fn Tally.totals(self, hospital: Hospital) -> Totals {
+  claim @comes_to(hospital, @picks.size, result)
+
   var totals = Totals { trays_kept: @trays.count(tray => not tray.is_empty()) }
   for id, pick in @picks {
+    invariant @comes_to(hospital, id, totals)
+
     cases = i128(hospital.procedures[id].per_year)
     from_trays = pick.trays.sum(tray => Int(@trays[tray].pieces))
+    prove from_trays == pieces_on_trays(@trays, pick.trays)
     totals.trays_opened += cases * pick.trays.size
     totals.cleaned += cases * (from_trays + pick.wrapped_pieces())
     totals.surplus += cases * pick.surplus
@@ -148,4 +182,19 @@ pub fn Totals.cost(self, policy: Policy) -> YearlyCents {
     + @trays_opened * policy.open.units
     + @cleaned * policy.clean.units
     + @wrapped * policy.wrap.units
+}
+
+// The year's totals at the four prices come to the same as the cost of each case, added up.
+pub proof fn cost_is_yearly_cost(
+  hospital: Hospital,
+  policy: Policy,
+  layout: Layout,
+  tally: Tally,
+  totals: Totals,
+) {
+  require tally.is_of(hospital, layout), tally.comes_to(hospital, tally.picks.size, totals)
+  require every opened in layout.opened { can_open(layout.trays, opened) }
+  claim totals.cost(policy) == yearly_cost(hospital, policy, layout.trays, layout.opened)
+
+  cost_of_first(hospital, policy, layout, tally, tally.picks.size)
 }
