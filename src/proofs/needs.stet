@@ -1,0 +1,35 @@
+part of needs
+
+pub proof fn laid_out_in_order(needs: Needs, kit: Kit) {
+  require needs.lays_out(kit)
+  claim needs.is_in_order()
+}
+
+// The shortfall of the lines that have their lanes in the first `count` vectors.
+pub spec fn shortfall_in(kit: Kit, count: Int, table: [Line]) -> Int {
+  shortfall(kit.lines[..min(max(count * lanes, 0), kit.lines.size)], table)
+}
+
+// Each vector of what's missing adds its lines' part to the shortfall, which fits in a lane.
+pub proof fn missing_adds_up(needs: Needs, kit: Kit, at: Int, table: [Line], vector: Vector) {
+  require needs.lays_out(kit), needs.is_missing(at, table, vector)
+  claim shortfall_in(kit, at, table) + sum_of(vector)
+    == shortfall_in(kit, at + 1, table)
+    <= max_pieces
+
+  lanes_add_up(needs, kit, at, table, vector, lanes)
+  shortfall_is_part(kit.lines, min((at + 1) * lanes, kit.lines.size), table)
+}
+
+proof fn lanes_add_up(needs: Needs, kit: Kit, at: Int, table: [Line], vector: Vector, count: Int) {
+  require needs.lays_out(kit), needs.is_missing(at, table, vector), 0 <= count <= lanes
+  claim shortfall(kit.lines[..at * lanes], table) + vector[..count].sum()
+    == shortfall(kit.lines[..min(at * lanes + count, kit.lines.size)], table)
+
+  if count > 0 { lanes_add_up(needs, kit, at, table, vector, count - 1) }
+}
+
+proof fn shortfall_is_part(lines: [Line], count: Int, table: [Line]) {
+  require 0 <= count <= lines.size
+  claim shortfall(lines[..count], table) <= pieces_in(lines[..count]) <= pieces_in(lines)
+}
