@@ -53,9 +53,8 @@ pub fn Draft.of_today(hospital: Hospital, policy: Policy) -> Draft {
   setups = in_batches(hospital.procedures.size, 32, (start, end) => {
     var chooser = Chooser.new(shelf)
     hospital.procedures[start..end].map(procedure => {
-      needs = Needs.of(procedure.needs)
-      opened = chooser.cover(needs)
-      Setup.of(needs, procedure.per_year, opened, shelf)
+      opened = chooser.cover(Needs.of(procedure.needs))
+      Setup.of(procedure.needs, procedure.per_year, opened, shelf)
     })
   })
 
@@ -180,6 +179,7 @@ fn Draft.apply(edit self, change: Change) {
     if change.action is :trim(tray) and @is_kept(tray) {
       cost = @setups[id].cost
       if @setups[id].refresh(tray, @shelf) { @note_new_supplies(id) }
+
       if @setups[id].cost > cost { @disturbed_at[id] = @steps.size }
       @take_turn(id)
     } else {

@@ -2,23 +2,34 @@
 import ./grid { Grid }
 import ./hospital { TrayId }
 import ./kit { Kit }
+import ./model { lines_on, tray_cost }
 import ./policy { Rates }
 import ./rack { Rack }
 
 // Each tray is the rack's column of the same number.
 pub type Shelf { pub readonly rates: Rates, pub readonly trays: List<Kit>, pub readonly rack: Rack }
+  claim @rack.rates == @rates
+  claim every tray, contents in @trays { @rack.pieces.get(tray) == contents.pieces }
 
 pub fn Shelf.of(instrument_count: Size, take trays: List<Kit>, rates: Rates) -> Shelf {
+  claim result.trays == old trays and result.rates == rates
+
   var rack = Rack.of(Grid.of(instrument_count, trays.size, tray => trays[tray]), rates)
   for tray, contents in trays { rack.price(tray, contents.pieces) }
   Shelf { rates, trays, rack }
 }
 
 pub fn Shelf.replace(edit self, tray: TrayId, take contents: Kit) {
+  claim tray < @trays.size and @trays == (old @trays).with_item_at(tray, old contents)
+
   @rack.grid.replace(tray, @trays[tray], contents)
   @rack.price(tray, contents.pieces)
   @trays[tray] = contents
 }
 
 // What it costs to open the tray once.
-pub inline fn Shelf.cost(self, tray: TrayId) -> Int { @rack.cost(tray) }
+pub inline fn Shelf.cost(self, tray: TrayId) -> Int {
+  claim result == tray_cost(@rates, lines_on(@trays, tray)) or tray >= @trays.size
+
+  @rack.cost(tray)
+}
