@@ -7,6 +7,7 @@ import ./needs { Needs, Vector }
 import ./policy { Policy, YearlyCents }
 import ./setup { Setup }
 import ./shelf { Shelf }
+import ./stamps { Stamps }
 import ./tally { Layout }
 
 pub type Action =
@@ -34,14 +35,7 @@ pub type Draft {
   pub readonly sources: List<List<TrayId>>,       // by tray: today's trays that it's made from
   pub readonly stocks: List<List<Line>>,          // by tray: all that its sources hold
   pub readonly openers: List<List<ProcedureId>>,  // by tray, in no order
-  // By tray: how many steps had been taken when it, its openers or what their trays supply to them
-  // last changed. Nothing else decides how it's best packed.
-  pub readonly changed_at: List<Size>,
-  // By procedure: the same, for its choice of trays, what they supply, or a rise in its cost.
-  pub readonly disturbed_at: List<Size>,
-  // By procedure: the order in which changes last affected them. Sums of floats follow it.
-  pub readonly turns: List<Int>,
-  pub readonly next_turn: Int,
+  pub readonly stamps: Stamps,
   pub readonly steps: List<Step> = [],
 }
   claim every step in @steps { step.saving > 0 }
@@ -64,7 +58,6 @@ pub fn Draft.of_today(hospital: Hospital, policy: Policy) -> Draft {
   }
 
   sources = List.filled_by(hospital.trays.size, tray => List.filled(1, TrayId(tray)))
-  turns = List.filled_by(setups.size, id => Int(id))
   Draft {
     hospital,
     policy,
@@ -74,10 +67,7 @@ pub fn Draft.of_today(hospital: Hospital, policy: Policy) -> Draft {
     sources,
     stocks: hospital.trays.map(tray => copy tray.contents.lines),
     openers,
-    changed_at: List.filled(hospital.trays.size, Size(0)),
-    disturbed_at: List.filled(setups.size, Size(0)),
-    turns,
-    next_turn: turns.size,
+    stamps: Stamps.new(hospital.trays.size, hospital.procedures.size),
   }
 }
 
@@ -87,7 +77,7 @@ pub fn Draft.layout(self) -> Layout {
 
 pub fn Draft.needs(self, id: ProcedureId) -> read Kit { @hospital.procedures[id].needs }
 pub fn Draft.per_year(self, id: ProcedureId) -> Int { @setups[id].per_year }
-pub fn Draft.is_kept(self, tray: TrayId) -> Bool { @shelf.rack.pieces[tray] > 0 }
+pub fn Draft.is_kept(self, tray: TrayId) -> Bool { @shelf.is_kept(tray) }
 
 // Returns those who open any of these trays: the first tray's in turn, and then the second's.
 pub fn Draft.openers_in_turn(self, trays: [TrayId]) -> List<ProcedureId> {
@@ -95,7 +85,7 @@ pub fn Draft.openers_in_turn(self, trays: [TrayId]) -> List<ProcedureId> {
   for at, tray in trays {
     start = all.size
     all.append(@openers[tray].filter(id => at == 0 or not @opens(id, trays[0])))
-    all[start..].sort_by_int(id => @turns[id])
+    all[start..].sort_by_int(id => @stamps.turns[id])
   }
 
   all
@@ -114,8 +104,7 @@ pub fn Draft.accept(edit self, change: Change) -> ignorable Bool {
   saving = @saving(change)
   if saving <= 0 { return false }
 
-  @steps.push(Step { action: change.action, saving })
-  @apply(change)
+  @apply(change, saving)
   true
 }
 
@@ -144,28 +133,28 @@ pub fn Draft.saving(self, change: Change) -> YearlyCents {
     saving += i128(setup.per_year) * (setup.cost - cost - rates.wrapped_piece * left)
   }
 
-  // The rest go on opening the same trays. Only the first that's touched can have any contents.
-  for at, tray in touched {
-    for id in @openers[tray] {
-      is_moved = not change.opened.is_empty() and change.opened.has(id)
-      if is_moved or (at > 0 and @opens(id, touched[0])) { continue }
-      setup = @setups[id]
-      cost = setup.cost_with(@shelf, touched, change.contents_of(tray))
-      saving += i128(setup.per_year) * (setup.cost - cost)
-    }
+  // Only the first tray that's touched can have any contents.
+  for id in @stayers(change) {
+    setup = @setups[id]
+    contents = if @opens(id, touched[0]) { change.contents_of(touched[0]) } else { nothing }
+    saving += i128(setup.per_year) * (setup.cost - setup.cost_with(@shelf, touched, contents))
   }
 
   saving
 }
 
-fn Draft.apply(edit self, change: Change) {
-  touched = change.action.trays()
-  var others = @openers_in_turn(touched)
-  if not change.opened.is_empty() { others.retain(id => not change.opened.has(id)) }
-  for tray in touched {
-    @shelf.replace(tray, change.contents_of(tray))
-    @changed_at[tray] = @steps.size
-  }
+// Returns those who open a tray that the change touches, and go on opening the same trays.
+fn Draft.stayers(self, change: Change) -> List<ProcedureId> {
+  var stayers = @openers_in_turn(change.action.trays())
+  if not change.opened.is_empty() { stayers.retain(id => not change.opened.has(id)) }
+  stayers
+}
+
+fn Draft.apply(edit self, change: Change, saving: YearlyCents) {
+  (touched, stayers) = (change.action.trays(), @stayers(change))
+  @steps.push(Step { action: change.action, saving })
+  @stamps.start_step(@steps.size, touched)
+  for tray in touched { @shelf.replace(tray, change.contents_of(tray)) }
 
   if change.action is :merge(kept, absorbed) {
     @sources[kept].append(@sources[absorbed].take())
@@ -174,46 +163,51 @@ fn Draft.apply(edit self, change: Change) {
     (@stocks[kept], @stocks[absorbed]) = (stock, [])
   }
 
-  for id, trays in change.opened { @reopen(id, trays) }
-  for id in others {
-    if change.action is :trim(tray) and @is_kept(tray) {
-      cost = @setups[id].cost
-      if @setups[id].refresh(tray, @shelf) { @note_new_supplies(id) }
+  for id, trays in change.opened {
+    reopen(id, trays, @shelf, edit @setups[id], edit @openers, edit @stamps)
+  }
 
-      if @setups[id].cost > cost { @disturbed_at[id] = @steps.size }
-      @take_turn(id)
+  for id in stayers {
+    if change.action is :trim(tray) and not change.contents.is_empty() {
+      refresh(id, tray, @shelf, edit @setups[id], edit @stamps)
     } else {
-      @reopen(id, @setups[id].opened)
+      reopen(id, @setups[id].opened, @shelf, edit @setups[id], edit @openers, edit @stamps)
     }
   }
 }
 
-fn Draft.reopen(edit self, id: ProcedureId, trays: [TrayId]) {
-  opened = trays.filter(tray => @is_kept(tray))
-  for tray in @setups[id].opened {
+// Has a procedure open those of these trays that are kept.
+fn reopen(
+  id: ProcedureId,
+  trays: [TrayId],
+  shelf: Shelf,
+  edit setup: Setup,
+  edit openers: [List<ProcedureId>],
+  edit stamps: Stamps,
+) {
+  opened = trays.filter(tray => shelf.is_kept(tray))
+  for tray in setup.opened {
     if opened.has(tray) { continue }
-    at = @openers[tray].find(id) else panic("a tray lists its openers")
-    @openers[tray].swap_remove(at)
+    at = openers[tray].find(id) else panic("a tray lists its openers")
+    openers[tray].swap_remove(at)
   }
 
   for tray in opened {
-    if not @opens(id, tray) { @openers[tray].push(id) }
+    if not setup.opened.has(tray) { openers[tray].push(id) }
   }
 
-  @note_new_supplies(id)
-  @setups[id].open(opened, @shelf)
-  @note_new_supplies(id)
-  @take_turn(id)
+  stamps.note_new_supplies(id, setup.opened)
+  setup.open(opened, shelf)
+  stamps.note_new_supplies(id, setup.opened)
+  stamps.take_turn(id)
 }
 
-fn Draft.note_new_supplies(edit self, id: ProcedureId) {
-  @disturbed_at[id] = @steps.size
-  for tray in @setups[id].opened { @changed_at[tray] = @steps.size }
-}
-
-fn Draft.take_turn(edit self, id: ProcedureId) {
-  @turns[id] = @next_turn
-  @next_turn += 1
+// Prices a procedure again, after a trim of one of its trays.
+fn refresh(id: ProcedureId, tray: TrayId, shelf: Shelf, edit setup: Setup, edit stamps: Stamps) {
+  cost = setup.cost
+  if setup.refresh(tray, shelf) { stamps.note_new_supplies(id, setup.opened) }
+  if setup.cost > cost { stamps.disturb(id) }
+  stamps.take_turn(id)
 }
 
 // The trays whose contents it changes.

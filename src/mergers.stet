@@ -113,7 +113,7 @@ fn Proposal.price(edit self, draft: Draft, edit scout: Scout) {
 
 // Those who open either tray now open the merged one, unless they're better off without it.
 fn Proposal.pack(edit self, draft: Draft, wants: [Wants], edit packer: Packer) {
-  if @packed_at is some(at) and @trays.all(tray => draft.changed_at[tray] <= at) { return }
+  if @packed_at is some(at) and @trays.all(tray => draft.stamps.changed_at[tray] <= at) { return }
   contents = packer.repack(draft, wants, @trays, :costly)
   if contents != @contents { (@contents, @shortlist) = (contents, Shortlist.new()) }
   @packed_at = draft.steps.size

@@ -70,7 +70,7 @@ pub fn Scout.each_newcomer(
 ) {
   var suited = 0
   for edit entry in shortlist.entries {
-    is_stale = draft.turns[entry.id] >= shortlist.as_of_turn
+    is_stale = draft.stamps.turns[entry.id] >= shortlist.as_of_turn
     if is_stale or shortlist.replaced != replaced {
       standing = standing_of(draft, contents, replaced, entry.id, entry.overlap)
       if is_stale or standing is :unsuited or entry.standing is :unsuited {
@@ -85,7 +85,7 @@ pub fn Scout.each_newcomer(
     shortlist = @shortlist(draft, contents, replaced)
   }
 
-  (shortlist.replaced, shortlist.as_of_turn) = (replaced, draft.next_turn)
+  (shortlist.replaced, shortlist.as_of_turn) = (replaced, draft.stamps.next_turn)
   var tried = 0
   for edit entry in shortlist.entries {
     if entry.standing is :unsuited { continue }

@@ -65,7 +65,7 @@ fn Rechooser.doubtful(self, draft: Draft, all_needs: Grid) -> List<ProcedureId> 
   }
 
   var is_doubtful = List.filled_by(draft.setups.size, id => {
-    draft.per_year(id) > 0 and (draft.disturbed_at[id] > as_of or not @is_settled(id))
+    draft.per_year(id) > 0 and (draft.stamps.disturbed_at[id] > as_of or not @is_settled(id))
   })
 
   tempted = in_batches(repacked.size, repacked.size / 16 + 1, (start, end) => {

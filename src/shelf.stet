@@ -27,6 +27,8 @@ pub fn Shelf.replace(edit self, tray: TrayId, take contents: Kit) {
   @trays[tray] = contents
 }
 
+pub inline fn Shelf.is_kept(self, tray: TrayId) -> Bool { @rack.pieces[tray] > 0 }
+
 // What it costs to open the tray once.
 pub inline fn Shelf.cost(self, tray: TrayId) -> Int {
   claim result == tray_cost(@rates, lines_on(@trays, tray)) or tray >= @trays.size

@@ -32,7 +32,7 @@ pub fn Trimmer.trim(edit self, edit draft: Draft, edit wants: [Wants], trimming:
   start = draft.steps.size
   var due = List<TrayId>()
   for tray, tried_at in @tried_at {
-    if draft.changed_at[tray] > tried_at { due.push(tray) }
+    if draft.stamps.changed_at[tray] > tried_at { due.push(tray) }
   }
 
   wants.parallel_each((tray, edit own) => own.refresh(draft, tray))
@@ -45,14 +45,14 @@ pub fn Trimmer.trim(edit self, edit draft: Draft, edit wants: [Wants], trimming:
 
   var next: Size = 0
   for tray, edit tried_at in @tried_at {
-    if draft.changed_at[tray] <= tried_at { continue }
+    if draft.stamps.changed_at[tray] <= tried_at { continue }
     var contents = Kit.empty()
     if due.get(next) == tray {
       swap(edit contents, edit @workers[next % packer_count].packed[next / packer_count])
       next += 1
     }
 
-    if draft.changed_at[tray] > start {
+    if draft.stamps.changed_at[tray] > start {
       wants[tray].refresh(draft, tray)
       contents = @workers[0].packer.repack(draft, wants, [tray], trimming)
     }

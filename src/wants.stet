@@ -38,12 +38,12 @@ pub fn Wants.add(edit self, draft: Draft, id: ProcedureId, closed: [TrayId]) {
 
 // Lists again only the openers that have been disturbed, or have moved in the tray's list.
 pub fn Wants.refresh(edit self, draft: Draft, tray: TrayId) {
-  if draft.changed_at[tray] <= @as_of { return }
+  if draft.stamps.changed_at[tray] <= @as_of { return }
   ids = draft.openers[tray][..]
   @openers.truncate(ids.size)
   var lines_in_use = 0
   for at, edit opener in @openers {
-    if opener.id != ids[at] or draft.disturbed_at[ids[at]] > @as_of {
+    if opener.id != ids[at] or draft.stamps.disturbed_at[ids[at]] > @as_of {
       opener = list_lacking(draft, ids[at], [tray], edit @lines)
     }
 
