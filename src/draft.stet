@@ -2,7 +2,7 @@
 import ./batches { in_batches }
 import ./choice { Chooser }
 import ./hospital { Grams, Hospital, ProcedureId, TrayId }
-import ./kit { Kit, Line, merge_lines }
+import ./kit { InstrumentId, Kit, Line, merge_lines }
 import ./needs { Needs, Vector }
 import ./policy { Policy, YearlyCents }
 import ./setup { Setup }
@@ -95,17 +95,48 @@ pub inline fn Draft.opens(self, id: ProcedureId, tray: TrayId) -> Bool {
   @setups[id].opened.has(tray)
 }
 
-// Makes the change if it lowers the yearly cost and packs no tray over the weight limit.
+// Makes the change if it's allowed, and lowers the yearly cost.
 pub fn Draft.accept(edit self, change: Change) -> ignorable Bool {
   claim result or identical(self, old self)
   claim if result { (old self).saving(change) > 0 }
 
-  if @hospital.weight(change.contents) > @policy.max_grams { return false }
+  if not @allows(change) { return false }
   saving = @saving(change)
   if saving <= 0 { return false }
 
   @apply(change, saving)
   true
+}
+
+// Whether the change would keep every rule but the one about cost. The search is meant to propose
+// nothing else, but no rule rests on that.
+fn Draft.allows(self, change: Change) -> Bool {
+  touched = change.action.trays()
+  if not @are_different_trays(touched) { return false }
+  for id, trays in change.opened {
+    if id >= @setups.size or not @are_different_trays(trays) { return false }
+  }
+
+  @hospital.weight(change.contents) <= @policy.max_grams
+    and change.contents.lines.all(line => line.quantity <= @stock_of(touched, line.instrument))
+}
+
+fn Draft.are_different_trays(self, trays: [TrayId]) -> Bool {
+  for at, tray in trays {
+    if tray >= @shelf.trays.size or trays[..at].has(tray) { return false }
+  }
+
+  true
+}
+
+// How many of an instrument these trays' sources hold today. It doesn't read `stocks`, which the
+// search packs from.
+fn Draft.stock_of(self, trays: [TrayId], instrument: InstrumentId) -> Int {
+  trays.sum(
+    tray => @sources[tray].sum(
+      source => Int(@hospital.trays[source].contents.quantity_of(instrument))
+    )
+  )
 }
 
 // Returns how much the change would lower the total yearly cost. It's negative for a rise.

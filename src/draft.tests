@@ -6,16 +6,31 @@ fn plain_cost(draft: Draft) -> YearlyCents {
   Tally.of(draft.hospital, draft.layout()).totals(draft.hospital).cost(draft.policy)
 }
 
+// Usually part of what the trays hold today, and otherwise anything.
+fn random_contents(edit rng: random.Rng, hospital: Hospital, trays: [TrayId]) -> Kit {
+  if rng.chance(0.3) { return random_kit(edit rng) }
+  lines = trays.flat_map(tray => copy hospital.trays[tray].contents.lines)
+  Kit.of(lines.filter(_ => rng.chance(0.7))) else panic("the trays are small")
+}
+
+// It may name a tray twice, or one that's gone, and move any procedures.
 fn random_change(edit rng: random.Rng, hospital: Hospital) -> Change {
-  var trays = List.filled_by(hospital.trays.size, tray => TrayId(tray))
-  rng.shuffle(edit trays)
-  id = rng.below(hospital.procedures.size)
-  opened = Map.of_pairs([(ProcedureId(id), rng.sample(trays, rng.below(3)))])
+  (a, b) = (rng.below(hospital.trays.size), rng.below(hospital.trays.size))
+  var opened = Map<ProcedureId, List<TrayId>>()
+  for _ in 0..rng.below(3) {
+    trays = List.filled_by(rng.below(3), _ => TrayId(rng.below(hospital.trays.size)))
+    opened[rng.below(hospital.procedures.size)] = trays
+  }
+
   match rng.below(4) {
-    0 => Change { action: :trim(trays[0]), contents: random_kit(edit rng) }
-    1 => Change { action: :merge(trays[0], trays[1]), contents: random_kit(edit rng), opened }
-    2 => Change { action: :retire(trays[0]), opened }
-    else => Change { action: :rechoose(id), opened }
+    0 => Change { action: :trim(a), contents: random_contents(edit rng, hospital, [a]), opened }
+    1 => Change {
+      action: :merge(a, b),
+      contents: random_contents(edit rng, hospital, [a, b]),
+      opened,
+    }
+    2 => Change { action: :retire(a), opened }
+    else => Change { action: :rechoose(rng.below(hospital.procedures.size)), opened }
   }
 }
 
@@ -54,4 +69,19 @@ test "a merger is accepted at the weight limit, and refused a gram over it" {
   var within = Draft.of_today(hospital, Policy { max_grams: 500 })
   expect within.accept(merger)
   expect within.setups[0].opened == [0] and within.sources[0] == [0, 1] and not within.is_kept(1)
+}
+
+test "a tray can't gain a piece that its sources don't have, but can get one back" {
+  hospital = hospital_of([[2, 1, 9], [1]], [(100, [4, 1])])
+  var draft = Draft.of_today(hospital, Policy {})
+  expect not draft.accept(Change { action: :trim(0), contents: kit_of([3, 1]) })
+  expect not draft.accept(Change { action: :merge(0, 1), contents: kit_of([4, 1]) })
+  expect draft.accept(Change { action: :trim(0), contents: kit_of([2]) })
+  expect draft.accept(Change { action: :merge(1, 0), contents: kit_of([3, 1]) })
+}
+
+test "one tray can't be counted as two, though that would be cheaper" {
+  var draft = Draft.of_today(hospital_of([[9]], [(100, [18])]), Policy {})
+  expect not draft.accept(Change { action: :rechoose(0), opened: Map.of_pairs([(0, [0, 0])]) })
+  expect not draft.accept(Change { action: :merge(0, 0), contents: kit_of([18]) })
 }
