@@ -1,14 +1,18 @@
 // The plan while it's being improved. Other modules only propose changes, and `accept` decides.
+import parallel
 import ./batches { in_batches }
 import ./choice { Chooser }
-import ./hospital { Grams, Hospital, ProcedureId, TrayId }
+import ./hospital { Grams, Hospital, Procedure, ProcedureId, TrayId }
 import ./kit { InstrumentId, Kit, Line, merge_lines }
+import ./model { are_different, can_open, kept_of, same_counts_if_unchanged }
 import ./needs { Needs, Vector }
-import ./policy { Policy, YearlyCents }
+import ./policy { Policy, Rates, YearlyCents }
 import ./setup { Setup }
 import ./shelf { Shelf }
 import ./stamps { Stamps }
 import ./tally { Layout }
+
+part proofs/draft
 
 pub type Action =
   | trim(TrayId)
@@ -39,24 +43,49 @@ pub type Draft {
   pub readonly steps: List<Step> = [],
 }
   claim every step in @steps { step.saving > 0 }
+  claim @shelf.rates == @policy.rates()
+  claim @hospital.trays.size == @shelf.trays.size == @openers.size == @sources.size
+
+  // What's kept for each procedure and each tray is never out of date.
+  claim @setups.size == @hospital.procedures.size and every id, setup in @setups {
+    is_set_up(setup, @hospital.procedures[id], @shelf.rates, @shelf.trays)
+  }
+
+  claim lists_openers(@openers, @setups)
+
+spec fn is_set_up(setup: Setup, procedure: Procedure, rates: Rates, trays: [Kit]) -> Bool {
+  setup.kit == procedure.needs
+    and setup.per_year == procedure.per_year
+    and setup.is_fresh(rates, trays)
+    and can_open(trays, setup.opened)
+}
+
+spec fn is_opener(setups: [Setup], id: Int, tray: Int) -> Bool {
+  0 <= id < setups.size and any opened in setups[id].opened { opened == tray }
+}
+
+spec fn lists_openers(openers: [List<ProcedureId>], setups: [Setup]) -> Bool {
+  every tray in 0..openers.size {
+    every id: ProcedureId {
+      openers[tray].count_of(id) == Int(is_opener(setups, id, tray))
+    }
+  }
+}
 
 // Starts from today's trays, with nothing wrapped separately that a tray could supply.
 pub fn Draft.of_today(hospital: Hospital, policy: Policy) -> Draft {
   trays = hospital.trays.map(tray => copy tray.contents)
   shelf = Shelf.of(hospital.instruments.size, trays, policy.rates())
-  setups = in_batches(hospital.procedures.size, 32, (start, end) => {
+  covers = in_batches(hospital.procedures.size, 32, (start, end) => {
     var chooser = Chooser.new(shelf)
-    hospital.procedures[start..end].map(procedure => {
-      opened = chooser.cover(Needs.of(procedure.needs))
-      Setup.of(procedure.needs, procedure.per_year, opened, shelf)
-    })
+    hospital.procedures[start..end].map(procedure => chooser.cover(Needs.of(procedure.needs)))
   })
 
-  var openers = List.filled_by(hospital.trays.size, _ => List<ProcedureId>())
-  for id, setup in setups {
-    for tray in setup.opened { openers[tray].push(id) }
-  }
-
+  setups = parallel.filled_by(
+    hospital.procedures.size,
+    id => first_setup(hospital.procedures[id], covers[id], shelf),
+  )
+  openers = openers_of(setups, hospital.trays.size)
   sources = List.filled_by(hospital.trays.size, tray => List.filled(1, TrayId(tray)))
   Draft {
     hospital,
@@ -71,6 +100,29 @@ pub fn Draft.of_today(hospital: Hospital, policy: Policy) -> Draft {
   }
 }
 
+fn first_setup(procedure: Procedure, cover: [TrayId], shelf: Shelf) -> Setup {
+  claim is_set_up(result, procedure, shelf.rates, shelf.trays)
+
+  if not shelf.are_different(cover) { panic("a cover has each of its trays once") }
+  setup = Setup.of(procedure.needs, procedure.per_year, shelf.kept_among(cover), shelf)
+  proof permutation_distinct(setup.opened, kept_of(shelf.trays, cover), tray => tray)
+  setup
+}
+
+fn openers_of(setups: [Setup], tray_count: Size) -> List<List<ProcedureId>> {
+  proved require every setup in setups { are_different(setup.opened, tray_count) }
+  claim result.size == tray_count and lists_openers(result, setups)
+
+  var openers = List.filled_by(tray_count, _ => List<ProcedureId>())
+  for id, setup in setups {
+    invariant openers.size == tray_count and lists_openers(openers, setups[..id])
+
+    move_opener(id, [], setup.opened, edit openers)
+  }
+
+  openers
+}
+
 pub fn Draft.layout(self) -> Layout {
   Layout { trays: @shelf.trays, opened: @setups.map(setup => copy setup.opened) }
 }
@@ -81,11 +133,23 @@ pub fn Draft.is_kept(self, tray: TrayId) -> Bool { @shelf.is_kept(tray) }
 
 // Returns those who open any of these trays: the first tray's in turn, and then the second's.
 pub fn Draft.openers_in_turn(self, trays: [TrayId]) -> List<ProcedureId> {
+  claim if trays.size <= 2 {
+    every id: ProcedureId {
+      result.count_of(id) == Int(any tray in trays { is_opener(@setups, id, tray) })
+    }
+  }
+
   var all = List<ProcedureId>()
   for at, tray in trays {
-    start = all.size
-    all.append(@openers[tray].filter(id => at == 0 or not @opens(id, trays[0])))
-    all[start..].sort_by_int(id => @stamps.turns[id])
+    invariant if trays.size <= 2 {
+      every id: ProcedureId {
+        all.count_of(id) == Int(any done in trays[..at] { is_opener(@setups, id, done) })
+      }
+    }
+
+    var own = @openers[tray].filter(id => at == 0 or not @opens(id, trays[0]))
+    own.sort_by_int(id => @stamps.turns[id])
+    all.append(own)
   }
 
   all
@@ -111,22 +175,22 @@ pub fn Draft.accept(edit self, change: Change) -> ignorable Bool {
 // Whether the change would keep every rule but the one about cost. The search is meant to propose
 // nothing else, but no rule rests on that.
 fn Draft.allows(self, change: Change) -> Bool {
+  claim if result { @is_well_formed(change) }
+
   touched = change.action.trays()
-  if not @are_different_trays(touched) { return false }
+  if not @shelf.are_different(touched) { return false }
   for id, trays in change.opened {
-    if id >= @setups.size or not @are_different_trays(trays) { return false }
+    if id >= @setups.size or not @shelf.are_different(trays) { return false }
   }
 
   @hospital.weight(change.contents) <= @policy.max_grams
     and change.contents.lines.all(line => line.quantity <= @stock_of(touched, line.instrument))
 }
 
-fn Draft.are_different_trays(self, trays: [TrayId]) -> Bool {
-  for at, tray in trays {
-    if tray >= @shelf.trays.size or trays[..at].has(tray) { return false }
+spec fn Draft.is_well_formed(self, change: Change) -> Bool {
+  are_different(change.action.touched(), @shelf.trays.size) and every id, trays in change.opened {
+    id < @setups.size and are_different(trays, @shelf.trays.size)
   }
-
-  true
 }
 
 // How many of an instrument these trays' sources hold today. It doesn't read `stocks`, which the
@@ -176,16 +240,51 @@ pub fn Draft.saving(self, change: Change) -> YearlyCents {
 
 // Returns those who open a tray that the change touches, and go on opening the same trays.
 fn Draft.stayers(self, change: Change) -> List<ProcedureId> {
+  claim every id: ProcedureId { result.count_of(id) == Int(@stays(change, id)) }
+
   var stayers = @openers_in_turn(change.action.trays())
   if not change.opened.is_empty() { stayers.retain(id => not change.opened.has(id)) }
   stayers
 }
 
+spec fn Draft.stays(self, change: Change, id: ProcedureId) -> Bool {
+  not change.opened.has(id) and any tray in change.action.touched() { is_opener(@setups, id, tray) }
+}
+
+// The trays that a procedure is to open, if they're still kept after the change.
+spec fn Draft.listed(self, change: Change, id: ProcedureId) -> [TrayId] {
+  if change.opened.get(id) is some(trays) { return trays }
+  if @setups.get(id) is some(setup) { setup.opened } else { [] }
+}
+
+// This is the procedure's setup after the change.
+spec fn Draft.leads_to(self, change: Change, id: ProcedureId, setup: Setup) -> Bool {
+  opaque
+  after = change.trays_after(@shelf.trays)
+  id < @hospital.procedures.size
+    and is_set_up(setup, @hospital.procedures[id], @shelf.rates, after)
+    and is_permutation(setup.opened, kept_of(after, @listed(change, id)))
+}
+
 fn Draft.apply(edit self, change: Change, saving: YearlyCents) {
+  proved require @is_well_formed(change) and saving > 0
+  claim @shelf.trays == change.trays_after(old @shelf.trays)
+  claim every id, setup in @setups { (old self).leads_to(change, id, setup) }
+
   (touched, stayers) = (change.action.trays(), @stayers(change))
   @steps.push(Step { action: change.action, saving })
   @stamps.start_step(@steps.size, touched)
-  for tray in touched { @shelf.replace(tray, change.contents_of(tray)) }
+  for at, tray in touched {
+    invariant @shelf.rates == old @shelf.rates and @shelf.trays.size == (old @shelf.trays).size
+    invariant every each in 0..@shelf.trays.size {
+      @shelf.trays[each]
+        == if touched[..at].has(each) { change.contents_of(each) } else { (old @shelf.trays)[each] }
+    }
+
+    @shelf.replace(tray, change.contents_of(tray))
+  }
+
+  prove @shelf.trays == change.trays_after(old @shelf.trays)
 
   if change.action is :merge(kept, absorbed) {
     @sources[kept].append(@sources[absorbed].take())
@@ -195,15 +294,44 @@ fn Draft.apply(edit self, change: Change, saving: YearlyCents) {
   }
 
   for id, trays in change.opened {
-    reopen(id, trays, @shelf, edit @setups[id], edit @openers, edit @stamps)
+    invariant @setups.size == (old @setups).size and @openers.size == @shelf.trays.size
+    invariant lists_openers(@openers, @setups)
+    invariant every each, setup in @setups {
+      if change.opened.has(each) and not _rest.has(each) {
+        (old self).leads_to(change, each, setup)
+      } else {
+        identical(setup, (old @setups)[each])
+      }
+    }
+
+    reopen(id, trays, @shelf, edit @setups, edit @openers, edit @stamps)
   }
 
-  for id in stayers {
-    if change.action is :trim(tray) and not change.contents.is_empty() {
-      refresh(id, tray, @shelf, edit @setups[id], edit @stamps)
-    } else {
-      reopen(id, @setups[id].opened, @shelf, edit @setups[id], edit @openers, edit @stamps)
+  for at, id in stayers {
+    invariant @setups.size == (old @setups).size and @openers.size == @shelf.trays.size
+    invariant lists_openers(@openers, @setups)
+    invariant every each, setup in @setups {
+      if change.opened.has(each) or stayers[..at].has(each) {
+        (old self).leads_to(change, each, setup)
+      } else {
+        identical(setup, (old @setups)[each])
+      }
     }
+
+    prove (old self).stays(change, id) and not stayers[..at].has(id)
+    prove identical(@setups[id], (old @setups)[id])
+    if change.action is :trim(tray) and not change.contents.is_empty() {
+      proof trimmed_for(old self, change, id, tray)
+      refresh(id, tray, @shelf, edit @setups, edit @stamps)
+    } else {
+      reopen(id, @setups[id].opened, @shelf, edit @setups, edit @openers, edit @stamps)
+    }
+
+    prove (old self).leads_to(change, id, @setups[id])
+  }
+
+  prove every id, setup in @setups { (old self).leads_to(change, id, setup) } by {
+    if not change.opened.has(id) and not stayers.has(id) { untouched_by(old self, change, id) }
   }
 }
 
@@ -212,37 +340,113 @@ fn reopen(
   id: ProcedureId,
   trays: [TrayId],
   shelf: Shelf,
-  edit setup: Setup,
+  edit setups: [Setup],
   edit openers: [List<ProcedureId>],
   edit stamps: Stamps,
 ) {
-  opened = trays.filter(tray => shelf.is_kept(tray))
-  for tray in setup.opened {
-    if opened.has(tray) { continue }
-    at = openers[tray].find(id) else panic("a tray lists its openers")
-    openers[tray].swap_remove(at)
-  }
+  proved require id < setups.size
+    and openers.size == shelf.trays.size
+    and lists_openers(openers, setups)
+  proved require are_different(trays, shelf.trays.size)
+    and are_different(setups[id].opened, shelf.trays.size)
+  claim lists_openers(openers, setups) and is_only_change(id, old setups, setups)
+  claim setups[id].is_fresh(shelf.rates, shelf.trays) and can_open(shelf.trays, setups[id].opened)
+  claim is_permutation(setups[id].opened, kept_of(shelf.trays, trays))
 
-  for tray in opened {
-    if not setup.opened.has(tray) { openers[tray].push(id) }
-  }
-
+  edit setup = setups[id]
+  opened = shelf.kept_among(trays)
+  move_opener(id, setup.opened, opened, edit openers)
   stamps.note_new_supplies(id, setup.opened)
   setup.open(opened, shelf)
   stamps.note_new_supplies(id, setup.opened)
   stamps.take_turn(id)
+  proof permutation_distinct(setups[id].opened, kept_of(shelf.trays, trays), tray => tray)
+}
+
+fn move_opener(id: ProcedureId, from: [TrayId], to: [TrayId], edit openers: [List<ProcedureId>]) {
+  proved require are_different(from, openers.size) and are_different(to, openers.size)
+  claim every tray in 0..openers.size {
+    every each: ProcedureId {
+      openers[tray].count_of(each)
+        == (old openers)[tray].count_of(each)
+          + if each == id { Int(to.has(tray)) - Int(from.has(tray)) } else { 0 }
+    }
+  }
+
+  for done, tray in from {
+    invariant every other in 0..openers.size {
+      every each: ProcedureId {
+        openers[other].count_of(each)
+          == (old openers)[other].count_of(each)
+            - Int(each == id and from[..done].has(other) and not to.has(other))
+      }
+    }
+
+    if to.has(tray) { continue }
+    at = openers[tray].find(id) else panic("a tray lists its openers")
+    openers[tray].swap_remove(at)
+  }
+
+  spec left = openers
+  for done, tray in to {
+    invariant every other in 0..openers.size {
+      every each: ProcedureId {
+        openers[other].count_of(each)
+          == left[other].count_of(each)
+            + Int(each == id and to[..done].has(other) and not from.has(other))
+      }
+    }
+
+    if not from.has(tray) { openers[tray].push(id) }
+  }
 }
 
 // Prices a procedure again, after a trim of one of its trays.
-fn refresh(id: ProcedureId, tray: TrayId, shelf: Shelf, edit setup: Setup, edit stamps: Stamps) {
+fn refresh(id: ProcedureId, tray: TrayId, shelf: Shelf, edit setups: [Setup], edit stamps: Stamps) {
+  proved require id < setups.size
+    and setups[id].opened.all_distinct(each => each)
+    and setups[id].is_supplied_but_for(tray, shelf.trays)
+  claim is_only_change(id, old setups, setups)
+  claim setups[id].is_fresh(shelf.rates, shelf.trays)
+    and setups[id].opened == (old setups)[id].opened
+
+  edit setup = setups[id]
   cost = setup.cost
   if setup.refresh(tray, shelf) { stamps.note_new_supplies(id, setup.opened) }
   if setup.cost > cost { stamps.disturb(id) }
   stamps.take_turn(id)
 }
 
+// No other setup has changed, and this one is still for the same procedure.
+spec fn is_only_change(id: ProcedureId, before: [Setup], after: [Setup]) -> Bool {
+  id < before.size == after.size
+    and after[id].kit == before[id].kit
+    and after[id].per_year == before[id].per_year
+    and every other in 0..after.size { other == id or identical(after[other], before[other]) }
+}
+
+spec fn Action.touched(self) -> [TrayId] {
+  match self {
+    :trim(tray) | :retire(tray) => [tray]
+    :merge(kept, absorbed) => [kept, absorbed]
+    :rechoose(_) => []
+  }
+}
+
+spec fn Change.trays_after(self, trays: [Kit]) -> [Kit] {
+  claim result.size == trays.size
+  claim every tray in 0..trays.size {
+    result[tray] == if @action.touched().has(tray) { @contents_of(tray) } else { trays[tray] }
+  }
+
+  range_list(0, trays.size)
+    .map(tray => if @action.touched().has(tray) { @contents_of(tray) } else { trays[tray] })
+}
+
 // The trays whose contents it changes.
 pub fn Action.trays(self) -> List<TrayId> {
+  claim result == @touched()
+
   match self {
     :trim(tray) | :retire(tray) => [tray]
     :merge(kept, absorbed) => [kept, absorbed]

@@ -78,8 +78,16 @@ pub spec fn yearly_cost(
     .sum(id => procedure_cost(hospital, policy.rates(), trays, opened, id))
 }
 
-// Each of these trays is one that's kept, and none is opened twice.
+// Each is one of so many trays, and none comes twice.
+pub spec fn are_different(trays: [TrayId], count: Int) -> Bool {
+  trays.all_distinct(tray => tray) and every tray in trays { tray < count }
+}
+
+// None of these trays is opened twice, and none is gone.
 pub spec fn can_open(trays: [Kit], opened: [TrayId]) -> Bool {
-  opened.all_distinct(tray => tray)
-    and every tray in opened { tray < trays.size and trays[tray].pieces > 0 }
+  are_different(opened, trays.size) and every tray in opened { trays[tray].pieces > 0 }
+}
+
+pub spec fn kept_of(trays: [Kit], listed: [TrayId]) -> [TrayId] {
+  listed.filter(tray => pieces_in(lines_on(trays, tray)) > 0)
 }

@@ -2,7 +2,7 @@
 import ./grid { Grid }
 import ./hospital { TrayId }
 import ./kit { Kit }
-import ./model { lines_on, tray_cost }
+import ./model { are_different, can_open, kept_of, lines_on, tray_cost }
 import ./policy { Rates }
 import ./rack { Rack }
 
@@ -28,6 +28,25 @@ pub fn Shelf.replace(edit self, tray: TrayId, take contents: Kit) {
 }
 
 pub inline fn Shelf.is_kept(self, tray: TrayId) -> Bool { @rack.pieces[tray] > 0 }
+
+pub fn Shelf.are_different(self, trays: [TrayId]) -> Bool {
+  claim result == are_different(trays, @trays.size)
+
+  for at, tray in trays {
+    invariant are_different(trays[..at], @trays.size)
+
+    if tray >= @trays.size or trays[..at].has(tray) { return false }
+  }
+
+  true
+}
+
+pub fn Shelf.kept_among(self, trays: [TrayId]) -> List<TrayId> {
+  proved require are_different(trays, @trays.size)
+  claim result == kept_of(@trays, trays) and can_open(@trays, result)
+
+  trays.filter(tray => @is_kept(tray))
+}
 
 // What it costs to open the tray once.
 pub inline fn Shelf.cost(self, tray: TrayId) -> Int {

@@ -63,3 +63,13 @@ proof fn shortfall_by_instrument(needs: [Line], table: [Line], end: Int) {
     count_of_absent(needs, end - 1)
   }
 }
+
+pub proof fn same_counts_if_unchanged(rates: Rates, before: [Kit], after: [Kit], opened: [TrayId]) {
+  require every tray in opened { lines_on(before, tray) == lines_on(after, tray) }
+  claim laid_out(before, opened) == laid_out(after, opened)
+  claim opening_cost(rates, before, opened) == opening_cost(rates, after, opened)
+
+  if opened.size > 0 {
+    same_counts_if_unchanged(rates, before, after, opened[..opened.size - 1])
+  }
+}
