@@ -3,11 +3,15 @@ import parallel
 import ./batches { in_batches }
 import ./choice { Chooser }
 import ./hospital { Grams, Hospital, Procedure, ProcedureId, TrayId }
-import ./kit { InstrumentId, Kit, Line, merge_lines }
-import ./model { are_different, can_open, kept_of, same_counts_if_unchanged }
-import ./needs { Needs, Vector }
+import ./kit { InstrumentId, Kit, Line, count_in, merge_lines }
+import ./model {
+  are_different, can_open, case_cost, kept_count, kept_of, laid_out, lines_on, opening_cost,
+  procedure_cost, same_cost_if_reordered, same_counts_if_unchanged, same_shortfall, counts_on_table,
+  on_trays, shortfall, tray_cost, yearly_cost,
+}
+import ./needs { Needs, Vector, all_missing_adds_up, laid_out_in_order }
 import ./policy { Policy, Rates, YearlyCents }
-import ./setup { Setup }
+import ./setup { Setup, left_open }
 import ./shelf { Shelf }
 import ./stamps { Stamps }
 import ./tally { Layout }
@@ -41,8 +45,15 @@ pub type Draft {
   pub readonly openers: List<List<ProcedureId>>,  // by tray, in no order
   pub readonly stamps: Stamps,
   pub readonly steps: List<Step> = [],
+  pub readonly opened_today: ProofOnly<List<List<TrayId>>>,
 }
   claim every step in @steps { step.saving > 0 }
+
+  // The accepted savings add up to the fall in the yearly cost.
+  claim yearly_cost(@hospital, @policy, @hospital.contents(), @opened_today)
+      - @steps.sum(step => step.saving)
+    == yearly_cost(@hospital, @policy, @shelf.trays, opened_by(@setups))
+
   claim @shelf.rates == @policy.rates()
   claim @hospital.trays.size == @shelf.trays.size == @openers.size == @sources.size
 
@@ -52,6 +63,18 @@ pub type Draft {
   }
 
   claim lists_openers(@openers, @setups)
+
+pub spec fn opened_by(setups: [Setup]) -> [List<TrayId>] { setups.map(setup => setup.opened) }
+
+pub spec fn Draft.cost(self) -> Int {
+  yearly_cost(@hospital, @policy, @shelf.trays, opened_by(@setups))
+}
+
+// The yearly cost if the change were made.
+pub spec fn Draft.cost_after(self, change: Change) -> Int {
+  opened = range_list(0, @setups.size).map(id => @listed(change, id))
+  yearly_cost(@hospital, @policy, change.trays_after(@shelf.trays), opened)
+}
 
 spec fn is_set_up(setup: Setup, procedure: Procedure, rates: Rates, trays: [Kit]) -> Bool {
   setup.kit == procedure.needs
@@ -74,6 +97,10 @@ spec fn lists_openers(openers: [List<ProcedureId>], setups: [Setup]) -> Bool {
 
 // Starts from today's trays, with nothing wrapped separately that a tray could supply.
 pub fn Draft.of_today(hospital: Hospital, policy: Policy) -> Draft {
+  claim identical(result.hospital, hospital) and result.policy == policy and result.steps.is_empty()
+  claim result.shelf.trays == hospital.contents()
+    and result.opened_today == opened_by(result.setups)
+
   trays = hospital.trays.map(tray => copy tray.contents)
   shelf = Shelf.of(hospital.instruments.size, trays, policy.rates())
   covers = in_batches(hospital.procedures.size, 32, (start, end) => {
@@ -88,6 +115,7 @@ pub fn Draft.of_today(hospital: Hospital, policy: Policy) -> Draft {
   openers = openers_of(setups, hospital.trays.size)
   sources = List.filled_by(hospital.trays.size, tray => List.filled(1, TrayId(tray)))
   Draft {
+    opened_today: proof_only(opened_by(setups)),
     hospital,
     policy,
     grams: hospital.instruments.map(instrument => instrument.grams),
@@ -124,6 +152,8 @@ fn openers_of(setups: [Setup], tray_count: Size) -> List<List<ProcedureId>> {
 }
 
 pub fn Draft.layout(self) -> Layout {
+  claim result.trays == @shelf.trays and result.opened == opened_by(@setups)
+
   Layout { trays: @shelf.trays, opened: @setups.map(setup => copy setup.opened) }
 }
 
@@ -162,7 +192,13 @@ pub inline fn Draft.opens(self, id: ProcedureId, tray: TrayId) -> Bool {
 // Makes the change if it's allowed, and lowers the yearly cost.
 pub fn Draft.accept(edit self, change: Change) -> ignorable Bool {
   claim result or identical(self, old self)
-  claim if result { (old self).saving(change) > 0 }
+  claim if result { @cost() < (old self).cost() }
+  claim if result {
+    @shelf.trays == change.trays_after(old @shelf.trays)
+      and @cost() == (old self).cost_after(change)
+      and @steps.size == (old @steps).size + 1
+      and (old @steps).is_prefix_of(@steps)
+  }
 
   if not @allows(change) { return false }
   saving = @saving(change)
@@ -205,37 +241,145 @@ fn Draft.stock_of(self, trays: [TrayId], instrument: InstrumentId) -> Int {
 
 // Returns how much the change would lower the total yearly cost. It's negative for a rise.
 pub fn Draft.saving(self, change: Change) -> YearlyCents {
-  rates = @shelf.rates
+  proved require @is_well_formed(change)
+  claim result == @cost() - @cost_after(change)
+
   touched = change.action.trays()
-  var saving: YearlyCents = 0
-  for tray in touched {
-    trays_saved = Int(@is_kept(tray)) - Int(not change.contents_of(tray).is_empty())
-    saving += trays_saved * @policy.upkeep.units
-  }
+  var saving: YearlyCents = @fall_in_trays_kept(change) * @policy.upkeep.units
+
+  // The gains of the procedures that are yet to be counted.
+  spec var left = @gains(change)
+  proof gains_add_up(self, change)
 
   var missing = List<Vector>()
   for id, trays in change.opened {
-    setup = @setups[id]
-    missing.clear()
-    missing.extend(setup.needs.required)
-    var cost = 0, left = setup.needs.pieces
-    for tray in trays {
-      contents = if touched.has(tray) { change.contents_of(tray) } else { @shelf.trays[tray] }
-      cost += rates.tray(contents.pieces)
-      left = setup.needs.subtract(contents, edit missing)
+    invariant saving + left.sum() == @cost() - @cost_after(change) and left.size == @setups.size
+    invariant every each in 0..left.size {
+      left[each]
+        == if change.opened.has(each) and not _rest.has(each) { 0 } else { @gains(change)[each] }
     }
 
-    saving += i128(setup.per_year) * (setup.cost - cost - rates.wrapped_piece * left)
+    setup = @setups[id]
+    gain = i128(setup.per_year) * (setup.cost - @cost_of_mover(change, id, trays, edit missing))
+    prove gain == left[id]
+    saving += gain
+    spec left = left.with_item_at(id, 0)
   }
 
-  // Only the first tray that's touched can have any contents.
-  for id in @stayers(change) {
+  stayers = @stayers(change)
+  for at, id in stayers {
+    invariant saving + left.sum() == @cost() - @cost_after(change) and left.size == @setups.size
+    invariant every each in 0..left.size {
+      left[each]
+        == if change.opened.has(each) or stayers[..at].has(each) { 0 } else { @gains(change)[each] }
+    }
+
+    prove @stays(change, id) and not stayers[..at].has(id)
     setup = @setups[id]
-    contents = if @opens(id, touched[0]) { change.contents_of(touched[0]) } else { nothing }
-    saving += i128(setup.per_year) * (setup.cost - setup.cost_with(@shelf, touched, contents))
+    gain = i128(setup.per_year) * (setup.cost - @cost_of_stayer(change, touched, id))
+    prove gain == left[id]
+    saving += gain
+    spec left = left.with_item_at(id, 0)
+  }
+
+  prove every id in 0..left.size { left[id] == 0 } by {
+    if not change.opened.has(id) and not stayers.has(id) { untouched_by(self, change, id) }
   }
 
   saving
+}
+
+// What a case of the procedure would cost after the change.
+spec fn Draft.case_cost_after(self, change: Change, id: Int) -> Int {
+  opaque
+  setup = @setups.get(id) else return 0
+  case_cost(@shelf.rates, setup.kit, change.trays_after(@shelf.trays), @listed(change, id))
+}
+
+// By procedure: what the change would save it in a year.
+spec fn Draft.gains(self, change: Change) -> [Int] {
+  opaque
+
+  claim result.size == @setups.size
+  claim every id, setup in @setups {
+    result[id] == setup.per_year * (setup.cost - @case_cost_after(change, id))
+  }
+
+  range_list(0, @setups.size)
+    .map(id => @setups[id].per_year * (@setups[id].cost - @case_cost_after(change, id)))
+}
+
+fn Draft.fall_in_trays_kept(self, change: Change) -> Int {
+  proved require @is_well_formed(change)
+  claim result == kept_count(@shelf.trays) - kept_count(change.trays_after(@shelf.trays))
+
+  touched = change.action.trays()
+  var fall = 0
+  spec var trays = @shelf.trays[..]
+  for at, tray in touched {
+    invariant fall == kept_count(@shelf.trays) - kept_count(trays)
+      and trays.size == @shelf.trays.size
+    invariant every each in 0..trays.size {
+      trays[each]
+        == if touched[..at].has(each) { change.contents_of(each) } else { @shelf.trays[each] }
+    }
+
+    fall += Int(@is_kept(tray)) - Int(not change.contents_of(tray).is_empty())
+    spec trays = trays.with_item_at(tray, change.contents_of(tray))
+  }
+
+  prove trays == change.trays_after(@shelf.trays)
+  fall
+}
+
+// `missing` is scratch space.
+fn Draft.cost_of_mover(
+  self,
+  change: Change,
+  id: ProcedureId,
+  trays: [TrayId],
+  edit missing: List<Vector>,
+) -> Int {
+  proved require id < @setups.size
+    and trays == @listed(change, id)
+    and are_different(trays, @shelf.trays.size)
+  claim result == @case_cost_after(change, id)
+
+  (needs, rates, touched) = (@setups[id].needs, @shelf.rates, change.action.trays())
+  spec kit = @setups[id].kit
+  spec after = change.trays_after(@shelf.trays)
+  missing.clear()
+  missing.extend(needs.required)
+  var cost = 0, left = needs.pieces
+  proof laid_out_in_order(needs, kit)
+  for done, tray in trays {
+    invariant missing.size == needs.size() and cost == opening_cost(rates, after, trays[..done])
+    invariant every at in 0..missing.size {
+      needs.is_missing(at, laid_out(after, trays[..done]), missing[at])
+    }
+
+    invariant left == shortfall(kit.lines, laid_out(after, trays[..done]))
+
+    contents = if touched.has(tray) { change.contents_of(tray) } else { @shelf.trays[tray] }
+    prove laid_out(after, trays[..done + 1]) == laid_out(after, trays[..done]) + contents.lines
+    cost += rates.tray(contents.pieces)
+    left = needs.subtract(contents, edit missing)
+    proof all_missing_adds_up(needs, kit, laid_out(after, trays[..done + 1]), missing)
+  }
+
+  cost + rates.wrapped_piece * left
+}
+
+// Only the first tray that's touched can have any contents.
+inline fn Draft.cost_of_stayer(self, change: Change, touched: [TrayId], id: ProcedureId) -> Int {
+  proved require @is_well_formed(change)
+    and touched == change.action.touched()
+    and @stays(change, id)
+  claim result == @case_cost_after(change, id)
+
+  contents = if @opens(id, touched[0]) { change.contents_of(touched[0]) } else { nothing }
+  proof prices_stayer(self, change, id, contents)
+  @setups[id].cost_with(@shelf, touched, contents)
 }
 
 // Returns those who open a tray that the change touches, and go on opening the same trays.
@@ -252,8 +396,8 @@ spec fn Draft.stays(self, change: Change, id: ProcedureId) -> Bool {
 }
 
 // The trays that a procedure is to open, if they're still kept after the change.
-spec fn Draft.listed(self, change: Change, id: ProcedureId) -> [TrayId] {
-  if change.opened.get(id) is some(trays) { return trays }
+spec fn Draft.listed(self, change: Change, id: Int) -> List<TrayId> {
+  if 0 <= id < @setups.size and change.opened.get(id) is some(trays) { return trays }
   if @setups.get(id) is some(setup) { setup.opened } else { [] }
 }
 
@@ -267,7 +411,9 @@ spec fn Draft.leads_to(self, change: Change, id: ProcedureId, setup: Setup) -> B
 }
 
 fn Draft.apply(edit self, change: Change, saving: YearlyCents) {
-  proved require @is_well_formed(change) and saving > 0
+  proved require @is_well_formed(change) and saving == @cost() - @cost_after(change) > 0
+  claim @steps == old @steps + [Step { action: change.action, saving }]
+  claim @cost() == (old self).cost_after(change)
   claim @shelf.trays == change.trays_after(old @shelf.trays)
   claim every id, setup in @setups { (old self).leads_to(change, id, setup) }
 
@@ -333,6 +479,8 @@ fn Draft.apply(edit self, change: Change, saving: YearlyCents) {
   prove every id, setup in @setups { (old self).leads_to(change, id, setup) } by {
     if not change.opened.has(id) and not stayers.has(id) { untouched_by(old self, change, id) }
   }
+
+  proof costs_as_priced(old self, change, @setups)
 }
 
 // Has a procedure open those of these trays that are kept.

@@ -21,6 +21,8 @@ pub data Procedure {
 
 pub data Hospital { instruments: List<Instrument>, trays: List<Tray>, procedures: List<Procedure> }
 
+pub spec fn Hospital.contents(self) -> [Kit] { @trays.map(tray => tray.contents) }
+
 pub spec fn Hospital.grams_in(self, kit: Kit) -> Int {
   kit.lines.sum(line => line.quantity * (@instruments.get(line.instrument)?.grams else 0))
 }

@@ -218,9 +218,9 @@ pub simd fn Needs.subtract(self, tray: Kit, edit missing: [Vector]) -> Pieces {
   total(left)
 }
 
-spec fn all_of(vectors: [Vector]) -> Int { vectors.sum(vector => sum_of(vector)) }
+pub spec fn all_of(vectors: [Vector]) -> Int { vectors.sum(vector => sum_of(vector)) }
 
-spec fn Needs.is_less(self, at: Int, before: Vector, lines: [Line], after: Vector) -> Bool {
+pub spec fn Needs.is_less(self, at: Int, before: Vector, lines: [Line], after: Vector) -> Bool {
   0 <= at < @instruments.size == @required.size and every k in 0..lanes {
     after[k] == max(0, before[k] - min(count_in(lines, @instruments[at][k]), Int(@required[at][k])))
   }

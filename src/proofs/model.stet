@@ -73,3 +73,48 @@ pub proof fn same_counts_if_unchanged(rates: Rates, before: [Kit], after: [Kit],
     same_counts_if_unchanged(rates, before, after, opened[..opened.size - 1])
   }
 }
+
+pub proof fn same_shortfall(needs: [Line], a: [Line], b: [Line]) {
+  require every instrument: InstrumentId { count_in(a, instrument) == count_in(b, instrument) }
+  claim shortfall(needs, a) == shortfall(needs, b)
+}
+
+// It makes no difference to leave out the trays that are gone, or to open the rest in any order.
+pub proof fn same_cost_if_reordered(
+  rates: Rates,
+  needs: Kit,
+  trays: [Kit],
+  listed: [TrayId],
+  opened: [TrayId],
+) {
+  require is_permutation(opened, kept_of(trays, listed))
+  claim case_cost(rates, needs, trays, opened) == case_cost(rates, needs, trays, listed)
+
+  gone_trays_add_nothing(rates, trays, listed)
+  prove every instrument: InstrumentId {
+    on_trays(trays, opened, instrument) == on_trays(trays, listed, instrument)
+  } by {
+    permutation_sum(
+      opened,
+      kept_of(trays, listed),
+      tray => count_in(lines_on(trays, tray), instrument),
+    )
+  }
+
+  permutation_sum(opened, kept_of(trays, listed), tray => tray_cost(rates, lines_on(trays, tray)))
+  counts_on_table(trays, opened)
+  counts_on_table(trays, listed)
+  same_shortfall(needs.lines, laid_out(trays, opened), laid_out(trays, listed))
+}
+
+proof fn gone_trays_add_nothing(rates: Rates, trays: [Kit], listed: [TrayId]) {
+  claim opening_cost(rates, trays, kept_of(trays, listed)) == opening_cost(rates, trays, listed)
+  claim every instrument: InstrumentId {
+    on_trays(trays, kept_of(trays, listed), instrument) == on_trays(trays, listed, instrument)
+  }
+
+  if listed.last() is some(last) {
+    gone_trays_add_nothing(rates, trays, listed[..listed.size - 1])
+    prove if pieces_in(lines_on(trays, last)) <= 0 { lines_on(trays, last).size == 0 }
+  }
+}

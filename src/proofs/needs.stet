@@ -21,6 +21,17 @@ pub proof fn missing_adds_up(needs: Needs, kit: Kit, at: Int, table: [Line], vec
   shortfall_is_part(kit.lines, min((at + 1) * lanes, kit.lines.size), table)
 }
 
+pub proof fn all_missing_adds_up(needs: Needs, kit: Kit, table: [Line], missing: [Vector]) {
+  require needs.lays_out(kit), missing.size <= needs.size()
+  require every at in 0..missing.size { needs.is_missing(at, table, missing[at]) }
+  claim all_of(missing) == shortfall_in(kit, missing.size, table) <= max_pieces
+
+  if missing.last() is some(last) {
+    all_missing_adds_up(needs, kit, table, missing[..missing.size - 1])
+    missing_adds_up(needs, kit, missing.size - 1, table, last)
+  }
+}
+
 proof fn lanes_add_up(needs: Needs, kit: Kit, at: Int, table: [Line], vector: Vector, count: Int) {
   require needs.lays_out(kit), needs.is_missing(at, table, vector), 0 <= count <= lanes
   claim shortfall(kit.lines[..at * lanes], table) + vector[..count].sum()
