@@ -3,11 +3,11 @@ import parallel
 import ./batches { in_batches }
 import ./choice { Chooser }
 import ./hospital { Grams, Hospital, Procedure, ProcedureId, TrayId }
-import ./kit { InstrumentId, Kit, Line, count_in, merge_lines }
+import ./kit { InstrumentId, Kit, Line, count_in, count_of_absent, count_of_line, merge_lines }
 import ./model {
-  are_different, can_open, case_cost, kept_count, kept_of, laid_out, lines_on, opening_cost,
-  procedure_cost, same_cost_if_reordered, same_counts_if_unchanged, same_shortfall, counts_on_table,
-  on_trays, shortfall, tray_cost, yearly_cost,
+  are_different, can_open, case_cost, is_made_from, is_shared_out, kept_count, kept_of, laid_out,
+  lines_on, opening_cost, procedure_cost, same_cost_if_reordered, same_counts_if_unchanged,
+  same_shortfall, counts_on_table, on_trays, shortfall, tray_cost, yearly_cost,
 }
 import ./needs { Needs, Vector, all_missing_adds_up, laid_out_in_order }
 import ./policy { Policy, Rates, YearlyCents }
@@ -54,8 +54,14 @@ pub type Draft {
       - @steps.sum(step => step.saving)
     == yearly_cost(@hospital, @policy, @shelf.trays, opened_by(@setups))
 
+  // Every tray is within the weight limit, or is still as it is today.
+  claim @shelf.trays.size == @hospital.trays.size and every tray, contents in @shelf.trays {
+    @hospital.grams_in(contents) <= @policy.max_grams or contents == @hospital.trays[tray].contents
+  }
+
+  claim is_made_from(@shelf.trays, @sources, @hospital.contents())
   claim @shelf.rates == @policy.rates()
-  claim @hospital.trays.size == @shelf.trays.size == @openers.size == @sources.size
+  claim @openers.size == @shelf.trays.size
 
   // What's kept for each procedure and each tray is never out of date.
   claim @setups.size == @hospital.procedures.size and every id, setup in @setups {
@@ -113,7 +119,8 @@ pub fn Draft.of_today(hospital: Hospital, policy: Policy) -> Draft {
     id => first_setup(hospital.procedures[id], covers[id], shelf),
   )
   openers = openers_of(setups, hospital.trays.size)
-  sources = List.filled_by(hospital.trays.size, tray => List.filled(1, TrayId(tray)))
+  sources = own_sources(hospital.trays.size)
+  prove every tray in 0..sources.size { sources[tray] == [tray] }
   Draft {
     opened_today: proof_only(opened_by(setups)),
     hospital,
@@ -126,6 +133,16 @@ pub fn Draft.of_today(hospital: Hospital, policy: Policy) -> Draft {
     openers,
     stamps: Stamps.new(hospital.trays.size, hospital.procedures.size),
   }
+}
+
+fn own_sources(count: Size) -> List<List<TrayId>> {
+  claim result.size == count and is_shared_out(result)
+  claim every tray in 0..count { result[tray] == [tray] }
+
+  sources = List.filled_by(count, tray => List.filled(1, TrayId(tray)))
+  prove every tray in 0..count { sources[tray] == [tray] }
+  proof each_is_its_own_source(sources)
+  sources
 }
 
 fn first_setup(procedure: Procedure, cover: [TrayId], shelf: Shelf) -> Setup {
@@ -191,6 +208,8 @@ pub inline fn Draft.opens(self, id: ProcedureId, tray: TrayId) -> Bool {
 
 // Makes the change if it's allowed, and lowers the yearly cost.
 pub fn Draft.accept(edit self, change: Change) -> ignorable Bool {
+  claim result
+    == ((old self).is_allowed(change) and (old self).cost_after(change) < (old self).cost())
   claim result or identical(self, old self)
   claim if result { @cost() < (old self).cost() }
   claim if result {
@@ -211,7 +230,7 @@ pub fn Draft.accept(edit self, change: Change) -> ignorable Bool {
 // Whether the change would keep every rule but the one about cost. The search is meant to propose
 // nothing else, but no rule rests on that.
 fn Draft.allows(self, change: Change) -> Bool {
-  claim if result { @is_well_formed(change) }
+  claim result == @is_allowed(change)
 
   touched = change.action.trays()
   if not @shelf.are_different(touched) { return false }
@@ -223,6 +242,22 @@ fn Draft.allows(self, change: Change) -> Bool {
     and change.contents.lines.all(line => line.quantity <= @stock_of(touched, line.instrument))
 }
 
+spec fn Draft.is_allowed(self, change: Change) -> Bool {
+  @is_well_formed(change)
+    and @hospital.grams_in(change.contents) <= @policy.max_grams
+    and every line in change.contents.lines {
+      line.quantity <= @in_sources(change.action.touched(), line.instrument)
+    }
+}
+
+spec fn Draft.in_sources(self, trays: [TrayId], instrument: InstrumentId) -> Int {
+  trays.sum(tray => if @sources.get(tray) is some(sources) {
+    on_trays(@hospital.contents(), sources, instrument)
+  } else {
+    0
+  })
+}
+
 spec fn Draft.is_well_formed(self, change: Change) -> Bool {
   are_different(change.action.touched(), @shelf.trays.size) and every id, trays in change.opened {
     id < @setups.size and are_different(trays, @shelf.trays.size)
@@ -232,6 +267,8 @@ spec fn Draft.is_well_formed(self, change: Change) -> Bool {
 // How many of an instrument these trays' sources hold today. It doesn't read `stocks`, which the
 // search packs from.
 fn Draft.stock_of(self, trays: [TrayId], instrument: InstrumentId) -> Int {
+  claim result == @in_sources(trays, instrument)
+
   trays.sum(
     tray => @sources[tray].sum(
       source => Int(@hospital.trays[source].contents.quantity_of(instrument))
@@ -411,7 +448,7 @@ spec fn Draft.leads_to(self, change: Change, id: ProcedureId, setup: Setup) -> B
 }
 
 fn Draft.apply(edit self, change: Change, saving: YearlyCents) {
-  proved require @is_well_formed(change) and saving == @cost() - @cost_after(change) > 0
+  proved require @is_allowed(change) and saving == @cost() - @cost_after(change) > 0
   claim @steps == old @steps + [Step { action: change.action, saving }]
   claim @cost() == (old self).cost_after(change)
   claim @shelf.trays == change.trays_after(old @shelf.trays)
@@ -433,11 +470,13 @@ fn Draft.apply(edit self, change: Change, saving: YearlyCents) {
   prove @shelf.trays == change.trays_after(old @shelf.trays)
 
   if change.action is :merge(kept, absorbed) {
-    @sources[kept].append(@sources[absorbed].take())
+    merge_sources(edit @sources, kept, absorbed)
     var stock = List<Line>()
     merge_lines(@stocks[kept], @stocks[absorbed], line => stock.push(line))
     (@stocks[kept], @stocks[absorbed]) = (stock, [])
   }
+
+  proof stays_within_sources(old self, change, @sources)
 
   for id, trays in change.opened {
     invariant @setups.size == (old @setups).size and @openers.size == @shelf.trays.size
@@ -481,6 +520,28 @@ fn Draft.apply(edit self, change: Change, saving: YearlyCents) {
   }
 
   proof costs_as_priced(old self, change, @setups)
+}
+
+fn merge_sources(edit sources: [List<TrayId>], kept: TrayId, absorbed: TrayId) {
+  proved require kept != absorbed and is_shared_out(sources)
+  claim is_shared_out(sources) and are_merged(old sources, sources, kept, absorbed)
+
+  sources[kept].append(sources[absorbed].take())
+}
+
+spec fn are_merged(
+  before: [List<TrayId>],
+  after: [List<TrayId>],
+  kept: TrayId,
+  absorbed: TrayId,
+) -> Bool {
+  kept < before.size == after.size
+    and absorbed < before.size
+    and after[kept] == before[kept] + before[absorbed]
+    and after[absorbed] == []
+    and every tray in 0..after.size {
+      tray == kept or tray == absorbed or after[tray] == before[tray]
+    }
 }
 
 // Has a procedure open those of these trays that are kept.

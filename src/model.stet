@@ -91,3 +91,21 @@ pub spec fn can_open(trays: [Kit], opened: [TrayId]) -> Bool {
 pub spec fn kept_of(trays: [Kit], listed: [TrayId]) -> [TrayId] {
   listed.filter(tray => pieces_in(lines_on(trays, tray)) > 0)
 }
+
+// Each of today's trays is a source of just one tray. `sources` is by tray.
+pub spec fn is_shared_out(sources: [List<TrayId>]) -> Bool {
+  every source: TrayId {
+    sources.sum(own => own.count_of(source)) == Int(source < sources.size)
+  }
+}
+
+// No tray holds more of an instrument than its sources do today, and no source is used twice.
+pub spec fn is_made_from(trays: [Kit], sources: [List<TrayId>], today: [Kit]) -> Bool {
+  trays.size == sources.size == today.size
+    and is_shared_out(sources)
+    and every tray, contents in trays {
+      every instrument: InstrumentId {
+        count_in(contents.lines, instrument) <= on_trays(today, sources[tray], instrument)
+      }
+    }
+}

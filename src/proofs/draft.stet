@@ -150,3 +150,32 @@ proof fn swaps_touched_trays(
     swaps_touched_trays(rates, before, after, opened[..opened.size - 1], touched, kept)
   }
 }
+
+proof fn each_is_its_own_source(sources: [List<TrayId>]) {
+  require every tray in 0..sources.size { sources[tray] == [tray] }
+  claim is_shared_out(sources)
+
+  if sources.size > 0 { each_is_its_own_source(sources[..sources.size - 1]) }
+}
+
+proof fn stays_within_sources(draft: Draft, change: Change, sources: [List<TrayId>]) {
+  require draft.is_allowed(change), is_shared_out(sources)
+  require if change.action is :merge(kept, absorbed) {
+    are_merged(draft.sources, sources, kept, absorbed)
+  } else {
+    sources == draft.sources
+  }
+
+  claim is_made_from(change.trays_after(draft.shelf.trays), sources, draft.hospital.contents())
+
+  prove every instrument: InstrumentId {
+    count_in(change.contents.lines, instrument)
+      <= draft.in_sources(change.action.touched(), instrument)
+  } by {
+    if change.contents.lines.find_where(line => line.instrument == instrument) is some(at) {
+      count_of_line(change.contents.lines, at)
+    } else {
+      count_of_absent(change.contents.lines, instrument)
+    }
+  }
+}
