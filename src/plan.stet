@@ -1,9 +1,10 @@
 // Runs the search, and tallies its answer again before anyone sees it.
 import ./draft { Draft, Step }
 import ./hospital { Hospital, TrayId }
-import ./policy { Policy }
+import ./model { can_open, is_made_from, yearly_cost }
+import ./policy { Policy, YearlyCents }
 import ./search
-import ./tally { Tally, is_exact, is_supplied }
+import ./tally { Tally, cost_is_yearly_cost, is_exact, is_supplied }
 
 pub type Plan {
   pub readonly today: Tally,
@@ -15,19 +16,29 @@ pub type Plan {
 // These trays are over the weight limit today, and no change that lowers the cost has mended them.
 pub data Overweight { trays: List<TrayId> }
 
+// Every procedure gets all that it requires, opens no tray twice, and has nothing wrapped that its
+// trays supply. Its surplus is exact.
+spec fn serves_all(hospital: Hospital, tally: Tally) -> Bool {
+  tally.picks.size == hospital.procedures.size and every id, pick in tally.picks {
+    needs = hospital.procedures[id].needs
+    is_supplied(needs, tally.trays, pick)
+      and is_exact(needs, tally.trays, pick)
+      and can_open(tally.trays, pick.trays)
+  }
+}
+
+spec fn cost_of(hospital: Hospital, policy: Policy, tally: Tally) -> Int {
+  yearly_cost(hospital, policy, tally.trays, tally.picks.map(pick => pick.trays))
+}
+
 pub fn Plan.of(hospital: Hospital, policy: Policy) -> Plan {
   claim if succeeds {
-    every id, procedure in hospital.procedures {
-      is_supplied(procedure.needs, result.today.trays, result.today.picks[id])
-        and is_supplied(procedure.needs, result.revised.trays, result.revised.picks[id])
-    }
+    serves_all(hospital, result.today) and serves_all(hospital, result.revised)
   }
 
+  claim if succeeds { result.today.trays == hospital.contents() }
   claim if succeeds {
-    every id, procedure in hospital.procedures {
-      is_exact(procedure.needs, result.today.trays, result.today.picks[id])
-        and is_exact(procedure.needs, result.revised.trays, result.revised.picks[id])
-    }
+    is_made_from(result.revised.trays, result.sources, hospital.contents())
   }
 
   claim if succeeds {
@@ -38,10 +49,28 @@ pub fn Plan.of(hospital: Hospital, policy: Policy) -> Plan {
     every step in result.steps { step.saving > 0 }
   }
 
+  // The yearly costs that are printed are the plain ones, and differ by the accepted savings.
+  claim if succeeds {
+    result.today.totals(hospital).cost(policy) == cost_of(hospital, policy, result.today)
+      and result.revised.totals(hospital).cost(policy) == cost_of(hospital, policy, result.revised)
+  }
+
+  claim if succeeds {
+    cost_of(hospital, policy, result.today) - cost_of(hospital, policy, result.revised)
+      == result.steps.sum(step => step.saving)
+  }
+
+  // There's a plan unless some tray is overweight today, and no other tray is blamed.
+  claim if fails overweight {
+    overweight.trays.size > 0 and every id in overweight.trays {
+      id < hospital.trays.size and hospital.grams_in(hospital.trays[id].contents) > policy.max_grams
+    }
+  }
+
   var draft = Draft.of_today(hospital, policy)
-  today = Tally.of(hospital, draft.layout())
+  (today, cost_today) = tally_of(draft)
   search.improve(edit draft)
-  revised = Tally.of(hospital, draft.layout())
+  (revised, cost_revised) = tally_of(draft)
 
   var overweight = List<TrayId>()
   for id, tray in revised.trays {
@@ -50,10 +79,27 @@ pub fn Plan.of(hospital: Hospital, policy: Policy) -> Plan {
 
   if not overweight.is_empty() { fail Overweight { trays: overweight } }
 
-  saving = today.totals(hospital).cost(policy) - revised.totals(hospital).cost(policy)
-  if saving != draft.steps.sum(step => step.saving) {
-    panic("the search's savings don't match the plain tally")
-  }
-
+  confirm_savings(cost_today - cost_revised, draft.steps.sum(step => step.saving))
   Plan { today, revised, sources: draft.sources, steps: draft.steps }
+}
+
+// Returns the plain tally of the draft, and its yearly cost.
+fn tally_of(draft: Draft) -> (Tally, YearlyCents) {
+  claim serves_all(draft.hospital, result.0) and result.0.trays == draft.shelf.trays
+  claim result.1 == draft.cost() == cost_of(draft.hospital, draft.policy, result.0)
+  claim result.1 == result.0.totals(draft.hospital).cost(draft.policy)
+
+  layout = draft.layout()
+  tally = Tally.of(draft.hospital, layout)
+  totals = tally.totals(draft.hospital)
+  proof cost_is_yearly_cost(draft.hospital, draft.policy, layout, tally, totals)
+  prove tally.picks.map(pick => pick.trays) == layout.opened
+  (tally, totals.cost(draft.policy))
+}
+
+// It's proved that this never panics. It still runs, since it costs next to nothing.
+fn confirm_savings(tallied: YearlyCents, accepted: YearlyCents) {
+  proved require tallied == accepted
+
+  if tallied != accepted { panic("the search's savings don't match the plain tally") }
 }
