@@ -4,7 +4,10 @@
 // kits has a dense row, with a byte for each column, so one vector holds its quantities in 32 or 64
 // kits. The others only list the columns that have them. A comparison reads just the rows of the
 // instruments that it asks about.
-import ./kit { Kit, Line, Pieces }
+import ./kit { Kit, Line, Pieces, count_in, max_pieces, pieces_in }
+import ./model { lines_on, overlap }
+
+part proofs/grid
 
 // Columns are compared a block at a time.
 pub const block_size = 128
@@ -32,6 +35,46 @@ pub type Grid {
   rows: List<Row>,
   vectors: List<Vector>,
   cells: List<Cell>,
+}
+
+// Each column has the kit of the same number, and any further ones are empty.
+pub spec fn Grid.holds(self, kits: [Kit]) -> Bool {
+  kits.size <= @width()
+    and every column in 0..@width() { @column_is(column, lines_on(kits, column)) }
+}
+
+spec fn Grid.column_is(self, column: Int, lines: [Line]) -> Bool {
+  every instrument in 0..@rows.size { @has(instrument, column, count_in(lines, instrument)) }
+}
+
+// As much of the quantity as fits is in a byte, and any more is in just one cell.
+spec fn Grid.has(self, instrument: Int, column: Int, quantity: Int) -> Bool {
+  row = @rows.get(instrument) else return false
+  cells = cells_of(row, @cells)
+  byte_of(row, @vectors, column) == min(quantity, Int(row.in_bytes))
+    and in_cells(cells, column) == max(0, quantity - row.in_bytes)
+    and cells.count(cell => cell.column == column) == Int(quantity > row.in_bytes)
+}
+
+spec fn byte_at(vectors: [Vector], first_vector: Int, column: Int) -> Int {
+  if column >= 0 and vectors.get(first_vector + column / lanes) is some(vector) {
+    vector[column % lanes]
+  } else {
+    0
+  }
+}
+
+spec fn byte_of(row: Row, vectors: [Vector], column: Int) -> Int {
+  if row.in_bytes > 0 { byte_at(vectors, row.first_vector, column) } else { 0 }
+}
+
+spec fn cells_of(row: Row, cells: [Cell]) -> [Cell] {
+  end = row.first_cell + row.cell_count
+  if end <= cells.size { cells[row.first_cell..end] } else { [] }
+}
+
+spec fn in_cells(cells: [Cell], column: Int) -> Int {
+  cells.sum(cell => if cell.column == column { Int(cell.quantity) } else { 0 })
 }
 
 pub fn Grid.of(instrument_count: Size, column_count: Size, kit_at: fn(Size) -> read Kit) -> Grid {
@@ -184,26 +227,88 @@ const most_terms = 64
 // missing. Only the totals in the given blocks mean anything afterward.
 pub fn Grid.compare(self, lines: [Line], blocks: [BlockId], edit totals: [Pieces]) {
   require totals.size == @width()
+  claim every kits: List<Kit> {
+    every column in 0..totals.size {
+      if @holds(kits) and is_asked(lines, blocks, column) {
+        totals[column] == overlap(lines, lines_on(kits, column))
+      }
+    }
+  }
 
   @compare_dense_rows(lines, blocks, edit totals)
-  for line in lines {
-    row = @rows[line.instrument]
-    beyond_bytes = line.quantity.saturating_sub(row.in_bytes)
-    for cell in @cells[row.first_cell..Int(row.first_cell) + row.cell_count] {
-      // Only a total that's outside the blocks, and so was never cleared, can wrap.
-      totals[cell.column] = totals[cell.column] +% min(cell.quantity, beyond_bytes)
+  for at, line in lines {
+    invariant every column in 0..totals.size {
+      if is_asked(lines, blocks, column) {
+        totals[column]
+          == (@dense_overlap(lines, column) + @cell_overlap(lines[..at], column)) % (1 << 16)
+      }
     }
+
+    row = @rows[line.instrument]
+    cells = @cells[row.first_cell..Int(row.first_cell) + row.cell_count]
+    add_cells(cells, line.quantity.saturating_sub(row.in_bytes), edit totals)
+  }
+
+  prove every kits: List<Kit> {
+    every column in 0..totals.size {
+      if @holds(kits) and is_asked(lines, blocks, column) {
+        totals[column] == overlap(lines, lines_on(kits, column))
+      }
+    }
+  } by {
+    parts_add_up(self, lines, column, lines_on(kits, column))
+  }
+}
+
+// The lines are no more than a kit, no block is given twice, and the column is in one of them.
+pub spec fn is_asked(lines: [Line], blocks: [BlockId], column: Int) -> Bool {
+  pieces_in(lines) <= max_pieces and blocks.all_distinct(block => block) and is_in(blocks, column)
+}
+
+spec fn is_in(blocks: [BlockId], column: Int) -> Bool {
+  any block in blocks { block == column / block_size }
+}
+
+// Only a total that's outside the blocks, and so was never cleared, can wrap.
+inline fn add_cells(cells: [Cell], most: Pieces, edit totals: [Pieces]) {
+  claim every column in 0..totals.size {
+    totals[column] == ((old totals)[column] + capped(cells, column, most)) % (1 << 16)
+  }
+
+  for at, cell in cells {
+    invariant every column in 0..totals.size {
+      totals[column] == ((old totals)[column] + capped(cells[..at], column, most)) % (1 << 16)
+    }
+
+    totals[cell.column] = totals[cell.column] +% min(cell.quantity, most)
   }
 }
 
 // The part of `compare` that's all there is to do for a block with no cells for these lines.
 pub simd fn Grid.compare_dense_rows(self, lines: [Line], blocks: [BlockId], edit totals: [Pieces]) {
   require totals.size == @width()
+  claim every column in 0..totals.size {
+    if is_asked(lines, blocks, column) { totals[column] == @dense_overlap(lines, column) }
+  }
 
   // Dense rows are added up in bytes, in groups whose quantities come to no more than 255.
   var terms = [Term { first_vector: 0, quantity: 0 }; most_terms]
   var count: Size = 0, pieces = 0, is_first = true
-  for line in lines {
+  prove every column in 0..totals.size {
+    every end in 0..=lines.size { @dense_overlap(lines[..end], column) <= pieces_in(lines) }
+  } by {
+    dense_overlap_is_part(self, lines, end, column)
+  }
+
+  for at, line in lines {
+    invariant count <= most_terms and pieces == asked_in(terms[..count]) <= 255
+    invariant every column in 0..totals.size {
+      if is_asked(lines, blocks, column) {
+        Int(not is_first) * totals[column] + in_terms(@vectors, terms[..count], column)
+          == @dense_overlap(lines[..at], column)
+      }
+    }
+
     row = @rows[line.instrument]
     quantity = u8(min(line.quantity, Pieces(row.in_bytes)))
     if count == most_terms or pieces + quantity > 255 {
@@ -211,9 +316,23 @@ pub simd fn Grid.compare_dense_rows(self, lines: [Line], blocks: [BlockId], edit
       (count, pieces, is_first) = (0, 0, false)
     }
 
+    spec before = terms[..count]
+    prove every column in 0..totals.size {
+      if is_asked(lines, blocks, column) {
+        Int(not is_first) * totals[column] + in_terms(@vectors, before, column)
+          == @dense_overlap(lines[..at], column)
+      }
+    }
+
     terms[count] = Term { first_vector: row.first_vector, quantity }
     count += Int(quantity > 0)
     pieces += quantity
+    prove terms[..count]
+      == if quantity > 0 {
+        before + [Term { first_vector: row.first_vector, quantity }]
+      } else {
+        before
+      }
   }
 
   add_terms(@vectors, terms[..count], blocks, is_first, edit totals)
@@ -228,22 +347,75 @@ simd fn add_terms(
   is_first: Bool,
   edit totals: [Pieces],
 ) {
-  for block in blocks {
-    var low = [u8(0); lanes], high = [u8(0); lanes]
-    for term in terms {
-      at = Int(term.first_vector) + 2 * Int(block)
-      pair = vectors[at..at + 2]
-      for k in 0..lanes { low[k] = low[k] +% min(pair[0][k], term.quantity) }
-      for k in 0..lanes { high[k] = high[k] +% min(pair[1][k], term.quantity) }
+  proved require asked_in(terms) <= 255
+  claim every column in 0..totals.size {
+    if blocks.all_distinct(block => block) and is_in(blocks, column) {
+      totals[column] == added(is_first, (old totals)[column], in_terms(vectors, terms, column))
+    }
+  }
+
+  for at, block in blocks {
+    invariant every column in 0..totals.size {
+      if blocks.all_distinct(each => each) {
+        totals[column]
+          == if is_in(blocks[..at], column) {
+            added(is_first, (old totals)[column], in_terms(vectors, terms, column))
+          } else {
+            (old totals)[column]
+          }
+      }
     }
 
-    edit sums = totals[Int(block) * block_size..Int(block) * block_size + block_size]
-    if is_first {
-      for k in 0..lanes { sums[k] = low[k] }
-      for k in 0..lanes { sums[lanes + k] = high[k] }
-    } else {
-      for k in 0..lanes { sums[k] = sums[k] +% Pieces(low[k]) }
-      for k in 0..lanes { sums[lanes + k] = sums[lanes + k] +% Pieces(high[k]) }
+    add_block(vectors, terms, block, is_first, edit totals)
+  }
+}
+
+inline fn add_block(
+  vectors: [Vector],
+  terms: [Term],
+  block: BlockId,
+  is_first: Bool,
+  edit totals: [Pieces],
+) {
+  proved require asked_in(terms) <= 255
+  claim every column in 0..totals.size {
+    totals[column]
+      == if column / block_size == block {
+        added(is_first, (old totals)[column], in_terms(vectors, terms, column))
+      } else {
+        (old totals)[column]
+      }
+  }
+
+  start = Int(block) * block_size
+  var low = [u8(0); lanes], high = [u8(0); lanes]
+  for done, term in terms {
+    invariant every k in 0..lanes {
+      low[k] == in_terms(vectors, terms[..done], start + k) <= asked_in(terms[..done])
     }
+
+    invariant every k in 0..lanes {
+      high[k] == in_terms(vectors, terms[..done], start + lanes + k) <= asked_in(terms[..done])
+    }
+
+    at = Int(term.first_vector) + 2 * Int(block)
+    pair = vectors[at..at + 2]
+    prove asked_in(terms[..done]) + term.quantity <= 255
+    prove every k in 0..lanes { pair[0][k] == byte_at(vectors, term.first_vector, start + k) }
+    prove every k in 0..lanes {
+      pair[1][k] == byte_at(vectors, term.first_vector, start + lanes + k)
+    }
+
+    for k in 0..lanes { low[k] = low[k] +% min(pair[0][k], term.quantity) }
+    for k in 0..lanes { high[k] = high[k] +% min(pair[1][k], term.quantity) }
+  }
+
+  edit sums = totals[start..start + block_size]
+  if is_first {
+    for k in 0..lanes { sums[k] = low[k] }
+    for k in 0..lanes { sums[lanes + k] = high[k] }
+  } else {
+    for k in 0..lanes { sums[k] = sums[k] +% Pieces(low[k]) }
+    for k in 0..lanes { sums[lanes + k] = sums[lanes + k] +% Pieces(high[k]) }
   }
 }

@@ -31,6 +31,11 @@ pub spec fn shortfall(needs: [Line], table: [Line]) -> Int {
   needs.sum(line => max(0, line.quantity - count_in(table, line.instrument)))
 }
 
+// How many of these pieces the other lines have too.
+pub spec fn overlap(lines: [Line], other: [Line]) -> Int {
+  lines.sum(line => min(Int(line.quantity), count_in(other, line.instrument)))
+}
+
 // How many pieces are left on the table, counted an instrument at a time, once all that's required
 // has been taken from it.
 pub spec fn left_over(needs: [Line], table: [Line]) -> Int {
