@@ -4,7 +4,7 @@
 // kits has a dense row, with a byte for each column, so one vector holds its quantities in 32 or 64
 // kits. The others only list the columns that have them. A comparison reads just the rows of the
 // instruments that it asks about.
-import ./kit { Kit, Line, Pieces, count_in, max_pieces, pieces_in }
+import ./kit { InstrumentId, Kit, Line, Pieces, count_in, count_of_absent, max_pieces, pieces_in }
 import ./model { lines_on, overlap }
 
 part proofs/grid
@@ -36,6 +36,23 @@ pub type Grid {
   vectors: List<Vector>,
   cells: List<Cell>,
 }
+  claim are_apart(@rows, @blocks.size, @cells.size)
+  claim every at, block in @blocks { block == at }
+
+// No two rows share a vector, or room for a cell.
+spec fn are_apart(rows: [Row], block_count: Int, cell_count: Int) -> Bool {
+  (every row in rows {
+    row.cell_count <= row.room and row.first_cell + row.room <= cell_count
+  })
+    and every later in 0..rows.size {
+      every at in 0..later { is_before(rows[at], rows[later], block_count) }
+    }
+}
+
+spec fn is_before(a: Row, b: Row, block_count: Int) -> Bool {
+  (a.first_cell + a.room <= b.first_cell or b.first_cell + b.room <= a.first_cell)
+    and (a.in_bytes == 0 or b.in_bytes == 0 or a.first_vector + 2 * block_count <= b.first_vector)
+}
 
 // Each column has the kit of the same number, and any further ones are empty.
 pub spec fn Grid.holds(self, kits: [Kit]) -> Bool {
@@ -43,17 +60,38 @@ pub spec fn Grid.holds(self, kits: [Kit]) -> Bool {
     and every column in 0..@width() { @column_is(column, lines_on(kits, column)) }
 }
 
-spec fn Grid.column_is(self, column: Int, lines: [Line]) -> Bool {
+pub spec fn Grid.column_is(self, column: Int, lines: [Line]) -> Bool {
   every instrument in 0..@rows.size { @has(instrument, column, count_in(lines, instrument)) }
 }
 
 // As much of the quantity as fits is in a byte, and any more is in just one cell.
 spec fn Grid.has(self, instrument: Int, column: Int, quantity: Int) -> Bool {
   row = @rows.get(instrument) else return false
+  (in_byte, beyond, cell_count) = @entry(instrument, column)
+  in_byte == min(quantity, Int(row.in_bytes))
+    and beyond == max(0, quantity - row.in_bytes)
+    and cell_count == Int(quantity > row.in_bytes)
+}
+
+// The grid is as it was before, but for one instrument in one column.
+spec fn Grid.differs_only_at(self, before: Grid, instrument: Int, column: Int) -> Bool {
+  @blocks == before.blocks and @rows.size == before.rows.size and every other in 0..@rows.size {
+    @rows[other].in_bytes == before.rows[other].in_bytes and every each in 0..@width() {
+      (other == instrument and each == column) or @entry(other, each) == before.entry(other, each)
+    }
+  }
+}
+
+// A column's byte in one row, its pieces in cells, and how many cells those take.
+spec fn Grid.entry(self, instrument: Int, column: Int) -> (Int, Int, Int) {
+  opaque
+  row = @rows.get(instrument) else return (0, 0, 0)
   cells = cells_of(row, @cells)
-  byte_of(row, @vectors, column) == min(quantity, Int(row.in_bytes))
-    and in_cells(cells, column) == max(0, quantity - row.in_bytes)
-    and cells.count(cell => cell.column == column) == Int(quantity > row.in_bytes)
+  (
+    byte_of(row, @vectors, column),
+    in_cells(cells, column),
+    cells.count(cell => cell.column == column),
+  )
 }
 
 spec fn byte_at(vectors: [Vector], first_vector: Int, column: Int) -> Int {
@@ -78,31 +116,59 @@ spec fn in_cells(cells: [Cell], column: Int) -> Int {
 }
 
 pub fn Grid.of(instrument_count: Size, column_count: Size, kit_at: fn(Size) -> read Kit) -> Grid {
-  blocks = List.filled_by(column_count.ceil_div(block_size), block => BlockId(block))
+  claim column_count <= result.width() and every column in 0..result.width() {
+    result.column_is(column, if column < column_count { kit_at(column).lines } else { [] })
+  }
+
   var rows = List.filled(instrument_count, Row {})
   for column in 0..column_count {
     for line in kit_at(column).lines { rows[line.instrument].room += 1 }
   }
 
+  var grid = Grid.empty(rows, column_count)
+  for column in 0..column_count {
+    invariant column_count <= grid.width()
+    invariant every each in 0..grid.width() {
+      grid.column_is(each, if each < column { kit_at(each).lines } else { [] })
+    }
+
+    grid.replace(column, nothing, kit_at(column))
+  }
+
+  grid
+}
+
+const nothing = Kit.empty()
+
+// Each row's `room` is the number of kits that will have its instrument.
+fn Grid.empty(take rows: List<Row>, column_count: Size) -> Grid {
+  claim column_count <= result.width()
+  claim every column in 0..result.width() { result.column_is(column, []) }
+
+  blocks = List.filled_by(column_count.ceil_div(block_size), block => BlockId(block))
   var vector_count = 0, cell_count = 0
-  for edit row in rows {
-    if Int(row.room) * columns_per_cell > blocks.size * block_size {
-      row = Row { in_bytes: 255, first_vector: u32(vector_count) }
+  for at in 0..rows.size {
+    invariant vector_count >= 0
+      and cell_count >= 0
+      and are_apart(rows[..at], blocks.size, cell_count)
+    invariant every done in rows[..at] {
+      done.cell_count == 0
+        and (done.in_bytes == 0 or done.first_vector + 2 * blocks.size <= vector_count)
+    }
+
+    room = rows[at].room
+    if Int(room) * columns_per_cell > blocks.size * block_size {
+      rows[at] = Row { in_bytes: 255, first_vector: u32(vector_count) }
       vector_count += blocks.size * (block_size / lanes)
     } else {
-      row.first_cell = u32(cell_count)
-      cell_count += row.room
+      rows[at] = Row { first_cell: u32(cell_count), room }
+      cell_count += room
     }
   }
 
   vectors = List.filled(vector_count, [u8(0); lanes])
   cells = List.filled(cell_count, Cell { column: 0, quantity: 0 })
-  var grid = Grid { blocks, rows, vectors, cells }
-  for column in 0..column_count {
-    for line in kit_at(column).lines { grid.add(u32(column), line) }
-  }
-
-  grid
+  Grid { blocks, rows, vectors, cells }
 }
 
 // Returns a grid of just these columns, which are in order. Its instrument 0 is the first line's,
@@ -140,30 +206,131 @@ pub fn Grid.width(self) -> Size { @blocks.size * block_size }
 // `before` is the kit that the column has now.
 pub fn Grid.replace(edit self, column: Size, before: Kit, after: Kit) {
   require column < @width()
+  claim @differs_only_in(old self, column)
+  claim if (old self).column_is(column, before.lines) { @column_is(column, after.lines) }
 
   // Most changes leave most lines as they are.
+  spec was_right = @column_is(column, before.lines)
   var at: Size = 0
-  for line in before.lines {
+  for done, line in before.lines {
+    invariant at <= after.lines.size and @differs_only_in(old self, column)
+    invariant at == 0
+      or done == before.lines.size
+      or after.lines[at - 1].instrument < before.lines[done].instrument
+    invariant if was_right { @column_is(column, after.lines[..at] + before.lines[done..]) }
+
     while at < after.lines.size and after.lines[at].instrument < line.instrument {
+      invariant at <= after.lines.size and @differs_only_in(old self, column)
+      invariant at == 0 or after.lines[at - 1].instrument < line.instrument
+      invariant if was_right { @column_is(column, after.lines[..at] + before.lines[done..]) }
+
+      proof count_of_absent(after.lines[..at], after.lines[at].instrument)
+      proof count_of_absent(before.lines[done..], after.lines[at].instrument)
+      spec earlier = self
       @add(u32(column), after.lines[at])
+      proof if was_right {
+        follows_line(
+          earlier,
+          self,
+          column,
+          after.lines[at].instrument,
+          after.lines[..at] + before.lines[done..],
+          after.lines[..at + 1] + before.lines[done..],
+        )
+      }
+
       at += 1
     }
 
-    if after.lines.get(at) == line { at += 1 } else { @remove(u32(column), line) }
+    if after.lines.get(at) == line {
+      prove after.lines[..at + 1] + before.lines[done + 1..]
+        == after.lines[..at] + before.lines[done..]
+      at += 1
+    } else {
+      proof count_of_absent(after.lines[..at], line.instrument)
+      proof count_of_absent(before.lines[done + 1..], line.instrument)
+      spec earlier = self
+      @remove(u32(column), line)
+      proof if was_right {
+        follows_line(
+          earlier,
+          self,
+          column,
+          line.instrument,
+          after.lines[..at] + before.lines[done..],
+          after.lines[..at] + before.lines[done + 1..],
+        )
+      }
+    }
   }
 
-  for line in after.lines[at..] { @add(u32(column), line) }
+  for next in at..after.lines.size {
+    invariant @differs_only_in(old self, column)
+    invariant if was_right { @column_is(column, after.lines[..next]) }
+
+    proof count_of_absent(after.lines[..next], after.lines[next].instrument)
+    spec earlier = self
+    @add(u32(column), after.lines[next])
+    proof if was_right {
+      follows_line(
+        earlier,
+        self,
+        column,
+        after.lines[next].instrument,
+        after.lines[..next],
+        after.lines[..next + 1],
+      )
+    }
+  }
+}
+
+pub spec fn Grid.differs_only_in(self, before: Grid, column: Int) -> Bool {
+  @blocks == before.blocks and @rows.size == before.rows.size and every other in 0..@rows.size {
+    @rows[other].in_bytes == before.rows[other].in_bytes and every each in 0..@width() {
+      each == column or @entry(other, each) == before.entry(other, each)
+    }
+  }
 }
 
 inline fn Grid.add(edit self, column: u32, line: Line) {
-  edit row = @rows[line.instrument]
-  in_byte = min(line.quantity, Pieces(row.in_bytes))
-  if in_byte > 0 {
-    @vectors[row.first_vector + column / lanes][column % lanes] = u8(in_byte)
+  claim if column < @width() { @differs_only_at(old self, line.instrument, column) }
+  claim if column < @width() and (old self).has(line.instrument, column, 0) {
+    @has(line.instrument, column, line.quantity)
   }
 
-  if in_byte == line.quantity { return }
+  in_byte = min(line.quantity, Pieces(@rows[line.instrument].in_bytes))
+  if in_byte > 0 { @set_byte(line.instrument, column, u8(in_byte)) }
+  if in_byte < line.quantity {
+    @push_cell(line.instrument, Cell { column, quantity: line.quantity - in_byte })
+  }
+}
 
+inline fn Grid.remove(edit self, column: u32, line: Line) {
+  claim if column < @width() { @differs_only_at(old self, line.instrument, column) }
+  claim if column < @width() and (old self).has(line.instrument, column, line.quantity) {
+    @has(line.instrument, column, 0)
+  }
+
+  in_bytes = @rows[line.instrument].in_bytes
+  if in_bytes > 0 { @set_byte(line.instrument, column, 0) }
+  if line.quantity > in_bytes { @remove_cell(line.instrument, column) }
+}
+
+inline fn Grid.set_byte(edit self, instrument: InstrumentId, column: u32, quantity: u8) {
+  proved require instrument < @rows.size and @rows[instrument].in_bytes > 0
+  spec was = (old self).entry(instrument, column)
+  claim if column < @width() { @differs_only_at(old self, instrument, column) }
+  claim @entry(instrument, column) == (Int(quantity), was.1, was.2)
+
+  @vectors[@rows[instrument].first_vector + column / lanes][column % lanes] = quantity
+}
+
+inline fn Grid.push_cell(edit self, instrument: InstrumentId, cell: Cell) {
+  spec was = (old self).entry(instrument, cell.column)
+  claim @differs_only_at(old self, instrument, cell.column)
+  claim @entry(instrument, cell.column) == (was.0, was.1 + cell.quantity, was.2 + 1)
+
+  edit row = @rows[instrument]
   if row.cell_count == row.room {
     moved_to = @cells.size
     row.room = 2 * row.room + 1
@@ -172,22 +339,32 @@ inline fn Grid.add(edit self, column: u32, line: Line) {
     row.first_cell = u32(moved_to)
   }
 
-  @cells[row.first_cell + row.cell_count] = Cell { column, quantity: line.quantity - in_byte }
+  @cells[row.first_cell + row.cell_count] = cell
   row.cell_count += 1
+  prove cells_of(@rows[instrument], @cells)
+    == cells_of((old @rows)[instrument], old @cells) + [cell]
+  prove every other in 0..@rows.size {
+    other == instrument or cells_of(@rows[other], @cells) == cells_of(@rows[other], old @cells)
+  }
 }
 
-inline fn Grid.remove(edit self, column: u32, line: Line) {
-  edit row = @rows[line.instrument]
-  if row.in_bytes > 0 {
-    @vectors[row.first_vector + column / lanes][column % lanes] = 0
-  }
+inline fn Grid.remove_cell(edit self, instrument: InstrumentId, column: u32) {
+  spec was = (old self).entry(instrument, column)
+  claim @differs_only_at(old self, instrument, column)
+  claim if was.2 == 1 { @entry(instrument, column) == (was.0, 0, 0) }
 
-  if line.quantity <= row.in_bytes { return }
-
+  edit row = @rows[instrument]
   edit cells = @cells[row.first_cell..row.first_cell + row.cell_count]
   at = cells.find_where(cell => cell.column == column) else panic("the column has this line")
   cells[at] = cells[cells.size - 1]
   row.cell_count -= 1
+  prove cells_of(@rows[instrument], @cells)
+    == cells_of((old @rows)[instrument], old @cells).swap_removed(at)
+  prove every other in 0..@rows.size {
+    other == instrument or cells_of(@rows[other], @cells) == cells_of(@rows[other], old @cells)
+  }
+
+  proof one_cell_is_capped(cells_of(@rows[instrument], @cells), column, 0)
 }
 
 // Sorts the blocks by whether they have a cell for any of these lines.

@@ -8,7 +8,7 @@ import ./rack { Rack }
 
 // Each tray is the rack's column of the same number.
 pub type Shelf { pub readonly rates: Rates, pub readonly trays: List<Kit>, pub readonly rack: Rack }
-  claim @rack.rates == @rates
+  claim @rack.rates == @rates and @rack.grid.holds(@trays)
   claim every tray, contents in @trays { @rack.pieces.get(tray) == contents.pieces }
 
 pub fn Shelf.of(instrument_count: Size, take trays: List<Kit>, rates: Rates) -> Shelf {

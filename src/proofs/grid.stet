@@ -61,3 +61,22 @@ proof fn one_cell_is_capped(cells: [Cell], column: Int, most: Int) {
 
   if cells.size > 0 { one_cell_is_capped(cells[..cells.size - 1], column, most) }
 }
+
+// If just one instrument's count changes, and its entry follows, the column stays right.
+proof fn follows_line(
+  before: Grid,
+  after: Grid,
+  column: Int,
+  instrument: Int,
+  had: [Line],
+  has: [Line],
+) {
+  require 0 <= column < before.width(), before.column_is(column, had)
+  require after.differs_only_at(before, instrument, column),
+    after.has(instrument, column, count_in(has, instrument))
+  require every other in 0..before.rows.size {
+    other == instrument or count_in(has, other) == count_in(had, other)
+  }
+
+  claim after.column_is(column, has)
+}
