@@ -1,5 +1,5 @@
 // What the supply coordinator provides.
-import ./kit { Kit }
+import ./kit { InstrumentId, Kit, Line, Pieces, count_in, max_pieces, pieces_in }
 
 pub type Grams = u32
 
@@ -10,13 +10,62 @@ pub type ProcedureId = Size
 pub data Instrument { name: Text, grams: Grams }
 pub data Tray { name: Text, contents: Kit }
 
-pub data Procedure {
-  name: Text,
-  per_year: u32,
-  needs: Kit,
+// One row of a tray's or a procedure's list.
+pub data Entry { instrument: InstrumentId, quantity: Pieces, is_emergency: Bool = false }
+
+pub fn Entry.line(self) -> Line { Line { instrument: @instrument, quantity: @quantity } }
+
+pub type Procedure {
+  pub readonly name: Text,
+  pub readonly per_year: u32,
+  pub readonly needs: Kit,
   // The part of `needs` that's marked for emergencies. It's only shown, so that no choice can treat
   // those instruments as less required than the others.
-  emergency: Kit,
+  pub readonly emergency: Kit,
+}
+  claim every instrument: InstrumentId {
+    count_in(@emergency.lines, instrument) <= count_in(@needs.lines, instrument)
+  }
+
+spec fn listed(entries: [Entry], instrument: InstrumentId, is_emergency: Bool) -> Int {
+  entries.sum(entry => if entry.instrument == instrument and entry.is_emergency == is_emergency {
+    Int(entry.quantity)
+  } else {
+    0
+  })
+}
+
+// Returns none if the entries come to more than max_pieces.
+pub fn Procedure.of(name: Str, per_year: u32, entries: [Entry]) -> Procedure? {
+  claim (result is none) == (entries.sum(entry => Int(entry.quantity)) > max_pieces)
+  claim if result is some(procedure) { procedure.name == name and procedure.per_year == per_year }
+
+  // Emergency instruments are required on top of the routine ones.
+  claim if result is some(procedure) {
+    every instrument: InstrumentId {
+      count_in(procedure.needs.lines, instrument)
+          == listed(entries, instrument, false) + listed(entries, instrument, true)
+        and count_in(procedure.emergency.lines, instrument) == listed(entries, instrument, true)
+    }
+  }
+
+  proof entries_add_up(entries)
+  needs = try Kit.of(entries.map(entry => entry.line()))
+  emergency = try Kit.of(entries.filter(entry => entry.is_emergency).map(entry => entry.line()))
+  Procedure { name, per_year, needs, emergency }
+}
+
+proof fn entries_add_up(entries: [Entry]) {
+  spec all = entries.map(entry => entry.line())
+  spec marked = entries.filter(entry => entry.is_emergency).map(entry => entry.line())
+  claim pieces_in(marked) <= pieces_in(all) == entries.sum(entry => Int(entry.quantity))
+  claim every instrument: InstrumentId {
+    count_in(all, instrument)
+        == listed(entries, instrument, false) + listed(entries, instrument, true)
+      and count_in(marked, instrument) == listed(entries, instrument, true)
+  }
+
+  if entries.size > 0 { entries_add_up(entries[..entries.size - 1]) }
 }
 
 pub data Hospital { instruments: List<Instrument>, trays: List<Tray>, procedures: List<Procedure> }

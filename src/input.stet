@@ -1,7 +1,7 @@
 // Reads the four CSV files, and refuses anything that would have to be guessed at.
 import csv
 import unicode
-import ./hospital { Hospital, Instrument, Procedure, Tray }
+import ./hospital { Entry, Hospital, Instrument, Procedure, Tray }
 import ./kit { Kit, Line, Pieces, max_pieces }
 
 pub table Sheet | columns: List<Text> {
@@ -39,10 +39,13 @@ fn read_trays(text: Str, instruments: Names) -> List<Tray> {
     }
   })
 
-  listed.map((_, (name, lines)) => Tray { name, contents: kit_of(:trays, name, lines) })
+  listed.map((_, (name, lines)) => Tray {
+    name,
+    contents: Kit.of(lines) else fail too_many(:trays, name),
+  })
 }
 
-type Listing { name: Text, per_year: u32, needs: List<Line> = [], emergency: List<Line> = [] }
+type Listing { name: Text, per_year: u32, entries: List<Entry> = [] }
 
 fn read_procedures(sheets: Sheets, instruments: Names) -> List<Procedure> {
   var names = Names { column: "procedure", sheet: :procedures }, listings = List<Listing>()
@@ -53,30 +56,26 @@ fn read_procedures(sheets: Sheets, instruments: Names) -> List<Procedure> {
 
   each_row(:needs, sheets.needs, row => {
     edit listing = listings[names.find(row)]
-    line = row.line(instruments)
-    listing.needs.push(line)
-    if row.is_emergency() { listing.emergency.push(line) }
+    Line { instrument, quantity } = row.line(instruments)
+    listing.entries.push(Entry { instrument, quantity, is_emergency: row.is_emergency() })
   })
 
   listings.map(listing => {
     name = listing.name
-    needs = kit_of(:needs, name, listing.needs)
+    procedure =
+      Procedure.of(name, listing.per_year, listing.entries) else fail too_many(:needs, name)
 
     // Its list has probably been left out, and going on would trim away all that it uses.
-    if needs.is_empty() {
+    if procedure.needs.is_empty() {
       fail Mistake { sheet: :needs, message: "\"{name}\" requires nothing" }
     }
 
-    emergency = kit_of(:needs, name, listing.emergency)
-    Procedure { name, per_year: listing.per_year, needs, emergency }
+    procedure
   })
 }
 
-fn kit_of(sheet: Sheet, name: Str, lines: [Line]) -> Kit {
-  Kit.of(lines) else fail Mistake {
-    sheet,
-    message: "\"{name}\" has over {max_pieces.with_commas()} instruments",
-  }
+fn too_many(sheet: Sheet, name: Str) -> Mistake {
+  Mistake { sheet, message: "\"{name}\" has over {max_pieces.with_commas()} instruments" }
 }
 
 // The names that one sheet declares and another refers to, each with its position.

@@ -1,7 +1,7 @@
 // Small hospitals for the tests.
 import random
 import ./draft { Draft }
-import ./hospital { Hospital, Instrument, Procedure, Tray }
+import ./hospital { Entry, Hospital, Instrument, Procedure, Tray }
 import ./kit { Kit, Line }
 import ./policy { Policy, Price }
 import ./wants { Wants }
@@ -22,9 +22,14 @@ pub fn hospital_of(trays: [List<Int>], procedures: [(u32, List<Int>)]) -> Hospit
     trays: List.filled_by(trays.size, id => Tray { name: "T{id}", contents: kit_of(trays[id]) }),
     procedures: List.filled_by(procedures.size, id => {
       (per_year, needs) = procedures[id]
-      Procedure { name: "P{id}", per_year, needs: kit_of(needs), emergency: Kit.empty() }
+      procedure_of(id, per_year, kit_of(needs).lines)
     }),
   }
+}
+
+fn procedure_of(id: Int, per_year: u32, lines: [Line]) -> Procedure {
+  entries = lines.map(line => Entry { instrument: line.instrument, quantity: line.quantity })
+  Procedure.of("P{id}", per_year, entries) else panic("a procedure is too large")
 }
 
 pub fn random_kit(edit rng: random.Rng) -> Kit { kit_of(random_quantities(edit rng)) }
@@ -99,12 +104,8 @@ pub fn lifelike_hospital(
       }
     }
 
-    procedures.push(Procedure {
-      name: "P{id}",
-      per_year: u32(if is_busy { rng.below(1 << 32) } else { rng.below(7).pow(3) }),
-      needs: Kit.of(lines) else panic("a procedure is too large"),
-      emergency: Kit.empty(),
-    })
+    per_year = u32(if is_busy { rng.below(1 << 32) } else { rng.below(7).pow(3) })
+    procedures.push(procedure_of(id, per_year, lines))
   }
 
   instruments =

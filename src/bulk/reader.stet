@@ -2,9 +2,9 @@
 // what ../input.stet would have read, or gives up. That one then explains any mistake.
 import parallel
 import unicode
-import ../hospital { Hospital, Instrument, Procedure, Tray }
+import ../hospital { Entry, Hospital, Instrument, Procedure, Tray }
 import ../input { Sheet }
-import ../kit { Kit, Line, Pieces }
+import ../kit { Kit, Pieces }
 import ./names { Names, name_in }
 import ./pieces { fold_pieces }
 import ./rows { Heading, Unusual }
@@ -30,24 +30,18 @@ fn read_or_fail(folder: Path, piece_size: Size) -> Hospital {
     hospital.instruments.push(Instrument { name, grams: grams[id] })
   }
 
-  hospital.trays = parallel.filled_by(trays.lines.size, id => {
-    Tray { name: trays.names.list[id], contents: kit_of(trays.lines[id]) }
+  hospital.trays = parallel.filled_by(trays.entries.size, id => {
+    contents = Kit.of(trays.entries[id].map(entry => entry.line())) else fail Unusual {}
+    Tray { name: trays.names.list[id], contents }
   })
 
   hospital.procedures = parallel.filled_by(per_year.size, id => {
-    if needs.lines[id].is_empty() { fail Unusual {} }
-    Procedure {
-      name: needs.names.list[id],
-      per_year: per_year[id],
-      needs: kit_of(needs.lines[id]),
-      emergency: kit_of(needs.emergency[id]),
-    }
+    if needs.entries[id].is_empty() { fail Unusual {} }
+    Procedure.of(needs.names.list[id], per_year[id], needs.entries[id]) else fail Unusual {}
   })
 
   hospital
 }
-
-fn kit_of(lines: [Line]) -> Kit { Kit.of(lines) else fail Unusual {} }
 
 // The instruments and their weights, or the procedures and their yearly counts.
 type Declared { names: Names, numbers: List<u32> = [] }
@@ -77,8 +71,8 @@ fn read_declared(folder: Path, sheet: Sheet, piece_size: Size) -> Declared {
   )
 }
 
-// Each tray's or procedure's lines, as they come.
-type Lists { names: Names, lines: List<List<Line>>, emergency: List<List<Line>> }
+// Each tray's or procedure's entries, as they come.
+type Lists { names: Names, entries: List<List<Entry>> }
 
 // `names` has the procedures. Trays are added to it as they're met.
 fn read_lists(
@@ -88,14 +82,14 @@ fn read_lists(
   instruments: Names,
   take names: Names,
 ) -> Lists {
-  none_yet = List.filled_by(names.list.size, _ => List<Line>())
+  none_yet = List.filled_by(names.list.size, _ => List<Entry>())
   optional: List<Text> = if sheet is :needs { ["emergency"] } else { [] }
   fold_pieces(
     sheet.path_in(folder),
     sheet.columns,
     optional,
     piece_size,
-    Lists { names, lines: none_yet, emergency: none_yet },
+    Lists { names, entries: none_yet },
     (heading, text) => Piece.of(heading, text, instruments),
     (edit lists, take piece) => lists.add(sheet, piece),
   )
@@ -105,31 +99,25 @@ fn Lists.add(edit self, sheet: Sheet, piece: Piece) {
   for at, run in piece.runs[..piece.runs.size - 1] {
     next = piece.runs[at + 1]
     name = piece.names[run.name..next.name]
-    lines = piece.lines[run.lines..next.lines]
+    entries = piece.entries[run.entries..next.entries]
     if sheet is :needs {
       id = @names.find(name) else fail Unusual {}
-      @lines[id].extend(lines)
-      @emergency[id].extend(piece.emergency[run.emergency..next.emergency])
+      @entries[id].extend(entries)
     } else {
       checked = name_in(name) else fail Unusual {}
-      if lines.is_empty() { continue }
+      if entries.is_empty() { continue }
       id = @names.find(checked) else @names.add(checked)
-      if id == @lines.size { @lines.push([]) }
-      @lines[id].extend(lines)
+      if id == @entries.size { @entries.push([]) }
+      @entries[id].extend(entries)
     }
   }
 }
 
 // Some rows in a row that are for the same tray or procedure. These are where its parts start.
-type Run { name: Size, lines: Size, emergency: Size }
+type Run { name: Size, entries: Size }
 
-// It has one more run, where the last real one ends. Lines with a quantity of 0 are left out.
-type Piece {
-  runs: List<Run> = [],
-  names: Text = "",
-  lines: List<Line> = [],
-  emergency: List<Line> = [],
-}
+// It has one more run, where the last real one ends. Rows with a quantity of 0 are left out.
+type Piece { runs: List<Run> = [], names: Text = "", entries: List<Entry> = [] }
 
 fn Piece.of(heading: Heading, text: Str, instruments: Names) -> Piece {
   var piece = Piece {}
@@ -143,8 +131,7 @@ fn Piece.of(heading: Heading, text: Str, instruments: Names) -> Piece {
     quantity = Pieces.of(number_in(cells[2])) else fail Unusual {}
     is_emergency = is_yes(cells[3])
     if quantity > 0 {
-      piece.lines.push(Line { instrument, quantity })
-      if is_emergency { piece.emergency.push(Line { instrument, quantity }) }
+      piece.entries.push(Entry { instrument, quantity, is_emergency })
     }
   })
 
@@ -153,7 +140,7 @@ fn Piece.of(heading: Heading, text: Str, instruments: Names) -> Piece {
 }
 
 fn Piece.start_run(edit self) {
-  @runs.push(Run { name: @names.size, lines: @lines.size, emergency: @emergency.size })
+  @runs.push(Run { name: @names.size, entries: @entries.size })
 }
 
 inline fn number_in(cell: Str) -> Int {
