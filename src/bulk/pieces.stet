@@ -29,15 +29,29 @@ pub fn fold_pieces<S: Owned, R: Copy + Owned>(
   heading = Heading.of(first_bytes[..body].utf8() else fail Unusual {}, required, optional)
 
   starts = List.filled_by((size - body).ceil_div(piece_size), nth => body + nth * piece_size)
-  result = cores.fold(starts, :in_order, initial, start => {
-    // A piece has the lines that start in it, and the byte before it says whether one starts there.
-    end = min(start + piece_size + overhang, size)
-    bytes = file.read_exact(start - 1, end - start + 1) else fail Unusual {}
-    lines = bytes[next_line(bytes, 0, end == size)..next_line(bytes, piece_size, end == size)]
-    parse(heading, lines.utf8() else fail Unusual {})
-  }, add)
+  (result, read_to) = cores.fold(
+    starts,
+    :in_order,
+    (initial, body),
+    start => {
+      // A piece has the lines that start in it, and the byte before it says whether one starts
+      // there.
+      end = min(start + piece_size + overhang, size)
+      bytes = file.read_exact(start - 1, end - start + 1) else fail Unusual {}
+      from = next_line(bytes, 0, end == size)
+      lines = bytes[from..next_line(bytes, piece_size, end == size)]
+      (start - 1 + from, lines.size, parse(heading, lines.utf8() else fail Unusual {}))
+    },
+    (edit so_far, take piece) => {
+      // No line is left out or read twice if each piece starts just where the last one ended.
+      (from, length, parsed) = take piece
+      if from != so_far.1 { fail Unusual {} }
+      so_far.1 += length
+      add(edit so_far.0, parsed)
+    },
+  )
 
-  if file.stat() != before { fail Unusual {} }
+  if read_to != size or file.stat() != before { fail Unusual {} }
   result
 }
 

@@ -95,9 +95,23 @@ fn read_lists(
   )
 }
 
+spec fn Lists.count_of(self, entry: Entry) -> Int { @entries.sum(own => own.count_of(entry)) }
+
 fn Lists.add(edit self, sheet: Sheet, piece: Piece) {
-  for at, run in piece.runs[..piece.runs.size - 1] {
-    next = piece.runs[at + 1]
+  // Each of the piece's rows is added to just one list.
+  claim if succeeds {
+    every entry: Entry {
+      @count_of(entry) == (old self).count_of(entry) + piece.entries.count_of(entry)
+    }
+  }
+
+  for at, run in piece.runs {
+    invariant piece.start_of(at) <= piece.entries.size and every entry: Entry {
+      @count_of(entry)
+        == (old self).count_of(entry) + piece.entries[..piece.start_of(at)].count_of(entry)
+    }
+
+    next = piece.runs.get(at + 1) else piece.next_run()
     name = piece.names[run.name..next.name]
     entries = piece.entries[run.entries..next.entries]
     if sheet is :needs {
@@ -116,14 +130,18 @@ fn Lists.add(edit self, sheet: Sheet, piece: Piece) {
 // Some rows in a row that are for the same tray or procedure. These are where its parts start.
 type Run { name: Size, entries: Size }
 
-// It has one more run, where the last real one ends. Rows with a quantity of 0 are left out.
+// Rows with a quantity of 0 are left out.
 type Piece { runs: List<Run> = [], names: Text = "", entries: List<Entry> = [] }
+  // No row comes before the first run.
+  claim @start_of(0) == 0
+
+spec fn Piece.start_of(self, run: Int) -> Int { @runs.get(run)?.entries else @entries.size }
 
 fn Piece.of(heading: Heading, text: Str, instruments: Names) -> Piece {
   var piece = Piece {}
   heading.each_row(text, cells => {
     if not (piece.runs.last() is some(run) and piece.names[run.name..] == cells[0]) {
-      piece.start_run()
+      piece.runs.push(piece.next_run())
       piece.names.add(cells[0])
     }
 
@@ -135,13 +153,10 @@ fn Piece.of(heading: Heading, text: Str, instruments: Names) -> Piece {
     }
   })
 
-  piece.start_run()
   piece
 }
 
-fn Piece.start_run(edit self) {
-  @runs.push(Run { name: @names.size, entries: @entries.size })
-}
+fn Piece.next_run(self) -> Run { Run { name: @names.size, entries: @entries.size } }
 
 inline fn number_in(cell: Str) -> Int {
   if cell.size == 1 and cell[0].is_digit() { return Int(cell[0] - '0') }

@@ -81,13 +81,44 @@ fn is_blank_row(text: Str, bounds: [u32]) -> Bool {
 // items end a line.
 type Ends { cells: List<u32>, lines: List<u32> }
 
+spec fn ends_cell(bytes: [u8], at: Int) -> Bool { bytes.get(at) == ',' or bytes.get(at) == '\n' }
+
+// What Ends has for the first `count` bytes, as a plain loop would find it.
+spec fn cells_in(bytes: [u8], count: Int) -> [Int] {
+  if count <= 0 { return [0] }
+  cells_in(bytes, count - 1) + if ends_cell(bytes, count - 1) { [count] } else { [] }
+}
+
+spec fn lines_in(bytes: [u8], count: Int) -> [Int] {
+  if count <= 0 { return [] }
+  lines_in(bytes, count - 1)
+    + if bytes.get(count - 1) == '\n' { [cells_in(bytes, count - 1).size] } else { [] }
+}
+
+spec fn Ends.are_of(self, bytes: [u8], count: Int) -> Bool {
+  @cells.map(end => Int(end)) == cells_in(bytes, count)
+    and @lines.map(end => Int(end)) == lines_in(bytes, count)
+}
+
+proof fn nothing_ends_in(bytes: [u8], from: Int, to: Int) {
+  require 0 <= from <= to, every at in from..to { not ends_cell(bytes, at) }
+  claim cells_in(bytes, to) == cells_in(bytes, from)
+    and lines_in(bytes, to) == lines_in(bytes, from)
+
+  if from < to { nothing_ends_in(bytes, from, to - 1) }
+}
+
 // Returns none if there's a quote or a stray CR, or the last line has no ending.
 simd fn cell_ends(bytes: [u8]) -> Ends? {
+  claim if result is some(ends) { ends.are_of(bytes, bytes.size) and bytes.last() == '\n' }
+
   if bytes.last() != '\n' { return none }
   var ends = Ends { cells: [0], lines: [] }
   ends.cells.reserve(bytes.size / 8)
-  var after_return = u64(0), odd = u64(0)
-  for start in 0..bytes.size by 64 {
+  var after_return = u64(0), odd = u64(0), start: Size = 0
+  while start < bytes.size {
+    invariant ends.are_of(bytes, start)
+
     var block = [u8(0); 64]
     if start + 64 <= bytes.size {
       for k in 0..64 { block[k] = bytes[start + k] }
@@ -95,21 +126,55 @@ simd fn cell_ends(bytes: [u8]) -> Ends? {
       block = padded(bytes[start..])
     }
 
+    prove every k in 0..64 { block[k] == (bytes.get(start + k) else 0) }
     feeds = masks.bitmask_x64(k => block[k] == '\n')
     returns = masks.bitmask_x64(k => block[k] == '\r')
     odd |= masks.bitmask_x64(k => block[k] == '"') | (((returns <<% 1) | after_return) & ~feeds)
     after_return = returns >> 63
-
-    var found = feeds | masks.bitmask_x64(k => block[k] == ',')
-    while found != 0 {
-      k = masks.first_set_bit(found)
-      if (feeds >> k) & 1 == 1 { ends.lines.push(u32(ends.cells.size)) }
-      ends.cells.push(u32(start + k + 1))
-      found = masks.clear_first_set_bit(found)
-    }
+    ends.add_block(proof_only(bytes), start, feeds, feeds | masks.bitmask_x64(k => block[k] == ','))
+    start += 64
   }
 
+  proof nothing_ends_in(bytes, bytes.size, start)
   if odd == 0 { ends } else { none }
+}
+
+// The masks have a bit for each of the 64 bytes from `start` on.
+inline fn Ends.add_block(
+  edit self,
+  bytes: ProofOnly<List<u8>>,
+  start: Size,
+  feeds: u64,
+  separators: u64,
+) {
+  proved require @are_of(bytes, start)
+  proved require every k in 0..64 { has_bit(feeds, k) == (bytes.get(start + k) == '\n') }
+  proved require every k in 0..64 { has_bit(separators, k) == ends_cell(bytes, start + k) }
+  claim @are_of(bytes, start + 64)
+
+  var found = separators
+  spec var done = 0
+  while found != 0 {
+    invariant 0 <= done <= 64 and @are_of(bytes, start + done)
+    invariant every k in 0..64 { has_bit(found, k) == (k >= done and has_bit(separators, k)) }
+
+    k = masks.first_set_bit(found)
+    prove every at in start + done..start + k { not ends_cell(bytes, at) } by {
+      prove not has_bit(found, at - start)
+    }
+
+    proof nothing_ends_in(bytes, start + done, start + k)
+    if (feeds >> k) & 1 == 1 { @lines.push(u32(@cells.size)) }
+    @cells.push(u32(start + k + 1))
+    found = masks.clear_first_set_bit(found)
+    spec done = k + 1
+  }
+
+  prove every at in start + done..start + 64 { not ends_cell(bytes, at) } by {
+    prove not has_bit(found, at - start)
+  }
+
+  proof nothing_ends_in(bytes, start + done, start + 64)
 }
 
 fn padded(bytes: [u8]) -> [u8; 64] {
