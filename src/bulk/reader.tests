@@ -91,3 +91,10 @@ test "a line break inside a cell is read, unless a piece ends there" {
   expect quick_reading(files, 4096) == plain_reading(files) and plain_reading(files) is not none
   expect quick_reading(files, 1) is none
 }
+
+test "a line that runs past its piece's overhang is left to the plain reader, not cut short" {
+  var files = sample()
+  files[1] += "Major,Saw,1,{"x".repeat(5000)}\nMinor,Saw,1,\n"
+  expect quick_reading(files, 500) is none
+  expect quick_reading(files, 8000) == plain_reading(files) and plain_reading(files) is not none
+}
