@@ -67,3 +67,39 @@ test "a kit with more lines or pieces than a byte can add up is compared in the 
   grid.compare(kit.lines, [1], edit totals)
   expect totals[128..131] == [kit.pieces, kit.pieces, 0]
 }
+
+// Instruments 0 and 1 have dense rows, and only 0 needs cells too. The rest usually have just
+// cells.
+fn wide_kits(edit rng: random.Rng) -> List<Kit> {
+  List.filled_by(300, _ => {
+    rare = List.filled_by(2, _ => if rng.chance(0.01) { rng.below(10).pow(3) } else { 0 })
+    kit_of([rng.below(10).pow(3), rng.below(9)] + rare)
+  })
+}
+
+test "an excerpt compares as its columns do in the whole grid" (seed: u8) {
+  var rng = random.new(seed)
+  (kits, asked) = (wide_kits(edit rng), kit_of(List.filled_by(4, _ => rng.below(10).pow(3))))
+  columns = List.filled_by(kits.size, column => u32(column)).filter(_ => rng.chance(0.5))
+  excerpt = grid_of(4, kits).excerpt(asked.lines, columns)
+  overlaps = excerpt.overlaps(kit_of(asked.lines.map(line => Int(line.quantity))))
+  expect overlaps[..columns.size].map(n => Int(n))
+    == columns.map(column => plain_overlap(asked, kits[column]))
+  expect overlaps[columns.size..].all(n => n == 0)
+}
+
+test "the dense rows are all there is to compare in a block with no cells" (seed: u8) {
+  var rng = random.new(seed), with_cells = List<BlockId>(), without = List<BlockId>()
+  kits = wide_kits(edit rng)
+  asked = kit_of([0, rng.below(9), 1 + rng.below(400)])
+  grid = grid_of(4, kits)
+  grid.split_blocks(asked.lines, edit with_cells, edit without)
+  expect (with_cells + without).sorted() == grid.blocks
+
+  var totals = List.filled(grid.width(), Pieces(7))
+  grid.compare_dense_rows(asked.lines, without, edit totals)
+  for column, kit in kits {
+    if not without.has(u32(column / block_size)) { continue }
+    expect totals[column] == plain_overlap(asked, kit) <= grid.most_in_dense_rows(asked.lines)
+  }
+}

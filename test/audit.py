@@ -13,9 +13,9 @@ def rows(folder, name):
         return list(csv.DictReader(file))
 
 
-def kits(folder, name, column):
+def kits(folder, name, column, is_wanted=lambda row: True):
     found = defaultdict(Counter)
-    for row in rows(folder, name):
+    for row in filter(is_wanted, rows(folder, name)):
         found[row[column]][row["instrument"]] += int(row["quantity"])
     return found
 
@@ -27,7 +27,7 @@ def number(text):
 def read_packing_lists(packing, todays_trays, grams, max_grams):
     """Returns the revised trays, and the names of all of today's trays that went into them."""
     trays, all_sources = {}, []
-    for block in packing.split("\n\n"):
+    for block in [] if packing == "None." else packing.split("\n\n"):
         name, pieces, weight = re.match(r"(.*): ([\d,]+) instruments?, ([\d,]+) g", block).groups()
         sources = [name] + re.findall(r"merged with (.*)", block)
         lines = re.findall(r"^ *([\d,]+) +([\d,]+)  (.*)", block, flags=re.M)
@@ -52,6 +52,7 @@ class Year:
         """Sets up a procedure's table, and returns its surplus."""
         table = sum((self.trays[tray] for tray in opens), loose)
         assert not needs - table and len(set(opens)) == len(opens)
+        assert +loose == needs - (table - loose), "only what the trays lack is wrapped"
         surplus = sum((table - needs).values())
         self.opened += cases * len(opens)
         self.cleaned += cases * sum(table.values())
@@ -66,7 +67,7 @@ class Year:
         return [kinds, self.opened, self.cleaned, self.surplus, packs, cents]
 
 
-def run_and_audit(folder, chosen={}):
+def run_and_audit(folder, chosen={}, must_save=True):
     arguments = [f"--{name}={value}" for name, value in chosen.items()]
     plan = subprocess.check_output([os.environ["PROGRAM"], folder] + arguments, text=True)
     options = DEFAULTS | chosen
@@ -76,9 +77,12 @@ def run_and_audit(folder, chosen={}):
     grams = {row["instrument"]: int(row["grams"]) for row in rows(folder, "instruments")}
     per_year = {row["procedure"]: int(row["per_year"]) for row in rows(folder, "procedures")}
     needs = kits(folder, "needs", "procedure")
+    emergency = kits(folder, "needs", "procedure", lambda row: row.get("emergency") == "yes")
     today = Year(kits(folder, "trays", "tray"))
     trays, sources = read_packing_lists(packing, today.trays, grams, options["max-grams"])
-    revised = Year(trays)
+    revised, whole_shelf = Year(trays), Counter()
+    for contents in today.trays.values():
+        whole_shelf.update(contents)
     assert sorted(sources + ([] if retired == "None." else retired.splitlines())) == sorted(today.trays)
 
     blocks = picks.split("\n\n")
@@ -88,11 +92,14 @@ def run_and_audit(folder, chosen={}):
         opens = re.findall(r"^  open +(.*)", block, flags=re.M)
         loose = Counter({each: int(n) for n, each in re.findall(r"wrapped +(\d+) x (.*)", block)})
         assert f"surplus    {revised.add(cases, needs[name], opens, loose)} a case" in block, name
+        marked = re.findall(r"^  emergency +(\d+) x (.*) \(included\)", block, flags=re.M)
+        assert {each: int(n) for n, each in marked} == +emergency[name], name
 
         surplus, listed = re.search(r"today +(\d+) surplus, from (.*)", block).groups()
         opens = [] if listed == "no tray" else listed.split(" + ")
         loose = needs[name] - sum((today.trays[tray] for tray in opens), Counter())
         assert today.add(cases, needs[name], opens, loose) == int(surplus), name
+        assert all(n == needs[name][each] - whole_shelf[each] for each, n in loose.items()), name
 
     listed = re.findall(r"^ *([\d,]+) +([\d,]+)  (.*)", wrapped, flags=re.M)
     assert {each: (number(packs), number(before)) for packs, before, each in listed} == {
@@ -100,4 +107,5 @@ def run_and_audit(folder, chosen={}):
 
     table = [[number(cell) for cell in line.split()[-3:]] for line in savings.splitlines()[1:7]]
     assert table == [[a, b, a - b] for a, b in zip(today.column(options), revised.column(options))]
-    assert sum(number(line.split()[-1]) for line in changes.splitlines()[1:]) == table[-1][2] > 0
+    assert sum(number(line.split()[-1]) for line in changes.splitlines()[1:]) == table[-1][2]
+    assert table[-1][2] > 0 or (changes == "None." and not must_save)

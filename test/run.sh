@@ -16,3 +16,11 @@ code=0
 "$PROGRAM" piped 2> err || code=$?
 test "$code" = 2
 grep -q "it's a pipe" err
+
+# A plan that can't be written doesn't pass for a finished one.
+if [ -w /dev/full ]; then
+  code=0
+  "$PROGRAM" "$(dirname "$0")/../demo" > /dev/full 2> err || code=$?
+  test "$code" = 3
+  grep -q 'the plan is incomplete' err
+fi

@@ -77,9 +77,10 @@ test "each kind of mistake is left to the plain reader" {
     (2, "\nKnee,1\n"),
     (3, "Knee,Saw,0,\n"),
     (3, "Hip,Saw,0,maybe\n"),
+    (3, "Hip,Clamp,65534,yes\n"),
   ]
 
-  (sheet, row) = mistakes[each(0..10)]
+  (sheet, row) = mistakes[each(0..11)]
   var files = sample()
   files[sheet] += row
   expect plain_reading(files) is none and quick_reading(files, 50) is none
@@ -97,4 +98,11 @@ test "a line that runs past its piece's overhang is left to the plain reader, no
   files[1] += "Major,Saw,1,{"x".repeat(5000)}\nMinor,Saw,1,\n"
   expect quick_reading(files, 500) is none
   expect quick_reading(files, 8000) == plain_reading(files) and plain_reading(files) is not none
+}
+
+test "a file that isn't UTF-8 is given up, in its heading or in a row" {
+  _ = quick_reading(sample(), 50)
+  at = each(30, 50)
+  Fs.files["ward/trays.csv"][at] = 0xe9
+  expect read_hospital("ward", 50) is none
 }
