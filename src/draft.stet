@@ -120,7 +120,6 @@ pub fn Draft.of_today(hospital: Hospital, policy: Policy) -> Draft {
   )
   openers = openers_of(setups, hospital.trays.size)
   sources = own_sources(hospital.trays.size)
-  prove every tray in 0..sources.size { sources[tray] == [tray] }
   Draft {
     opened_today: proof_only(opened_by(setups)),
     hospital,
@@ -140,8 +139,6 @@ fn own_sources(count: Size) -> List<List<TrayId>> {
   claim every tray in 0..count { result[tray] == [tray] }
 
   sources = List.filled_by(count, tray => List.filled(1, TrayId(tray)))
-  prove every tray in 0..count { sources[tray] == [tray] }
-  proof each_is_its_own_source(sources)
   sources
 }
 
@@ -150,7 +147,6 @@ fn first_setup(procedure: Procedure, cover: [TrayId], shelf: Shelf) -> Setup {
 
   if not shelf.are_different(cover) { panic("a cover has each of its trays once") }
   setup = Setup.of(procedure.needs, procedure.per_year, shelf.kept_among(cover), shelf)
-  proof permutation_distinct(setup.opened, kept_of(shelf.trays, cover), tray => tray)
   setup
 }
 
@@ -569,7 +565,6 @@ fn reopen(
   setup.open(opened, shelf)
   stamps.note_new_supplies(id, setup.opened)
   stamps.take_turn(id)
-  proof permutation_distinct(setups[id].opened, kept_of(shelf.trays, trays), tray => tray)
 }
 
 fn move_opener(id: ProcedureId, from: [TrayId], to: [TrayId], edit openers: [List<ProcedureId>]) {

@@ -148,9 +148,6 @@ fn Grid.empty(take rows: List<Row>, column_count: Size) -> Grid {
   blocks = List.filled_by(column_count.ceil_div(block_size), block => BlockId(block))
   var vector_count = 0, cell_count = 0
   for at in 0..rows.size {
-    invariant vector_count >= 0
-      and cell_count >= 0
-      and are_apart(rows[..at], blocks.size, cell_count)
     invariant every done in rows[..at] {
       done.cell_count == 0
         and (done.in_bytes == 0 or done.first_vector + 2 * blocks.size <= vector_count)
@@ -452,11 +449,7 @@ inline fn add_cells(cells: [Cell], most: Pieces, edit totals: [Pieces]) {
     totals[column] == ((old totals)[column] + capped(cells, column, most)) % (1 << 16)
   }
 
-  for at, cell in cells {
-    invariant every column in 0..totals.size {
-      totals[column] == ((old totals)[column] + capped(cells[..at], column, most)) % (1 << 16)
-    }
-
+  for cell in cells {
     totals[cell.column] = totals[cell.column] +% min(cell.quantity, most)
   }
 }
@@ -493,23 +486,9 @@ pub simd fn Grid.compare_dense_rows(self, lines: [Line], blocks: [BlockId], edit
       (count, pieces, is_first) = (0, 0, false)
     }
 
-    spec before = terms[..count]
-    prove every column in 0..totals.size {
-      if is_asked(lines, blocks, column) {
-        Int(not is_first) * totals[column] + in_terms(@vectors, before, column)
-          == @dense_overlap(lines[..at], column)
-      }
-    }
-
     terms[count] = Term { first_vector: row.first_vector, quantity }
     count += Int(quantity > 0)
     pieces += quantity
-    prove terms[..count]
-      == if quantity > 0 {
-        before + [Term { first_vector: row.first_vector, quantity }]
-      } else {
-        before
-      }
   }
 
   add_terms(@vectors, terms[..count], blocks, is_first, edit totals)
@@ -577,11 +556,9 @@ inline fn add_block(
 
     at = Int(term.first_vector) + 2 * Int(block)
     pair = vectors[at..at + 2]
+
+    // This is why a byte can't wrap.
     prove asked_in(terms[..done]) + term.quantity <= 255
-    prove every k in 0..lanes { pair[0][k] == byte_at(vectors, term.first_vector, start + k) }
-    prove every k in 0..lanes {
-      pair[1][k] == byte_at(vectors, term.first_vector, start + lanes + k)
-    }
 
     for k in 0..lanes { low[k] = low[k] +% min(pair[0][k], term.quantity) }
     for k in 0..lanes { high[k] = high[k] +% min(pair[1][k], term.quantity) }

@@ -68,10 +68,7 @@ fn is_in_order(lines: [Line]) -> Bool {
   claim if result { is_tidy(lines) }
 
   var least = 0
-  for at, line in lines {
-    invariant is_tidy(lines[..at])
-    invariant every done in lines[..at] { done.instrument < least }
-
+  for line in lines {
     if line.instrument < least or line.quantity == 0 { return false }
     least = Int(line.instrument) + 1
   }
@@ -101,13 +98,7 @@ pub fn Kit.quantity_of(self, instrument: InstrumentId) -> Pieces {
   claim result == count_in(@lines, instrument)
 
   at = @lines.partition_point(line => line.instrument < instrument)
-  if @lines.get(at) is some(line) and line.instrument == instrument {
-    proof count_of_line(@lines, at)
-    return line.quantity
-  }
-
-  proof count_of_absent(@lines, instrument)
-  0
+  if @lines.get(at) is some(line) and line.instrument == instrument { line.quantity } else { 0 }
 }
 
 pub proof fn count_of_absent(lines: [Line], instrument: Int) {
@@ -119,7 +110,4 @@ pub proof fn count_of_absent(lines: [Line], instrument: Int) {
 pub proof fn count_of_line(lines: [Line], at: Int) {
   require is_tidy(lines), 0 <= at < lines.size
   claim count_in(lines, lines[at].instrument) == lines[at].quantity
-
-  count_of_absent(lines[..at], lines[at].instrument)
-  count_of_absent(lines[at + 1..], lines[at].instrument)
 }

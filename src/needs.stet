@@ -133,14 +133,8 @@ inline fn Needs.next_supply(self, at: Size, tray: Kit, edit next: Size) -> Vecto
 
   (lines, instruments) = (tray.lines[..], @instruments[at])
   var found = [u32(0); lanes]
-  proof if @is_in_order() {
-    prove every k in 0..lanes { count_in(lines[..next], instruments[k]) == 0 } by {
-      count_of_absent(lines[..next], instruments[k])
-    }
-  }
 
   while next < lines.size and lines[next].instrument <= instruments[lanes - 1] {
-    invariant @has_read_before(at + 1, tray, next)
     invariant if @is_in_order() {
       every k in 0..lanes {
         found[k] == count_in(lines[..next], instruments[k]) <= max_pieces
@@ -148,7 +142,6 @@ inline fn Needs.next_supply(self, at: Size, tray: Kit, edit next: Size) -> Vecto
     }
 
     (instrument, quantity) = (lines[next].instrument, u32(lines[next].quantity))
-    proof count_of_absent(lines[..next], instrument)
     for k in 0..lanes {
       found[k] = if instruments[k] == instrument { quantity } else { found[k] }
     }
@@ -157,9 +150,7 @@ inline fn Needs.next_supply(self, at: Size, tray: Kit, edit next: Size) -> Vecto
   }
 
   proof if @is_in_order() {
-    prove every k in 0..lanes { count_in(lines[next..], instruments[k]) == 0 } by {
-      count_of_absent(lines[next..], instruments[k])
-    }
+    prove every k in 0..lanes { count_in(lines[next..], instruments[k]) == 0 }
   }
 
   required = @required[at]
@@ -178,17 +169,7 @@ pub simd fn Needs.add_supplied(self, tray: Kit, edit supplies: List<Vector>) {
     }
   }
 
-  @each_supplied(tray, (at, supplied) => {
-    invariant supplies.size == (old supplies).size + at
-    invariant every nth in 0..(old supplies).size { supplies[nth] == (old supplies)[nth] }
-    invariant if @is_in_order() {
-      every nth in 0..at {
-        @is_supply(nth, tray.lines, supplies[(old supplies).size + nth])
-      }
-    }
-
-    supplies.push(supplied)
-  })
+  @each_supplied(tray, (_, supplied) => supplies.push(supplied))
 }
 
 // Takes what the tray supplies off what's missing, and returns how many pieces are left.
@@ -202,11 +183,6 @@ pub simd fn Needs.subtract(self, tray: Kit, edit missing: [Vector]) -> Pieces {
 
   var left = [Pieces(0); lanes]
   @each_supplied(tray, (at, supplied) => {
-    invariant if is_sound {
-      every nth in 0..at { @is_less(nth, (old missing)[nth], tray.lines, missing[nth]) }
-    }
-
-    invariant every nth in at..missing.size { missing[nth] == (old missing)[nth] }
     invariant if is_sound and all_of(missing[..at]) <= max_pieces {
       sum_of(left) == all_of(missing[..at])
     }

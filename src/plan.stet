@@ -93,7 +93,6 @@ fn tally_of(draft: Draft) -> (Tally, YearlyCents) {
   tally = Tally.of(draft.hospital, layout)
   totals = tally.totals(draft.hospital)
   proof cost_is_yearly_cost(draft.hospital, draft.policy, layout, tally, totals)
-  prove tally.picks.map(pick => pick.trays) == layout.opened
   (tally, totals.cost(draft.policy))
 }
 

@@ -74,18 +74,8 @@ pub simd fn Setup.open(edit self, take trays: List<TrayId>, shelf: Shelf) {
   proof laid_out_in_order(@needs, @kit)
   for run, tray in @opened {
     invariant @supplies.size == run * @needs.size()
-    invariant every done in 0..run {
-      @opened[done] < shelf.trays.size
-        and is_run(@needs, @supplies, done, shelf.trays[@opened[done]].lines)
-    }
 
-    spec before = @supplies
     @needs.add_supplied(shelf.trays[tray], edit @supplies)
-    prove every done in 0..run {
-      is_run(@needs, @supplies, done, shelf.trays[@opened[done]].lines)
-    } by {
-      run_is_left_alone(@needs, before, @supplies, run, done, shelf.trays[@opened[done]].lines)
-    }
   }
 
   @price(shelf)
@@ -98,15 +88,9 @@ pub simd fn Setup.refresh(edit self, tray: TrayId, shelf: Shelf) -> Bool {
   claim if was_right { @is_fresh(shelf.rates, shelf.trays) }
 
   run = @opened.find(tray) else panic("the tray is opened")
-  proof laid_out_in_order(@needs, @kit)
   start = run * @needs.size()
   var differs = false
   @needs.each_supplied(shelf.trays[tray], (at, supplied) => {
-    invariant @supplies.size == (old @supplies).size
-    invariant every nth in 0..@supplies.size {
-      start <= nth < start + at or @supplies[nth] == (old @supplies)[nth]
-    }
-
     invariant every nth in 0..at {
       @needs.is_supply(nth, shelf.trays[tray].lines, @supplies[start + nth])
     }
@@ -114,21 +98,6 @@ pub simd fn Setup.refresh(edit self, tray: TrayId, shelf: Shelf) -> Bool {
     differs |= supplied != @supplies[start + at]
     @supplies[start + at] = supplied
   })
-
-  prove every other in 0..@opened.size {
-    if was_right and other != run {
-      is_run(@needs, @supplies, other, shelf.trays[@opened[other]].lines)
-    }
-  } by {
-    run_is_left_alone(
-      @needs,
-      old @supplies,
-      @supplies,
-      run,
-      other,
-      shelf.trays[@opened[other]].lines,
-    )
-  }
 
   @price(shelf)
   differs
@@ -162,7 +131,6 @@ pub inline fn Setup.missing_without(self, at: Size, closed: [TrayId]) -> Vector 
     if not is_among(tray, closed) {
       spec before = missing
       missing = minus(missing, @supplies[run * @needs.size() + at])
-      prove left_open(@opened[..run + 1], closed) == left_open(@opened[..run], closed) + [tray]
       prove every trays: List<Kit> {
         if @is_supplied_by(trays) {
           @needs.is_missing(

@@ -33,8 +33,6 @@ pub fn Shelf.are_different(self, trays: [TrayId]) -> Bool {
   claim result == are_different(trays, @trays.size)
 
   for at, tray in trays {
-    invariant are_different(trays[..at], @trays.size)
-
     if tray >= @trays.size or trays[..at].has(tray) { return false }
   }
 

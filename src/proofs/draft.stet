@@ -73,7 +73,6 @@ proof fn costs_as_priced(draft: Draft, change: Change, setups: [Setup]) {
     procedure_cost(draft.hospital, rates, after, opened_by(setups), id)
       == procedure_cost(draft.hospital, rates, after, listed, id)
   } by {
-    prove draft.leads_to(change, id, setups[id])
     same_cost_if_reordered(
       rates,
       draft.hospital.procedures[id].needs,
@@ -82,12 +81,6 @@ proof fn costs_as_priced(draft: Draft, change: Change, setups: [Setup]) {
       setups[id].opened,
     )
   }
-
-  sum_same(
-    range_list(0, setups.size),
-    id => procedure_cost(draft.hospital, rates, after, opened_by(setups), id),
-    id => procedure_cost(draft.hospital, rates, after, listed, id),
-  )
 }
 
 // Opening the same trays after a change is like closing those it touches, and opening the new one.
@@ -149,13 +142,6 @@ proof fn swaps_touched_trays(
   if opened.size > 0 {
     swaps_touched_trays(rates, before, after, opened[..opened.size - 1], touched, kept)
   }
-}
-
-proof fn each_is_its_own_source(sources: [List<TrayId>]) {
-  require every tray in 0..sources.size { sources[tray] == [tray] }
-  claim is_shared_out(sources)
-
-  if sources.size > 0 { each_is_its_own_source(sources[..sources.size - 1]) }
 }
 
 proof fn stays_within_sources(draft: Draft, change: Change, sources: [List<TrayId>]) {

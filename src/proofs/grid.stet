@@ -45,7 +45,6 @@ proof fn parts_add_up(grid: Grid, lines: [Line], column: Int, other: [Line]) {
   if lines.last() is some(last) {
     parts_add_up(grid, lines[..lines.size - 1], column, other)
     row = grid.rows[last.instrument]
-    prove grid.has(last.instrument, column, count_in(other, last.instrument))
     one_cell_is_capped(cells_of(row, grid.cells), column, max(0, last.quantity - row.in_bytes))
   }
 }

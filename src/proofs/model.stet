@@ -52,7 +52,6 @@ proof fn shortfall_by_instrument(needs: [Line], table: [Line], end: Int) {
   if needs.last() is some(last) and last.instrument == end - 1 {
     earlier = needs[..needs.size - 1]
     shortfall_by_instrument(earlier, table, end - 1)
-    count_of_line(needs, needs.size - 1)
     sum_same(
       range_list(0, end - 1),
       id => max(0, count_in(needs, id) - count_in(table, id)),
@@ -60,7 +59,6 @@ proof fn shortfall_by_instrument(needs: [Line], table: [Line], end: Int) {
     )
   } else {
     shortfall_by_instrument(needs, table, end - 1)
-    count_of_absent(needs, end - 1)
   }
 }
 
@@ -91,17 +89,7 @@ pub proof fn same_cost_if_reordered(
   claim case_cost(rates, needs, trays, opened) == case_cost(rates, needs, trays, listed)
 
   gone_trays_add_nothing(rates, trays, listed)
-  prove every instrument: InstrumentId {
-    on_trays(trays, opened, instrument) == on_trays(trays, listed, instrument)
-  } by {
-    permutation_sum(
-      opened,
-      kept_of(trays, listed),
-      tray => count_in(lines_on(trays, tray), instrument),
-    )
-  }
 
-  permutation_sum(opened, kept_of(trays, listed), tray => tray_cost(rates, lines_on(trays, tray)))
   counts_on_table(trays, opened)
   counts_on_table(trays, listed)
   same_shortfall(needs.lines, laid_out(trays, opened), laid_out(trays, listed))

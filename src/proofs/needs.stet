@@ -18,7 +18,6 @@ pub proof fn missing_adds_up(needs: Needs, kit: Kit, at: Int, table: [Line], vec
     <= max_pieces
 
   lanes_add_up(needs, kit, at, table, vector, lanes)
-  shortfall_is_part(kit.lines, min((at + 1) * lanes, kit.lines.size), table)
 }
 
 pub proof fn all_missing_adds_up(needs: Needs, kit: Kit, table: [Line], missing: [Vector]) {
@@ -38,9 +37,4 @@ proof fn lanes_add_up(needs: Needs, kit: Kit, at: Int, table: [Line], vector: Ve
     == shortfall(kit.lines[..min(at * lanes + count, kit.lines.size)], table)
 
   if count > 0 { lanes_add_up(needs, kit, at, table, vector, count - 1) }
-}
-
-proof fn shortfall_is_part(lines: [Line], count: Int, table: [Line]) {
-  require 0 <= count <= lines.size
-  claim shortfall(lines[..count], table) <= pieces_in(lines[..count]) <= pieces_in(lines)
 }
