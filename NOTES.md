@@ -17,7 +17,8 @@
 2. No tray in the plan is over the weight limit.
 3. Every surplus count is what I'd get by laying the instruments out and counting them.
 4. A change is accepted only if it lowers the total yearly cost.
-5. A revised tray holds only instruments from the trays that it was made from.
+5. A revised tray holds only instruments from the trays that it was made from, and no more of each
+   than they held.
 6. A mistake in my files stops the run. No row is guessed at or left out.
 
 ## Other rules

@@ -69,25 +69,49 @@ grow faster than its size does.
 With both `--clean 0` and `--open 0`, every tray ties, and the smaller group takes 10 s.
 
 ## What's proved, and what isn't
-**Proved,** for the hospital as it was read and the plan before it's printed:
-- Every procedure receives at least the required number of every instrument, from its trays and its
-  separate packs together.
-- A procedure's surplus is exactly the pieces that it receives minus those that it requires.
-- A change is accepted only if the saving worked out for it is above zero, and a refused change
-  alters nothing. That the saving is worked out correctly is only tested.
+The proofs compare the code with src/model.stet, which lays the instruments out and counts them.
+They start at the rows that were read and end at the plan before it's printed. They cover runs that
+finish: that the program never crashes, and always ends, is only tested.
+
+**Proved:**
+- A tray or a procedure keeps the count of each instrument in the rows that it's given. A
+  procedure's emergency rows are required on top of its routine ones.
+- Today and in the plan, every procedure receives at least the required number of every instrument.
+  It opens no tray twice and none that's gone, and has just what its trays lack wrapped.
+- A procedure's surplus is what's left over of each instrument, added up. The yearly totals are
+  those of every case, and the yearly cost is those totals at the four prices.
+- Today's trays in the comparison are the hospital's own.
+- Each accepted change lowers the plain yearly cost, by exactly the saving that's recorded for it.
+  A change that passes the first check below and lowers the cost is always accepted, and a refused
+  one alters nothing.
+- A plan is refused only for trays that are overweight today.
+- The SIMD comparison gives each column's plain overlap, with no sum wrapped, if it's asked about no
+  more than 65,535 pieces and no block twice. The grid of trays always matches the trays. The
+  vector sums that price a change don't wrap either.
+- In the quick reader, the SIMD splitter finds just the commas and line feeds, and each row that a
+  piece has kept is added to exactly one list.
 
 **Checked on every run,** before anything is printed:
-- No tray in the plan is over the weight limit. It's proved that no plan gets past this check. Adding
-  up a tray's weight is only tested.
-- The accepted savings add up to the fall in yearly cost by the plain tally, to the cent.
+- Each proposed change is refused if it packs a tray over the weight limit, packs more of an
+  instrument than the tray's sources hold today, or names a tray twice. From that it's proved that
+  no revised tray holds more of anything than its sources, and that each of today's trays is the
+  source of just one.
+- No tray in the plan is over the weight limit. It's proved that the weight is added up correctly,
+  and that no plan gets past this check.
+- The trays chosen for a procedure today are all different.
+- The accepted savings add up to the fall in yearly cost, to the cent. It's proved that this check
+  never fails.
+- The quick reader's pieces join up to the whole file. If they don't, the plain reader takes over.
 
 **Only tested:**
-- Reading the files, which includes adding emergency instruments to what's required, and that the
-  quick reader agrees with the plain one.
-- The SIMD comparison against a plain one, and the choice of trays against trying every set.
+- The rest of reading the files: cells, numbers, names, which list a row belongs to, and that a
+  mistake stops the run. Both readers are compared with the rows that a test wrote, and with each
+  other on damaged files.
+- How good the proposals are, and that today's choice supplies all that today's trays can. The
+  choice of trays is compared with trying every set. The search's other SIMD code, including the
+  grid's excerpts, only proposes, so a slip there could cost savings or skew the estimate for today,
+  but can't break a rule above.
 - The search takes the same steps as the plain one, and five large plans are byte for byte as they
   were before it was tuned.
-- Each accepted change lowers the plainly tallied cost by its own saving.
-- A revised tray holds only instruments from the trays that it was made from.
-- The yearly totals and the printed plan, which test/audit.py checks against the files by a tally of
-  its own.
+- Printing the plan, with its lists of yearly packs and of today's counts. test/audit.py checks it
+  against the files by a tally of its own, for large hospitals and 300 tiny ones.
