@@ -97,6 +97,22 @@ test "an overweight tray is lightened if that saves money, and reported if it do
   expect Plan.of(hospital_of([[21]], [(100, [21])]), policy) fails Overweight { trays: [0] }
 }
 
+test "a spare piece that two trays share comes off the overweight one, whichever is listed first" {
+  light: List<Int> = [5, 9]
+  heavy: List<Int> = [12, 0, 9]
+  trays: List<List<Int>> = if each(true, false) { [light, heavy] } else { [heavy, light] }
+  plan = Plan.of(hospital_of(trays, [(500, [16, 9, 9])]), Policy { max_grams: 2000 })
+  expect plan.revised.trays.has(kit_of([5, 9])) and plan.revised.trays.has(kit_of([11, 0, 9]))
+}
+
+test "of two overweight trays, the one with no other spare piece gives up the shared one" {
+  other: List<Int> = [5, 9, 0, 7]
+  heavy: List<Int> = [12, 0, 9]
+  trays: List<List<Int>> = if each(true, false) { [other, heavy] } else { [heavy, other] }
+  plan = Plan.of(hospital_of(trays, [(500, [16, 9, 9])]), Policy { max_grams: 2000 })
+  expect plan.revised.trays.has(kit_of([5, 9])) and plan.revised.trays.has(kit_of([11, 0, 9]))
+}
+
 test "the largest counts and prices don't overflow" {
   hospital = hospital_of([[65_535], [1, 65_534]], [(u32.max_value(), [65_000, 535])])
   most = Policy { max_grams: u32.max_value(), clean: 1_000_000, open: 1_000_000, wrap: 1_000_000 }
