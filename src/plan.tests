@@ -1,4 +1,5 @@
 import random
+import ./draft { Change }
 import ./kit { Kit, Line }
 import ./samples { hospital_of, kit_of, random_hospital, random_policy }
 
@@ -111,6 +112,47 @@ test "of two overweight trays, the one with no other spare piece gives up the sh
   trays: List<List<Int>> = if each(true, false) { [other, heavy] } else { [heavy, other] }
   plan = Plan.of(hospital_of(trays, [(500, [16, 9, 9])]), Policy { max_grams: 2000 })
   expect plan.revised.trays.has(kit_of([5, 9])) and plan.revised.trays.has(kit_of([11, 0, 9]))
+}
+
+// Every kit that has no more of each instrument than this.
+fn parts_of(quantities: [Int]) -> List<List<Int>> {
+  last = quantities.last() else return [[]]
+  parts_of(quantities[..quantities.size - 1])
+    .flat_map(part => List.filled_by(last + 1, count => part + [count]))
+}
+
+// Each procedure needs nearly all of some trays, so there's little to spare and trays share it.
+fn tight_hospital(edit rng: random.Rng) -> Hospital {
+  trays = List.filled_by(2 + rng.below(2), _ => List.filled_by(3, _ => 1 + rng.below(7)))
+  procedures = List.filled_by(1 + rng.below(2), _ => {
+    used = trays.filter(_ => rng.chance(0.8))
+    needs = List.filled_by(3, id => max(1, used.sum(tray => tray[id]) - rng.below(2)))
+    (u32(rng.below(10).pow(3)), needs)
+  })
+
+  hospital_of(trays, procedures)
+}
+
+// The instruments weigh the same here. If they don't, which to wrap is only a good guess.
+test "if any trim of the one overweight tray mends it at a saving, there's a plan" (seed: Int) {
+  var rng = random.new(seed)
+  hospital = tight_hospital(edit rng)
+  heavy = hospital.trays.find_max_by(tray => tray.contents.pieces) else panic("there are trays")
+  contents = hospital.trays[heavy].contents
+  var policy = if rng.chance(0.5) { Policy {} } else { random_policy(edit rng) }
+  policy.max_grams = u32(grams_of(hospital, contents) - 1 - rng.below(200))
+  if hospital.trays.count(tray => grams_of(hospital, tray.contents) > policy.max_grams) > 1 {
+    return
+  }
+
+  today = Draft.of_today(hospital, policy)
+  for part in parts_of(List.filled_by(3, id => Int(contents.quantity_of(u32(id))))) {
+    trim = Change { action: :trim(heavy), contents: kit_of(part) }
+    if grams_of(hospital, trim.contents) <= policy.max_grams and today.saving(trim) > 0 {
+      _ = Plan.of(hospital, policy)
+      return
+    }
+  }
 }
 
 test "the largest counts and prices don't overflow" {
