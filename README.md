@@ -43,15 +43,16 @@ sum of the four prices below, which are in any one currency. Their defaults are 
 | `--upkeep` | 300.00 | Keeping one kind of tray for a year |
 | `--max-grams` | 10000 | The most that a tray's instruments may weigh. Subtract the container yourself |
 
-The exit code is 0 for a plan, 1 if a tray is overweight and couldn't be mended at a saving, 2 for a
-mistake in the files or options, and 3 if the plan couldn't be written.
+The exit code is 0 for a plan, 1 if a tray is overweight and no way was found to mend it at a saving,
+2 for a mistake in the files or options, and 3 if the plan couldn't be written.
 
 ## How it works
 src/grid.stet compares one quantity vector with all trays, or with all procedures, up to 64 at a
 time by SIMD. With that, src/search.stet proposes new choices of trays, trims, mergers and
 retirements until src/draft.stet accepts no more. Every pair of trays is scored, and each tray's 8
 best mergers are packed and compared with every procedure. This is a local search, so a cheaper plan
-may exist. src/tally.stet then counts the answer again, with none of the search's code.
+may exist. If it leaves some trays overweight, it's run once more, with those lightened first.
+src/tally.stet then counts the answer again, with none of the search's code.
 
 After the first round, the search skips whatever no change could have affected. It still takes
 exactly the steps of the plain search in src/plain/, which only the tests use, so change both
@@ -111,6 +112,9 @@ finish: that the program never crashes, and always ends, is only tested.
   choice of trays is compared with trying every set. The search's other SIMD code, including the
   grid's excerpts, only proposes, so a slip there could cost savings or skew the estimate for today,
   but can't break a rule above.
+- That there's a plan if one tray is overweight and some trim mends it at a saving. This is compared
+  with trying every trim, for instruments of equal weight. With unequal weights, or several
+  overweight trays, a way to mend them is sometimes missed.
 - The search takes the same steps as the plain one, and five large plans are byte for byte as they
   were before it was tuned.
 - Printing the plan, with its lists of yearly packs and of today's counts. test/audit.py checks it

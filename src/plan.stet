@@ -5,6 +5,7 @@ import ./model { can_open, is_made_from, yearly_cost }
 import ./policy { Policy, YearlyCents }
 import ./search
 import ./tally { Tally, cost_is_yearly_cost, is_exact, is_supplied }
+import ./trims
 
 pub type Plan {
   pub readonly today: Tally,
@@ -13,7 +14,7 @@ pub type Plan {
   pub readonly steps: List<Step>,
 }
 
-// These trays are over the weight limit today, and no change that lowers the cost has mended them.
+// These trays are over the weight limit today, and no way was found to mend them at a saving.
 pub data Overweight { trays: List<TrayId> }
 
 // Every procedure gets all that it requires, opens no tray twice, and has nothing wrapped that its
@@ -70,17 +71,43 @@ pub fn Plan.of(hospital: Hospital, policy: Policy) -> Plan {
   var draft = Draft.of_today(hospital, policy)
   (today, cost_today) = tally_of(draft)
   search.improve(edit draft)
-  (revised, cost_revised) = tally_of(draft)
 
-  var overweight = List<TrayId>()
-  for id, tray in revised.trays {
-    if hospital.weight(tray) > policy.max_grams { overweight.push(id) }
+  stuck = overweight_trays(draft)
+  if not stuck.is_empty() {
+    // Other changes may have used up the spare pieces that would have paid for mending these trays.
+    // So the search starts again with them, and then with the rest of the overweight ones.
+    draft = Draft.of_today(hospital, policy)
+    trims.lighten(edit draft, stuck)
+    trims.lighten(edit draft, overweight_trays(draft))
+    search.improve(edit draft)
+
+    still_stuck = overweight_trays(draft)
+    if not still_stuck.is_empty() {
+      fail Overweight { trays: if still_stuck.size < stuck.size { still_stuck } else { stuck } }
+    }
   }
 
-  if not overweight.is_empty() { fail Overweight { trays: overweight } }
-
+  (revised, cost_revised) = tally_of(draft)
   confirm_savings(cost_today - cost_revised, draft.steps.sum(step => step.saving))
   Plan { today, revised, sources: draft.sources, steps: draft.steps }
+}
+
+fn overweight_trays(draft: Draft) -> List<TrayId> {
+  spec trays = draft.shelf.trays[..]
+  claim every id in result {
+    id < trays.size and draft.hospital.grams_in(trays[id]) > draft.policy.max_grams
+  }
+
+  claim if result.is_empty() {
+    every tray in trays { draft.hospital.grams_in(tray) <= draft.policy.max_grams }
+  }
+
+  var overweight = List<TrayId>()
+  for id, tray in draft.shelf.trays {
+    if draft.hospital.weight(tray) > draft.policy.max_grams { overweight.push(id) }
+  }
+
+  overweight
 }
 
 // Returns the plain tally of the draft, and its yearly cost.

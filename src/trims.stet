@@ -1,5 +1,5 @@
 // Repacks each tray for those who open it.
-import ./draft { Change, Draft }
+import ./draft { Action, Change, Draft }
 import ./hospital { TrayId }
 import ./kit { Kit }
 import ./repack { Packer, Trimming }
@@ -62,5 +62,17 @@ pub fn Trimmer.trim(edit self, edit draft: Draft, edit wants: [Wants], trimming:
     }
 
     if trimming is :costly { tried_at = draft.steps.size }
+  }
+}
+
+// Gives each of these trays in turn its cheapest contents within the weight limit, if that saves
+// anything.
+pub fn lighten(edit draft: Draft, trays: [TrayId]) {
+  var packer = Packer.new(draft), wants = List.filled(draft.shelf.trays.size, Wants.new())
+  for tray in trays {
+    wants[tray].refresh(draft, tray)
+    contents = packer.repack(draft, wants, [tray], :costly)
+    action: Action = if contents.is_empty() { :retire(tray) } else { :trim(tray) }
+    draft.accept(Change { action, contents })
   }
 }
