@@ -115,6 +115,17 @@ test "files with only their headings give an empty plan" with scenarios {
   })
 }
 
+test "emergency marks are read if their heading ends in a no-break space" with scenarios {
+  with_ward(() => {
+    write_file(
+      "ward/needs.csv",
+      "procedure,instrument,quantity,Emergency\u{a0}\nHernia,Clamp,6,\nHernia,Saw,1,yes\n",
+    )
+
+    expect run_command("ward").stdout.contains("  emergency  1 x Saw (included)\n")
+  })
+}
+
 test "a price that's negative or finer than a cent is refused" with scenarios {
   with_ward(() => {
     expect run_command("ward --wrap {each("-1", "0.001", "1000001")}").exit_code == 2
