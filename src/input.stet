@@ -14,6 +14,9 @@ pub table Sheet | columns: List<Text> {
 pub fn Sheet.file_name(self) -> Text { "{@name}.csv" }
 pub fn Sheet.path_in(self, folder: Path) -> Path { "{folder}/{@file_name()}" }
 
+// A heading matches whatever its case and the spaces around it.
+pub fn column_name(heading: Str) -> Text { unicode.trim(heading).lower_ascii() }
+
 pub data Sheets { instruments: Text, trays: Text, procedures: Text, needs: Text }
 pub data Mistake { sheet: Sheet, message: Text }
 
@@ -100,7 +103,7 @@ type Row { sheet: Sheet, reader: read csv.Reader }
 fn each_row(sheet: Sheet, text: Str, visit: fn(Row) fails Mistake) {
   {
     var reader = csv.named_reader(text, ',')
-    reader.rename_columns(name => name.trim().lower_ascii())
+    reader.rename_columns(column_name)
     if sheet.columns.first_where(column => not reader.names.has(column)) is some(missing) {
       fail Mistake { sheet, message: "there's no column named {missing}" }
     }

@@ -29,8 +29,9 @@ test "emergency instruments are required on top of the routine ones" {
 }
 
 test "a spreadsheet's export is read, whatever its case, spacing and order of columns" {
-  trays = "\u{feff}Quantity, Tray ,Instrument,Note\r\n1,Major,saw,\r\n,,,\r\n 3 ,MAJOR, Clamp,x\r\n"
-    + "1,major,clamp,\r\n0,Unpacked,Saw,\r\n"
+  trays =
+    "\u{feff}Quantity, Tray\u{a0},Instrument,Note\r\n1,Major,saw,\r\n,,,\r\n 3 ,MAJOR, Clamp,x\r\n"
+      + "1,major,clamp,\r\n0,Unpacked,Saw,\r\n"
   hospital = read_hospital(Sheets { ..sample(), trays })
   expect hospital == read_hospital(sample())
   expect hospital.weight(hospital.trays[0].contents) == 1060

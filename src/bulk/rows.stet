@@ -1,6 +1,7 @@
 // Splits some whole lines of a CSV file into cells. Lines with no quotes are split by SIMD.
 import csv
 import masks
+import ../input { column_name }
 
 // The quick reader has met something that it leaves to the plain one, which is usually a mistake.
 pub data Unusual {}
@@ -13,7 +14,7 @@ pub type Heading { size: Size, positions: [Size?; 4] }
 
 pub fn Heading.of(line: Str, required: [Text], optional: [Text]) -> Heading {
   var reader = csv.named_reader(line, ',') catch _ { fail Unusual {} }
-  reader.rename_columns(name => name.trim().lower_ascii()) catch _ { fail Unusual {} }
+  reader.rename_columns(column_name) catch _ { fail Unusual {} }
   if not required.all(name => reader.names.has(name)) { fail Unusual {} }
 
   var positions: [Size?; 4] = [none; 4]
