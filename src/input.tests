@@ -46,6 +46,11 @@ test "the emergency column may be left out, and no other" {
   }) fails Mistake { sheet: :trays, message: "there's no column named tray" }
 }
 
+test "two columns that aren't read may have the same heading" {
+  trays = "tray,Description,instrument,Description,quantity\nMajor,a,Saw,b,1\nMajor,a,Clamp,c,4\n"
+  expect read_hospital(Sheets { ..sample(), trays }) == read_hospital(sample())
+}
+
 test "a name that's unknown, repeated, blank or unprintable is refused" {
   expect complaint(:trays, "Major,Sow,1") == `trays: line 4: "Sow" isn't in instruments.csv`
   expect complaint(:needs, "Hernia,Sow,0,") == `needs: line 4: "Sow" isn't in instruments.csv`
