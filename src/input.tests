@@ -1,3 +1,5 @@
+import random
+
 fn sample() -> Sheets {
   Sheets {
     instruments: "instrument,grams\nClamp,40\nSaw,900\n",
@@ -49,6 +51,52 @@ test "the emergency column may be left out, and no other" {
 test "two columns that aren't read may have the same heading" {
   trays = "tray,Description,instrument,Description,quantity\nMajor,a,Saw,b,1\nMajor,a,Clamp,c,4\n"
   expect read_hospital(Sheets { ..sample(), trays }) == read_hospital(sample())
+}
+
+// Puts a column at some place in a sheet that has no quotes.
+fn with_column(edit rng: random.Rng, sheet: Str, heading: Str) -> Text {
+  var text = ""
+  at = rng.below(sheet.lines()[0].count(",") + 2)
+  for nth, line in sheet.lines() {
+    var cells = line.split(',').map(cell => Text(cell))
+    cells.insert(at, if nth == 0 { Text(heading) } else { "{rng.below(9)}" })
+    text += cells.join(",") + "\n"
+  }
+
+  text
+}
+
+fn with_other_columns(edit rng: random.Rng, sheet: Str) -> Text {
+  // Some of these are read in another sheet.
+  headings: List<Text> = ["", " ", "Note", "note ", "grams", "tray", "per_year", "emergency"]
+  others = headings.filter(heading => heading.is_blank() or not sheet.contains(heading))
+  var text = Text(sheet)
+  for _ in 0..rng.below(4) {
+    text = with_column(edit rng, text, others[rng.below(others.size)])
+  }
+
+  text
+}
+
+test "other columns change nothing, whatever they're called and wherever they are" (seed: Int) {
+  var rng = random.new(seed)
+  sheets = Sheets {
+    instruments: with_other_columns(edit rng, sample().instruments),
+    trays: with_other_columns(edit rng, sample().trays),
+    procedures: with_other_columns(edit rng, sample().procedures),
+    needs: with_other_columns(edit rng, sample().needs),
+  }
+
+  expect read_hospital(sheets) == read_hospital(sample())
+}
+
+test "a column that's read is refused if it comes twice" (seed: Int) {
+  var rng = random.new(seed)
+  needs = with_column(edit rng, sample().needs, each("quantity", " Procedure", "EMERGENCY"))
+  expect read_hospital(Sheets { ..sample(), needs }) fails Mistake {
+    sheet: :needs,
+    message: "two columns have the same name, on line 1",
+  }
 }
 
 test "a name that's unknown, repeated, blank or unprintable is refused" {
