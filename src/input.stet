@@ -4,11 +4,11 @@ import unicode
 import ./hospital { Entry, Hospital, Instrument, Procedure, Tray }
 import ./kit { Kit, Line, Pieces, max_pieces }
 
-pub table Sheet | columns: List<Text> {
-  instruments   | ["instrument", "grams"]
-  trays         | ["tray", "instrument", "quantity"]
-  procedures    | ["procedure", "per_year"]
-  needs         | ["procedure", "instrument", "quantity"]
+pub table Sheet | columns: List<Text>                     | optional_columns: List<Text> {
+  instruments   | ["instrument", "grams"]                 | []
+  trays         | ["tray", "instrument", "quantity"]      | []
+  procedures    | ["procedure", "per_year"]               | []
+  needs         | ["procedure", "instrument", "quantity"] | ["emergency"]
 }
 
 pub fn Sheet.file_name(self) -> Text { "{@name}.csv" }
@@ -98,19 +98,29 @@ fn Names.find(self, row: Row) -> Size {
     else fail row.mistake("\"{name}\" isn't in {@sheet.file_name()}")
 }
 
-type Row { sheet: Sheet, reader: read csv.Reader }
+type Row { sheet: Sheet, columns: [Text], reader: read csv.Reader }
 
+// A `csv.named_reader` would refuse a repeated heading, even of columns that aren't read.
 fn each_row(sheet: Sheet, text: Str, visit: fn(Row) fails Mistake) {
   {
-    var reader = csv.named_reader(text, ',')
-    reader.rename_columns(column_name)
-    if sheet.columns.first_where(column => not reader.names.has(column)) is some(missing) {
+    var reader = csv.reader(text, ',')
+    columns = if reader.next() { reader.row.map(column_name) } else { List<Text>() }
+    wanted = sheet.columns + sheet.optional_columns
+    if wanted.any(column => columns.count(other => other == column) > 1) {
+      fail csv.ParseError { line: reader.line, kind: :duplicate_column }
+    }
+
+    if sheet.columns.first_where(column => not columns.has(column)) is some(missing) {
       fail Mistake { sheet, message: "there's no column named {missing}" }
     }
 
     while reader.next() {
+      if reader.row.size != columns.size {
+        fail csv.ParseError { line: reader.line, kind: :wrong_cell_count }
+      }
+
       // A spreadsheet saves an empty row as a line of commas.
-      if not reader.row.all(cell => cell.is_blank()) { visit(Row { sheet, reader }) }
+      if not reader.row.all(cell => cell.is_blank()) { visit(Row { sheet, columns, reader }) }
     }
   } catch csv.ParseError(error) {
     fail Mistake { sheet, message: "{error}" }
@@ -122,7 +132,9 @@ fn Row.mistake(self, message: Str) -> Mistake {
 }
 
 // Only the emergency column can be missing, and then it's blank.
-fn Row.cell(self, column: Str) -> Str { unicode.trim(@reader.get(column) else "") }
+fn Row.cell(self, column: Str) -> Str {
+  if @columns.find(column) is some(at) { unicode.trim(@reader.row[at]) } else { "" }
+}
 
 fn Row.name(self, column: Str) -> Text {
   name = @cell(column)

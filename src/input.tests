@@ -120,9 +120,9 @@ test "a number that's out of range is refused" {
   expect complaint(:needs, "Hernia,Saw,65533,yes") == `needs: "Hernia" has over 65,535 instruments`
 }
 
-test "an unclear emergency mark, a short row and a missing requirement list are refused" {
+test "an unclear emergency mark, a short or long row and a missing requirement list are refused" {
   expect complaint(:needs, "Hernia,Saw,1,2") == "needs: line 4: emergency must be yes, no or blank"
-  expect complaint(:trays, "Major,Saw")
+  expect complaint(:trays, each("Major,Saw", "Major,Saw,1,2"))
     == "trays: a row has a different number of cells than the header, on line 4"
   expect complaint(:procedures, "Hip,3") == `needs: "Hip" requires nothing`
 }

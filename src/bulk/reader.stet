@@ -50,7 +50,7 @@ fn read_declared(folder: Path, sheet: Sheet, piece_size: Size) -> Declared {
   fold_pieces(
     sheet.path_in(folder),
     sheet.columns,
-    [],
+    sheet.optional_columns,
     piece_size,
     Declared { names: Names.new() },
     (heading, text) => {
@@ -83,11 +83,10 @@ fn read_lists(
   take names: Names,
 ) -> Lists {
   none_yet = List.filled_by(names.list.size, _ => List<Entry>())
-  optional: List<Text> = if sheet is :needs { ["emergency"] } else { [] }
   fold_pieces(
     sheet.path_in(folder),
     sheet.columns,
-    optional,
+    sheet.optional_columns,
     piece_size,
     Lists { names, entries: none_yet },
     (heading, text) => Piece.of(heading, text, instruments),
