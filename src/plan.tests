@@ -114,6 +114,12 @@ test "of two overweight trays, the one with no other spare piece gives up the sh
   expect plan.revised.trays.has(kit_of([5, 9])) and plan.revised.trays.has(kit_of([11, 0, 9]))
 }
 
+test "an overweight tray that only saves by going is retired before others come to rely on it" {
+  hospital = hospital_of([[5, 2, 3], [5, 1, 2], [3, 3, 6]], [(1, [7, 4, 8]), (27, [12, 5, 11])])
+  policy = Policy { max_grams: 1087, clean: 0, open: 4, wrap: 0.60, upkeep: 80 }
+  expect Plan.of(hospital, policy).revised.trays[2].is_empty()
+}
+
 // Every kit that has no more of each instrument than this.
 fn parts_of(quantities: [Int]) -> List<List<Int>> {
   last = quantities.last() else return [[]]
