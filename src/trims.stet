@@ -1,5 +1,5 @@
 // Repacks each tray for those who open it.
-import ./draft { Action, Change, Draft }
+import ./draft { Change, Draft }
 import ./hospital { TrayId }
 import ./kit { Kit }
 import ./repack { Packer, Trimming }
@@ -65,14 +65,14 @@ pub fn Trimmer.trim(edit self, edit draft: Draft, edit wants: [Wants], trimming:
   }
 }
 
-// Gives each of these trays in turn its cheapest contents within the weight limit, if that saves
-// anything.
+// Gives each of these overweight trays in turn its cheapest contents within the limit. If that
+// saves nothing, retiring the tray still may, since its opening and upkeep go too.
 pub fn lighten(edit draft: Draft, trays: [TrayId]) {
   var packer = Packer.new(draft), wants = List.filled(draft.shelf.trays.size, Wants.new())
   for tray in trays {
     wants[tray].refresh(draft, tray)
     contents = packer.repack(draft, wants, [tray], :costly)
-    action: Action = if contents.is_empty() { :retire(tray) } else { :trim(tray) }
-    draft.accept(Change { action, contents })
+    is_trimmed = not contents.is_empty() and draft.accept(Change { action: :trim(tray), contents })
+    if not is_trimmed { draft.accept(Change { action: :retire(tray) }) }
   }
 }
