@@ -43,8 +43,9 @@ sum of the four prices below, which are in any one currency. Their defaults are 
 | `--upkeep` | 300.00 | Keeping one kind of tray for a year |
 | `--max-grams` | 10000 | The most that a tray's instruments may weigh. Subtract the container yourself |
 
-The exit code is 0 for a plan, 1 if a tray is overweight and no way was found to mend it at a saving,
-2 for a mistake in the files or options, and 3 if the plan couldn't be written.
+The exit code is 0 for a plan, 1 if a tray is overweight and no way was found to mend it at a
+saving, 2 for a mistake in the files or options, and 3 if the plan couldn't be written. A closed
+pipe, as with `| head`, gives 141.
 
 ## How it works
 src/grid.stet compares one quantity vector with all trays, or with all procedures, up to 64 at a
@@ -67,7 +68,9 @@ grow faster than its size does.
 | 2,000 | 8,000 | 0.2 s, 40 MB | 0.2 s, 45 MB |
 | 8,000 | 32,000 | 1.8 s, 155 MB | 4.1 s, 160 MB |
 
-With both `--clean 0` and `--open 0`, every tray ties, and the smaller group takes 10 s.
+It's far slower if opening a tray or cleaning costs little, since many more sets of trays come
+close. The two groups take 5 s and 90 s with `--open 0`, 1 s and 15 s with `--clean 0`, and 11 s and
+135 s with both. The larger takes 47 s with `--open 1`.
 
 ## What's proved, and what isn't
 The proofs compare the code with src/model.stet, which lays the instruments out and counts them.
@@ -112,9 +115,9 @@ finish: that the program never crashes, and always ends, is only tested.
   choice of trays is compared with trying every set. The search's other SIMD code, including the
   grid's excerpts, only proposes, so a slip there could cost savings or skew the estimate for today,
   but can't break a rule above.
-- That there's a plan if one tray is overweight and some trim mends it at a saving. This is compared
-  with trying every trim, for instruments of equal weight. With unequal weights, or several
-  overweight trays, a way to mend them is sometimes missed.
+- That there's a plan if one tray is overweight, and trimming or emptying it would mend it at a
+  saving. This is compared with trying every trim, for instruments of equal weight. With unequal
+  weights, or several overweight trays, a way to mend them is sometimes missed.
 - The search takes the same steps as the plain one, and five large plans are byte for byte as they
   were before it was tuned.
 - Printing the plan, with its lists of yearly packs and of today's counts. test/audit.py checks it
