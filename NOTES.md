@@ -1,27 +1,12 @@
 # Notes
 
 ## Open questions about the spec
-- **What if one of today's trays is over the weight limit, and making it lighter costs more?** "No
-  tray exceeds the limit" and "only changes that lower the cost" can't both hold then. The command
-  breaks neither: it names the trays, prints no plan and exits with 1. So one such tray holds up the
-  whole plan, even if mending it costs nothing, as with a tray that nobody opens and `--upkeep 0`.
-  The alternative is to let the weight limit win, and show what the mending costs.
-- **Which trays does a procedure open today?** The spec's inputs don't say. Savings are measured
-  against the cheapest set found of today's trays that supplies all that those trays can, with only
-  the rest wrapped separately. That overstates them if staff already wrap an odd instrument rather
-  than open a large tray for it. The alternative is a fifth file that says what's opened today.
-- **Should trays be declared, as instruments and procedures are?** They aren't, so a misspelled name
-  in trays.csv makes a second tray, with no warning. A 16 kg tray can then pass as two of 8 kg.
 - **May a cell have a line break?** Here it may, in a column that isn't read, as CSV allows. So in a
   file that's typed by hand, two stray quotes (such as ditto marks) turn the rows between them into
   one note, and what those rows require is left out with no warning. Refusing such cells would stop
   that, but would refuse a spreadsheet's notes of several lines too.
 - **Should a procedure with 0 cases a year get a better choice of trays?** No change to it lowers
   the cost, so it may be left opening a tray that no longer has anything that it needs.
-- **May an emergency instrument be wrapped separately?** Here it may. It's required on top of the
-  routine number, is priced as opened and cleaned at every case, and never counts as surplus.
-- **What makes up the yearly cost?** The spec gives no prices. Here it's cleaning, opening trays,
-  wrapping and the upkeep of each kind of tray, and each price is an option.
 
 ## Rules that must always hold
 1. Every procedure gets at least the required number of every instrument, emergency ones included.
@@ -33,6 +18,14 @@
 6. A mistake in my files stops the run. No row is guessed at or left out.
 
 ## Other rules
+- A tray that can't be brought under the weight limit at a saving stops the run with 1, and no plan
+  is printed. That's so even if mending it would cost nothing.
+- Savings are measured against README.md's estimate of today, which opens a whole tray for one
+  instrument even if staff really wrap it.
+- An emergency instrument may be wrapped separately. It's priced as opened and cleaned at every
+  case, and never counts as surplus.
+- The yearly cost is made up of just the four prices in README.md, which has their defaults.
+- Trays aren't declared. Every name in trays.csv is a tray.
 - Names match whatever their case and the spaces around them, and are printed as first written. A
   name with a control character is refused.
 - Headings match in the same way. A column that's read can't come twice. One that's misspelled is

@@ -32,6 +32,9 @@ The folder has four CSV files, as demo/ does. Other columns are ignored.
 | procedures.csv | `procedure`, `per_year` |
 | needs.csv | `procedure`, `instrument`, `quantity`, and optionally `emergency` (yes, no or blank) |
 
+Check the spelling in trays.csv. Trays aren't declared, so a misspelled name makes a second tray,
+whose weight is checked separately: a 16 kg tray could pass as two of 8 kg.
+
 Numbers are whole. A tray or a procedure can have up to 65,535 instruments. The yearly cost is the
 sum of the four prices below, which are in any one currency. Their defaults are only placeholders.
 
