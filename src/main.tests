@@ -126,6 +126,50 @@ test "emergency marks are read if their heading ends in a no-break space" with s
   })
 }
 
+test "two ditto marks are refused, and don't hide the row between them" with scenarios {
+  with_ward(() => {
+    write_file("ward/instruments.csv", "instrument,grams\nClamp,40\nSaw,300\nHook,20\n")
+    write_file("ward/procedures.csv", "procedure,per_year\nHip,200\n")
+    write_file(
+      "ward/needs.csv",
+      "procedure,instrument,quantity,emergency,note\n"
+        + "Hip,Clamp,6,no,Dr Lee\nHip,Hook,4,no,\"\nHip,Saw,1,yes,\"\n",
+    )
+
+    expect run_command("ward") == CommandResult {
+      exit_code: 2,
+      stderr: "trays: needs.csv: line 3: a cell has a line break; look for a stray quote\n",
+    }
+  })
+}
+
+test "a note of two lines is refused" with scenarios {
+  with_ward(() => {
+    write_file(
+      "ward/trays.csv",
+      "tray,instrument,quantity,note\r\nMajor,Clamp,8,\"check the\r\nhinges\"\r\nMajor,Saw,1,\r\n",
+    )
+
+    expect run_command("ward") == CommandResult {
+      exit_code: 2,
+      stderr: "trays: trays.csv: line 2: a cell has a line break; look for a stray quote\n",
+    }
+  })
+}
+
+test "quoted notes on one line, doubled quotes and CRLF change nothing" with scenarios {
+  with_ward(() => {
+    write_file("ward/procedures.csv", "procedure,per_year\nHernia,100\nSternotomy,2\n")
+    write_file(
+      "ward/needs.csv",
+      "procedure,instrument,quantity,emergency,note\r\nHernia,Clamp,6,no,\"curved, 7\"\"\"\r\n"
+        + "Sternotomy,Clamp,6,no,\"\"\"\"\r\nSternotomy,Saw,1,yes,\"\"\"\"\r\n",
+    )
+
+    expect run_command("ward") == CommandResult { stdout: ward_plan + "\n" }
+  })
+}
+
 test "a price that's negative or finer than a cent is refused" with scenarios {
   with_ward(() => {
     expect run_command("ward --wrap {each("-1", "0.001", "1000001")}").exit_code == 2
