@@ -127,6 +127,27 @@ test "an unclear emergency mark, a short or long row and a missing requirement l
   expect complaint(:procedures, "Hip,3") == `needs: "Hip" requires nothing`
 }
 
+test "a line break is blamed on the row where it begins, whatever else it has made wrong" {
+  rows = each(
+    "Major,\"\nMajor,Saw,\"\n",                          // too few cells
+    "Major,Saw,\"\nMajor,Saw,1\n\"Hip, left\",Saw,1\n",  // text after the closing quote
+    "Major,\"\nMajor,\",7\"\n",                          // a quote in an unquoted cell
+    "Major,\"\nMajor,\",\"\n",                           // a third quote, which isn't closed
+    "\"\n\",,\n",                                        // nothing but spaces
+  )
+
+  expect complaint(:trays, "\n" + rows)
+    == "trays: line 5: a cell has a line break; look for a stray quote"
+}
+
+test "a quote that's never closed and a CR in an unquoted cell get the same advice" {
+  expect complaint(:trays, "Major,Saw,\"\nMajor,Saw,1\n")
+    == "trays: a quote isn't closed, on line 4; look for a stray quote"
+  expect complaint(:trays, "Major,S\raw,1\n")
+    == "trays: a CR isn't followed by an LF, on line 4 (a line has to end in LF or CRLF); "
+      + "look for a stray quote"
+}
+
 test "a damaged sheet is read or refused, and never crashes" (at: u8, byte: u8) {
   var needs = sample().needs.into_bytes()
   needs[Int(at) % needs.size] = byte

@@ -17,6 +17,21 @@ code=0
 test "$code" = 2
 grep -q "it's a pipe" err
 
+# Two ditto marks are found far into a file that's read in many pieces.
+mkdir ditto
+printf 'instrument,grams\nSaw,300\n' > ditto/instruments.csv
+printf 'tray,instrument,quantity\nMajor,Saw,1\n' > ditto/trays.csv
+printf 'procedure,per_year\nHip,200\n' > ditto/procedures.csv
+awk 'BEGIN {
+  print "procedure,instrument,quantity,note"
+  for (n = 2; n <= 60000; n++) print "Hip,Saw,1," (n == 50000 || n == 50001 ? "\"" : "")
+}' > ditto/needs.csv
+code=0
+"$PROGRAM" ditto > out 2> err || code=$?
+test "$code" = 2
+test ! -s out
+grep -q 'needs.csv: line 50000: .*stray quote' err
+
 # A plan that can't be written doesn't pass for a finished one.
 if [ -w /dev/full ]; then
   code=0

@@ -75,30 +75,35 @@ fn expect_rows(hospital: Hospital, trays: [Row], needs: [Row]) {
   }
 }
 
+// The four files, in the order of Sheet.all.
+fn files_of(edit rng: random.Rng, trays: [Row], needs: [Row]) -> List<Text> {
+  [
+    sheet(edit rng, "instrument,grams", declared("clamp", instrument_count)),
+    sheet(edit rng, "tray,instrument,quantity,emergency", trays.map(row => row.cells("tray"))),
+    sheet(edit rng, "procedure,per_year", declared("hip", owner_count)),
+    sheet(edit rng, "procedure,instrument,quantity,emergency", needs.map(row => row.cells("hip"))),
+  ]
+}
+
+fn plain_reading(files: [Text]) -> Hospital {
+  plain.read_hospital(plain.Sheets {
+    instruments: files[0],
+    trays: files[1],
+    procedures: files[2],
+    needs: files[3],
+  })
+}
+
+fn quick_reading(files: [Text], piece_size: Size) -> Hospital? {
+  for at, kind in plain.Sheet.all { Fs.files["ward/{kind.file_name()}"] = copy files[at].bytes }
+  quick.read_hospital("ward", piece_size)
+}
+
 fn expect_read_back(edit rng: random.Rng, row_count: Int, piece_size: Size) {
   (trays, needs) = (random_rows(edit rng, row_count), random_rows(edit rng, row_count))
-  sheets = plain.Sheets {
-    instruments: sheet(edit rng, "instrument,grams", declared("clamp", instrument_count)),
-    trays: sheet(
-      edit rng,
-      "tray,instrument,quantity,emergency",
-      trays.map(row => row.cells("tray")),
-    ),
-    procedures: sheet(edit rng, "procedure,per_year", declared("hip", owner_count)),
-    needs: sheet(
-      edit rng,
-      "procedure,instrument,quantity,emergency",
-      needs.map(row => row.cells("hip")),
-    ),
-  }
-
-  expect_rows(plain.read_hospital(sheets), trays, needs)
-
-  Fs.files["ward/instruments.csv"] = copy sheets.instruments.bytes
-  Fs.files["ward/trays.csv"] = copy sheets.trays.bytes
-  Fs.files["ward/procedures.csv"] = copy sheets.procedures.bytes
-  Fs.files["ward/needs.csv"] = copy sheets.needs.bytes
-  hospital = quick.read_hospital("ward", piece_size) else panic("the quick reader gave up")
+  files = files_of(edit rng, trays, needs)
+  expect_rows(plain_reading(files), trays, needs)
+  hospital = quick_reading(files, piece_size) else panic("the quick reader gave up")
   expect_rows(hospital, trays, needs)
 }
 
@@ -110,4 +115,65 @@ test "every row of a short file is counted once, wherever it's cut" (seed: Int) 
 test "every row is counted once in a file that's far longer than a piece's overhang" (seed: Int) {
   var rng = random.new(seed)
   expect_read_back(edit rng, 400, 200 + rng.below(3000))
+}
+
+// Puts a column of notes at some place in the file. `notes` has one for each line.
+fn with_notes(edit rng: random.Rng, file: Str, notes: [Text]) -> Text {
+  var text = ""
+  at = rng.below(file.lines()[0].count(",") + 2)
+  for nth, line in file.lines() {
+    var cells = line.split(',').map(cell => Text(cell))
+    cells.insert(at, notes[nth])
+    text += cells.join(",") + if file.has('\r') { "\r\n" } else { "\n" }
+  }
+
+  text
+}
+
+test "whatever quotes are typed in notes, every row is counted or the file is refused" (seed: Int) {
+  var rng = random.new(seed)
+  (trays, needs) = (random_rows(edit rng, rng.below(20)), random_rows(edit rng, rng.below(20)))
+  var files = files_of(edit rng, trays, needs)
+  typed: List<Text> = ["\"", "\"", "\"as above", "7\"", "\"\"", "\"curved, 7\"\"\""]
+  edit file = files[rng.below(4)]
+  var notes = List.filled(file.lines().size, Text("note"))
+  for _ in 0..=rng.below(4) { notes[rng.below(notes.size)] = typed[rng.below(typed.size)] }
+  file = with_notes(edit rng, file, notes)
+
+  if quick_reading(files, 1 + rng.below(2000)) is some(hospital) {
+    expect_rows(hospital, trays, needs)
+  }
+
+  expect_rows(plain_reading(files) catch _ { return }, trays, needs)
+}
+
+test "a line break in any cell of any file is refused, at the line where its row begins" (
+  seed: Int,
+) {
+  var rng = random.new(seed)
+  (trays, needs) = (random_rows(edit rng, rng.below(20)), random_rows(edit rng, rng.below(20)))
+  var files = files_of(edit rng, trays, needs)
+  which = rng.below(4)
+  var lines = with_notes(edit rng, files[which], List.filled(99, Text("")))
+    .split('\n')
+    .map(line => Text(line))
+
+  // It may be in the heading, in a blank row, or at the edge of a cell, where spaces are trimmed.
+  row = if rng.chance(0.2) { 0 } else { rng.below(lines.size - 1) }
+  var cells = lines[row].trim_suffix("\r").split(',').map(cell => cell.replace("\"", ""))
+  breaks: List<Text> = ["\n", "\r", "\r\n"]
+  edit cell = cells[rng.below(cells.size)]
+  cell.insert(rng.below(cell.size + 1), breaks[rng.below(3)])
+  cell = "\"{cell}\""
+  lines[row] = cells.join(",")
+  files[which] = lines.join("\n")
+
+  expect quick_reading(files, 1 + rng.below(2000)) is none
+  _ = plain_reading(files) catch mistake {
+    expect mistake.sheet == plain.Sheet.all[which]
+    expect mistake.message == "line {row + 1}: a cell has a line break; look for a stray quote"
+    return
+  }
+
+  panic("the file was read")
 }
