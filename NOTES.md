@@ -1,10 +1,6 @@
 # Notes
 
 ## Open questions about the spec
-- **May a cell have a line break?** Here it may, in a column that isn't read, as CSV allows. So in a
-  file that's typed by hand, two stray quotes (such as ditto marks) turn the rows between them into
-  one note, and what those rows require is left out with no warning. Refusing such cells would stop
-  that, but would refuse a spreadsheet's notes of several lines too.
 - **Should a procedure with 0 cases a year get a better choice of trays?** No change to it lowers
   the cost, so it may be left opening a tray that no longer has anything that it needs.
 
@@ -15,7 +11,8 @@
 4. A change is accepted only if it lowers the total yearly cost.
 5. A revised tray holds only instruments from the trays that it was made from, and no more of each
    than they held.
-6. A mistake in my files stops the run. No row is guessed at or left out.
+6. A mistake in my files stops the run. No row is guessed at or left out, or lost inside another
+   row's cell.
 
 ## Other rules
 - A tray that can't be brought under the weight limit at a saving stops the run with 1, and no plan
@@ -30,6 +27,9 @@
   name with a control character is refused.
 - Headings match in the same way. A column that's read can't come twice. One that's misspelled is
   missing, so under "Emergency?" the rows are still required, but aren't marked.
+- A line feed or carriage return inside any cell is a mistake, even in a heading, a column that
+  isn't read or a row that's otherwise blank. The message gives the file and the line on which the
+  row begins, and says to look for a stray quote. So does that for a quote that's never closed.
 - The four files have to be UTF-8, and none may be a link to somewhere outside the folder.
 - Rows for the same instrument on one tray, or for one procedure, are added up. An instrument or a
   procedure that's declared twice is refused, and so is one that's used and never declared.

@@ -32,6 +32,9 @@ The folder has four CSV files, as demo/ does. Other columns are ignored.
 | procedures.csv | `procedure`, `per_year` |
 | needs.csv | `procedure`, `instrument`, `quantity`, and optionally `emergency` (yes, no or blank) |
 
+A note can't have several lines. A line break in any cell stops the run, since two stray quotes,
+such as ditto marks, look just the same and would hide the rows between them.
+
 Check the spelling in trays.csv. Trays aren't declared, so a misspelled name makes a second tray,
 whose weight is checked separately: a 16 kg tray could pass as two of 8 kg.
 
@@ -112,8 +115,8 @@ finish: that the program never crashes, and always ends, is only tested.
 
 **Only tested:**
 - The rest of reading the files: cells, numbers, names, which list a row belongs to, and that a
-  mistake stops the run. Both readers are compared with the rows that a test wrote, and with each
-  other on damaged files.
+  mistake stops the run, as a line break in a cell does. Both readers are compared with the rows
+  that a test wrote, with stray quotes among them too, and with each other on damaged files.
 - How good the proposals are, and that today's choice supplies all that today's trays can. The
   choice of trays is compared with trying every set. The search's other SIMD code, including the
   grid's excerpts, only proposes, so a slip there could cost savings or skew the estimate for today,

@@ -17,6 +17,10 @@ pub fn Sheet.path_in(self, folder: Path) -> Path { "{folder}/{@file_name()}" }
 // A heading matches whatever its case and the spaces around it.
 pub fn column_name(heading: Str) -> Text { unicode.trim(heading).lower_ascii() }
 
+// Two stray quotes, such as ditto marks, make one cell of all the rows between them. That can't be
+// told from a note of several lines, so neither reader lets a cell have a line break.
+pub fn has_line_break(cells: [Text]) -> Bool { cells.any(cell => cell.has('\n') or cell.has('\r')) }
+
 pub data Sheets { instruments: Text, trays: Text, procedures: Text, needs: Text }
 pub data Mistake { sheet: Sheet, message: Text }
 
@@ -104,7 +108,7 @@ type Row { sheet: Sheet, columns: [Text], reader: read csv.Reader }
 fn each_row(sheet: Sheet, text: Str, visit: fn(Row) fails Mistake) {
   {
     var reader = csv.reader(text, ',')
-    columns = if reader.next() { reader.row.map(column_name) } else { List<Text>() }
+    columns = if next_row(sheet, edit reader) { reader.row.map(column_name) } else { List<Text>() }
     wanted = sheet.columns + sheet.optional_columns
     if wanted.any(column => columns.count(other => other == column) > 1) {
       fail csv.ParseError { line: reader.line, kind: :duplicate_column }
@@ -114,7 +118,7 @@ fn each_row(sheet: Sheet, text: Str, visit: fn(Row) fails Mistake) {
       fail Mistake { sheet, message: "there's no column named {missing}" }
     }
 
-    while reader.next() {
+    while next_row(sheet, edit reader) {
       if reader.row.size != columns.size {
         fail csv.ParseError { line: reader.line, kind: :wrong_cell_count }
       }
@@ -125,6 +129,27 @@ fn each_row(sheet: Sheet, text: Str, visit: fn(Row) fails Mistake) {
   } catch csv.ParseError(error) {
     fail Mistake { sheet, message: "{error}" }
   }
+}
+
+fn next_row(sheet: Sheet, edit reader: csv.Reader) -> Bool {
+  has_row = reader.next() catch error {
+    // An error on a later line than the row's first means that a cell has run on to it.
+    if error.line > reader.line { fail line_break(sheet, reader.line) }
+    if error.kind is :unclosed_quote | :bare_cr {
+      fail Mistake { sheet, message: "{error}; {stray_quote_advice}" }
+    }
+
+    fail error
+  }
+
+  if has_row and has_line_break(reader.row) { fail line_break(sheet, reader.line) }
+  has_row
+}
+
+const stray_quote_advice = "look for a stray quote"
+
+fn line_break(sheet: Sheet, line: Size) -> Mistake {
+  Mistake { sheet, message: "line {line}: a cell has a line break; {stray_quote_advice}" }
 }
 
 fn Row.mistake(self, message: Str) -> Mistake {
@@ -140,8 +165,8 @@ fn Row.name(self, column: Str) -> Text {
   name = @cell(column)
   if name.is_empty() { fail @mistake("the {column} has no name") }
 
-  // A line break in a name could pass for a line of a packing list.
-  if name.chars.any(char => char.is_unsafe_to_print() or char is '\n' | '\t') {
+  // A control character in a name could garble a packing list.
+  if name.chars.any(char => char.is_unsafe_to_print() or char == '\t') {
     fail @mistake("the {column}'s name has a control character")
   }
 

@@ -106,8 +106,10 @@ test "a name that's unknown, repeated, blank or unprintable is refused" {
   expect complaint(:instruments, "saw,1") == `instruments: line 4: "saw" is listed twice`
   expect complaint(:procedures, "Hernia,1") == `procedures: line 3: "Hernia" is listed twice`
   expect complaint(:trays, " ,Saw,1") == "trays: line 4: the tray has no name"
-  expect complaint(:trays, "\"a{each("\n", "\r", "\t", "\u{1b}")}b\",Saw,1")
+  expect complaint(:trays, "\"a{each("\t", "\u{1b}")}b\",Saw,1")
     == "trays: line 4: the tray's name has a control character"
+  expect complaint(:trays, "\"a{each("\n", "\r")}b\",Saw,1")
+    == "trays: line 4: a cell has a line break; look for a stray quote"
 }
 
 test "a number that's out of range is refused" {
@@ -146,6 +148,11 @@ test "a quote that's never closed and a CR in an unquoted cell get the same advi
   expect complaint(:trays, "Major,S\raw,1\n")
     == "trays: a CR isn't followed by an LF, on line 4 (a line has to end in LF or CRLF); "
       + "look for a stray quote"
+}
+
+test "a misplaced quote that takes in no line break is explained by the CSV library" {
+  expect complaint(:trays, "\n7\" tray,Saw,1\n")
+    .starts_with("trays: an unquoted cell contains a quote, on line 5 (put the whole cell")
 }
 
 test "a damaged sheet is read or refused, and never crashes" (at: u8, byte: u8) {

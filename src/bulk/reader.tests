@@ -86,11 +86,10 @@ test "each kind of mistake is left to the plain reader" {
   expect plain_reading(files) is none and quick_reading(files, 50) is none
 }
 
-test "a line break inside a cell is read, unless a piece ends there" {
+test "a line break inside a cell is refused, whether or not a piece ends there" {
   var files = sample()
   files[1] += "Major,Saw,1,\"see\nMajor,Saw,1,note\"\n"
-  expect quick_reading(files, 4096) == plain_reading(files) and plain_reading(files) is not none
-  expect quick_reading(files, 1) is none
+  expect plain_reading(files) is none and quick_reading(files, each(1, 4096)) is none
 }
 
 test "a line that runs past its piece's overhang is left to the plain reader, not cut short" {

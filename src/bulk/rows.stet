@@ -1,7 +1,7 @@
 // Splits some whole lines of a CSV file into cells. Lines with no quotes are split by SIMD.
 import csv
 import masks
-import ../input { column_name }
+import ../input { column_name, has_line_break }
 
 // The quick reader has met something that it leaves to the plain one, which is usually a mistake.
 pub data Unusual {}
@@ -14,6 +14,7 @@ pub type Heading { size: Size, positions: [Size?; 4] }
 
 pub fn Heading.of(line: Str, required: [Text], optional: [Text]) -> Heading {
   var reader = csv.named_reader(line, ',') catch _ { fail Unusual {} }
+  if has_line_break(reader.names) { fail Unusual {} }
   reader.rename_columns(column_name) catch _ { fail Unusual {} }
   if not required.all(name => reader.names.has(name)) { fail Unusual {} }
 
@@ -46,7 +47,7 @@ pub inline fn Heading.each_row(self, text: Str, visit: fn(Cells) fails Unusual) 
     if text.starts_with("\u{feff}") { fail Unusual {} }
     var reader = csv.reader(text, ',')
     while (reader.next() catch _ { fail Unusual {} }) {
-      if reader.row.size != @size { fail Unusual {} }
+      if reader.row.size != @size or has_line_break(reader.row) { fail Unusual {} }
       if reader.row.all(each => each.is_blank()) { continue }
       visit(@wanted(at => reader.row[at][..]))
     }
