@@ -94,6 +94,50 @@ const ward_plan = """
     today      2 surplus, from Major
   """
 
+fn pick_list(plan: Str, procedure: Str) -> Str {
+  plan.split_text("\n\n").first_where(part => part.starts_with(procedure)) else panic("it's listed")
+}
+
+test "a procedure that's never done doesn't open a tray that has lost its saw" with scenarios {
+  with_ward(() => {
+    write_file("ward/procedures.csv", "procedure,per_year\nHernia,100\nAmputation,0\n")
+    write_file(
+      "ward/needs.csv",
+      "procedure,instrument,quantity\nHernia,Clamp,6\nAmputation,Saw,1\n",
+    )
+    plan = run_command("ward").stdout
+    expect pick_list(plan, "Amputation")
+      == "Amputation: 0 a year\n  wrapped    1 x Saw\n"
+        + "  surplus    0 a case\n  today      8 surplus, from Major\n"
+    expect plan.contains("Saved a year\nTrims      1        150.00\n\n")
+  })
+}
+
+test "a procedure that's never done moves to the tray that now suits it" with scenarios {
+  with_ward(() => {
+    write_file("ward/instruments.csv", "instrument,grams\nClamp,40\nSaw,300\nHook,20\n")
+    write_file(
+      "ward/trays.csv",
+      "tray,instrument,quantity\nMajor,Clamp,8\nMajor,Saw,6\nBone,Saw,6\nBone,Hook,4\n",
+    )
+
+    write_file("ward/procedures.csv", "procedure,per_year\nHip,200\nKnee,200\nRevision,0\n")
+    write_file(
+      "ward/needs.csv",
+      "procedure,instrument,quantity\nHip,Clamp,6\nKnee,Saw,6\nKnee,Hook,4\n"
+        + "Revision,Saw,6\nRevision,Clamp,1\n",
+    )
+
+    plan = run_command("ward").stdout
+    expect pick_list(plan, "Revision")
+      == "Revision: 0 a year\n  open       Bone\n  wrapped    1 x Clamp\n"
+        + "  surplus    4 a case\n  today      7 surplus, from Major\n"
+    expect plan.contains("Packs a year  Today  Instrument\n           0      0  Clamp\n\n")
+    expect plan.contains("Saved a year\nTrims      2        800.00\n\n")
+    expect plan.contains("Yearly cost                 5,400.00  4,600.00  800.00\n")
+  })
+}
+
 test "an overweight tray that can't be mended at a saving stops the plan" with scenarios {
   with_ward(() => {
     write_file("ward/trays.csv", "tray,instrument,quantity\nMajor,Clamp,6\n")
