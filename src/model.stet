@@ -93,6 +93,13 @@ pub spec fn can_open(trays: [Kit], opened: [TrayId]) -> Bool {
   are_different(opened, trays.size) and every tray in opened { trays[tray].pieces > 0 }
 }
 
+// Each of the opened trays has something that's required.
+pub spec fn are_useful(needs: Kit, trays: [Kit], opened: [TrayId]) -> Bool {
+  every tray in opened {
+    any line in needs.lines { count_in(lines_on(trays, tray), line.instrument) > 0 }
+  }
+}
+
 pub spec fn kept_of(trays: [Kit], listed: [TrayId]) -> [TrayId] {
   listed.filter(tray => pieces_in(lines_on(trays, tray)) > 0)
 }

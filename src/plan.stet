@@ -1,7 +1,7 @@
 // Runs the search, and tallies its answer again before anyone sees it.
 import ./draft { Draft, Step }
 import ./hospital { Hospital, TrayId }
-import ./model { can_open, is_made_from, yearly_cost }
+import ./model { are_useful, can_open, is_made_from, yearly_cost }
 import ./policy { Policy, YearlyCents }
 import ./search
 import ./tally { Tally, cost_is_yearly_cost, is_exact, is_supplied }
@@ -35,6 +35,14 @@ spec fn cost_of(hospital: Hospital, policy: Policy, tally: Tally) -> Int {
 pub fn Plan.of(hospital: Hospital, policy: Policy) -> Plan {
   claim if succeeds {
     serves_all(hospital, result.today) and serves_all(hospital, result.revised)
+  }
+
+  // A procedure with no cases in a year opens no tray that has nothing it needs.
+  claim if succeeds {
+    every id, procedure in hospital.procedures {
+      procedure.per_year > 0
+        or are_useful(procedure.needs, result.revised.trays, result.revised.picks[id].trays)
+    }
   }
 
   claim if succeeds { result.today.trays == hospital.contents() }

@@ -92,6 +92,41 @@ test "a procedure that's never done is still supplied, even from no tray" {
   expect plan.revised.picks[1].wrapped == kit_of([0, 9, 1]).lines
 }
 
+// What one case costs with these trays opened, and the rest wrapped.
+fn cost_of_case(policy: Policy, needs: Kit, opened: [Kit]) -> Int {
+  var table = opened.flat_map(tray => laid_out(tray))
+  var cost = policy.open * opened.size + policy.clean * table.size
+  for piece in laid_out(needs) {
+    if table.find(piece) is some(at) {
+      _ = table.remove(at)
+    } else {
+      cost += policy.clean + policy.wrap
+    }
+  }
+
+  cost.units
+}
+
+test "a procedure that's never done gets the cheapest of all lists, with no useless tray" (
+  seed: Int,
+) {
+  var rng = random.new(seed)
+  hospital = random_hospital(edit rng)
+  var policy = Policy { ..random_policy(edit rng), max_grams: 10_000 }
+  if rng.chance(0.3) { (policy.open, policy.clean) = (0, 0) }
+  revised = Plan.of(hospital, policy).revised
+
+  var sets: List<List<Kit>> = [[]]
+  for tray in revised.trays { sets.append(sets.map(set => set + [tray])) }
+  for id, procedure in hospital.procedures {
+    if procedure.per_year > 0 { continue }
+    (needs, chosen) = (procedure.needs, revised.picks[id].trays.map(at => copy revised.trays[at]))
+    expect chosen.all(tray => laid_out(tray).any(piece => laid_out(needs).has(piece)))
+    expect cost_of_case(policy, needs, chosen)
+      == sets.map(set => cost_of_case(policy, needs, set)).min()
+  }
+}
+
 test "an overweight tray is lightened if that saves money, and reported if it doesn't" {
   policy = Policy { max_grams: 2000 }
   expect Plan.of(hospital_of([[21, 9]], [(100, [21])]), policy).revised.trays == [kit_of([20])]

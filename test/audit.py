@@ -92,6 +92,7 @@ def run_and_audit(folder, chosen={}, must_save=True):
         opens = re.findall(r"^  open +(.*)", block, flags=re.M)
         loose = Counter({each: int(n) for n, each in re.findall(r"wrapped +(\d+) x (.*)", block)})
         assert f"surplus    {revised.add(cases, needs[name], opens, loose)} a case" in block, name
+        assert cases or all(trays[tray] & needs[name] for tray in opens), name
         marked = re.findall(r"^  emergency +(\d+) x (.*) \(included\)", block, flags=re.M)
         assert {each: int(n) for n, each in marked} == +emergency[name], name
 
