@@ -1,8 +1,7 @@
 # Notes
 
 ## Open questions about the spec
-- **Should a procedure with 0 cases a year get a better choice of trays?** No change to it lowers
-  the cost, so it may be left opening a tray that no longer has anything that it needs.
+None.
 
 ## Rules that must always hold
 1. Every procedure gets at least the required number of every instrument, emergency ones included.
@@ -13,6 +12,8 @@
    than they held.
 6. A mistake in my files stops the run. No row is guessed at or left out, or lost inside another
    row's cell.
+7. A procedure with 0 cases a year gets all that it requires, and opens no tray that has nothing it
+   needs, even when opening and cleaning are free.
 
 ## Other rules
 - A tray that can't be brought under the weight limit at a saving stops the run with 1, and no plan
@@ -35,8 +36,10 @@
   procedure that's declared twice is refused, and so is one that's used and never declared.
 - A quantity may be 0. A tray with only such rows doesn't exist.
 - A procedure that requires nothing is refused, since its list has probably been left out.
-- A procedure with 0 cases a year is still supplied. It adds no cost, so what only it needs is
-  usually wrapped.
+- A procedure with 0 cases a year adds no cost, so it has no say in the trays. It gets the cheapest
+  choice found for a single case among the final ones, which may be no tray. It doesn't open a tray
+  that it's no dearer without. This choice isn't an accepted change, and isn't counted as one.
+- What only such a procedure has wrapped is listed under WRAPPED SEPARATELY, with 0 packs a year.
 - A procedure opens at most one of each kind of tray. Whatever its trays lack is wrapped, one
   instrument to a pack.
 - A piece that costs the same on its tray as wrapped stays on the tray.

@@ -59,6 +59,8 @@ time by SIMD. With that, src/search.stet proposes new choices of trays, trims, m
 retirements until src/draft.stet accepts no more. Every pair of trays is scored, and each tray's 8
 best mergers are packed and compared with every procedure. This is a local search, so a cheaper plan
 may exist. If it leaves some trays overweight, it's run once more, with those lightened first.
+Once the trays are final, src/rare.stet gives each procedure with 0 cases a year the cheapest choice
+that it finds for a single case, which isn't counted as a change.
 src/tally.stet then counts the answer again, with none of the search's code.
 
 After the first round, the search skips whatever no change could have affected. It still takes
@@ -90,6 +92,8 @@ finish: that the program never crashes, and always ends, is only tested.
   It opens no tray twice and none that's gone, and has just what its trays lack wrapped.
 - A procedure's surplus is what's left over of each instrument, added up. The yearly totals are
   those of every case, and the yearly cost is those totals at the four prices.
+- Choosing trays for the procedures with 0 cases a year alters no tray, no other procedure's choice
+  and no yearly cost.
 - Today's trays in the comparison are the hospital's own.
 - Each accepted change lowers the plain yearly cost, by exactly the saving that's recorded for it.
   A change that passes the first check below and lowers the cost is always accepted, and a refused
@@ -108,7 +112,10 @@ finish: that the program never crashes, and always ends, is only tested.
   source of just one.
 - No tray in the plan is over the weight limit. It's proved that the weight is added up correctly,
   and that no plan gets past this check.
-- The trays chosen for a procedure today are all different.
+- The trays chosen for a procedure today are all different, and so are the final ones of a procedure
+  with 0 cases a year.
+- A tray is left off the list of a procedure with 0 cases a year if it has nothing that the
+  procedure needs. From that it's proved that no plan has such a procedure open one.
 - The accepted savings add up to the fall in yearly cost, to the cent. It's proved that this check
   never fails.
 - The quick reader's pieces join up to the whole file. If they don't, the plain reader takes over.
@@ -118,13 +125,13 @@ finish: that the program never crashes, and always ends, is only tested.
   mistake stops the run, as a line break in a cell does. Both readers are compared with the rows
   that a test wrote, with stray quotes among them too, and with each other on damaged files.
 - How good the proposals are, and that today's choice supplies all that today's trays can. The
-  choice of trays is compared with trying every set. The search's other SIMD code, including the
-  grid's excerpts, only proposes, so a slip there could cost savings or skew the estimate for today,
-  but can't break a rule above.
+  choice of trays is compared with trying every set, as is the final list of a procedure with 0
+  cases a year. The search's other SIMD code, including the grid's excerpts, only proposes, so a
+  slip there could cost savings or skew the estimate for today, but can't break a rule above.
 - That there's a plan if one tray is overweight, and trimming or emptying it would mend it at a
   saving. This is compared with trying every trim, for instruments of equal weight. With unequal
   weights, or several overweight trays, a way to mend them is sometimes missed.
 - The search takes the same steps as the plain one, and five large plans are byte for byte as they
-  were before it was tuned.
+  were before it was tuned, apart from the lists of procedures with 0 cases a year.
 - Printing the plan, with its lists of yearly packs and of today's counts. test/audit.py checks it
   against the files by a tally of its own, for large hospitals and 300 tiny ones.

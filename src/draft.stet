@@ -168,6 +168,16 @@ pub fn Draft.layout(self) -> Layout {
   Layout { trays: @shelf.trays, opened: @setups.map(setup => copy setup.opened) }
 }
 
+// The layout is this draft's, except that a procedure with no cases may open other trays.
+pub spec fn Draft.is_laid_out_as(self, layout: Layout) -> Bool {
+  layout.trays == @shelf.trays
+    and layout.opened.size == @setups.size
+    and every id, opened in layout.opened {
+      can_open(layout.trays, opened)
+        and (@hospital.procedures[id].per_year == 0 or opened == @setups[id].opened)
+    }
+}
+
 pub fn Draft.needs(self, id: ProcedureId) -> read Kit { @hospital.procedures[id].needs }
 pub fn Draft.per_year(self, id: ProcedureId) -> Int { @setups[id].per_year }
 pub fn Draft.is_kept(self, tray: TrayId) -> Bool { @shelf.is_kept(tray) }

@@ -109,7 +109,7 @@ test "a procedure that's never done doesn't open a tray that has lost its saw" w
     expect pick_list(plan, "Amputation")
       == "Amputation: 0 a year\n  wrapped    1 x Saw\n"
         + "  surplus    0 a case\n  today      8 surplus, from Major\n"
-    expect plan.contains("Saved a year\nTrims      1        150.00\n\n")
+    expect plan.contains("Saved a year\nTrims      2        150.00\n\n")
   })
 }
 

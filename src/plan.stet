@@ -3,8 +3,9 @@ import ./draft { Draft, Step }
 import ./hospital { Hospital, TrayId }
 import ./model { are_useful, can_open, is_made_from, yearly_cost }
 import ./policy { Policy, YearlyCents }
+import ./rare
 import ./search
-import ./tally { Tally, cost_is_yearly_cost, is_exact, is_supplied }
+import ./tally { Layout, Tally, cost_is_yearly_cost, is_exact, is_supplied }
 import ./trims
 
 pub type Plan {
@@ -77,7 +78,7 @@ pub fn Plan.of(hospital: Hospital, policy: Policy) -> Plan {
   }
 
   var draft = Draft.of_today(hospital, policy)
-  (today, cost_today) = tally_of(draft)
+  (today, cost_today) = tally_of(draft, draft.layout())
   search.improve(edit draft)
 
   stuck = overweight_trays(draft)
@@ -95,7 +96,7 @@ pub fn Plan.of(hospital: Hospital, policy: Policy) -> Plan {
     }
   }
 
-  (revised, cost_revised) = tally_of(draft)
+  (revised, cost_revised) = tally_of(draft, rare.final_layout(draft))
   confirm_savings(cost_today - cost_revised, draft.steps.sum(step => step.saving))
   Plan { today, revised, sources: draft.sources, steps: draft.steps }
 }
@@ -118,13 +119,14 @@ fn overweight_trays(draft: Draft) -> List<TrayId> {
   overweight
 }
 
-// Returns the plain tally of the draft, and its yearly cost.
-fn tally_of(draft: Draft) -> (Tally, YearlyCents) {
+// Returns the plain tally of the layout, and its yearly cost.
+fn tally_of(draft: Draft, layout: Layout) -> (Tally, YearlyCents) {
+  proved require draft.is_laid_out_as(layout)
+  claim result.0.is_of(draft.hospital, layout)
   claim serves_all(draft.hospital, result.0) and result.0.trays == draft.shelf.trays
   claim result.1 == draft.cost() == cost_of(draft.hospital, draft.policy, result.0)
   claim result.1 == result.0.totals(draft.hospital).cost(draft.policy)
 
-  layout = draft.layout()
   tally = Tally.of(draft.hospital, layout)
   totals = tally.totals(draft.hospital)
   proof cost_is_yearly_cost(draft.hospital, draft.policy, layout, tally, totals)

@@ -1,7 +1,8 @@
 #!/usr/bin/env python3
 """Checks that large plans are, byte for byte, those that the plain program printed.
 
-The digests were taken before it was tuned. A change that's meant to alter plans has to renew them.
+The digests were taken before it was tuned, and the last two have been renewed only for the lists of
+procedures with 0 cases a year. A change that's meant to alter plans has to renew them.
 """
 import hashlib
 import os
@@ -18,8 +19,8 @@ for arguments, digest in [
     ("group", "82cf5189fa92ddaf"),
     ("group --wrap 8.00 --max-grams 4000", "9cf979379b961c12"),
     ("hospital --upkeep 5000 --clean 0.51", "670b1fc608547f74"),
-    ("hospital --wrap 40", "9d8abc861cf6ff67"),
-    ("hospital --clean 0 --open 0", "e6b1101fc3af8b0f"),
+    ("hospital --wrap 40", "8e3cfabfd56c51b1"),
+    ("hospital --clean 0 --open 0", "5d6c7946050f664d"),
 ]:
     plan = subprocess.check_output([os.environ["PROGRAM"]] + arguments.split())
     assert hashlib.sha256(plan).hexdigest().startswith(digest), arguments
