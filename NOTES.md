@@ -18,6 +18,8 @@ None.
 ## Other rules
 - A tray that can't be brought under the weight limit at a saving stops the run with 1, and no plan
   is printed. That's so even if mending it would cost nothing.
+- Several overweight trays get a plan if the second search can mend them all. If it can't, the
+  refusal names the shorter of the two searches' lists of trays, or the first's if they're as long.
 - Savings are measured against README.md's estimate of today, which opens a whole tray for one
   instrument even if staff really wrap it.
 - An emergency instrument may be wrapped separately. It's priced as opened and cleaned at every

@@ -131,6 +131,8 @@ finish: that the program never crashes, and always ends, is only tested.
 - That there's a plan if one tray is overweight, and trimming or emptying it would mend it at a
   saving. This is compared with trying every trim, for instruments of equal weight. With unequal
   weights, or several overweight trays, a way to mend them is sometimes missed.
+- That the second search can mend several trays at once, and that a refusal names the shorter of the
+  two searches' lists. These are tried on a few examples.
 - The search takes the same steps as the plain one, and five large plans are byte for byte as they
   were before it was tuned, apart from the lists of procedures with 0 cases a year.
 - Printing the plan, with its lists of yearly packs and of today's counts. test/audit.py checks it

@@ -155,6 +155,22 @@ test "an overweight tray that only saves by going is retired before others come 
   expect Plan.of(hospital, policy).revised.trays[2].is_empty()
 }
 
+test "several overweight trays get a plan if the second search can mend them all" {
+  plan = Plan.of(hospital_of([[5], [6], [6]], [(500, [10])]), Policy { max_grams: 500 })
+  expect plan.revised.trays == [kit_of([5]), kit_of([5]), Kit.empty()] and opened(plan) == [[0, 1]]
+  expect plan.steps.map(step => step.saving) == [30_000, 25_000]
+}
+
+test "a refusal names the shorter of the two searches' lists, whichever search made it" {
+  // The first search leaves trays 1 and 2 overweight.
+  second_is_shorter = hospital_of([[4], [9], [9]], [(500, [21])])
+  expect Plan.of(second_is_shorter, Policy { max_grams: 800 }) fails Overweight { trays: [2] }
+
+  // The second search leaves trays 0 and 2 overweight.
+  first_is_shorter = hospital_of([[5], [6], [5]], [(500, [9])])
+  expect Plan.of(first_is_shorter, Policy { max_grams: 300 }) fails Overweight { trays: [1] }
+}
+
 // Every kit that has no more of each instrument than this.
 fn parts_of(quantities: [Int]) -> List<List<Int>> {
   last = quantities.last() else return [[]]
