@@ -38,9 +38,9 @@ None.
   procedure that's declared twice is refused, and so is one that's used and never declared.
 - A quantity may be 0. A tray with only such rows doesn't exist.
 - A procedure that requires nothing is refused, since its list has probably been left out.
-- A procedure with 0 cases a year adds no cost, so it has no say in the trays. It gets the cheapest
-  choice found for a single case among the final ones, which may be no tray. It doesn't open a tray
-  that it's no dearer without. This choice isn't an accepted change, and isn't counted as one.
+- A procedure with 0 cases a year adds no cost. It gets the cheapest choice found for a single case
+  among the final trays, which may be no tray, and opens none that it's no dearer without. This
+  choice isn't an accepted change, and isn't counted as one.
 - What only such a procedure has wrapped is listed under WRAPPED SEPARATELY, with 0 packs a year.
 - A procedure opens at most one of each kind of tray. Whatever its trays lack is wrapped, one
   instrument to a pack.

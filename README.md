@@ -58,10 +58,10 @@ src/grid.stet compares one quantity vector with all trays, or with all procedure
 time by SIMD. With that, src/search.stet proposes new choices of trays, trims, mergers and
 retirements until src/draft.stet accepts no more. Every pair of trays is scored, and each tray's 8
 best mergers are packed and compared with every procedure. This is a local search, so a cheaper plan
-may exist. If it leaves some trays overweight, it's run once more, with those lightened first.
-Once the trays are final, src/rare.stet gives each procedure with 0 cases a year the cheapest choice
-that it finds for a single case, which isn't counted as a change.
-src/tally.stet then counts the answer again, with none of the search's code.
+may exist. If it leaves some trays overweight, it's run once more, with those lightened first. Once
+the trays are final, src/rare.stet gives each procedure with 0 cases a year the cheapest choice that
+it finds for a single case, which isn't counted as a change. src/tally.stet then counts the answer
+again, with none of the search's code.
 
 After the first round, the search skips whatever no change could have affected. It still takes
 exactly the steps of the plain search in src/plain/, which only the tests use, so change both
