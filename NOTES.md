@@ -12,16 +12,23 @@ None.
    than they held.
 6. A mistake in my files stops the run. No row is guessed at or left out, or lost inside another
    row's cell.
-7. A procedure with 0 cases a year gets all that it requires, and opens no tray that has nothing it
-   needs, even when opening and cleaning are free.
+7. A procedure with 0 cases a year gets all that it requires. Unless it's locked, it opens no tray
+   that has nothing it needs, even when opening and cleaning are free.
+8. Whatever I lock is in the plan exactly as it is today.
+9. Today's figures are a plain tally of my cards, and making the listed card changes gives exactly
+   the plan's lists.
 
 ## Other rules
 - A tray that can't be brought under the weight limit at a saving stops the run with 1, and no plan
   is printed. That's so even if mending it would cost nothing.
 - Several overweight trays get a plan if the second search can mend them all. If it can't, the
   refusal names the shorter of the two searches' lists of trays, or the first's if they're as long.
-- Savings are measured against README.md's estimate of today, which opens a whole tray for one
-  instrument even if staff really wrap it.
+- A locked tray over the weight limit stops the run with 1, before any search. The message names
+  just the locked overweight trays, with their weights, and says that they're locked.
+- Without cards.csv, savings are measured against README.md's estimate of today, which opens a whole
+  tray for one instrument even if staff really wrap it.
+- What's locked takes none of the places among a tray's best partners, or among the procedures that
+  a merged tray is offered to, so it can't crowd out or spoil a merger of other trays.
 - An emergency instrument may be wrapped separately. It's priced as opened and cleaned at every
   case, and never counts as surplus.
 - The yearly cost is made up of just the four prices in README.md, which has their defaults.
@@ -33,19 +40,27 @@ None.
 - A line feed or carriage return inside any cell is a mistake, even in a heading, a column that
   isn't read or a row that's otherwise blank. The message gives the file and the line on which the
   row begins, and says to look for a stray quote. So does that for a quote that's never closed.
-- The four files have to be UTF-8, and none may be a link to somewhere outside the folder.
+- All the files have to be UTF-8, and none may be a link to somewhere outside the folder.
+- A cards.csv or locked.csv that's there but can't be read, such as a broken link, stops the run
+  with 2. One with only its headings counts as there.
+- These are mistakes, given by file and line: an unknown procedure, tray or kind, the same row twice
+  on a card, a blank tray on a card with other rows, and a locked procedure without cards.csv. Of
+  two rows that clash, the later is blamed. A procedure with no row in cards.csv is refused by name.
 - Rows for the same instrument on one tray, or for one procedure, are added up. An instrument or a
   procedure that's declared twice is refused, and so is one that's used and never declared.
-- A quantity may be 0. A tray with only such rows doesn't exist.
+- A quantity may be 0. A tray with only such rows doesn't exist, so it can't be on a card or locked.
 - A procedure that requires nothing is refused, since its list has probably been left out.
-- A procedure with 0 cases a year adds no cost. It gets the cheapest choice found for a single case
-  among the final trays, which may be no tray, and opens none that it's no dearer without. This
-  choice isn't an accepted change, and isn't counted as one.
+- A procedure with 0 cases a year adds no cost. Unless it's locked, it gets the cheapest choice found
+  for a single case among the final trays, which may be no tray, and opens none that it's no dearer
+  without. This choice isn't an accepted change, and isn't counted as one, but it's in CARD CHANGES.
 - What only such a procedure has wrapped is listed under WRAPPED SEPARATELY, with 0 packs a year.
 - A procedure opens at most one of each kind of tray. Whatever its trays lack is wrapped, one
   instrument to a pack.
 - A piece that costs the same on its tray as wrapped stays on the tray.
 - The order of the rows can change the plan a little, since trays are tried in that order.
+- A card's trays, ON NO CARD TODAY, and a card's removals and then its additions are in the order of
+  trays.csv, by each tray's first row above 0. CARD CHANGES is in the order of procedures.csv, and
+  its packs in that of instruments.csv.
 - A merged tray keeps the name of the larger of its two, unless nobody opens that one.
 - The count of accepted changes counts each one, and a tray can be trimmed more than once.
 - Nothing is charged for making the changes, or for how many copies of a tray the hospital needs.
