@@ -2,7 +2,7 @@
 import parallel
 import ./batches { in_batches }
 import ./choice { Chooser }
-import ./hospital { Grams, Hospital, Procedure, ProcedureId, TrayId }
+import ./hospital { Card, Grams, Hospital, Procedure, ProcedureId, TrayId }
 import ./kit { InstrumentId, Kit, Line, count_in, count_of_absent, count_of_line, merge_lines }
 import ./model {
   are_different, can_open, case_cost, counts_on_table, is_made_from, is_shared_out, kept_count,
@@ -101,7 +101,7 @@ spec fn lists_openers(openers: [List<ProcedureId>], setups: [Setup]) -> Bool {
   }
 }
 
-// Starts from today's trays, with nothing wrapped separately that a tray could supply.
+// Starts from today's trays, opened as on the cards, or else as estimated.
 pub fn Draft.of_today(hospital: Hospital, policy: Policy) -> Draft {
   claim identical(result.hospital, hospital) and result.policy == policy and result.steps.is_empty()
   claim result.shelf.trays == hospital.contents()
@@ -109,14 +109,10 @@ pub fn Draft.of_today(hospital: Hospital, policy: Policy) -> Draft {
 
   trays = hospital.trays.map(tray => copy tray.contents)
   shelf = Shelf.of(hospital.instruments.size, trays, policy.rates())
-  covers = in_batches(hospital.procedures.size, 32, (start, end) => {
-    var chooser = Chooser.new(shelf)
-    hospital.procedures[start..end].map(procedure => chooser.cover(Needs.of(procedure.needs)))
-  })
-
+  cards = hospital.cards else estimated_cards(hospital, shelf)
   setups = parallel.filled_by(
     hospital.procedures.size,
-    id => first_setup(hospital.procedures[id], covers[id], shelf),
+    id => first_setup(hospital.procedures[id], cards[id], shelf),
   )
   openers = openers_of(setups, hospital.trays.size)
   sources = own_sources(hospital.trays.size)
@@ -134,6 +130,14 @@ pub fn Draft.of_today(hospital: Hospital, policy: Policy) -> Draft {
   }
 }
 
+// Nothing is wrapped separately that a tray could supply.
+fn estimated_cards(hospital: Hospital, shelf: Shelf) -> List<Card> {
+  in_batches(hospital.procedures.size, 32, (start, end) => {
+    var chooser = Chooser.new(shelf)
+    hospital.procedures[start..end].map(procedure => chooser.cover(Needs.of(procedure.needs)))
+  })
+}
+
 fn own_sources(count: Size) -> List<List<TrayId>> {
   claim result.size == count and is_shared_out(result)
   claim every tray in 0..count { result[tray] == [tray] }
@@ -141,11 +145,12 @@ fn own_sources(count: Size) -> List<List<TrayId>> {
   List.filled_by(count, tray => List.filled(1, TrayId(tray)))
 }
 
-fn first_setup(procedure: Procedure, cover: [TrayId], shelf: Shelf) -> Setup {
+fn first_setup(procedure: Procedure, card: [TrayId], shelf: Shelf) -> Setup {
   claim is_set_up(result, procedure, shelf.rates, shelf.trays)
 
-  if not shelf.are_different(cover) { panic("a cover has each of its trays once") }
-  Setup.of(procedure.needs, procedure.per_year, shelf.kept_among(cover), shelf)
+  if not shelf.are_different(card) { panic("a card has each of its trays once") }
+  if not card.all(tray => shelf.is_kept(tray)) { panic("no tray is empty today") }
+  Setup.of(procedure.needs, procedure.per_year, card, shelf)
 }
 
 fn openers_of(setups: [Setup], tray_count: Size) -> List<List<ProcedureId>> {

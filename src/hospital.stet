@@ -68,7 +68,15 @@ proof fn entries_add_up(entries: [Entry]) {
   if entries.size > 0 { entries_add_up(entries[..entries.size - 1]) }
 }
 
-pub data Hospital { instruments: List<Instrument>, trays: List<Tray>, procedures: List<Procedure> }
+// The trays that a procedure opens today, in any order.
+pub type Card = List<TrayId>
+
+pub data Hospital {
+  instruments: List<Instrument>,
+  trays: List<Tray>,
+  procedures: List<Procedure>,
+  cards: List<Card>? = none,  // by procedure
+}
 
 pub spec fn Hospital.contents(self) -> [Kit] { @trays.map(tray => tray.contents) }
 

@@ -1,7 +1,7 @@
-// Reads the four CSV files, and refuses anything that would have to be guessed at.
+// Reads the CSV files, and refuses anything that would have to be guessed at.
 import csv
 import unicode
-import ./hospital { Entry, Hospital, Instrument, Procedure, Tray }
+import ./hospital { Card, Entry, Hospital, Instrument, Procedure, Tray, TrayId }
 import ./kit { Kit, Line, Pieces, max_pieces }
 
 pub table Sheet | columns: List<Text>                     | optional_columns: List<Text> {
@@ -9,6 +9,7 @@ pub table Sheet | columns: List<Text>                     | optional_columns: Li
   trays         | ["tray", "instrument", "quantity"]      | []
   procedures    | ["procedure", "per_year"]               | []
   needs         | ["procedure", "instrument", "quantity"] | ["emergency"]
+  cards         | ["procedure", "tray"]                   | []
 }
 
 pub fn Sheet.file_name(self) -> Text { "{@name}.csv" }
@@ -21,6 +22,7 @@ pub fn column_name(heading: Str) -> Text { unicode.trim(heading).lower_ascii() }
 // told from a note of several lines, so neither reader lets a cell have a line break.
 pub fn has_line_break(cells: [Text]) -> Bool { cells.any(cell => cell.has('\n') or cell.has('\r')) }
 
+// The four files that every folder has.
 pub data Sheets { instruments: Text, trays: Text, procedures: Text, needs: Text }
 pub data Mistake { sheet: Sheet, message: Text }
 
@@ -81,12 +83,54 @@ fn read_procedures(sheets: Sheets, instruments: Names) -> List<Procedure> {
   })
 }
 
+pub fn read_cards(text: Str, hospital: Hospital) -> List<Card> {
+  (trays, procedures) = (Names.of_trays(hospital), Names.of_procedures(hospital))
+
+  // By procedure: the line that each of its trays is on, with none for a blank tray.
+  var cards = List.filled(hospital.procedures.size, Map<TrayId?, Size>())
+  each_row(:cards, text, row => {
+    edit card = cards[procedures.find(row)]
+    tray: TrayId? = if row.cell("tray").is_empty() { none } else { trays.find(row) }
+    if card.get(tray) is some(line) { fail row.mistake("this row repeats line {line}") }
+    if (if tray is none { card.values().first() } else { card.get(none) }) is some(line) {
+      name = row.cell("procedure")
+      fail row.mistake("\"{name}\" has both a blank tray and another row, here and on line {line}")
+    }
+
+    card[tray] = row.reader.line
+  })
+
+  if cards.find_where(card => card.is_empty()) is some(id) {
+    name = hospital.procedures[id].name
+    fail Mistake {
+      sheet: :cards,
+      message: "\"{name}\" has no row; if it opens no tray, give it one with the tray blank",
+    }
+  }
+
+  cards.map(card => card.filter_map((tray, _) => tray))
+}
+
 fn too_many(sheet: Sheet, name: Str) -> Mistake {
   Mistake { sheet, message: "\"{name}\" has over {max_pieces.with_commas()} instruments" }
 }
 
 // The names that one sheet declares and another refers to, each with its position.
 type Names { column: Text, sheet: Sheet, positions: Map<Text, Size> = Map() }
+
+fn Names.of_trays(hospital: Hospital) -> Names {
+  positions = positions_of(hospital.trays.map(tray => tray.name[..]))
+  Names { column: "tray", sheet: :trays, positions }
+}
+
+fn Names.of_procedures(hospital: Hospital) -> Names {
+  positions = positions_of(hospital.procedures.map(procedure => procedure.name[..]))
+  Names { column: "procedure", sheet: :procedures, positions }
+}
+
+fn positions_of(names: [Str]) -> Map<Text, Size> {
+  Map.of_pairs(List.filled_by(names.size, at => (unicode.name_key(names[at]), Size(at))))
+}
 
 fn Names.declare(edit self, row: Row) -> Text {
   name = row.name(@column)

@@ -17,6 +17,7 @@ fn complaint(sheet: Sheet, row: Str) -> Text {
     :trays => sheets.trays += row
     :procedures => sheets.procedures += row
     :needs => sheets.needs += row
+    else => panic("the sample has four sheets")
   }
 
   _ = read_hospital(sheets) catch mistake { return "{mistake.sheet.name}: {mistake.message}" }
@@ -159,4 +160,57 @@ test "a damaged sheet is read or refused, and never crashes" (at: u8, byte: u8) 
   var needs = sample().needs.into_bytes()
   needs[Int(at) % needs.size] = byte
   _ = read_hospital(Sheets { ..sample(), needs: needs.utf8_lossy() }) catch _ { return }
+}
+
+fn ward() -> Hospital {
+  var sheets = sample()
+  sheets.trays += "\u{c9}paule,Saw,2\nUnpacked,Saw,0\n"
+  sheets.procedures += "Hip,3\n"
+  sheets.needs += "Hip,Saw,1,\n"
+  read_hospital(sheets)
+}
+
+fn card_complaint(rows: Str) -> Text {
+  _ = read_cards("procedure,tray\n" + rows, ward()) catch Mistake { sheet: :cards, message } {
+    return message
+  }
+
+  "none"
+}
+
+test "cards are read whatever their case, spacing and order, and a blank tray is no tray" {
+  text =
+    "\u{feff}Tray,Note, Procedure\r\n\u{e9}paule,,HIP\r\n,,\r\n\u{a0},x,hernia\r\n major ,,Hip\r\n"
+  expect read_cards(text, ward()) == [[], [1, 0]]
+}
+
+test "a card can't name what doesn't exist, or have a row twice" {
+  expect card_complaint("Hip,Major\nHernia,Major\n") == "none"
+  expect card_complaint("Hip,Major\nKnee,Major\n") == `line 3: "Knee" isn't in procedures.csv`
+  expect card_complaint("Hip,Majr\n") == `line 2: "Majr" isn't in trays.csv`
+  expect card_complaint("Hip,Unpacked\n") == `line 2: "Unpacked" isn't in trays.csv`
+  expect card_complaint(",Major\n") == "line 2: the procedure has no name"
+  expect card_complaint(each("Hip,Major\nHernia,\nHIP, major\n", "Hip,\nHernia,\nhip, \n"))
+    == "line 4: this row repeats line 2"
+}
+
+test "a blank tray is refused on a card with another row, before it or after it" {
+  expect card_complaint(each("Hip,\nHernia,\nHip,Major\n", "Hip,Major\nHernia,\nHip,\n"))
+    == `line 4: "Hip" has both a blank tray and another row, here and on line 2`
+}
+
+test "a procedure with no card is refused by name, even if nobody has one" {
+  expect card_complaint("Hernia,Major\n").starts_with(`"Hip" has no row`)
+  expect card_complaint("").starts_with(`"Hernia" has no row`)
+}
+
+test "cards are refused for what the other files are" {
+  expect card_complaint("Hip,\"\nHernia,\"\n")
+    == "line 2: a cell has a line break; look for a stray quote"
+  expect card_complaint("Hip\n")
+    == "a row has a different number of cells than the header, on line 2"
+  expect read_cards("procedure\nHip\nHernia\n", ward()) fails Mistake {
+    sheet: :cards,
+    message: "there's no column named tray",
+  }
 }

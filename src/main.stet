@@ -1,6 +1,6 @@
 // trays FOLDER
 //
-// Reads a hospital's trays and procedures from four CSV files, and prints a plan.
+// Reads a hospital's trays and procedures from CSV files, and prints a plan.
 import cli
 import io
 import system
@@ -30,8 +30,18 @@ fn read_sheets(folder: Path) -> Sheets {
   }
 }
 
+// It asks first, since reading a broken link fails just as reading a file that isn't there does.
+fn read_if_there(folder: Path, sheet: Sheet) -> Text? {
+  if io.exists(sheet.path_in(folder)) { read_sheet(folder, sheet) } else { none }
+}
+
 fn read_hospital(folder: Path) -> Hospital {
-  reader.read_hospital(folder) else input.read_hospital(read_sheets(folder))
+  var hospital = reader.read_hospital(folder) else input.read_hospital(read_sheets(folder))
+  if read_if_there(folder, :cards) is some(text) {
+    hospital.cards = input.read_cards(text, hospital)
+  }
+
+  hospital
 }
 
 fn stop(exit_code: u8, message: Str) -> u8 {

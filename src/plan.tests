@@ -1,7 +1,7 @@
 import random
 import ./draft { Change }
 import ./kit { Kit, Line }
-import ./samples { hospital_of, kit_of, random_hospital, random_policy }
+import ./samples { hospital_of, kit_of, random_hospital, random_policy, with_random_cards }
 
 fn opened(plan: Plan) -> List<List<TrayId>> { plan.revised.picks.map(pick => copy pick.trays) }
 
@@ -43,10 +43,7 @@ fn model_cost(hospital: Hospital, policy: Policy, tally: Tally) -> Int {
   cost.units
 }
 
-test "any hospital's plan keeps every rule" (seed: Int) {
-  var rng = random.new(seed)
-  hospital = random_hospital(edit rng)
-  policy = random_policy(edit rng)
+fn expect_rules_kept(hospital: Hospital, policy: Policy) {
   plan = Plan.of(hospital, policy) catch Overweight { trays } {
     expect not trays.is_empty()
     for id in trays {
@@ -66,6 +63,29 @@ test "any hospital's plan keeps every rule" (seed: Int) {
     stock = plan.sources[id].flat_map(source => laid_out(hospital.trays[source].contents))
     _ = take_pieces(stock, laid_out(tray))
   }
+
+  if hospital.cards is some(cards) {
+    expect plan.today.picks.map(pick => copy pick.trays) == cards.map(card => card.sorted())
+  }
+}
+
+test "any hospital's plan keeps every rule" (seed: Int) {
+  var rng = random.new(seed)
+  hospital = random_hospital(edit rng)
+  expect_rules_kept(hospital, random_policy(edit rng))
+}
+
+test "a plan from any cards keeps every rule, and starts from those cards" (seed: Int) {
+  var rng = random.new(seed)
+  hospital = with_random_cards(edit rng, random_hospital(edit rng))
+  expect_rules_kept(hospital, random_policy(edit rng))
+}
+
+test "today a useless tray on a card is opened, and what the card lacks is wrapped" {
+  hospital = Hospital { ..hospital_of([[10], [0, 8]], [(100, [10])]), cards: [[1]] }
+  plan = Plan.of(hospital, Policy {})
+  expect plan.today.picks[0].wrapped == kit_of([10]).lines and plan.today.picks[0].surplus == 8
+  expect opened(plan) == [[0]] and plan.revised.trays[1].is_empty()
 }
 
 test "an instrument for a rare procedure is wrapped, and one that nobody needs is dropped" {
@@ -193,7 +213,8 @@ fn tight_hospital(edit rng: random.Rng) -> Hospital {
 // The instruments weigh the same here. If they don't, which to wrap is only a good guess.
 test "if any trim of the one overweight tray mends it at a saving, there's a plan" (seed: Int) {
   var rng = random.new(seed)
-  hospital = tight_hospital(edit rng)
+  var hospital = tight_hospital(edit rng)
+  if each(false, true) { hospital = with_random_cards(edit rng, hospital) }
   heavy = hospital.trays.find_max_by(tray => tray.contents.pieces) else panic("there are trays")
   contents = hospital.trays[heavy].contents
   var policy = if rng.chance(0.5) { Policy {} } else { random_policy(edit rng) }

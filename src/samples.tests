@@ -1,7 +1,7 @@
 // Small hospitals for the tests.
 import random
 import ./draft { Draft }
-import ./hospital { Entry, Hospital, Instrument, Procedure, Tray }
+import ./hospital { Entry, Hospital, Instrument, Procedure, Tray, TrayId }
 import ./kit { Kit, Line }
 import ./policy { Policy, Price }
 import ./wants { Wants }
@@ -111,6 +111,23 @@ pub fn lifelike_hospital(
   instruments =
     List.filled_by(instrument_count, id => Instrument { name: "I{id}", grams: u32(rng.below(40)) })
   Hospital { instruments, trays, procedures }
+}
+
+// A card has up to four trays in any order. Most have something that's needed, and some don't.
+pub fn with_random_cards(edit rng: random.Rng, hospital: Hospital) -> Hospital {
+  cards = hospital.procedures.map(procedure => {
+    var card = List.filled_by(hospital.trays.size, id => TrayId(id)).filter(tray => {
+      contents = hospital.trays[tray].contents
+      rng.chance(0.2)
+        or procedure.needs.lines.any(line => contents.quantity_of(line.instrument) > 0)
+    })
+
+    rng.shuffle(edit card)
+    card.truncate(rng.below(5))
+    card
+  })
+
+  Hospital { ..hospital, cards }
 }
 
 pub fn fresh_wants(draft: Draft) -> List<Wants> {

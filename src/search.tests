@@ -3,7 +3,7 @@ import ./hospital { Hospital }
 import ./plain/draft as plain_draft
 import ./plain/search as plain_search
 import ./policy { Policy, Price }
-import ./samples { lifelike_hospital, random_hospital, random_policy }
+import ./samples { lifelike_hospital, random_hospital, random_policy, with_random_cards }
 
 fn expect_plain_steps(hospital: Hospital, policy: Policy) {
   var draft = Draft.of_today(hospital, policy)
@@ -35,4 +35,16 @@ test "a merger is priced from what a tray supplies after its last trim" {
   var rng = random.new(61)
   hospital = random_hospital(edit rng)
   expect_plain_steps(hospital, random_policy(edit rng))
+}
+
+test "from any cards, the search takes the plain search's steps" (seed: Int) {
+  var rng = random.new(seed)
+  hospital = if rng.chance(0.5) {
+    random_hospital(edit rng)
+  } else {
+    lifelike_hospital(edit rng, 1 + rng.below(14), rng.below(40))
+  }
+
+  carded = with_random_cards(edit rng, hospital)
+  expect_plain_steps(carded, random_policy(edit rng))
 }

@@ -39,3 +39,18 @@ if [ -w /dev/full ]; then
   test "$code" = 3
   grep -q 'the plan is incomplete' err
 fi
+
+# A file that needn't be there isn't taken for absent when it's there and can't be read.
+for name in cards; do
+  for make in 'ln -s nowhere' 'ln -s ../ditto/trays.csv' "ln -s $name.csv" mkdir mkfifo touch; do
+    rm -rf unreadable
+    mkdir unreadable
+    cp "$(dirname "$0")"/../demo/*.csv unreadable
+    $make "unreadable/$name.csv"
+    code=0
+    "$PROGRAM" unreadable > out 2> err || code=$?
+    test "$code" = 2
+    test ! -s out
+    grep -q "$name.csv" err
+  done
+done

@@ -16,7 +16,10 @@ fn sample() -> List<Text> {
 }
 
 fn quick_reading(files: [Text], piece_size: Size) -> Hospital? {
-  for at, sheet in Sheet.all { Fs.files["ward/{sheet.file_name()}"] = copy files[at].bytes }
+  for at, file in files {
+    Fs.files["ward/{Sheet.all[at].file_name()}"] = copy file.bytes
+  }
+
   read_hospital("ward", piece_size)
 }
 

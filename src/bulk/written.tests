@@ -95,7 +95,10 @@ fn plain_reading(files: [Text]) -> Hospital {
 }
 
 fn quick_reading(files: [Text], piece_size: Size) -> Hospital? {
-  for at, kind in plain.Sheet.all { Fs.files["ward/{kind.file_name()}"] = copy files[at].bytes }
+  for at, file in files {
+    Fs.files["ward/{plain.Sheet.all[at].file_name()}"] = copy file.bytes
+  }
+
   quick.read_hospital("ward", piece_size)
 }
 

@@ -26,11 +26,15 @@ pub type Draft {
   pub readonly steps: List<Step> = [],
 }
 
-// Starts from today's trays, with nothing wrapped separately that a tray could supply.
+// Starts from today's trays. Without cards, nothing is wrapped separately that a tray could supply.
 pub fn Draft.of_today(hospital: Hospital, policy: Policy) -> Draft {
   rates = policy.rates()
   shelf = Shelf { trays: hospital.trays.map(tray => copy tray.contents) }
-  opened = hospital.procedures.map(procedure => shelf.cover(procedure.needs, rates))
+  opened = if hospital.cards is some(cards) {
+    cards.map(card => card.sorted())
+  } else {
+    hospital.procedures.map(procedure => shelf.cover(procedure.needs, rates))
+  }
 
   var openers = List.filled_by(hospital.trays.size, _ => List<ProcedureId>())
   var case_costs = List<Int>()
