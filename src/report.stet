@@ -1,7 +1,8 @@
 // Writes a plan out for the supply coordinator.
 import unicode { format_table }
+import ./card_changes { CardChange }
 import ./draft { Action }
-import ./hospital { Hospital, TrayId }
+import ./hospital { Hospital, ProcedureId, TrayId }
 import ./kit { InstrumentId, Line }
 import ./plan { Plan }
 import ./ordering { sort_descending }
@@ -28,6 +29,15 @@ pub fn Report.write<E>(self, add: fn([u8]) fails E) {
   add(section("\nWRAPPED SEPARATELY", @wrapped_instruments()))
   add("\nWHAT EACH PROCEDURE OPENS\n")
   write_paragraphs(@hospital.procedures.size, (id, edit text) => @add_pick_list(id, edit text), add)
+  if @hospital.cards is none { return }
+
+  add(section("\nON NO CARD TODAY", @trays_on_no_card()))
+  changes = @card_changes()
+  add("\nCARD CHANGES\n")
+  write_paragraphs(changes.size, (at, edit text) => {
+    (id, change) = changes[at]
+    @add_card_change(id, change, edit text)
+  }, add)
 }
 
 fn section(title: Str, body: Str) -> Text {
@@ -70,6 +80,12 @@ fn Report.savings(self) -> Text {
     + "\nPrices: {@policy.clean} to clean an instrument, {@policy.wrap} to wrap one, "
     + "{@policy.open} to open a tray,\nand {@policy.upkeep} a year for each kind of tray. "
     + "Weight limit: {number(@policy.max_grams)} g.\n"
+    + @basis()
+}
+
+fn Report.basis(self) -> Text {
+  if @hospital.cards is none { return "" }
+  "Today is from the cards. Locked trays: 0. Locked procedures: 0.\n"
 }
 
 fn compared(label: Str, today: i128, revised: i128) -> List<Text> {
@@ -203,6 +219,39 @@ fn Report.add_pick_list(self, id: Size, edit text: Text) {
   }
 
   text.add(if today.trays.is_empty() { "no tray\n" } else { "\n" })
+}
+
+fn Report.trays_on_no_card(self) -> Text {
+  var is_opened = List.filled(@hospital.trays.size, false), text = ""
+  for pick in @plan.today.picks {
+    for tray in pick.trays { is_opened[tray] = true }
+  }
+
+  for id, tray in @hospital.trays {
+    if not is_opened[id] { text.add("{tray.name}\n") }
+  }
+
+  text
+}
+
+fn Report.card_changes(self) -> List<(ProcedureId, CardChange)> {
+  var changes = List<(ProcedureId, CardChange)>()
+  for id, procedure in @hospital.procedures {
+    change = CardChange.between(procedure.needs, @plan.today.picks[id], @plan.revised.picks[id])
+    if not change.is_empty() { changes.push((id, change)) }
+  }
+
+  changes
+}
+
+fn Report.add_card_change(self, id: ProcedureId, change: CardChange, edit text: Text) {
+  text.add("{@hospital.procedures[id].name}\n")
+  for tray in change.removed { text.add("  remove     {@tray_name(tray)}\n") }
+  for tray in change.added { text.add("  add        {@tray_name(tray)}\n") }
+  for packs in change.packs {
+    name = @instrument_name(packs.instrument)
+    text.add("  wrapped    {packs.revised} x {name} (was {packs.today})\n")
+  }
 }
 
 fn Report.tray_name(self, id: TrayId) -> Str { @hospital.trays[id].name }
