@@ -4,6 +4,7 @@ import ./batches { in_batches }
 import ./choice { Chooser }
 import ./hospital { Card, Grams, Hospital, Procedure, ProcedureId, TrayId }
 import ./kit { InstrumentId, Kit, Line, count_in, count_of_absent, count_of_line, merge_lines }
+import ./locks { Locks }
 import ./model {
   are_different, can_open, case_cost, counts_on_table, is_made_from, is_shared_out, kept_count,
   kept_of, laid_out, lines_on, on_trays, opening_cost, procedure_cost, same_cost_if_reordered,
@@ -37,6 +38,7 @@ pub data Step { action: Action, saving: YearlyCents }
 pub type Draft {
   pub readonly hospital: read Hospital,
   pub readonly policy: Policy,
+  pub readonly locks: Locks,
   pub readonly grams: List<Grams>,  // by instrument, packed closer than in the hospital
   pub readonly shelf: Shelf,
   pub readonly setups: List<Setup>,               // by procedure
@@ -120,6 +122,7 @@ pub fn Draft.of_today(hospital: Hospital, policy: Policy) -> Draft {
     opened_today: proof_only(opened_by(setups)),
     hospital,
     policy,
+    locks: Locks.of(hospital),
     grams: hospital.instruments.map(instrument => instrument.grams),
     shelf,
     setups,
@@ -242,9 +245,11 @@ fn Draft.allows(self, change: Change) -> Bool {
   claim result == @is_allowed(change)
 
   touched = change.action.trays()
-  if not @shelf.are_different(touched) { return false }
+  if not @shelf.are_different(touched) or touched.any(tray => @locks.trays[tray]) { return false }
   for id, trays in change.opened {
-    if id >= @setups.size or not @shelf.are_different(trays) { return false }
+    if id >= @setups.size or @locks.procedures[id] or not @shelf.are_different(trays) {
+      return false
+    }
   }
 
   @hospital.weight(change.contents) <= @policy.max_grams
@@ -253,10 +258,16 @@ fn Draft.allows(self, change: Change) -> Bool {
 
 spec fn Draft.is_allowed(self, change: Change) -> Bool {
   @is_well_formed(change)
+    and @spares_locked(change)
     and @hospital.grams_in(change.contents) <= @policy.max_grams
     and every line in change.contents.lines {
       line.quantity <= @in_sources(change.action.touched(), line.instrument)
     }
+}
+
+spec fn Draft.spares_locked(self, change: Change) -> Bool {
+  (every tray in change.action.touched() { @locks.trays.get(tray) == false })
+    and every id, _ in change.opened { @locks.procedures.get(id) == false }
 }
 
 spec fn Draft.in_sources(self, trays: [TrayId], instrument: InstrumentId) -> Int {

@@ -85,3 +85,26 @@ test "one tray can't be counted as two, though that would be cheaper" {
   expect not draft.accept(Change { action: :rechoose(0), opened: Map.of_pairs([(0, [0, 0])]) })
   expect not draft.accept(Change { action: :merge(0, 0), contents: kit_of([18]) })
 }
+
+test "a change that would save is refused if it touches a locked tray or moves a locked procedure" {
+  hospital = Hospital { ..hospital_of([[9, 9], [9], [0, 0, 1]], [(100, [9])]), cards: [[0]] }
+  change = each(
+    Change { action: :trim(0), contents: kit_of([9]) },
+    Change { action: :merge(0, 2), contents: kit_of([9]) },
+    Change { action: :merge(2, 0), contents: kit_of([9]), opened: Map.of_pairs([(0, [2])]) },
+    Change { action: :retire(0), opened: Map.of_pairs([(0, [1])]) },
+    Change { action: :retire(2), opened: Map.of_pairs([(0, [1])]) },
+    Change { action: :rechoose(0), opened: Map.of_pairs([(0, [1])]) },
+  )
+
+  var unlocked = Draft.of_today(hospital, Policy {})
+  expect unlocked.accept(change)
+
+  with_tray = Hospital { ..hospital, locked: [:tray(0)] }
+  var tray_locked = Draft.of_today(with_tray, Policy {})
+  expect tray_locked.accept(change) == not change.action.trays().has(0)
+
+  with_procedure = Hospital { ..hospital, locked: [:procedure(0)] }
+  var procedure_locked = Draft.of_today(with_procedure, Policy {})
+  expect not procedure_locked.accept(change)
+}

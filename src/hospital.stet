@@ -71,11 +71,16 @@ proof fn entries_add_up(entries: [Entry]) {
 // The trays that a procedure opens today, in any order.
 pub type Card = List<TrayId>
 
+// One row of the list of what's locked.
+pub type Lock = tray(TrayId) | procedure(ProcedureId)
+
 pub data Hospital {
   instruments: List<Instrument>,
   trays: List<Tray>,
   procedures: List<Procedure>,
+  // These two are none if there's no such file.
   cards: List<Card>? = none,  // by procedure
+  locked: List<Lock>? = none,
 }
 
 pub spec fn Hospital.contents(self) -> [Kit] { @trays.map(tray => tray.contents) }

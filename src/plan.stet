@@ -1,6 +1,7 @@
 // Runs the search, and tallies its answer again before anyone sees it.
 import ./draft { Draft, Step }
 import ./hospital { Hospital, TrayId }
+import ./locks { Locks }
 import ./model { are_useful, can_open, is_made_from, yearly_cost }
 import ./policy { Policy, YearlyCents }
 import ./rare
@@ -13,10 +14,12 @@ pub type Plan {
   pub readonly revised: Tally,
   pub readonly sources: List<List<TrayId>>,  // by tray: today's trays that it's made from
   pub readonly steps: List<Step>,
+  pub readonly locks: Locks,
 }
 
-// These trays are over the weight limit today, and no way was found to mend them at a saving.
-pub data Overweight { trays: List<TrayId> }
+// These trays are over the weight limit today. Either they're all locked, or no way was found to
+// mend them at a saving.
+pub data Overweight { trays: List<TrayId>, are_locked: Bool = false }
 
 // Every procedure gets all that it requires, opens no tray twice, and has nothing wrapped that its
 // trays supply. Its surplus is exact.
@@ -38,10 +41,11 @@ pub fn Plan.of(hospital: Hospital, policy: Policy) -> Plan {
     serves_all(hospital, result.today) and serves_all(hospital, result.revised)
   }
 
-  // A procedure with no cases in a year opens no tray that has nothing it needs.
+  // An unlocked procedure with no cases in a year opens no tray that has nothing it needs.
   claim if succeeds {
     every id, procedure in hospital.procedures {
       procedure.per_year > 0
+        or result.locks.procedures[id]
         or are_useful(procedure.needs, result.revised.trays, result.revised.picks[id].trays)
     }
   }
@@ -78,6 +82,9 @@ pub fn Plan.of(hospital: Hospital, policy: Policy) -> Plan {
   }
 
   var draft = Draft.of_today(hospital, policy)
+  locked = overweight_trays(draft).filter(id => draft.locks.trays[id])
+  if not locked.is_empty() { fail Overweight { trays: locked, are_locked: true } }
+
   (today, cost_today) = tally_of(draft, draft.layout())
   search.improve(edit draft)
 
@@ -98,7 +105,7 @@ pub fn Plan.of(hospital: Hospital, policy: Policy) -> Plan {
 
   (revised, cost_revised) = tally_of(draft, rare.final_layout(draft))
   confirm_savings(cost_today - cost_revised, draft.steps.sum(step => step.saving))
-  Plan { today, revised, sources: draft.sources, steps: draft.steps }
+  Plan { today, revised, sources: draft.sources, steps: draft.steps, locks: draft.locks }
 }
 
 fn overweight_trays(draft: Draft) -> List<TrayId> {

@@ -1,7 +1,9 @@
 import random
 import ./draft { Change }
 import ./kit { Kit, Line }
-import ./samples { hospital_of, kit_of, random_hospital, random_policy, with_random_cards }
+import ./samples {
+  hospital_of, kit_of, random_hospital, random_policy, with_random_cards, with_random_locks,
+}
 
 fn opened(plan: Plan) -> List<List<TrayId>> { plan.revised.picks.map(pick => copy pick.trays) }
 
@@ -43,8 +45,20 @@ fn model_cost(hospital: Hospital, policy: Policy, tally: Tally) -> Int {
   cost.units
 }
 
+// Those that are named as locked, or are on a locked procedure's card.
+fn locked_trays(hospital: Hospital) -> List<TrayId> {
+  rows = hospital.locked else List()
+  List.filled_by(hospital.trays.size, id => TrayId(id)).filter(tray => rows.any(lock => match lock {
+    :tray(named) => named == tray
+    :procedure(id) => hospital.cards is some(cards) and cards[id].has(tray)
+  }))
+}
+
 fn expect_rules_kept(hospital: Hospital, policy: Policy) {
-  plan = Plan.of(hospital, policy) catch Overweight { trays } {
+  heavy_and_locked = locked_trays(hospital)
+    .filter(id => grams_of(hospital, hospital.trays[id].contents) > policy.max_grams)
+  plan = Plan.of(hospital, policy) catch Overweight { trays, are_locked } {
+    expect heavy_and_locked == if are_locked { trays } else { List() }
     expect not trays.is_empty()
     for id in trays {
       expect grams_of(hospital, hospital.trays[id].contents) > policy.max_grams
@@ -67,6 +81,14 @@ fn expect_rules_kept(hospital: Hospital, policy: Policy) {
   if hospital.cards is some(cards) {
     expect plan.today.picks.map(pick => copy pick.trays) == cards.map(card => card.sorted())
   }
+
+  for id in locked_trays(hospital) {
+    expect plan.revised.trays[id] == hospital.trays[id].contents and plan.sources[id] == [id]
+  }
+
+  for lock in hospital.locked else List() {
+    if lock is :procedure(id) { expect plan.revised.picks[id] == plan.today.picks[id] }
+  }
 }
 
 test "any hospital's plan keeps every rule" (seed: Int) {
@@ -79,6 +101,38 @@ test "a plan from any cards keeps every rule, and starts from those cards" (seed
   var rng = random.new(seed)
   hospital = with_random_cards(edit rng, random_hospital(edit rng))
   expect_rules_kept(hospital, random_policy(edit rng))
+}
+
+test "a plan keeps every rule whatever is locked, and leaves that as it is today" (seed: Int) {
+  var rng = random.new(seed)
+  var hospital = random_hospital(edit rng)
+  if each(false, true) { hospital = with_random_cards(edit rng, hospital) }
+  hospital = with_random_locks(edit rng, hospital)
+  expect_rules_kept(hospital, random_policy(edit rng))
+}
+
+test "a locked procedure keeps a useless tray, even with no cases" {
+  hospital = hospital_of([[10], [0, 8]], [(each(0, 100), [10])])
+  plan = Plan.of(Hospital { ..hospital, cards: [[1]], locked: [:procedure(0)] }, Policy {})
+  expect opened(plan) == [[1]] and plan.revised.trays[1] == kit_of([0, 8])
+}
+
+test "an unlocked procedure may start or stop opening a locked tray, which stays either way" {
+  hospital = hospital_of([[10, 1], [0, 8]], [(each(0, 100), [10])])
+  plan = Plan.of(Hospital { ..hospital, cards: [[1]], locked: [:tray(0), :tray(1)] }, Policy {})
+  expect opened(plan) == [[0]] and plan.revised.trays == plan.today.trays
+}
+
+test "only locked trays are named if any is overweight, even one that a trim would mend" {
+  hospital = Hospital {
+    ..hospital_of([[21], [0, 21], [0, 0, 20], [0, 0, 0, 21]], [(100, [21, 9])]),
+    locked: [:tray(3), :tray(2), :tray(1)],
+  }
+
+  expect Plan.of(hospital, Policy { max_grams: 2000 }) fails Overweight {
+    trays: [1, 3],
+    are_locked: true,
+  }
 }
 
 test "today a useless tray on a card is opened, and what the card lacks is wrapped" {
@@ -150,7 +204,10 @@ test "a procedure that's never done gets the cheapest of all lists, with no usel
 test "an overweight tray is lightened if that saves money, and reported if it doesn't" {
   policy = Policy { max_grams: 2000 }
   expect Plan.of(hospital_of([[21, 9]], [(100, [21])]), policy).revised.trays == [kit_of([20])]
-  expect Plan.of(hospital_of([[21]], [(100, [21])]), policy) fails Overweight { trays: [0] }
+  expect Plan.of(hospital_of([[21]], [(100, [21])]), policy) fails Overweight {
+    trays: [0],
+    are_locked: false,
+  }
 }
 
 test "a spare piece that two trays share comes off the overweight one, whichever is listed first" {
@@ -184,11 +241,17 @@ test "several overweight trays get a plan if the second search can mend them all
 test "a refusal names the shorter of the two searches' lists, whichever search made it" {
   // The first search leaves trays 1 and 2 overweight.
   second_is_shorter = hospital_of([[4], [9], [9]], [(500, [21])])
-  expect Plan.of(second_is_shorter, Policy { max_grams: 800 }) fails Overweight { trays: [2] }
+  expect Plan.of(second_is_shorter, Policy { max_grams: 800 }) fails Overweight {
+    trays: [2],
+    are_locked: false,
+  }
 
   // The second search leaves trays 0 and 2 overweight.
   first_is_shorter = hospital_of([[5], [6], [5]], [(500, [9])])
-  expect Plan.of(first_is_shorter, Policy { max_grams: 300 }) fails Overweight { trays: [1] }
+  expect Plan.of(first_is_shorter, Policy { max_grams: 300 }) fails Overweight {
+    trays: [1],
+    are_locked: false,
+  }
 }
 
 // Every kit that has no more of each instrument than this.

@@ -1,4 +1,4 @@
-// Chooses trays for the procedures with no cases in a year, once the trays are final.
+// Chooses trays for the unlocked procedures with no cases in a year, once the trays are final.
 //
 // No choice for one of them lowers the yearly cost, so the draft accepts none, and leaves each with
 // trays that may no longer suit it. But they do come up, and staff follow their lists.
@@ -17,11 +17,14 @@ import ./tally { Layout }
 pub fn final_layout(draft: Draft) -> Layout {
   claim draft.is_laid_out_as(result)
   claim every id, procedure in draft.hospital.procedures {
-    procedure.per_year > 0 or are_useful(procedure.needs, result.trays, result.opened[id])
+    procedure.per_year > 0
+      or draft.locks.procedures[id]
+      or are_useful(procedure.needs, result.trays, result.opened[id])
   }
 
-  rare =
-    List.filled_by(draft.setups.size, id => ProcedureId(id)).filter(id => draft.per_year(id) == 0)
+  rare = List
+    .filled_by(draft.setups.size, id => ProcedureId(id))
+    .filter(id => draft.per_year(id) == 0 and not draft.locks.procedures[id])
   choices = in_batches(rare.size, 16, (start, end) => {
     var chooser = Chooser.new(draft.shelf)
     rare[start..end].map(id => cheapest_found(edit chooser, draft.shelf, draft.setups[id]))

@@ -1,7 +1,7 @@
 // Small hospitals for the tests.
 import random
 import ./draft { Draft }
-import ./hospital { Entry, Hospital, Instrument, Procedure, Tray, TrayId }
+import ./hospital { Entry, Hospital, Instrument, Lock, Procedure, Tray, TrayId }
 import ./kit { Kit, Line }
 import ./policy { Policy, Price }
 import ./wants { Wants }
@@ -128,6 +128,19 @@ pub fn with_random_cards(edit rng: random.Rng, hospital: Hospital) -> Hospital {
   })
 
   Hospital { ..hospital, cards }
+}
+
+// Locks some trays, and some procedures if there are cards. A few rows come twice.
+pub fn with_random_locks(edit rng: random.Rng, hospital: Hospital) -> Hospital {
+  var rows = List.filled_by(hospital.trays.size, id => Lock.tray(id))
+  if hospital.cards is not none {
+    rows += List.filled_by(hospital.procedures.size, id => Lock.procedure(id))
+  }
+
+  share = 0.2 * rng.float()
+  var locked = (rows + rows).filter(_ => rng.chance(share))
+  rng.shuffle(edit locked)
+  Hospital { ..hospital, locked }
 }
 
 pub fn fresh_wants(draft: Draft) -> List<Wants> {
