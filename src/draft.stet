@@ -189,6 +189,7 @@ pub spec fn Draft.is_laid_out_as(self, layout: Layout) -> Bool {
 pub fn Draft.needs(self, id: ProcedureId) -> read Kit { @hospital.procedures[id].needs }
 pub fn Draft.per_year(self, id: ProcedureId) -> Int { @setups[id].per_year }
 pub fn Draft.is_kept(self, tray: TrayId) -> Bool { @shelf.is_kept(tray) }
+pub fn Draft.can_change(self, tray: TrayId) -> Bool { @is_kept(tray) and not @locks.trays[tray] }
 
 // Returns those who open any of these trays: the first tray's in turn, and then the second's.
 pub fn Draft.openers_in_turn(self, trays: [TrayId]) -> List<ProcedureId> {

@@ -1,4 +1,4 @@
-import ./hospital { Hospital }
+import ./hospital { Hospital, Lock }
 import ./plan { Plan }
 import ./policy { Policy }
 import ./samples { fresh_wants, hospital_of, kit_of }
@@ -44,4 +44,36 @@ test "a procedure that opens neither tray is moved to the merged one if that's c
   change = proposal.change(draft, fresh_wants(draft), edit packer, edit scout)
   expect proposal.saving > 0 and proposal.saving == draft.saving(change)
   expect change.contents == kit_of([8, 8]) and change.opened[2] == [0]
+}
+
+test "locked trays that look like better partners don't crowd out a merger" {
+  var trays: List<List<Int>> = [[20, 3], [20, 0, 3]]
+  var procedures: List<(u32, List<Int>)> = [(60, [20, 3]), (60, [20, 0, 3])]
+  trays.grow_by(9, [0, 0, 0, 1])
+  procedures.grow_by(9, (1, [0, 0, 0, 1]))
+  hospital = Hospital {
+    ..hospital_of(trays, procedures),
+    cards: List.filled_by(11, id => List.filled(1, TrayId(id))),
+    locked: List.filled_by(9, at => Lock.procedure(2 + at)),
+  }
+
+  expect revised_trays(hospital, Policy {})[..2] == [kit_of([20, 3, 3]), Kit.empty()]
+}
+
+test "locked procedures that would gain by a merger neither spoil it nor keep others from it" {
+  // The merger only pays if the last procedure moves to it.
+  var procedures: List<(u32, List<Int>)> = [(100, [8]), (100, [0, 8])]
+  var cards: List<List<TrayId>> = [[0], [1]]
+  count = each(1, 30)
+  procedures.grow_by(count + 1, (500, [8, 8]))
+  cards.grow_by(count + 1, [2])
+  hospital = Hospital {
+    ..hospital_of([[8], [0, 8], [8, 8, 5]], procedures),
+    cards,
+    locked: List.filled_by(count, at => Lock.procedure(2 + at)),
+  }
+
+  plan = Plan.of(hospital, Policy {})
+  expect plan.revised.trays == [kit_of([8, 8]), Kit.empty(), kit_of([8, 8, 5])]
+  expect plan.revised.picks.last()?.trays == [0]
 }

@@ -35,7 +35,7 @@ pub fn promising_pairs(draft: Draft) -> List<(TrayId, TrayId)> {
 // These have an item for each column of the shelf's grid.
 type Columns {
   cases: List<F64>,   // how often it's opened in a year
-  upkeep: List<F64>,  // what's at stake, and minus infinity where there's no tray
+  upkeep: List<F64>,  // what's at stake, and minus infinity where no tray can be merged
 }
 
 fn Columns.of(draft: Draft) -> Columns {
@@ -43,7 +43,7 @@ fn Columns.of(draft: Draft) -> Columns {
   var cases = List.filled(width, 0.0), upkeep = List.filled(width, -F64.infinity())
   for tray, openers in draft.openers {
     cases[tray] = F64(openers.sum(id => draft.per_year(id)))
-    if draft.is_kept(tray) { upkeep[tray] = F64(upkeep_at_stake(draft, tray)) }
+    if draft.can_change(tray) { upkeep[tray] = F64(upkeep_at_stake(draft, tray)) }
   }
 
   Columns { cases, upkeep }
@@ -70,7 +70,7 @@ fn Matcher.new(draft: Draft) -> Matcher {
 }
 
 fn Matcher.best_partners(edit self, draft: Draft, columns: Columns, tray: TrayId) -> List<TrayId> {
-  if draft.openers[tray].is_empty() { return [] }
+  if draft.openers[tray].is_empty() or draft.locks.trays[tray] { return [] }
   (grid, policy) = (draft.shelf.rack.grid, draft.policy)
   (clean, wrap) = (F64(policy.clean.units), F64(policy.wrap.units))
   var is_unwrapping = false

@@ -4,6 +4,7 @@ import ./choice { Chooser }
 import ./draft { Change, Draft }
 import ./grid { Grid }
 import ./hospital { ProcedureId, TrayId }
+import ./kit { Kit }
 import ./mergers { Mergers }
 import ./ordering { best_first }
 import ./policy { YearlyCents }
@@ -11,8 +12,13 @@ import ./rechoice { Rechooser }
 import ./trims { Trimmer }
 import ./wants { Wants }
 
+const nothing = Kit.empty()
+
 pub fn improve(edit draft: Draft) {
-  all_needs = Grid.of(draft.hospital.instruments.size, draft.setups.size, id => draft.needs(id))
+  // A locked procedure's column is empty, so that no trimmed or merged tray is offered to it.
+  all_needs = Grid.of(draft.hospital.instruments.size, draft.setups.size, id => {
+    if draft.locks.procedures[id] { nothing } else { draft.needs(id) }
+  })
 
   // At first some procedures open a whole tray for one instrument. A deeper trim now would fit the
   // tray to them, just before they stop opening it.
@@ -66,7 +72,7 @@ fn retirement_saving(
   rechooser: Rechooser,
   tray: TrayId,
 ) -> YearlyCents {
-  if not draft.is_kept(tray) { return 0 }
+  if not draft.can_change(tray) { return 0 }
 
   // A settled procedure can only lose by it, and the busiest usually loses more than the upkeep. So
   // those come first, and the saving starts from the most that it could be.

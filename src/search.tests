@@ -1,9 +1,12 @@
 import random
-import ./hospital { Hospital }
+import ./hospital { Hospital, Instrument, Lock, Tray }
+import ./kit { Kit, Line }
 import ./plain/draft as plain_draft
 import ./plain/search as plain_search
 import ./policy { Policy, Price }
-import ./samples { lifelike_hospital, random_hospital, random_policy, with_random_cards }
+import ./samples {
+  lifelike_hospital, random_hospital, random_policy, with_random_cards, with_random_locks,
+}
 
 fn expect_plain_steps(hospital: Hospital, policy: Policy) {
   var draft = Draft.of_today(hospital, policy)
@@ -47,4 +50,42 @@ test "from any cards, the search takes the plain search's steps" (seed: Int) {
 
   carded = with_random_cards(edit rng, hospital)
   expect_plain_steps(carded, random_policy(edit rng))
+}
+
+test "whatever is locked, the search takes the plain search's steps" (seed: Int) {
+  var rng = random.new(seed)
+  var hospital = lifelike_hospital(edit rng, 1 + rng.below(14), rng.below(40))
+  if rng.chance(0.7) { hospital = with_random_cards(edit rng, hospital) }
+  hospital = with_random_locks(edit rng, hospital)
+  expect_plain_steps(hospital, random_policy(edit rng))
+}
+
+// Each procedure gets a locked twin, whose one tray has only an instrument that nobody needs.
+fn with_locked_twins(hospital: Hospital) -> Hospital {
+  var crowded = copy hospital, locked = List<Lock>()
+  var cards = hospital.cards else panic("there are cards")
+  contents = Kit.of([Line { instrument: u32(hospital.instruments.size), quantity: 1 }])
+    else panic("it's one piece")
+  crowded.instruments.push(Instrument { name: "Unneeded", grams: 0 })
+  for procedure in hospital.procedures {
+    locked.push(:procedure(crowded.procedures.size))
+    cards.push([crowded.trays.size])
+    crowded.procedures.push(procedure)
+    crowded.trays.push(Tray { name: "For {procedure.name}", contents })
+  }
+
+  Hospital { ..crowded, cards, locked }
+}
+
+test "locked trays and procedures that are no use to the rest change none of its steps" (
+  seed: Int,
+) {
+  var rng = random.new(seed)
+  hospital = lifelike_hospital(edit rng, 1 + rng.below(14), rng.below(40))
+  (alone, policy) = (with_random_cards(edit rng, hospital), random_policy(edit rng))
+  crowded = with_locked_twins(alone)
+  var first = Draft.of_today(alone, policy), second = Draft.of_today(crowded, policy)
+  improve(edit first)
+  improve(edit second)
+  expect second.steps == first.steps
 }

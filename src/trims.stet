@@ -13,14 +13,15 @@ type Worker { packer: Packer, packed: List<Kit> = [] }
 
 pub type Trimmer {
   workers: List<Worker>,
-  // By tray: how many steps had been taken when it was last tried for costly pieces.
+  // By tray: how many steps had been taken when it was last tried for costly pieces. A locked
+  // tray's is later than any change, so it's never due.
   tried_at: List<Int>,
 }
 
 pub fn Trimmer.new(draft: Draft) -> Trimmer {
   Trimmer {
     workers: List.filled_by(packer_count, _ => Worker { packer: Packer.new(draft) }),
-    tried_at: List.filled(draft.shelf.trays.size, -1),
+    tried_at: draft.locks.trays.map(is_locked => if is_locked { Int.max_value() } else { -1 }),
   }
 }
 

@@ -52,6 +52,15 @@ pub fn Draft.needs(self, id: ProcedureId) -> read Kit { @hospital.procedures[id]
 pub fn Draft.per_year(self, id: ProcedureId) -> Int { @hospital.procedures[id].per_year }
 pub fn Draft.is_kept(self, tray: TrayId) -> Bool { not @shelf.trays[tray].is_empty() }
 
+pub fn Draft.is_procedure_locked(self, id: ProcedureId) -> Bool {
+  @hospital.locked is some(rows) and rows.has(:procedure(id))
+}
+
+pub fn Draft.is_tray_locked(self, tray: TrayId) -> Bool {
+  rows = @hospital.locked else return false
+  rows.has(:tray(tray)) or @openers[tray].any(id => @is_procedure_locked(id))
+}
+
 // Makes the change if it lowers the yearly cost and packs no tray over the weight limit.
 pub fn Draft.accept(edit self, change: Change) -> ignorable Bool {
   if @hospital.weight(change.contents) > @policy.max_grams { return false }

@@ -23,7 +23,7 @@ pub fn promising_pairs(draft: Draft) -> List<(TrayId, TrayId)> {
 // `cases` is how often each tray is opened in a year. The estimates only rank the partners, so
 // floats are good enough.
 fn best_partners(draft: Draft, tray: TrayId, cases: [F64]) -> List<TrayId> {
-  if draft.openers[tray].is_empty() { return [] }
+  if draft.openers[tray].is_empty() or draft.is_tray_locked(tray) { return [] }
   (shelf, policy) = (draft.shelf, draft.policy)
   (clean, wrap) = (F64(policy.clean.units), F64(policy.wrap.units))
 
@@ -41,7 +41,7 @@ fn best_partners(draft: Draft, tray: TrayId, cases: [F64]) -> List<TrayId> {
 
   var best = List<(F64, TrayId)>()
   for other, shared in shelf.overlaps(shelf.trays[tray]) {
-    if other == tray or not draft.is_kept(other) { continue }
+    if other == tray or not draft.is_kept(other) or draft.is_tray_locked(other) { continue }
 
     // A piece that only one of the two has is either cleaned in the other's cases too, or wrapped.
     our_piece = min(clean * (cases[other] - together[other]), wrap * cases[tray])
@@ -93,16 +93,16 @@ pub fn merger(draft: Draft, a: TrayId, b: TrayId) -> Change? {
   if draft.saving(change) > saved_anyway { change } else { none }
 }
 
-// Compares a merged tray with every procedure. Of those that open neither of its two trays and
-// could gain by it, returns the few that would leave the least surplus. If the merger is accepted,
-// the next round of choices offers it to the rest.
+// Compares a merged tray with every unlocked procedure. Of those that open neither of its two trays
+// and could gain by it, returns the few that would leave the least surplus. If the merger is
+// accepted, the next round of choices offers it to the rest.
 fn likely_newcomers(draft: Draft, contents: Kit, replaced: [TrayId]) -> List<ProcedureId> {
   rates = draft.policy.rates()
   tray_cost = rates.tray(contents.pieces)
   overlaps = draft.hospital.procedures.map(procedure => shared_pieces(procedure.needs, contents))
   var newcomers = List<ProcedureId>()
   for id, shared in overlaps {
-    if tray_cost >= rates.wrapped_piece * shared { continue }
+    if tray_cost >= rates.wrapped_piece * shared or draft.is_procedure_locked(id) { continue }
     least_cost = tray_cost + rates.clean * (draft.needs(id).pieces - shared)
     if least_cost < draft.case_costs[id] and not draft.opened[id].any(tray => replaced.has(tray)) {
       newcomers.push(id)

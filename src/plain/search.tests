@@ -25,6 +25,7 @@ pub fn improve(edit draft: Draft) {
 
 fn trim_trays(edit draft: Draft, trimming: Trimming) {
   for tray in 0..draft.shelf.trays.size {
+    if draft.is_tray_locked(tray) { continue }
     contents = repack(draft, [tray], draft.openers[tray], trimming)
     if contents.is_empty() or contents == draft.shelf.trays[tray] { continue }
     draft.accept(Change { action: :trim(tray), contents })
@@ -39,6 +40,7 @@ fn rechoose_trays(edit draft: Draft) {
   })
 
   for id, found in choices {
+    if draft.is_procedure_locked(id) { continue }
     choice = found else continue
     opened = Map.of_pairs([(ProcedureId(id), choice.trays)])
     draft.accept(Change { action: :rechoose(id), opened })
@@ -67,6 +69,8 @@ fn best_first(savings: [YearlyCents]) -> List<Size> {
 fn retire_trays(edit draft: Draft) {
   savings = List.filled_by(draft.shelf.trays.size, tray => draft.saving(retirement(draft, tray)))
   for tray in best_first(savings) {
+    if draft.is_tray_locked(tray) { continue }
+
     // An earlier retirement may have sent more procedures to this tray, so it's worked out again.
     draft.accept(retirement(draft, tray))
   }
