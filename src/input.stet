@@ -1,7 +1,7 @@
 // Reads the CSV files, and refuses anything that would have to be guessed at.
 import csv
 import unicode
-import ./hospital { Card, Entry, Hospital, Instrument, Procedure, Tray, TrayId }
+import ./hospital { Card, Entry, Hospital, Instrument, Lock, Procedure, Tray, TrayId }
 import ./kit { Kit, Line, Pieces, max_pieces }
 
 pub table Sheet | columns: List<Text>                     | optional_columns: List<Text> {
@@ -10,6 +10,7 @@ pub table Sheet | columns: List<Text>                     | optional_columns: Li
   procedures    | ["procedure", "per_year"]               | []
   needs         | ["procedure", "instrument", "quantity"] | ["emergency"]
   cards         | ["procedure", "tray"]                   | []
+  locked        | ["kind", "name"]                        | []
 }
 
 pub fn Sheet.file_name(self) -> Text { "{@name}.csv" }
@@ -111,6 +112,22 @@ pub fn read_cards(text: Str, hospital: Hospital) -> List<Card> {
   cards.map(card => card.filter_map((tray, _) => tray))
 }
 
+// The hospital has its cards already, if there are any.
+pub fn read_locked(text: Str, hospital: Hospital) -> List<Lock> {
+  (trays, procedures) = (Names.of_trays(hospital), Names.of_procedures(hospital))
+  var locked = List<Lock>()
+  each_row(:locked, text, row => {
+    locked.push(match row.cell("kind").lower_ascii() {
+      "tray" => :tray(trays.find_in("name", row))
+      "procedure" if hospital.cards is not none => :procedure(procedures.find_in("name", row))
+      "procedure" => fail row.mistake("a procedure can't be locked without cards.csv")
+      else => fail row.mistake("kind must be tray or procedure")
+    })
+  })
+
+  locked
+}
+
 fn too_many(sheet: Sheet, name: Str) -> Mistake {
   Mistake { sheet, message: "\"{name}\" has over {max_pieces.with_commas()} instruments" }
 }
@@ -140,8 +157,10 @@ fn Names.declare(edit self, row: Row) -> Text {
   name
 }
 
-fn Names.find(self, row: Row) -> Size {
-  name = row.name(@column)
+fn Names.find(self, row: Row) -> Size { @find_in(@column, row) }
+
+fn Names.find_in(self, column: Str, row: Row) -> Size {
+  name = row.name_in(column, @column)
   @positions.get(unicode.name_key(name))
     else fail row.mistake("\"{name}\" isn't in {@sheet.file_name()}")
 }
@@ -205,13 +224,16 @@ fn Row.cell(self, column: Str) -> Str {
   if @columns.find(column) is some(at) { unicode.trim(@reader.row[at]) } else { "" }
 }
 
-fn Row.name(self, column: Str) -> Text {
+fn Row.name(self, column: Str) -> Text { @name_in(column, column) }
+
+// `noun` says what it's the name of.
+fn Row.name_in(self, column: Str, noun: Str) -> Text {
   name = @cell(column)
-  if name.is_empty() { fail @mistake("the {column} has no name") }
+  if name.is_empty() { fail @mistake("the {noun} has no name") }
 
   // A control character in a name could garble a packing list.
   if name.chars.any(char => char.is_unsafe_to_print() or char == '\t') {
-    fail @mistake("the {column}'s name has a control character")
+    fail @mistake("the {noun}'s name has a control character")
   }
 
   name

@@ -214,3 +214,32 @@ test "cards are refused for what the other files are" {
     message: "there's no column named tray",
   }
 }
+
+fn carded_ward() -> Hospital { Hospital { ..ward(), cards: [[0], []] } }
+
+fn lock_complaint(hospital: Hospital, rows: Str) -> Text {
+  _ = read_locked("kind,name\n" + rows, hospital) catch Mistake { sheet: :locked, message } {
+    return message
+  }
+
+  "none"
+}
+
+test "locks are read whatever their case and spacing, and may repeat" {
+  text = "Name,KIND\n\u{e9}paule, Tray\n,\nhip ,PROCEDURE\n\u{c9}paule,tray\n"
+  expect read_locked(text, carded_ward()) == [:tray(1), :procedure(1), :tray(1)]
+}
+
+test "a lock has to name a tray or a procedure, of the kind that it says" {
+  expect lock_complaint(carded_ward(), "tray,Major\n{each("set", "", "trays")},Major\n")
+    == "line 3: kind must be tray or procedure"
+  expect lock_complaint(carded_ward(), "tray,Hip\n") == `line 2: "Hip" isn't in trays.csv`
+  expect lock_complaint(carded_ward(), "procedure,Major\n")
+    == `line 2: "Major" isn't in procedures.csv`
+  expect lock_complaint(carded_ward(), "Tray,\n") == "line 2: the tray has no name"
+}
+
+test "without cards, a tray can be locked and a procedure can't" {
+  expect lock_complaint(ward(), "tray,Major\nprocedure,Hip\n")
+    == "line 3: a procedure can't be locked without cards.csv"
+}

@@ -13,7 +13,9 @@ import ./report { Report }
 
 // Proposes trims and mergers of surgical trays that lower the yearly cost.
 data Options {
-  folder: cli.File,  // has instruments.csv, trays.csv, procedures.csv and needs.csv
+  // has instruments.csv, trays.csv, procedures.csv and needs.csv,
+  // and may have cards.csv and locked.csv
+  folder: cli.File,
   policy: Policy,
 }
 
@@ -41,6 +43,10 @@ fn read_hospital(folder: Path) -> Hospital {
     hospital.cards = input.read_cards(text, hospital)
   }
 
+  if read_if_there(folder, :locked) is some(text) {
+    hospital.locked = input.read_locked(text, hospital)
+  }
+
   hospital
 }
 
@@ -54,7 +60,12 @@ fn refuse_overweight(hospital: Hospital, policy: Policy, overweight: Overweight)
     _ = stop(1, "\"{tray.name}\" weighs {hospital.weight(tray.contents)} g")
   }
 
-  stop(1, "no way was found to get under {policy.max_grams} g at a saving; split each tray above")
+  limit = policy.max_grams
+  if overweight.are_locked {
+    stop(1, "each tray above is locked, by name or by a procedure's card, and is over {limit} g")
+  } else {
+    stop(1, "no way was found to get under {limit} g at a saving; split each tray above")
+  }
 }
 
 fn main() -> u8 {

@@ -84,8 +84,11 @@ fn Report.savings(self) -> Text {
 }
 
 fn Report.basis(self) -> Text {
-  if @hospital.cards is none { return "" }
-  "Today is from the cards. Locked trays: 0. Locked procedures: 0.\n"
+  if @hospital.cards is none and @hospital.locked is none { return "" }
+  source = if @hospital.cards is none { "an estimate" } else { "from the cards" }
+  trays = number(@plan.locks.trays.count(is_locked => is_locked))
+  procedures = number(@plan.locks.procedures.count(is_locked => is_locked))
+  "Today is {source}. Locked trays: {trays}. Locked procedures: {procedures}.\n"
 }
 
 fn compared(label: Str, today: i128, revised: i128) -> List<Text> {
@@ -116,6 +119,7 @@ fn Report.add_packing_list(self, id: TrayId, edit text: Text) {
   tray = @plan.revised.trays[id]
   text.add("{@tray_name(id)}: {Int(tray.pieces).with_noun("instrument", "instruments")}, ")
   text.add("{number(@hospital.weight(tray))} g\n")
+  if @plan.locks.trays[id] { text.add("  locked\n") }
   var lines = List<Line>()
   for source in @plan.sources[id] {
     if source != id { text.add("  merged with {@tray_name(source)}\n") }
@@ -204,6 +208,7 @@ fn Report.add_pick_list(self, id: Size, edit text: Text) {
   procedure = @hospital.procedures[id]
   (today, revised) = (@plan.today.picks[id], @plan.revised.picks[id])
   text.add("{procedure.name}: {Int(procedure.per_year).with_commas()} a year\n")
+  if @plan.locks.procedures[id] { text.add("  locked\n") }
   for tray in revised.trays { text.add("  open       {@tray_name(tray)}\n") }
   for line in revised.wrapped {
     text.add("  wrapped    {line.quantity} x {@instrument_name(line.instrument)}\n")

@@ -41,7 +41,7 @@ if [ -w /dev/full ]; then
 fi
 
 # A file that needn't be there isn't taken for absent when it's there and can't be read.
-for name in cards; do
+for name in cards locked; do
   for make in 'ln -s nowhere' 'ln -s ../ditto/trays.csv' "ln -s $name.csv" mkdir mkfifo touch; do
     rm -rf unreadable
     mkdir unreadable
