@@ -20,11 +20,29 @@ def kits(folder, name, column, is_wanted=lambda row: True):
     return found
 
 
+def read_cards(folder):
+    """Returns each procedure's set of trays, or None if there are no cards."""
+    if not os.path.exists(f"{folder}/cards.csv"):
+        return None
+    cards = defaultdict(set)
+    for row in rows(folder, "cards"):
+        cards[row["procedure"]] |= {row["tray"]} - {""}
+    return cards
+
+
+def read_locks(folder):
+    """Returns the locked trays, including those on locked cards, and the locked procedures."""
+    listed = rows(folder, "locked") if os.path.exists(f"{folder}/locked.csv") else []
+    trays, procedures = ({row["name"] for row in listed if row["kind"] == kind} for kind in ["tray", "procedure"])
+    cards = read_cards(folder)
+    return trays.union(*(cards[name] for name in procedures)), procedures
+
+
 def number(text):
     return int(text.replace(",", "").replace(".", ""))
 
 
-def read_packing_lists(packing, todays_trays, grams, max_grams):
+def read_packing_lists(packing, todays_trays, locked, grams, max_grams):
     """Returns the revised trays, and the names of all of today's trays that went into them."""
     trays, all_sources = {}, []
     for block in [] if packing == "None." else packing.split("\n\n"):
@@ -36,9 +54,30 @@ def read_packing_lists(packing, todays_trays, grams, max_grams):
         assert stock == sum((todays_trays[source] for source in sources), Counter()), name
         assert not tray - stock and sum(tray.values()) == number(pieces), name
         assert sum(grams[each] * n for each, n in tray.items()) == number(weight) <= max_grams, name
+        assert (block.splitlines()[1] == "  locked") == (name in locked), name
+        assert name not in locked or (sources == [name] and tray == todays_trays[name]), name
         trays[name] = tray
         all_sources += sources
+    assert locked <= set(trays)
     return trays, all_sources
+
+
+def follow_card_change(lines, opens, loose, tray_order, instrument_order):
+    """Makes the listed changes to a card, each of which has to alter it, and returns the new one."""
+    opens, loose, places = set(opens), Counter(loose), []
+    for line in lines:
+        verb, what = line[:13].strip(), line[13:]
+        if verb == "wrapped":
+            count, each, before = re.fullmatch(r"(\d+) x (.*) \(was (\d+)\)", what).groups()
+            assert loose[each] == int(before) != int(count), line
+            loose[each] = int(count)
+            places.append((2, instrument_order[each]))
+        else:
+            assert (what in opens) == (verb == "remove"), line
+            opens ^= {what}
+            places.append((["remove", "add"].index(verb), tray_order[what]))
+    assert places == sorted(set(places)), lines
+    return sorted(opens, key=tray_order.get), +loose
 
 
 class Year:
@@ -71,7 +110,7 @@ def run_and_audit(folder, chosen={}, must_save=True):
     arguments = [f"--{name}={value}" for name, value in chosen.items()]
     plan = subprocess.check_output([os.environ["PROGRAM"], folder] + arguments, text=True)
     options = DEFAULTS | chosen
-    _, savings, changes, packing, retired, wrapped, picks = (
+    _, savings, changes, packing, retired, wrapped, picks, *about_cards = (
         part.strip("\n") for part in re.split(r"^[A-Z ]+\n\n", plan, flags=re.M))
 
     grams = {row["instrument"]: int(row["grams"]) for row in rows(folder, "instruments")}
@@ -79,11 +118,29 @@ def run_and_audit(folder, chosen={}, must_save=True):
     needs = kits(folder, "needs", "procedure")
     emergency = kits(folder, "needs", "procedure", lambda row: row.get("emergency") == "yes")
     today = Year(kits(folder, "trays", "tray"))
-    trays, sources = read_packing_lists(packing, today.trays, grams, options["max-grams"])
+    cards, (locked_trays, locked_procedures) = read_cards(folder), read_locks(folder)
+    trays, sources = read_packing_lists(packing, today.trays, locked_trays, grams, options["max-grams"])
     revised, whole_shelf = Year(trays), Counter()
     for contents in today.trays.values():
         whole_shelf.update(contents)
     assert sorted(sources + ([] if retired == "None." else retired.splitlines())) == sorted(today.trays)
+
+    basis = (f"Today is {'an estimate' if cards is None else 'from the cards'}. "
+             f"Locked trays: {len(locked_trays):,}. Locked procedures: {len(locked_procedures):,}.")
+    has_either = cards is not None or os.path.exists(f"{folder}/locked.csv")
+    assert savings.splitlines()[10:] == ([basis] if has_either else [])
+
+    tray_order, instrument_order = ({name: at for at, name in enumerate(names)} for names in [today.trays, grams])
+    if cards is None:
+        assert not about_cards
+    else:
+        on_no_card, paragraphs = about_cards
+        on_cards = set().union(*cards.values())
+        assert on_no_card.splitlines() == ([tray for tray in today.trays if tray not in on_cards] or ["None."])
+        paragraphs = [] if paragraphs == "None." else [each.splitlines() for each in paragraphs.split("\n\n")]
+        card_changes = {name: lines for name, *lines in paragraphs}
+        assert [each[0] for each in paragraphs] == [name for name in per_year if card_changes.get(name)]
+        assert not locked_procedures & set(card_changes)
 
     blocks = picks.split("\n\n")
     assert len(blocks) == len(per_year)
@@ -92,7 +149,9 @@ def run_and_audit(folder, chosen={}, must_save=True):
         opens = re.findall(r"^  open +(.*)", block, flags=re.M)
         loose = Counter({each: int(n) for n, each in re.findall(r"wrapped +(\d+) x (.*)", block)})
         assert f"surplus    {revised.add(cases, needs[name], opens, loose)} a case" in block, name
-        assert cases or all(trays[tray] & needs[name] for tray in opens), name
+        assert (block.splitlines()[1] == "  locked") == (name in locked_procedures), name
+        assert cases or name in locked_procedures or all(trays[tray] & needs[name] for tray in opens), name
+        planned = (opens, loose)
         marked = re.findall(r"^  emergency +(\d+) x (.*) \(included\)", block, flags=re.M)
         assert {each: int(n) for n, each in marked} == +emergency[name], name
 
@@ -100,7 +159,12 @@ def run_and_audit(folder, chosen={}, must_save=True):
         opens = [] if listed == "no tray" else listed.split(" + ")
         loose = needs[name] - sum((today.trays[tray] for tray in opens), Counter())
         assert today.add(cases, needs[name], opens, loose) == int(surplus), name
-        assert all(n == needs[name][each] - whole_shelf[each] for each, n in loose.items()), name
+        if cards is None:
+            assert all(n == needs[name][each] - whole_shelf[each] for each, n in loose.items()), name
+        else:
+            assert opens == sorted(cards[name], key=tray_order.get), name
+            lines = card_changes.get(name, [])
+            assert follow_card_change(lines, opens, loose, tray_order, instrument_order) == planned, name
 
     listed = re.findall(r"^ *([\d,]+) +([\d,]+)  (.*)", wrapped, flags=re.M)
     assert {each: (number(packs), number(before)) for packs, before, each in listed} == {

@@ -14,6 +14,7 @@ KINDS = ["forceps", "clamp", "scissors", "retractor", "needle holder", "curette"
 
 
 def write_group(folder, scale=1, seed=1):
+    """Returns each procedure's card, which has the trays that its needs were drawn from."""
     rng = random.Random(seed)
     specialties = max(1, round(40 * scale))
     instruments = [f"Common {rng.choice(KINDS)} {n}" for n in range(COMMON)] + [
@@ -39,7 +40,7 @@ def write_group(folder, scale=1, seed=1):
 
     basic = [filled({}, None, rng.randint(30, 60)) for _ in range(BASIC_TRAYS)]
     trays = {f"Basic tray {n}": lines for n, lines in enumerate(basic)}
-    procedures, needs = [], []
+    procedures, needs, cards = [], [], {}
     for specialty in range(specialties):
         own = []
         while len(own) < 50:
@@ -47,12 +48,14 @@ def write_group(folder, scale=1, seed=1):
             own += [family] + [near_copy(family, specialty) for _ in range(rng.randint(0, 3))]
         own = own[:50]
         trays |= {f"Specialty {specialty} tray {n}": lines for n, lines in enumerate(own)}
+        tray_names = {id(lines): name for name, lines in trays.items()}
 
         for group in range(40):
             sources = [rng.choice(basic)] + rng.sample(own, rng.randint(1, 3))
             usual = {each: n for source in sources for each, n in part_of(source).items()}
             for surgeon in range(5):
                 name = f"Specialty {specialty} procedure {group} (surgeon {surgeon})"
+                cards[name] = [tray_names[id(source)] for source in sources]
                 procedures.append((name, min(900, 1 + int(rng.lognormvariate(2, 1.4)))))
                 lines = {each: n for each, n in usual.items() if rng.random() < 0.9}
                 for _ in range(rng.randint(1, 3)):
@@ -66,6 +69,7 @@ def write_group(folder, scale=1, seed=1):
                 [(name, instruments[each], n) for name, lines in trays.items() for each, n in lines.items()])
     write_sheet(folder, "procedures", "procedure per_year", procedures)
     write_sheet(folder, "needs", "procedure instrument quantity emergency", needs)
+    return cards
 
 
 if __name__ == "__main__":

@@ -14,6 +14,10 @@ def write_sheet(folder, name, heading, rows):
         csv.writer(file).writerows([heading.split()] + rows)
 
 
+def write_cards(folder, cards):
+    write_sheet(folder, "cards", "procedure tray", [(name, tray) for name in cards for tray in cards[name] or [""]])
+
+
 def write_hospital(folder, instrument_count, tray_count, procedure_count, seed=1):
     rng = random.Random(seed)
     specialties = max(1, tray_count // 100)

@@ -1,11 +1,12 @@
 #!/usr/bin/env python3
-"""Audits the built program's plans for the demo, a made-up hospital and the largest trays allowed."""
+"""Audits the built program's plans for the demo, made-up hospitals and the largest trays allowed."""
 import os
 import sys
 
 sys.dont_write_bytecode = True
 from audit import run_and_audit
-from made_up import write_hospital, write_sheet
+from group import write_group
+from made_up import write_cards, write_hospital, write_sheet
 
 demo = os.path.join(os.path.dirname(__file__), "..", "demo")
 run_and_audit(demo)
@@ -16,6 +17,15 @@ write_hospital("hospital", 1500, 400, 1000)
 for options in [{}, {"max-grams": 3000}, {"upkeep": 5000, "clean": 0.51}]:
     run_and_audit("hospital", options)
 
+# A group is planned from its cards, and then as a pilot in one specialty, with some of its trays locked.
+cards = write_group("group", 0.25)
+write_cards("group", cards)
+run_and_audit("group")
+write_sheet("group", "locked", "kind name",
+            [("procedure", name) for name in cards if not name.startswith("Specialty 3 ")]
+            + [("tray", f"Specialty 3 tray {n}") for n in range(5)])
+run_and_audit("group")
+
 most = range(65535)
 write_sheet("limits", "instruments", "instrument grams", [(f"I{each}", 65535) for each in most])
 write_sheet("limits", "trays", "tray instrument quantity",
@@ -23,4 +33,7 @@ write_sheet("limits", "trays", "tray instrument quantity",
 write_sheet("limits", "procedures", "procedure per_year", [("Wide", 2**32 - 1), ("Deep", 2**32 - 1)])
 write_sheet("limits", "needs", "procedure instrument quantity",
             [("Wide", f"I{each}", 1) for each in most[1:]] + [("Deep", "I0", 65535)])
-run_and_audit("limits", {"max-grams": 2**32 - 1, "clean": 10**6, "wrap": 10**6, "open": 10**6})
+highest = {"max-grams": 2**32 - 1, "clean": 10**6, "wrap": 10**6, "open": 10**6}
+run_and_audit("limits", highest)
+write_cards("limits", {"Wide": [], "Deep": ["Deep", "Wide"]})
+run_and_audit("limits", highest)

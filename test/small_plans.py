@@ -1,15 +1,18 @@
 #!/usr/bin/env python3
 """Audits what the built program prints for many tiny hospitals, with ties, zeros and tight limits."""
 import random
+import shutil
 import subprocess
 import sys
 
 sys.dont_write_bytecode = True
 from audit import run_and_audit
-from made_up import write_sheet
+from made_up import write_cards, write_sheet
 
-refused = 0
-for seed in range(300):
+# The first 300 have neither cards nor locks, and the rest have either or both.
+refused = [0, 0]
+for seed in range(600):
+    shutil.rmtree("tiny", ignore_errors=True)
     rng = random.Random(seed)
     grams = {f"I{each}": rng.choice([0, 50, 100]) for each in range(6)}
 
@@ -27,11 +30,18 @@ for seed in range(300):
 
     options = {price: rng.choice([0, 0.01, 0.5, 6, 300]) for price in ["clean", "open", "wrap", "upkeep"]}
     options["max-grams"] = rng.choice([500, 30000, 200000])
+    has_cards, has_locks = (False, False) if seed < 300 else rng.choice([(True, False), (False, True), (True, True)])
+    if has_cards:
+        write_cards("tiny", {name: rng.sample(list(trays), rng.randint(0, len(trays))) for name in per_year})
+    if has_locks:
+        lockable = [("tray", name) for name in trays] + [("procedure", name) for name in per_year if has_cards]
+        write_sheet("tiny", "locked", "kind name", [row for row in 2 * lockable if rng.random() < 0.1])
+
     try:
         run_and_audit("tiny", options, must_save=False)
     except subprocess.CalledProcessError as error:
         heaviest = max((sum(grams[each] * n for each, n in rows) for rows in trays.values()), default=0)
         assert error.returncode == 1 and not error.output and heaviest > options["max-grams"], seed
-        refused += 1
+        refused[seed // 300] += 1
 
-assert 0 < refused < 100, refused
+assert all(0 < count < 100 for count in refused), refused
