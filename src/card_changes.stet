@@ -1,6 +1,6 @@
 // What has to be altered on a procedure's card, to get from today's list to the plan's.
 import ./hospital { TrayId }
-import ./kit { InstrumentId, Kit, Pieces }
+import ./kit { InstrumentId, Kit, Pieces, count_in }
 import ./tally { Pick }
 
 // How many of an instrument are wrapped separately for one case.
@@ -11,6 +11,23 @@ pub data CardChange { removed: List<TrayId>, added: List<TrayId>, packs: List<Pa
 
 // The trays keep the order that they have in the picks, and the packs are in order of instrument.
 pub fn CardChange.between(needs: Kit, today: Pick, revised: Pick) -> CardChange {
+  // Making the changes gives the revised list, and each of them alters something.
+  claim every tray: TrayId {
+    result.removed.has(tray) == (today.trays.has(tray) and not revised.trays.has(tray))
+      and result.added.has(tray) == (revised.trays.has(tray) and not today.trays.has(tray))
+  }
+
+  claim every packs in result.packs {
+    packs.today != packs.revised
+      and packs.today == count_in(today.wrapped, packs.instrument)
+      and packs.revised == count_in(revised.wrapped, packs.instrument)
+  }
+
+  claim every line in needs.lines {
+    count_in(today.wrapped, line.instrument) == count_in(revised.wrapped, line.instrument)
+      or any packs in result.packs { packs.instrument == line.instrument }
+  }
+
   (before, after) = (wrapped_in(today), wrapped_in(revised))
   packs = needs.lines.map(line => Packs {
     instrument: line.instrument,
@@ -26,6 +43,10 @@ pub fn CardChange.between(needs: Kit, today: Pick, revised: Pick) -> CardChange 
 }
 
 fn wrapped_in(pick: Pick) -> Kit {
+  claim every instrument: InstrumentId {
+    count_in(result.lines, instrument) == count_in(pick.wrapped, instrument)
+  }
+
   Kit.of(pick.wrapped) else panic("no more is wrapped than is required")
 }
 

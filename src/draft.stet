@@ -72,6 +72,33 @@ pub type Draft {
 
   claim lists_openers(@openers, @setups)
 
+  // What's locked is as it is today.
+  claim @locks.are_of(@hospital)
+  claim keeps_trays(@locks, @hospital, @shelf.trays, @sources)
+  claim keeps_cards(@locks, @opened_today, @setups)
+
+pub spec fn keeps_trays(
+  locks: Locks,
+  hospital: Hospital,
+  trays: [Kit],
+  sources: [List<TrayId>],
+) -> Bool {
+  locks.trays.size == hospital.trays.size == trays.size == sources.size
+    and every tray, is_locked in locks.trays {
+      if is_locked {
+        trays[tray] == hospital.trays[tray].contents and sources[tray] == [tray]
+      }
+    }
+}
+
+spec fn keeps_cards(locks: Locks, today: [List<TrayId>], setups: [Setup]) -> Bool {
+  locks.procedures.size == today.size == setups.size and every id, is_locked in locks.procedures {
+    if is_locked {
+      setups[id].opened == today[id] and every tray in today[id] { locks.trays.get(tray) == true }
+    }
+  }
+}
+
 pub spec fn opened_by(setups: [Setup]) -> [List<TrayId>] { setups.map(setup => setup.opened) }
 
 pub spec fn Draft.cost(self) -> Int {
@@ -108,6 +135,8 @@ pub fn Draft.of_today(hospital: Hospital, policy: Policy) -> Draft {
   claim identical(result.hospital, hospital) and result.policy == policy and result.steps.is_empty()
   claim result.shelf.trays == hospital.contents()
     and result.opened_today == opened_by(result.setups)
+  claim hospital.cards is none
+    or every id, setup in result.setups { is_permutation(setup.opened, hospital.card(id)) }
 
   trays = hospital.trays.map(tray => copy tray.contents)
   shelf = Shelf.of(hospital.instruments.size, trays, policy.rates())
@@ -150,6 +179,7 @@ fn own_sources(count: Size) -> List<List<TrayId>> {
 
 fn first_setup(procedure: Procedure, card: [TrayId], shelf: Shelf) -> Setup {
   claim is_set_up(result, procedure, shelf.rates, shelf.trays)
+  claim is_permutation(result.opened, card)
 
   if not shelf.are_different(card) { panic("a card has each of its trays once") }
   if not card.all(tray => shelf.is_kept(tray)) { panic("no tray is empty today") }
@@ -176,13 +206,14 @@ pub fn Draft.layout(self) -> Layout {
   Layout { trays: @shelf.trays, opened: @setups.map(setup => copy setup.opened) }
 }
 
-// The layout is this draft's, except that a procedure with no cases may open other trays.
+// The layout is this draft's, except that an unlocked procedure with no cases may open other trays.
 pub spec fn Draft.is_laid_out_as(self, layout: Layout) -> Bool {
   layout.trays == @shelf.trays
     and layout.opened.size == @setups.size
     and every id, opened in layout.opened {
       can_open(layout.trays, opened)
-        and (@hospital.procedures[id].per_year == 0 or opened == @setups[id].opened)
+        and ((@hospital.procedures[id].per_year == 0 and not @locks.procedures[id])
+          or opened == @setups[id].opened)
     }
 }
 

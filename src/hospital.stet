@@ -85,6 +85,10 @@ pub data Hospital {
 
 pub spec fn Hospital.contents(self) -> [Kit] { @trays.map(tray => tray.contents) }
 
+pub spec fn Hospital.card(self, id: Int) -> [TrayId] {
+  if @cards is some(cards) and cards.get(id) is some(card) { card } else { [] }
+}
+
 pub spec fn Hospital.grams_in(self, kit: Kit) -> Int {
   kit.lines.sum(line => line.quantity * (@instruments.get(line.instrument)?.grams else 0))
 }

@@ -1,5 +1,5 @@
 // Runs the search, and tallies its answer again before anyone sees it.
-import ./draft { Draft, Step }
+import ./draft { Draft, Step, keeps_trays }
 import ./hospital { Hospital, TrayId }
 import ./locks { Locks }
 import ./model { are_useful, can_open, is_made_from, yearly_cost }
@@ -50,6 +50,28 @@ pub fn Plan.of(hospital: Hospital, policy: Policy) -> Plan {
     }
   }
 
+  // Today, each procedure opens just the trays on its card.
+  claim if succeeds and hospital.cards is not none {
+    every id, pick in result.today.picks { is_permutation(pick.trays, hospital.card(id)) }
+  }
+
+  // A locked tray holds what it does today, and is made from itself alone. A locked procedure opens
+  // the trays on its card, and none of them has changed.
+  claim if succeeds { result.locks.are_of(hospital) }
+  claim if succeeds {
+    keeps_trays(result.locks, hospital, result.revised.trays, result.sources)
+  }
+
+  claim if succeeds {
+    every id, pick in result.revised.picks {
+      if result.locks.procedures[id] {
+        is_permutation(pick.trays, hospital.card(id)) and every tray in pick.trays {
+          result.revised.trays[tray] == hospital.trays[tray].contents
+        }
+      }
+    }
+  }
+
   claim if succeeds { result.today.trays == hospital.contents() }
   claim if succeeds {
     is_made_from(result.revised.trays, result.sources, hospital.contents())
@@ -86,6 +108,8 @@ pub fn Plan.of(hospital: Hospital, policy: Policy) -> Plan {
   if not locked.is_empty() { fail Overweight { trays: locked, are_locked: true } }
 
   (today, cost_today) = tally_of(draft, draft.layout())
+  spec start = draft
+  prove cost_today == yearly_cost(hospital, policy, hospital.contents(), start.opened_today)
   search.improve(edit draft)
 
   stuck = overweight_trays(draft)
@@ -93,6 +117,7 @@ pub fn Plan.of(hospital: Hospital, policy: Policy) -> Plan {
     // Other changes may have used up the spare pieces that would have paid for mending these trays.
     // So the search starts again with them, and then with the rest of the overweight ones.
     draft = Draft.of_today(hospital, policy)
+    prove identical(draft, start)
     trims.lighten(edit draft, stuck)
     trims.lighten(edit draft, overweight_trays(draft))
     search.improve(edit draft)
@@ -103,6 +128,9 @@ pub fn Plan.of(hospital: Hospital, policy: Policy) -> Plan {
     }
   }
 
+  prove identical(draft.hospital, hospital) and draft.policy == policy
+  prove identical(draft.opened_today, start.opened_today)
+  prove cost_today - draft.steps.sum(step => step.saving) == draft.cost()
   (revised, cost_revised) = tally_of(draft, rare.final_layout(draft))
   confirm_savings(cost_today - cost_revised, draft.steps.sum(step => step.saving))
   Plan { today, revised, sources: draft.sources, steps: draft.steps, locks: draft.locks }
