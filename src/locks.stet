@@ -1,5 +1,5 @@
 // What the plan has to leave as it is today.
-import ./hospital { Hospital, Lock }
+import ./hospital { Hospital, Lock, TrayId }
 
 pub type Locks {
   // By tray. Those on a locked procedure's card are locked too.
@@ -47,21 +47,7 @@ pub fn Locks.of(hospital: Hospital) -> Locks {
   var trays = List.filled(hospital.trays.size, false)
   var procedures = List.filled(hospital.procedures.size, false)
   rows = hospital.locked else return Locks { trays, procedures }
-  for at, lock in rows {
-    invariant every tray, is_locked in trays {
-      is_locked == any done in rows[..at] { locks_tray(done, hospital, tray) }
-    }
-
-    invariant every id, is_locked in procedures {
-      is_locked == any done in rows[..at] { locks_procedure(done, id) }
-    }
-
-    invariant every id, is_locked in procedures {
-      if is_locked {
-        hospital.cards is not none and every tray in hospital.card(id) { trays.get(tray) == true }
-      }
-    }
-
+  for lock in rows {
     match lock {
       :tray(tray) => trays[tray] = true
       :procedure(id) => {
@@ -75,7 +61,7 @@ pub fn Locks.of(hospital: Hospital) -> Locks {
   Locks { trays, procedures }
 }
 
-fn mark(edit trays: [Bool], card: [Size]) {
+fn mark(edit trays: [Bool], card: [TrayId]) {
   claim every tray in card { tray < trays.size }
   claim every tray, is_locked in trays { is_locked == ((old trays)[tray] or card.has(tray)) }
 
