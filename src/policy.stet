@@ -5,7 +5,8 @@ import ./kit { Pieces, max_pieces }
 
 pub type Money = Decimal(2)
 
-// With this range, and 65,535 pieces to a kit, the cost of one case always fits in an Int.
+// With this range, and 65,535 pieces to a kit, the cost of a case with a million trays fits in an
+// Int.
 pub type Price = Money where 0 <= it <= 1_000_000
 
 // A yearly amount of money, in cents.

@@ -11,7 +11,7 @@ pub data Choice { trays: List<TrayId>, cost: Int }
 pub type Sparer {
   pub readonly kept: List<TrayId> = [],
   supplies: List<Vector> = [],
-  received: List<[u32; lanes]> = [],
+  received: List<[u64; lanes]> = [],  // A card may have any number of trays.
 }
 
 pub fn Sparer.new() -> Sparer { Sparer {} }
@@ -45,7 +45,7 @@ pub simd fn Sparer.drop_spares(
   @received.clear()
   var missing = 0
   for at, required in wanted {
-    var received = [u32(0); lanes]
+    var received = [u64(0); lanes]
     for run in 0..opened.size {
       supplied = supplies[run * wanted.size + at]
       for k in 0..lanes { received[k] += supplied[k] }
@@ -76,18 +76,18 @@ pub simd fn Sparer.drop_spares(
 }
 
 // What a tray supplied is part of what was received, so this never wraps.
-inline fn without(received: [u32; lanes], supplied: Vector) -> [u32; lanes] {
-  var rest = [u32(0); lanes]
-  for k in 0..lanes { rest[k] = received[k] -% u32(supplied[k]) }
+inline fn without(received: [u64; lanes], supplied: Vector) -> [u64; lanes] {
+  var rest = [u64(0); lanes]
+  for k in 0..lanes { rest[k] = received[k] -% u64(supplied[k]) }
   rest
 }
 
-// Sixteen numbers of 16 bits can't wrap a u32.
-inline fn shortfall(required: Vector, received: [u32; lanes]) -> u32 {
-  var sum = u32(0)
+// Sixteen numbers of 16 bits can't wrap a u64.
+inline fn shortfall(required: Vector, received: [u64; lanes]) -> Int {
+  var sum = u64(0)
   for k in 0..lanes {
-    sum = sum +% (max(u32(required[k]), received[k]) -% received[k])
+    sum = sum +% (max(u64(required[k]), received[k]) -% received[k])
   }
 
-  sum
+  Int(sum)
 }

@@ -37,3 +37,13 @@ highest = {"max-grams": 2**32 - 1, "clean": 10**6, "wrap": 10**6, "open": 10**6}
 run_and_audit("limits", highest)
 write_cards("limits", {"Wide": [], "Deep": ["Deep", "Wide"]})
 run_and_audit("limits", highest)
+
+# This card supplies more of one instrument than 32 bits can count.
+many = [f"T{tray}" for tray in range(65538)]
+write_sheet("long", "instruments", "instrument grams", [("Pin", 0)])
+write_sheet("long", "trays", "tray instrument quantity", [(tray, "Pin", 65535) for tray in many])
+write_sheet("long", "procedures", "procedure per_year", [("Rare", 0)])
+write_sheet("long", "needs", "procedure instrument quantity", [("Rare", "Pin", 65535)])
+write_sheet("long", "locked", "kind name", [("tray", tray) for tray in many])
+write_cards("long", {"Rare": many})
+run_and_audit("long", must_save=False)
