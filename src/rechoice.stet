@@ -11,6 +11,7 @@ import ./grid { Grid }
 import ./hospital { ProcedureId, TrayId }
 import ./kit { Pieces }
 import ./rough { products_within }
+import ./spares { Choice, Sparer }
 import ./thresholds { Verdict }
 
 pub type Rechooser {
@@ -44,7 +45,7 @@ pub fn Rechooser.rechoose(edit self, edit draft: Draft, all_needs: Grid) {
     var chooser = Chooser.new(draft.shelf)
     doubtful[start..end].map(id => {
       choice = chooser.cheaper(draft.setups[id].needs, draft.setups[id].cost, [])
-      (choice, chooser.thresholds.verdict())
+      (choice else shorter_card(draft, id), chooser.thresholds.verdict())
     })
   })
 
@@ -57,6 +58,16 @@ pub fn Rechooser.rechoose(edit self, edit draft: Draft, all_needs: Grid) {
   }
 
   @as_of = draft.steps.size
+}
+
+// A real card may have trays to spare, which an estimate never starts with, and a search can run
+// out of work before it finds anything as good as the rest of the card.
+fn shorter_card(draft: Draft, id: ProcedureId) -> Choice? {
+  if draft.hospital.cards is none { return none }
+  (setup, shelf) = (draft.setups[id], draft.shelf)
+  var sparer = Sparer.new()
+  choice = sparer.without_spare_trays(shelf, setup.needs, setup.opened, shelf.rates.wrapped_piece)
+  if choice.cost < setup.cost { choice } else { none }
 }
 
 // Returns the procedures that may have a cheaper choice, in order.

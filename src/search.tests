@@ -5,7 +5,8 @@ import ./plain/draft as plain_draft
 import ./plain/search as plain_search
 import ./policy { Policy, Price }
 import ./samples {
-  lifelike_hospital, random_hospital, random_policy, with_random_cards, with_random_locks,
+  hospital_of, lifelike_hospital, random_hospital, random_policy, with_random_cards,
+  with_random_locks,
 }
 
 fn expect_plain_steps(hospital: Hospital, policy: Policy) {
@@ -88,4 +89,22 @@ test "locked trays and procedures that are no use to the rest change none of its
   improve(edit first)
   improve(edit second)
   expect second.steps == first.steps
+}
+
+test "among too many sets to try, a useless tray still comes off a card that's hard to beat" {
+  // Each procedure needs just what's on its card, apart from tray 0.
+  var rng = random.new(each(0..2))
+  var trays = List.filled_by(140, _ => List.filled_by(7, _ => 1 + rng.below(9).pow(2)))
+  trays[0] = [0, 0, 0, 0, 0, 0, 0, 1]
+  cards = List.filled_by(6, id => [0] + List.filled_by(4, at => TrayId(1 + 4 * id + at)))
+  procedures = cards.map(card => {
+    (u32(100), List.filled_by(7, instrument => card.sum(tray => trays[tray][instrument])))
+  })
+
+  locked = List.filled_by(trays.size, id => Lock.tray(id))
+  hospital = Hospital { ..hospital_of(trays, procedures), cards, locked }
+  var draft = Draft.of_today(hospital, Policy {})
+  improve(edit draft)
+  expect draft.openers[0].is_empty()
+  expect_plain_steps(hospital, Policy {})
 }

@@ -36,7 +36,9 @@ fn trim_trays(edit draft: Draft, trimming: Trimming) {
 fn rechoose_trays(edit draft: Draft) {
   rates = draft.policy.rates()
   choices = List.filled_by(draft.opened.size, id => {
-    draft.shelf.cheaper(draft.needs(id), draft.case_costs[id], [], rates)
+    found = draft.shelf.cheaper(draft.needs(id), draft.case_costs[id], [], rates)
+    if found is not none or draft.hospital.cards is none { return found }
+    draft.shelf.without_spare_trays(draft.needs(id), draft.opened[id], rates)
   })
 
   for id, found in choices {
