@@ -19,11 +19,45 @@ The first run's plan begins:
       wrapped separately                0         36        -36
     Yearly cost                 33,290.00  18,462.00  14,828.00
 
-"Today" is an estimate, since the files don't say which trays a procedure opens now. It's the
-cheapest set found of today's trays that supplies all that they can.
+Here "Today" is an estimate, since demo/ has no cards to say which trays a procedure opens now. It's
+the cheapest set found of today's trays that supplies all that they can. With cards, it's a plain
+tally of them.
+
+## A pilot in one specialty
+Give every procedure's card in cards.csv, and lock the other specialties' procedures in locked.csv.
+demo/pilot/ has both files for a pilot in abdominal surgery, which locks the rest:
+
+    kind,name
+    procedure,Hernia repair
+    procedure,Lumpectomy
+    procedure,Lipoma excision
+
+Put them with the other four files:
+
+    mkdir -p tmp/pilot
+    cp demo/*.csv demo/pilot/*.csv tmp/pilot
+    tmp/trays tmp/pilot
+
+Those three keep their cards, and their two trays stay as they are. The pilot saves 9,458.00 a year.
+SAVINGS now ends with
+
+    Today is from the cards. Locked trays: 2. Locked procedures: 3.
+
+and the plan ends with what to alter on each card, as for this one:
+
+    Open cholecystectomy
+      remove     Abdominal retractors
+      remove     Gallbladder extras
+      wrapped    2 x Right-angle clamp (was 0)
+      wrapped    1 x Randall stone forceps (was 0)
+
+A tray that the pilot shares with a locked procedure is locked too. One that's on no card isn't, and
+may be merged or retired, so lock a vendor's set or a standby tray with a row such as
+`tray,Vendor knee`.
 
 ## Input
-The folder has four CSV files, as demo/ does. Other columns are ignored.
+The folder has the first four of these CSV files, as demo/ does, and may have either or both of the
+last two. Other columns are ignored.
 
 | File | Columns |
 |-|-|
@@ -31,12 +65,26 @@ The folder has four CSV files, as demo/ does. Other columns are ignored.
 | trays.csv | `tray`, `instrument`, `quantity` |
 | procedures.csv | `procedure`, `per_year` |
 | needs.csv | `procedure`, `instrument`, `quantity`, and optionally `emergency` (yes, no or blank) |
+| cards.csv | `procedure`, `tray` |
+| locked.csv | `kind` (tray or procedure), `name` |
+
+cards.csv has a row for each tray that a procedure opens today, useful or not, and what those trays
+lack is wrapped. Every procedure has to be there. One that opens no tray has a single row, with the
+tray blank. With cards, the plan ends with ON NO CARD TODAY, which names the trays that no card has,
+and CARD CHANGES. A card only changes if its trays' names or its separate packs do, so see PACKING
+LISTS for what each tray will hold.
+
+A locked tray is never trimmed, retired or merged. It stays, and costs its upkeep, even if nobody
+opens it, and unlocked procedures may start or stop opening it. A locked procedure opens exactly the
+trays on its card, which are all locked too, so it can't be locked without cards.csv. Both are marked
+`locked` in the plan. Repeated rows are harmless.
 
 A note can't have several lines. A line break in any cell stops the run, since two stray quotes,
 such as ditto marks, look just the same and would hide the rows between them.
 
 Check the spelling in trays.csv. Trays aren't declared, so a misspelled name makes a second tray,
-whose weight is checked separately: a 16 kg tray could pass as two of 8 kg.
+whose weight is checked separately: a 16 kg tray could pass as two of 8 kg. With cards, the
+misspelled one shows up under ON NO CARD TODAY.
 
 Numbers are whole. A tray or a procedure can have up to 65,535 instruments. The yearly cost is the
 sum of the four prices below, which are in any one currency. Their defaults are only placeholders.
@@ -49,9 +97,9 @@ sum of the four prices below, which are in any one currency. Their defaults are 
 | `--upkeep` | 300.00 | Keeping one kind of tray for a year |
 | `--max-grams` | 10000 | The most that a tray's instruments may weigh. Subtract the container yourself |
 
-The exit code is 0 for a plan, 1 if a tray is overweight and no way was found to mend it at a
-saving, 2 for a mistake in the files or options, and 3 if the plan couldn't be written. A closed
-pipe, as with `| head`, gives 141.
+The exit code is 0 for a plan, 1 if a tray is overweight and it's locked or no way was found to mend
+it at a saving, 2 for a mistake in the files or options, and 3 if the plan couldn't be written. A
+closed pipe, as with `| head`, gives 141.
 
 ## How it works
 src/grid.stet compares one quantity vector with all trays, or with all procedures, up to 64 at a
@@ -59,14 +107,15 @@ time by SIMD. With that, src/search.stet proposes new choices of trays, trims, m
 retirements until src/draft.stet accepts no more. Every pair of trays is scored, and each tray's 8
 best mergers are packed and compared with every procedure. This is a local search, so a cheaper plan
 may exist. If it leaves some trays overweight, it's run once more, with those lightened first. Once
-the trays are final, src/rare.stet gives each procedure with 0 cases a year the cheapest choice that
-it finds for a single case, which isn't counted as a change. src/tally.stet then counts the answer
-again, with none of the search's code.
+the trays are final, src/rare.stet gives each unlocked procedure with 0 cases a year the cheapest
+choice that it finds for a single case, which isn't counted as a change. src/tally.stet then counts
+the answer again, with none of the search's code. The search passes over what src/locks.stet marks
+as locked, so a tray's 8 best mergers are all with unlocked trays.
 
 After the first round, the search skips whatever no change could have affected. It still takes
 exactly the steps of the plain search in src/plain/, which only the tests use, so change both
-together. Likewise src/bulk/ reads the files on all cores, and leaves any mistake or very long line
-to the plain reader in src/input.stet.
+together. Likewise src/bulk/ reads the first four files on all cores, and leaves the other two, and
+any mistake or very long line, to the plain reader in src/input.stet.
 
 These are the times on four cores, for the made-up hospital group that test/group.py writes. They
 grow faster than its size does.
@@ -75,6 +124,9 @@ grow faster than its size does.
 |-|-|-|-|
 | 2,000 | 8,000 | 0.2 s, 40 MB | 0.2 s, 45 MB |
 | 8,000 | 32,000 | 1.8 s, 155 MB | 4.1 s, 160 MB |
+
+With cards, the larger takes about as long, or up to three times as long if many cards fit their
+procedures badly. A pilot in one of its specialties takes 0.2 s.
 
 It's far slower if opening a tray or cleaning costs little, since many more sets of trays come
 close. The two groups take 5 s and 90 s with `--open 0`, 1 s and 15 s with `--clean 0`, and 11 s and
@@ -94,7 +146,14 @@ finish: that the program never crashes, and always ends, is only tested.
   those of every case, and the yearly cost is those totals at the four prices.
 - Choosing trays for the procedures with 0 cases a year alters no tray, no other procedure's choice
   and no yearly cost.
-- Today's trays in the comparison are the hospital's own.
+- Today's trays in the comparison are the hospital's own. With cards, each procedure opens just the
+  trays on its card today.
+- A procedure is locked just if a row names it, and a tray just if a row names it or it's on a locked
+  procedure's card. In the plan, a locked tray holds what it does today and is part of no merger,
+  and a locked procedure opens exactly the trays on its card.
+- A card change removes just the trays that only today's list has, and adds just those that only the
+  plan's has. It gives both counts of packs for each required instrument whose count differs, and
+  for no other. Which procedures get a paragraph, and its order and wording, are only tested.
 - Each accepted change lowers the plain yearly cost, by exactly the saving that's recorded for it.
   A change that passes the first check below and lowers the cost is always accepted, and a refused
   one alters nothing.
@@ -107,14 +166,14 @@ finish: that the program never crashes, and always ends, is only tested.
 
 **Checked on every run,** before anything is printed:
 - Each proposed change is refused if it packs a tray over the weight limit, packs more of an
-  instrument than the tray's sources hold today, or names a tray twice. From that it's proved that
-  no revised tray holds more of anything than its sources, and that each of today's trays is the
-  source of just one.
+  instrument than the tray's sources hold today, names a tray twice, changes a locked tray or moves
+  a locked procedure. From that it's proved that what's locked stays, that no revised tray holds
+  more of anything than its sources, and that each of today's trays is the source of just one.
 - No tray in the plan is over the weight limit. It's proved that the weight is added up correctly,
   and that no plan gets past this check.
-- The trays chosen for a procedure today are all different, and so are the final ones of a procedure
+- The trays that a procedure opens today are all different, and so are the final ones of a procedure
   with 0 cases a year.
-- A tray is left off the list of a procedure with 0 cases a year if it has nothing that the
+- A tray is left off the list of an unlocked procedure with 0 cases a year if it has nothing that the
   procedure needs. From that it's proved that no plan has such a procedure open one.
 - The accepted savings add up to the fall in yearly cost, to the cent. It's proved that this check
   never fails.
@@ -123,8 +182,12 @@ finish: that the program never crashes, and always ends, is only tested.
 **Only tested:**
 - The rest of reading the files: cells, numbers, names, which list a row belongs to, and that a
   mistake stops the run, as a line break in a cell does. Both readers are compared with the rows
-  that a test wrote, with stray quotes among them too, and with each other on damaged files.
-- How good the proposals are, and that today's choice supplies all that today's trays can. The
+  that a test wrote, with stray quotes among them too, and with each other on damaged files. Reading
+  cards.csv and locked.csv is tried on examples, including files that are there but can't be read.
+- That a refusal names just the locked overweight trays, if there are any.
+- That what's locked doesn't crowd out or spoil a merger. Adding locked procedures, with trays that
+  are no use to the rest, is checked to change none of the search's steps.
+- How good the proposals are, and that the estimate of today supplies all that today's trays can. The
   choice of trays is compared with trying every set, as is the final list of a procedure with 0
   cases a year. The search's other SIMD code, including the grid's excerpts, only proposes, so a
   slip there could cost savings or skew the estimate for today, but can't break a rule above.
@@ -136,4 +199,5 @@ finish: that the program never crashes, and always ends, is only tested.
 - The search takes the same steps as the plain one, and five large plans are byte for byte as they
   were before it was tuned, apart from the lists of procedures with 0 cases a year.
 - Printing the plan, with its lists of yearly packs and of today's counts. test/audit.py checks it
-  against the files by a tally of its own, for large hospitals and 300 tiny ones.
+  against the files by a tally of its own, for large hospitals and 600 tiny ones. Where there are
+  cards, it makes the printed card changes, and checks that they give the printed lists.

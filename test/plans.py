@@ -1,6 +1,8 @@
 #!/usr/bin/env python3
 """Audits the built program's plans for the demo, made-up hospitals and the largest trays allowed."""
+import glob
 import os
+import shutil
 import sys
 
 sys.dont_write_bytecode = True
@@ -11,6 +13,12 @@ from made_up import write_cards, write_hospital, write_sheet
 demo = os.path.join(os.path.dirname(__file__), "..", "demo")
 run_and_audit(demo)
 run_and_audit(demo, {"max-grams": 3000, "wrap": 3.5})
+
+# This is README.md's pilot.
+os.mkdir("pilot")
+for file in glob.glob(f"{demo}/*.csv") + glob.glob(f"{demo}/pilot/*.csv"):
+    shutil.copy(file, "pilot")
+run_and_audit("pilot")
 
 # The lower weight limit is under many of today's trays, and the higher upkeep retires many.
 write_hospital("hospital", 1500, 400, 1000)

@@ -1,0 +1,4 @@
+kind,name
+procedure,Hernia repair
+procedure,Lumpectomy
+procedure,Lipoma excision
