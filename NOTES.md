@@ -50,9 +50,10 @@ None.
   procedure that's declared twice is refused, and so is one that's used and never declared.
 - A quantity may be 0. A tray with only such rows doesn't exist, so it can't be on a card or locked.
 - A procedure that requires nothing is refused, since its list has probably been left out.
-- A procedure with 0 cases a year adds no cost. Unless it's locked, it gets the cheapest choice found
-  for a single case among the final trays, which may be no tray, and opens none that it's no dearer
-  without. This choice isn't an accepted change, and isn't counted as one, but it's in CARD CHANGES.
+- A procedure with 0 cases a year adds no cost. Unless it's locked, it gets the cheapest choice
+  found for a single case among the final trays, which may be no tray, and opens none that it's no
+  dearer without. This choice isn't an accepted change, and isn't counted as one, but it's in CARD
+  CHANGES.
 - What only such a procedure has wrapped is listed under WRAPPED SEPARATELY, with 0 packs a year.
 - A procedure opens at most one of each kind of tray. Whatever its trays lack is wrapped, one
   instrument to a pack.

@@ -76,8 +76,8 @@ LISTS for what each tray will hold.
 
 A locked tray is never trimmed, retired or merged. It stays, and costs its upkeep, even if nobody
 opens it, and unlocked procedures may start or stop opening it. A locked procedure opens exactly the
-trays on its card, which are all locked too, so it can't be locked without cards.csv. Both are marked
-`locked` in the plan. Repeated rows are harmless.
+trays on its card, which are all locked too, so it can't be locked without cards.csv. Both are
+marked `locked` in the plan. Repeated rows are harmless.
 
 A note can't have several lines. A line break in any cell stops the run, since two stray quotes,
 such as ditto marks, look just the same and would hide the rows between them.
@@ -95,7 +95,8 @@ sum of the four prices below, which are in any one currency. Their defaults are 
 | `--open` | 6.00 | Each opened tray, besides its instruments |
 | `--wrap` | 2.00 | Each separately wrapped instrument, besides its cleaning |
 | `--upkeep` | 300.00 | Keeping one kind of tray for a year |
-| `--max-grams` | 10000 | The most that a tray's instruments may weigh. Subtract the container yourself |
+| `--max-grams` | 10000 | The most that a tray's instruments may weigh. Subtract the container
+yourself |
 
 The exit code is 0 for a plan, 1 if a tray is overweight and it's locked or no way was found to mend
 it at a saving, 2 for a mistake in the files or options, and 3 if the plan couldn't be written. A
@@ -148,9 +149,9 @@ finish: that the program never crashes, and always ends, is only tested.
   and no yearly cost.
 - Today's trays in the comparison are the hospital's own. With cards, each procedure opens just the
   trays on its card today.
-- A procedure is locked just if a row names it, and a tray just if a row names it or it's on a locked
-  procedure's card. In the plan, a locked tray holds what it does today and is part of no merger,
-  and a locked procedure opens exactly the trays on its card.
+- A procedure is locked just if a row names it, and a tray just if a row names it or it's on a
+  locked procedure's card. In the plan, a locked tray holds what it does today and is part of no
+  merger, and a locked procedure opens exactly the trays on its card.
 - A card change removes just the trays that only today's list has, and adds just those that only the
   plan's has. It gives both counts of packs for each required instrument whose count differs, and
   for no other. Which procedures get a paragraph, and its order and wording, are only tested.
@@ -173,8 +174,8 @@ finish: that the program never crashes, and always ends, is only tested.
   and that no plan gets past this check.
 - The trays that a procedure opens today are all different, and so are the final ones of a procedure
   with 0 cases a year.
-- A tray is left off the list of an unlocked procedure with 0 cases a year if it has nothing that the
-  procedure needs. From that it's proved that no plan has such a procedure open one.
+- A tray is left off the list of an unlocked procedure with 0 cases a year if it has nothing that
+  the procedure needs. From that it's proved that no plan has such a procedure open one.
 - The accepted savings add up to the fall in yearly cost, to the cent. It's proved that this check
   never fails.
 - The quick reader's pieces join up to the whole file. If they don't, the plain reader takes over.
@@ -187,8 +188,8 @@ finish: that the program never crashes, and always ends, is only tested.
 - That a refusal names just the locked overweight trays, if there are any.
 - That what's locked doesn't crowd out or spoil a merger. Adding locked procedures, with trays that
   are no use to the rest, is checked to change none of the search's steps.
-- How good the proposals are, and that the estimate of today supplies all that today's trays can. The
-  choice of trays is compared with trying every set, as is the final list of a procedure with 0
+- How good the proposals are, and that the estimate of today supplies all that today's trays can.
+  The choice of trays is compared with trying every set, as is the final list of a procedure with 0
   cases a year. The search's other SIMD code, including the grid's excerpts, only proposes, so a
   slip there could cost savings or skew the estimate for today, but can't break a rule above.
 - That there's a plan if one tray is overweight, and trimming or emptying it would mend it at a
