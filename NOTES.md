@@ -1,7 +1,11 @@
 # Notes
 
 ## Open questions about the spec
-None.
+- What does an instrument weigh if its makes differ? The ticket counts a make as the instrument that
+  it names, but at that row's weight a tray of a heavier make could pass the limit, against rule 2.
+  So it's weighed at its heaviest make, as below. That can hold back or refuse a tray that's near
+  the limit and has only the lighter make today. If makes never move between trays, say so, and each
+  tray could be weighed by its own.
 
 ## Rules that must always hold
 1. Every procedure gets at least the required number of every instrument, emergency ones included.
@@ -17,6 +21,9 @@ None.
 8. Whatever I lock is in the plan exactly as it is today.
 9. Today's figures are a plain tally of my cards, and making the listed card changes gives exactly
    the plan's lists.
+10. No procedure has an instrument wrapped while another make of it lies unused on the trays that it
+    opens. In every rule here, the makes of an instrument count as one.
+11. Without the `same_as` column, or with it all blank, every answer is as before, and as fast.
 
 ## Other rules
 - A tray that can't be brought under the weight limit at a saving stops the run with 1, and no plan
@@ -48,6 +55,11 @@ None.
   two rows that clash, the later is blamed. A procedure with no row in cards.csv is refused by name.
 - Rows for the same instrument on one tray, or for one procedure, are added up. An instrument or a
   procedure that's declared twice is refused, and so is one that's used and never declared.
+- An instrument weighs the most of its own row's grams and those of its makes that are on any tray
+  today. That goes for every tray, locked ones too, since staff pack whichever comes to hand. A make
+  that's on no tray, or only with a quantity of 0, adds no weight.
+- A `same_as` is checked once the rest of instruments.csv has been read, so any other mistake in
+  that file is given first.
 - A quantity may be 0. A tray with only such rows doesn't exist, so it can't be on a card or locked.
 - A procedure that requires nothing is refused, since its list has probably been left out.
 - A procedure with 0 cases a year adds no cost. Unless it's locked, it gets the cheapest choice
