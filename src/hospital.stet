@@ -7,7 +7,9 @@ pub type Grams = u32
 pub type TrayId = Size
 pub type ProcedureId = Size
 
-pub data Instrument { name: Text, grams: Grams }
+// With a `same_as`, it's another make of that instrument, which has none of its own.
+pub data Instrument { name: Text, grams: Grams, same_as: InstrumentId? = none }
+
 pub data Tray { name: Text, contents: Kit }
 
 // One row of a tray's or a procedure's list.

@@ -5,7 +5,7 @@ import ./hospital { Card, Entry, Hospital, Instrument, Lock, Procedure, Tray, Tr
 import ./kit { Kit, Line, Pieces, max_pieces }
 
 pub table Sheet | columns: List<Text>                     | optional_columns: List<Text> {
-  instruments   | ["instrument", "grams"]                 | []
+  instruments   | ["instrument", "grams"]                 | ["same_as"]
   trays         | ["tray", "instrument", "quantity"]      | []
   procedures    | ["procedure", "per_year"]               | []
   needs         | ["procedure", "instrument", "quantity"] | ["emergency"]
@@ -29,14 +29,33 @@ pub data Mistake { sheet: Sheet, message: Text }
 
 pub fn read_hospital(sheets: Sheets) -> Hospital {
   var instrument_names = Names { column: "instrument", sheet: :instruments }
-  var instruments = List<Instrument>()
+  var instruments = List<Instrument>(), is_make = List<Bool>()
   each_row(:instruments, sheets.instruments, row => {
     name = instrument_names.declare(row)
     instruments.push(Instrument { name, grams: u32(row.number("grams", u32.max_value())) })
+    is_make.push(not row.cell("same_as").is_empty())
   })
+
+  if is_make.has(true) {
+    read_same_as(sheets.instruments, instrument_names, is_make, edit instruments)
+  }
 
   trays = read_trays(sheets.trays, instrument_names)
   Hospital { instruments, trays, procedures: read_procedures(sheets, instrument_names) }
+}
+
+// This is a second pass, since a make may come before the instrument that it names.
+fn read_same_as(text: Str, names: Names, is_make: [Bool], edit instruments: [Instrument]) {
+  each_row(:instruments, text, row => {
+    make = names.find(row)
+    if not is_make[make] { return }
+    named = names.find_in("same_as", row)
+    if is_make[named] {
+      fail row.mistake("same_as names \"{row.cell("same_as")}\", which has a same_as too")
+    }
+
+    instruments[make].same_as = u32(named)
+  })
 }
 
 fn read_trays(text: Str, instruments: Names) -> List<Tray> {
@@ -219,7 +238,7 @@ fn Row.mistake(self, message: Str) -> Mistake {
   Mistake { sheet: @sheet, message: "line {@reader.line}: {message}" }
 }
 
-// Only the emergency column can be missing, and then it's blank.
+// Only an optional column can be missing, and then it's blank.
 fn Row.cell(self, column: Str) -> Str {
   if @columns.find(column) is some(at) { unicode.trim(@reader.row[at]) } else { "" }
 }

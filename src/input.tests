@@ -162,6 +162,53 @@ test "a damaged sheet is read or refused, and never crashes" (at: u8, byte: u8) 
   _ = read_hospital(Sheets { ..sample(), needs: needs.utf8_lossy() }) catch _ { return }
 }
 
+fn with_makes(rows: Str) -> Sheets {
+  Sheets { ..sample(), instruments: "instrument,grams,same_as\nClamp,40,\nSaw,900,\n" + rows }
+}
+
+fn make_complaint(rows: Str) -> Text {
+  _ = read_hospital(with_makes(rows)) catch Mistake { sheet: :instruments, message } {
+    return message
+  }
+
+  "none"
+}
+
+test "makes may name an instrument before or after them, whatever the case and spacing" {
+  instruments = " Same_As,instrument,grams\n CLAMP ,Pean,45\n,,\n\u{a0},Saw,900\n,Clamp,40\n"
+    + "clamp,Crile,35\n"
+  expect read_hospital(Sheets { ..sample(), instruments }).instruments == [
+    Instrument { name: "Pean", grams: 45, same_as: 2 },
+    Instrument { name: "Saw", grams: 900 },
+    Instrument { name: "Clamp", grams: 40 },
+    Instrument { name: "Crile", grams: 35, same_as: 2 },
+  ]
+}
+
+test "a same_as column that's all blank changes nothing" {
+  expect read_hospital(with_makes("")) == read_hospital(sample())
+}
+
+test "a same_as has to name an instrument in its own right, even if nothing uses its row" {
+  expect make_complaint("Pean,40,Clamp\n") == "none"
+  expect make_complaint("Pean,40,Clmap\n") == `line 4: "Clmap" isn't in instruments.csv`
+  expect make_complaint("Pean,40,pean\n") == `line 4: same_as names "pean", which has a same_as too`
+  expect make_complaint("Pean,40,Clamp\n\n,,\nCrile,40,Pean\n")
+    == `line 7: same_as names "Pean", which has a same_as too`
+}
+
+test "the first wrong same_as is blamed, whatever is wrong with the row that it names" {
+  expect make_complaint("Crile,40,Pean\nPean,40,{each("Clamp", "Crile", "Pean", "Clmap")}\nA,1,B\n")
+    == `line 4: same_as names "Pean", which has a same_as too`
+  expect make_complaint("A,1,B\nPean,40,Pean\n") == `line 4: "B" isn't in instruments.csv`
+}
+
+test "a make's other cells are checked as any instrument's are" {
+  expect make_complaint("Pean,,Clamp\n").starts_with("line 4: grams must be a whole number")
+  expect make_complaint("saw,40,Clamp\n") == `line 4: "saw" is listed twice`
+  expect make_complaint(",,Clamp\n") == "line 4: the instrument has no name"
+}
+
 fn ward() -> Hospital {
   var sheets = sample()
   sheets.trays += "\u{c9}paule,Saw,2\nUnpacked,Saw,0\n"

@@ -4,7 +4,7 @@ import parallel
 import unicode
 import ../hospital { Entry, Hospital, Instrument, Procedure, Tray }
 import ../input { Sheet }
-import ../kit { Kit, Pieces }
+import ../kit { InstrumentId, Kit, Pieces }
 import ./names { Names, name_in }
 import ./pieces { fold_pieces }
 import ./rows { Heading, Unusual }
@@ -23,11 +23,12 @@ fn read_or_fail(folder: Path, piece_size: Size) -> Hospital {
   trays = read_lists(folder, :trays, piece_size, instruments.names, Names.new())
   needs = read_lists(folder, :needs, piece_size, instruments.names, take procedures.names)
 
+  same_as = find_same_as(instruments)
   (grams, per_year) = (take instruments.numbers, take procedures.numbers)
   var hospital = Hospital { instruments: [], trays: [], procedures: [] }
   hospital.instruments.reserve_exact(grams.size)
   for id, name in take (take instruments.names).into_list() {
-    hospital.instruments.push(Instrument { name, grams: grams[id] })
+    hospital.instruments.push(Instrument { name, grams: grams[id], same_as: same_as[id] })
   }
 
   hospital.trays = parallel.filled_by(trays.entries.size, id => {
@@ -44,7 +45,11 @@ fn read_or_fail(folder: Path, piece_size: Size) -> Hospital {
 }
 
 // The instruments and their weights, or the procedures and their yearly counts.
-type Declared { names: Names, numbers: List<u32> = [] }
+type Declared {
+  names: Names,
+  numbers: List<u32> = [],
+  makes: Map<Size, Text> = Map(),  // each `same_as` that isn't blank, by position
+}
 
 fn read_declared(folder: Path, sheet: Sheet, piece_size: Size) -> Declared {
   fold_pieces(
@@ -54,21 +59,35 @@ fn read_declared(folder: Path, sheet: Sheet, piece_size: Size) -> Declared {
     piece_size,
     Declared { names: Names.new() },
     (heading, text) => {
-      var rows = List<(Text, u32)>()
+      var rows = List<(Text, u32, Text)>()
       heading.each_row(text, cells => {
         name = name_in(cells[0]) else fail Unusual {}
-        rows.push((Text(name), u32.of(number_in(cells[1])) else fail Unusual {}))
+        number = u32.of(number_in(cells[1])) else fail Unusual {}
+        rows.push((Text(name), number, Text(unicode.trim(cells[2]))))
       })
 
       rows
     },
     (edit declared, take rows) => {
-      for (name, number) in take rows {
+      for (name, number, same_as) in take rows {
         if declared.names.add(name) != declared.numbers.size { fail Unusual {} }
+        if not same_as.is_empty() { declared.makes[declared.numbers.size] = same_as }
         declared.numbers.push(number)
       }
     },
   )
+}
+
+// Returns the instrument that each row names, if any.
+fn find_same_as(instruments: Declared) -> List<InstrumentId?> {
+  var same_as = List<InstrumentId?>.filled(instruments.numbers.size, none)
+  for make, name in instruments.makes {
+    named = instruments.names.find(name) else fail Unusual {}
+    if instruments.makes.has(named) { fail Unusual {} }
+    same_as[make] = named
+  }
+
+  same_as
 }
 
 // Each tray's or procedure's entries, as they come.

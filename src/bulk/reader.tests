@@ -15,6 +15,14 @@ fn sample() -> List<Text> {
   ]
 }
 
+fn with_makes(more_rows: Str) -> List<Text> {
+  var files = sample()
+  files[0] = " Same_As,grams,instrument\n\u{e9}carteur ,7,Farabeuf\n,40,Clamp\n\u{a0},900,Saw\n,,\n"
+    + "\"CLAMP\",45,Pean\n ,1,\u{c9}carteur\nClamp,35,Crile\n"
+    + more_rows
+  files
+}
+
 fn quick_reading(files: [Text], piece_size: Size) -> Hospital? {
   for at, file in files {
     Fs.files["ward/{Sheet.all[at].file_name()}"] = copy file.bytes
@@ -39,8 +47,19 @@ test "the files are read as the plain reader reads them, wherever they're cut" {
   expect quick_reading(sample(), each(1, 2, 7, 16, 17, 40, 4096)) == plain_reading(sample())
 }
 
+test "makes are read as the plain reader reads them, wherever they're cut" {
+  hospital = quick_reading(with_makes(""), each(1, 7, 40, 4096)) else panic("it gave up")
+  expect hospital.instruments.map(instrument => instrument.same_as) == [4, none, none, 1, none, 1]
+  expect plain_reading(with_makes("")) == hospital
+}
+
+test "a wrong same_as is left to the plain reader" {
+  files = with_makes(each("Sow,1,Rod\n", "rod,1,Rod\n", "Pean,1,Rod\n", "Pin,1,Rod\nSaw,1,Pin\n"))
+  expect plain_reading(files) is none and quick_reading(files, each(1, 4096)) is none
+}
+
 test "damaged files are read as the plain reader reads them, or given up" (seed: Int) {
-  var rng = random.new(seed), files = sample()
+  var rng = random.new(seed), files = if each(false, true) { with_makes("") } else { sample() }
   scraps: List<Text> = [
     "",
     ",",
