@@ -70,6 +70,11 @@ proof fn entries_add_up(entries: [Entry]) {
   if entries.size > 0 { entries_add_up(entries[..entries.size - 1]) }
 }
 
+pub fn Procedure.renumbered(self, new_ids: [InstrumentId]) -> Procedure {
+  (needs, emergency) = (@needs.renumbered(new_ids), @emergency.renumbered(new_ids))
+  Procedure { name: @name, per_year: @per_year, needs, emergency }
+}
+
 // The trays that a procedure opens today, in any order.
 pub type Card = List<TrayId>
 

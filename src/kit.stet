@@ -63,6 +63,12 @@ pub fn Kit.of(lines: [Line]) -> Kit? {
   Kit { lines: merged, pieces: total }
 }
 
+// Counts each instrument as another. `new_ids` is by instrument, and several may have the same one.
+pub fn Kit.renumbered(self, new_ids: [InstrumentId]) -> Kit {
+  lines = @lines.map(line => Line { ..line, instrument: new_ids[line.instrument] })
+  Kit.of(lines) else panic("there are as many pieces as before")
+}
+
 // Whether the lines are already as a kit keeps them.
 fn is_in_order(lines: [Line]) -> Bool {
   claim if result { is_tidy(lines) }

@@ -7,6 +7,7 @@ import system
 import ./bulk/reader
 import ./hospital { Hospital }
 import ./input { Mistake, Sheet, Sheets }
+import ./makes
 import ./plan { Overweight, Plan }
 import ./policy { Policy }
 import ./report { Report }
@@ -47,7 +48,7 @@ fn read_hospital(folder: Path) -> Hospital {
     hospital.locked = input.read_locked(text, hospital)
   }
 
-  hospital
+  makes.combine(hospital)
 }
 
 fn stop(exit_code: u8, message: Str) -> u8 {

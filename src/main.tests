@@ -646,3 +646,153 @@ test "a mistake in locked.csv stops the run" with scenarios {
     }
   })
 }
+
+// `makes` has the rows of instruments.csv that come between the Kelly clamp and the hook.
+fn write_makes(makes: Str) {
+  write_file("ward/instruments.csv", "instrument,grams,same_as\nKelly clamp,40,\n{makes}Hook,30,\n")
+}
+
+// The tray has the Pean clamp, and the list asks for the Kelly clamp.
+fn with_two_makes(scene: fn()) {
+  with_ward(() => {
+    write_makes("Pean clamp,40,Kelly clamp\n")
+    write_file("ward/trays.csv", "tray,instrument,quantity\nMinor,Pean clamp,4\nMinor,Hook,2\n")
+    write_file(
+      "ward/needs.csv",
+      "procedure,instrument,quantity\nHernia,Kelly clamp,4\nHernia,Hook,2\n",
+    )
+    scene()
+  })
+}
+
+test "one make on the tray supplies another on the list" with scenarios {
+  with_two_makes(() => {
+    write_file("ward/cards.csv", "procedure,tray\nHernia,Minor\n")
+    expect run_command("ward") == CommandResult { stdout: plan_with_another_make + "\n" }
+  })
+}
+
+const plan_with_another_make = """
+  SAVINGS
+
+                                 Today   Revised  Saved
+  Kinds of tray                      1         1      0
+  Trays opened a year              100       100      0
+  Instruments cleaned a year       600       600      0
+    surplus                          0         0      0
+    wrapped separately               0         0      0
+  Yearly cost                 1,200.00  1,200.00   0.00
+
+  Prices: 0.50 to clean an instrument, 2.00 to wrap one, 6.00 to open a tray,
+  and 300.00 a year for each kind of tray. Weight limit: 10,000 g.
+  Today is from the cards. Locked trays: 0. Locked procedures: 0.
+
+  ACCEPTED CHANGES
+
+  None.
+
+  PACKING LISTS
+
+  Minor: 6 instruments, 220 g
+    Pack  Today  Instrument
+       4      4  Kelly clamp
+       2      2  Hook
+
+  RETIRED TRAYS
+
+  None.
+
+  WRAPPED SEPARATELY
+
+  None.
+
+  WHAT EACH PROCEDURE OPENS
+
+  Hernia: 100 a year
+    open       Minor
+    surplus    0 a case
+    today      0 surplus, from Minor
+
+  ON NO CARD TODAY
+
+  None.
+
+  CARD CHANGES
+
+  None.
+  """
+
+test "three makes are listed in the named row's place, with their emergency marks" with scenarios {
+  with_ward(() => {
+    write_file(
+      "ward/instruments.csv",
+      "instrument,grams, Same_As\nPean clamp,40, KELLY CLAMP \nHook,30,  \n"
+        + "Crile clamp,40,kelly clamp\nKelly clamp,40,\n",
+    )
+    write_file(
+      "ward/trays.csv",
+      "tray,instrument,quantity\nMinor,Pean clamp,3\nMinor,Kelly clamp,2\n"
+        + "Minor,Hook,2\nMinor,crile clamp,4\n",
+    )
+    write_file(
+      "ward/needs.csv",
+      "procedure,instrument,quantity,emergency\nHernia,Kelly clamp,2,no\n"
+        + "Hernia,Pean clamp,3,no\nHernia,Crile clamp,1,yes\nHernia,Hook,2,no\n",
+    )
+    expect run_command("ward") == CommandResult { stdout: plan_with_three_makes + "\n" }
+  })
+}
+
+const plan_with_three_makes = """
+  SAVINGS
+
+                                 Today   Revised   Saved
+  Kinds of tray                      1         1       0
+  Trays opened a year              100       100       0
+  Instruments cleaned a year     1,100       800     300
+    surplus                        300         0     300
+    wrapped separately               0         0       0
+  Yearly cost                 1,450.00  1,300.00  150.00
+
+  Prices: 0.50 to clean an instrument, 2.00 to wrap one, 6.00 to open a tray,
+  and 300.00 a year for each kind of tray. Weight limit: 10,000 g.
+
+  ACCEPTED CHANGES
+
+         Count  Saved a year
+  Trims      1        150.00
+
+  PACKING LISTS
+
+  Minor: 8 instruments, 300 g
+    Pack  Today  Instrument
+       2      2  Hook
+       6      9  Kelly clamp
+
+  RETIRED TRAYS
+
+  None.
+
+  WRAPPED SEPARATELY
+
+  None.
+
+  WHAT EACH PROCEDURE OPENS
+
+  Hernia: 100 a year
+    open       Minor
+    emergency  1 x Kelly clamp (included)
+    surplus    0 a case
+    today      3 surplus, from Minor
+  """
+
+test "a heavier make can't take a tray over the weight limit" with scenarios {
+  with_two_makes(() => {
+    // At the Kelly clamp's weight, all four would seem to fit.
+    write_makes("Pean clamp,70,Kelly clamp\n")
+    write_file("ward/trays.csv", "tray,instrument,quantity\nMinor,Pean clamp,4\nMinor,Hook,9\n")
+    plan = run_command("ward --max-grams 300").stdout
+    expect plan.contains("Minor: 5 instruments, 270 g\n")
+    expect pick_list(plan, "Hernia").contains("wrapped    1 x Kelly clamp\n")
+  })
+}
