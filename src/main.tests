@@ -796,3 +796,260 @@ test "a heavier make can't take a tray over the weight limit" with scenarios {
     expect pick_list(plan, "Hernia").contains("wrapped    1 x Kelly clamp\n")
   })
 }
+
+test "makes are trimmed together, and wrapped as the named instrument" with scenarios {
+  with_two_makes(() => {
+    write_file(
+      "ward/trays.csv",
+      "tray,instrument,quantity\nMinor,Kelly clamp,3\nMinor,Pean clamp,3\nMinor,Hook,2\n",
+    )
+    write_file("ward/procedures.csv", "procedure,per_year\nHernia,100\nHip,10\n")
+    write_file(
+      "ward/needs.csv",
+      "procedure,instrument,quantity\nHernia,Kelly clamp,4\nHernia,Hook,2\n"
+        + "Hip,Pean clamp,6\nHip,Hook,2\n",
+    )
+    write_file("ward/cards.csv", "procedure,tray\nHernia,Minor\nHip,Minor\n")
+    expect run_command("ward") == CommandResult { stdout: plan_with_makes_trimmed + "\n" }
+  })
+}
+
+const plan_with_makes_trimmed = """
+  SAVINGS
+
+                                 Today   Revised  Saved
+  Kinds of tray                      1         1      0
+  Trays opened a year              110       110      0
+  Instruments cleaned a year       880       680    200
+    surplus                        200         0    200
+    wrapped separately               0        20    -20
+  Yearly cost                 1,400.00  1,340.00  60.00
+
+  Prices: 0.50 to clean an instrument, 2.00 to wrap one, 6.00 to open a tray,
+  and 300.00 a year for each kind of tray. Weight limit: 10,000 g.
+  Today is from the cards. Locked trays: 0. Locked procedures: 0.
+
+  ACCEPTED CHANGES
+
+         Count  Saved a year
+  Trims      1         60.00
+
+  PACKING LISTS
+
+  Minor: 6 instruments, 220 g
+    Pack  Today  Instrument
+       4      6  Kelly clamp
+       2      2  Hook
+
+  RETIRED TRAYS
+
+  None.
+
+  WRAPPED SEPARATELY
+
+  Packs a year  Today  Instrument
+            20      0  Kelly clamp
+
+  WHAT EACH PROCEDURE OPENS
+
+  Hernia: 100 a year
+    open       Minor
+    surplus    0 a case
+    today      2 surplus, from Minor
+
+  Hip: 10 a year
+    open       Minor
+    wrapped    2 x Kelly clamp
+    surplus    0 a case
+    today      0 surplus, from Minor
+
+  ON NO CARD TODAY
+
+  None.
+
+  CARD CHANGES
+
+  Hip
+    wrapped    2 x Kelly clamp (was 0)
+  """
+
+test "trays of different makes merge" with scenarios {
+  with_two_makes(() => {
+    write_file(
+      "ward/trays.csv",
+      "tray,instrument,quantity\nMajor,Kelly clamp,8\nMajor,Hook,3\n"
+        + "Minor,Pean clamp,8\nMinor,Hook,2\n",
+    )
+    write_file("ward/procedures.csv", "procedure,per_year\nHip,100\nHernia,100\n")
+    write_file(
+      "ward/needs.csv",
+      "procedure,instrument,quantity\nHip,Kelly clamp,8\nHip,Hook,3\n"
+        + "Hernia,Pean clamp,8\nHernia,Hook,2\n",
+    )
+    write_file("ward/cards.csv", "procedure,tray\nHip,Major\nHernia,Minor\n")
+    expect run_command("ward") == CommandResult { stdout: plan_with_makes_merged + "\n" }
+  })
+}
+
+const plan_with_makes_merged = """
+  SAVINGS
+
+                                 Today   Revised   Saved
+  Kinds of tray                      2         1       1
+  Trays opened a year              200       200       0
+  Instruments cleaned a year     2,100     2,200    -100
+    surplus                          0       100    -100
+    wrapped separately               0         0       0
+  Yearly cost                 2,850.00  2,600.00  250.00
+
+  Prices: 0.50 to clean an instrument, 2.00 to wrap one, 6.00 to open a tray,
+  and 300.00 a year for each kind of tray. Weight limit: 10,000 g.
+  Today is from the cards. Locked trays: 0. Locked procedures: 0.
+
+  ACCEPTED CHANGES
+
+           Count  Saved a year
+  Mergers      1        250.00
+
+  PACKING LISTS
+
+  Major: 11 instruments, 410 g
+    merged with Minor
+    Pack  Today  Instrument
+       8     16  Kelly clamp
+       3      5  Hook
+
+  RETIRED TRAYS
+
+  None.
+
+  WRAPPED SEPARATELY
+
+  None.
+
+  WHAT EACH PROCEDURE OPENS
+
+  Hip: 100 a year
+    open       Major
+    surplus    0 a case
+    today      0 surplus, from Major
+
+  Hernia: 100 a year
+    open       Major
+    surplus    1 a case
+    today      0 surplus, from Minor
+
+  ON NO CARD TODAY
+
+  None.
+
+  CARD CHANGES
+
+  Hernia
+    remove     Minor
+    add        Major
+  """
+
+test "trays don't merge if the heavier make would take the new one over the limit" with scenarios {
+  with_two_makes(() => {
+    write_makes("Pean clamp,50,Kelly clamp\n")
+    write_file("ward/trays.csv", "tray,instrument,quantity\nMajor,Hook,3\nMinor,Pean clamp,8\n")
+    write_file("ward/procedures.csv", "procedure,per_year\nHip,100\n")
+    write_file("ward/needs.csv", "procedure,instrument,quantity\nHip,Kelly clamp,8\nHip,Hook,3\n")
+    write_file("ward/cards.csv", "procedure,tray\nHip,Major\nHip,Minor\n")
+    expect run_command("ward --wrap 50 --max-grams 490").stdout
+      .contains(": 11 instruments, 490 g\n")
+    expect run_command("ward --wrap 50 --max-grams 489").stdout
+      .contains("CHANGES\n\nNone.\n\nPACKING")
+  })
+}
+
+test "a row with a blank same_as is an instrument in its own right" with scenarios {
+  with_two_makes(() => {
+    write_makes("Pean clamp,40,\n")
+    write_file("ward/trays.csv", "tray,instrument,quantity\nMinor,Pean clamp,4\nMinor,Hook,6\n")
+    write_file(
+      "ward/needs.csv",
+      "procedure,instrument,quantity\nHernia,Kelly clamp,4\nHernia,Hook,6\n",
+    )
+    write_file("ward/cards.csv", "procedure,tray\nHernia,Minor\n")
+    expect run_command("ward") == CommandResult { stdout: plan_with_blank_same_as + "\n" }
+  })
+}
+
+const plan_with_blank_same_as = """
+  SAVINGS
+
+                                 Today   Revised   Saved
+  Kinds of tray                      1         1       0
+  Trays opened a year              100       100       0
+  Instruments cleaned a year     1,400     1,000     400
+    surplus                        400         0     400
+    wrapped separately             400       400       0
+  Yearly cost                 2,400.00  2,200.00  200.00
+
+  Prices: 0.50 to clean an instrument, 2.00 to wrap one, 6.00 to open a tray,
+  and 300.00 a year for each kind of tray. Weight limit: 10,000 g.
+  Today is from the cards. Locked trays: 0. Locked procedures: 0.
+
+  ACCEPTED CHANGES
+
+         Count  Saved a year
+  Trims      1        200.00
+
+  PACKING LISTS
+
+  Minor: 6 instruments, 180 g
+    Pack  Today  Instrument
+       6      6  Hook
+       0      4  Pean clamp
+
+  RETIRED TRAYS
+
+  None.
+
+  WRAPPED SEPARATELY
+
+  Packs a year  Today  Instrument
+           400    400  Kelly clamp
+
+  WHAT EACH PROCEDURE OPENS
+
+  Hernia: 100 a year
+    open       Minor
+    wrapped    4 x Kelly clamp
+    surplus    0 a case
+    today      4 surplus, from Minor
+
+  ON NO CARD TODAY
+
+  None.
+
+  CARD CHANGES
+
+  None.
+  """
+
+test "a wrong same_as stops the run, with the first such line" with scenarios {
+  (rows, message) = each(
+    (
+      "Pean clamp,40,Kelly clamp\nHook,30,\nCrile clamp,40,Kely clamp\n",
+      `line 5: "Kely clamp" isn't in instruments.csv`,
+    ),
+    (
+      "Crile clamp,40,Pean clamp\nPean clamp,40,Kelly clamp\nHook,30,Retractor\n",
+      `line 3: same_as names "Pean clamp", which has a same_as too`,
+    ),
+    (
+      "Pean clamp,40,Kelly clamp\nHook,30,hook\n",
+      `line 4: same_as names "hook", which has a same_as too`,
+    ),
+  )
+
+  with_two_makes(() => {
+    write_file("ward/instruments.csv", "instrument,grams,same_as\nKelly clamp,40,\n" + rows)
+    write_file("ward/cards.csv", "procedure,tray\nHernia,Minor\n")
+    expect run_command("ward")
+      == CommandResult { exit_code: 2, stderr: "trays: instruments.csv: {message}\n" }
+  })
+}
