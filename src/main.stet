@@ -56,9 +56,13 @@ fn stop(exit_code: u8, message: Str) -> u8 {
 }
 
 fn refuse_overweight(hospital: Hospital, policy: Policy, overweight: Overweight) -> u8 {
+  // A tray with one of these may weigh less on a scale.
+  named = Set.of(hospital.instruments.filter_map(instrument => instrument.same_as))
   for id in overweight.trays {
     tray = hospital.trays[id]
-    _ = stop(1, "\"{tray.name}\" weighs {hospital.weight(tray.contents)} g")
+    has_makes = tray.contents.lines.any(line => named.has(line.instrument))
+    basis = if has_makes { ", going by the heaviest makes" } else { "" }
+    _ = stop(1, "\"{tray.name}\" weighs {hospital.weight(tray.contents)} g{basis}")
   }
 
   limit = policy.max_grams

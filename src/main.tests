@@ -1053,3 +1053,21 @@ test "a wrong same_as stops the run, with the first such line" with scenarios {
       == CommandResult { exit_code: 2, stderr: "trays: instruments.csv: {message}\n" }
   })
 }
+
+test "a refusal says which trays were weighed by their heaviest makes" with scenarios {
+  with_two_makes(() => {
+    write_makes("Pean clamp,70,Kelly clamp\n")
+    write_file(
+      "ward/trays.csv",
+      "tray,instrument,quantity\nMinor,Pean clamp,4\nMajor,Kelly clamp,5\nHooks,Hook,9\n",
+    )
+    write_file("ward/locked.csv", "kind,name\ntray,Minor\ntray,Major\ntray,Hooks\n")
+    expect run_command("ward --max-grams 250") == CommandResult {
+      exit_code: 1,
+      stderr: "trays: \"Minor\" weighs 280 g, going by the heaviest makes\n"
+        + "trays: \"Major\" weighs 350 g, going by the heaviest makes\n"
+        + "trays: \"Hooks\" weighs 270 g\n"
+        + "trays: each tray above is locked, by name or by a procedure's card, and is over 250 g\n",
+    }
+  })
+}
