@@ -13,10 +13,25 @@ def rows(folder, name):
         return list(csv.DictReader(file))
 
 
+def read_makes(folder):
+    """Returns the instrument that each row of instruments.csv counts as."""
+    return {row["instrument"]: row.get("same_as") or row["instrument"] for row in rows(folder, "instruments")}
+
+
+def read_grams(folder):
+    """Returns the most that a piece of each instrument can weigh, whichever tray's make is packed."""
+    counts_as = read_makes(folder)
+    own = {row["instrument"]: int(row["grams"]) for row in rows(folder, "instruments")}
+    weights = {name: [own[name]] for name in own if counts_as[name] == name}
+    for make in {row["instrument"] for row in rows(folder, "trays") if int(row["quantity"])}:
+        weights[counts_as[make]].append(own[make])
+    return {name: max(each) for name, each in weights.items()}
+
+
 def kits(folder, name, column, is_wanted=lambda row: True):
-    found = defaultdict(Counter)
+    found, counts_as = defaultdict(Counter), read_makes(folder)
     for row in filter(is_wanted, rows(folder, name)):
-        found[row[column]][row["instrument"]] += int(row["quantity"])
+        found[row[column]][counts_as[row["instrument"]]] += int(row["quantity"])
     return found
 
 
@@ -113,7 +128,7 @@ def run_and_audit(folder, chosen={}, must_save=True):
     _, savings, changes, packing, retired, wrapped, picks, *about_cards = (
         part.strip("\n") for part in re.split(r"^[A-Z ]+\n\n", plan, flags=re.M))
 
-    grams = {row["instrument"]: int(row["grams"]) for row in rows(folder, "instruments")}
+    grams = read_grams(folder)
     per_year = {row["procedure"]: int(row["per_year"]) for row in rows(folder, "procedures")}
     needs = kits(folder, "needs", "procedure")
     emergency = kits(folder, "needs", "procedure", lambda row: row.get("emergency") == "yes")

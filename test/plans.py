@@ -8,7 +8,7 @@ import sys
 sys.dont_write_bytecode = True
 from audit import run_and_audit
 from group import write_group
-from made_up import write_cards, write_hospital, write_sheet
+from made_up import add_makes, write_cards, write_hospital, write_sheet
 
 demo = os.path.join(os.path.dirname(__file__), "..", "demo")
 run_and_audit(demo)
@@ -24,6 +24,9 @@ run_and_audit("pilot")
 write_hospital("hospital", 1500, 400, 1000)
 for options in [{}, {"max-grams": 3000}, {"upkeep": 5000, "clean": 0.51}]:
     run_and_audit("hospital", options)
+
+add_makes("hospital", 0.3, most_extra_grams=20)
+run_and_audit("hospital", {"max-grams": 3000})
 
 # A group is planned from its cards, and then as a pilot in one specialty, with some of its trays locked.
 cards = write_group("group", 0.25)
@@ -44,6 +47,11 @@ write_sheet("limits", "needs", "procedure instrument quantity",
 highest = {"max-grams": 2**32 - 1, "clean": 10**6, "wrap": 10**6, "open": 10**6}
 run_and_audit("limits", highest)
 write_cards("limits", {"Wide": [], "Deep": ["Deep", "Wide"]})
+run_and_audit("limits", highest)
+
+# Every instrument but the last is a make of that one.
+write_sheet("limits", "instruments", "instrument grams same_as",
+            [(f"I{each}", 65535 - each, "" if each == most[-1] else f"I{most[-1]}") for each in most])
 run_and_audit("limits", highest)
 
 # This card supplies more of one instrument than 32 bits can count.

@@ -6,12 +6,12 @@ import subprocess
 import sys
 
 sys.dont_write_bytecode = True
-from audit import run_and_audit
+from audit import read_grams, read_makes, run_and_audit
 from made_up import write_cards, write_sheet
 
-# The first 300 have neither cards nor locks, and the rest have either or both.
-refused = [0, 0]
-for seed in range(600):
+# The first 300 have neither cards nor locks, and the rest have either or both. The last 300 have makes too.
+refused = [0, 0, 0]
+for seed in range(900):
     shutil.rmtree("tiny", ignore_errors=True)
     rng = random.Random(seed)
     grams = {f"I{each}": rng.choice([0, 50, 100]) for each in range(6)}
@@ -36,11 +36,16 @@ for seed in range(600):
     if has_locks:
         lockable = [("tray", name) for name in trays] + [("procedure", name) for name in per_year if has_cards]
         write_sheet("tiny", "locked", "kind name", [row for row in 2 * lockable if rng.random() < 0.1])
+    if seed >= 600:
+        named = rng.sample(list(grams), rng.randint(2, 5))
+        write_sheet("tiny", "instruments", "instrument grams same_as",
+                    [(name, grams[name], "" if name in named else rng.choice(named)) for name in grams])
 
     try:
         run_and_audit("tiny", options, must_save=False)
     except subprocess.CalledProcessError as error:
-        heaviest = max((sum(grams[each] * n for each, n in rows) for rows in trays.values()), default=0)
+        counts_as, most = read_makes("tiny"), read_grams("tiny")
+        heaviest = max((sum(most[counts_as[each]] * n for each, n in rows) for rows in trays.values()), default=0)
         assert error.returncode == 1 and not error.output and heaviest > options["max-grams"], seed
         refused[seed // 300] += 1
 
