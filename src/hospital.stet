@@ -1,5 +1,7 @@
 // What the supply coordinator provides.
-import ./kit { InstrumentId, Kit, Line, Pieces, count_in, max_pieces, pieces_in }
+import ./kit {
+  InstrumentId, Kit, Line, Pieces, count_as, count_in, max_pieces, pieces_in, stays_part_of,
+}
 
 pub type Grams = u32
 
@@ -71,6 +73,13 @@ proof fn entries_add_up(entries: [Entry]) {
 }
 
 pub fn Procedure.renumbered(self, new_ids: [InstrumentId]) -> Procedure {
+  claim result.name == @name and result.per_year == @per_year
+  claim every id: InstrumentId {
+    count_in(result.needs.lines, id) == count_as(@needs.lines, new_ids, id)
+      and count_in(result.emergency.lines, id) == count_as(@emergency.lines, new_ids, id)
+  }
+
+  proof stays_part_of(@emergency.lines, @needs.lines, new_ids)
   (needs, emergency) = (@needs.renumbered(new_ids), @emergency.renumbered(new_ids))
   Procedure { name: @name, per_year: @per_year, needs, emergency }
 }

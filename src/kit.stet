@@ -1,6 +1,8 @@
 // Quantity vectors. A hospital has thousands of instruments and a tray has a few dozen, so a vector
 // lists only the instruments that it has.
 
+part proofs/kit
+
 // A position in the hospital's list of instruments.
 pub type InstrumentId = u32
 
@@ -63,8 +65,16 @@ pub fn Kit.of(lines: [Line]) -> Kit? {
   Kit { lines: merged, pieces: total }
 }
 
+pub spec fn count_as(lines: [Line], new_ids: [InstrumentId], instrument: Int) -> Int {
+  lines.sum(line => if new_ids.get(line.instrument) == instrument { Int(line.quantity) } else { 0 })
+}
+
 // Counts each instrument as another. `new_ids` is by instrument, and several may have the same one.
 pub fn Kit.renumbered(self, new_ids: [InstrumentId]) -> Kit {
+  claim every instrument: InstrumentId {
+    count_in(result.lines, instrument) == count_as(@lines, new_ids, instrument)
+  }
+
   lines = @lines.map(line => Line { ..line, instrument: new_ids[line.instrument] })
   Kit.of(lines) else panic("there are as many pieces as before")
 }
