@@ -37,8 +37,10 @@ proof fn stays_part_below(
 
   if end == 0 { return }
   stays_part_below(some_lines, all, new_ids, instrument, end - 1)
+
+  // Each side gains its own count of the next instrument, or neither gains anything.
   one_more_below(some_lines, new_ids, instrument, end - 1)
-  one_more_below(all, new_ids, instrument, end - 1)
+  one_more_below(all, new_ids, instrument, end - 1)  // This side gains at least as much.
 }
 
 proof fn one_more_below(lines: [Line], new_ids: [InstrumentId], instrument: Int, end: Int) {
