@@ -61,12 +61,30 @@ last two. Other columns are ignored.
 
 | File | Columns |
 |-|-|
-| instruments.csv | `instrument`, `grams` |
+| instruments.csv | `instrument`, `grams`, and optionally `same_as` |
 | trays.csv | `tray`, `instrument`, `quantity` |
 | procedures.csv | `procedure`, `per_year` |
 | needs.csv | `procedure`, `instrument`, `quantity`, and optionally `emergency` (yes, no or blank) |
 | cards.csv | `procedure`, `tray` |
 | locked.csv | `kind` (tray or procedure), `name` |
+
+If your catalog lists an instrument once for each maker, give each other make a `same_as`:
+
+    instrument,grams,same_as
+    Kelly clamp,40,
+    Pean clamp,40,Kelly clamp
+
+Wherever trays.csv or needs.csv has the Pean clamp, it then counts as a Kelly clamp, so a tray with
+3 of each is listed with 6 Kelly clamps. Emergency marks are kept. The plan uses the named row's
+spelling and its place in the order. Several makes may name one instrument, whose row may come
+before or after theirs, and a row with a blank `same_as` is an instrument in its own right. It's a
+mistake to name one that isn't in the file, or that has a `same_as` too, even if nothing uses the
+row.
+
+Makes may differ in weight. A packing list doesn't say which to pack, so the instrument is weighed
+as the heaviest of its own row and its makes that are on any tray today. If the Pean clamp were
+45 g, those 6 would count as 270 g, as would 6 Kelly clamps on another tray. A tray may thus weigh
+less on a scale than in the plan.
 
 cards.csv has a row for each tray that a procedure opens today, useful or not, and what those trays
 lack is wrapped. Every procedure has to be there. One that opens no tray has a single row, with the
@@ -111,7 +129,8 @@ may exist. If it leaves some trays overweight, it's run once more, with those li
 the trays are final, src/rare.stet gives each unlocked procedure with 0 cases a year the cheapest
 choice that it finds for a single case, which isn't counted as a change. src/tally.stet then counts
 the answer again, with none of the search's code. The search passes over what src/locks.stet marks
-as locked, so a tray's 8 best mergers are all with unlocked trays.
+as locked, so a tray's 8 best mergers are all with unlocked trays. Before any of this,
+src/makes.stet adds each instrument's makes together.
 
 After the first round, the search skips whatever no change could have affected. It still takes
 exactly the steps of the plain search in src/plain/, which only the tests use, so change both
@@ -141,6 +160,10 @@ finish: that the program never crashes, and always ends, is only tested.
 **Proved:**
 - A tray or a procedure keeps the count of each instrument in the rows that it's given. A
   procedure's emergency rows are required on top of its routine ones.
+- Combining makes gives each tray, each procedure and its emergency marks the sum of every
+  instrument's makes. With no `same_as`, it alters nothing. All that follows is about those sums, so
+  no procedure has one make wrapped while another lies unused on its trays.
+- An instrument is weighed as the heaviest of its own row and its makes that are on a tray today.
 - Today and in the plan, every procedure receives at least the required number of every instrument.
   It opens no tray twice and none that's gone, and has just what its trays lack wrapped.
 - A procedure's surplus is what's left over of each instrument, added up. The yearly totals are
@@ -185,6 +208,9 @@ finish: that the program never crashes, and always ends, is only tested.
   mistake stops the run, as a line break in a cell does. Both readers are compared with the rows
   that a test wrote, with stray quotes among them too, and with each other on damaged files. Reading
   cards.csv and locked.csv is tried on examples, including files that are there but can't be read.
+- Which row a `same_as` names, which line is blamed for a wrong one, and that the makes are combined
+  before the plan is made. Giving a tenth of a large group's instruments a second make of the same
+  weight is checked to leave its plan byte for byte the same.
 - That a refusal names just the locked overweight trays, if there are any.
 - That what's locked doesn't crowd out or spoil a merger. Adding locked procedures, with trays that
   are no use to the rest, is checked to change none of the search's steps.
@@ -200,5 +226,5 @@ finish: that the program never crashes, and always ends, is only tested.
 - The search takes the same steps as the plain one, and five large plans are byte for byte as they
   were before it was tuned, apart from the lists of procedures with 0 cases a year.
 - Printing the plan, with its lists of yearly packs and of today's counts. test/audit.py checks it
-  against the files by a tally of its own, for large hospitals and 600 tiny ones. Where there are
+  against the files by a tally of its own, for large hospitals and 900 tiny ones. Where there are
   cards, it makes the printed card changes, and checks that they give the printed lists.
