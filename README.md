@@ -154,63 +154,73 @@ close. The two groups take 5 s and 90 s with `--open 0`, 1 s and 15 s with `--cl
 
 ## What's proved, and what isn't
 The proofs compare the code with src/model.stet, which lays the instruments out and counts them.
-They start at the rows that were read and end at the plan before it's printed. They cover runs that
-finish: that the program never crashes, and always ends, is only tested.
+Three limits apply to all of them:
+- They start at the rows that were read and end at the plan before it's printed. Reading the files
+  and options, and printing, are only tested, except where the quick reader is named below.
+- They cover runs that finish. That the program never crashes, and always ends, is only tested.
+- They don't say that the plan is the cheapest, or that an estimate of today is. Without cards, the
+  saving is exact only against that estimate.
 
 **Proved:**
-- A tray or a procedure keeps the count of each instrument in the rows that it's given. A
-  procedure's emergency rows are required on top of its routine ones.
-- Combining makes gives each tray, each procedure and its emergency marks the sum of every
-  instrument's makes. With no `same_as`, it alters nothing. All that follows is about those sums, so
-  no procedure has one make wrapped while another lies unused on its trays.
+- A tray or a procedure has the sum of its rows for each instrument. A procedure's emergency rows
+  are required on top of its routine ones.
+- The makes of an instrument are added together on each tray, in each procedure's needs and in its
+  emergency counts. With no `same_as`, this alters nothing. Every count below is such a sum.
 - An instrument is weighed as the heaviest of its own row and its makes that are on a tray today.
+  Every weight below is reckoned that way, so a scale may show less. It could show more if staff
+  pack a heavier make that's on no tray today.
 - Today and in the plan, every procedure receives at least the required number of every instrument.
-  It opens no tray twice and none that's gone, and has just what its trays lack wrapped.
-- A procedure's surplus is what's left over of each instrument, added up. The yearly totals are
-  those of every case, and the yearly cost is those totals at the four prices.
+  It opens no tray twice, and none that's gone. Only what its trays lack is wrapped, so one make is
+  never wrapped while another lies unused on them.
+- A procedure's surplus is what's left over of each instrument, added up. The yearly totals add up
+  every case, and the yearly cost is those totals at the four prices.
 - Choosing trays for the procedures with 0 cases a year alters no tray, no other procedure's choice
   and no yearly cost.
-- Today's trays in the comparison are the hospital's own. With cards, each procedure opens just the
-  trays on its card today.
-- A procedure is locked just if a row names it, and a tray just if a row names it or it's on a
-  locked procedure's card. In the plan, a locked tray holds what it does today and is part of no
-  merger, and a locked procedure opens exactly the trays on its card.
-- A card change removes just the trays that only today's list has, and adds just those that only the
-  plan's has. It gives both counts of packs for each required instrument whose count differs, and
-  for no other. Which procedures get a paragraph, and its order and wording, are only tested.
-- Each accepted change lowers the plain yearly cost, by exactly the saving that's recorded for it.
-  A change that passes the first check below and lowers the cost is always accepted, and a refused
-  one alters nothing.
-- A plan is refused only for trays that are overweight today.
-- The SIMD comparison gives each column's plain overlap, with no sum wrapped, if it's asked about no
-  more than 65,535 pieces and no block twice. The grid of trays always matches the trays. The
-  vector sums that price a change don't wrap either.
-- In the quick reader, the SIMD splitter finds just the commas and line feeds, and each row that a
-  piece has kept is added to exactly one list.
+- The "Today" figures use your trays as they are. With cards, they have each procedure open just the
+  trays on its card.
+- What's locked is exactly what locked.csv names, plus the trays on a locked procedure's card. In
+  the plan, a locked tray holds what it does today and is part of no merger, and a locked procedure
+  opens exactly the trays on its card.
+- A card change removes and adds exactly the trays that differ between today's list and the plan's.
+  It gives the old and new number of packs for exactly the instruments whose number differs. Which
+  procedures are listed under CARD CHANGES is only tested.
+- Each accepted change lowers the yearly cost, by exactly the saving that's recorded for it. A
+  change that the search proposes is accepted if it lowers the cost and passes the first check in
+  the next list. Otherwise it alters nothing.
+- If no tray is overweight today, there's a plan, and a refusal names only trays that are. That an
+  overweight tray gets mended is only tested, and a way to mend it can be missed.
+- The SIMD comparison of trays with needs gives the same counts as a plain tally, for up to 65,535
+  pieces, and its copy of the trays is never out of date. The SIMD sums that price a change are
+  exact too.
+- The quick reader's SIMD code finds exactly the commas and line feeds. Each row that the reader
+  keeps is added to exactly one tray or procedure.
 
 **Checked on every run,** before anything is printed:
-- Each proposed change is refused if it packs a tray over the weight limit, packs more of an
-  instrument than the tray's sources hold today, names a tray twice, changes a locked tray or moves
-  a locked procedure. From that it's proved that what's locked stays, that no revised tray holds
-  more of anything than its sources, and that each of today's trays is the source of just one.
+- A proposed change is refused if it packs a tray over the weight limit, packs more of an instrument
+  than the trays that it's made from hold today, names a tray twice, changes a locked tray or
+  changes what a locked procedure opens. From that it's proved that what's locked stays, that no
+  revised tray holds more of anything than the trays that it's made from, and that each of today's
+  trays either goes into one revised tray or is retired.
 - No tray in the plan is over the weight limit. It's proved that the weight is added up correctly,
   and that no plan gets past this check.
-- The trays that a procedure opens today are all different, and so are the final ones of a procedure
-  with 0 cases a year.
+- No tray comes twice in a procedure's list for today, or in the final list of a procedure with 0
+  cases a year.
 - A tray is left off the list of an unlocked procedure with 0 cases a year if it has nothing that
   the procedure needs. From that it's proved that no plan has such a procedure open one.
 - The accepted savings add up to the fall in yearly cost, to the cent. It's proved that this check
   never fails.
-- The quick reader's pieces join up to the whole file. If they don't, the plain reader takes over.
+- The pieces of a file that the quick reader reads join up to the whole file. If they don't, the
+  plain reader takes over.
 
 **Only tested:**
 - The rest of reading the files: cells, numbers, names, which list a row belongs to, and that a
   mistake stops the run, as a line break in a cell does. Both readers are compared with the rows
   that a test wrote, with stray quotes among them too, and with each other on damaged files. Reading
   cards.csv and locked.csv is tried on examples, including files that are there but can't be read.
-- Which row a `same_as` names, which line is blamed for a wrong one, and that the makes are combined
-  before the plan is made. Giving a tenth of a large group's instruments a second make of the same
-  weight is checked to leave its plan byte for byte the same.
+- Which row a `same_as` names, that a wrong one is refused with its line, and that the makes are
+  added together before the plan is made. The rules above about makes rely on all three. Giving a
+  tenth of a large group's instruments a second make of the same weight is checked to leave its plan
+  byte for byte the same.
 - That a refusal names just the locked overweight trays, if there are any.
 - That what's locked doesn't crowd out or spoil a merger. Adding locked procedures, with trays that
   are no use to the rest, is checked to change none of the search's steps.
@@ -218,9 +228,9 @@ finish: that the program never crashes, and always ends, is only tested.
   The choice of trays is compared with trying every set, as is the final list of a procedure with 0
   cases a year. The search's other SIMD code, including the grid's excerpts, only proposes, so a
   slip there could cost savings or skew the estimate for today, but can't break a rule above.
-- That there's a plan if one tray is overweight, and trimming or emptying it would mend it at a
-  saving. This is compared with trying every trim, for instruments of equal weight. With unequal
-  weights, or several overweight trays, a way to mend them is sometimes missed.
+- That a single overweight tray is mended if trimming or emptying it would save money. This is
+  compared with trying every trim, but only for instruments of equal weight. With unequal weights,
+  or several overweight trays, a way to mend them is sometimes missed, and the plan is refused.
 - That the second search can mend several trays at once, and that a refusal names the shorter of the
   two searches' lists. These are tried on a few examples.
 - The search takes the same steps as the plain one, and five large plans are byte for byte as they
