@@ -66,3 +66,90 @@ default prices and limit.
 7. **Rows that are lost or doubled in an export can't be seen.** If needs.csv is cut short after a
    procedure's first row, the rest of what it needs is trimmed off its tray. If the rows of
    trays.csv come twice, a tray of 4 clamps is taken to have 8, and is told to pack 6.
+
+## 2027-01-09, a second look (at 3d261ee)
+Two bugs were found, both to do with rare procedures. The code is as it was for the review above,
+whose findings aren't repeated. No audited plan left an instrument out, passed the weight limit or
+miscounted, and nothing crashed.
+
+### What was tried
+- Hospitals in which many trays are seldom or never used, up to 8,000 trays, looking at what each
+  merged tray is called and what it holds.
+- 5,000 small hospitals, each planned again with 20 more procedures that have 0 cases a year, and
+  again with 8 trays that nobody needs, to see if the plan got dearer.
+- Seven other shapes of hospital, with shuffled rows, with and without cards: up to 15 large trays
+  or 40 tiny ones on a card, 20 trays for 30,000 procedures, 10,000 trays for 50, and so on. Each
+  took about 2 s or less, and 13 of the 14 plans were put through test/audit.py. So were the largest
+  counts and weights allowed, at all 81 mixes of the prices 0, 0.01 and 1,000,000.
+- Each of the six files replaced during a run, 1,140 runs in all: by a rename, by moving it aside
+  and back, and by writing over it. A rename never changed the plan. For the others, see 3 below.
+- Names such as `#3 handle`, `None.` and `no tray`, files with only headings, and odd paths to the
+  folder, including a link.
+
+Prices and the limit are the defaults, except where they're given.
+
+### Bug 1: a busy tray is renamed after an unrelated tray that's been done away with
+| File | Rows, after the usual headings |
+|-|-|
+| instruments.csv | `Clamp,60` and `Hook,10` |
+| trays.csv | `Chest,Clamp,20` and `Eye,Hook,10` |
+| procedures.csv | `Thoracotomy,1` and `Cataract,900` |
+| needs.csv | `Thoracotomy,Clamp,20` and `Cataract,Hook,10` |
+| cards.csv | `Thoracotomy,Chest` and `Cataract,Eye` |
+
+**Right answer:** retire Chest, wrap its clamps, and leave Eye and Cataract's card alone. That saves
+266.00. Nothing of Chest is left, so nothing has been merged.
+
+**What it did:** for the same 266.00, it listed `Chest`, `merged with Eye`, with Eye's 10 hooks and
+no clamp. It told Cataract to `remove Eye` and `add Chest`, and RETIRED TRAYS said `None.` So a card
+is changed for no saving, and someone who fetches the Chest tray in an emergency gets eye
+instruments. It does the same with 0 or 5 thoracotomies a year, and gives the same name without
+cards.
+
+This follows the letter of NOTES.md, where a merged tray keeps the larger one's name "unless nobody
+opens that one", but no owner would want it. It's common, too. In 100 made-up hospitals, each with
+100 unrelated trays and a median of 7 cases a year for a procedure, 73 plans had a tray that held
+none of the instruments that its name stands for today. In all, 669 trays were listed as `merged
+with` though none of their instruments was kept. test/group.py's hospital didn't show the renaming.
+
+Whoever mends that rule should also say when "larger" is measured. If Major has 10 Clamps and 90
+Pins, Extras has 12 Hooks, and one procedure with 500 cases opens both for the Clamps and Hooks, the
+merged tray is called Extras, though Major is much the larger today.
+
+### Bug 2: procedures with 0 cases a year can make the plan dearer
+| File | Rows, after the usual headings |
+|-|-|
+| instruments.csv | `Clamp,40` and `Hook,40` |
+| trays.csv | `Major,Clamp,4`, `Minor,Clamp,4` and `Hooks,Hook,5` |
+| procedures.csv | `Z0,0` to `Z15,0`, and then `Hip,500` and `Knee,10` |
+| needs.csv | `Hip,Clamp,2`, `Hip,Hook,2`, `Knee,Clamp,10`, `Knee,Hook,2`, and Hip's two for each Z |
+| cards.csv | `Hip,Minor`, `Knee,Major`, `Knee,Hooks`, and a blank tray for each Z |
+
+**Right answer:** a revised yearly cost of 4,580.00, which is what's printed with no Z, or with 15.
+NOTES.md says that such a procedure "adds no cost", and these open no tray today.
+
+**What it did:** it printed 5,300.00, so 720.00 of the saving was lost. This is a small bug. The
+plan is still safe and its sums are right, and README.md doesn't promise the cheapest. It happened
+in 4 of the 5,000 small hospitals, and adding 40,000 such procedures to the large group lost
+nothing.
+
+### For the owner to decide
+1. **A standby tray is broken up unless it's locked.** In bug 1 with 0 thoracotomies a year, the
+   chest set becomes 20 separate packs to save 300.00, and would still do so once that bug is
+   mended. Nothing is charged for opening many packs in a hurry. Should the plan point out each
+   procedure that goes from a tray to none?
+2. **Two like trays aren't given a job each, which can miss most of the saving.** Major and Spare
+   each have 40 Clamps and 40 Hooks. Hip needs the Clamps and Knee the Hooks, at 500 cases each.
+   Without cards, or with both on one tray, the plan retires a tray and saves 300.00. Trimming one
+   tray for each saves 20,000.00, and is found if their cards name different trays.
+3. **A file that's being saved can be read as it is at that moment.** While locked.csv was moved
+   aside or written over, 6 of 120 runs printed a different plan, with exit code 0. So did 2 of 60
+   while trays.csv was written over in a folder without cards. All the other runs gave the right
+   plan or stopped with 2. The first matters most, since a tray whose row is missed isn't locked.
+4. **The estimate of today can overstate the saving.** With 1,000 trays drawn from just 100
+   instruments, it came to 14.57 million, though the real cards cost 14.21 million with nothing
+   wrapped. The saving was given as 4.07 million, against 3.74 million with the cards. With fewer
+   trays or more kinds of instrument, it was no dearer than the cards.
+5. **With `--upkeep 0`, trays that nobody needs stay in the plan, and can crowd out mergers.**
+   Retiring them saves nothing, so they get packing lists. Adding 8 of them made 248 of the 5,000
+   small plans dearer, one by 200.00 of a saving of 1,300.00, where adding 7 made no difference.
