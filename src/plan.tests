@@ -2,7 +2,8 @@ import random
 import ./draft { Change }
 import ./kit { Kit, Line }
 import ./samples {
-  hospital_of, kit_of, random_hospital, random_policy, with_random_cards, with_random_locks,
+  hospital_of, kit_of, lifelike_hospital, random_hospital, random_policy, with_random_cards,
+  with_random_locks,
 }
 
 fn opened(plan: Plan) -> List<List<TrayId>> { plan.revised.picks.map(pick => copy pick.trays) }
@@ -109,6 +110,70 @@ test "a plan keeps every rule whatever is locked, and leaves that as it is today
   if each(false, true) { hospital = with_random_cards(edit rng, hospital) }
   hospital = with_random_locks(edit rng, hospital)
   expect_rules_kept(hospital, random_policy(edit rng))
+}
+
+// Tiny or lifelike, with or without cards and locks.
+fn any_hospital(edit rng: random.Rng) -> Hospital {
+  var hospital = if rng.chance(0.5) {
+    random_hospital(edit rng)
+  } else {
+    lifelike_hospital(edit rng, 1 + rng.below(14), rng.below(40))
+  }
+
+  if rng.chance(0.6) { hospital = with_random_cards(edit rng, hospital) }
+  if rng.chance(0.3) { with_random_locks(edit rng, hospital) } else { hospital }
+}
+
+// The wanted pieces that the tray can't supply.
+fn lacking(take wanted: List<u32>, tray: Kit) -> List<u32> {
+  for piece in laid_out(tray) {
+    if wanted.find(piece) is some(at) { _ = wanted.swap_remove(at) }
+  }
+
+  wanted
+}
+
+// The yearly cases that open one tray in the plan, and another today.
+fn shared_cases(hospital: Hospital, plan: Plan, revised: TrayId, today: TrayId) -> Int {
+  var cases = 0
+  for id, procedure in hospital.procedures {
+    if plan.revised.picks[id].trays.has(revised) and plan.today.picks[id].trays.has(today) {
+      cases += procedure.per_year
+    }
+  }
+
+  cases
+}
+
+test "a tray is named after the source that holds most of it, and takes something from each" (
+  seed: Int,
+) {
+  var rng = random.new(seed)
+  hospital = any_hospital(edit rng)
+  plan = Plan.of(hospital, random_policy(edit rng)) catch _ { return }
+  for id, tray in plan.revised.trays {
+    sources = plan.sources[id]
+    if tray.is_empty() {
+      // It's retired on its own, or has gone into another.
+      expect sources == [id] or sources.is_empty()
+      continue
+    }
+
+    expect sources[0] == id
+    expect sources == sources.sorted_by(source => {
+      short = lacking(laid_out(tray), hospital.trays[source].contents).size
+      (short, -shared_cases(hospital, plan, id, source), source)
+    })
+
+    var wanted = laid_out(tray)
+    for source in sources {
+      rest = lacking(wanted, hospital.trays[source].contents)
+      expect rest.size < wanted.size
+      wanted = rest
+    }
+
+    expect wanted.is_empty()
+  }
 }
 
 test "a locked procedure keeps a useless tray, even with no cases" {

@@ -58,8 +58,8 @@ def number(text):
 
 
 def read_packing_lists(packing, todays_trays, locked, grams, max_grams):
-    """Returns the revised trays, and the names of all of today's trays that went into them."""
-    trays, all_sources = {}, []
+    """Returns the revised trays, and for each the names of today's trays that it's made from."""
+    trays, made_from = {}, {}
     for block in [] if packing == "None." else packing.split("\n\n"):
         name, pieces, weight = re.match(r"(.*): ([\d,]+) instruments?, ([\d,]+) g", block).groups()
         sources = [name] + re.findall(r"merged with (.*)", block)
@@ -71,10 +71,20 @@ def read_packing_lists(packing, todays_trays, locked, grams, max_grams):
         assert sum(grams[each] * n for each, n in tray.items()) == number(weight) <= max_grams, name
         assert (block.splitlines()[1] == "  locked") == (name in locked), name
         assert name not in locked or (sources == [name] and tray == todays_trays[name]), name
-        trays[name] = tray
-        all_sources += sources
+        trays[name], made_from[name] = tray, sources
     assert locked <= set(trays)
-    return trays, all_sources
+    return trays, made_from
+
+
+def check_sources(tray, sources, todays_trays, cases, tray_order):
+    """`cases` has how many of the tray's yearly cases open each of today's trays."""
+    def rank(source):
+        return -sum((tray & todays_trays[source]).values()), -cases[source], tray_order[source]
+
+    assert sources == sorted(sources, key=rank), sources
+    for source in sources:
+        assert tray & todays_trays[source], sources
+        tray = tray - todays_trays[source]
 
 
 def follow_card_change(lines, opens, loose, tray_order, instrument_order):
@@ -134,11 +144,13 @@ def run_and_audit(folder, chosen={}, must_save=True):
     emergency = kits(folder, "needs", "procedure", lambda row: row.get("emergency") == "yes")
     today = Year(kits(folder, "trays", "tray"))
     cards, (locked_trays, locked_procedures) = read_cards(folder), read_locks(folder)
-    trays, sources = read_packing_lists(packing, today.trays, locked_trays, grams, options["max-grams"])
+    trays, made_from = read_packing_lists(packing, today.trays, locked_trays, grams, options["max-grams"])
     revised, whole_shelf = Year(trays), Counter()
     for contents in today.trays.values():
         whole_shelf.update(contents)
-    assert sorted(sources + ([] if retired == "None." else retired.splitlines())) == sorted(today.trays)
+    sources = [source for each in made_from.values() for source in each]
+    retired = [] if retired == "None." else retired.splitlines()
+    assert sorted(sources + retired) == sorted(today.trays)
 
     basis = (f"Today is {'an estimate' if cards is None else 'from the cards'}. "
              f"Locked trays: {len(locked_trays):,}. Locked procedures: {len(locked_procedures):,}.")
@@ -146,6 +158,7 @@ def run_and_audit(folder, chosen={}, must_save=True):
     assert savings.splitlines()[10:] == ([basis] if has_either else [])
 
     tray_order, instrument_order = ({name: at for at, name in enumerate(names)} for names in [today.trays, grams])
+    assert retired == sorted(retired, key=tray_order.get)
     if cards is None:
         assert not about_cards
     else:
@@ -157,7 +170,7 @@ def run_and_audit(folder, chosen={}, must_save=True):
         assert [each[0] for each in paragraphs] == [name for name in per_year if card_changes.get(name)]
         assert not locked_procedures & set(card_changes)
 
-    blocks = picks.split("\n\n")
+    blocks, shared_cases = picks.split("\n\n"), defaultdict(Counter)
     assert len(blocks) == len(per_year)
     for block, (name, cases) in zip(blocks, per_year.items()):
         assert block.startswith(f"{name}: {cases:,} a year\n")
@@ -174,12 +187,17 @@ def run_and_audit(folder, chosen={}, must_save=True):
         opens = [] if listed == "no tray" else listed.split(" + ")
         loose = needs[name] - sum((today.trays[tray] for tray in opens), Counter())
         assert today.add(cases, needs[name], opens, loose) == int(surplus), name
+        for tray in planned[0]:
+            shared_cases[tray].update(dict.fromkeys(opens, cases))
         if cards is None:
             assert all(n == needs[name][each] - whole_shelf[each] for each, n in loose.items()), name
         else:
             assert opens == sorted(cards[name], key=tray_order.get), name
             lines = card_changes.get(name, [])
             assert follow_card_change(lines, opens, loose, tray_order, instrument_order) == planned, name
+
+    for name, tray in trays.items():
+        check_sources(tray, made_from[name], today.trays, shared_cases[name], tray_order)
 
     listed = re.findall(r"^ *([\d,]+) +([\d,]+)  (.*)", wrapped, flags=re.M)
     assert {each: (number(packs), number(before)) for packs, before, each in listed} == {
