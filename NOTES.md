@@ -24,6 +24,8 @@
 10. No procedure has an instrument wrapped while another make of it lies unused on the trays that it
     opens. In every rule here, the makes of an instrument count as one.
 11. Without the `same_as` column, or with it all blank, every answer is as before, and as fast.
+12. A merged tray is named after the one of its trays that holds most of its list, and needs
+    something from each of the others.
 
 ## Other rules
 - A tray that can't be brought under the weight limit at a saving stops the run with 1, and no plan
@@ -71,9 +73,15 @@
   instrument to a pack.
 - A piece that costs the same on its tray as wrapped stays on the tray.
 - The order of the rows can change the plan a little, since trays are tried in that order.
-- A card's trays, ON NO CARD TODAY, and a card's removals and then its additions are in the order of
-  trays.csv, by each tray's first row above 0. CARD CHANGES is in the order of procedures.csv, and
-  its packs in that of instruments.csv.
-- A merged tray keeps the name of the larger of its two, unless nobody opens that one.
+- A card's trays, RETIRED TRAYS, ON NO CARD TODAY, and a card's removals and then its additions are
+  in the order of trays.csv, by each tray's first row above 0. CARD CHANGES is in the order of
+  procedures.csv, and its packs in that of instruments.csv.
+- A merged tray's final list is filled from today's trays that went into it. They're ranked once, by
+  how many of the listed pieces each holds today, counting no instrument beyond its listed number.
+  A tie goes to the one that more of the merged tray's yearly cases open today, and then to the
+  earlier in trays.csv. The first gives the name, and the "merged with" lines follow in that order.
+  One that adds nothing to those before it is retired, and isn't in the Today column.
+- In ACCEPTED CHANGES, a merger counts as a retirement if one of its two trays, with any already
+  merged into that one, holds today the whole list that the merger packed.
 - The count of accepted changes counts each one, and a tray can be trimmed more than once.
 - Nothing is charged for making the changes, or for how many copies of a tray the hospital needs.

@@ -6,7 +6,7 @@ import ./tally { Pick }
 // How many of an instrument are wrapped separately for one case.
 pub data Packs { instrument: InstrumentId, today: Pieces, revised: Pieces }
 
-// A merged tray has the id and the name of one of its two, so a card with that one isn't altered.
+// A merged tray has the id and the name of its first source, so a card with that isn't altered.
 pub data CardChange { removed: List<TrayId>, added: List<TrayId>, packs: List<Packs> }
 
 // The trays keep the order that they have in the picks, and the packs are in order of instrument.

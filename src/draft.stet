@@ -33,12 +33,18 @@ pub data Change {
   opened: Map<ProcedureId, List<TrayId>> = Map(),
 }
 
-pub data Step { action: Action, saving: YearlyCents }
+pub data Step {
+  action: Action,
+  saving: YearlyCents,
+  // It's a merger whose whole list one of its two trays could supply, so the other is just retired.
+  is_one_sided: Bool = false,
+}
 
 pub type Draft {
   pub readonly hospital: read Hospital,
   pub readonly policy: Policy,
   pub readonly locks: Locks,
+  pub readonly cards: List<Card>,   // by procedure: what it opens today, as given or as estimated
   pub readonly grams: List<Grams>,  // by instrument, packed closer than in the hospital
   pub readonly shelf: Shelf,
   pub readonly setups: List<Setup>,               // by procedure
@@ -152,6 +158,7 @@ pub fn Draft.of_today(hospital: Hospital, policy: Policy) -> Draft {
     hospital,
     policy,
     locks: Locks.of(hospital),
+    cards,
     grams: hospital.instruments.map(instrument => instrument.grams),
     shelf,
     setups,
@@ -267,8 +274,14 @@ pub fn Draft.accept(edit self, change: Change) -> ignorable Bool {
   saving = @saving(change)
   if saving <= 0 { return false }
 
-  @apply(change, saving)
+  @apply(change, Step { action: change.action, saving, is_one_sided: @is_one_sided(change) })
   true
+}
+
+fn Draft.is_one_sided(self, change: Change) -> Bool {
+  change.action is :merge(_, _) and change.action.trays().any(tray => {
+    change.contents.lines.all(line => line.quantity <= @stock_of([tray], line.instrument))
+  })
 }
 
 // Whether the change would keep every rule but the one about cost. The search is meant to propose

@@ -80,6 +80,18 @@ test "a tray can't gain a piece that its sources don't have, but can get one bac
   expect draft.accept(Change { action: :merge(1, 0), contents: kit_of([3, 1]) })
 }
 
+test "a merger is one-sided if either tray holds its list today, with any merged into it" {
+  hospital = hospital_of([[2, 9], [0, 0, 3], [2, 0, 1]], [(100, [2, 0, 3])])
+  var draft = Draft.of_today(hospital, Policy { upkeep: 5000 })
+  expect draft.accept(Change { action: :merge(0, 1), contents: kit_of([2, 0, 3]) })
+  expect draft.accept(Change {
+    action: each(Action.merge(0, 2), Action.merge(2, 0)),
+    contents: kit_of([2, 0, 3]),
+  })
+
+  expect draft.steps.map(step => step.is_one_sided) == [false, true]
+}
+
 test "one tray can't be counted as two, though that would be cheaper" {
   var draft = Draft.of_today(hospital_of([[9]], [(100, [18])]), Policy {})
   expect not draft.accept(Change { action: :rechoose(0), opened: Map.of_pairs([(0, [0, 0])]) })

@@ -117,6 +117,20 @@ pub fn Kit.quantity_of(self, instrument: InstrumentId) -> Pieces {
   if @lines.get(at) is some(line) and line.instrument == instrument { line.quantity } else { 0 }
 }
 
+// How many of these pieces the other kit has too.
+pub fn Kit.overlap(self, other: Kit) -> Int {
+  @lines.sum(line => Int(min(line.quantity, other.quantity_of(line.instrument))))
+}
+
+// The pieces that the other kit doesn't have.
+pub fn Kit.without(self, other: Kit) -> Kit {
+  lines = @lines.map(line => {
+    Line { ..line, quantity: line.quantity.saturating_sub(other.quantity_of(line.instrument)) }
+  })
+
+  Kit.of(lines) else panic("there are no more pieces than before")
+}
+
 pub proof fn count_of_absent(lines: [Line], instrument: Int) {
   require every line in lines { line.instrument != instrument }
   claim count_in(lines, instrument) == 0

@@ -873,7 +873,7 @@ const plan_with_makes_trimmed = """
     wrapped    2 x Kelly clamp (was 0)
   """
 
-test "trays of different makes merge" with scenarios {
+test "a tray is retired for one with another make" with scenarios {
   with_two_makes(() => {
     write_file(
       "ward/trays.csv",
@@ -887,11 +887,11 @@ test "trays of different makes merge" with scenarios {
         + "Hernia,Pean clamp,8\nHernia,Hook,2\n",
     )
     write_file("ward/cards.csv", "procedure,tray\nHip,Major\nHernia,Minor\n")
-    expect run_command("ward") == CommandResult { stdout: plan_with_makes_merged + "\n" }
+    expect run_command("ward") == CommandResult { stdout: plan_with_other_make_retired + "\n" }
   })
 }
 
-const plan_with_makes_merged = """
+const plan_with_other_make_retired = """
   SAVINGS
 
                                  Today   Revised   Saved
@@ -908,20 +908,19 @@ const plan_with_makes_merged = """
 
   ACCEPTED CHANGES
 
-           Count  Saved a year
-  Mergers      1        250.00
+               Count  Saved a year
+  Retirements      1        250.00
 
   PACKING LISTS
 
   Major: 11 instruments, 410 g
-    merged with Minor
     Pack  Today  Instrument
-       8     16  Kelly clamp
-       3      5  Hook
+       8      8  Kelly clamp
+       3      3  Hook
 
   RETIRED TRAYS
 
-  None.
+  Minor
 
   WRAPPED SEPARATELY
 

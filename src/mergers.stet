@@ -160,7 +160,8 @@ fn Proposal.change(
   Change { action: :merge(kept, absorbed), contents, opened }
 }
 
-// A merged tray keeps the name of the larger of its two, unless nobody opens that one.
+// A merged tray keeps the id of the larger of its two, unless nobody opens that one. It's only
+// named once the search is over.
 fn Proposal.kept_and_absorbed(self, draft: Draft) -> (TrayId, TrayId) {
   [a, b] = @trays
   if prominence(draft, a) >= prominence(draft, b) { (a, b) } else { (b, a) }

@@ -3,6 +3,7 @@ import ./draft { Draft, Step, keeps_trays }
 import ./hospital { Hospital, TrayId }
 import ./locks { Locks }
 import ./model { are_useful, can_open, is_made_from, yearly_cost }
+import ./naming { Naming }
 import ./policy { Policy, YearlyCents }
 import ./rare
 import ./search
@@ -12,7 +13,7 @@ import ./trims
 pub type Plan {
   pub readonly today: Tally,
   pub readonly revised: Tally,
-  pub readonly sources: List<List<TrayId>>,  // by tray: today's trays that it's made from
+  pub readonly sources: List<List<TrayId>>,  // by tray: what it's made from, with itself first
   pub readonly steps: List<Step>,
   pub readonly locks: Locks,
 }
@@ -131,9 +132,10 @@ pub fn Plan.of(hospital: Hospital, policy: Policy) -> Plan {
   prove identical(draft.hospital, hospital) and draft.policy == policy
   prove identical(draft.opened_today, start.opened_today)
   prove cost_today - draft.steps.sum(step => step.saving) == draft.cost()
-  (revised, cost_revised) = tally_of(draft, rare.final_layout(draft))
+  naming = Naming.of(draft)
+  (revised, cost_revised) = tally_of(draft, naming.rename(rare.final_layout(draft)))
   confirm_savings(cost_today - cost_revised, draft.steps.sum(step => step.saving))
-  Plan { today, revised, sources: draft.sources, steps: draft.steps, locks: draft.locks }
+  Plan { today, revised, sources: naming.sources, steps: draft.steps, locks: draft.locks }
 }
 
 fn overweight_trays(draft: Draft) -> List<TrayId> {

@@ -95,17 +95,18 @@ fn compared(label: Str, today: i128, revised: i128) -> List<Text> {
   [label, number(today), number(revised), number(today - revised)]
 }
 
-table kind_of(action: Action) -> Str {
-  :trim(_)     => "Trims"
-  :merge(_, _) => "Mergers"
-  :retire(_)   => "Retirements"
-  :rechoose(_) => "New choices of trays"
+table kind_of(action: Action, is_one_sided: Bool) -> Str {
+  :trim(_)     | _     => "Trims"
+  :merge(_, _) | false => "Mergers"
+  :merge(_, _) | true  => "Retirements"
+  :retire(_)   | _     => "Retirements"
+  :rechoose(_) | _     => "New choices of trays"
 }
 
 fn Report.changes(self) -> Text {
   var by_kind = Map<Text, (Int, YearlyCents)>()
   for step in @plan.steps {
-    edit sum = by_kind.get_or_insert(kind_of(step.action), (0, 0))
+    edit sum = by_kind.get_or_insert(kind_of(step.action, step.is_one_sided), (0, 0))
     sum = (sum.0 + 1, sum.1 + step.saving)
   }
 
@@ -170,8 +171,7 @@ fn add_aligned(edit text: Text, count: i128, width: Int) {
 fn Report.retired_trays(self) -> Text {
   var text = ""
   for id, tray in @plan.revised.trays {
-    if not tray.is_empty() { continue }
-    for source in @plan.sources[id] { text.add("{@tray_name(source)}\n") }
+    if tray.is_empty() and not @plan.sources[id].is_empty() { text.add("{@tray_name(id)}\n") }
   }
 
   text

@@ -10,15 +10,15 @@ spec fn Draft.leads_to(self, change: Change, id: ProcedureId, setup: Setup) -> B
     and is_permutation(setup.opened, kept_of(after, @listed(change, id)))
 }
 
-fn Draft.apply(edit self, change: Change, saving: YearlyCents) {
-  proved require @is_allowed(change) and saving == @cost() - @cost_after(change) > 0
-  claim @steps == old @steps + [Step { action: change.action, saving }]
+fn Draft.apply(edit self, change: Change, step: Step) {
+  proved require @is_allowed(change) and step.saving == @cost() - @cost_after(change) > 0
+  claim @steps == old @steps + [step]
   claim @cost() == (old self).cost_after(change)
   claim @shelf.trays == change.trays_after(old @shelf.trays)
   claim every id, setup in @setups { (old self).leads_to(change, id, setup) }
 
   (touched, stayers) = (change.action.trays(), @stayers(change))
-  @steps.push(Step { action: change.action, saving })
+  @steps.push(step)
   @stamps.start_step(@steps.size, touched)
   for at, tray in touched {
     invariant @shelf.rates == old @shelf.rates and @shelf.trays.size == (old @shelf.trays).size

@@ -68,14 +68,26 @@ pub fn Draft.accept(edit self, change: Change) -> ignorable Bool {
   if saving <= 0 { return false }
 
   affected = @affected_by(change)
+  is_one_sided = change.action is :merge(a, b)
+    and (@holds_today(a, change.contents) or @holds_today(b, change.contents))
   for tray in change.action.trays() { @shelf.trays[tray] = change.contents_of(tray) }
   if change.action is :merge(kept, absorbed) {
     @sources[kept].append(replace(edit @sources[absorbed], []))
   }
 
   for id, trays in affected { @reopen(id, trays) }
-  @steps.push(Step { action: change.action, saving })
+  @steps.push(Step { action: change.action, saving, is_one_sided })
   true
+}
+
+// Whether the tray, with any already merged into it, holds the whole list today.
+fn Draft.holds_today(self, tray: TrayId, list: Kit) -> Bool {
+  var missing = copy list
+  for source in @sources[tray] {
+    missing = subtract(missing, @hospital.trays[source].contents)
+  }
+
+  missing.is_empty()
 }
 
 // Returns how much the change would lower the total yearly cost. It's negative for a rise.

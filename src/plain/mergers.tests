@@ -114,7 +114,7 @@ fn likely_newcomers(draft: Draft, contents: Kit, replaced: [TrayId]) -> List<Pro
   newcomers
 }
 
-// A merged tray keeps the name of the larger of its two, unless nobody opens that one.
+// A merged tray keeps the id of the larger of its two, unless nobody opens that one.
 fn prominence(draft: Draft, tray: TrayId) -> (Bool, Int) {
   (not draft.openers[tray].is_empty(), Int(draft.shelf.trays[tray].pieces))
 }
