@@ -1226,3 +1226,14 @@ const plan_with_chest_merged = """
   Cataract
     wrapped    0 x Scissors (was 2)
   """
+
+test "a lock file with a capital letter stops the run" with scenarios {
+  with_ward(() => {
+    write_file("ward/cards.csv", "procedure,tray\nHernia,Major\n")
+    write_file("ward/Locked.csv", "kind,name\ntray,Major\n")
+    expect run_command("ward") == CommandResult {
+      exit_code: 2,
+      stderr: "trays: Locked.csv: only locked.csv is read, so rename this file or remove it\n",
+    }
+  })
+}
