@@ -1,4 +1,5 @@
 // These tests run the real main on a simulated machine.
+import random
 import server/scenarios { CommandResult, run_command, write_file }
 
 fn with_ward(scene: fn()) {
@@ -1234,6 +1235,41 @@ test "a lock file with a capital letter stops the run" with scenarios {
     expect run_command("ward") == CommandResult {
       exit_code: 2,
       stderr: "trays: Locked.csv: only locked.csv is read, so rename this file or remove it\n",
+    }
+  })
+}
+
+test "no optional file is passed over, whichever of its letters are capitals" (seed: Int)
+    with scenarios {
+  var rng = random.new(seed)
+  files: List<(Text, Text)> = [
+    ("cards.csv", "procedure,tray\nHernia,Major\n"),
+    ("locked.csv", "kind,name\nprocedure,Hernia\n"),
+  ]
+
+  with_ward(() => {
+    var wrong = List<Text>()
+    for (name, text) in files {
+      typed = name.char_list()
+        .map(char => if rng.chance(0.1) { "{char}".upper_ascii() } else { "{char}" })
+        .join("")
+      write_file("ward/{typed}", text)
+      if typed != name { wrong.push(typed) }
+      if rng.chance(0.3) { write_file("ward/{name}", text) }
+    }
+
+    // These differ in more than capitals.
+    for other in ["Old Locked.csv", "Cards.csv.bak", "Locked.xlsx"] {
+      write_file("ward/{other}", "")
+    }
+
+    result = run_command("ward")
+    if wrong.is_empty() {
+      expect result.exit_code == 0
+        and result.stdout.contains("Locked trays: 1. Locked procedures: 1.")
+    } else {
+      expect result.exit_code == 2 and result.stdout.is_empty()
+      expect wrong.all(name => result.stderr.contains(name))
     }
   })
 }
