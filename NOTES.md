@@ -18,7 +18,7 @@
    row's cell.
 7. A procedure with 0 cases a year gets all that it requires. Unless it's locked, it opens no tray
    that has nothing it needs, even when opening and cleaning are free.
-8. Whatever I lock is in the plan exactly as it is today.
+8. Whatever I lock is in the plan exactly as it is today, or there's no plan.
 9. Today's figures are a plain tally of my cards, and making the listed card changes gives exactly
    the plan's lists.
 10. No procedure has an instrument wrapped while another make of it lies unused on the trays that it
@@ -51,7 +51,8 @@
   row begins, and says to look for a stray quote. So does that for a quote that's never closed.
 - All the files have to be UTF-8, and none may be a link to somewhere outside the folder.
 - A cards.csv or locked.csv that's there but can't be read, such as a broken link, stops the run
-  with 2. One with only its headings counts as there.
+  with 2. One with only its headings counts as there. A folder that can't be listed stops it
+  too, since a file such as Locked.csv couldn't be seen.
 - These are mistakes, given by file and line: an unknown procedure, tray or kind, the same row twice
   on a card, a blank tray on a card with other rows, and a locked procedure without cards.csv. Of
   two rows that clash, the later is blamed. A procedure with no row in cards.csv is refused by name.

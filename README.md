@@ -57,7 +57,8 @@ may be merged or retired, so lock a vendor's set or a standby tray with a row su
 
 ## Input
 The folder has the first four of these CSV files, as demo/ does, and may have either or both of the
-last two. Other columns are ignored.
+last two. Other columns are ignored. A file whose name differs from cards.csv or locked.csv only in
+capitals stops the run, even if the right one is there too.
 
 | File | Columns |
 |-|-|

@@ -38,8 +38,20 @@ fn read_if_there(folder: Path, sheet: Sheet) -> Text? {
   if io.exists(sheet.path_in(folder)) { read_sheet(folder, sheet) } else { none }
 }
 
+// Files whose names differ from an optional one's only in capitals.
+data Misnamed { names: List<Text> }
+
+// A missing optional file is no mistake, so these would be passed over without a word.
+fn check_capitals(folder: Path) {
+  optional = [Sheet.cards.file_name(), Sheet.locked.file_name()]
+  names = io.list_names(folder)
+    .filter(name => not optional.has(name) and optional.has(name.lower_ascii()))
+  if not names.is_empty() { fail Misnamed { names } }
+}
+
 fn read_hospital(folder: Path) -> Hospital {
   var hospital = reader.read_hospital(folder) else input.read_hospital(read_sheets(folder))
+  check_capitals(folder)
   if read_if_there(folder, :cards) is some(text) {
     hospital.cards = input.read_cards(text, hospital)
   }
@@ -53,6 +65,14 @@ fn read_hospital(folder: Path) -> Hospital {
 
 fn stop(exit_code: u8, message: Str) -> u8 {
   io.report(exit_code, "trays: {system.unquoted_line(message)}")
+}
+
+fn refuse_misnamed(misnamed: Misnamed) -> u8 {
+  for name in misnamed.names {
+    _ = stop(2, "{name}: only {name.lower_ascii()} is read, so rename this file or remove it")
+  }
+
+  2
 }
 
 fn refuse_overweight(hospital: Hospital, policy: Policy, overweight: Overweight) -> u8 {
@@ -79,6 +99,7 @@ fn main() -> u8 {
     return match failure {
       io.Error(error) => stop(2, "{error}")
       Mistake(mistake) => stop(2, "{mistake.sheet.file_name()}: {mistake.message}")
+      Misnamed(misnamed) => refuse_misnamed(misnamed)
     }
   }
 

@@ -54,3 +54,15 @@ for name in cards locked; do
     grep -q "$name.csv" err
   done
 done
+
+# A name that isn't UTF-8 neither stops the run nor hides a lock file with a capital letter.
+mkdir capitals
+cp "$(dirname "$0")"/../demo/*.csv capitals
+touch "capitals/$(printf 'caf\351.txt')" || true  # Some file systems refuse such a name.
+"$PROGRAM" capitals > out
+touch capitals/Locked.csv
+code=0
+"$PROGRAM" capitals > out 2> err || code=$?
+test "$code" = 2
+test ! -s out
+grep -q Locked.csv err
