@@ -1273,3 +1273,30 @@ test "no optional file is passed over, whichever of its letters are capitals" (s
     }
   })
 }
+
+test "a ditto mark for a tray's name is refused, and doesn't hide an overweight tray"
+    with scenarios {
+  with_ward(() => {
+    write_file("ward/instruments.csv", "instrument,grams\nSaw,1000\nDrill,1000\n")
+    write_file("ward/trays.csv", "tray,instrument,quantity\nMajor,Saw,8\n\"\"\"\",Drill,8\n")
+    write_file("ward/procedures.csv", "procedure,per_year\nHip,200\n")
+    write_file("ward/needs.csv", "procedure,instrument,quantity\nHip,Saw,8\nHip,Drill,8\n")
+    expect run_command("ward") == CommandResult {
+      exit_code: 2,
+      stderr: "trays: trays.csv: line 3: the tray's name has no letter or digit; write it out\n",
+    }
+  })
+}
+
+test "a tray's name may have just a digit, or be in another alphabet" with scenarios {
+  with_ward(() => {
+    write_file("ward/instruments.csv", "instrument,grams\nClamp,40\nHook,20\n")
+    write_file("ward/trays.csv", "tray,instrument,quantity\n#3,Clamp,6\nΟφθαλμός,Hook,10\n")
+    write_file("ward/procedures.csv", "procedure,per_year\nHip,500\nCataract,900\n")
+    write_file("ward/needs.csv", "procedure,instrument,quantity\nHip,Clamp,6\nCataract,Hook,10\n")
+    write_file("ward/cards.csv", "procedure,tray\nHip,#3\nCataract,Οφθαλμός\n")
+    plan = run_command("ward").stdout
+    expect plan.contains("\n#3: 6 instruments, 240 g\n")
+    expect plan.contains("\nΟφθαλμός: 10 instruments, 200 g\n")
+  })
+}
