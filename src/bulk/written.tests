@@ -180,3 +180,56 @@ test "a line break in any cell of any file is refused, at the line where its row
 
   panic("the file was read")
 }
+
+// What's typed for "the same again", and other marks that name nothing. Unicode classes the last
+// three as letters: two modifiers that look like ditto marks, and a filler that can't be seen.
+const marks: List<Text> = [
+  "\"",
+  "'",
+  "”",
+  "„",
+  "\u{3003}",
+  "\u{2033}",
+  "»",
+  "-",
+  "–",
+  ".",
+  "*",
+  "^",
+  "↑",
+  "_",
+  "/",
+  "\u{301}",
+  "\u{2ba}",
+  "\u{2ee}",
+  "\u{3164}",
+]
+
+const letters_and_digits: List<Text> = [
+  "a", "Z", "0", "é", "Ω", "ж", "ש", "ع", "眼", "한", "ก", "٣", "७", "Ⅳ", "②",
+]
+
+test "a tray's name is refused at its line unless it has a letter or a digit" (seed: Int) {
+  var rng = random.new(seed)
+  (trays, needs) = (random_rows(edit rng, rng.below(20)), random_rows(edit rng, rng.below(20)))
+  var files = files_of(edit rng, trays, needs)
+  var name = List.filled_by(1 + rng.below(3), _ => copy marks[rng.below(marks.size)])
+  is_named = each(false, true)
+  if is_named {
+    name.insert(rng.below(name.size + 1), letters_and_digits[rng.below(letters_and_digits.size)])
+  }
+
+  var lines = files[1].lines().map(line => Text(line))
+  row = 1 + rng.below(lines.size)
+  lines.insert(row, "\" {name.join("").replace("\"", "\"\"")}\",clamp 0,{rng.below(3)},no")
+  files[1] = lines.join("\n")
+
+  quick = quick_reading(files, 1 + rng.below(2000))
+  hospital = plain_reading(files) catch mistake {
+    expect not is_named and quick is none and mistake.sheet == :trays
+    expect mistake.message.starts_with("line {row + 1}: the tray's name has no letter or digit")
+    return
+  }
+
+  expect is_named and quick == hospital
+}
