@@ -41,7 +41,9 @@
 - An emergency instrument may be wrapped separately. It's priced as opened and cleaned at every
   case, and never counts as surplus.
 - The yearly cost is made up of just the four prices in README.md, which has their defaults.
-- Trays aren't declared. Every name in trays.csv is a tray.
+- Trays aren't declared. Every name in trays.csv is a tray. One with no letter or digit is a
+  mistake, even with a quantity of 0. Numerals such as Ⅳ and ② count as digits. Unicode's modifier
+  letters, some of which look like ditto marks, and its invisible ones don't count as letters.
 - Names match whatever their case and the spaces around them, and are printed as first written. A
   name with a control character is refused.
 - Headings match in the same way. A column that's read can't come twice. One that's misspelled is

@@ -101,9 +101,10 @@ marked `locked` in the plan. Repeated rows are harmless.
 A note can't have several lines. A line break in any cell stops the run, since two stray quotes,
 such as ditto marks, look just the same and would hide the rows between them.
 
-Check the spelling in trays.csv. Trays aren't declared, so a misspelled name makes a second tray,
-whose weight is checked separately: a 16 kg tray could pass as two of 8 kg. With cards, the
-misspelled one shows up under ON NO CARD TODAY.
+Write out the tray's name on every row of trays.csv, and check its spelling. A name with no letter
+or digit in any alphabet, such as a ditto mark, is a mistake. But trays aren't declared, so the word
+"ditto", like a misspelling, still makes a second tray, whose weight is checked separately: a 16 kg
+tray could pass as two of 8 kg. With cards, that second tray shows up under ON NO CARD TODAY.
 
 Numbers are whole. A tray or a procedure can have up to 65,535 instruments. The yearly cost is the
 sum of the four prices below, which are in any one currency. Their defaults are only placeholders.

@@ -23,6 +23,17 @@ pub fn column_name(heading: Str) -> Text { unicode.trim(heading).lower_ascii() }
 // told from a note of several lines, so neither reader lets a cell have a line break.
 pub fn has_line_break(cells: [Text]) -> Bool { cells.any(cell => cell.has('\n') or cell.has('\r')) }
 
+// Trays aren't declared, so a ditto mark or a dash for "the same again" would make a new one.
+// Modifier letters don't count, since some look just like ditto marks, and nor do invisible ones.
+pub fn has_letter_or_digit(name: Str) -> Bool {
+  name.chars.any(char => match unicode.category(char) {
+    :uppercase_letter | :lowercase_letter | :titlecase_letter => true
+    :other_letter => not unicode.is_default_ignorable(char)
+    :decimal_number | :letter_number | :other_number => true
+    else => false
+  })
+}
+
 // The four files that every folder has.
 pub data Sheets { instruments: Text, trays: Text, procedures: Text, needs: Text }
 pub data Mistake { sheet: Sheet, message: Text }
@@ -62,6 +73,10 @@ fn read_trays(text: Str, instruments: Names) -> List<Tray> {
   var listed = Map<Text, (Text, List<Line>)>()
   each_row(:trays, text, row => {
     name = row.name("tray")
+    if not has_letter_or_digit(name) {
+      fail row.mistake("the tray's name has no letter or digit; write it out")
+    }
+
     line = row.line(instruments)
     if line.quantity > 0 {
       listed.get_or_insert_by(unicode.name_key(name), () => (name, [])).1.push(line)

@@ -3,7 +3,7 @@
 import parallel
 import unicode
 import ../hospital { Entry, Hospital, Instrument, Procedure, Tray }
-import ../input { Sheet }
+import ../input { Sheet, has_letter_or_digit }
 import ../kit { InstrumentId, Kit, Pieces }
 import ./names { Names, name_in }
 import ./pieces { fold_pieces }
@@ -137,6 +137,7 @@ fn Lists.add(edit self, sheet: Sheet, piece: Piece) {
       @entries[id].extend(entries)
     } else {
       checked = name_in(name) else fail Unusual {}
+      if not has_letter_or_digit(checked) { fail Unusual {} }
       if entries.is_empty() { continue }
       id = @names.find(checked) else @names.add(checked)
       if id == @entries.size { @entries.push([]) }
