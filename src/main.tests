@@ -1300,3 +1300,146 @@ test "a tray's name may have just a digit, or be in another alphabet" with scena
     expect plan.contains("\nΟφθαλμός: 10 instruments, 200 g\n")
   })
 }
+
+test "the tray in use is kept, and its unused twin is retired" with scenarios {
+  with_ward(() => {
+    write_file("ward/instruments.csv", "instrument,grams\nClamp,40\n")
+    write_file("ward/trays.csv", "tray,instrument,quantity\nMajor,Clamp,6\nOld major,Clamp,6\n")
+    write_file("ward/procedures.csv", "procedure,per_year\nHip,200\n")
+    write_file("ward/needs.csv", "procedure,instrument,quantity\nHip,Clamp,6\n")
+    write_file("ward/cards.csv", "procedure,tray\nHip,Major\n")
+    expect run_command("ward") == CommandResult { stdout: plan_with_twin_retired + "\n" }
+  })
+}
+
+const plan_with_twin_retired = """
+  SAVINGS
+
+                                 Today   Revised   Saved
+  Kinds of tray                      2         1       1
+  Trays opened a year              200       200       0
+  Instruments cleaned a year     1,200     1,200       0
+    surplus                          0         0       0
+    wrapped separately               0         0       0
+  Yearly cost                 2,400.00  2,100.00  300.00
+
+  Prices: 0.50 to clean an instrument, 2.00 to wrap one, 6.00 to open a tray,
+  and 300.00 a year for each kind of tray. Weight limit: 10,000 g.
+  Today is from the cards. Locked trays: 0. Locked procedures: 0.
+
+  ACCEPTED CHANGES
+
+               Count  Saved a year
+  Retirements      1        300.00
+
+  PACKING LISTS
+
+  Major: 6 instruments, 240 g
+    Pack  Today  Instrument
+       6      6  Clamp
+
+  RETIRED TRAYS
+
+  Old major
+
+  WRAPPED SEPARATELY
+
+  None.
+
+  WHAT EACH PROCEDURE OPENS
+
+  Hip: 200 a year
+    open       Major
+    surplus    0 a case
+    today      0 surplus, from Major
+
+  ON NO CARD TODAY
+
+  Old major
+
+  CARD CHANGES
+
+  None.
+  """
+
+test "a tray in use is trimmed in place of its twin, but never replaces a locked one"
+    with scenarios {
+  with_ward(() => {
+    write_file("ward/instruments.csv", "instrument,grams\nClamp,40\nHook,20\nSaw,300\n")
+    write_file(
+      "ward/trays.csv",
+      "tray,instrument,quantity\nMajor,Clamp,6\nMajor,Hook,2\nBone,Saw,5\nOld major,Clamp,6\nVendor,Saw,5\n",
+    )
+    write_file("ward/procedures.csv", "procedure,per_year\nHip,200\nKnee,150\n")
+    write_file("ward/needs.csv", "procedure,instrument,quantity\nHip,Clamp,6\nKnee,Saw,5\n")
+    write_file("ward/cards.csv", "procedure,tray\nHip,Major\nKnee,Bone\n")
+    write_file("ward/locked.csv", "kind,name\ntray,Vendor\n")
+    expect run_command("ward") == CommandResult { stdout: plan_with_two_twins + "\n" }
+  })
+}
+
+const plan_with_two_twins = """
+  SAVINGS
+
+                                 Today   Revised   Saved
+  Kinds of tray                      4         2       2
+  Trays opened a year              350       350       0
+  Instruments cleaned a year     2,350     1,950     400
+    surplus                        400         0     400
+    wrapped separately               0         0       0
+  Yearly cost                 4,475.00  3,675.00  800.00
+
+  Prices: 0.50 to clean an instrument, 2.00 to wrap one, 6.00 to open a tray,
+  and 300.00 a year for each kind of tray. Weight limit: 10,000 g.
+  Today is from the cards. Locked trays: 1. Locked procedures: 0.
+
+  ACCEPTED CHANGES
+
+               Count  Saved a year
+  Trims            1        200.00
+  Retirements      2        600.00
+
+  PACKING LISTS
+
+  Major: 6 instruments, 240 g
+    Pack  Today  Instrument
+       6      6  Clamp
+       0      2  Hook
+
+  Vendor: 5 instruments, 1,500 g
+    locked
+    Pack  Today  Instrument
+       5      5  Saw
+
+  RETIRED TRAYS
+
+  Bone
+  Old major
+
+  WRAPPED SEPARATELY
+
+  None.
+
+  WHAT EACH PROCEDURE OPENS
+
+  Hip: 200 a year
+    open       Major
+    surplus    0 a case
+    today      2 surplus, from Major
+
+  Knee: 150 a year
+    open       Vendor
+    surplus    0 a case
+    today      0 surplus, from Bone
+
+  ON NO CARD TODAY
+
+  Old major
+  Vendor
+
+  CARD CHANGES
+
+  Knee
+    remove     Bone
+    add        Vendor
+  """
