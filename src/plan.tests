@@ -176,6 +176,43 @@ test "a tray is named after the source that holds most of it, and takes somethin
   }
 }
 
+// The trays are copies of two kinds, some with more of one instrument, and each procedure needs one
+// kind. Its card has any tray or two.
+fn hospital_with_twins(edit rng: random.Rng) -> Hospital {
+  kinds = List.filled_by(2, _ => List.filled_by(3, _ => 1 + rng.below(6)))
+  trays = List.filled_by(2 + rng.below(6), _ => kinds[rng.below(2)] + [rng.below(2)])
+  procedures =
+    List.filled_by(1 + rng.below(5), _ => { (u32(rng.below(6).pow(3)), copy kinds[rng.below(2)]) })
+
+  var hospital = hospital_of(trays, procedures)
+  if rng.chance(0.8) {
+    hospital.cards = procedures.map(_ => {
+      Set.of(List.filled_by(1 + rng.below(2), _ => TrayId(rng.below(trays.size)))).keys()
+    })
+  }
+
+  if rng.chance(0.3) { with_random_locks(edit rng, hospital) } else { hospital }
+}
+
+test "no retired tray could stand in for one in the plan, and be better known to its cases" (
+  seed: Int,
+) {
+  var rng = random.new(seed)
+  hospital = hospital_with_twins(edit rng)
+  policy = Policy { ..random_policy(edit rng), max_grams: 10_000 }
+  expect_rules_kept(hospital, policy)
+  plan = Plan.of(hospital, policy)
+  for id, tray in plan.revised.trays {
+    if tray.is_empty() or locked_trays(hospital).has(id) { continue }
+    for other, today in hospital.trays {
+      is_retired = plan.revised.trays[other].is_empty() and not plan.sources[other].is_empty()
+      if is_retired and lacking(laid_out(tray), today.contents).is_empty() {
+        expect shared_cases(hospital, plan, id, other) <= shared_cases(hospital, plan, id, id)
+      }
+    }
+  }
+}
+
 test "a locked procedure keeps a useless tray, even with no cases" {
   hospital = hospital_of([[10], [0, 8]], [(each(0, 100), [10])])
   plan = Plan.of(Hospital { ..hospital, cards: [[1]], locked: [:procedure(0)] }, Policy {})

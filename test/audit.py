@@ -198,6 +198,8 @@ def run_and_audit(folder, chosen={}, must_save=True):
 
     for name, tray in trays.items():
         check_sources(tray, made_from[name], today.trays, shared_cases[name], tray_order)
+        better_known = {other for other, cases in shared_cases[name].items() if cases > shared_cases[name][name]}
+        assert name in locked_trays or all(tray - today.trays[other] for other in better_known & set(retired)), name
 
     listed = re.findall(r"^ *([\d,]+) +([\d,]+)  (.*)", wrapped, flags=re.M)
     assert {each: (number(packs), number(before)) for packs, before, each in listed} == {
