@@ -26,6 +26,8 @@
 11. Without the `same_as` column, or with it all blank, every answer is as before, and as fast.
 12. A merged tray is named after the one of its trays that holds most of its list, and needs
     something from each of the others.
+13. No plan retires a tray that today holds the whole list of an unlocked tray in the plan, if more
+    of that tray's yearly cases open the retired one today than open the one that it's named after.
 
 ## Other rules
 - A tray that can't be brought under the weight limit at a saving stops the run with 1, and no plan
@@ -84,6 +86,10 @@
   A tie goes to the one that more of the merged tray's yearly cases open today, and then to the
   earlier in trays.csv. The first gives the name, and the "merged with" lines follow in that order.
   One that adds nothing to those before it is retired, and isn't in the Today column.
+- For rule 13, the retired tray is kept in the other's place, with that list, and all that the other
+  was made from is retired. If there's a choice, the pair with the most such cases goes first, and
+  then the retired tray that's earlier in trays.csv. This saves nothing, so ACCEPTED CHANGES
+  doesn't count it, and still has the trims and mergers of the tray that was replaced.
 - In ACCEPTED CHANGES, a merger counts as a retirement if one of its two trays, with any already
   merged into that one, holds today the whole list that the merger packed.
 - The count of accepted changes counts each one, and a tray can be trimmed more than once.

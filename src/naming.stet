@@ -1,7 +1,8 @@
 // Decides which of today's trays each revised tray is made from, and so what it's called.
 //
-// The search keeps a merged tray under the id of either of its two, and goes on repacking it. So
-// only the final list can say whose name it should have. No name alters any cost.
+// The search keeps a merged tray under the id of either of its two, and goes on repacking it. Of
+// two twins, it retires either. So only the final list can say whose name a tray should have. No
+// name alters any cost.
 import parallel
 import ./draft { Draft }
 import ./hospital { Hospital, TrayId }
@@ -18,10 +19,13 @@ pub type Naming {
 }
 
 pub fn Naming.of(draft: Draft) -> Naming {
-  origins = parallel.filled_by(draft.shelf.trays.size, tray => {
+  // By tray of the draft: today's trays that it's made from, with the one that names it first.
+  var origins = parallel.filled_by(draft.shelf.trays.size, tray => {
+    if draft.locks.trays[tray] { return copy draft.sources[tray] }
     fill(draft.hospital, draft.shelf.trays[tray], draft.sources[tray], shared_cases(draft, tray))
   })
 
+  keep_trays_in_use(draft, edit origins)
   Naming.from(draft, origins)
 }
 
@@ -55,8 +59,40 @@ fn fill(hospital: Hospital, list: Kit, sources: [TrayId], cases: Cases) -> List<
   used
 }
 
-// `origins` is by tray of the draft. It has the trays that each is made from, with its name first.
-// Those that none is made from are retired.
+// One of today's trays that holds the whole list of an unlocked tray of the draft, and that this
+// many of its yearly cases open today.
+type StandIn { today: TrayId, tray: TrayId, cases: Int }
+
+// Surgeons must agree to every card change. So a tray that would be retired takes the place of one
+// that fewer of the cases open today, and that one may then take another's. This ends, since each
+// turn raises one tray's count.
+fn keep_trays_in_use(draft: Draft, edit origins: [List<TrayId>]) {
+  var is_retired = List.filled(origins.size, true), to_beat = List.filled(origins.size, 0)
+  var stand_ins = List<StandIn>()
+  for tray, own in origins {
+    for source in own { is_retired[source] = false }
+    if not draft.can_change(tray) { continue }
+    (list, cases) = (draft.shelf.trays[tray], shared_cases(draft, tray))
+    to_beat[tray] = cases.get(own[0]) else 0
+    for today, count in cases {
+      if count > to_beat[tray]
+          and list.overlap(draft.hospital.trays[today].contents) == list.pieces {
+        stand_ins.push(StandIn { today, tray, cases: count })
+      }
+    }
+  }
+
+  stand_ins.sort_by(each => (-each.cases, each.today))
+  while stand_ins.first_where(each => is_retired[each.today] and each.cases > to_beat[each.tray])
+      is some(best) {
+    for source in origins[best.tray] { is_retired[source] = true }
+    is_retired[best.today] = false
+    origins[best.tray] = [best.today]
+    to_beat[best.tray] = best.cases
+  }
+}
+
+// Those of today's trays that none is made from are retired.
 fn Naming.from(draft: Draft, origins: [List<TrayId>]) -> Naming {
   count = draft.shelf.trays.size
   var trays = List.filled(count, Kit.empty()), sources = List.filled(count, List<TrayId>())

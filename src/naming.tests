@@ -1,3 +1,5 @@
+import ./draft { Change }
+import ./policy { Policy }
 import ./samples { hospital_of, kit_of }
 
 fn filled_from(trays: [List<Int>], list: [Int], cases: [(TrayId, Int)] = []) -> List<TrayId> {
@@ -21,4 +23,38 @@ test "a tray is left out if those before it hold all that it could add" {
 
 test "trays are ranked by the whole list, and not by what's still lacking" {
   expect filled_from([[9], [8, 1], [0, 0, 4]], [9, 1, 4], [(0, 1)]) == [0, 1, 2]
+}
+
+// Each procedure is its yearly count, the tray on its card, and the one that it's moved to. The
+// other trays are retired. Returns the name of the tray that each procedure then opens.
+fn names_after(trays: [List<Int>], moves: [(u32, TrayId, TrayId)]) -> List<TrayId> {
+  hospital = Hospital {
+    ..hospital_of(trays, moves.map(((cases, _, to)) => (cases, copy trays[to]))),
+    cards: moves.map(((_, from, _)) => List.filled(1, from)),
+  }
+
+  opened = Map.of_pairs(List.filled_by(moves.size, id => (Size(id), List.filled(1, moves[id].2))))
+  var draft = Draft.of_today(hospital, Policy {})
+  for tray in 0..trays.size {
+    if moves.any(move => move.2 == tray) { continue }
+    expect draft.accept(Change { action: :retire(tray), opened })
+  }
+
+  Naming.of(draft).rename(draft.layout()).opened.map(own => own[0])
+}
+
+test "a retired tray stands in only if it holds the whole list, and more of the cases open it" {
+  expect names_after([[6], [6]], [(5, 0, 0), (6, 1, 0)]) == [1, 1]
+  expect names_after([[6], [6]], [(5, 0, 1), (5, 1, 1)]) == [1, 1]
+  expect names_after([[6], [5, 9]], [(5, 1, 0)]) == [0]
+}
+
+test "a tray that has been replaced can stand in for another" {
+  expect names_after([[6], [6], [6]], [(9, 1, 0), (5, 2, 1)]) == [1, 2]
+}
+
+test "of several that could stand in, or be replaced, the most cases keep their tray" {
+  expect names_after([[6], [6], [6]], [(5, 1, 0), (9, 2, 0)]) == [2, 2]
+  expect names_after([[6], [6], [6]], [(5, 2, 0), (5, 1, 0)]) == [1, 1]
+  expect names_after([[6], [6], [6]], [(5, 2, 0), (9, 2, 1)]) == [0, 2]
 }
