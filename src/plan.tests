@@ -1,6 +1,8 @@
 import random
 import ./draft { Change }
+import ./hospital { Lock }
 import ./kit { Kit, Line }
+import ./report { Report }
 import ./samples {
   hospital_of, kit_of, lifelike_hospital, random_hospital, random_policy, with_random_cards,
   with_random_locks,
@@ -301,6 +303,38 @@ test "a procedure that's never done gets the cheapest of all lists, with no usel
     expect cost_of_case(policy, needs, chosen)
       == sets.map(set => cost_of_case(policy, needs, set)).min()
   }
+}
+
+// Leaves out the unlocked procedures with 0 cases a year.
+fn without_rare(hospital: Hospital) -> Hospital {
+  rows = hospital.locked else List()
+  kept = List
+    .filled_by(hospital.procedures.size, id => Size(id))
+    .filter(id => hospital.procedures[id].per_year > 0 or rows.has(:procedure(id)))
+  Hospital {
+    ..hospital,
+    procedures: kept.map(id => copy hospital.procedures[id]),
+    cards: hospital.cards.map(cards => kept.map(id => copy cards[id])),
+    locked: hospital.locked.map(locks => locks.map(lock => match lock {
+      :procedure(id) => Lock.procedure(kept.find(id) else panic("it's kept"))
+      :tray(_) => lock
+    })),
+  }
+}
+
+// The printed plan as far as RETIRED TRAYS, or the refusal.
+fn trays_and_figures(hospital: Hospital, policy: Policy) -> Text {
+  plan = Plan.of(hospital, policy) catch overweight { return "{overweight}" }
+  var printed = List<u8>()
+  Report { hospital, policy, plan }.write(piece => printed.extend(piece))
+  printed.utf8_lossy().cut_text("WRAPPED SEPARATELY").0
+}
+
+test "unlocked procedures that are never done change no tray, figure or refusal" (seed: Int) {
+  var rng = random.new(seed)
+  hospital = if each(false, true) { hospital_with_twins(edit rng) } else { any_hospital(edit rng) }
+  policy = random_policy(edit rng)
+  expect trays_and_figures(hospital, policy) == trays_and_figures(without_rare(hospital), policy)
 }
 
 test "an overweight tray is lightened if that saves money, and reported if it doesn't" {
