@@ -28,6 +28,8 @@
     something from each of the others.
 13. No plan retires a tray that today holds the whole list of an unlocked tray in the plan, if more
     of that tray's yearly cases open the retired one today than open the one that it's named after.
+14. An unlocked procedure with 0 cases a year changes no tray and no yearly figure. SAVINGS,
+    ACCEPTED CHANGES, PACKING LISTS, RETIRED TRAYS and any refusal for weight are as without it.
 
 ## Other rules
 - A tray that can't be brought under the weight limit at a saving stops the run with 1, and no plan
@@ -69,10 +71,10 @@
   that file is given first.
 - A quantity may be 0. A tray with only such rows doesn't exist, so it can't be on a card or locked.
 - A procedure that requires nothing is refused, since its list has probably been left out.
-- A procedure with 0 cases a year adds no cost. Unless it's locked, it gets the cheapest choice
-  found for a single case among the final trays, which may be no tray, and opens none that it's no
-  dearer without. This choice isn't an accepted change, and isn't counted as one, but it's in CARD
-  CHANGES.
+- An unlocked procedure with 0 cases a year gets the cheapest choice found for a single case among
+  the final trays, which may be no tray, and opens none that it's no dearer without. On a tie it
+  keeps today's trays, or those that they went into. This choice isn't an accepted change, and isn't
+  counted as one, but it's in CARD CHANGES.
 - What only such a procedure has wrapped is listed under WRAPPED SEPARATELY, with 0 packs a year.
 - A procedure opens at most one of each kind of tray. Whatever its trays lack is wrapped, one
   instrument to a pack.

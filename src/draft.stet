@@ -136,28 +136,32 @@ spec fn lists_openers(openers: [List<ProcedureId>], setups: [Setup]) -> Bool {
   }
 }
 
-// Starts from today's trays, opened as on the cards, or else as estimated.
+// Starts from today's trays, opened as on the cards, or else as estimated. But an unlocked
+// procedure with no cases opens none, so that nothing is packed, kept or merged for it.
 pub fn Draft.of_today(hospital: Hospital, policy: Policy) -> Draft {
   claim identical(result.hospital, hospital) and result.policy == policy and result.steps.is_empty()
   claim result.shelf.trays == hospital.contents()
     and result.opened_today == opened_by(result.setups)
   claim hospital.cards is none
-    or every id, setup in result.setups { is_permutation(setup.opened, hospital.card(id)) }
+    or every id, card in result.cards { is_permutation(card, hospital.card(id)) }
 
   trays = hospital.trays.map(tray => copy tray.contents)
   shelf = Shelf.of(hospital.instruments.size, trays, policy.rates())
-  cards = hospital.cards else estimated_cards(hospital, shelf)
-  setups = parallel.filled_by(
-    hospital.procedures.size,
-    id => first_setup(hospital.procedures[id], cards[id], shelf),
-  )
+  cards = (hospital.cards else estimated_cards(hospital, shelf)).map(card => in_order(card, shelf))
+  locks = Locks.of(hospital)
+  setups = parallel.filled_by(hospital.procedures.size, id => {
+    procedure = hospital.procedures[id]
+    is_rare = procedure.per_year == 0 and not locks.procedures[id]
+    Setup.of(procedure.needs, procedure.per_year, if is_rare { List() } else { cards[id] }, shelf)
+  })
+
   openers = openers_of(setups, hospital.trays.size)
   sources = own_sources(hospital.trays.size)
   Draft {
     opened_today: proof_only(opened_by(setups)),
     hospital,
     policy,
-    locks: Locks.of(hospital),
+    locks,
     cards,
     grams: hospital.instruments.map(instrument => instrument.grams),
     shelf,
@@ -184,13 +188,12 @@ fn own_sources(count: Size) -> List<List<TrayId>> {
   List.filled_by(count, tray => List.filled(1, TrayId(tray)))
 }
 
-fn first_setup(procedure: Procedure, card: [TrayId], shelf: Shelf) -> Setup {
-  claim is_set_up(result, procedure, shelf.rates, shelf.trays)
-  claim is_permutation(result.opened, card)
+fn in_order(card: [TrayId], shelf: Shelf) -> Card {
+  claim is_permutation(result, card) and can_open(shelf.trays, result)
 
   if not shelf.are_different(card) { panic("a card has each of its trays once") }
   if not card.all(tray => shelf.is_kept(tray)) { panic("no tray is empty today") }
-  Setup.of(procedure.needs, procedure.per_year, card, shelf)
+  card.sorted()
 }
 
 fn openers_of(setups: [Setup], tray_count: Size) -> List<List<ProcedureId>> {
@@ -228,6 +231,11 @@ pub fn Draft.needs(self, id: ProcedureId) -> read Kit { @hospital.procedures[id]
 pub fn Draft.per_year(self, id: ProcedureId) -> Int { @setups[id].per_year }
 pub fn Draft.is_kept(self, tray: TrayId) -> Bool { @shelf.is_kept(tray) }
 pub fn Draft.can_change(self, tray: TrayId) -> Bool { @is_kept(tray) and not @locks.trays[tray] }
+
+// No choice saves anything for a procedure that's never done, and a locked one has no choice.
+pub fn Draft.can_gain(self, id: ProcedureId) -> Bool {
+  @per_year(id) > 0 and not @locks.procedures[id]
+}
 
 // Returns those who open any of these trays: the first tray's in turn, and then the second's.
 pub fn Draft.openers_in_turn(self, trays: [TrayId]) -> List<ProcedureId> {

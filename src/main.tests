@@ -110,7 +110,7 @@ test "a procedure that's never done doesn't open a tray that has lost its saw" w
     expect pick_list(plan, "Amputation")
       == "Amputation: 0 a year\n  wrapped    1 x Saw\n"
         + "  surplus    0 a case\n  today      8 surplus, from Major\n"
-    expect plan.contains("Saved a year\nTrims      2        150.00\n\n")
+    expect plan.contains("Saved a year\nTrims      1        150.00\n\n")
   })
 }
 
@@ -134,7 +134,7 @@ test "a procedure that's never done moves to the tray that now suits it" with sc
       == "Revision: 0 a year\n  open       Bone\n  wrapped    1 x Clamp\n"
         + "  surplus    4 a case\n  today      7 surplus, from Major\n"
     expect plan.contains("Packs a year  Today  Instrument\n           0      0  Clamp\n\n")
-    expect plan.contains("Saved a year\nTrims      2        800.00\n\n")
+    expect plan.contains("Saved a year\nTrims      1        800.00\n\n")
     expect plan.contains("Yearly cost                 5,400.00  4,600.00  800.00\n")
   })
 }

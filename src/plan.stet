@@ -108,7 +108,7 @@ pub fn Plan.of(hospital: Hospital, policy: Policy) -> Plan {
   locked = overweight_trays(draft).filter(id => draft.locks.trays[id])
   if not locked.is_empty() { fail Overweight { trays: locked, are_locked: true } }
 
-  (today, cost_today) = tally_of(draft, draft.layout())
+  (today, cost_today) = tally_of(draft, Layout { trays: draft.shelf.trays, opened: draft.cards })
   spec start = draft
   prove cost_today == yearly_cost(hospital, policy, hospital.contents(), start.opened_today)
   search.improve(edit draft)
@@ -133,7 +133,7 @@ pub fn Plan.of(hospital: Hospital, policy: Policy) -> Plan {
   prove identical(draft.opened_today, start.opened_today)
   prove cost_today - draft.steps.sum(step => step.saving) == draft.cost()
   naming = Naming.of(draft)
-  (revised, cost_revised) = tally_of(draft, naming.rename(rare.final_layout(draft)))
+  (revised, cost_revised) = tally_of(draft, naming.rename(rare.final_layout(draft, naming)))
   confirm_savings(cost_today - cost_revised, draft.steps.sum(step => step.saving))
   Plan { today, revised, sources: naming.sources, steps: draft.steps, locks: draft.locks }
 }

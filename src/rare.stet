@@ -1,20 +1,21 @@
 // Chooses trays for the unlocked procedures with no cases in a year, once the trays are final.
 //
-// No choice for one of them lowers the yearly cost, so the draft accepts none, and leaves each with
-// trays that may no longer suit it. But they do come up, and staff follow their lists.
+// They add nothing to the yearly cost, so they open no tray in the draft, and have no say in it.
+// But they do come up, and staff follow their lists.
 import ./batches { in_batches }
 import ./choice { Chooser }
 import ./draft { Draft }
 import ./hospital { ProcedureId, TrayId }
 import ./kit { Kit }
 import ./model { are_useful, can_open }
-import ./setup { Setup }
+import ./naming { Naming }
+import ./needs { Needs }
 import ./shelf { Shelf }
 import ./spares { Sparer }
 import ./tally { Layout }
 
 // Returns the draft's layout, with those procedures' trays chosen for the cost of a single case.
-pub fn final_layout(draft: Draft) -> Layout {
+pub fn final_layout(draft: Draft, naming: Naming) -> Layout {
   claim draft.is_laid_out_as(result)
   claim every id, procedure in draft.hospital.procedures {
     procedure.per_year > 0
@@ -25,9 +26,15 @@ pub fn final_layout(draft: Draft) -> Layout {
   rare = List
     .filled_by(draft.setups.size, id => ProcedureId(id))
     .filter(id => draft.per_year(id) == 0 and not draft.locks.procedures[id])
+  successors = successors_of(draft, naming)
   choices = in_batches(rare.size, 16, (start, end) => {
     var chooser = Chooser.new(draft.shelf)
-    rare[start..end].map(id => cheapest_found(edit chooser, draft.shelf, draft.setups[id]))
+    rare[start..end].map(id => {
+      var usual = draft.cards[id].map(tray => successors[tray]).filter(tray => draft.is_kept(tray))
+      usual.sort()
+      usual.dedup()
+      cheapest_found(edit chooser, draft.shelf, draft.setups[id].needs, usual)
+    })
   })
 
   var layout = draft.layout()
@@ -38,12 +45,31 @@ pub fn final_layout(draft: Draft) -> Layout {
   layout
 }
 
-// A search can run out of work. So, as for any other procedure, it starts from the trays that are
-// opened now, and is run again for as long as it finds something cheaper.
-fn cheapest_found(edit chooser: Chooser, shelf: Shelf, setup: Setup) -> List<TrayId> {
+// By today's tray: the draft's tray that will have its name, or else the one that it went into.
+fn successors_of(draft: Draft, naming: Naming) -> List<TrayId> {
+  var successors = List.filled(draft.sources.size, TrayId(0))
+  for tray, sources in draft.sources {
+    for source in sources { successors[source] = tray }
+  }
+
+  for tray, name in naming.names {
+    if draft.is_kept(tray) { successors[name] = tray }
+  }
+
+  successors
+}
+
+// A search can run out of work, and a tie is no reason to change a card. So it starts from what has
+// become of today's trays, and is run again for as long as it finds something cheaper.
+fn cheapest_found(
+  edit chooser: Chooser,
+  shelf: Shelf,
+  needs: Needs,
+  usual: [TrayId],
+) -> List<TrayId> {
   var sparer = Sparer.new()
-  var best = sparer.without_spare_trays(shelf, setup.needs, setup.opened, shelf.rates.wrapped_piece)
-  while chooser.cheaper(setup.needs, best.cost, []) is some(choice) { best = choice }
+  var best = sparer.without_spare_trays(shelf, needs, usual, shelf.rates.wrapped_piece)
+  while chooser.cheaper(needs, best.cost, []) is some(choice) { best = choice }
   best.trays
 }
 

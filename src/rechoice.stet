@@ -25,15 +25,10 @@ pub type Rechooser {
 // `all_needs` has a column for each procedure.
 pub fn Rechooser.new(draft: Draft, all_needs: Grid) -> Rechooser {
   highest = List.filled_by(all_needs.width(), id => {
-    if id < draft.setups.size and can_gain(draft, id) { F32.infinity() } else { F32(0) }
+    if id < draft.setups.size and draft.can_gain(id) { F32.infinity() } else { F32(0) }
   })
 
   Rechooser { verdicts: List.filled(draft.setups.size, Verdict.open()), highest }
-}
-
-// No choice saves anything for a procedure that's never done, and a locked one has no choice.
-fn can_gain(draft: Draft, id: ProcedureId) -> Bool {
-  draft.per_year(id) > 0 and not draft.locks.procedures[id]
 }
 
 // Whether the last round showed that no choice would save this procedure anything.
@@ -80,7 +75,7 @@ fn Rechooser.doubtful(self, draft: Draft, all_needs: Grid) -> List<ProcedureId> 
   }
 
   var is_doubtful = List.filled_by(draft.setups.size, id => {
-    can_gain(draft, id) and (draft.stamps.disturbed_at[id] > as_of or not @is_settled(id))
+    draft.can_gain(id) and (draft.stamps.disturbed_at[id] > as_of or not @is_settled(id))
   })
 
   tempted = in_batches(repacked.size, repacked.size / 16 + 1, (start, end) => {

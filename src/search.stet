@@ -15,9 +15,9 @@ import ./wants { Wants }
 const nothing = Kit.empty()
 
 pub fn improve(edit draft: Draft) {
-  // A locked procedure's column is empty, so that no trimmed or merged tray is offered to it.
+  // A procedure that can't gain has an empty column, so no trimmed or merged tray is offered to it.
   all_needs = Grid.of(draft.hospital.instruments.size, draft.setups.size, id => {
-    if draft.locks.procedures[id] { nothing } else { draft.needs(id) }
+    if draft.can_gain(id) { draft.needs(id) } else { nothing }
   })
 
   // At first some procedures open a whole tray for one instrument. A deeper trim now would fit the

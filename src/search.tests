@@ -12,7 +12,7 @@ import ./samples {
 fn expect_plain_steps(hospital: Hospital, policy: Policy) {
   var draft = Draft.of_today(hospital, policy)
   var plain = plain_draft.Draft.of_today(hospital, policy)
-  expect draft.layout() == plain.layout()
+  expect draft.cards == plain.cards and draft.layout() == plain.layout()
 
   improve(edit draft)
   plain_search.improve(edit plain)

@@ -23,9 +23,9 @@ for arguments, digest in [
     ("group --wrap 8.00 --max-grams 4000", "c85d2313d47cedff"),
     ("makes", "940f7aba939c2512"),
     ("makes --wrap 8.00 --max-grams 4000", "c85d2313d47cedff"),
-    ("hospital --upkeep 5000 --clean 0.51", "f6a6da9174354a1a"),
-    ("hospital --wrap 40", "a634cd87c074ea0b"),
-    ("hospital --clean 0 --open 0", "5482c097a5547f0f"),
+    ("hospital --upkeep 5000 --clean 0.51", "3d778f7501ea931a"),
+    ("hospital --wrap 40", "44a80e3f7a565071"),
+    ("hospital --clean 0 --open 0", "9dcdf2b40618642a"),
 ]:
     plan = subprocess.check_output([os.environ["PROGRAM"]] + arguments.split())
     assert hashlib.sha256(plan).hexdigest().startswith(digest), arguments

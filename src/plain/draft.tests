@@ -21,6 +21,7 @@ pub type Draft {
   pub shelf: Shelf,
   pub readonly sources: List<List<TrayId>>,       // by tray: today's trays that it's made from
   pub readonly openers: List<List<ProcedureId>>,  // by tray
+  pub readonly cards: List<List<TrayId>>,         // by procedure: what it opens today
   pub readonly opened: List<List<TrayId>>,        // by procedure
   pub readonly case_costs: List<Int>,             // by procedure
   pub readonly steps: List<Step> = [],
@@ -30,11 +31,17 @@ pub type Draft {
 pub fn Draft.of_today(hospital: Hospital, policy: Policy) -> Draft {
   rates = policy.rates()
   shelf = Shelf { trays: hospital.trays.map(tray => copy tray.contents) }
-  opened = if hospital.cards is some(cards) {
-    cards.map(card => card.sorted())
+  cards = if hospital.cards is some(given) {
+    given.map(card => card.sorted())
   } else {
     hospital.procedures.map(procedure => shelf.cover(procedure.needs, rates))
   }
+
+  // An unlocked procedure with no cases takes no part.
+  opened = List.filled_by(cards.size, id => {
+    is_locked = hospital.locked is some(rows) and rows.has(:procedure(id))
+    if is_locked or hospital.procedures[id].per_year > 0 { copy cards[id] } else { List<TrayId>() }
+  })
 
   var openers = List.filled_by(hospital.trays.size, _ => List<ProcedureId>())
   var case_costs = List<Int>()
@@ -44,7 +51,7 @@ pub fn Draft.of_today(hospital: Hospital, policy: Policy) -> Draft {
   }
 
   sources = List.filled_by(hospital.trays.size, tray => List.filled(1, TrayId(tray)))
-  Draft { hospital, policy, shelf, sources, openers, opened, case_costs }
+  Draft { hospital, policy, shelf, sources, openers, cards, opened, case_costs }
 }
 
 pub fn Draft.layout(self) -> Layout { Layout { trays: @shelf.trays, opened: @opened } }

@@ -93,16 +93,17 @@ pub fn merger(draft: Draft, a: TrayId, b: TrayId) -> Change? {
   if draft.saving(change) > saved_anyway { change } else { none }
 }
 
-// Compares a merged tray with every unlocked procedure. Of those that open neither of its two trays
-// and could gain by it, returns the few that would leave the least surplus. If the merger is
-// accepted, the next round of choices offers it to the rest.
+// Compares a merged tray with every unlocked procedure that has cases. Of those that open neither
+// of its two trays and could gain by it, returns the few that would leave the least surplus. If the
+// merger is accepted, the next round of choices offers it to the rest.
 fn likely_newcomers(draft: Draft, contents: Kit, replaced: [TrayId]) -> List<ProcedureId> {
   rates = draft.policy.rates()
   tray_cost = rates.tray(contents.pieces)
   overlaps = draft.hospital.procedures.map(procedure => shared_pieces(procedure.needs, contents))
   var newcomers = List<ProcedureId>()
   for id, shared in overlaps {
-    if tray_cost >= rates.wrapped_piece * shared or draft.is_procedure_locked(id) { continue }
+    if draft.per_year(id) == 0 or draft.is_procedure_locked(id) { continue }
+    if tray_cost >= rates.wrapped_piece * shared { continue }
     least_cost = tray_cost + rates.clean * (draft.needs(id).pieces - shared)
     if least_cost < draft.case_costs[id] and not draft.opened[id].any(tray => replaced.has(tray)) {
       newcomers.push(id)
