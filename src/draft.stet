@@ -8,7 +8,8 @@ import ./locks { Locks }
 import ./model {
   are_different, can_open, case_cost, counts_on_table, is_made_from, is_shared_out, kept_count,
   kept_of, laid_out, lines_on, on_trays, opening_cost, procedure_cost, same_cost_if_reordered,
-  same_counts_if_unchanged, same_shortfall, shortfall, tray_cost, yearly_cost,
+  same_cost_in_any_order, same_counts_if_unchanged, same_shortfall, shortfall, tray_cost,
+  yearly_cost,
 }
 import ./needs { Needs, Vector, all_missing_adds_up, laid_out_in_order }
 import ./policy { Policy, Rates, YearlyCents }
@@ -53,12 +54,11 @@ pub type Draft {
   pub readonly openers: List<List<ProcedureId>>,  // by tray, in no order
   pub readonly stamps: Stamps,
   pub readonly steps: List<Step> = [],
-  pub readonly opened_today: ProofOnly<List<List<TrayId>>>,
 }
   claim every step in @steps { step.saving > 0 }
 
   // The accepted savings add up to the fall in the yearly cost.
-  claim yearly_cost(@hospital, @policy, @hospital.contents(), @opened_today)
+  claim yearly_cost(@hospital, @policy, @hospital.contents(), @cards)
       - @steps.sum(step => step.saving)
     == yearly_cost(@hospital, @policy, @shelf.trays, opened_by(@setups))
 
@@ -81,7 +81,7 @@ pub type Draft {
   // What's locked is as it is today.
   claim @locks.are_of(@hospital)
   claim keeps_trays(@locks, @hospital, @shelf.trays, @sources)
-  claim keeps_cards(@locks, @opened_today, @setups)
+  claim keeps_cards(@locks, @cards, @setups)
 
 pub spec fn keeps_trays(
   locks: Locks,
@@ -100,7 +100,8 @@ pub spec fn keeps_trays(
 spec fn keeps_cards(locks: Locks, today: [List<TrayId>], setups: [Setup]) -> Bool {
   locks.procedures.size == today.size == setups.size and every id, is_locked in locks.procedures {
     if is_locked {
-      setups[id].opened == today[id] and every tray in today[id] { locks.trays.get(tray) == true }
+      is_permutation(setups[id].opened, today[id])
+        and every tray in today[id] { locks.trays.get(tray) == true }
     }
   }
 }
@@ -141,13 +142,15 @@ spec fn lists_openers(openers: [List<ProcedureId>], setups: [Setup]) -> Bool {
 pub fn Draft.of_today(hospital: Hospital, policy: Policy) -> Draft {
   claim identical(result.hospital, hospital) and result.policy == policy and result.steps.is_empty()
   claim result.shelf.trays == hospital.contents()
-    and result.opened_today == opened_by(result.setups)
+  claim every card in result.cards { can_open(result.shelf.trays, card) }
+  claim hospital.cards is not none or not result.locks.procedures.has(true)
   claim hospital.cards is none
     or every id, card in result.cards { is_permutation(card, hospital.card(id)) }
 
   trays = hospital.trays.map(tray => copy tray.contents)
   shelf = Shelf.of(hospital.instruments.size, trays, policy.rates())
-  cards = (hospital.cards else estimated_cards(hospital, shelf)).map(card => in_order(card, shelf))
+  listed = hospital.cards else estimated_cards(hospital, shelf)
+  cards = List.filled_by(hospital.procedures.size, id => in_order(listed[id], shelf))
   locks = Locks.of(hospital)
   setups = parallel.filled_by(hospital.procedures.size, id => {
     procedure = hospital.procedures[id]
@@ -155,10 +158,16 @@ pub fn Draft.of_today(hospital: Hospital, policy: Policy) -> Draft {
     Setup.of(procedure.needs, procedure.per_year, if is_rare { List() } else { cards[id] }, shelf)
   })
 
+  prove every id, is_locked in locks.procedures {
+    if is_locked {
+      is_permutation(setups[id].opened, cards[id]) and is_permutation(cards[id], hospital.card(id))
+    }
+  }
+
+  proof costs_as_today(hospital, policy, cards, opened_by(setups))
   openers = openers_of(setups, hospital.trays.size)
   sources = own_sources(hospital.trays.size)
   Draft {
-    opened_today: proof_only(opened_by(setups)),
     hospital,
     policy,
     locks,

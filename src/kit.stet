@@ -119,14 +119,40 @@ pub fn Kit.quantity_of(self, instrument: InstrumentId) -> Pieces {
 
 // How many of these pieces the other kit has too.
 pub fn Kit.overlap(self, other: Kit) -> Int {
+  claim result
+    == @lines.sum(line => min(Int(line.quantity), count_in(other.lines, line.instrument)))
+
   @lines.sum(line => Int(min(line.quantity, other.quantity_of(line.instrument))))
+}
+
+pub fn Kit.shares_any(self, other: Kit) -> Bool {
+  claim result == any instrument: InstrumentId {
+    count_in(@lines, instrument) > 0 and count_in(other.lines, instrument) > 0
+  }
+
+  @lines.any(line => other.quantity_of(line.instrument) > 0)
 }
 
 // The pieces that the other kit doesn't have.
 pub fn Kit.without(self, other: Kit) -> Kit {
-  lines = @lines.map(line => {
-    Line { ..line, quantity: line.quantity.saturating_sub(other.quantity_of(line.instrument)) }
-  })
+  claim every instrument: InstrumentId {
+    count_in(result.lines, instrument)
+      == max(0, count_in(@lines, instrument) - count_in(other.lines, instrument))
+  }
+
+  var lines = List<Line>()
+  for at, line in @lines {
+    invariant every instrument: InstrumentId {
+      count_in(lines, instrument)
+        == max(0, count_in(@lines[..at], instrument) - count_in(other.lines, instrument))
+    }
+
+    proof count_of_absent(@lines[..at], line.instrument)
+    lines.push(Line {
+      ..line,
+      quantity: line.quantity.saturating_sub(other.quantity_of(line.instrument)),
+    })
+  }
 
   Kit.of(lines) else panic("there are no more pieces than before")
 }

@@ -121,3 +121,24 @@ pub spec fn is_made_from(trays: [Kit], sources: [List<TrayId>], today: [Kit]) ->
       }
     }
 }
+
+// The first source holds most of the list today, and each of the others has a piece that those
+// before it can't supply.
+pub spec fn is_named_by_first(list: Kit, sources: [TrayId], today: [Kit]) -> Bool {
+  opaque
+  every at in 1..sources.size {
+    overlap(list.lines, lines_on(today, sources[at]))
+        <= overlap(list.lines, lines_on(today, sources[0]))
+      and any instrument: InstrumentId {
+        on_trays(today, sources[..at], instrument) < count_in(list.lines, instrument)
+          and count_in(lines_on(today, sources[at]), instrument) > 0
+      }
+  }
+}
+
+// Each tray in the plan has the id, and so the name, of the first of its sources.
+pub spec fn are_well_named(trays: [Kit], sources: [List<TrayId>], today: [Kit]) -> Bool {
+  trays.size == sources.size and every tray, own in sources {
+    (own.is_empty() or own[0] == tray) and is_named_by_first(trays[tray], own, today)
+  }
+}

@@ -2,8 +2,8 @@
 import ./draft { Draft, Step, keeps_trays }
 import ./hospital { Hospital, TrayId }
 import ./locks { Locks }
-import ./model { are_useful, can_open, is_made_from, yearly_cost }
-import ./naming { Naming }
+import ./model { are_useful, are_well_named, can_open, is_made_from, procedure_cost, yearly_cost }
+import ./naming { Naming, same_if_renamed }
 import ./policy { Policy, YearlyCents }
 import ./rare
 import ./search
@@ -78,6 +78,12 @@ pub fn Plan.of(hospital: Hospital, policy: Policy) -> Plan {
     is_made_from(result.revised.trays, result.sources, hospital.contents())
   }
 
+  // A merged tray is named after the one of its trays that holds most of its list, and needs
+  // something from each of the others.
+  claim if succeeds {
+    are_well_named(result.revised.trays, result.sources, hospital.contents())
+  }
+
   claim if succeeds {
     every tray in result.revised.trays { hospital.grams_in(tray) <= policy.max_grams }
   }
@@ -108,9 +114,10 @@ pub fn Plan.of(hospital: Hospital, policy: Policy) -> Plan {
   locked = overweight_trays(draft).filter(id => draft.locks.trays[id])
   if not locked.is_empty() { fail Overweight { trays: locked, are_locked: true } }
 
-  (today, cost_today) = tally_of(draft, Layout { trays: draft.shelf.trays, opened: draft.cards })
+  (today, cost_today) =
+    tally_of(hospital, policy, Layout { trays: draft.shelf.trays, opened: draft.cards })
   spec start = draft
-  prove cost_today == yearly_cost(hospital, policy, hospital.contents(), start.opened_today)
+  prove cost_today == yearly_cost(hospital, policy, hospital.contents(), start.cards)
   search.improve(edit draft)
 
   stuck = overweight_trays(draft)
@@ -130,11 +137,20 @@ pub fn Plan.of(hospital: Hospital, policy: Policy) -> Plan {
   }
 
   prove identical(draft.hospital, hospital) and draft.policy == policy
-  prove identical(draft.opened_today, start.opened_today)
+  prove identical(draft.cards, start.cards)
   prove cost_today - draft.steps.sum(step => step.saving) == draft.cost()
   naming = Naming.of(draft)
-  (revised, cost_revised) = tally_of(draft, naming.rename(rare.final_layout(draft, naming)))
+  (revised, cost_revised) = tally_of(hospital, policy, named_layout(draft, naming))
   confirm_savings(cost_today - cost_revised, draft.steps.sum(step => step.saving))
+  prove every id, pick in revised.picks {
+    not draft.locks.procedures[id] or is_permutation(pick.trays, hospital.card(id))
+  } by {
+    if draft.locks.procedures[id] {
+      prove hospital.cards is not none
+      permutation_transitive(pick.trays, draft.cards[id], hospital.card(id))
+    }
+  }
+
   Plan { today, revised, sources: naming.sources, steps: draft.steps, locks: draft.locks }
 }
 
@@ -156,18 +172,56 @@ fn overweight_trays(draft: Draft) -> List<TrayId> {
   overweight
 }
 
-// Returns the plain tally of the layout, and its yearly cost.
-fn tally_of(draft: Draft, layout: Layout) -> (Tally, YearlyCents) {
-  proved require draft.is_laid_out_as(layout)
-  claim result.0.is_of(draft.hospital, layout)
-  claim serves_all(draft.hospital, result.0) and result.0.trays == draft.shelf.trays
-  claim result.1 == draft.cost() == cost_of(draft.hospital, draft.policy, result.0)
-  claim result.1 == result.0.totals(draft.hospital).cost(draft.policy)
+// Returns the final trays under their names, and what every procedure opens.
+fn named_layout(draft: Draft, naming: Naming) -> Layout {
+  proved require naming.renames(draft.shelf.trays, draft.locks)
+  claim result.trays == naming.trays and is_complete(draft.hospital, result)
+  claim yearly_cost(draft.hospital, draft.policy, result.trays, result.opened) == draft.cost()
+  claim every id, procedure in draft.hospital.procedures {
+    if draft.locks.procedures[id] {
+      is_permutation(result.opened[id], draft.cards[id])
+    } else {
+      procedure.per_year > 0 or are_useful(procedure.needs, result.trays, result.opened[id])
+    }
+  }
 
-  tally = Tally.of(draft.hospital, layout)
-  totals = tally.totals(draft.hospital)
-  proof cost_is_yearly_cost(draft.hospital, draft.policy, layout, tally, totals)
-  (tally, totals.cost(draft.policy))
+  layout = rare.final_layout(draft, naming)
+  prove yearly_cost(draft.hospital, draft.policy, layout.trays, layout.opened) == draft.cost()
+  named = naming.rename(layout)
+  prove every id, procedure in draft.hospital.procedures {
+    can_open(named.trays, named.opened[id])
+      and procedure_cost(draft.hospital, draft.policy.rates(), named.trays, named.opened, id)
+        == procedure_cost(draft.hospital, draft.policy.rates(), layout.trays, layout.opened, id)
+      and if draft.locks.procedures[id] {
+        is_permutation(named.opened[id], draft.cards[id])
+      } else {
+        procedure.per_year > 0 or are_useful(procedure.needs, named.trays, named.opened[id])
+      }
+  } by {
+    same_if_renamed(naming, draft, procedure.needs, layout.opened[id], named.opened[id])
+  }
+
+  named
+}
+
+spec fn is_complete(hospital: Hospital, layout: Layout) -> Bool {
+  layout.opened.size == hospital.procedures.size
+    and every opened in layout.opened { can_open(layout.trays, opened) }
+}
+
+// Returns the plain tally of the layout, and its yearly cost.
+fn tally_of(hospital: Hospital, policy: Policy, layout: Layout) -> (Tally, YearlyCents) {
+  proved require is_complete(hospital, layout)
+  claim result.0.is_of(hospital, layout) and serves_all(hospital, result.0)
+  claim result.1
+    == yearly_cost(hospital, policy, layout.trays, layout.opened)
+    == cost_of(hospital, policy, result.0)
+  claim result.1 == result.0.totals(hospital).cost(policy)
+
+  tally = Tally.of(hospital, layout)
+  totals = tally.totals(hospital)
+  proof cost_is_yearly_cost(hospital, policy, layout, tally, totals)
+  (tally, totals.cost(policy))
 }
 
 // It's proved that this never panics. It still runs, since it costs next to nothing.

@@ -165,3 +165,30 @@ proof fn stays_within_sources(draft: Draft, change: Change, sources: [List<TrayI
     }
   }
 }
+
+// What a procedure with no cases opens makes no difference to the yearly cost.
+proof fn costs_as_today(hospital: Hospital, policy: Policy, cards: [Card], opened: [List<TrayId>]) {
+  spec trays = hospital.contents()
+
+  require cards.size == opened.size == hospital.procedures.size
+  require every id, card in cards {
+    hospital.procedures[id].per_year == 0 or is_permutation(opened[id], card)
+  }
+
+  claim yearly_cost(hospital, policy, trays, cards) == yearly_cost(hospital, policy, trays, opened)
+
+  prove every id in 0..cards.size {
+    procedure_cost(hospital, policy.rates(), trays, cards, id)
+      == procedure_cost(hospital, policy.rates(), trays, opened, id)
+  } by {
+    if hospital.procedures[id].per_year > 0 {
+      same_cost_in_any_order(
+        policy.rates(),
+        hospital.procedures[id].needs,
+        trays,
+        cards[id],
+        opened[id],
+      )
+    }
+  }
+}

@@ -106,3 +106,42 @@ proof fn gone_trays_add_nothing(rates: Rates, trays: [Kit], listed: [TrayId]) {
     prove if pieces_in(lines_on(trays, last)) <= 0 { lines_on(trays, last).size == 0 }
   }
 }
+
+pub proof fn same_cost_in_any_order(
+  rates: Rates,
+  needs: Kit,
+  trays: [Kit],
+  a: [TrayId],
+  b: [TrayId],
+) {
+  require is_permutation(a, b)
+  claim case_cost(rates, needs, trays, a) == case_cost(rates, needs, trays, b)
+
+  counts_on_table(trays, a)
+  counts_on_table(trays, b)
+  same_shortfall(needs.lines, laid_out(trays, a), laid_out(trays, b))
+}
+
+// The two lists open the same contents, under other ids.
+pub proof fn same_counts_if_renamed(
+  rates: Rates,
+  before: [Kit],
+  after: [Kit],
+  opened: [TrayId],
+  renamed: [TrayId],
+) {
+  require renamed.size == opened.size
+  require every at, tray in opened { lines_on(before, tray) == lines_on(after, renamed[at]) }
+  claim laid_out(before, opened) == laid_out(after, renamed)
+  claim opening_cost(rates, before, opened) == opening_cost(rates, after, renamed)
+
+  if opened.size > 0 {
+    same_counts_if_renamed(
+      rates,
+      before,
+      after,
+      opened[..opened.size - 1],
+      renamed[..opened.size - 1],
+    )
+  }
+}
