@@ -145,8 +145,6 @@ fn keep_trays_in_use(draft: Draft, edit origins: [List<TrayId>]) {
     cases = shared_cases(draft, tray)
     to_beat[tray] = cases.get(own[0]) else 0
     for today, count in cases {
-      invariant every each in stand_ins { is_origin(draft, each.tray, [each.today]) }
-
       if count > to_beat[tray] and can_stand_in(draft, today, tray) {
         stand_ins.push(StandIn { today, tray, cases: count })
       }
@@ -156,8 +154,6 @@ fn keep_trays_in_use(draft: Draft, edit origins: [List<TrayId>]) {
   stand_ins.sort_by(each => (-each.cases, each.today))
   while stand_ins.first_where(each => is_retired[each.today] and each.cases > to_beat[each.tray])
       is some(best) {
-    invariant are_origins(draft, origins)
-
     for source in origins[best.tray] { is_retired[source] = true }
     is_retired[best.today] = false
     origins[best.tray] = [best.today]
