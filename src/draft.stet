@@ -158,12 +158,8 @@ pub fn Draft.of_today(hospital: Hospital, policy: Policy) -> Draft {
     Setup.of(procedure.needs, procedure.per_year, if is_rare { List() } else { cards[id] }, shelf)
   })
 
-  prove every id, is_locked in locks.procedures {
-    if is_locked {
-      is_permutation(setups[id].opened, cards[id]) and is_permutation(cards[id], hospital.card(id))
-    }
-  }
-
+  proof cards_are_locked(hospital, locks, cards)
+  prove keeps_cards(locks, cards, setups)
   proof costs_as_today(hospital, policy, cards, opened_by(setups))
   openers = openers_of(setups, hospital.trays.size)
   sources = own_sources(hospital.trays.size)

@@ -192,3 +192,20 @@ proof fn costs_as_today(hospital: Hospital, policy: Policy, cards: [Card], opene
     }
   }
 }
+
+// A locked procedure's trays are locked, in whatever order its card is kept.
+proof fn cards_are_locked(hospital: Hospital, locks: Locks, cards: [Card]) {
+  require cards.size == locks.procedures.size
+  require every id, is_locked in locks.procedures {
+    if is_locked {
+      is_permutation(cards[id], hospital.card(id))
+        and every tray in hospital.card(id) { locks.trays.get(tray) == true }
+    }
+  }
+
+  claim every id, is_locked in locks.procedures {
+    if is_locked {
+      every tray in cards[id] { locks.trays.get(tray) == true }
+    }
+  }
+}
