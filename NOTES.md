@@ -1,11 +1,9 @@
 # Notes
 
 ## Open questions about the spec
-- What does an instrument weigh if its makes differ? The ticket counts a make as the instrument that
-  it names, but at that row's weight a tray of a heavier make could pass the limit, against rule 2.
-  So it's weighed at its heaviest make, as below. That can hold back or refuse a tray that's near
-  the limit and has only the lighter make today. If makes never move between trays, say so, and each
-  tray could be weighed by its own.
+- Must a merged tray be unable to do without each of its trays? The list is filled in the ticket's
+  order, and a tray is kept in if it adds to those before it, even if a later one has the same
+  pieces. So a "merged with" line can name a tray that could have been retired at the same cost.
 
 ## Rules that must always hold
 1. Every procedure gets at least the required number of every instrument, emergency ones included.
@@ -23,7 +21,7 @@
    the plan's lists.
 10. No procedure has an instrument wrapped while another make of it lies unused on the trays that it
     opens. In every rule here, the makes of an instrument count as one.
-11. Without the `same_as` column, or with it all blank, every answer is as before, and as fast.
+11. Without the `same_as` column, or with it all blank, makes alter no answer and cost no time.
 12. A merged tray is named after the one of its trays that holds most of its list, and needs
     something from each of the others.
 13. No plan retires a tray that today holds the whole list of an unlocked tray in the plan, if more
@@ -57,16 +55,16 @@
   row begins, and says to look for a stray quote. So does that for a quote that's never closed.
 - All the files have to be UTF-8, and none may be a link to somewhere outside the folder.
 - A cards.csv or locked.csv that's there but can't be read, such as a broken link, stops the run
-  with 2. One with only its headings counts as there. A folder that can't be listed stops it
-  too, since a file such as Locked.csv couldn't be seen.
+  with 2. One with only its headings counts as there. A folder that can't be listed stops it too,
+  since a file such as Locked.csv couldn't be seen.
 - These are mistakes, given by file and line: an unknown procedure, tray or kind, the same row twice
   on a card, a blank tray on a card with other rows, and a locked procedure without cards.csv. Of
   two rows that clash, the later is blamed. A procedure with no row in cards.csv is refused by name.
 - Rows for the same instrument on one tray, or for one procedure, are added up. An instrument or a
   procedure that's declared twice is refused, and so is one that's used and never declared.
 - An instrument weighs the most of its own row's grams and those of its makes that are on any tray
-  today. That goes for every tray, locked ones too, since staff pack whichever comes to hand. A make
-  that's on no tray, or only with a quantity of 0, adds no weight.
+  today. That goes for every tray, locked ones too, since makes move between trays. A make that's on
+  no tray, or only with a quantity of 0, adds no weight.
 - A `same_as` is checked once the rest of instruments.csv has been read, so any other mistake in
   that file is given first.
 - A quantity may be 0. A tray with only such rows doesn't exist, so it can't be on a card or locked.

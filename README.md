@@ -23,6 +23,11 @@ Here "Today" is an estimate, since demo/ has no cards to say which trays a proce
 the cheapest set found of today's trays that supplies all that they can. With cards, it's a plain
 tally of them.
 
+A merged tray is named after the one of its trays that holds most of its list today, and one that
+adds nothing to it is retired. A tray isn't retired in favor of an unlocked twin that fewer of the
+cases open today. An unlocked procedure with 0 cases a year gets a list, but changes no tray and no
+yearly figure, so lock any tray that has to stand by for one.
+
 ## A pilot in one specialty
 Give every procedure's card in cards.csv, and lock the other specialties' procedures in locked.csv.
 demo/pilot/ has both files for a pilot in abdominal surgery, which locks the rest:
@@ -127,12 +132,14 @@ src/grid.stet compares one quantity vector with all trays, or with all procedure
 time by SIMD. With that, src/search.stet proposes new choices of trays, trims, mergers and
 retirements until src/draft.stet accepts no more. Every pair of trays is scored, and each tray's 8
 best mergers are packed and compared with every procedure. This is a local search, so a cheaper plan
-may exist. If it leaves some trays overweight, it's run once more, with those lightened first. Once
-the trays are final, src/rare.stet gives each unlocked procedure with 0 cases a year the cheapest
-choice that it finds for a single case, which isn't counted as a change. src/tally.stet then counts
-the answer again, with none of the search's code. The search passes over what src/locks.stet marks
-as locked, so a tray's 8 best mergers are all with unlocked trays. Before any of this,
-src/makes.stet adds each instrument's makes together.
+may exist. If it leaves some trays overweight, it's run once more, with those lightened first. The
+search passes over what src/locks.stet marks as locked, so a tray's 8 best mergers are all with
+unlocked trays. Before any of this, src/makes.stet adds each instrument's makes together.
+
+Once the lists are final, src/naming.stet decides which of today's trays each is made from and named
+after. The unlocked procedures with 0 cases a year take no part until then, when src/rare.stet gives
+each the cheapest choice that it finds for a single case. Neither step is counted as a change.
+src/tally.stet then counts the answer again, with none of the search's code.
 
 After the first round, the search skips whatever no change could have affected. It still takes
 exactly the steps of the plain search in src/plain/, which only the tests use, so change both
@@ -176,8 +183,11 @@ Three limits apply to all of them:
   never wrapped while another lies unused on them.
 - A procedure's surplus is what's left over of each instrument, added up. The yearly totals add up
   every case, and the yearly cost is those totals at the four prices.
-- Choosing trays for the procedures with 0 cases a year alters no tray, no other procedure's choice
-  and no yearly cost.
+- Choosing trays at the end for the procedures with 0 cases a year alters no tray, no other
+  procedure's choice and no yearly cost. That they don't sway the search is only tested.
+- No tray that's listed as "merged with" holds more of the merged tray's list today than the one
+  that it's named after, and each has a piece of the list that those before it lack. Naming the
+  trays alters no yearly cost.
 - The "Today" figures use your trays as they are. With cards, they have each procedure open just the
   trays on its card.
 - What's locked is exactly what locked.csv names, plus the trays on a locked procedure's card. In
@@ -200,9 +210,10 @@ Three limits apply to all of them:
 **Checked on every run,** before anything is printed:
 - A proposed change is refused if it packs a tray over the weight limit, packs more of an instrument
   than the trays that it's made from hold today, names a tray twice, changes a locked tray or
-  changes what a locked procedure opens. From that it's proved that what's locked stays, that no
-  revised tray holds more of anything than the trays that it's made from, and that each of today's
-  trays either goes into one revised tray or is retired.
+  changes what a locked procedure opens. From that it's proved that what's locked stays, and that no
+  revised tray holds more of anything than the trays that it's made from.
+- When the trays are named, none of today's is used twice. From that it's proved that each either
+  goes into one revised tray or is retired.
 - No tray in the plan is over the weight limit. It's proved that the weight is added up correctly,
   and that no plan gets past this check.
 - No tray comes twice in a procedure's list for today, or in the final list of a procedure with 0
@@ -219,10 +230,19 @@ Three limits apply to all of them:
   mistake stops the run, as a line break in a cell does. Both readers are compared with the rows
   that a test wrote, with stray quotes among them too, and with each other on damaged files. Reading
   cards.csv and locked.csv is tried on examples, including files that are there but can't be read.
+  That a file such as Locked.csv stops the run is tried with capitals anywhere in either name, and
+  that a tray's name needs a letter or digit is tried with many marks and alphabets.
 - Which row a `same_as` names, that a wrong one is refused with its line, and that the makes are
   added together before the plan is made. The rules above about makes rely on all three. Giving a
   tenth of a large group's instruments a second make of the same weight is checked to leave its plan
   byte for byte the same.
+- The order of a merged tray's other trays, how ties are settled, and which mergers count as
+  retirements.
+- That no tray is retired if it holds the whole list of an unlocked tray in the plan, and more of
+  that tray's cases open it today than open the one that it's named after. Every such pair is
+  compared, in drawn hospitals and in every audited plan.
+- That an unlocked procedure with 0 cases a year changes no tray, yearly figure or refusal. Drawn
+  hospitals are planned with and without those, and so is a group of 500 trays.
 - That a refusal names just the locked overweight trays, if there are any.
 - That what's locked doesn't crowd out or spoil a merger. Adding locked procedures, with trays that
   are no use to the rest, is checked to change none of the search's steps.
@@ -235,8 +255,8 @@ Three limits apply to all of them:
   or several overweight trays, a way to mend them is sometimes missed, and the plan is refused.
 - That the second search can mend several trays at once, and that a refusal names the shorter of the
   two searches' lists. These are tried on a few examples.
-- The search takes the same steps as the plain one, and five large plans are byte for byte as they
-  were before it was tuned, apart from the lists of procedures with 0 cases a year.
+- The search takes the same steps as the plain one, and five large plans stay the same byte for
+  byte.
 - Printing the plan, with its lists of yearly packs and of today's counts. test/audit.py checks it
   against the files by a tally of its own, for large hospitals and 900 tiny ones. Where there are
   cards, it makes the printed card changes, and checks that they give the printed lists.
