@@ -12,6 +12,7 @@ spec fn Draft.leads_to(self, change: Change, id: ProcedureId, setup: Setup) -> B
 
 fn Draft.apply(edit self, change: Change, step: Step) {
   proved require @is_allowed(change) and step.saving == @cost() - @cost_after(change) > 0
+  proved require step.action == change.action
   claim @steps == old @steps + [step]
   claim @cost() == (old self).cost_after(change)
   claim @shelf.trays == change.trays_after(old @shelf.trays)
