@@ -158,8 +158,6 @@ pub fn Draft.of_today(hospital: Hospital, policy: Policy) -> Draft {
     Setup.of(procedure.needs, procedure.per_year, if is_rare { List() } else { cards[id] }, shelf)
   })
 
-  proof cards_are_locked(hospital, locks, cards)
-  prove keeps_cards(locks, cards, setups)
   proof costs_as_today(hospital, policy, cards, opened_by(setups))
   openers = openers_of(setups, hospital.trays.size)
   sources = own_sources(hospital.trays.size)

@@ -83,6 +83,7 @@ fn Draft.apply(edit self, change: Change, step: Step) {
     if not change.opened.has(id) and not stayers.has(id) { untouched_by(old self, change, id) }
   }
 
+  proof keeps_locked_cards(old self, change, @setups)
   proof costs_as_priced(old self, change, @setups)
 }
 

@@ -193,19 +193,12 @@ proof fn costs_as_today(hospital: Hospital, policy: Policy, cards: [Card], opene
   }
 }
 
-// A locked procedure's trays are locked, in whatever order its card is kept.
-proof fn cards_are_locked(hospital: Hospital, locks: Locks, cards: [Card]) {
-  require cards.size == locks.procedures.size
-  require every id, is_locked in locks.procedures {
-    if is_locked {
-      is_permutation(cards[id], hospital.card(id))
-        and every tray in hospital.card(id) { locks.trays.get(tray) == true }
-    }
+// No locked procedure is moved, and none opens a tray that's touched.
+proof fn keeps_locked_cards(draft: Draft, change: Change, setups: [Setup]) {
+  require draft.spares_locked(change), setups.size == draft.setups.size
+  require every id, setup in setups {
+    change.opened.has(id) or draft.stays(change, id) or identical(setup, draft.setups[id])
   }
 
-  claim every id, is_locked in locks.procedures {
-    if is_locked {
-      every tray in cards[id] { locks.trays.get(tray) == true }
-    }
-  }
+  claim keeps_cards(draft.locks, draft.cards, setups)
 }
