@@ -93,7 +93,7 @@ fn refuse_overweight(hospital: Hospital, policy: Policy, overweight: Overweight)
   }
 }
 
-fn main() -> u8 {
+pub fn main() -> u8 {
   options = cli.read<Options>("trays") catch error { return cli.report(error) }
   hospital = read_hospital(options.folder.path()) catch failure {
     return match failure {

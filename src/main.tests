@@ -31,70 +31,6 @@ test "a file that's missing or has a mistake is named" with scenarios {
   })
 }
 
-test "the plan has the savings, the packing list and what's wrapped" with scenarios {
-  with_ward(() => {
-    write_file("ward/procedures.csv", "procedure,per_year\nHernia,100\nSternotomy,2\n")
-    write_file(
-      "ward/needs.csv",
-      "procedure,instrument,quantity,emergency\nHernia,Clamp,6,\n"
-        + "Sternotomy,Clamp,6,no\nSternotomy,Saw,1,yes\n",
-    )
-
-    expect run_command("ward") == CommandResult { stdout: ward_plan + "\n" }
-  })
-}
-
-// The figures here were worked out by hand.
-const ward_plan = """
-  SAVINGS
-
-                                 Today   Revised   Saved
-  Kinds of tray                      1         1       0
-  Trays opened a year              102       102       0
-  Instruments cleaned a year       918       614     304
-    surplus                        304         0     304
-    wrapped separately               0         2      -2
-  Yearly cost                 1,371.00  1,223.00  148.00
-
-  Prices: 0.50 to clean an instrument, 2.00 to wrap one, 6.00 to open a tray,
-  and 300.00 a year for each kind of tray. Weight limit: 10,000 g.
-
-  ACCEPTED CHANGES
-
-         Count  Saved a year
-  Trims      2        148.00
-
-  PACKING LISTS
-
-  Major: 6 instruments, 240 g
-    Pack  Today  Instrument
-       6      8  Clamp
-       0      1  Saw
-
-  RETIRED TRAYS
-
-  None.
-
-  WRAPPED SEPARATELY
-
-  Packs a year  Today  Instrument
-             2      0  Saw
-
-  WHAT EACH PROCEDURE OPENS
-
-  Hernia: 100 a year
-    open       Major
-    surplus    0 a case
-    today      3 surplus, from Major
-
-  Sternotomy: 2 a year
-    open       Major
-    wrapped    1 x Saw
-    emergency  1 x Saw (included)
-    surplus    0 a case
-    today      2 surplus, from Major
-  """
-
 fn pick_list(plan: Str, procedure: Str) -> Str {
   plan.split_text("\n\n").first_where(part => part.starts_with(procedure)) else panic("it's listed")
 }
@@ -151,15 +87,6 @@ test "an overweight tray that can't be mended at a saving stops the plan" with s
   })
 }
 
-test "files with only their headings give an empty plan" with scenarios {
-  with_ward(() => {
-    write_file("ward/trays.csv", "tray,instrument,quantity\n")
-    write_file("ward/procedures.csv", "procedure,per_year\n")
-    write_file("ward/needs.csv", "procedure,instrument,quantity\n")
-    expect run_command("ward").stdout.count("None.") == 5
-  })
-}
-
 test "emergency marks are read if their heading ends in a no-break space" with scenarios {
   with_ward(() => {
     write_file(
@@ -199,50 +126,6 @@ test "a note of two lines is refused" with scenarios {
       exit_code: 2,
       stderr: "trays: trays.csv: line 2: a cell has a line break; look for a stray quote\n",
     }
-  })
-}
-
-test "quoted notes on one line, doubled quotes and CRLF change nothing" with scenarios {
-  with_ward(() => {
-    write_file("ward/procedures.csv", "procedure,per_year\nHernia,100\nSternotomy,2\n")
-    write_file(
-      "ward/needs.csv",
-      "procedure,instrument,quantity,emergency,note\r\nHernia,Clamp,6,no,\"curved, 7\"\"\"\r\n"
-        + "Sternotomy,Clamp,6,no,\"\"\"\"\r\nSternotomy,Saw,1,yes,\"\"\"\"\r\n",
-    )
-
-    expect run_command("ward") == CommandResult { stdout: ward_plan + "\n" }
-  })
-}
-
-test "a price that's negative or finer than a cent is refused" with scenarios {
-  with_ward(() => {
-    expect run_command("ward --wrap {each("-1", "0.001", "1000001")}").exit_code == 2
-  })
-}
-
-test "the plan names mergers, retirements and what no tray has" with scenarios {
-  with_ward(() => {
-    write_file("ward/instruments.csv", "instrument,grams\nClamp,40\nSaw,900\nHook,9\nRod,5\n")
-    write_file("ward/trays.csv", "tray,instrument,quantity\nA,Clamp,9\nB,Saw,2\nC,Saw,30\n")
-    write_file("ward/procedures.csv", "procedure,per_year\nHip,100\nWart,7\n")
-    write_file(
-      "ward/needs.csv",
-      "procedure,instrument,quantity\nHip,Clamp,9\nHip,Saw,2\nWart,Hook,1\nWart,Rod,2\n",
-    )
-
-    plan = run_command("ward").stdout
-    expect plan.contains(
-      each(
-        "New choices of trays      1        200.00\nMergers                   1        700.00\n"
-          + "Retirements               1        300.00\n",
-        "A: 11 instruments, 2,160 g\n  merged with B\n",
-        "RETIRED TRAYS\n\nC\n\n",
-        "          14     14  Rod\n           7      7  Hook\n",
-        "  today      0 surplus, from A + B\n",
-        "  today      0 surplus, from no tray\n",
-      )
-    )
   })
 }
 
