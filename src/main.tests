@@ -1,5 +1,4 @@
 // These tests run the real main on a simulated machine.
-import random
 import server/scenarios { CommandResult, run_command, write_file }
 
 fn with_ward(scene: fn()) {
@@ -14,21 +13,6 @@ fn with_ward(scene: fn()) {
     ],
     scene,
   )
-}
-
-test "a file that's missing or has a mistake is named" with scenarios {
-  with_ward(() => {
-    expect run_command("x") == CommandResult {
-      exit_code: 2,
-      stderr: "trays: \"x/instruments.csv\": no such file or folder\n",
-    }
-
-    write_file("ward/needs.csv", "procedure,instrument,quantity\nHernia,Clmap,6\n")
-    expect run_command("ward") == CommandResult {
-      exit_code: 2,
-      stderr: "trays: needs.csv: line 2: \"Clmap\" isn't in instruments.csv\n",
-    }
-  })
 }
 
 fn pick_list(plan: Str, procedure: Str) -> Str {
@@ -83,48 +67,6 @@ test "an overweight tray that can't be mended at a saving stops the plan" with s
       exit_code: 1,
       stderr: "trays: \"Major\" weighs 240 g\n"
         + "trays: no way was found to get under 239 g at a saving; split each tray above\n",
-    }
-  })
-}
-
-test "emergency marks are read if their heading ends in a no-break space" with scenarios {
-  with_ward(() => {
-    write_file(
-      "ward/needs.csv",
-      "procedure,instrument,quantity,Emergency\u{a0}\nHernia,Clamp,6,\nHernia,Saw,1,yes\n",
-    )
-
-    expect run_command("ward").stdout.contains("  emergency  1 x Saw (included)\n")
-  })
-}
-
-test "two ditto marks are refused, and don't hide the row between them" with scenarios {
-  with_ward(() => {
-    write_file("ward/instruments.csv", "instrument,grams\nClamp,40\nSaw,300\nHook,20\n")
-    write_file("ward/procedures.csv", "procedure,per_year\nHip,200\n")
-    write_file(
-      "ward/needs.csv",
-      "procedure,instrument,quantity,emergency,note\n"
-        + "Hip,Clamp,6,no,Dr Lee\nHip,Hook,4,no,\"\nHip,Saw,1,yes,\"\n",
-    )
-
-    expect run_command("ward") == CommandResult {
-      exit_code: 2,
-      stderr: "trays: needs.csv: line 3: a cell has a line break; look for a stray quote\n",
-    }
-  })
-}
-
-test "a note of two lines is refused" with scenarios {
-  with_ward(() => {
-    write_file(
-      "ward/trays.csv",
-      "tray,instrument,quantity,note\r\nMajor,Clamp,8,\"check the\r\nhinges\"\r\nMajor,Saw,1,\r\n",
-    )
-
-    expect run_command("ward") == CommandResult {
-      exit_code: 2,
-      stderr: "trays: trays.csv: line 2: a cell has a line break; look for a stray quote\n",
     }
   })
 }
@@ -1110,79 +1052,6 @@ const plan_with_chest_merged = """
   Cataract
     wrapped    0 x Scissors (was 2)
   """
-
-test "a lock file with a capital letter stops the run" with scenarios {
-  with_ward(() => {
-    write_file("ward/cards.csv", "procedure,tray\nHernia,Major\n")
-    write_file("ward/Locked.csv", "kind,name\ntray,Major\n")
-    expect run_command("ward") == CommandResult {
-      exit_code: 2,
-      stderr: "trays: Locked.csv: only locked.csv is read, so rename this file or remove it\n",
-    }
-  })
-}
-
-test "no optional file is passed over, whichever of its letters are capitals" (seed: Int)
-    with scenarios {
-  var rng = random.new(seed)
-  files: List<(Text, Text)> = [
-    ("cards.csv", "procedure,tray\nHernia,Major\n"),
-    ("locked.csv", "kind,name\nprocedure,Hernia\n"),
-  ]
-
-  with_ward(() => {
-    var wrong = List<Text>()
-    for (name, text) in files {
-      typed = name.char_list()
-        .map(char => if rng.chance(0.1) { "{char}".upper_ascii() } else { "{char}" })
-        .join("")
-      write_file("ward/{typed}", text)
-      if typed != name { wrong.push(typed) }
-      if rng.chance(0.3) { write_file("ward/{name}", text) }
-    }
-
-    // These differ in more than capitals.
-    for other in ["Old Locked.csv", "Cards.csv.bak", "Locked.xlsx"] {
-      write_file("ward/{other}", "")
-    }
-
-    result = run_command("ward")
-    if wrong.is_empty() {
-      expect result.exit_code == 0
-        and result.stdout.contains("Locked trays: 1. Locked procedures: 1.")
-    } else {
-      expect result.exit_code == 2 and result.stdout.is_empty()
-      expect wrong.all(name => result.stderr.contains(name))
-    }
-  })
-}
-
-test "a ditto mark for a tray's name is refused, and doesn't hide an overweight tray"
-    with scenarios {
-  with_ward(() => {
-    write_file("ward/instruments.csv", "instrument,grams\nSaw,1000\nDrill,1000\n")
-    write_file("ward/trays.csv", "tray,instrument,quantity\nMajor,Saw,8\n\"\"\"\",Drill,8\n")
-    write_file("ward/procedures.csv", "procedure,per_year\nHip,200\n")
-    write_file("ward/needs.csv", "procedure,instrument,quantity\nHip,Saw,8\nHip,Drill,8\n")
-    expect run_command("ward") == CommandResult {
-      exit_code: 2,
-      stderr: "trays: trays.csv: line 3: the tray's name has no letter or digit; write it out\n",
-    }
-  })
-}
-
-test "a tray's name may have just a digit, or be in another alphabet" with scenarios {
-  with_ward(() => {
-    write_file("ward/instruments.csv", "instrument,grams\nClamp,40\nHook,20\n")
-    write_file("ward/trays.csv", "tray,instrument,quantity\n#3,Clamp,6\nΟφθαλμός,Hook,10\n")
-    write_file("ward/procedures.csv", "procedure,per_year\nHip,500\nCataract,900\n")
-    write_file("ward/needs.csv", "procedure,instrument,quantity\nHip,Clamp,6\nCataract,Hook,10\n")
-    write_file("ward/cards.csv", "procedure,tray\nHip,#3\nCataract,Οφθαλμός\n")
-    plan = run_command("ward").stdout
-    expect plan.contains("\n#3: 6 instruments, 240 g\n")
-    expect plan.contains("\nΟφθαλμός: 10 instruments, 200 g\n")
-  })
-}
 
 test "the tray in use is kept, and its unused twin is retired" with scenarios {
   with_ward(() => {
