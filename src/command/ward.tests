@@ -16,6 +16,16 @@ pub data Ward {
   files: List<(Text, Text)> = [],
 }
 
+// Each of its three procedures needs just what one of its two trays holds.
+pub fn clinic() -> Ward {
+  Ward {
+    instruments: "Clamp,50\nHook,100\nSaw,400\nProbe,20\n",
+    trays: "Major,Clamp,10\nMinor,Hook,8\n",
+    procedures: "Hip,100\nHernia,200\nBiopsy,50\n",
+    needs: "Hip,Clamp,10\nHernia,Hook,8\nBiopsy,Hook,8\n",
+  }
+}
+
 pub fn Ward.run(self, options: Str = "") -> CommandResult { @run_with("ward {options}") }
 
 // The files are in ward/, whichever folder the arguments name.
