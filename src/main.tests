@@ -59,252 +59,6 @@ test "a procedure that's never done moves to the tray that now suits it" with sc
   })
 }
 
-test "an overweight tray that can't be mended at a saving stops the plan" with scenarios {
-  with_ward(() => {
-    write_file("ward/trays.csv", "tray,instrument,quantity\nMajor,Clamp,6\n")
-    expect run_command("ward --max-grams 240").exit_code == 0
-    expect run_command("ward --max-grams 239") == CommandResult {
-      exit_code: 1,
-      stderr: "trays: \"Major\" weighs 240 g\n"
-        + "trays: no way was found to get under 239 g at a saving; split each tray above\n",
-    }
-  })
-}
-
-fn with_clinic(scene: fn()) {
-  with_ward(() => {
-    write_file("ward/instruments.csv", "instrument,grams\nClamp,50\nHook,100\nSaw,400\nProbe,20\n")
-    write_file("ward/trays.csv", "tray,instrument,quantity\nMajor,Clamp,10\nMinor,Hook,8\n")
-    write_file("ward/procedures.csv", "procedure,per_year\nHip,100\nHernia,200\nBiopsy,50\n")
-    write_file(
-      "ward/needs.csv",
-      "procedure,instrument,quantity\nHip,Clamp,10\nHernia,Hook,8\nBiopsy,Hook,8\n",
-    )
-    scene()
-  })
-}
-
-test "locked trays stay as they are, and without cards today is an estimate" with scenarios {
-  with_clinic(() => {
-    write_file(
-      "ward/trays.csv",
-      "tray,instrument,quantity\nMajor,Clamp,12\nVendor knee,Saw,8\n"
-        + "Vendor knee,Probe,10\nTrauma,Hook,5\n",
-    )
-    write_file("ward/procedures.csv", "procedure,per_year\nKnee,100\nBiopsy,20\n")
-    write_file(
-      "ward/needs.csv",
-      "procedure,instrument,quantity\nKnee,Clamp,10\nKnee,Saw,8\n"
-        + "Biopsy,Clamp,10\nBiopsy,Probe,1\n",
-    )
-    write_file("ward/locked.csv", "kind,name\ntray,vendor knee\nTray,Trauma\n")
-    expect run_command("ward") == CommandResult { stdout: plan_with_locked_trays + "\n" }
-  })
-}
-
-const plan_with_locked_trays = """
-  SAVINGS
-
-                                 Today   Revised   Saved
-  Kinds of tray                      3         3       0
-  Trays opened a year              240       220      20
-  Instruments cleaned a year     3,600     3,020     580
-    surplus                      1,580     1,000     580
-    wrapped separately               0        20     -20
-  Yearly cost                 4,140.00  3,770.00  370.00
-
-  Prices: 0.50 to clean an instrument, 2.00 to wrap one, 6.00 to open a tray,
-  and 300.00 a year for each kind of tray. Weight limit: 10,000 g.
-  Today is an estimate. Locked trays: 2. Locked procedures: 0.
-
-  ACCEPTED CHANGES
-
-                        Count  Saved a year
-  Trims                     1        120.00
-  New choices of trays      1        250.00
-
-  PACKING LISTS
-
-  Major: 10 instruments, 500 g
-    Pack  Today  Instrument
-      10     12  Clamp
-
-  Vendor knee: 18 instruments, 3,400 g
-    locked
-    Pack  Today  Instrument
-       8      8  Saw
-      10     10  Probe
-
-  Trauma: 5 instruments, 500 g
-    locked
-    Pack  Today  Instrument
-       5      5  Hook
-
-  RETIRED TRAYS
-
-  None.
-
-  WRAPPED SEPARATELY
-
-  Packs a year  Today  Instrument
-            20      0  Probe
-
-  WHAT EACH PROCEDURE OPENS
-
-  Knee: 100 a year
-    open       Major
-    open       Vendor knee
-    surplus    10 a case
-    today      12 surplus, from Major + Vendor knee
-
-  Biopsy: 20 a year
-    open       Major
-    wrapped    1 x Probe
-    surplus    0 a case
-    today      19 surplus, from Major + Vendor knee
-  """
-
-test "locked procedures keep their cards and trays, while other trays merge" with scenarios {
-  with_clinic(() => {
-    write_file(
-      "ward/trays.csv",
-      "tray,instrument,quantity\nBasic,Clamp,10\nBasic,Probe,30\n"
-        + "General,Clamp,10\nExtras,Hook,6\n",
-    )
-    write_file("ward/procedures.csv", "procedure,per_year\nHip,100\nHernia,200\nAmputation,0\n")
-    write_file(
-      "ward/needs.csv",
-      "procedure,instrument,quantity\nHip,Clamp,10\nHip,Hook,6\n"
-        + "Hernia,Clamp,10\nHernia,Hook,6\nAmputation,Saw,1\n",
-    )
-    write_file(
-      "ward/cards.csv",
-      "procedure,tray\nHip,Basic\nHernia,General\nHernia,Extras\nAmputation,Basic\n",
-    )
-    write_file("ward/locked.csv", "kind,name\nprocedure,Hip\nprocedure,Amputation\nPROCEDURE,hip\n")
-    expect run_command("ward") == CommandResult { stdout: plan_with_locked_procedures + "\n" }
-  })
-}
-
-const plan_with_locked_procedures = """
-  SAVINGS
-
-                                 Today   Revised     Saved
-  Kinds of tray                      3         2         1
-  Trays opened a year              500       300       200
-  Instruments cleaned a year     7,800     7,800         0
-    surplus                      3,000     3,000         0
-    wrapped separately             600       600         0
-  Yearly cost                 9,000.00  7,500.00  1,500.00
-
-  Prices: 0.50 to clean an instrument, 2.00 to wrap one, 6.00 to open a tray,
-  and 300.00 a year for each kind of tray. Weight limit: 10,000 g.
-  Today is from the cards. Locked trays: 1. Locked procedures: 2.
-
-  ACCEPTED CHANGES
-
-           Count  Saved a year
-  Mergers      1      1,500.00
-
-  PACKING LISTS
-
-  Basic: 40 instruments, 1,100 g
-    locked
-    Pack  Today  Instrument
-      10     10  Clamp
-      30     30  Probe
-
-  General: 16 instruments, 1,100 g
-    merged with Extras
-    Pack  Today  Instrument
-      10     10  Clamp
-       6      6  Hook
-
-  RETIRED TRAYS
-
-  None.
-
-  WRAPPED SEPARATELY
-
-  Packs a year  Today  Instrument
-           600    600  Hook
-             0      0  Saw
-
-  WHAT EACH PROCEDURE OPENS
-
-  Hip: 100 a year
-    locked
-    open       Basic
-    wrapped    6 x Hook
-    surplus    30 a case
-    today      30 surplus, from Basic
-
-  Hernia: 200 a year
-    open       General
-    surplus    0 a case
-    today      0 surplus, from General + Extras
-
-  Amputation: 0 a year
-    locked
-    open       Basic
-    wrapped    1 x Saw
-    surplus    40 a case
-    today      40 surplus, from Basic
-
-  ON NO CARD TODAY
-
-  None.
-
-  CARD CHANGES
-
-  Hernia
-    remove     Extras
-  """
-
-test "a locked.csv with only its headings adds just a line to the savings" with scenarios {
-  with_clinic(() => {
-    before = run_command("ward").stdout
-    write_file("ward/locked.csv", "kind,name\n")
-    line = "Today is an estimate. Locked trays: 0. Locked procedures: 0.\n"
-    expect run_command("ward").stdout == before.replace("10,000 g.\n", "10,000 g.\n" + line)
-  })
-}
-
-test "a locked tray over the weight limit stops the run, and no other is named" with scenarios {
-  with_clinic(() => {
-    write_file(
-      "ward/trays.csv",
-      "tray,instrument,quantity\nMajor,Saw,26\n" + each("", "Big,Saw,30\n"),
-    )
-    write_file("ward/procedures.csv", "procedure,per_year\nHip,100\n")
-    write_file("ward/needs.csv", "procedure,instrument,quantity\nHip,Saw,10\n")
-    write_file("ward/cards.csv", "procedure,tray\nHip,Major\n")
-    write_file("ward/locked.csv", "kind,name\n" + each("procedure,Hip\n", "tray,Major\n"))
-    expect run_command("ward") == CommandResult {
-      exit_code: 1,
-      stderr: "trays: \"Major\" weighs 10400 g\n"
-        + "trays: each tray above is locked, by name or by a procedure's card, and is over 10000 g\n",
-    }
-  })
-}
-
-test "a mistake in locked.csv stops the run" with scenarios {
-  with_clinic(() => {
-    write_file("ward/locked.csv", "kind,name\nprocedure,Hip\n")
-    expect run_command("ward") == CommandResult {
-      exit_code: 2,
-      stderr: "trays: locked.csv: line 2: a procedure can't be locked without cards.csv\n",
-    }
-
-    write_file("ward/cards.csv", "procedure,tray\nBiopsy,\nHip, minor \nHernia,Minor\nHIP,Major\n")
-    write_file("ward/locked.csv", "kind,name\ntray,Major\ntray,Minr\n")
-    expect run_command("ward") == CommandResult {
-      exit_code: 2,
-      stderr: "trays: locked.csv: line 3: \"Minr\" isn't in trays.csv\n",
-    }
-  })
-}
-
 // `makes` has the rows of instruments.csv that come between the Kelly clamp and the hook.
 fn write_makes(makes: Str) {
   write_file("ward/instruments.csv", "instrument,grams,same_as\nKelly clamp,40,\n{makes}Hook,30,\n")
@@ -443,17 +197,6 @@ const plan_with_three_makes = """
     surplus    0 a case
     today      3 surplus, from Minor
   """
-
-test "a heavier make can't take a tray over the weight limit" with scenarios {
-  with_two_makes(() => {
-    // At the Kelly clamp's weight, all four would seem to fit.
-    write_makes("Pean clamp,70,Kelly clamp\n")
-    write_file("ward/trays.csv", "tray,instrument,quantity\nMinor,Pean clamp,4\nMinor,Hook,9\n")
-    plan = run_command("ward --max-grams 300").stdout
-    expect plan.contains("Minor: 5 instruments, 270 g\n")
-    expect pick_list(plan, "Hernia").contains("wrapped    1 x Kelly clamp\n")
-  })
-}
 
 test "makes are trimmed together, and wrapped as the named instrument" with scenarios {
   with_two_makes(() => {
@@ -607,20 +350,6 @@ const plan_with_other_make_retired = """
     add        Major
   """
 
-test "trays don't merge if the heavier make would take the new one over the limit" with scenarios {
-  with_two_makes(() => {
-    write_makes("Pean clamp,50,Kelly clamp\n")
-    write_file("ward/trays.csv", "tray,instrument,quantity\nMajor,Hook,3\nMinor,Pean clamp,8\n")
-    write_file("ward/procedures.csv", "procedure,per_year\nHip,100\n")
-    write_file("ward/needs.csv", "procedure,instrument,quantity\nHip,Kelly clamp,8\nHip,Hook,3\n")
-    write_file("ward/cards.csv", "procedure,tray\nHip,Major\nHip,Minor\n")
-    expect run_command("ward --wrap 50 --max-grams 490").stdout
-      .contains(": 11 instruments, 490 g\n")
-    expect run_command("ward --wrap 50 --max-grams 489").stdout
-      .contains("CHANGES\n\nNone.\n\nPACKING")
-  })
-}
-
 test "a row with a blank same_as is an instrument in its own right" with scenarios {
   with_two_makes(() => {
     write_makes("Pean clamp,40,\n")
@@ -708,24 +437,6 @@ test "a wrong same_as stops the run, with the first such line" with scenarios {
     write_file("ward/cards.csv", "procedure,tray\nHernia,Minor\n")
     expect run_command("ward")
       == CommandResult { exit_code: 2, stderr: "trays: instruments.csv: {message}\n" }
-  })
-}
-
-test "a refusal says which trays were weighed by their heaviest makes" with scenarios {
-  with_two_makes(() => {
-    write_makes("Pean clamp,70,Kelly clamp\n")
-    write_file(
-      "ward/trays.csv",
-      "tray,instrument,quantity\nMinor,Pean clamp,4\nMajor,Kelly clamp,5\nHooks,Hook,9\n",
-    )
-    write_file("ward/locked.csv", "kind,name\ntray,Minor\ntray,Major\ntray,Hooks\n")
-    expect run_command("ward --max-grams 250") == CommandResult {
-      exit_code: 1,
-      stderr: "trays: \"Minor\" weighs 280 g, going by the heaviest makes\n"
-        + "trays: \"Major\" weighs 350 g, going by the heaviest makes\n"
-        + "trays: \"Hooks\" weighs 270 g\n"
-        + "trays: each tray above is locked, by name or by a procedure's card, and is over 250 g\n",
-    }
   })
 }
 

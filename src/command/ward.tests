@@ -26,6 +26,17 @@ pub fn clinic() -> Ward {
   }
 }
 
+// The tray has the Pean clamp, and the list asks for the Kelly clamp. `pean` is the rest of the
+// former's row in instruments.csv.
+pub fn two_makes(pean: Str = "40,Kelly clamp") -> Ward {
+  Ward {
+    instruments: "Kelly clamp,40,\nPean clamp,{pean}\nHook,30,\n",
+    trays: "Minor,Pean clamp,4\nMinor,Hook,2\n",
+    needs: "Hernia,Kelly clamp,4\nHernia,Hook,2\n",
+    has_same_as: true,
+  }
+}
+
 pub fn Ward.run(self, options: Str = "") -> CommandResult { @run_with("ward {options}") }
 
 // The files are in ward/, whichever folder the arguments name.
