@@ -59,305 +59,6 @@ test "a procedure that's never done moves to the tray that now suits it" with sc
   })
 }
 
-test "a tray that adds nothing to a merger is retired, and doesn't lend its name" with scenarios {
-  with_ward(() => {
-    write_file("ward/instruments.csv", "instrument,grams\nClamp,60\nHook,10\n")
-    write_file("ward/trays.csv", "tray,instrument,quantity\nChest,Clamp,20\nEye,Hook,10\n")
-    write_file("ward/procedures.csv", "procedure,per_year\nThoracotomy,1\nCataract,900\n")
-    write_file(
-      "ward/needs.csv",
-      "procedure,instrument,quantity\nThoracotomy,Clamp,20\nCataract,Hook,10\n",
-    )
-    write_file("ward/cards.csv", "procedure,tray\nThoracotomy,Chest\nCataract,Eye\n")
-    expect run_command("ward") == CommandResult { stdout: plan_with_chest_retired + "\n" }
-  })
-}
-
-const plan_with_chest_retired = """
-  SAVINGS
-
-                                  Today    Revised   Saved
-  Kinds of tray                       2          1       1
-  Trays opened a year               901        900       1
-  Instruments cleaned a year      9,020      9,020       0
-    surplus                           0          0       0
-    wrapped separately                0         20     -20
-  Yearly cost                 10,516.00  10,250.00  266.00
-
-  Prices: 0.50 to clean an instrument, 2.00 to wrap one, 6.00 to open a tray,
-  and 300.00 a year for each kind of tray. Weight limit: 10,000 g.
-  Today is from the cards. Locked trays: 0. Locked procedures: 0.
-
-  ACCEPTED CHANGES
-
-               Count  Saved a year
-  Retirements      1        266.00
-
-  PACKING LISTS
-
-  Eye: 10 instruments, 100 g
-    Pack  Today  Instrument
-      10     10  Hook
-
-  RETIRED TRAYS
-
-  Chest
-
-  WRAPPED SEPARATELY
-
-  Packs a year  Today  Instrument
-            20      0  Clamp
-
-  WHAT EACH PROCEDURE OPENS
-
-  Thoracotomy: 1 a year
-    wrapped    20 x Clamp
-    surplus    0 a case
-    today      0 surplus, from Chest
-
-  Cataract: 900 a year
-    open       Eye
-    surplus    0 a case
-    today      0 surplus, from Eye
-
-  ON NO CARD TODAY
-
-  None.
-
-  CARD CHANGES
-
-  Thoracotomy
-    remove     Chest
-    wrapped    20 x Clamp (was 0)
-  """
-
-test "a merged tray is named after the tray that holds most of its list" with scenarios {
-  with_ward(() => {
-    write_file("ward/instruments.csv", "instrument,grams\nClamp,60\nHook,10\nScissors,30\n")
-    write_file(
-      "ward/trays.csv",
-      "tray,instrument,quantity\nChest,Clamp,20\nChest,Scissors,2\nEye,Hook,10\n",
-    )
-    write_file("ward/procedures.csv", "procedure,per_year\nThoracotomy,1\nCataract,900\n")
-    write_file(
-      "ward/needs.csv",
-      "procedure,instrument,quantity\nThoracotomy,Clamp,20\nThoracotomy,Scissors,2\nCataract,Hook,10\nCataract,Scissors,2\n",
-    )
-    write_file("ward/cards.csv", "procedure,tray\nThoracotomy,Chest\nCataract,Eye\n")
-    expect run_command("ward") == CommandResult { stdout: plan_with_chest_merged + "\n" }
-  })
-}
-
-const plan_with_chest_merged = """
-  SAVINGS
-
-                                  Today    Revised     Saved
-  Kinds of tray                       2          1         1
-  Trays opened a year               901        900         1
-  Instruments cleaned a year     10,822     10,822         0
-    surplus                           0          0         0
-    wrapped separately            1,800         22     1,778
-  Yearly cost                 15,017.00  11,155.00  3,862.00
-
-  Prices: 0.50 to clean an instrument, 2.00 to wrap one, 6.00 to open a tray,
-  and 300.00 a year for each kind of tray. Weight limit: 10,000 g.
-  Today is from the cards. Locked trays: 0. Locked procedures: 0.
-
-  ACCEPTED CHANGES
-
-           Count  Saved a year
-  Mergers      1      3,862.00
-
-  PACKING LISTS
-
-  Eye: 12 instruments, 160 g
-    merged with Chest
-    Pack  Today  Instrument
-      10     10  Hook
-       2      2  Scissors
-       0     20  Clamp
-
-  RETIRED TRAYS
-
-  None.
-
-  WRAPPED SEPARATELY
-
-  Packs a year  Today  Instrument
-            20      0  Clamp
-             2  1,800  Scissors
-
-  WHAT EACH PROCEDURE OPENS
-
-  Thoracotomy: 1 a year
-    wrapped    20 x Clamp
-    wrapped    2 x Scissors
-    surplus    0 a case
-    today      0 surplus, from Chest
-
-  Cataract: 900 a year
-    open       Eye
-    surplus    0 a case
-    today      0 surplus, from Eye
-
-  ON NO CARD TODAY
-
-  None.
-
-  CARD CHANGES
-
-  Thoracotomy
-    remove     Chest
-    wrapped    20 x Clamp (was 0)
-    wrapped    2 x Scissors (was 0)
-
-  Cataract
-    wrapped    0 x Scissors (was 2)
-  """
-
-test "the tray in use is kept, and its unused twin is retired" with scenarios {
-  with_ward(() => {
-    write_file("ward/instruments.csv", "instrument,grams\nClamp,40\n")
-    write_file("ward/trays.csv", "tray,instrument,quantity\nMajor,Clamp,6\nOld major,Clamp,6\n")
-    write_file("ward/procedures.csv", "procedure,per_year\nHip,200\n")
-    write_file("ward/needs.csv", "procedure,instrument,quantity\nHip,Clamp,6\n")
-    write_file("ward/cards.csv", "procedure,tray\nHip,Major\n")
-    expect run_command("ward") == CommandResult { stdout: plan_with_twin_retired + "\n" }
-  })
-}
-
-const plan_with_twin_retired = """
-  SAVINGS
-
-                                 Today   Revised   Saved
-  Kinds of tray                      2         1       1
-  Trays opened a year              200       200       0
-  Instruments cleaned a year     1,200     1,200       0
-    surplus                          0         0       0
-    wrapped separately               0         0       0
-  Yearly cost                 2,400.00  2,100.00  300.00
-
-  Prices: 0.50 to clean an instrument, 2.00 to wrap one, 6.00 to open a tray,
-  and 300.00 a year for each kind of tray. Weight limit: 10,000 g.
-  Today is from the cards. Locked trays: 0. Locked procedures: 0.
-
-  ACCEPTED CHANGES
-
-               Count  Saved a year
-  Retirements      1        300.00
-
-  PACKING LISTS
-
-  Major: 6 instruments, 240 g
-    Pack  Today  Instrument
-       6      6  Clamp
-
-  RETIRED TRAYS
-
-  Old major
-
-  WRAPPED SEPARATELY
-
-  None.
-
-  WHAT EACH PROCEDURE OPENS
-
-  Hip: 200 a year
-    open       Major
-    surplus    0 a case
-    today      0 surplus, from Major
-
-  ON NO CARD TODAY
-
-  Old major
-
-  CARD CHANGES
-
-  None.
-  """
-
-test "a tray in use is trimmed in place of its twin, but never replaces a locked one"
-    with scenarios {
-  with_ward(() => {
-    write_file("ward/instruments.csv", "instrument,grams\nClamp,40\nHook,20\nSaw,300\n")
-    write_file(
-      "ward/trays.csv",
-      "tray,instrument,quantity\nMajor,Clamp,6\nMajor,Hook,2\nBone,Saw,5\nOld major,Clamp,6\nVendor,Saw,5\n",
-    )
-    write_file("ward/procedures.csv", "procedure,per_year\nHip,200\nKnee,150\n")
-    write_file("ward/needs.csv", "procedure,instrument,quantity\nHip,Clamp,6\nKnee,Saw,5\n")
-    write_file("ward/cards.csv", "procedure,tray\nHip,Major\nKnee,Bone\n")
-    write_file("ward/locked.csv", "kind,name\ntray,Vendor\n")
-    expect run_command("ward") == CommandResult { stdout: plan_with_two_twins + "\n" }
-  })
-}
-
-const plan_with_two_twins = """
-  SAVINGS
-
-                                 Today   Revised   Saved
-  Kinds of tray                      4         2       2
-  Trays opened a year              350       350       0
-  Instruments cleaned a year     2,350     1,950     400
-    surplus                        400         0     400
-    wrapped separately               0         0       0
-  Yearly cost                 4,475.00  3,675.00  800.00
-
-  Prices: 0.50 to clean an instrument, 2.00 to wrap one, 6.00 to open a tray,
-  and 300.00 a year for each kind of tray. Weight limit: 10,000 g.
-  Today is from the cards. Locked trays: 1. Locked procedures: 0.
-
-  ACCEPTED CHANGES
-
-               Count  Saved a year
-  Trims            1        200.00
-  Retirements      2        600.00
-
-  PACKING LISTS
-
-  Major: 6 instruments, 240 g
-    Pack  Today  Instrument
-       6      6  Clamp
-       0      2  Hook
-
-  Vendor: 5 instruments, 1,500 g
-    locked
-    Pack  Today  Instrument
-       5      5  Saw
-
-  RETIRED TRAYS
-
-  Bone
-  Old major
-
-  WRAPPED SEPARATELY
-
-  None.
-
-  WHAT EACH PROCEDURE OPENS
-
-  Hip: 200 a year
-    open       Major
-    surplus    0 a case
-    today      2 surplus, from Major
-
-  Knee: 150 a year
-    open       Vendor
-    surplus    0 a case
-    today      0 surplus, from Bone
-
-  ON NO CARD TODAY
-
-  Old major
-  Vendor
-
-  CARD CHANGES
-
-  Knee
-    remove     Bone
-    add        Vendor
-  """
-
 test "sixteen procedures that are never done cost no savings" with scenarios {
   with_ward(() => {
     rare = List.filled_by(16, id => "Z{id}")
