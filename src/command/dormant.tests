@@ -1,6 +1,6 @@
 // Plans with dormant procedures, which are unlocked and have 0 cases a year.
 import server/scenarios
-import ./ward { Ward, pick_list }
+import ./ward { Ward, pick_list, printed }
 
 with scenarios
 
@@ -33,6 +33,76 @@ test "a dormant procedure moves to the tray that now suits it" {
   expect plan.contains("Saved a year\nTrims      1        800.00\n\n")
   expect plan.contains("Yearly cost                 5,400.00  4,600.00  800.00\n")
 }
+
+test "a tray that only a dormant procedure opens is retired" {
+  ward = Ward {
+    instruments: "Clamp,40\nHook,20\n",
+    trays: "Major,Clamp,6\nENT,Hook,5\n",
+    procedures: "Hip,200\nTracheotomy,0\n",
+    needs: "Hip,Clamp,6\nTracheotomy,Hook,5\n",
+    cards: "Hip,Major\nTracheotomy,ENT\n",
+  }
+
+  expect ward.run() == printed(plan_with_standby_retired)
+}
+
+const plan_with_standby_retired = """
+  SAVINGS
+
+                                 Today   Revised   Saved
+  Kinds of tray                      2         1       1
+  Trays opened a year              200       200       0
+  Instruments cleaned a year     1,200     1,200       0
+    surplus                          0         0       0
+    wrapped separately               0         0       0
+  Yearly cost                 2,400.00  2,100.00  300.00
+
+  Prices: 0.50 to clean an instrument, 2.00 to wrap one, 6.00 to open a tray,
+  and 300.00 a year for each kind of tray. Weight limit: 10,000 g.
+  Today is from the cards. Locked trays: 0. Locked procedures: 0.
+
+  ACCEPTED CHANGES
+
+               Count  Saved a year
+  Retirements      1        300.00
+
+  PACKING LISTS
+
+  Major: 6 instruments, 240 g
+    Pack  Today  Instrument
+       6      6  Clamp
+
+  RETIRED TRAYS
+
+  ENT
+
+  WRAPPED SEPARATELY
+
+  Packs a year  Today  Instrument
+             0      0  Hook
+
+  WHAT EACH PROCEDURE OPENS
+
+  Hip: 200 a year
+    open       Major
+    surplus    0 a case
+    today      0 surplus, from Major
+
+  Tracheotomy: 0 a year
+    wrapped    5 x Hook
+    surplus    0 a case
+    today      0 surplus, from ENT
+
+  ON NO CARD TODAY
+
+  None.
+
+  CARD CHANGES
+
+  Tracheotomy
+    remove     ENT
+    wrapped    5 x Hook (was 0)
+  """
 
 test "sixteen dormant procedures cost no savings" {
   dormant = List.filled_by(16, id => "Z{id}")

@@ -11,6 +11,17 @@ test "a file that's missing or has a mistake is named" {
     == stopped(2, [`needs.csv: line 2: "Clmap" isn't in instruments.csv`])
 }
 
+test "a procedure whose only row has a quantity of 0 is refused" {
+  ward = Ward {
+    instruments: "Clamp,40\n",
+    trays: "Major,Clamp,6\n",
+    procedures: "Hip,200\nKnee,20\n",
+    needs: "Hip,Clamp,6\nKnee,Clamp,0\n",
+  }
+
+  expect ward.run() == stopped(2, [`needs.csv: "Knee" requires nothing`])
+}
+
 test "emergency marks are read if their heading ends in a no-break space" {
   needs = "procedure,instrument,quantity,Emergency\u{a0}\nHernia,Clamp,6,\nHernia,Saw,1,yes\n"
   plan = Ward { files: [("needs.csv", needs)] }.run().stdout

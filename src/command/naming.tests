@@ -153,6 +153,76 @@ const plan_with_chest_merged = """
     wrapped    0 x Scissors (was 2)
   """
 
+test "of two trays that hold as much of the list, the one that more cases open gives the name" {
+  ward = Ward {
+    instruments: "Clamp,40\nHook,20\n",
+    trays: "Clamps,Clamp,6\nHooks,Hook,6\n",
+    procedures: "Hip,200\nKnee,10\n",
+    needs: "Hip,Clamp,6\nHip,Hook,6\nKnee,Hook,6\n",
+    cards: "Hip,Clamps\nHip,Hooks\nKnee,Hooks\n",
+  }
+
+  expect ward.run() == printed(plan_named_by_cases)
+}
+
+const plan_named_by_cases = """
+  SAVINGS
+
+                                 Today   Revised     Saved
+  Kinds of tray                      2         1         1
+  Trays opened a year              410       210       200
+  Instruments cleaned a year     2,460     2,520       -60
+    surplus                          0        60       -60
+    wrapped separately               0         0         0
+  Yearly cost                 4,290.00  2,820.00  1,470.00
+
+  Prices: 0.50 to clean an instrument, 2.00 to wrap one, 6.00 to open a tray,
+  and 300.00 a year for each kind of tray. Weight limit: 10,000 g.
+  Today is from the cards. Locked trays: 0. Locked procedures: 0.
+
+  ACCEPTED CHANGES
+
+           Count  Saved a year
+  Mergers      1      1,470.00
+
+  PACKING LISTS
+
+  Hooks: 12 instruments, 360 g
+    merged with Clamps
+    Pack  Today  Instrument
+       6      6  Clamp
+       6      6  Hook
+
+  RETIRED TRAYS
+
+  None.
+
+  WRAPPED SEPARATELY
+
+  None.
+
+  WHAT EACH PROCEDURE OPENS
+
+  Hip: 200 a year
+    open       Hooks
+    surplus    0 a case
+    today      0 surplus, from Clamps + Hooks
+
+  Knee: 10 a year
+    open       Hooks
+    surplus    6 a case
+    today      0 surplus, from Hooks
+
+  ON NO CARD TODAY
+
+  None.
+
+  CARD CHANGES
+
+  Hip
+    remove     Clamps
+  """
+
 test "the tray in use is kept, and its unused twin is retired" {
   ward = Ward {
     instruments: "Clamp,40\n",
