@@ -1,97 +1,12 @@
 import random
+import ./checker { expect_rules_kept, grams_of, laid_out, locked_trays, opened }
 import ./draft { Change }
 import ./hospital { Lock }
 import ./kit { Kit, Line }
 import ./report { Report }
 import ./samples {
-  hospital_of, kit_of, lifelike_hospital, random_hospital, random_policy, with_random_cards,
-  with_random_locks,
-}
-
-fn opened(plan: Plan) -> List<List<TrayId>> { plan.revised.picks.map(pick => copy pick.trays) }
-
-// The model lays a kit out as one item for each piece.
-fn laid_out(kit: Kit) -> List<u32> {
-  kit.lines.flat_map(line => List.filled(line.quantity, line.instrument))
-}
-
-fn grams_of(hospital: Hospital, kit: Kit) -> Int {
-  laid_out(kit).sum(piece => Int(hospital.instruments[piece].grams))
-}
-
-// Takes each wanted piece from the table, and returns what's left.
-fn take_pieces(take table: List<u32>, wanted: [u32]) -> List<u32> {
-  for piece in wanted {
-    _ = table.remove(table.find(piece) else panic("a piece is missing"))
-  }
-
-  table
-}
-
-// Sets up each procedure's table, checks what's left on it, and returns the year's cost.
-fn model_cost(hospital: Hospital, policy: Policy, tally: Tally) -> Int {
-  var cost = policy.upkeep * tally.trays.count(tray => not tray.lines.is_empty())
-  for id, procedure in hospital.procedures {
-    pick = tally.picks[id]
-    expect Set.of(pick.trays).size == pick.trays.size
-    var table = pick.trays.flat_map(tray => laid_out(tally.trays[tray]))
-    var case_cost = policy.open * pick.trays.size
-    for Line { instrument, quantity: count } in pick.wrapped {
-      table.grow_by(count, instrument)
-      case_cost += policy.wrap * Int(count)
-    }
-
-    cost += (case_cost + policy.clean * table.size) * Int(procedure.per_year)
-    expect take_pieces(table, laid_out(procedure.needs)).size == pick.surplus
-  }
-
-  cost.units
-}
-
-// Those that are named as locked, or are on a locked procedure's card.
-fn locked_trays(hospital: Hospital) -> List<TrayId> {
-  rows = hospital.locked else List()
-  List.filled_by(hospital.trays.size, id => TrayId(id)).filter(tray => rows.any(lock => match lock {
-    :tray(named) => named == tray
-    :procedure(id) => hospital.cards is some(cards) and cards[id].has(tray)
-  }))
-}
-
-fn expect_rules_kept(hospital: Hospital, policy: Policy) {
-  heavy_and_locked = locked_trays(hospital)
-    .filter(id => grams_of(hospital, hospital.trays[id].contents) > policy.max_grams)
-  plan = Plan.of(hospital, policy) catch Overweight { trays, are_locked } {
-    expect heavy_and_locked == if are_locked { trays } else { List() }
-    expect not trays.is_empty()
-    for id in trays {
-      expect grams_of(hospital, hospital.trays[id].contents) > policy.max_grams
-    }
-
-    return
-  }
-
-  saving = model_cost(hospital, policy, plan.today) - model_cost(hospital, policy, plan.revised)
-  expect plan.steps.sum(step => step.saving) == saving
-  expect plan.today.trays == hospital.trays.map(tray => copy tray.contents)
-  expect plan.sources.flat_map(sources => copy sources).sorted()
-    == List.filled_by(hospital.trays.size, id => TrayId(id))
-  for id, tray in plan.revised.trays {
-    expect grams_of(hospital, tray) <= policy.max_grams
-    stock = plan.sources[id].flat_map(source => laid_out(hospital.trays[source].contents))
-    _ = take_pieces(stock, laid_out(tray))
-  }
-
-  if hospital.cards is some(cards) {
-    expect plan.today.picks.map(pick => copy pick.trays) == cards.map(card => card.sorted())
-  }
-
-  for id in locked_trays(hospital) {
-    expect plan.revised.trays[id] == hospital.trays[id].contents and plan.sources[id] == [id]
-  }
-
-  for lock in hospital.locked else List() {
-    if lock is :procedure(id) { expect plan.revised.picks[id] == plan.today.picks[id] }
-  }
+  any_hospital, hospital_of, hospital_with_twins, kit_of, random_hospital, random_policy,
+  tight_hospital, with_random_cards, with_random_locks,
 }
 
 test "any hospital's plan keeps every rule" (seed: Int) {
@@ -112,18 +27,6 @@ test "a plan keeps every rule whatever is locked, and leaves that as it is today
   if each(false, true) { hospital = with_random_cards(edit rng, hospital) }
   hospital = with_random_locks(edit rng, hospital)
   expect_rules_kept(hospital, random_policy(edit rng))
-}
-
-// Tiny or lifelike, with or without cards and locks.
-fn any_hospital(edit rng: random.Rng) -> Hospital {
-  var hospital = if rng.chance(0.5) {
-    random_hospital(edit rng)
-  } else {
-    lifelike_hospital(edit rng, 1 + rng.below(14), rng.below(40))
-  }
-
-  if rng.chance(0.6) { hospital = with_random_cards(edit rng, hospital) }
-  if rng.chance(0.3) { with_random_locks(edit rng, hospital) } else { hospital }
 }
 
 // The wanted pieces that the tray can't supply.
@@ -176,24 +79,6 @@ test "a tray is named after the source that holds most of it, and takes somethin
 
     expect wanted.is_empty()
   }
-}
-
-// The trays are copies of two kinds, some with more of one instrument, and each procedure needs one
-// kind. Its card has any tray or two.
-fn hospital_with_twins(edit rng: random.Rng) -> Hospital {
-  kinds = List.filled_by(2, _ => List.filled_by(3, _ => 1 + rng.below(6)))
-  trays = List.filled_by(2 + rng.below(6), _ => kinds[rng.below(2)] + [rng.below(2)])
-  procedures =
-    List.filled_by(1 + rng.below(5), _ => { (u32(rng.below(6).pow(3)), copy kinds[rng.below(2)]) })
-
-  var hospital = hospital_of(trays, procedures)
-  if rng.chance(0.8) {
-    hospital.cards = procedures.map(_ => {
-      Set.of(List.filled_by(1 + rng.below(2), _ => TrayId(rng.below(trays.size)))).keys()
-    })
-  }
-
-  if rng.chance(0.3) { with_random_locks(edit rng, hospital) } else { hospital }
 }
 
 test "no retired tray could stand in for one in the plan, and be better known to its cases" (
@@ -395,18 +280,6 @@ fn parts_of(quantities: [Int]) -> List<List<Int>> {
   last = quantities.last() else return [[]]
   parts_of(quantities[..quantities.size - 1])
     .flat_map(part => List.filled_by(last + 1, count => part + [count]))
-}
-
-// Each procedure needs nearly all of some trays, so there's little to spare and trays share it.
-fn tight_hospital(edit rng: random.Rng) -> Hospital {
-  trays = List.filled_by(2 + rng.below(2), _ => List.filled_by(3, _ => 1 + rng.below(7)))
-  procedures = List.filled_by(1 + rng.below(2), _ => {
-    used = trays.filter(_ => rng.chance(0.8))
-    needs = List.filled_by(3, id => max(1, used.sum(tray => tray[id]) - rng.below(2)))
-    (u32(rng.below(10).pow(3)), needs)
-  })
-
-  hospital_of(trays, procedures)
 }
 
 // The instruments weigh the same here. If they don't, which to wrap is only a good guess.

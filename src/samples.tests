@@ -113,6 +113,14 @@ pub fn lifelike_hospital(
   Hospital { instruments, trays, procedures }
 }
 
+pub fn small_lifelike_hospital(edit rng: random.Rng) -> Hospital {
+  lifelike_hospital(edit rng, 1 + rng.below(14), rng.below(40))
+}
+
+pub fn tiny_or_lifelike_hospital(edit rng: random.Rng) -> Hospital {
+  if rng.chance(0.5) { random_hospital(edit rng) } else { small_lifelike_hospital(edit rng) }
+}
+
 // A card has up to four trays in any order. Most have something that's needed, and some don't.
 pub fn with_random_cards(edit rng: random.Rng, hospital: Hospital) -> Hospital {
   cards = hospital.procedures.map(procedure => {
@@ -141,6 +149,43 @@ pub fn with_random_locks(edit rng: random.Rng, hospital: Hospital) -> Hospital {
   var locked = (rows + rows).filter(_ => rng.chance(share))
   rng.shuffle(edit locked)
   Hospital { ..hospital, locked }
+}
+
+// With or without cards and locks.
+pub fn any_hospital(edit rng: random.Rng) -> Hospital {
+  var hospital = tiny_or_lifelike_hospital(edit rng)
+  if rng.chance(0.6) { hospital = with_random_cards(edit rng, hospital) }
+  if rng.chance(0.3) { with_random_locks(edit rng, hospital) } else { hospital }
+}
+
+// The trays are copies of two kinds, some with more of one instrument, and each procedure needs one
+// kind. Its card has any tray or two.
+pub fn hospital_with_twins(edit rng: random.Rng) -> Hospital {
+  kinds = List.filled_by(2, _ => List.filled_by(3, _ => 1 + rng.below(6)))
+  trays = List.filled_by(2 + rng.below(6), _ => kinds[rng.below(2)] + [rng.below(2)])
+  procedures =
+    List.filled_by(1 + rng.below(5), _ => { (u32(rng.below(6).pow(3)), copy kinds[rng.below(2)]) })
+
+  var hospital = hospital_of(trays, procedures)
+  if rng.chance(0.8) {
+    hospital.cards = procedures.map(_ => {
+      Set.of(List.filled_by(1 + rng.below(2), _ => TrayId(rng.below(trays.size)))).keys()
+    })
+  }
+
+  if rng.chance(0.3) { with_random_locks(edit rng, hospital) } else { hospital }
+}
+
+// Each procedure needs nearly all of some trays, so there's little to spare and trays share it.
+pub fn tight_hospital(edit rng: random.Rng) -> Hospital {
+  trays = List.filled_by(2 + rng.below(2), _ => List.filled_by(3, _ => 1 + rng.below(7)))
+  procedures = List.filled_by(1 + rng.below(2), _ => {
+    used = trays.filter(_ => rng.chance(0.8))
+    needs = List.filled_by(3, id => max(1, used.sum(tray => tray[id]) - rng.below(2)))
+    (u32(rng.below(10).pow(3)), needs)
+  })
+
+  hospital_of(trays, procedures)
 }
 
 pub fn fresh_wants(draft: Draft) -> List<Wants> {

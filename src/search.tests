@@ -5,8 +5,8 @@ import ./plain/draft as plain_draft
 import ./plain/search as plain_search
 import ./policy { Policy, Price }
 import ./samples {
-  hospital_of, lifelike_hospital, random_hospital, random_policy, with_random_cards,
-  with_random_locks,
+  hospital_of, random_hospital, random_policy, small_lifelike_hospital, tiny_or_lifelike_hospital,
+  with_random_cards, with_random_locks,
 }
 
 fn expect_plain_steps(hospital: Hospital, policy: Policy) {
@@ -29,7 +29,7 @@ test "in a tiny hospital, the search takes the plain search's steps" (seed: Int)
 
 test "in a lifelike hospital, the search takes the plain search's steps" (seed: Int) {
   var rng = random.new(seed)
-  hospital = lifelike_hospital(edit rng, 1 + rng.below(14), rng.below(40))
+  hospital = small_lifelike_hospital(edit rng)
   var policy = random_policy(edit rng)
   if rng.chance(0.1) { policy.wrap = Price.units(rng.below(100_000_000)) }
   expect_plain_steps(hospital, policy)
@@ -43,19 +43,14 @@ test "a merger is priced from what a tray supplies after its last trim" {
 
 test "from any cards, the search takes the plain search's steps" (seed: Int) {
   var rng = random.new(seed)
-  hospital = if rng.chance(0.5) {
-    random_hospital(edit rng)
-  } else {
-    lifelike_hospital(edit rng, 1 + rng.below(14), rng.below(40))
-  }
-
+  hospital = tiny_or_lifelike_hospital(edit rng)
   carded = with_random_cards(edit rng, hospital)
   expect_plain_steps(carded, random_policy(edit rng))
 }
 
 test "whatever is locked, the search takes the plain search's steps" (seed: Int) {
   var rng = random.new(seed)
-  var hospital = lifelike_hospital(edit rng, 1 + rng.below(14), rng.below(40))
+  var hospital = small_lifelike_hospital(edit rng)
   if rng.chance(0.7) { hospital = with_random_cards(edit rng, hospital) }
   hospital = with_random_locks(edit rng, hospital)
   expect_plain_steps(hospital, random_policy(edit rng))
@@ -82,7 +77,7 @@ test "locked trays and procedures that are no use to the rest change none of its
   seed: Int,
 ) {
   var rng = random.new(seed)
-  hospital = lifelike_hospital(edit rng, 1 + rng.below(14), rng.below(40))
+  hospital = small_lifelike_hospital(edit rng)
   (alone, policy) = (with_random_cards(edit rng, hospital), random_policy(edit rng))
   crowded = with_locked_twins(alone)
   var first = Draft.of_today(alone, policy), second = Draft.of_today(crowded, policy)
