@@ -1,6 +1,9 @@
+import random
+import ./checker { expect_rules_kept, laid_out, locked_trays }
 import ./draft { Change }
+import ./plan { Plan }
 import ./policy { Policy }
-import ./samples { hospital_of, kit_of }
+import ./samples { any_hospital, hospital_of, hospital_with_twins, kit_of, random_policy }
 
 fn filled_from(trays: [List<Int>], list: [Int], cases: [(TrayId, Int)] = []) -> List<TrayId> {
   sources = List.filled_by(trays.size, id => TrayId(id)).reversed()
@@ -57,4 +60,75 @@ test "of several that could stand in, or be replaced, the most cases keep their 
   expect names_after([[6], [6], [6]], [(5, 1, 0), (9, 2, 0)]) == [2, 2]
   expect names_after([[6], [6], [6]], [(5, 2, 0), (5, 1, 0)]) == [1, 1]
   expect names_after([[6], [6], [6]], [(5, 2, 0), (9, 2, 1)]) == [0, 2]
+}
+
+// The wanted pieces that the tray can't supply.
+fn lacking(take wanted: List<u32>, tray: Kit) -> List<u32> {
+  for piece in laid_out(tray) {
+    if wanted.find(piece) is some(at) { _ = wanted.swap_remove(at) }
+  }
+
+  wanted
+}
+
+// The yearly cases that open one tray in the plan, and another today.
+fn cases_opening(hospital: Hospital, plan: Plan, revised: TrayId, today: TrayId) -> Int {
+  var cases = 0
+  for id, procedure in hospital.procedures {
+    if plan.revised.picks[id].trays.has(revised) and plan.today.picks[id].trays.has(today) {
+      cases += procedure.per_year
+    }
+  }
+
+  cases
+}
+
+test "a tray is named after the source that holds most of it, and takes something from each" (
+  seed: Int,
+) {
+  var rng = random.new(seed)
+  hospital = any_hospital(edit rng)
+  plan = Plan.of(hospital, random_policy(edit rng)) catch _ { return }
+  for id, tray in plan.revised.trays {
+    sources = plan.sources[id]
+    if tray.is_empty() {
+      // It's retired on its own, or has gone into another.
+      expect sources == [id] or sources.is_empty()
+      continue
+    }
+
+    expect sources[0] == id
+    expect sources == sources.sorted_by(source => {
+      short = lacking(laid_out(tray), hospital.trays[source].contents).size
+      (short, -cases_opening(hospital, plan, id, source), source)
+    })
+
+    var wanted = laid_out(tray)
+    for source in sources {
+      rest = lacking(wanted, hospital.trays[source].contents)
+      expect rest.size < wanted.size
+      wanted = rest
+    }
+
+    expect wanted.is_empty()
+  }
+}
+
+test "no retired tray could stand in for one in the plan, and be better known to its cases" (
+  seed: Int,
+) {
+  var rng = random.new(seed)
+  hospital = hospital_with_twins(edit rng)
+  policy = Policy { ..random_policy(edit rng), max_grams: 10_000 }
+  expect_rules_kept(hospital, policy)
+  plan = Plan.of(hospital, policy)
+  for id, tray in plan.revised.trays {
+    if tray.is_empty() or locked_trays(hospital).has(id) { continue }
+    for other, today in hospital.trays {
+      is_retired = plan.revised.trays[other].is_empty() and not plan.sources[other].is_empty()
+      if is_retired and lacking(laid_out(tray), today.contents).is_empty() {
+        expect cases_opening(hospital, plan, id, other) <= cases_opening(hospital, plan, id, id)
+      }
+    }
+  }
 }

@@ -3,7 +3,6 @@ import ./checker { expect_rules_kept, grams_of, laid_out, locked_trays, opened }
 import ./draft { Change }
 import ./hospital { Lock }
 import ./kit { Kit, Line }
-import ./report { Report }
 import ./samples {
   any_hospital, hospital_of, hospital_with_twins, kit_of, random_hospital, random_policy,
   tight_hospital, with_random_cards, with_random_locks,
@@ -27,77 +26,6 @@ test "a plan keeps every rule whatever is locked, and leaves that as it is today
   if each(false, true) { hospital = with_random_cards(edit rng, hospital) }
   hospital = with_random_locks(edit rng, hospital)
   expect_rules_kept(hospital, random_policy(edit rng))
-}
-
-// The wanted pieces that the tray can't supply.
-fn lacking(take wanted: List<u32>, tray: Kit) -> List<u32> {
-  for piece in laid_out(tray) {
-    if wanted.find(piece) is some(at) { _ = wanted.swap_remove(at) }
-  }
-
-  wanted
-}
-
-// The yearly cases that open one tray in the plan, and another today.
-fn shared_cases(hospital: Hospital, plan: Plan, revised: TrayId, today: TrayId) -> Int {
-  var cases = 0
-  for id, procedure in hospital.procedures {
-    if plan.revised.picks[id].trays.has(revised) and plan.today.picks[id].trays.has(today) {
-      cases += procedure.per_year
-    }
-  }
-
-  cases
-}
-
-test "a tray is named after the source that holds most of it, and takes something from each" (
-  seed: Int,
-) {
-  var rng = random.new(seed)
-  hospital = any_hospital(edit rng)
-  plan = Plan.of(hospital, random_policy(edit rng)) catch _ { return }
-  for id, tray in plan.revised.trays {
-    sources = plan.sources[id]
-    if tray.is_empty() {
-      // It's retired on its own, or has gone into another.
-      expect sources == [id] or sources.is_empty()
-      continue
-    }
-
-    expect sources[0] == id
-    expect sources == sources.sorted_by(source => {
-      short = lacking(laid_out(tray), hospital.trays[source].contents).size
-      (short, -shared_cases(hospital, plan, id, source), source)
-    })
-
-    var wanted = laid_out(tray)
-    for source in sources {
-      rest = lacking(wanted, hospital.trays[source].contents)
-      expect rest.size < wanted.size
-      wanted = rest
-    }
-
-    expect wanted.is_empty()
-  }
-}
-
-test "no retired tray could stand in for one in the plan, and be better known to its cases" (
-  seed: Int,
-) {
-  var rng = random.new(seed)
-  hospital = hospital_with_twins(edit rng)
-  policy = Policy { ..random_policy(edit rng), max_grams: 10_000 }
-  expect_rules_kept(hospital, policy)
-  plan = Plan.of(hospital, policy)
-  for id, tray in plan.revised.trays {
-    if tray.is_empty() or locked_trays(hospital).has(id) { continue }
-    for other, today in hospital.trays {
-      is_retired = plan.revised.trays[other].is_empty() and not plan.sources[other].is_empty()
-      if is_retired and lacking(laid_out(tray), today.contents).is_empty() {
-        expect shared_cases(hospital, plan, id, other) <= shared_cases(hospital, plan, id, id)
-      }
-    }
-  }
 }
 
 test "a locked procedure keeps a useless tray, even with no cases" {
@@ -148,78 +76,6 @@ test "a tray is retired if nobody opens it, or if its upkeep is more than it sav
   expect plan.revised.trays == [kit_of([20, 1]), Kit.empty(), Kit.empty()]
   expect opened(plan) == [[0], [0]]
   expect Plan.of(hospital, Policy { upkeep: 0 }).steps.is_empty()
-}
-
-test "a procedure that's never done is still supplied, even from no tray" {
-  plan = Plan.of(hospital_of([[9], [0, 9]], [(100, [9]), (0, [9, 9, 1])]), Policy {})
-  expect plan.revised.picks[1].wrapped == kit_of([0, 9, 1]).lines
-}
-
-// What one case costs with these trays opened, and the rest wrapped.
-fn cost_of_case(policy: Policy, needs: Kit, opened: [Kit]) -> Int {
-  var table = opened.flat_map(tray => laid_out(tray))
-  var cost = policy.open * opened.size + policy.clean * table.size
-  for piece in laid_out(needs) {
-    if table.find(piece) is some(at) {
-      _ = table.remove(at)
-    } else {
-      cost += policy.clean + policy.wrap
-    }
-  }
-
-  cost.units
-}
-
-test "a procedure that's never done gets the cheapest of all lists, with no useless tray" (
-  seed: Int,
-) {
-  var rng = random.new(seed)
-  hospital = random_hospital(edit rng)
-  var policy = Policy { ..random_policy(edit rng), max_grams: 10_000 }
-  if rng.chance(0.3) { (policy.open, policy.clean) = (0, 0) }
-  revised = Plan.of(hospital, policy).revised
-
-  var sets: List<List<Kit>> = [[]]
-  for tray in revised.trays { sets.append(sets.map(set => set + [tray])) }
-  for id, procedure in hospital.procedures {
-    if procedure.per_year > 0 { continue }
-    (needs, chosen) = (procedure.needs, revised.picks[id].trays.map(at => copy revised.trays[at]))
-    expect chosen.all(tray => laid_out(tray).any(piece => laid_out(needs).has(piece)))
-    expect cost_of_case(policy, needs, chosen)
-      == sets.map(set => cost_of_case(policy, needs, set)).min()
-  }
-}
-
-// Leaves out the unlocked procedures with 0 cases a year.
-fn without_rare(hospital: Hospital) -> Hospital {
-  rows = hospital.locked else List()
-  kept = List
-    .filled_by(hospital.procedures.size, id => Size(id))
-    .filter(id => hospital.procedures[id].per_year > 0 or rows.has(:procedure(id)))
-  Hospital {
-    ..hospital,
-    procedures: kept.map(id => copy hospital.procedures[id]),
-    cards: hospital.cards.map(cards => kept.map(id => copy cards[id])),
-    locked: hospital.locked.map(locks => locks.map(lock => match lock {
-      :procedure(id) => Lock.procedure(kept.find(id) else panic("it's kept"))
-      :tray(_) => lock
-    })),
-  }
-}
-
-// The printed plan as far as RETIRED TRAYS, or the refusal.
-fn trays_and_figures(hospital: Hospital, policy: Policy) -> Text {
-  plan = Plan.of(hospital, policy) catch overweight { return "{overweight}" }
-  var printed = List<u8>()
-  Report { hospital, policy, plan }.write(piece => printed.extend(piece))
-  printed.utf8_lossy().cut_text("WRAPPED SEPARATELY").0
-}
-
-test "unlocked procedures that are never done change no tray, figure or refusal" (seed: Int) {
-  var rng = random.new(seed)
-  hospital = if each(false, true) { hospital_with_twins(edit rng) } else { any_hospital(edit rng) }
-  policy = random_policy(edit rng)
-  expect trays_and_figures(hospital, policy) == trays_and_figures(without_rare(hospital), policy)
 }
 
 test "an overweight tray is lightened if that saves money, and reported if it doesn't" {

@@ -1,9 +1,13 @@
 import random
+import ./checker { laid_out }
 import ./draft { Change }
-import ./hospital { Hospital }
+import ./hospital { Hospital, Lock }
 import ./plan { Plan }
 import ./policy { Policy }
-import ./samples { hospital_of, kit_of, random_hospital, random_policy }
+import ./report { Report }
+import ./samples {
+  any_hospital, hospital_of, hospital_with_twins, kit_of, random_hospital, random_policy,
+}
 import ./search
 import ./setup { Setup }
 
@@ -54,4 +58,76 @@ test "on a tie, a card keeps a tray that's kept in its twin's place" {
   twin = each(1, 2)
   hospital = Hospital { ..hospital_of(trays, procedures), cards: [[0], [twin], [twin]] }
   expect Plan.of(hospital, Policy {}).revised.picks[2].trays == [twin]
+}
+
+test "a procedure that's never done is still supplied, even from no tray" {
+  plan = Plan.of(hospital_of([[9], [0, 9]], [(100, [9]), (0, [9, 9, 1])]), Policy {})
+  expect plan.revised.picks[1].wrapped == kit_of([0, 9, 1]).lines
+}
+
+// What one case costs with these trays opened, and the rest wrapped.
+fn cost_of_case(policy: Policy, needs: Kit, opened: [Kit]) -> Int {
+  var table = opened.flat_map(tray => laid_out(tray))
+  var cost = policy.open * opened.size + policy.clean * table.size
+  for piece in laid_out(needs) {
+    if table.find(piece) is some(at) {
+      _ = table.remove(at)
+    } else {
+      cost += policy.clean + policy.wrap
+    }
+  }
+
+  cost.units
+}
+
+test "a procedure that's never done gets the cheapest of all lists, with no useless tray" (
+  seed: Int,
+) {
+  var rng = random.new(seed)
+  hospital = random_hospital(edit rng)
+  var policy = Policy { ..random_policy(edit rng), max_grams: 10_000 }
+  if rng.chance(0.3) { (policy.open, policy.clean) = (0, 0) }
+  revised = Plan.of(hospital, policy).revised
+
+  var sets: List<List<Kit>> = [[]]
+  for tray in revised.trays { sets.append(sets.map(set => set + [tray])) }
+  for id, procedure in hospital.procedures {
+    if procedure.per_year > 0 { continue }
+    (needs, chosen) = (procedure.needs, revised.picks[id].trays.map(at => copy revised.trays[at]))
+    expect chosen.all(tray => laid_out(tray).any(piece => laid_out(needs).has(piece)))
+    expect cost_of_case(policy, needs, chosen)
+      == sets.map(set => cost_of_case(policy, needs, set)).min()
+  }
+}
+
+// Leaves out the unlocked procedures with 0 cases a year.
+fn without_rare(hospital: Hospital) -> Hospital {
+  rows = hospital.locked else List()
+  kept = List
+    .filled_by(hospital.procedures.size, id => Size(id))
+    .filter(id => hospital.procedures[id].per_year > 0 or rows.has(:procedure(id)))
+  Hospital {
+    ..hospital,
+    procedures: kept.map(id => copy hospital.procedures[id]),
+    cards: hospital.cards.map(cards => kept.map(id => copy cards[id])),
+    locked: hospital.locked.map(locks => locks.map(lock => match lock {
+      :procedure(id) => Lock.procedure(kept.find(id) else panic("it's kept"))
+      :tray(_) => lock
+    })),
+  }
+}
+
+// The printed plan as far as RETIRED TRAYS, or the refusal.
+fn trays_and_figures(hospital: Hospital, policy: Policy) -> Text {
+  plan = Plan.of(hospital, policy) catch overweight { return "{overweight}" }
+  var printed = List<u8>()
+  Report { hospital, policy, plan }.write(piece => printed.extend(piece))
+  printed.utf8_lossy().cut_text("WRAPPED SEPARATELY").0
+}
+
+test "unlocked procedures that are never done change no tray, figure or refusal" (seed: Int) {
+  var rng = random.new(seed)
+  hospital = if each(false, true) { hospital_with_twins(edit rng) } else { any_hospital(edit rng) }
+  policy = random_policy(edit rng)
+  expect trays_and_figures(hospital, policy) == trays_and_figures(without_rare(hospital), policy)
 }
