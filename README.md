@@ -137,7 +137,7 @@ search passes over what src/locks.stet marks as locked, so a tray's 8 best merge
 unlocked trays. Before any of this, src/makes.stet adds each instrument's makes together.
 
 Once the lists are final, src/naming.stet decides which of today's trays each is made from and named
-after. The unlocked procedures with 0 cases a year take no part until then, when src/rare.stet gives
+after. The unlocked procedures with 0 cases a year take no part until then, when src/dormant.stet gives
 each the cheapest choice that it finds for a single case. Neither step is counted as a change.
 src/tally.stet then counts the answer again, with none of the search's code.
 

@@ -6,13 +6,14 @@ import ./hospital { Card, Grams, Hospital, Procedure, ProcedureId, TrayId }
 import ./kit { InstrumentId, Kit, Line, count_in, count_of_absent, count_of_line, merge_lines }
 import ./locks { Locks }
 import ./model {
-  are_different, can_open, case_cost, counts_on_table, is_made_from, is_shared_out, kept_count,
-  kept_of, laid_out, lines_on, on_trays, opening_cost, procedure_cost, same_cost_if_reordered,
-  same_cost_in_any_order, same_counts_if_unchanged, same_shortfall, shortfall, tray_cost,
-  yearly_cost,
+  are_different, can_open, case_cost, counts_on_table, is_dormant, is_made_from, is_shared_out,
+  kept_count, kept_of, laid_out, lines_on, on_trays, opening_cost, procedure_cost,
+  same_cost_if_reordered, same_cost_in_any_order, same_counts_if_unchanged, same_shortfall,
+  shortfall, tray_cost, yearly_cost,
 }
 import ./needs { Needs, Vector, all_missing_adds_up, laid_out_in_order }
 import ./policy { Policy, Rates, YearlyCents }
+import ./role { Role, role_of }
 import ./setup { Setup, left_open }
 import ./shelf { Shelf }
 import ./stamps { Stamps }
@@ -137,8 +138,8 @@ spec fn lists_openers(openers: [List<ProcedureId>], setups: [Setup]) -> Bool {
   }
 }
 
-// Starts from today's trays, opened as on the cards, or else as estimated. But an unlocked
-// procedure with no cases opens none, so that nothing is packed, kept or merged for it.
+// Starts from today's trays, opened as on the cards, or else as estimated. But a dormant
+// procedure opens none, so that nothing is packed, kept or merged for it.
 pub fn Draft.of_today(hospital: Hospital, policy: Policy) -> Draft {
   claim identical(result.hospital, hospital) and result.policy == policy and result.steps.is_empty()
   claim result.shelf.trays == hospital.contents()
@@ -154,8 +155,13 @@ pub fn Draft.of_today(hospital: Hospital, policy: Policy) -> Draft {
   locks = Locks.of(hospital)
   setups = parallel.filled_by(hospital.procedures.size, id => {
     procedure = hospital.procedures[id]
-    is_rare = procedure.per_year == 0 and not locks.procedures[id]
-    Setup.of(procedure.needs, procedure.per_year, if is_rare { List() } else { cards[id] }, shelf)
+    role = role_of(locks.procedures[id], procedure.per_year)
+    Setup.of(
+      procedure.needs,
+      procedure.per_year,
+      if role is :dormant { List() } else { cards[id] },
+      shelf,
+    )
   })
 
   proof costs_as_today(hospital, policy, cards, opened_by(setups))
@@ -219,14 +225,13 @@ pub fn Draft.layout(self) -> Layout {
   Layout { trays: @shelf.trays, opened: @setups.map(setup => copy setup.opened) }
 }
 
-// The layout is this draft's, except that an unlocked procedure with no cases may open other trays.
+// The layout is this draft's, except that a dormant procedure may open other trays.
 pub spec fn Draft.is_laid_out_as(self, layout: Layout) -> Bool {
   layout.trays == @shelf.trays
     and layout.opened.size == @setups.size
     and every id, opened in layout.opened {
       can_open(layout.trays, opened)
-        and ((@hospital.procedures[id].per_year == 0 and not @locks.procedures[id])
-          or opened == @setups[id].opened)
+        and (is_dormant(@hospital, @locks, id) or opened == @setups[id].opened)
     }
 }
 
@@ -234,11 +239,7 @@ pub fn Draft.needs(self, id: ProcedureId) -> read Kit { @hospital.procedures[id]
 pub fn Draft.per_year(self, id: ProcedureId) -> Int { @setups[id].per_year }
 pub fn Draft.is_kept(self, tray: TrayId) -> Bool { @shelf.is_kept(tray) }
 pub fn Draft.can_change(self, tray: TrayId) -> Bool { @is_kept(tray) and not @locks.trays[tray] }
-
-// No choice saves anything for a procedure that's never done, and a locked one has no choice.
-pub fn Draft.can_gain(self, id: ProcedureId) -> Bool {
-  @per_year(id) > 0 and not @locks.procedures[id]
-}
+pub fn Draft.role(self, id: ProcedureId) -> Role { role_of(@locks.procedures[id], @per_year(id)) }
 
 // Returns those who open any of these trays: the first tray's in turn, and then the second's.
 pub fn Draft.openers_in_turn(self, trays: [TrayId]) -> List<ProcedureId> {

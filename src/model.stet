@@ -1,9 +1,8 @@
 // The rules in their plainest terms: lay out what a procedure opens, and count it. Only claims use
 // these. Both the tally and the search's own sums are proved to agree with them.
 import ./hospital { Hospital, TrayId }
-import ./kit {
-  InstrumentId, Kit, Line, count_in, count_of_absent, count_of_line, is_tidy, pieces_in,
-}
+import ./kit { InstrumentId, Kit, Line, count_in, is_tidy, pieces_in }
+import ./locks { Locks }
 import ./policy { Policy, Rates }
 
 part proofs/model
@@ -91,6 +90,11 @@ pub spec fn are_different(trays: [TrayId], count: Int) -> Bool {
 // None of these trays is opened twice, and none is gone.
 pub spec fn can_open(trays: [Kit], opened: [TrayId]) -> Bool {
   are_different(opened, trays.size) and every tray in opened { trays[tray].pieces > 0 }
+}
+
+// The procedure is unlocked, and has 0 cases a year.
+pub spec fn is_dormant(hospital: Hospital, locks: Locks, id: Int) -> Bool {
+  hospital.procedures.get(id)?.per_year == 0 and locks.procedures.get(id) == false
 }
 
 // Each of the opened trays has something that's required.

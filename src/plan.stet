@@ -1,11 +1,13 @@
 // Runs the search, and tallies its answer again before anyone sees it.
+import ./dormant
 import ./draft { Draft, Step, keeps_trays }
 import ./hospital { Hospital, TrayId }
 import ./locks { Locks }
-import ./model { are_useful, are_well_named, can_open, is_made_from, procedure_cost, yearly_cost }
+import ./model {
+  are_useful, are_well_named, can_open, is_dormant, is_made_from, procedure_cost, yearly_cost,
+}
 import ./naming { Naming, same_if_renamed }
 import ./policy { Policy, YearlyCents }
-import ./rare
 import ./search
 import ./tally { Layout, Tally, cost_is_yearly_cost, is_exact, is_supplied }
 import ./trims
@@ -42,12 +44,12 @@ pub fn Plan.of(hospital: Hospital, policy: Policy) -> Plan {
     serves_all(hospital, result.today) and serves_all(hospital, result.revised)
   }
 
-  // An unlocked procedure with no cases in a year opens no tray that has nothing it needs.
+  // A dormant procedure opens no tray that has nothing it needs.
   claim if succeeds {
     every id, procedure in hospital.procedures {
-      procedure.per_year > 0
-        or result.locks.procedures[id]
-        or are_useful(procedure.needs, result.revised.trays, result.revised.picks[id].trays)
+      if is_dormant(hospital, result.locks, id) {
+        are_useful(procedure.needs, result.revised.trays, result.revised.picks[id].trays)
+      }
     }
   }
 
@@ -178,24 +180,22 @@ fn named_layout(draft: Draft, naming: Naming) -> Layout {
   claim result.trays == naming.trays and is_complete(draft.hospital, result)
   claim yearly_cost(draft.hospital, draft.policy, result.trays, result.opened) == draft.cost()
   claim every id, procedure in draft.hospital.procedures {
-    if draft.locks.procedures[id] {
-      is_permutation(result.opened[id], draft.cards[id])
-    } else {
-      procedure.per_year > 0 or are_useful(procedure.needs, result.trays, result.opened[id])
-    }
+    (if draft.locks.procedures[id] { is_permutation(result.opened[id], draft.cards[id]) })
+      and if is_dormant(draft.hospital, draft.locks, id) {
+        are_useful(procedure.needs, result.trays, result.opened[id])
+      }
   }
 
-  layout = rare.final_layout(draft, naming)
+  layout = dormant.final_layout(draft, naming)
   prove yearly_cost(draft.hospital, draft.policy, layout.trays, layout.opened) == draft.cost()
   named = naming.rename(layout)
   prove every id, procedure in draft.hospital.procedures {
     can_open(named.trays, named.opened[id])
       and procedure_cost(draft.hospital, draft.policy.rates(), named.trays, named.opened, id)
         == procedure_cost(draft.hospital, draft.policy.rates(), layout.trays, layout.opened, id)
-      and if draft.locks.procedures[id] {
-        is_permutation(named.opened[id], draft.cards[id])
-      } else {
-        procedure.per_year > 0 or are_useful(procedure.needs, named.trays, named.opened[id])
+      and (if draft.locks.procedures[id] { is_permutation(named.opened[id], draft.cards[id]) })
+      and if is_dormant(draft.hospital, draft.locks, id) {
+        are_useful(procedure.needs, named.trays, named.opened[id])
       }
   } by {
     same_if_renamed(naming, draft, procedure.needs, layout.opened[id], named.opened[id])

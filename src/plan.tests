@@ -1,11 +1,10 @@
 import random
-import ./checker { expect_rules_kept, grams_of, laid_out, locked_trays, opened }
+import ./checker { expect_rules_kept, grams_of, opened }
 import ./draft { Change }
-import ./hospital { Lock }
-import ./kit { Kit, Line }
+import ./kit { Kit }
 import ./samples {
-  any_hospital, hospital_of, hospital_with_twins, kit_of, random_hospital, random_policy,
-  tight_hospital, with_random_cards, with_random_locks,
+  hospital_of, kit_of, random_hospital, random_policy, tight_hospital, with_random_cards,
+  with_random_locks,
 }
 
 test "any hospital's plan keeps every rule" (seed: Int) {
@@ -59,7 +58,7 @@ test "today a useless tray on a card is opened, and what the card lacks is wrapp
   expect opened(plan) == [[0]] and plan.revised.trays[1].is_empty()
 }
 
-test "an instrument for a rare procedure is wrapped, and one that nobody needs is dropped" {
+test "an instrument for 3 cases a year is wrapped, and one that nobody needs is dropped" {
   plan = Plan.of(hospital_of([[8, 1, 3]], [(200, [6]), (3, [6, 1])]), Policy {})
   expect plan.revised.trays == [kit_of([6])] and opened(plan) == [[0], [0]]
   expect plan.revised.picks[1].wrapped == kit_of([0, 1]).lines

@@ -16,7 +16,7 @@ import ./thresholds { Verdict }
 
 pub type Rechooser {
   verdicts: List<Verdict>,  // by procedure
-  // Their highest thresholds, by column of the procedures' grid. It's 0 for one that can't gain.
+  // Their highest thresholds, by column of the procedures' grid. It's 0 unless one is active.
   highest: List<F32>,
   // How many steps had been taken at the end of the last round.
   as_of: Size? = none,
@@ -25,7 +25,7 @@ pub type Rechooser {
 // `all_needs` has a column for each procedure.
 pub fn Rechooser.new(draft: Draft, all_needs: Grid) -> Rechooser {
   highest = List.filled_by(all_needs.width(), id => {
-    if id < draft.setups.size and draft.can_gain(id) { F32.infinity() } else { F32(0) }
+    if id < draft.setups.size and draft.role(id) is :active { F32.infinity() } else { F32(0) }
   })
 
   Rechooser { verdicts: List.filled(draft.setups.size, Verdict.open()), highest }
@@ -75,7 +75,7 @@ fn Rechooser.doubtful(self, draft: Draft, all_needs: Grid) -> List<ProcedureId> 
   }
 
   var is_doubtful = List.filled_by(draft.setups.size, id => {
-    draft.can_gain(id) and (draft.stamps.disturbed_at[id] > as_of or not @is_settled(id))
+    draft.role(id) is :active and (draft.stamps.disturbed_at[id] > as_of or not @is_settled(id))
   })
 
   tempted = in_batches(repacked.size, repacked.size / 16 + 1, (start, end) => {

@@ -41,7 +41,7 @@ fn random_quantities(edit rng: random.Rng) -> List<Int> {
   quantities
 }
 
-// Some instruments weigh nothing, some procedures are never done, and counts often tie.
+// Some instruments weigh nothing, some procedures have 0 cases, and counts often tie.
 pub fn random_hospital(edit rng: random.Rng) -> Hospital {
   trays = List.filled_by(rng.below(7), _ => random_quantities(edit rng))
   procedures =

@@ -15,9 +15,10 @@ import ./wants { Wants }
 const nothing = Kit.empty()
 
 pub fn improve(edit draft: Draft) {
-  // A procedure that can't gain has an empty column, so no trimmed or merged tray is offered to it.
+  // A locked or dormant procedure has an empty column, so no trimmed or merged tray is offered to
+  // it.
   all_needs = Grid.of(draft.hospital.instruments.size, draft.setups.size, id => {
-    if draft.can_gain(id) { draft.needs(id) } else { nothing }
+    if draft.role(id) is :active { draft.needs(id) } else { nothing }
   })
 
   // At first some procedures open a whole tray for one instrument. A deeper trim now would fit the

@@ -58,8 +58,8 @@ run_and_audit("limits", highest)
 many = [f"T{tray}" for tray in range(65538)]
 write_sheet("long", "instruments", "instrument grams", [("Pin", 0)])
 write_sheet("long", "trays", "tray instrument quantity", [(tray, "Pin", 65535) for tray in many])
-write_sheet("long", "procedures", "procedure per_year", [("Rare", 0)])
-write_sheet("long", "needs", "procedure instrument quantity", [("Rare", "Pin", 65535)])
+write_sheet("long", "procedures", "procedure per_year", [("Standby", 0)])
+write_sheet("long", "needs", "procedure instrument quantity", [("Standby", "Pin", 65535)])
 write_sheet("long", "locked", "kind name", [("tray", tray) for tray in many])
-write_cards("long", {"Rare": many})
+write_cards("long", {"Standby": many})
 run_and_audit("long", must_save=False)

@@ -37,7 +37,7 @@ pub fn Draft.of_today(hospital: Hospital, policy: Policy) -> Draft {
     hospital.procedures.map(procedure => shelf.cover(procedure.needs, rates))
   }
 
-  // An unlocked procedure with no cases takes no part.
+  // A dormant procedure takes no part.
   opened = List.filled_by(cards.size, id => {
     is_locked = hospital.locked is some(rows) and rows.has(:procedure(id))
     if is_locked or hospital.procedures[id].per_year > 0 { copy cards[id] } else { List<TrayId>() }

@@ -1,5 +1,5 @@
 #!/usr/bin/env python3
-"""Checks that a group's trays and figures are the same with and without procedures that have 0 cases."""
+"""Checks that a group's trays and figures are the same with and without dormant procedures."""
 import os
 import random
 import subprocess
@@ -13,13 +13,13 @@ from made_up import write_cards, write_sheet
 # A third of the procedures have 0 cases in "with", and are left out of "without".
 cards = write_group("with", 0.25)
 write_group("without", 0.25)
-rare = set(random.Random(1).sample(list(cards), len(cards) // 3))
+dormant = set(random.Random(1).sample(list(cards), len(cards) // 3))
 write_sheet("with", "procedures", "procedure per_year",
-            [(row["procedure"], 0 if row["procedure"] in rare else row["per_year"]) for row in rows("with", "procedures")])
+            [(row["procedure"], 0 if row["procedure"] in dormant else row["per_year"]) for row in rows("with", "procedures")])
 for sheet in ["procedures", "needs"]:
     listed = rows("without", sheet)
     write_sheet("without", sheet, " ".join(listed[0]),
-                [list(row.values()) for row in listed if row["procedure"] not in rare])
+                [list(row.values()) for row in listed if row["procedure"] not in dormant])
 
 
 def expect_same(*options):
@@ -31,6 +31,6 @@ def expect_same(*options):
 expect_same()
 expect_same("--wrap=8", "--max-grams=4000")
 write_cards("with", cards)
-write_cards("without", {name: trays for name, trays in cards.items() if name not in rare})
+write_cards("without", {name: trays for name, trays in cards.items() if name not in dormant})
 expect_same()
 expect_same("--clean=0", "--upkeep=0")

@@ -1,4 +1,5 @@
-// Chooses trays for the unlocked procedures with no cases in a year, once the trays are final.
+// Chooses trays for the dormant procedures, which are unlocked and have 0 cases a year, once the
+// search is over.
 //
 // They add nothing to the yearly cost, so they open no tray in the draft, and have no say in it.
 // But they do come up, and staff follow their lists.
@@ -7,7 +8,7 @@ import ./choice { Chooser }
 import ./draft { Draft }
 import ./hospital { ProcedureId, TrayId }
 import ./kit { Kit }
-import ./model { are_useful, can_open }
+import ./model { are_useful, can_open, is_dormant }
 import ./naming { Naming }
 import ./needs { Needs }
 import ./shelf { Shelf }
@@ -18,18 +19,18 @@ import ./tally { Layout }
 pub fn final_layout(draft: Draft, naming: Naming) -> Layout {
   claim draft.is_laid_out_as(result)
   claim every id, procedure in draft.hospital.procedures {
-    procedure.per_year > 0
-      or draft.locks.procedures[id]
-      or are_useful(procedure.needs, result.trays, result.opened[id])
+    if is_dormant(draft.hospital, draft.locks, id) {
+      are_useful(procedure.needs, result.trays, result.opened[id])
+    }
   }
 
-  rare = List
+  dormant = List
     .filled_by(draft.setups.size, id => ProcedureId(id))
-    .filter(id => draft.per_year(id) == 0 and not draft.locks.procedures[id])
+    .filter(id => draft.role(id) is :dormant)
   successors = successors_of(draft, naming)
-  choices = in_batches(rare.size, 16, (start, end) => {
+  choices = in_batches(dormant.size, 16, (start, end) => {
     var chooser = Chooser.new(draft.shelf)
-    rare[start..end].map(id => {
+    dormant[start..end].map(id => {
       var usual = draft.cards[id].map(tray => successors[tray]).filter(tray => draft.is_kept(tray))
       usual.sort()
       usual.dedup()
@@ -38,7 +39,7 @@ pub fn final_layout(draft: Draft, naming: Naming) -> Layout {
   })
 
   var layout = draft.layout()
-  for at, id in rare {
+  for at, id in dormant {
     layout.opened[id] = useful_among(draft.shelf, draft.needs(id), choices[at])
   }
 

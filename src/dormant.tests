@@ -13,7 +13,7 @@ import ./setup { Setup }
 
 fn layout_of(draft: Draft) -> Layout { final_layout(draft, Naming.of(draft)) }
 
-test "only the lists of procedures with no cases change" (seed: Int) {
+test "only dormant procedures' lists change" (seed: Int) {
   var rng = random.new(seed)
   hospital = random_hospital(edit rng)
   var draft = Draft.of_today(hospital, random_policy(edit rng))
@@ -60,7 +60,7 @@ test "on a tie, a card keeps a tray that's kept in its twin's place" {
   expect Plan.of(hospital, Policy {}).revised.picks[2].trays == [twin]
 }
 
-test "a procedure that's never done is still supplied, even from no tray" {
+test "a dormant procedure is still supplied, even from no tray" {
   plan = Plan.of(hospital_of([[9], [0, 9]], [(100, [9]), (0, [9, 9, 1])]), Policy {})
   expect plan.revised.picks[1].wrapped == kit_of([0, 9, 1]).lines
 }
@@ -80,9 +80,7 @@ fn cost_of_case(policy: Policy, needs: Kit, opened: [Kit]) -> Int {
   cost.units
 }
 
-test "a procedure that's never done gets the cheapest of all lists, with no useless tray" (
-  seed: Int,
-) {
+test "a dormant procedure gets the cheapest of all lists, with no useless tray" (seed: Int) {
   var rng = random.new(seed)
   hospital = random_hospital(edit rng)
   var policy = Policy { ..random_policy(edit rng), max_grams: 10_000 }
@@ -100,8 +98,7 @@ test "a procedure that's never done gets the cheapest of all lists, with no usel
   }
 }
 
-// Leaves out the unlocked procedures with 0 cases a year.
-fn without_rare(hospital: Hospital) -> Hospital {
+fn without_dormant(hospital: Hospital) -> Hospital {
   rows = hospital.locked else List()
   kept = List
     .filled_by(hospital.procedures.size, id => Size(id))
@@ -125,9 +122,9 @@ fn trays_and_figures(hospital: Hospital, policy: Policy) -> Text {
   printed.utf8_lossy().cut_text("WRAPPED SEPARATELY").0
 }
 
-test "unlocked procedures that are never done change no tray, figure or refusal" (seed: Int) {
+test "dormant procedures change no tray, figure or refusal" (seed: Int) {
   var rng = random.new(seed)
   hospital = if each(false, true) { hospital_with_twins(edit rng) } else { any_hospital(edit rng) }
   policy = random_policy(edit rng)
-  expect trays_and_figures(hospital, policy) == trays_and_figures(without_rare(hospital), policy)
+  expect trays_and_figures(hospital, policy) == trays_and_figures(without_dormant(hospital), policy)
 }
