@@ -79,5 +79,5 @@ fn useful_among(shelf: Shelf, needs: Kit, chosen: [TrayId]) -> List<TrayId> {
   claim can_open(shelf.trays, result) and are_useful(needs, shelf.trays, result)
 
   if not shelf.are_different(chosen) { panic("a choice has each of its trays once") }
-  chosen.filter(tray => needs.lines.any(line => shelf.trays[tray].quantity_of(line.instrument) > 0))
+  chosen.filter(tray => needs.shares_any(shelf.trays[tray]))
 }

@@ -3,12 +3,14 @@ import parallel
 import ./batches { in_batches }
 import ./choice { Chooser }
 import ./hospital { Card, Grams, Hospital, Procedure, ProcedureId, TrayId }
-import ./kit { InstrumentId, Kit, Line, count_in, count_of_absent, count_of_line, merge_lines }
+import ./kit {
+  InstrumentId, Kit, Line, count_in, count_of_absent, count_of_line, merge_lines, nothing,
+}
 import ./locks { Locks }
 import ./model {
   are_different, can_open, case_cost, counts_on_table, is_dormant, is_made_from, is_shared_out,
   kept_count, kept_of, laid_out, lines_on, on_trays, opening_cost, procedure_cost,
-  same_cost_if_reordered, same_cost_in_any_order, same_counts_if_unchanged, same_shortfall,
+  same_cost_without_gone_trays, same_cost_in_any_order, same_counts_if_renamed, same_shortfall,
   shortfall, tray_cost, yearly_cost,
 }
 import ./needs { Needs, Vector, all_missing_adds_up, laid_out_in_order }
@@ -291,9 +293,8 @@ pub fn Draft.accept(edit self, change: Change) -> ignorable Bool {
 }
 
 fn Draft.is_one_sided(self, change: Change) -> Bool {
-  change.action is :merge(_, _) and change.action.trays().any(tray => {
-    change.contents.lines.all(line => line.quantity <= @stock_of([tray], line.instrument))
-  })
+  change.action is :merge(_, _)
+    and change.action.trays().any(tray => @has_stock_for([tray], change.contents))
 }
 
 // Whether the change would keep every rule but the one about cost. The search is meant to propose
@@ -310,7 +311,12 @@ fn Draft.allows(self, change: Change) -> Bool {
   }
 
   @hospital.weight(change.contents) <= @policy.max_grams
-    and change.contents.lines.all(line => line.quantity <= @stock_of(touched, line.instrument))
+    and @has_stock_for(touched, change.contents)
+}
+
+// Whether today's trays that went into these hold the whole list between them.
+fn Draft.has_stock_for(self, trays: [TrayId], list: Kit) -> Bool {
+  list.lines.all(line => line.quantity <= @stock_of(trays, line.instrument))
 }
 
 spec fn Draft.is_allowed(self, change: Change) -> Bool {
@@ -400,8 +406,6 @@ pub fn Action.trays(self) -> List<TrayId> {
     :rechoose(_) => []
   }
 }
-
-const nothing = Kit.empty()
 
 fn Change.contents_of(self, tray: TrayId) -> read Kit {
   if @action is :trim(kept) | :merge(kept, _) and kept == tray { @contents } else { nothing }

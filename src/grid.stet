@@ -4,7 +4,9 @@
 // kits has a dense row, with a byte for each column, so one vector holds its quantities in 32 or 64
 // kits. The others only list the columns that have them. A comparison reads just the rows of the
 // instruments that it asks about.
-import ./kit { InstrumentId, Kit, Line, Pieces, count_in, count_of_absent, max_pieces, pieces_in }
+import ./kit {
+  InstrumentId, Kit, Line, Pieces, count_in, count_of_absent, max_pieces, pieces_in, nothing,
+}
 import ./model { lines_on, overlap }
 
 part proofs/grid
@@ -137,8 +139,6 @@ pub fn Grid.of(instrument_count: Size, column_count: Size, kit_at: fn(Size) -> r
 
   grid
 }
-
-const nothing = Kit.empty()
 
 // Each row's `room` is the number of kits that will have its instrument.
 fn Grid.empty(take rows: List<Row>, column_count: Size) -> Grid {

@@ -32,6 +32,9 @@ pub type Kit { pub readonly lines: List<Line>, pub readonly pieces: Pieces }
 
 pub fn Kit.empty() -> Kit { Kit { lines: [], pieces: 0 } }
 
+// An empty kit that can be borrowed.
+pub const nothing = Kit.empty()
+
 // Adds up lines that are in any order. Returns none if they come to more than max_pieces.
 pub fn Kit.of(lines: [Line]) -> Kit? {
   claim (result is none) == (pieces_in(lines) > max_pieces)

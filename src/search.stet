@@ -4,7 +4,7 @@ import ./choice { Chooser }
 import ./draft { Change, Draft }
 import ./grid { Grid }
 import ./hospital { ProcedureId, TrayId }
-import ./kit { Kit }
+import ./kit { nothing }
 import ./mergers { Mergers }
 import ./ordering { best_first }
 import ./policy { YearlyCents }
@@ -12,11 +12,8 @@ import ./rechoice { Rechooser }
 import ./trims { Trimmer }
 import ./wants { Wants }
 
-const nothing = Kit.empty()
-
 pub fn improve(edit draft: Draft) {
-  // A locked or dormant procedure has an empty column, so no trimmed or merged tray is offered to
-  // it.
+  // Only active procedures' columns are filled, so no other is offered a trimmed or merged tray.
   all_needs = Grid.of(draft.hospital.instruments.size, draft.setups.size, id => {
     if draft.role(id) is :active { draft.needs(id) } else { nothing }
   })

@@ -9,7 +9,7 @@ proof fn untouched_by(draft: Draft, change: Change, id: ProcedureId) {
   (setup, after) = (draft.setups[id], change.trays_after(draft.shelf.trays))
   prove is_set_up(setup, draft.hospital.procedures[id], draft.shelf.rates, draft.shelf.trays)
   prove every tray in setup.opened { after[tray] == draft.shelf.trays[tray] }
-  same_counts_if_unchanged(draft.shelf.rates, draft.shelf.trays, after, setup.opened)
+  same_counts_if_renamed(draft.shelf.rates, draft.shelf.trays, after, setup.opened, setup.opened)
   prove kept_of(after, setup.opened) == setup.opened
   prove setup.is_supplied_by(after)
 }
@@ -73,7 +73,7 @@ proof fn costs_as_priced(draft: Draft, change: Change, setups: [Setup]) {
     procedure_cost(draft.hospital, rates, after, opened_by(setups), id)
       == procedure_cost(draft.hospital, rates, after, listed, id)
   } by {
-    same_cost_if_reordered(
+    same_cost_without_gone_trays(
       rates,
       draft.hospital.procedures[id].needs,
       after,

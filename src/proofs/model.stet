@@ -62,23 +62,13 @@ proof fn shortfall_by_instrument(needs: [Line], table: [Line], end: Int) {
   }
 }
 
-pub proof fn same_counts_if_unchanged(rates: Rates, before: [Kit], after: [Kit], opened: [TrayId]) {
-  require every tray in opened { lines_on(before, tray) == lines_on(after, tray) }
-  claim laid_out(before, opened) == laid_out(after, opened)
-  claim opening_cost(rates, before, opened) == opening_cost(rates, after, opened)
-
-  if opened.size > 0 {
-    same_counts_if_unchanged(rates, before, after, opened[..opened.size - 1])
-  }
-}
-
 pub proof fn same_shortfall(needs: [Line], a: [Line], b: [Line]) {
   require every instrument: InstrumentId { count_in(a, instrument) == count_in(b, instrument) }
   claim shortfall(needs, a) == shortfall(needs, b)
 }
 
 // It makes no difference to leave out the trays that are gone, or to open the rest in any order.
-pub proof fn same_cost_if_reordered(
+pub proof fn same_cost_without_gone_trays(
   rates: Rates,
   needs: Kit,
   trays: [Kit],
@@ -122,7 +112,7 @@ pub proof fn same_cost_in_any_order(
   same_shortfall(needs.lines, laid_out(trays, a), laid_out(trays, b))
 }
 
-// The two lists open the same contents, under other ids.
+// The two lists open the same contents, under the same ids or others.
 pub proof fn same_counts_if_renamed(
   rates: Rates,
   before: [Kit],
