@@ -1,9 +1,10 @@
 // Checks a plan against the rules, by laying its instruments out one piece at a time.
 import ./hospital { Hospital, TrayId }
 import ./kit { Kit, Line }
-import ./plan { Overweight, Plan }
+import ./plan { Plan }
 import ./policy { Policy }
 import ./tally { Tally }
+import ./weight_limit { Overweight }
 
 pub fn opened(plan: Plan) -> List<List<TrayId>> { plan.revised.picks.map(pick => copy pick.trays) }
 

@@ -16,7 +16,7 @@ import ./spares { Sparer }
 import ./tally { Layout }
 
 // Returns the draft's layout, with those procedures' trays chosen for the cost of a single case.
-pub fn final_layout(draft: Draft, naming: Naming) -> Layout {
+pub fn layout_with_dormant(draft: Draft, naming: Naming) -> Layout {
   claim draft.is_laid_out_as(result)
   claim every id, procedure in draft.hospital.procedures {
     if is_dormant(draft.hospital, draft.locks, id) {

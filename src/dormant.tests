@@ -11,7 +11,7 @@ import ./samples {
 import ./search
 import ./setup { Setup }
 
-fn layout_of(draft: Draft) -> Layout { final_layout(draft, Naming.of(draft)) }
+fn layout_of(draft: Draft) -> Layout { layout_with_dormant(draft, Naming.of(draft)) }
 
 test "only dormant procedures' lists change" (seed: Int) {
   var rng = random.new(seed)

@@ -140,15 +140,24 @@ spec fn lists_openers(openers: [List<ProcedureId>], setups: [Setup]) -> Bool {
   }
 }
 
+// The draft is of this hospital, and has its cards if there are any. No change alters this.
+pub spec fn Draft.is_for(self, hospital: Hospital, policy: Policy) -> Bool {
+  identical(@hospital, hospital)
+    and @policy == policy
+    and @cards.size == hospital.procedures.size
+    and (every card in @cards { can_open(hospital.contents(), card) })
+    and if hospital.cards is none {
+      not @locks.procedures.has(true)
+    } else {
+      every id, card in @cards { is_permutation(card, hospital.card(id)) }
+    }
+}
+
 // Starts from today's trays, opened as on the cards, or else as estimated. But a dormant
 // procedure opens none, so that nothing is packed, kept or merged for it.
 pub fn Draft.of_today(hospital: Hospital, policy: Policy) -> Draft {
-  claim identical(result.hospital, hospital) and result.policy == policy and result.steps.is_empty()
-  claim result.shelf.trays == hospital.contents()
-  claim every card in result.cards { can_open(result.shelf.trays, card) }
-  claim hospital.cards is not none or not result.locks.procedures.has(true)
-  claim hospital.cards is none
-    or every id, card in result.cards { is_permutation(card, hospital.card(id)) }
+  claim result.is_for(hospital, policy)
+  claim result.shelf.trays == hospital.contents() and result.steps.is_empty()
 
   trays = hospital.trays.map(tray => copy tray.contents)
   shelf = Shelf.of(hospital.instruments.size, trays, policy.rates())

@@ -8,9 +8,10 @@ import ./bulk/reader
 import ./hospital { Hospital }
 import ./input { Mistake, Sheet, Sheets }
 import ./makes
-import ./plan { Overweight, Plan }
+import ./plan { Plan }
 import ./policy { Policy }
 import ./report { Report }
+import ./weight_limit { Overweight }
 
 // Proposes trims and mergers of surgical trays that lower the yearly cost.
 data Options {

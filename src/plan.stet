@@ -1,5 +1,6 @@
-// Runs the search, and tallies its answer again before anyone sees it.
-import ./dormant
+// Turns the search's draft into the plan. Its trays are named, the dormant procedures get their
+// lists, and it's all tallied again before anyone sees it.
+import ./dormant { layout_with_dormant }
 import ./draft { Draft, Step, keeps_trays }
 import ./hospital { Hospital, TrayId }
 import ./locks { Locks }
@@ -8,9 +9,8 @@ import ./model {
 }
 import ./naming { Naming, same_if_renamed }
 import ./policy { Policy, YearlyCents }
-import ./search
 import ./tally { Layout, Tally, cost_is_yearly_cost, is_exact, is_supplied }
-import ./trims
+import ./weight_limit { search_within_limit }
 
 pub type Plan {
   pub readonly today: Tally,
@@ -19,10 +19,6 @@ pub type Plan {
   pub readonly steps: List<Step>,
   pub readonly locks: Locks,
 }
-
-// These trays are over the weight limit today. Either they're all locked, or no way was found to
-// mend them at a saving.
-pub data Overweight { trays: List<TrayId>, are_locked: Bool = false }
 
 // Every procedure gets all that it requires, opens no tray twice, and has nothing wrapped that its
 // trays supply. Its surplus is exact.
@@ -112,37 +108,10 @@ pub fn Plan.of(hospital: Hospital, policy: Policy) -> Plan {
     }
   }
 
-  var draft = Draft.of_today(hospital, policy)
-  locked = overweight_trays(draft).filter(id => draft.locks.trays[id])
-  if not locked.is_empty() { fail Overweight { trays: locked, are_locked: true } }
-
-  (today, cost_today) =
-    tally_of(hospital, policy, Layout { trays: draft.shelf.trays, opened: draft.cards })
-  spec start = draft
-  prove cost_today == yearly_cost(hospital, policy, hospital.contents(), start.cards)
-  search.improve(edit draft)
-
-  stuck = overweight_trays(draft)
-  if not stuck.is_empty() {
-    // Other changes may have used up the spare pieces that would have paid for mending these trays.
-    // So the search starts again with them, and then with the rest of the overweight ones.
-    draft = Draft.of_today(hospital, policy)
-    prove identical(draft, start)
-    trims.lighten(edit draft, stuck)
-    trims.lighten(edit draft, overweight_trays(draft))
-    search.improve(edit draft)
-
-    still_stuck = overweight_trays(draft)
-    if not still_stuck.is_empty() {
-      fail Overweight { trays: if still_stuck.size < stuck.size { still_stuck } else { stuck } }
-    }
-  }
-
-  prove identical(draft.hospital, hospital) and draft.policy == policy
-  prove identical(draft.cards, start.cards)
-  prove cost_today - draft.steps.sum(step => step.saving) == draft.cost()
+  draft = search_within_limit(hospital, policy)
   naming = Naming.of(draft)
-  (revised, cost_revised) = tally_of(hospital, policy, named_layout(draft, naming))
+  (today, cost_today) = tally_of(hospital, policy, todays_layout(draft))
+  (revised, cost_revised) = tally_of(hospital, policy, revised_layout(draft, naming))
   confirm_savings(cost_today - cost_revised, draft.steps.sum(step => step.saving))
   prove every id, pick in revised.picks {
     not draft.locks.procedures[id] or is_permutation(pick.trays, hospital.card(id))
@@ -156,26 +125,14 @@ pub fn Plan.of(hospital: Hospital, policy: Policy) -> Plan {
   Plan { today, revised, sources: naming.sources, steps: draft.steps, locks: draft.locks }
 }
 
-fn overweight_trays(draft: Draft) -> List<TrayId> {
-  spec trays = draft.shelf.trays[..]
-  claim every id in result {
-    id < trays.size and draft.hospital.grams_in(trays[id]) > draft.policy.max_grams
-  }
+fn todays_layout(draft: Draft) -> Layout {
+  claim result.trays == draft.hospital.contents() and result.opened == draft.cards
 
-  claim if result.is_empty() {
-    every tray in trays { draft.hospital.grams_in(tray) <= draft.policy.max_grams }
-  }
-
-  var overweight = List<TrayId>()
-  for id, tray in draft.shelf.trays {
-    if draft.hospital.weight(tray) > draft.policy.max_grams { overweight.push(id) }
-  }
-
-  overweight
+  Layout { trays: draft.hospital.trays.map(tray => copy tray.contents), opened: draft.cards }
 }
 
-// Returns the final trays under their names, and what every procedure opens.
-fn named_layout(draft: Draft, naming: Naming) -> Layout {
+// Returns the revised trays under their names, and what every procedure opens.
+fn revised_layout(draft: Draft, naming: Naming) -> Layout {
   proved require naming.renames(draft.shelf.trays, draft.locks)
   claim result.trays == naming.trays and is_complete(draft.hospital, result)
   claim yearly_cost(draft.hospital, draft.policy, result.trays, result.opened) == draft.cost()
@@ -186,7 +143,7 @@ fn named_layout(draft: Draft, naming: Naming) -> Layout {
       }
   }
 
-  layout = dormant.final_layout(draft, naming)
+  layout = layout_with_dormant(draft, naming)
   prove yearly_cost(draft.hospital, draft.policy, layout.trays, layout.opened) == draft.cost()
   named = naming.rename(layout)
   prove every id, procedure in draft.hospital.procedures {
