@@ -71,7 +71,8 @@ pub fn expect_rules_kept(hospital: Hospital, policy: Policy) {
   saving = model_cost(hospital, policy, plan.today) - model_cost(hospital, policy, plan.revised)
   expect plan.steps.sum(step => step.saving) == saving
   expect plan.today.trays == hospital.trays.map(tray => copy tray.contents)
-  expect plan.sources.flat_map(sources => copy sources).sorted()
+  expect plan.retired.is_sorted()
+  expect (plan.sources.flat_map(sources => copy sources) + plan.retired).sorted()
     == List.filled_by(hospital.trays.size, id => TrayId(id))
   for id, tray in plan.revised.trays {
     expect grams_of(hospital, tray) <= policy.max_grams

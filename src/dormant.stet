@@ -48,12 +48,12 @@ pub fn layout_with_dormant(draft: Draft, naming: Naming) -> Layout {
 
 // By today's tray: the draft's tray that will have its name, or else the one that it went into.
 fn successors_of(draft: Draft, naming: Naming) -> List<TrayId> {
-  var successors = List.filled(draft.sources.size, TrayId(0))
-  for tray, sources in draft.sources {
-    for source in sources { successors[source] = tray }
+  var successors = List.filled(draft.pools.size, TrayId(0))
+  for tray, pool in draft.pools {
+    for today in pool { successors[today] = tray }
   }
 
-  for tray, name in naming.names {
+  for tray, name in naming.named_after {
     if draft.is_kept(tray) { successors[name] = tray }
   }
 

@@ -44,6 +44,8 @@ pub data Step {
   is_one_sided: Bool = false,
 }
 
+// A tray may be packed with anything in its pool. A pool starts as one of today's trays, and only a
+// merger alters it, so it stays when its tray is retired, or no longer uses all of it.
 pub type Draft {
   pub readonly hospital: read Hospital,
   pub readonly policy: Policy,
@@ -52,8 +54,8 @@ pub type Draft {
   pub readonly grams: List<Grams>,  // by instrument, packed closer than in the hospital
   pub readonly shelf: Shelf,
   pub readonly setups: List<Setup>,               // by procedure
-  pub readonly sources: List<List<TrayId>>,       // by tray: today's trays that it's made from
-  pub readonly stocks: List<List<Line>>,          // by tray: all that its sources hold
+  pub readonly pools: List<List<TrayId>>,         // by tray: today's trays that went into it
+  pub readonly stocks: List<List<Line>>,          // by tray: all that its pool holds
   pub readonly openers: List<List<ProcedureId>>,  // by tray, in no order
   pub readonly stamps: Stamps,
   pub readonly steps: List<Step> = [],
@@ -70,7 +72,7 @@ pub type Draft {
     @hospital.grams_in(contents) <= @policy.max_grams or contents == @hospital.trays[tray].contents
   }
 
-  claim is_made_from(@shelf.trays, @sources, @hospital.contents())
+  claim is_made_from(@shelf.trays, @pools, [], @hospital.contents())
   claim @shelf.rates == @policy.rates()
   claim @openers.size == @shelf.trays.size
 
@@ -83,19 +85,20 @@ pub type Draft {
 
   // What's locked is as it is today.
   claim @locks.are_of(@hospital)
-  claim keeps_trays(@locks, @hospital, @shelf.trays, @sources)
+  claim keeps_trays(@locks, @hospital, @shelf.trays, @pools)
   claim keeps_cards(@locks, @cards, @setups)
 
+// Each locked tray holds what it does today, and is made from itself alone.
 pub spec fn keeps_trays(
   locks: Locks,
   hospital: Hospital,
   trays: [Kit],
-  sources: [List<TrayId>],
+  groups: [List<TrayId>],
 ) -> Bool {
-  locks.trays.size == hospital.trays.size == trays.size == sources.size
+  locks.trays.size == hospital.trays.size == trays.size == groups.size
     and every tray, is_locked in locks.trays {
       if is_locked {
-        trays[tray] == hospital.trays[tray].contents and sources[tray] == [tray]
+        trays[tray] == hospital.trays[tray].contents and groups[tray] == [tray]
       }
     }
 }
@@ -177,7 +180,7 @@ pub fn Draft.of_today(hospital: Hospital, policy: Policy) -> Draft {
 
   proof costs_as_today(hospital, policy, cards, opened_by(setups))
   openers = openers_of(setups, hospital.trays.size)
-  sources = own_sources(hospital.trays.size)
+  pools = own_pools(hospital.trays.size)
   Draft {
     hospital,
     policy,
@@ -186,7 +189,7 @@ pub fn Draft.of_today(hospital: Hospital, policy: Policy) -> Draft {
     grams: hospital.instruments.map(instrument => instrument.grams),
     shelf,
     setups,
-    sources,
+    pools,
     stocks: hospital.trays.map(tray => copy tray.contents.lines),
     openers,
     stamps: Stamps.new(hospital.trays.size, hospital.procedures.size),
@@ -201,8 +204,8 @@ fn estimated_cards(hospital: Hospital, shelf: Shelf) -> List<Card> {
   })
 }
 
-fn own_sources(count: Size) -> List<List<TrayId>> {
-  claim result.size == count and is_shared_out(result)
+fn own_pools(count: Size) -> List<List<TrayId>> {
+  claim result.size == count and is_shared_out(result, [])
   claim every tray in 0..count { result[tray] == [tray] }
 
   List.filled_by(count, tray => List.filled(1, TrayId(tray)))
@@ -323,7 +326,7 @@ fn Draft.allows(self, change: Change) -> Bool {
     and @has_stock_for(touched, change.contents)
 }
 
-// Whether today's trays that went into these hold the whole list between them.
+// Whether these trays' pools hold the whole list between them.
 fn Draft.has_stock_for(self, trays: [TrayId], list: Kit) -> Bool {
   list.lines.all(line => line.quantity <= @stock_of(trays, line.instrument))
 }
@@ -333,7 +336,7 @@ spec fn Draft.is_allowed(self, change: Change) -> Bool {
     and @spares_locked(change)
     and @hospital.grams_in(change.contents) <= @policy.max_grams
     and every line in change.contents.lines {
-      line.quantity <= @in_sources(change.action.touched(), line.instrument)
+      line.quantity <= @in_pools(change.action.touched(), line.instrument)
     }
 }
 
@@ -342,9 +345,9 @@ spec fn Draft.spares_locked(self, change: Change) -> Bool {
     and every id, _ in change.opened { @locks.procedures.get(id) == false }
 }
 
-spec fn Draft.in_sources(self, trays: [TrayId], instrument: InstrumentId) -> Int {
-  trays.sum(tray => if @sources.get(tray) is some(sources) {
-    on_trays(@hospital.contents(), sources, instrument)
+spec fn Draft.in_pools(self, trays: [TrayId], instrument: InstrumentId) -> Int {
+  trays.sum(tray => if @pools.get(tray) is some(pool) {
+    on_trays(@hospital.contents(), pool, instrument)
   } else {
     0
   })
@@ -356,15 +359,13 @@ spec fn Draft.is_well_formed(self, change: Change) -> Bool {
   }
 }
 
-// How many of an instrument these trays' sources hold today. It doesn't read `stocks`, which the
+// How many of an instrument these trays' pools hold today. It doesn't read `stocks`, which the
 // search packs from.
 fn Draft.stock_of(self, trays: [TrayId], instrument: InstrumentId) -> Int {
-  claim result == @in_sources(trays, instrument)
+  claim result == @in_pools(trays, instrument)
 
   trays.sum(
-    tray => @sources[tray].sum(
-      source => Int(@hospital.trays[source].contents.quantity_of(instrument))
-    )
+    tray => @pools[tray].sum(today => Int(@hospital.trays[today].contents.quantity_of(instrument)))
   )
 }
 

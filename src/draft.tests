@@ -68,10 +68,10 @@ test "a merger is accepted at the weight limit, and refused a gram over it" {
 
   var within = Draft.of_today(hospital, Policy { max_grams: 500 })
   expect within.accept(merger)
-  expect within.setups[0].opened == [0] and within.sources[0] == [0, 1] and not within.is_kept(1)
+  expect within.setups[0].opened == [0] and within.pools[0] == [0, 1] and not within.is_kept(1)
 }
 
-test "a tray can't gain a piece that its sources don't have, but can get one back" {
+test "a tray can't gain a piece that its pool doesn't have, but can get one back" {
   hospital = hospital_of([[2, 1, 9], [1]], [(100, [4, 1])])
   var draft = Draft.of_today(hospital, Policy {})
   expect not draft.accept(Change { action: :trim(0), contents: kit_of([3, 1]) })

@@ -108,20 +108,27 @@ pub spec fn kept_of(trays: [Kit], listed: [TrayId]) -> [TrayId] {
   listed.filter(tray => pieces_in(lines_on(trays, tray)) > 0)
 }
 
-// Each of today's trays is a source of just one tray. `sources` is by tray.
-pub spec fn is_shared_out(sources: [List<TrayId>]) -> Bool {
-  every source: TrayId {
-    sources.sum(own => own.count_of(source)) == Int(source < sources.size)
+// Each of today's trays is in just one of the groups, or else is retired. There's a group for each
+// tray, which may be empty.
+pub spec fn is_shared_out(groups: [List<TrayId>], retired: [TrayId]) -> Bool {
+  every tray: TrayId {
+    groups.sum(own => own.count_of(tray)) + retired.count_of(tray) == Int(tray < groups.size)
   }
 }
 
-// No tray holds more of an instrument than its sources do today, and no source is used twice.
-pub spec fn is_made_from(trays: [Kit], sources: [List<TrayId>], today: [Kit]) -> Bool {
-  trays.size == sources.size == today.size
-    and is_shared_out(sources)
+// No tray holds more of an instrument than its group of today's trays does, and each of those is
+// either in one group or retired.
+pub spec fn is_made_from(
+  trays: [Kit],
+  groups: [List<TrayId>],
+  retired: [TrayId],
+  today: [Kit],
+) -> Bool {
+  trays.size == groups.size == today.size
+    and is_shared_out(groups, retired)
     and every tray, contents in trays {
       every instrument: InstrumentId {
-        count_in(contents.lines, instrument) <= on_trays(today, sources[tray], instrument)
+        count_in(contents.lines, instrument) <= on_trays(today, groups[tray], instrument)
       }
     }
 }

@@ -10,30 +10,35 @@ import ./kit { InstrumentId, Kit, count_in, count_of_line }
 import ./locks { Locks }
 import ./model {
   are_useful, are_well_named, can_open, case_cost, is_made_from, is_named_by_first, kept_count,
-  lines_on, on_trays, same_cost_in_any_order, same_counts_if_renamed,
+  on_trays, same_cost_in_any_order, same_counts_if_renamed,
 }
 import ./tally { Layout }
 
 part proofs/naming
 
+// A tray of the plan has the id of today's tray that it's named after. Its sources are those of
+// today's trays that its list is filled from, starting with that one.
 pub type Naming {
-  // By tray of the draft: the id that it has in the plan. That of one that's gone means nothing.
-  pub readonly names: List<TrayId>,
-  // These are by tray of the plan. A retired one is empty and is its own source, and one that has
-  // gone into another has no sources.
+  // By tray of the draft. That of one that's gone means nothing.
+  pub readonly named_after: List<TrayId>,
+  // These two are by tray of the plan, and are empty for an id that names none.
   pub readonly trays: List<Kit>,
   pub readonly sources: List<List<TrayId>>,
+  // Today's trays that are the source of none, in order.
+  pub readonly retired: List<TrayId>,
 }
 
 // It has just these trays, each under a name of its own, and a locked one keeps its name.
 pub spec fn Naming.renames(self, drafted: [Kit], locks: Locks) -> Bool {
-  @names.size == drafted.size == @trays.size == locks.trays.size
+  @named_after.size == drafted.size == @trays.size == locks.trays.size
     and kept_count(@trays) == kept_count(drafted)
     and every tray, contents in drafted {
       if contents.pieces > 0 {
-        @trays.get(@names[tray]) == contents
-          and (not locks.trays[tray] or @names[tray] == tray)
-          and every other in 0..tray { drafted[other].pieces == 0 or @names[other] != @names[tray] }
+        @trays.get(@named_after[tray]) == contents
+          and (not locks.trays[tray] or @named_after[tray] == tray)
+          and every other in 0..tray {
+            drafted[other].pieces == 0 or @named_after[other] != @named_after[tray]
+          }
       }
     }
 }
@@ -41,9 +46,12 @@ pub spec fn Naming.renames(self, drafted: [Kit], locks: Locks) -> Bool {
 spec fn Naming.is_of(self, draft: Draft) -> Bool {
   @renames(draft.shelf.trays, draft.locks)
     and (every contents in @trays { contents == Kit.empty() or draft.shelf.trays.has(contents) })
-    and is_made_from(@trays, @sources, draft.hospital.contents())
+    and is_made_from(@trays, @sources, @retired, draft.hospital.contents())
     and are_well_named(@trays, @sources, draft.hospital.contents())
     and keeps_trays(draft.locks, draft.hospital, @trays, @sources)
+    and every tray, own in @sources {
+      @trays[tray].pieces > 0 or draft.locks.trays[tray] or own.is_empty()
+    }
 }
 
 spec fn can_supply(today: [Kit], sources: [TrayId], list: Kit) -> Bool {
@@ -53,33 +61,37 @@ spec fn can_supply(today: [Kit], sources: [TrayId], list: Kit) -> Bool {
 }
 
 // The draft's tray may be made from these of today's trays, and named after the first.
-spec fn is_origin(draft: Draft, tray: Int, sources: [TrayId]) -> Bool {
+spec fn are_sources_of(draft: Draft, tray: Int, sources: [TrayId]) -> Bool {
   opaque
   0 <= tray < draft.shelf.trays.size
     and can_supply(draft.hospital.contents(), sources, draft.shelf.trays[tray])
     and is_named_by_first(draft.shelf.trays[tray], sources, draft.hospital.contents())
-    and (draft.locks.trays.get(tray) == false or sources == [tray])
+    and if draft.locks.trays.get(tray) == false {
+      draft.shelf.trays[tray].pieces > 0 or sources.is_empty()
+    } else {
+      sources == [tray]
+    }
 }
 
-spec fn are_origins(draft: Draft, origins: [List<TrayId>]) -> Bool {
-  origins.size == draft.shelf.trays.size
-    and every tray, own in origins { is_origin(draft, tray, own) }
+// `sources` is by tray of the draft.
+spec fn are_sources(draft: Draft, sources: [List<TrayId>]) -> Bool {
+  sources.size == draft.shelf.trays.size
+    and every tray, own in sources { are_sources_of(draft, tray, own) }
 }
 
 pub fn Naming.of(draft: Draft) -> Naming {
   claim result.is_of(draft)
 
-  // By tray of the draft: today's trays that it's made from, with the one that names it first.
-  var origins = parallel.filled_by(draft.shelf.trays.size, tray => origin_of(draft, tray))
-  keep_trays_in_use(draft, edit origins)
-  Naming.from(draft, origins)
+  var sources = parallel.filled_by(draft.shelf.trays.size, tray => sources_of(draft, tray))
+  keep_trays_in_use(draft, edit sources)
+  Naming.from(draft, sources)
 }
 
-fn origin_of(draft: Draft, tray: TrayId) -> List<TrayId> {
-  claim is_origin(draft, tray, result)
+fn sources_of(draft: Draft, tray: TrayId) -> List<TrayId> {
+  claim are_sources_of(draft, tray, result)
 
   if draft.locks.trays[tray] { return [tray] }
-  fill(draft.hospital, draft.shelf.trays[tray], draft.sources[tray], shared_cases(draft, tray))
+  fill(draft.hospital, draft.shelf.trays[tray], draft.pools[tray], shared_cases(draft, tray))
 }
 
 // How many of one revised tray's yearly cases open each of today's trays, if any do.
@@ -94,14 +106,15 @@ fn shared_cases(draft: Draft, tray: TrayId) -> Cases {
   cases
 }
 
-// Fills a list from the trays that went into it, starting with the one that holds most of it.
-// Returns those that add something, in that order.
-fn fill(hospital: Hospital, list: Kit, sources: [TrayId], cases: Cases) -> List<TrayId> {
+// Fills a list from its pool, starting with the tray that holds most of it. Returns those that add
+// something to the ones before them, in that order.
+fn fill(hospital: Hospital, list: Kit, pool: [TrayId], cases: Cases) -> List<TrayId> {
   spec today = hospital.contents()
   claim is_named_by_first(list, result, today)
-  claim if can_supply(today, sources, list) { can_supply(today, result, list) }
+  claim list.pieces > 0 or result.is_empty()
+  claim if can_supply(today, pool, list) { can_supply(today, result, list) }
 
-  ranked = sources.sorted_by(source => {
+  ranked = pool.sorted_by(source => {
     (-list.overlap(hospital.trays[source].contents), -(cases.get(source) else 0), source)
   })
 
@@ -131,14 +144,14 @@ type StandIn { today: TrayId, tray: TrayId, cases: Int }
 // Surgeons must agree to every card change. So a tray that would be retired takes the place of one
 // that fewer of the cases open today, and that one may then take another's. This ends, since each
 // turn raises one tray's count.
-fn keep_trays_in_use(draft: Draft, edit origins: [List<TrayId>]) {
-  proved require are_origins(draft, origins)
-  claim are_origins(draft, origins)
+fn keep_trays_in_use(draft: Draft, edit sources: [List<TrayId>]) {
+  proved require are_sources(draft, sources)
+  claim are_sources(draft, sources)
 
-  var is_retired = List.filled(origins.size, true), to_beat = List.filled(origins.size, 0)
+  var is_retired = List.filled(sources.size, true), to_beat = List.filled(sources.size, 0)
   var stand_ins = List<StandIn>()
-  for tray, own in origins {
-    invariant every each in stand_ins { is_origin(draft, each.tray, [each.today]) }
+  for tray, own in sources {
+    invariant every each in stand_ins { are_sources_of(draft, each.tray, [each.today]) }
 
     for source in own { is_retired[source] = false }
     if not draft.can_change(tray) { continue }
@@ -154,51 +167,54 @@ fn keep_trays_in_use(draft: Draft, edit origins: [List<TrayId>]) {
   stand_ins.sort_by(each => (-each.cases, each.today))
   while stand_ins.first_where(each => is_retired[each.today] and each.cases > to_beat[each.tray])
       is some(best) {
-    for source in origins[best.tray] { is_retired[source] = true }
+    for source in sources[best.tray] { is_retired[source] = true }
     is_retired[best.today] = false
-    origins[best.tray] = [best.today]
+    sources[best.tray] = [best.today]
     to_beat[best.tray] = best.cases
   }
 }
 
 fn can_stand_in(draft: Draft, today: TrayId, tray: TrayId) -> Bool {
-  claim if result { is_origin(draft, tray, [today]) }
+  claim if result { are_sources_of(draft, tray, [today]) }
 
   draft.can_change(tray)
     and draft.shelf.trays[tray].without(draft.hospital.trays[today].contents).is_empty()
 }
 
-// Those of today's trays that none is made from are retired.
-fn Naming.from(draft: Draft, origins: [List<TrayId>]) -> Naming {
-  proved require are_origins(draft, origins)
+// Moves each tray of the draft to the id of its first source. `sources` is by tray of the draft.
+fn Naming.from(draft: Draft, sources: [List<TrayId>]) -> Naming {
+  proved require are_sources(draft, sources)
   claim result.is_of(draft)
 
   (drafted, count) = (draft.shelf.trays[..], draft.shelf.trays.size)
   spec today = draft.hospital.contents()
-  var trays = List.filled(count, Kit.empty()), sources = List.filled(count, List<TrayId>())
-  var names = List.filled(count, TrayId(0)), is_used = List.filled(count, false)
-  for tray, own in origins {
-    invariant marks(is_used, sources) and kept_count(trays) == kept_count(drafted[..tray])
+  var plan_trays = List.filled(count, Kit.empty())
+  var plan_sources = List.filled(count, List<TrayId>())
+  var named_after = List.filled(count, TrayId(0)), is_used = List.filled(count, false)
+  for tray, own in sources {
+    invariant marks(is_used, plan_sources) and kept_count(plan_trays) == kept_count(drafted[..tray])
     invariant every name in 0..count {
-      if sources[name].is_empty() {
-        trays[name] == Kit.empty()
+      if plan_sources[name].is_empty() {
+        plan_trays[name] == Kit.empty()
       } else {
-        is_used[name] and sources[name][0] == name and any done in 0..tray {
-          trays[name] == drafted[done] and sources[name] == origins[done]
+        is_used[name] and plan_sources[name][0] == name and any done in 0..tray {
+          plan_trays[name] == drafted[done] and plan_sources[name] == sources[done]
         }
       }
     }
 
     invariant every done in 0..tray {
-      if origins[done].is_empty() {
+      if sources[done].is_empty() {
         drafted[done].pieces == 0
       } else {
-        names[done] < count
-          and names[done] == origins[done][0]
-          and is_used[names[done]]
-          and trays[names[done]] == drafted[done]
-          and sources[names[done]] == origins[done]
-          and every other in 0..done { origins[other].is_empty() or names[other] != names[done] }
+        named_after[done] < count
+          and named_after[done] == sources[done][0]
+          and is_used[named_after[done]]
+          and plan_trays[named_after[done]] == drafted[done]
+          and plan_sources[named_after[done]] == sources[done]
+          and every other in 0..done {
+            sources[other].is_empty() or named_after[other] != named_after[done]
+          }
       }
     }
 
@@ -207,34 +223,23 @@ fn Naming.from(draft: Draft, origins: [List<TrayId>]) -> Naming {
     spec before = is_used
     use_once(own, edit is_used)
     prove own.count_of(name) > 0 and not before[name]
-    prove sources[name].is_empty() and trays[name].pieces == 0
-    prove kept_count(trays.with_item_at(name, drafted[tray])) == kept_count(drafted[..tray + 1])
-    proof marks_one_more(before, is_used, sources, name, own)
-    (names[tray], trays[name], sources[name]) = (name, drafted[tray], own)
+    prove plan_sources[name].is_empty() and plan_trays[name].pieces == 0
+    prove kept_count(plan_trays.with_item_at(name, drafted[tray]))
+      == kept_count(drafted[..tray + 1])
+    proof marks_one_more(before, is_used, plan_sources, name, own)
+    (named_after[tray], plan_trays[name], plan_sources[name]) = (name, drafted[tray], own)
   }
 
-  spec kept = sources
-  for tray in 0..count {
-    invariant every each in 0..count {
-      sources[each] == if each < tray and not is_used[each] { [each] } else { kept[each] }
-    }
-
-    invariant every source: TrayId {
-      sources.sum(own => own.count_of(source)) == Int(source < tray or is_used.get(source) == true)
-    }
-
-    if not is_used[tray] { sources[tray] = [tray] }
-  }
-
+  retired = unmarked(is_used)
   prove every name in 0..count {
-    can_supply(today, sources[name], trays[name])
-      and is_named_by_first(trays[name], sources[name], today)
+    can_supply(today, plan_sources[name], plan_trays[name])
+      and is_named_by_first(plan_trays[name], plan_sources[name], today)
   }
 
-  prove every tray in 0..count { not draft.locks.trays[tray] or origins[tray] == [tray] }
-  prove is_made_from(trays, sources, today)
-  prove keeps_trays(draft.locks, draft.hospital, trays, sources)
-  Naming { names, trays, sources }
+  prove every tray in 0..count { not draft.locks.trays[tray] or sources[tray] == [tray] }
+  prove is_made_from(plan_trays, plan_sources, retired, today)
+  prove keeps_trays(draft.locks, draft.hospital, plan_trays, plan_sources)
+  Naming { named_after, trays: plan_trays, sources: plan_sources, retired }
 }
 
 // Each marked tray is a source once, and no other is.
@@ -256,15 +261,23 @@ fn use_once(sources: [TrayId], edit is_used: [Bool]) {
   }
 }
 
-pub spec fn Naming.names_of(self, opened: [TrayId]) -> [TrayId] {
-  opened.map(tray => @names.get(tray) else 0)
+fn unmarked(is_used: [Bool]) -> List<TrayId> {
+  claim every tray: TrayId { result.count_of(tray) == Int(is_used.get(tray) == false) }
+
+  List.filled_by(is_used.size, id => TrayId(id)).filter(tray => not is_used[tray])
+}
+
+pub spec fn Naming.plan_ids_of(self, opened: [TrayId]) -> [TrayId] {
+  opened.map(tray => @named_after.get(tray) else 0)
 }
 
 // Returns a layout of the draft's trays, with each under its name.
 pub fn Naming.rename(self, layout: Layout) -> Layout {
   claim result.trays == @trays and result.opened.size == layout.opened.size
-  claim every id, opened in layout.opened { is_permutation(result.opened[id], @names_of(opened)) }
+  claim every id, opened in layout.opened {
+    is_permutation(result.opened[id], @plan_ids_of(opened))
+  }
 
-  opened = layout.opened.map(trays => trays.map(tray => @names[tray]).sorted())
+  opened = layout.opened.map(trays => trays.map(tray => @named_after[tray]).sorted())
   Layout { trays: @trays, opened }
 }

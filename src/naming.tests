@@ -6,8 +6,8 @@ import ./policy { Policy }
 import ./samples { any_hospital, hospital_of, hospital_with_twins, kit_of, random_policy }
 
 fn filled_from(trays: [List<Int>], list: [Int], cases: [(TrayId, Int)] = []) -> List<TrayId> {
-  sources = List.filled_by(trays.size, id => TrayId(id)).reversed()
-  fill(hospital_of(trays, []), kit_of(list), sources, Map.of_pairs(cases))
+  pool = List.filled_by(trays.size, id => TrayId(id)).reversed()
+  fill(hospital_of(trays, []), kit_of(list), pool, Map.of_pairs(cases))
 }
 
 test "no instrument counts beyond its listed number" {
@@ -92,8 +92,7 @@ test "a tray is named after the source that holds most of it, and takes somethin
   for id, tray in plan.revised.trays {
     sources = plan.sources[id]
     if tray.is_empty() {
-      // It's retired on its own, or has gone into another.
-      expect sources == [id] or sources.is_empty()
+      expect sources.is_empty()
       continue
     }
 
@@ -125,8 +124,7 @@ test "no retired tray could stand in for one in the plan, and be better known to
   for id, tray in plan.revised.trays {
     if tray.is_empty() or locked_trays(hospital).has(id) { continue }
     for other, today in hospital.trays {
-      is_retired = plan.revised.trays[other].is_empty() and not plan.sources[other].is_empty()
-      if is_retired and lacking(laid_out(tray), today.contents).is_empty() {
+      if plan.retired.has(other) and lacking(laid_out(tray), today.contents).is_empty() {
         expect cases_opening(hospital, plan, id, other) <= cases_opening(hospital, plan, id, id)
       }
     }

@@ -12,10 +12,14 @@ import ./policy { Policy, YearlyCents }
 import ./tally { Layout, Tally, cost_is_yearly_cost, is_exact, is_supplied }
 import ./weight_limit { search_within_limit }
 
+// A revised tray has the id of today's tray that it's named after.
 pub type Plan {
   pub readonly today: Tally,
   pub readonly revised: Tally,
-  pub readonly sources: List<List<TrayId>>,  // by tray: what it's made from, with itself first
+  // By revised tray: today's trays that it's filled from, starting with its own id. A tray that's
+  // gone has none, and is either among another's or retired.
+  pub readonly sources: List<List<TrayId>>,
+  pub readonly retired: List<TrayId>,  // in order
   pub readonly steps: List<Step>,
   pub readonly locks: Locks,
 }
@@ -72,12 +76,22 @@ pub fn Plan.of(hospital: Hospital, policy: Policy) -> Plan {
   }
 
   claim if succeeds { result.today.trays == hospital.contents() }
+
+  // Each of today's trays goes into one revised tray or is retired, and no revised tray holds more
+  // than its sources do.
   claim if succeeds {
-    is_made_from(result.revised.trays, result.sources, hospital.contents())
+    is_made_from(result.revised.trays, result.sources, result.retired, hospital.contents())
   }
 
-  // A merged tray is named after the one of its trays that holds most of its list, and needs
-  // something from each of the others.
+  // None of today's trays is lost among the sources of a tray that's gone.
+  claim if succeeds {
+    every tray, own in result.sources {
+      result.revised.trays[tray].pieces > 0 or result.locks.trays[tray] or own.is_empty()
+    }
+  }
+
+  // A merged tray is named after the one of its trays that holds most of its list, and each of
+  // the others adds something to those before it.
   claim if succeeds {
     are_well_named(result.revised.trays, result.sources, hospital.contents())
   }
@@ -122,7 +136,14 @@ pub fn Plan.of(hospital: Hospital, policy: Policy) -> Plan {
     }
   }
 
-  Plan { today, revised, sources: naming.sources, steps: draft.steps, locks: draft.locks }
+  Plan {
+    today,
+    revised,
+    sources: naming.sources,
+    retired: naming.retired,
+    steps: draft.steps,
+    locks: draft.locks,
+  }
 }
 
 fn todays_layout(draft: Draft) -> Layout {

@@ -9,7 +9,7 @@ pub type Trimming =
   | unneeded  // Take off only what no opener requires.
   | costly    // Also take off what's cheaper to wrap for the few that require it.
 
-// An instrument that the replaced trays' sources hold today.
+// An instrument that the replaced trays' pools hold today.
 type Slot {
   instrument: InstrumentId = 0,
   stock: Pieces = 0,
@@ -158,7 +158,7 @@ fn Packer.find_joint_openers(edit self, draft: Draft, replaced: [TrayId]) {
   for at, id in second { @is_joint[first.size + at] = draft.opens(id, a) }
 }
 
-// The stock is all that these trays' sources hold today, so that a piece that was trimmed too early
+// The stock is all that these trays' pools hold today, so that a piece that was trimmed too early
 // can go back.
 fn Packer.lay_out_stock(edit self, draft: Draft, trays: [TrayId]) {
   for slot in @slots {

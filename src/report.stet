@@ -168,14 +168,7 @@ fn add_aligned(edit text: Text, count: i128, width: Int) {
   text.add_int(Int(count))
 }
 
-fn Report.retired_trays(self) -> Text {
-  var text = ""
-  for id, tray in @plan.revised.trays {
-    if tray.is_empty() and not @plan.sources[id].is_empty() { text.add("{@tray_name(id)}\n") }
-  }
-
-  text
-}
+fn Report.retired_trays(self) -> Text { @plan.retired.map(id => "{@tray_name(id)}\n").join("") }
 
 fn Report.wrapped_instruments(self) -> Text {
   (today, revised) = (@yearly_packs(@plan.today), @yearly_packs(@plan.revised))

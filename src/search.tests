@@ -17,7 +17,7 @@ fn expect_plain_steps(hospital: Hospital, policy: Policy) {
   improve(edit draft)
   plain_search.improve(edit plain)
   expect draft.steps == plain.steps
-  expect draft.layout() == plain.layout() and draft.sources == plain.sources
+  expect draft.layout() == plain.layout() and draft.pools == plain.pools
   for tray, openers in plain.openers { expect draft.openers_in_turn([tray]) == openers }
 }
 

@@ -34,13 +34,13 @@ fn Draft.apply(edit self, change: Change, step: Step) {
   prove @shelf.trays == change.trays_after(old @shelf.trays)
 
   if change.action is :merge(kept, absorbed) {
-    merge_sources(edit @sources, kept, absorbed)
+    merge_pools(edit @pools, kept, absorbed)
     var stock = List<Line>()
     merge_lines(@stocks[kept], @stocks[absorbed], line => stock.push(line))
     (@stocks[kept], @stocks[absorbed]) = (stock, [])
   }
 
-  proof stays_within_sources(old self, change, @sources)
+  proof stays_within_pools(old self, change, @pools)
 
   for id, trays in change.opened {
     invariant @setups.size == (old @setups).size and @openers.size == @shelf.trays.size
@@ -87,11 +87,11 @@ fn Draft.apply(edit self, change: Change, step: Step) {
   proof costs_as_priced(old self, change, @setups)
 }
 
-fn merge_sources(edit sources: [List<TrayId>], kept: TrayId, absorbed: TrayId) {
-  proved require kept != absorbed and is_shared_out(sources)
-  claim is_shared_out(sources) and are_merged(old sources, sources, kept, absorbed)
+fn merge_pools(edit pools: [List<TrayId>], kept: TrayId, absorbed: TrayId) {
+  proved require kept != absorbed and is_shared_out(pools, [])
+  claim is_shared_out(pools, []) and are_merged(old pools, pools, kept, absorbed)
 
-  sources[kept].append(sources[absorbed].take())
+  pools[kept].append(pools[absorbed].take())
 }
 
 spec fn are_merged(

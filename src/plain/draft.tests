@@ -19,7 +19,7 @@ pub type Draft {
   pub readonly hospital: read Hospital,
   pub readonly policy: Policy,
   pub shelf: Shelf,
-  pub readonly sources: List<List<TrayId>>,       // by tray: today's trays that it's made from
+  pub readonly pools: List<List<TrayId>>,         // by tray: today's trays that went into it
   pub readonly openers: List<List<ProcedureId>>,  // by tray
   pub readonly cards: List<List<TrayId>>,         // by procedure: what it opens today
   pub readonly opened: List<List<TrayId>>,        // by procedure
@@ -50,8 +50,8 @@ pub fn Draft.of_today(hospital: Hospital, policy: Policy) -> Draft {
     case_costs.push(shelf.case_cost(procedure.needs, opened[id], rates))
   }
 
-  sources = List.filled_by(hospital.trays.size, tray => List.filled(1, TrayId(tray)))
-  Draft { hospital, policy, shelf, sources, openers, cards, opened, case_costs }
+  pools = List.filled_by(hospital.trays.size, tray => List.filled(1, TrayId(tray)))
+  Draft { hospital, policy, shelf, pools, openers, cards, opened, case_costs }
 }
 
 pub fn Draft.layout(self) -> Layout { Layout { trays: @shelf.trays, opened: @opened } }
@@ -79,7 +79,7 @@ pub fn Draft.accept(edit self, change: Change) -> ignorable Bool {
     and (@holds_today(a, change.contents) or @holds_today(b, change.contents))
   for tray in change.action.trays() { @shelf.trays[tray] = change.contents_of(tray) }
   if change.action is :merge(kept, absorbed) {
-    @sources[kept].append(replace(edit @sources[absorbed], []))
+    @pools[kept].append(replace(edit @pools[absorbed], []))
   }
 
   for id, trays in affected { @reopen(id, trays) }
@@ -90,7 +90,7 @@ pub fn Draft.accept(edit self, change: Change) -> ignorable Bool {
 // Whether the tray, with any already merged into it, holds the whole list today.
 fn Draft.holds_today(self, tray: TrayId, list: Kit) -> Bool {
   var missing = copy list
-  for source in @sources[tray] {
+  for source in @pools[tray] {
     missing = subtract(missing, @hospital.trays[source].contents)
   }
 

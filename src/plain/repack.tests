@@ -55,10 +55,10 @@ fn demands_on(draft: Draft, replaced: [TrayId], openers: [ProcedureId]) -> List<
   demands
 }
 
-// All that these trays' sources hold today, so that a piece that was trimmed too early can go back.
+// All that these trays' pools hold today, so that a piece that was trimmed too early can go back.
 fn stock_of(draft: Draft, trays: [TrayId]) -> Map<InstrumentId, Int> {
   var stock = Map<InstrumentId, Int>()
-  for source in trays.flat_map(tray => copy draft.sources[tray]) {
+  for source in trays.flat_map(tray => copy draft.pools[tray]) {
     for line in draft.hospital.trays[source].contents.lines {
       stock.get_or_insert(line.instrument, 0) += line.quantity
     }

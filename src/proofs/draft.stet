@@ -144,19 +144,19 @@ proof fn swaps_touched_trays(
   }
 }
 
-proof fn stays_within_sources(draft: Draft, change: Change, sources: [List<TrayId>]) {
-  require draft.is_allowed(change), is_shared_out(sources)
+proof fn stays_within_pools(draft: Draft, change: Change, pools: [List<TrayId>]) {
+  require draft.is_allowed(change), is_shared_out(pools, [])
   require if change.action is :merge(kept, absorbed) {
-    are_merged(draft.sources, sources, kept, absorbed)
+    are_merged(draft.pools, pools, kept, absorbed)
   } else {
-    sources == draft.sources
+    pools == draft.pools
   }
 
-  claim is_made_from(change.trays_after(draft.shelf.trays), sources, draft.hospital.contents())
+  claim is_made_from(change.trays_after(draft.shelf.trays), pools, [], draft.hospital.contents())
 
   prove every instrument: InstrumentId {
     count_in(change.contents.lines, instrument)
-      <= draft.in_sources(change.action.touched(), instrument)
+      <= draft.in_pools(change.action.touched(), instrument)
   } by {
     if change.contents.lines.find_where(line => line.instrument == instrument) is some(at) {
       count_of_line(change.contents.lines, at)
