@@ -3,8 +3,8 @@
 // That's a set cover, so it's done by branch and bound. Each step compares what's still missing
 // with every tray at once.
 import ./grid { block_size }
-import ./hospital { TrayId }
-import ./kit { Kit, Line, Pieces, max_pieces }
+import ./hospital { DraftTrayId }
+import ./kit { Line, Pieces, max_pieces }
 import ./needs { Needs, Vector }
 import ./offers { Offers, Terms }
 import ./rack { Rack }
@@ -43,8 +43,8 @@ pub type Chooser {
   ceiling: Int = 0,  // the cost to beat
   work_left: Int = 0,
   blocks_left: Int = 0,  // to look through, before it's quicker to start again with an excerpt
-  opened: List<TrayId> = [],
-  best: List<TrayId>? = none,
+  opened: List<DraftTrayId> = [],
+  best: List<DraftTrayId>? = none,
   // These have an item, or a run of vectors, for each number of trays that are opened.
   offers: List<Offers>,
   missing: List<Vector> = [],
@@ -56,16 +56,16 @@ pub fn Chooser.new(shelf: Shelf) -> Chooser { Chooser { shelf, offers: [Offers.n
 
 // Looks for the cheapest choice that costs less than the ceiling and opens none of the barred
 // trays.
-pub fn Chooser.cheaper(edit self, needs: Needs, ceiling: Int, barred: [TrayId]) -> Choice? {
+pub fn Chooser.cheaper(edit self, needs: Needs, ceiling: Int, barred: [DraftTrayId]) -> Choice? {
   (@goal, @wrapped_piece) = (:cheapest, @shelf.rates.wrapped_piece)
   @search(needs, ceiling, barred, work_for_choice)
 }
 
 // Returns trays that supply all that the whole shelf could, as cheaply as it can find.
-pub fn Chooser.cover(edit self, needs: Needs) -> List<TrayId> {
+pub fn Chooser.cover(edit self, needs: Needs) -> List<DraftTrayId> {
   // At this price, any tray is worth opening for a single instrument.
   (@goal, @wrapped_piece) = (:cover, @shelf.rates.tray(max_pieces) + 1)
-  var opened = List<TrayId>(), missing = copy needs.required, left = needs.pieces
+  var opened = List<DraftTrayId>(), missing = copy needs.required, left = needs.pieces
   while left > 0 and @best_value(needs, missing, opened) is some(tray) {
     opened.push(tray)
     left = needs.subtract(@shelf.trays[tray], edit missing)
@@ -78,13 +78,18 @@ pub fn Chooser.cover(edit self, needs: Needs) -> List<TrayId> {
   }
 }
 
-fn Chooser.improve_cover(edit self, stocked: Needs, opened: [TrayId]) -> List<TrayId> {
+fn Chooser.improve_cover(edit self, stocked: Needs, opened: [DraftTrayId]) -> List<DraftTrayId> {
   greedy = @sparer.without_spare_trays(@shelf, stocked, opened, @wrapped_piece)
   (@search(stocked, greedy.cost, [], work_for_cover) else greedy).trays
 }
 
 // Returns the unopened tray that supplies missing pieces at the lowest cost each.
-fn Chooser.best_value(edit self, needs: Needs, missing: [Vector], opened: [TrayId]) -> TrayId? {
+fn Chooser.best_value(
+  edit self,
+  needs: Needs,
+  missing: [Vector],
+  opened: [DraftTrayId],
+) -> DraftTrayId? {
   needs.list(missing, edit @lines)
   edit offers = @offers[0]
   offers.gather(@shelf.rack, @lines, opened, Terms {
@@ -96,7 +101,13 @@ fn Chooser.best_value(edit self, needs: Needs, missing: [Vector], opened: [TrayI
   offers.ranked.first()?.column
 }
 
-fn Chooser.search(edit self, needs: Needs, ceiling: Int, barred: [TrayId], work: Int) -> Choice? {
+fn Chooser.search(
+  edit self,
+  needs: Needs,
+  ceiling: Int,
+  barred: [DraftTrayId],
+  work: Int,
+) -> Choice? {
   whole = Scope { needs, rack: @shelf.rack, numbered: needs, trays: [] }
   @start(whole, ceiling, barred, work)
   count = @offers[0].count
@@ -116,7 +127,7 @@ fn Chooser.search(edit self, needs: Needs, ceiling: Int, barred: [TrayId], work:
   @sparer.without_spare_trays(@shelf, needs, try @best.take(), @wrapped_piece)
 }
 
-fn Chooser.start(edit self, scope: Scope, ceiling: Int, barred: [TrayId], work: Int) {
+fn Chooser.start(edit self, scope: Scope, ceiling: Int, barred: [DraftTrayId], work: Int) {
   (@ceiling, @work_left, @best) = (ceiling, work, none)
   @thresholds.reset(scope.needs)
   @blocks_left = Int.max_value()
@@ -158,7 +169,12 @@ fn Chooser.branch(edit self, scope: Scope, missing: Pieces, spent: Int) {
     }
 
     offer = @offers[depth].ranked[at]
-    tray = if scope.trays.is_empty() { offer.column } else { TrayId(scope.trays[offer.column]) }
+    tray = if scope.trays.is_empty() {
+      offer.column
+    } else {
+      DraftTrayId(scope.trays[offer.column])
+    }
+
     at += 1
     later = @offers[depth].count - at
     @work_left -= work_per_step + later

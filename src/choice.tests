@@ -1,4 +1,5 @@
 import random
+import ./kit { Kit }
 import ./plain/shelf as plain
 import ./policy { Rates }
 import ./samples { kit_of, lifelike_hospital, random_policy }
@@ -9,12 +10,12 @@ fn shelf_of(trays: [List<Int>], rates: Rates = usual) -> Shelf {
   Shelf.of(8, trays.map(tray => kit_of(tray)), rates)
 }
 
-fn cheaper(shelf: Shelf, needs: Kit, ceiling: Int, barred: [TrayId]) -> Choice? {
+fn cheaper(shelf: Shelf, needs: Kit, ceiling: Int, barred: [DraftTrayId]) -> Choice? {
   var chooser = Chooser.new(shelf)
   chooser.cheaper(Needs.of(needs), ceiling, barred)
 }
 
-fn cover(shelf: Shelf, needs: Kit) -> List<TrayId> {
+fn cover(shelf: Shelf, needs: Kit) -> List<DraftTrayId> {
   var chooser = Chooser.new(shelf)
   chooser.cover(Needs.of(needs))
 }

@@ -6,7 +6,7 @@
 import ./batches { in_batches }
 import ./choice { Chooser }
 import ./draft { Draft }
-import ./hospital { ProcedureId, TrayId }
+import ./hospital { DraftTrayId, ProcedureId }
 import ./kit { Kit }
 import ./model { are_useful, can_open, is_dormant }
 import ./naming { Naming }
@@ -47,8 +47,8 @@ pub fn layout_with_dormant(draft: Draft, naming: Naming) -> Layout {
 }
 
 // By today's tray: the draft's tray that will have its name, or else the one that it went into.
-fn successors_of(draft: Draft, naming: Naming) -> List<TrayId> {
-  var successors = List.filled(draft.pools.size, TrayId(0))
+fn successors_of(draft: Draft, naming: Naming) -> List<DraftTrayId> {
+  var successors = List.filled(draft.pools.size, DraftTrayId(0))
   for tray, pool in draft.pools {
     for today in pool { successors[today] = tray }
   }
@@ -66,8 +66,8 @@ fn cheapest_found(
   edit chooser: Chooser,
   shelf: Shelf,
   needs: Needs,
-  usual: [TrayId],
-) -> List<TrayId> {
+  usual: [DraftTrayId],
+) -> List<DraftTrayId> {
   var sparer = Sparer.new()
   var best = sparer.without_spare_trays(shelf, needs, usual, shelf.rates.wrapped_piece)
   while chooser.cheaper(needs, best.cost, []) is some(choice) { best = choice }
@@ -75,7 +75,7 @@ fn cheapest_found(
 }
 
 // The search is meant to choose no other trays, but no rule rests on that.
-fn useful_among(shelf: Shelf, needs: Kit, chosen: [TrayId]) -> List<TrayId> {
+fn useful_among(shelf: Shelf, needs: Kit, chosen: [DraftTrayId]) -> List<DraftTrayId> {
   claim can_open(shelf.trays, result) and are_useful(needs, shelf.trays, result)
 
   if not shelf.are_different(chosen) { panic("a choice has each of its trays once") }

@@ -2,7 +2,7 @@
 import parallel
 import ./batches { in_batches }
 import ./choice { Chooser }
-import ./hospital { Card, Grams, Hospital, Procedure, ProcedureId, TrayId }
+import ./hospital { Card, DraftTrayId, Grams, Hospital, Procedure, ProcedureId, TrayId }
 import ./kit {
   InstrumentId, Kit, Line, count_in, count_of_absent, count_of_line, merge_lines, nothing,
 }
@@ -24,9 +24,9 @@ import ./tally { Layout }
 part draft/saving, draft/apply, proofs/draft
 
 pub type Action =
-  | trim(TrayId)
-  | merge(kept: TrayId, absorbed: TrayId)
-  | retire(TrayId)
+  | trim(DraftTrayId)
+  | merge(kept: DraftTrayId, absorbed: DraftTrayId)
+  | retire(DraftTrayId)
   | rechoose(ProcedureId)
 
 pub data Change {
@@ -34,7 +34,7 @@ pub data Change {
   // What a trimmed or merged tray will hold.
   contents: Kit = Kit.empty(),
   // The procedures that will open other trays than they do now.
-  opened: Map<ProcedureId, List<TrayId>> = Map(),
+  opened: Map<ProcedureId, List<DraftTrayId>> = Map(),
 }
 
 pub data Step {
@@ -112,7 +112,7 @@ spec fn keeps_cards(locks: Locks, today: [List<TrayId>], setups: [Setup]) -> Boo
   }
 }
 
-pub spec fn opened_by(setups: [Setup]) -> [List<TrayId>] { setups.map(setup => setup.opened) }
+pub spec fn opened_by(setups: [Setup]) -> [List<DraftTrayId>] { setups.map(setup => setup.opened) }
 
 pub spec fn Draft.cost(self) -> Int {
   yearly_cost(@hospital, @policy, @shelf.trays, opened_by(@setups))
@@ -251,12 +251,16 @@ pub spec fn Draft.is_laid_out_as(self, layout: Layout) -> Bool {
 
 pub fn Draft.needs(self, id: ProcedureId) -> read Kit { @hospital.procedures[id].needs }
 pub fn Draft.per_year(self, id: ProcedureId) -> Int { @setups[id].per_year }
-pub fn Draft.is_kept(self, tray: TrayId) -> Bool { @shelf.is_kept(tray) }
-pub fn Draft.can_change(self, tray: TrayId) -> Bool { @is_kept(tray) and not @locks.trays[tray] }
+pub fn Draft.is_kept(self, tray: DraftTrayId) -> Bool { @shelf.is_kept(tray) }
+
+pub fn Draft.can_change(self, tray: DraftTrayId) -> Bool {
+  @is_kept(tray) and not @locks.trays[tray]
+}
+
 pub fn Draft.role(self, id: ProcedureId) -> Role { role_of(@locks.procedures[id], @per_year(id)) }
 
 // Returns those who open any of these trays: the first tray's in turn, and then the second's.
-pub fn Draft.openers_in_turn(self, trays: [TrayId]) -> List<ProcedureId> {
+pub fn Draft.openers_in_turn(self, trays: [DraftTrayId]) -> List<ProcedureId> {
   claim if trays.size <= 2 {
     every id: ProcedureId {
       result.count_of(id) == Int(any tray in trays { is_opener(@setups, id, tray) })
@@ -279,7 +283,7 @@ pub fn Draft.openers_in_turn(self, trays: [TrayId]) -> List<ProcedureId> {
   all
 }
 
-pub inline fn Draft.opens(self, id: ProcedureId, tray: TrayId) -> Bool {
+pub inline fn Draft.opens(self, id: ProcedureId, tray: DraftTrayId) -> Bool {
   @setups[id].opened.has(tray)
 }
 
@@ -327,7 +331,7 @@ fn Draft.allows(self, change: Change) -> Bool {
 }
 
 // Whether these trays' pools hold the whole list between them.
-fn Draft.has_stock_for(self, trays: [TrayId], list: Kit) -> Bool {
+fn Draft.has_stock_for(self, trays: [DraftTrayId], list: Kit) -> Bool {
   list.lines.all(line => line.quantity <= @stock_of(trays, line.instrument))
 }
 
@@ -345,7 +349,7 @@ spec fn Draft.spares_locked(self, change: Change) -> Bool {
     and every id, _ in change.opened { @locks.procedures.get(id) == false }
 }
 
-spec fn Draft.in_pools(self, trays: [TrayId], instrument: InstrumentId) -> Int {
+spec fn Draft.in_pools(self, trays: [DraftTrayId], instrument: InstrumentId) -> Int {
   trays.sum(tray => if @pools.get(tray) is some(pool) {
     on_trays(@hospital.contents(), pool, instrument)
   } else {
@@ -361,7 +365,7 @@ spec fn Draft.is_well_formed(self, change: Change) -> Bool {
 
 // How many of an instrument these trays' pools hold today. It doesn't read `stocks`, which the
 // search packs from.
-fn Draft.stock_of(self, trays: [TrayId], instrument: InstrumentId) -> Int {
+fn Draft.stock_of(self, trays: [DraftTrayId], instrument: InstrumentId) -> Int {
   claim result == @in_pools(trays, instrument)
 
   trays.sum(
@@ -383,12 +387,12 @@ spec fn Draft.stays(self, change: Change, id: ProcedureId) -> Bool {
 }
 
 // The trays that a procedure is to open, if they're still kept after the change.
-spec fn Draft.listed(self, change: Change, id: Int) -> List<TrayId> {
+spec fn Draft.listed(self, change: Change, id: Int) -> List<DraftTrayId> {
   if 0 <= id < @setups.size and change.opened.get(id) is some(trays) { return trays }
   if @setups.get(id) is some(setup) { setup.opened } else { [] }
 }
 
-spec fn Action.touched(self) -> [TrayId] {
+spec fn Action.touched(self) -> [DraftTrayId] {
   match self {
     :trim(tray) | :retire(tray) => [tray]
     :merge(kept, absorbed) => [kept, absorbed]
@@ -407,7 +411,7 @@ spec fn Change.trays_after(self, trays: [Kit]) -> [Kit] {
 }
 
 // The trays whose contents it changes.
-pub fn Action.trays(self) -> List<TrayId> {
+pub fn Action.trays(self) -> List<DraftTrayId> {
   claim result == @touched()
 
   match self {
@@ -417,6 +421,6 @@ pub fn Action.trays(self) -> List<TrayId> {
   }
 }
 
-fn Change.contents_of(self, tray: TrayId) -> read Kit {
+fn Change.contents_of(self, tray: DraftTrayId) -> read Kit {
   if @action is :trim(kept) | :merge(kept, _) and kept == tray { @contents } else { nothing }
 }

@@ -7,7 +7,7 @@ fn plain_cost(draft: Draft) -> YearlyCents {
 }
 
 // Usually part of what the trays hold today, and otherwise anything.
-fn random_contents(edit rng: random.Rng, hospital: Hospital, trays: [TrayId]) -> Kit {
+fn random_contents(edit rng: random.Rng, hospital: Hospital, trays: [DraftTrayId]) -> Kit {
   if rng.chance(0.3) { return random_kit(edit rng) }
   lines = trays.flat_map(tray => copy hospital.trays[tray].contents.lines)
   Kit.of(lines.filter(_ => rng.chance(0.7))) else panic("the trays are small")
@@ -16,9 +16,9 @@ fn random_contents(edit rng: random.Rng, hospital: Hospital, trays: [TrayId]) ->
 // It may name a tray twice, or one that's gone, and move any procedures.
 fn random_change(edit rng: random.Rng, hospital: Hospital) -> Change {
   (a, b) = (rng.below(hospital.trays.size), rng.below(hospital.trays.size))
-  var opened = Map<ProcedureId, List<TrayId>>()
+  var opened = Map<ProcedureId, List<DraftTrayId>>()
   for _ in 0..rng.below(3) {
-    trays = List.filled_by(rng.below(3), _ => TrayId(rng.below(hospital.trays.size)))
+    trays = List.filled_by(rng.below(3), _ => DraftTrayId(rng.below(hospital.trays.size)))
     opened[rng.below(hospital.procedures.size)] = trays
   }
 

@@ -5,9 +5,14 @@ import ./kit {
 
 pub type Grams = u32
 
-// Positions in the hospital's lists.
+// Positions in the hospital's lists. A TrayId stands for one of today's trays, and so for a name.
+// It has that name in the plan too.
 pub type TrayId = Size
 pub type ProcedureId = Size
+
+// A tray during the search. It starts as today's tray of the same number, but after a merger the
+// number says nothing about its name. naming.stet turns it into a TrayId.
+pub type DraftTrayId = Size
 
 // With a `same_as`, it's another make of that instrument, which has none of its own.
 pub data Instrument { name: Text, grams: Grams, same_as: InstrumentId? = none }

@@ -6,7 +6,7 @@
 import parallel
 import ./draft { Change, Draft }
 import ./grid { Grid }
-import ./hospital { ProcedureId, TrayId }
+import ./hospital { DraftTrayId, ProcedureId }
 import ./kit { Kit }
 import ./newcomers { Scout, Shortlist }
 import ./ordering { best_first }
@@ -21,7 +21,7 @@ const part_count = 64
 const work_per_pair = 20
 
 type Proposal {
-  trays: [TrayId; 2],
+  trays: [DraftTrayId; 2],
   packed_at: Size? = none,  // how many steps had been taken
   contents: Kit = Kit.empty(),
   openers_saving: YearlyCents = 0,
@@ -70,7 +70,7 @@ pub fn Mergers.merge(edit self, edit draft: Draft, edit wants: [Wants], all_need
 }
 
 // Keeps the last round's working for the pairs that have come up again.
-fn Mergers.renew(edit self, pairs: [(TrayId, TrayId)]) {
+fn Mergers.renew(edit self, pairs: [(DraftTrayId, DraftTrayId)]) {
   var earlier = @proposals.take()
   positions = Map.of_pairs(List.filled_by(earlier.size, at => (earlier[at].trays, at)))
   @proposals = pairs.map(((a, b)) => {
@@ -142,7 +142,7 @@ fn Proposal.change(
   edit scout: Scout,
 ) -> Change {
   (kept, absorbed) = @kept_and_absorbed(draft)
-  var opened = Map<ProcedureId, List<TrayId>>()
+  var opened = Map<ProcedureId, List<DraftTrayId>>()
   for id in draft.openers_in_turn(@trays) {
     opened[id] = draft.setups[id].opened.filter(tray => not @trays.has(tray))
   }
@@ -162,11 +162,11 @@ fn Proposal.change(
 
 // A merged tray keeps the id of the larger of its two, unless nobody opens that one. It's only
 // named once the search is over.
-fn Proposal.kept_and_absorbed(self, draft: Draft) -> (TrayId, TrayId) {
+fn Proposal.kept_and_absorbed(self, draft: Draft) -> (DraftTrayId, DraftTrayId) {
   [a, b] = @trays
   if prominence(draft, a) >= prominence(draft, b) { (a, b) } else { (b, a) }
 }
 
-fn prominence(draft: Draft, tray: TrayId) -> (Bool, Int) {
+fn prominence(draft: Draft, tray: DraftTrayId) -> (Bool, Int) {
   (not draft.openers[tray].is_empty(), Int(draft.shelf.rack.pieces[tray]))
 }

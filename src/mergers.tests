@@ -1,4 +1,4 @@
-import ./hospital { Hospital, Lock }
+import ./hospital { Hospital, Lock, TrayId }
 import ./plan { Plan }
 import ./policy { Policy }
 import ./samples { fresh_wants, hospital_of, kit_of }

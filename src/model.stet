@@ -1,5 +1,6 @@
 // The rules in their plainest terms: lay out what a procedure opens, and count it. Only claims use
-// these. Both the tally and the search's own sums are proved to agree with them.
+// these. Both the tally and the search's own sums are proved to agree with them. An opened tray's
+// id is its position in the `trays` that come with it, which may be a draft's.
 import ./hospital { Hospital, TrayId }
 import ./kit { InstrumentId, Kit, Line, count_in, is_tidy, pieces_in }
 import ./locks { Locks }

@@ -5,7 +5,7 @@
 // name alters any cost.
 import parallel
 import ./draft { Draft, keeps_trays }
-import ./hospital { Hospital, TrayId }
+import ./hospital { DraftTrayId, Hospital, TrayId }
 import ./kit { InstrumentId, Kit, count_in, count_of_line }
 import ./locks { Locks }
 import ./model {
@@ -87,7 +87,7 @@ pub fn Naming.of(draft: Draft) -> Naming {
   Naming.from(draft, sources)
 }
 
-fn sources_of(draft: Draft, tray: TrayId) -> List<TrayId> {
+fn sources_of(draft: Draft, tray: DraftTrayId) -> List<TrayId> {
   claim are_sources_of(draft, tray, result)
 
   if draft.locks.trays[tray] { return [tray] }
@@ -97,7 +97,7 @@ fn sources_of(draft: Draft, tray: TrayId) -> List<TrayId> {
 // How many of one revised tray's yearly cases open each of today's trays, if any do.
 type Cases = Map<TrayId, Int>
 
-fn shared_cases(draft: Draft, tray: TrayId) -> Cases {
+fn shared_cases(draft: Draft, tray: DraftTrayId) -> Cases {
   var cases = Cases()
   for id in draft.openers[tray] {
     for opened in draft.cards[id] { cases.get_or_insert(opened, 0) += draft.per_year(id) }
@@ -139,7 +139,7 @@ fn fill(hospital: Hospital, list: Kit, pool: [TrayId], cases: Cases) -> List<Tra
 
 // One of today's trays that holds the whole list of an unlocked tray of the draft, and that this
 // many of its yearly cases open today.
-type StandIn { today: TrayId, tray: TrayId, cases: Int }
+type StandIn { today: TrayId, tray: DraftTrayId, cases: Int }
 
 // Surgeons must agree to every card change. So a tray that would be retired takes the place of one
 // that fewer of the cases open today, and that one may then take another's. This ends, since each
@@ -174,7 +174,7 @@ fn keep_trays_in_use(draft: Draft, edit sources: [List<TrayId>]) {
   }
 }
 
-fn can_stand_in(draft: Draft, today: TrayId, tray: TrayId) -> Bool {
+fn can_stand_in(draft: Draft, today: TrayId, tray: DraftTrayId) -> Bool {
   claim if result { are_sources_of(draft, tray, [today]) }
 
   draft.can_change(tray)
@@ -267,7 +267,7 @@ fn unmarked(is_used: [Bool]) -> List<TrayId> {
   List.filled_by(is_used.size, id => TrayId(id)).filter(tray => not is_used[tray])
 }
 
-pub spec fn Naming.plan_ids_of(self, opened: [TrayId]) -> [TrayId] {
+pub spec fn Naming.plan_ids_of(self, opened: [DraftTrayId]) -> [TrayId] {
   opened.map(tray => @named_after.get(tray) else 0)
 }
 

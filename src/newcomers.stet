@@ -4,7 +4,7 @@
 import masks
 import ./draft { Draft }
 import ./grid { BlockId, Grid, block_size }
-import ./hospital { ProcedureId, TrayId }
+import ./hospital { DraftTrayId, ProcedureId }
 import ./kit { Kit, Pieces }
 import ./needs { Vector, minus }
 import ./spares { Sparer }
@@ -26,7 +26,7 @@ pub type Shortlist {
   entries: List<Entry> = [],
   has_all: Bool = false,  // of those for which the tray is cheaper than wrapping
   // What the standings were worked out for.
-  replaced: [TrayId; 2] = [0, 0],
+  replaced: [DraftTrayId; 2] = [0, 0],
   as_of_turn: Int = 0,
 }
 
@@ -64,9 +64,9 @@ pub fn Scout.each_newcomer(
   edit self,
   draft: Draft,
   contents: Kit,
-  replaced: [TrayId; 2],
+  replaced: [DraftTrayId; 2],
   edit shortlist: Shortlist,
-  visit: fn(ProcedureId, Int, [TrayId]),
+  visit: fn(ProcedureId, Int, [DraftTrayId]),
 ) {
   var suited = 0
   for edit entry in shortlist.entries {
@@ -103,7 +103,7 @@ pub fn Scout.each_newcomer(
 inline fn standing_of(
   draft: Draft,
   contents: Kit,
-  replaced: [TrayId; 2],
+  replaced: [DraftTrayId; 2],
   id: ProcedureId,
   overlap: Pieces,
 ) -> Standing {
@@ -118,7 +118,7 @@ simd fn Scout.shortlist(
   edit self,
   draft: Draft,
   contents: Kit,
-  replaced: [TrayId; 2],
+  replaced: [DraftTrayId; 2],
 ) -> Shortlist {
   // A procedure with none of the tray's rarer instruments has at most `most_unseen` in common with
   // it. Often that's too little to matter, so blocks with only such procedures are left for later.

@@ -6,21 +6,21 @@
 import masks
 import ./batches { in_batches }
 import ./draft { Draft }
-import ./hospital { TrayId }
+import ./hospital { DraftTrayId }
 import ./kit { Line, Pieces }
 import ./needs { Vector }
 
 const partners_per_tray = 8
 
 // Returns each promising pair once, with the lower id first.
-pub fn promising_pairs(draft: Draft) -> List<(TrayId, TrayId)> {
+pub fn promising_pairs(draft: Draft) -> List<(DraftTrayId, DraftTrayId)> {
   columns = Columns.of(draft)
   partners = in_batches(draft.shelf.trays.size, 16, (start, end) => {
     var matcher = Matcher.new(draft)
     List.filled_by(end - start, at => matcher.best_partners(draft, columns, start + at))
   })
 
-  var pairs = List<(TrayId, TrayId)>()
+  var pairs = List<(DraftTrayId, DraftTrayId)>()
   for tray, others in partners {
     for other in others {
       if other > tray or not partners[other].has(tray) {
@@ -50,7 +50,7 @@ fn Columns.of(draft: Draft) -> Columns {
 }
 
 // A tray that nobody opens will be retired anyway, so its upkeep is no reason to merge it.
-pub fn upkeep_at_stake(draft: Draft, tray: TrayId) -> Int {
+pub fn upkeep_at_stake(draft: Draft, tray: DraftTrayId) -> Int {
   if draft.openers[tray].is_empty() { 0 } else { draft.policy.upkeep.units }
 }
 
@@ -69,7 +69,12 @@ fn Matcher.new(draft: Draft) -> Matcher {
   Matcher { together: zeros, unwrapping: zeros, overlaps: List.filled(zeros.size, Pieces(0)) }
 }
 
-fn Matcher.best_partners(edit self, draft: Draft, columns: Columns, tray: TrayId) -> List<TrayId> {
+fn Matcher.best_partners(
+  edit self,
+  draft: Draft,
+  columns: Columns,
+  tray: DraftTrayId,
+) -> List<DraftTrayId> {
   if draft.openers[tray].is_empty() or draft.locks.trays[tray] { return [] }
   (grid, policy) = (draft.shelf.rack.grid, draft.policy)
   (clean, wrap) = (F64(policy.clean.units), F64(policy.wrap.units))
@@ -107,11 +112,16 @@ simd fn add_scaled(edit sums: [F64], scale: F64, counts: [Pieces]) {
 }
 
 // Of equal estimates, the lower id comes first.
-simd fn Matcher.best_estimates(self, draft: Draft, columns: Columns, tray: TrayId) -> List<TrayId> {
+simd fn Matcher.best_estimates(
+  self,
+  draft: Draft,
+  columns: Columns,
+  tray: DraftTrayId,
+) -> List<DraftTrayId> {
   policy = draft.policy
   (clean, wrap, open) = (F64(policy.clean.units), F64(policy.wrap.units), F64(policy.open.units))
   (our_cases, our_pieces) = (columns.cases[tray], F64(draft.shelf.rack.pieces[tray]))
-  var best = [(-F64.infinity(), TrayId(0)); partners_per_tray]
+  var best = [(-F64.infinity(), DraftTrayId(0)); partners_per_tray]
   for start in 0..@overlaps.size by 16 {
     end = start + 16
     (cases, upkeep) = (columns.cases[start..end], columns.upkeep[start..end])
@@ -145,7 +155,7 @@ inline fn lesser(a: F64, b: F64) -> F64 {
   if a < b { a } else { b }
 }
 
-fn rank(edit best: [(F64, TrayId); partners_per_tray], estimate: F64, other: TrayId) {
+fn rank(edit best: [(F64, DraftTrayId); partners_per_tray], estimate: F64, other: DraftTrayId) {
   var at = partners_per_tray
   while at > 0 and best[at - 1].0 < estimate {
     if at < partners_per_tray { best[at] = best[at - 1] }

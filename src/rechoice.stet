@@ -8,7 +8,7 @@ import ./batches { in_batches }
 import ./choice { Chooser }
 import ./draft { Change, Draft }
 import ./grid { Grid }
-import ./hospital { ProcedureId, TrayId }
+import ./hospital { DraftTrayId, ProcedureId }
 import ./kit { Pieces }
 import ./rough { products_within }
 import ./spares { Choice, Sparer }
@@ -69,7 +69,7 @@ fn shorter_card(draft: Draft, id: ProcedureId) -> Choice? {
 fn Rechooser.doubtful(self, draft: Draft, all_needs: Grid) -> List<ProcedureId> {
   // Before the first round nothing is settled, so there's no need to compare.
   as_of = @as_of else draft.steps.size
-  var repacked = List<TrayId>()
+  var repacked = List<DraftTrayId>()
   for step in draft.steps[as_of..] {
     if step.action is :trim(tray) | :merge(tray, _) { repacked.push(tray) }
   }
@@ -98,7 +98,7 @@ fn Rechooser.doubtful(self, draft: Draft, all_needs: Grid) -> List<ProcedureId> 
 simd fn Rechooser.add_tempted(
   self,
   draft: Draft,
-  tray: TrayId,
+  tray: DraftTrayId,
   overlaps: [Pieces],
   edit is_known: [Bool],
   edit tempted: List<ProcedureId>,

@@ -1,6 +1,6 @@
 // Works out what one tray should hold, if it's to replace some trays for those who open them.
 import ./draft { Draft }
-import ./hospital { TrayId }
+import ./hospital { DraftTrayId }
 import ./kit { InstrumentId, Kit, Line, Pieces, max_pieces, merge_lines }
 import ./policy { YearlyCents }
 import ./wants { Opener, Wants }
@@ -45,7 +45,7 @@ pub fn Packer.repack(
   edit self,
   draft: Draft,
   wants: [Wants],
-  replaced: [TrayId],
+  replaced: [DraftTrayId],
   trimming: Trimming,
 ) -> Kit {
   @lay_out_stock(draft, replaced)
@@ -105,7 +105,7 @@ pub inline fn Packer.each_opener(
   self,
   draft: Draft,
   wants: [Wants],
-  replaced: [TrayId],
+  replaced: [DraftTrayId],
   contents: Kit,
   visit: fn(Opener, Int, Int),
 ) {
@@ -125,10 +125,10 @@ pub inline fn Packer.each_opener(
 // Passes `visit` each opener, what it would lack without the replaced trays, and which it opens.
 inline fn each_once(
   wants: [Wants],
-  replaced: [TrayId],
+  replaced: [DraftTrayId],
   joint: Wants,
   is_joint: [Bool],
-  visit: fn(Opener, [Line], [TrayId]),
+  visit: fn(Opener, [Line], [DraftTrayId]),
 ) {
   var at: Size = 0
   for nth, tray in replaced {
@@ -142,7 +142,7 @@ inline fn each_once(
   for opener in joint.openers { visit(opener, joint.lines_of(opener), replaced) }
 }
 
-fn Packer.find_joint_openers(edit self, draft: Draft, replaced: [TrayId]) {
+fn Packer.find_joint_openers(edit self, draft: Draft, replaced: [DraftTrayId]) {
   @joint.clear()
   @is_joint.clear()
   @is_joint.grow_to(replaced.sum(tray => Int(draft.openers[tray].size)), false)
@@ -160,7 +160,7 @@ fn Packer.find_joint_openers(edit self, draft: Draft, replaced: [TrayId]) {
 
 // The stock is all that these trays' pools hold today, so that a piece that was trimmed too early
 // can go back.
-fn Packer.lay_out_stock(edit self, draft: Draft, trays: [TrayId]) {
+fn Packer.lay_out_stock(edit self, draft: Draft, trays: [DraftTrayId]) {
   for slot in @slots {
     if slot.stock > 0 { @slot_of[slot.instrument] = 0 }
   }

@@ -4,7 +4,7 @@ import ./hospital { Hospital }
 import ./policy { Policy }
 import ./samples { fresh_wants, hospital_of, kit_of, random_hospital, random_policy }
 
-fn repack(draft: Draft, replaced: [TrayId], trimming: Trimming) -> Kit {
+fn repack(draft: Draft, replaced: [DraftTrayId], trimming: Trimming) -> Kit {
   var packer = Packer.new(draft)
   packer.repack(draft, fresh_wants(draft), replaced, trimming)
 }

@@ -3,7 +3,7 @@ import ./batches { in_batches }
 import ./choice { Chooser }
 import ./draft { Change, Draft }
 import ./grid { Grid }
-import ./hospital { ProcedureId, TrayId }
+import ./hospital { DraftTrayId, ProcedureId }
 import ./kit { nothing }
 import ./mergers { Mergers }
 import ./ordering { best_first }
@@ -50,7 +50,7 @@ fn retire_trays(edit draft: Draft, rechooser: Rechooser) {
 }
 
 // Sends each of the tray's openers to the best of the other trays.
-fn retirement(draft: Draft, tray: TrayId) -> Change {
+fn retirement(draft: Draft, tray: DraftTrayId) -> Change {
   var chooser = Chooser.new(draft.shelf), change = Change { action: :retire(tray) }
   for id in draft.openers_in_turn([tray]) {
     setup = draft.setups[id]
@@ -68,7 +68,7 @@ fn retirement_saving(
   draft: Draft,
   edit chooser: Chooser,
   rechooser: Rechooser,
-  tray: TrayId,
+  tray: DraftTrayId,
 ) -> YearlyCents {
   if not draft.can_change(tray) { return 0 }
 

@@ -1,5 +1,5 @@
 import random
-import ./hospital { Hospital, Instrument, Lock, Tray }
+import ./hospital { Hospital, Instrument, Lock, Tray, TrayId }
 import ./kit { Kit, Line }
 import ./plain/draft as plain_draft
 import ./plain/search as plain_search

@@ -1,9 +1,7 @@
 // What one procedure opens, and what each of those trays supplies to it.
-import ./hospital { TrayId }
-import ./kit { Kit, Line, Pieces, count_in, max_pieces }
-import ./model {
-  case_cost, counts_on_table, laid_out, lines_on, on_trays, opening_cost, shortfall, tray_cost,
-}
+import ./hospital { DraftTrayId }
+import ./kit { Kit, Line, Pieces, max_pieces }
+import ./model { case_cost, laid_out, lines_on, opening_cost, shortfall, tray_cost }
 import ./needs {
   Needs, Vector, laid_out_in_order, lanes, minus, missing_adds_up, plus, shortfall_in, sum_of,
   total,
@@ -17,8 +15,8 @@ pub type Setup {
   pub readonly kit: ProofOnly<Kit>,  // what it requires
   pub readonly needs: Needs,
   pub readonly per_year: Int,
-  pub readonly opened: List<TrayId> = [],    // in order of id
-  pub readonly supplies: List<Vector> = [],  // a run of vectors for each opened tray
+  pub readonly opened: List<DraftTrayId> = [],  // in order of id
+  pub readonly supplies: List<Vector> = [],     // a run of vectors for each opened tray
   pub readonly wrapped: Pieces = 0,
   pub readonly cost: Int = 0,  // of one case, in cents
 }
@@ -38,7 +36,7 @@ pub spec fn Setup.is_supplied_by(self, trays: [Kit]) -> Bool {
   }
 }
 
-pub spec fn Setup.is_supplied_but_for(self, repacked: TrayId, trays: [Kit]) -> Bool {
+pub spec fn Setup.is_supplied_but_for(self, repacked: DraftTrayId, trays: [Kit]) -> Bool {
   @supplies.size == @opened.size * @needs.size() and every run, tray in @opened {
     tray < trays.size and (tray == repacked or is_run(@needs, @supplies, run, trays[tray].lines))
   }
@@ -51,11 +49,11 @@ pub spec fn is_run(needs: Needs, supplies: [Vector], run: Int, lines: [Line]) ->
     and every at in 0..size { needs.is_supply(at, lines, supplies[run * size + at]) }
 }
 
-pub spec fn left_open(opened: [TrayId], closed: [TrayId]) -> [TrayId] {
+pub spec fn left_open(opened: [DraftTrayId], closed: [DraftTrayId]) -> [DraftTrayId] {
   opened.filter(tray => not closed.has(tray))
 }
 
-pub fn Setup.of(kit: Kit, per_year: Int, take opened: List<TrayId>, shelf: Shelf) -> Setup {
+pub fn Setup.of(kit: Kit, per_year: Int, take opened: List<DraftTrayId>, shelf: Shelf) -> Setup {
   claim result.kit == kit and result.per_year == per_year
   claim is_permutation(result.opened, old opened) and result.is_fresh(shelf.rates, shelf.trays)
 
@@ -64,7 +62,7 @@ pub fn Setup.of(kit: Kit, per_year: Int, take opened: List<TrayId>, shelf: Shelf
   setup
 }
 
-pub simd fn Setup.open(edit self, take trays: List<TrayId>, shelf: Shelf) {
+pub simd fn Setup.open(edit self, take trays: List<DraftTrayId>, shelf: Shelf) {
   claim is_permutation(@opened, old trays) and @is_fresh(shelf.rates, shelf.trays)
 
   @opened = trays
@@ -82,7 +80,7 @@ pub simd fn Setup.open(edit self, take trays: List<TrayId>, shelf: Shelf) {
 }
 
 // Takes note that an opened tray has been repacked. Returns whether it now supplies anything else.
-pub simd fn Setup.refresh(edit self, tray: TrayId, shelf: Shelf) -> Bool {
+pub simd fn Setup.refresh(edit self, tray: DraftTrayId, shelf: Shelf) -> Bool {
   spec was_right =
     (old @opened).all_distinct(each => each) and (old self).is_supplied_but_for(tray, shelf.trays)
   claim if was_right { @is_fresh(shelf.rates, shelf.trays) }
@@ -113,7 +111,7 @@ inline fn Setup.price(edit self, shelf: Shelf) {
 }
 
 // Returns one vector of what would be missing if some trays were left closed.
-pub inline fn Setup.missing_without(self, at: Size, closed: [TrayId]) -> Vector {
+pub inline fn Setup.missing_without(self, at: Size, closed: [DraftTrayId]) -> Vector {
   claim every trays: List<Kit> {
     if @is_supplied_by(trays) {
       @needs.is_missing(at, laid_out(trays, left_open(@opened, closed)), result)
@@ -158,11 +156,11 @@ pub inline fn Setup.missing_without(self, at: Size, closed: [TrayId]) -> Vector 
 }
 
 // Returns the cost of a case if some trays were left closed, and what they supply were wrapped.
-pub simd fn Setup.cost_without(self, shelf: Shelf, closed: [TrayId]) -> Int {
+pub simd fn Setup.cost_without(self, shelf: Shelf, closed: [DraftTrayId]) -> Int {
   @tray_costs_without(shelf, closed) + shelf.rates.wrapped_piece * @wrapped_without(shelf, closed)
 }
 
-inline fn Setup.wrapped_without(self, shelf: Shelf, closed: [TrayId]) -> Pieces {
+inline fn Setup.wrapped_without(self, shelf: Shelf, closed: [DraftTrayId]) -> Pieces {
   spec table = laid_out(shelf.trays, left_open(@opened, closed))
   claim if @is_supplied_by(shelf.trays) { result == shortfall(@kit.lines, table) <= max_pieces }
 
@@ -181,7 +179,7 @@ inline fn Setup.wrapped_without(self, shelf: Shelf, closed: [TrayId]) -> Pieces 
 }
 
 // Returns the cost of a case if some trays were left closed, and one with these contents opened.
-pub simd fn Setup.cost_with(self, shelf: Shelf, closed: [TrayId], contents: Kit) -> Int {
+pub simd fn Setup.cost_with(self, shelf: Shelf, closed: [DraftTrayId], contents: Kit) -> Int {
   spec others = left_open(@opened, closed)
   spec table = laid_out(shelf.trays, others) + contents.lines
   claim if @is_supplied_by(shelf.trays) {
@@ -208,7 +206,7 @@ pub simd fn Setup.cost_with(self, shelf: Shelf, closed: [TrayId], contents: Kit)
     + shelf.rates.wrapped_piece * total(missing)
 }
 
-inline fn Setup.tray_costs_without(self, shelf: Shelf, closed: [TrayId]) -> Int {
+inline fn Setup.tray_costs_without(self, shelf: Shelf, closed: [DraftTrayId]) -> Int {
   claim if @is_supplied_by(shelf.trays) {
     result == opening_cost(shelf.rates, shelf.trays, left_open(@opened, closed))
   }
@@ -226,7 +224,7 @@ inline fn Setup.tray_costs_without(self, shelf: Shelf, closed: [TrayId]) -> Int 
 }
 
 // A change touches at most two trays.
-inline fn is_among(tray: TrayId, few: [TrayId]) -> Bool {
+inline fn is_among(tray: DraftTrayId, few: [DraftTrayId]) -> Bool {
   require few.size <= 2
   claim result == few.has(tray)
 

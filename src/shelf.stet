@@ -1,6 +1,6 @@
 // All the trays, with what's needed to compare them all at once.
 import ./grid { Grid }
-import ./hospital { TrayId }
+import ./hospital { DraftTrayId }
 import ./kit { Kit }
 import ./model { are_different, can_open, kept_of, lines_on, tray_cost }
 import ./policy { Rates }
@@ -19,7 +19,7 @@ pub fn Shelf.of(instrument_count: Size, take trays: List<Kit>, rates: Rates) -> 
   Shelf { rates, trays, rack }
 }
 
-pub fn Shelf.replace(edit self, tray: TrayId, take contents: Kit) {
+pub fn Shelf.replace(edit self, tray: DraftTrayId, take contents: Kit) {
   claim tray < @trays.size and @trays == (old @trays).with_item_at(tray, old contents)
 
   @rack.grid.replace(tray, @trays[tray], contents)
@@ -27,9 +27,9 @@ pub fn Shelf.replace(edit self, tray: TrayId, take contents: Kit) {
   @trays[tray] = contents
 }
 
-pub inline fn Shelf.is_kept(self, tray: TrayId) -> Bool { @rack.pieces[tray] > 0 }
+pub inline fn Shelf.is_kept(self, tray: DraftTrayId) -> Bool { @rack.pieces[tray] > 0 }
 
-pub fn Shelf.are_different(self, trays: [TrayId]) -> Bool {
+pub fn Shelf.are_different(self, trays: [DraftTrayId]) -> Bool {
   claim result == are_different(trays, @trays.size)
 
   for at, tray in trays {
@@ -39,7 +39,7 @@ pub fn Shelf.are_different(self, trays: [TrayId]) -> Bool {
   true
 }
 
-pub fn Shelf.kept_among(self, trays: [TrayId]) -> List<TrayId> {
+pub fn Shelf.kept_among(self, trays: [DraftTrayId]) -> List<DraftTrayId> {
   proved require are_different(trays, @trays.size)
   claim result == kept_of(@trays, trays) and can_open(@trays, result)
 
@@ -47,7 +47,7 @@ pub fn Shelf.kept_among(self, trays: [TrayId]) -> List<TrayId> {
 }
 
 // What it costs to open the tray once.
-pub inline fn Shelf.cost(self, tray: TrayId) -> Int {
+pub inline fn Shelf.cost(self, tray: DraftTrayId) -> Int {
   claim result == tray_cost(@rates, lines_on(@trays, tray)) or tray >= @trays.size
 
   @rack.cost(tray)

@@ -1,15 +1,15 @@
 // Drops the trays that a choice is no dearer without. One that was chosen early may have been made
 // unnecessary by later ones.
-import ./hospital { TrayId }
+import ./hospital { DraftTrayId }
 import ./needs { Needs, Vector, lanes }
 import ./shelf { Shelf }
 
 // The trays to open, and the cost of one case in cents. Whatever they lack is wrapped separately.
-pub data Choice { trays: List<TrayId>, cost: Int }
+pub data Choice { trays: List<DraftTrayId>, cost: Int }
 
 // These lists are only scratch space.
 pub type Sparer {
-  pub readonly kept: List<TrayId> = [],
+  pub readonly kept: List<DraftTrayId> = [],
   supplies: List<Vector> = [],
   received: List<[u64; lanes]> = [],  // A card may have any number of trays.
 }
@@ -20,7 +20,7 @@ pub fn Sparer.without_spare_trays(
   edit self,
   shelf: Shelf,
   needs: Needs,
-  opened: [TrayId],
+  opened: [DraftTrayId],
   wrapped_piece: Int,
 ) -> Choice {
   var supplies = @supplies.take()
@@ -37,7 +37,7 @@ pub simd fn Sparer.drop_spares(
   edit self,
   shelf: Shelf,
   wanted: [Vector],
-  opened: [TrayId],
+  opened: [DraftTrayId],
   supplies: [Vector],
   wrapped_piece: Int,
 ) -> Int {

@@ -1,6 +1,6 @@
 // When each tray and procedure last changed, so that the search can skip what no change has
 // reached. A time is the number of steps that had been taken.
-import ./hospital { ProcedureId, TrayId }
+import ./hospital { DraftTrayId, ProcedureId }
 
 pub type Stamps {
   // By tray: when it, its openers or what their trays supply to them last changed. Nothing else
@@ -23,14 +23,14 @@ pub fn Stamps.new(tray_count: Size, procedure_count: Size) -> Stamps {
   }
 }
 
-pub fn Stamps.start_step(edit self, now: Size, repacked: [TrayId]) {
+pub fn Stamps.start_step(edit self, now: Size, repacked: [DraftTrayId]) {
   @now = now
   for tray in repacked { @changed_at[tray] = now }
 }
 
 pub fn Stamps.disturb(edit self, id: ProcedureId) { @disturbed_at[id] = @now }
 
-pub fn Stamps.note_new_supplies(edit self, id: ProcedureId, opened: [TrayId]) {
+pub fn Stamps.note_new_supplies(edit self, id: ProcedureId, opened: [DraftTrayId]) {
   @disturb(id)
   for tray in opened { @changed_at[tray] = @now }
 }

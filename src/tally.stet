@@ -11,7 +11,8 @@ import ./policy { Policy, Rates, YearlyCents }
 
 part proofs/tally
 
-// What each tray holds, and which trays each procedure opens. A tray that's gone is empty.
+// What each tray holds, and which trays each procedure opens. A tray that's gone is empty. The
+// ids are positions in `trays`, so those of a draft's layout are DraftTrayIds.
 pub data Layout { trays: List<Kit>, opened: List<List<TrayId>> }
 
 // What's fetched for one case of a procedure, and how many of its pieces are more than required.

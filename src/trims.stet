@@ -1,6 +1,6 @@
 // Repacks each tray for those who open it.
 import ./draft { Change, Draft }
-import ./hospital { TrayId }
+import ./hospital { DraftTrayId }
 import ./kit { Kit }
 import ./repack { Packer, Trimming }
 import ./wants { Wants }
@@ -31,7 +31,7 @@ pub fn Trimmer.new(draft: Draft) -> Trimmer {
 // `wants` is by tray. If no trim is accepted, it's all fresh afterward.
 pub fn Trimmer.trim(edit self, edit draft: Draft, edit wants: [Wants], trimming: Trimming) {
   start = draft.steps.size
-  var due = List<TrayId>()
+  var due = List<DraftTrayId>()
   for tray, tried_at in @tried_at {
     if draft.stamps.changed_at[tray] > tried_at { due.push(tray) }
   }
@@ -68,7 +68,7 @@ pub fn Trimmer.trim(edit self, edit draft: Draft, edit wants: [Wants], trimming:
 
 // Gives each of these overweight trays in turn its cheapest contents within the limit. If that
 // saves nothing, retiring the tray still may, since its opening and upkeep go too.
-pub fn lighten(edit draft: Draft, trays: [TrayId]) {
+pub fn lighten(edit draft: Draft, trays: [DraftTrayId]) {
   var packer = Packer.new(draft), wants = List.filled(draft.shelf.trays.size, Wants.new())
   for tray in trays {
     wants[tray].refresh(draft, tray)

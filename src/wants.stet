@@ -1,7 +1,7 @@
 // What those who open a tray would lack without it. That's all that decides how it's best packed,
 // and every trim and merger of the tray reads it, so it's kept from one to the next.
 import ./draft { Draft }
-import ./hospital { ProcedureId, TrayId }
+import ./hospital { DraftTrayId, ProcedureId }
 import ./kit { Line, Pieces }
 import ./needs { each_above_zero, lanes, plus, total }
 
@@ -32,12 +32,12 @@ pub fn Wants.clear(edit self) {
   @lines.clear()
 }
 
-pub fn Wants.add(edit self, draft: Draft, id: ProcedureId, closed: [TrayId]) {
+pub fn Wants.add(edit self, draft: Draft, id: ProcedureId, closed: [DraftTrayId]) {
   @openers.push(list_lacking(draft, id, closed, edit @lines))
 }
 
 // Lists again only the openers that have been disturbed, or have moved in the tray's list.
-pub fn Wants.refresh(edit self, draft: Draft, tray: TrayId) {
+pub fn Wants.refresh(edit self, draft: Draft, tray: DraftTrayId) {
   if draft.stamps.changed_at[tray] <= @as_of { return }
   ids = draft.openers[tray][..]
   @openers.truncate(ids.size)
@@ -70,7 +70,7 @@ fn Wants.compact(edit self) {
 simd fn list_lacking(
   draft: Draft,
   id: ProcedureId,
-  closed: [TrayId],
+  closed: [DraftTrayId],
   edit lines: List<Line>,
 ) -> Opener {
   (setup, start) = (draft.setups[id], lines.size)

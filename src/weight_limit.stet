@@ -42,6 +42,7 @@ pub fn search_within_limit(hospital: Hospital, policy: Policy) -> Draft {
   fail Overweight { trays: if still_stuck.size < stuck.size { still_stuck } else { stuck } }
 }
 
+// No change makes a tray overweight, so each of these is still today's tray of the same number.
 fn overweight_trays(draft: Draft) -> List<TrayId> {
   spec trays = draft.shelf.trays[..]
   claim every id in result {

@@ -87,7 +87,7 @@ fn Draft.apply(edit self, change: Change, step: Step) {
   proof costs_as_priced(old self, change, @setups)
 }
 
-fn merge_pools(edit pools: [List<TrayId>], kept: TrayId, absorbed: TrayId) {
+fn merge_pools(edit pools: [List<TrayId>], kept: DraftTrayId, absorbed: DraftTrayId) {
   proved require kept != absorbed and is_shared_out(pools, [])
   claim is_shared_out(pools, []) and are_merged(old pools, pools, kept, absorbed)
 
@@ -97,8 +97,8 @@ fn merge_pools(edit pools: [List<TrayId>], kept: TrayId, absorbed: TrayId) {
 spec fn are_merged(
   before: [List<TrayId>],
   after: [List<TrayId>],
-  kept: TrayId,
-  absorbed: TrayId,
+  kept: DraftTrayId,
+  absorbed: DraftTrayId,
 ) -> Bool {
   kept < before.size == after.size
     and absorbed < before.size
@@ -112,7 +112,7 @@ spec fn are_merged(
 // Has a procedure open those of these trays that are kept.
 fn reopen(
   id: ProcedureId,
-  trays: [TrayId],
+  trays: [DraftTrayId],
   shelf: Shelf,
   edit setups: [Setup],
   edit openers: [List<ProcedureId>],
@@ -136,7 +136,12 @@ fn reopen(
   stamps.take_turn(id)
 }
 
-fn move_opener(id: ProcedureId, from: [TrayId], to: [TrayId], edit openers: [List<ProcedureId>]) {
+fn move_opener(
+  id: ProcedureId,
+  from: [DraftTrayId],
+  to: [DraftTrayId],
+  edit openers: [List<ProcedureId>],
+) {
   proved require are_different(from, openers.size) and are_different(to, openers.size)
   claim every tray in 0..openers.size {
     every each: ProcedureId {
@@ -175,7 +180,13 @@ fn move_opener(id: ProcedureId, from: [TrayId], to: [TrayId], edit openers: [Lis
 }
 
 // Prices a procedure again, after a trim of one of its trays.
-fn refresh(id: ProcedureId, tray: TrayId, shelf: Shelf, edit setups: [Setup], edit stamps: Stamps) {
+fn refresh(
+  id: ProcedureId,
+  tray: DraftTrayId,
+  shelf: Shelf,
+  edit setups: [Setup],
+  edit stamps: Stamps,
+) {
   proved require id < setups.size
     and setups[id].opened.all_distinct(each => each)
     and setups[id].is_supplied_but_for(tray, shelf.trays)

@@ -99,7 +99,7 @@ fn Draft.cost_of_mover(
   self,
   change: Change,
   id: ProcedureId,
-  trays: [TrayId],
+  trays: [DraftTrayId],
   edit missing: List<Vector>,
 ) -> Int {
   proved require id < @setups.size
@@ -133,7 +133,12 @@ fn Draft.cost_of_mover(
 }
 
 // Only the first tray that's touched can have any contents.
-inline fn Draft.cost_of_stayer(self, change: Change, touched: [TrayId], id: ProcedureId) -> Int {
+inline fn Draft.cost_of_stayer(
+  self,
+  change: Change,
+  touched: [DraftTrayId],
+  id: ProcedureId,
+) -> Int {
   proved require @is_well_formed(change)
     and touched == change.action.touched()
     and @stays(change, id)

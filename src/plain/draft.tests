@@ -1,6 +1,6 @@
 // The plain draft, which works out each procedure's cost from the start whenever it may change.
 import ../draft { Action, Step }
-import ../hospital { Hospital, ProcedureId, TrayId }
+import ../hospital { DraftTrayId, Hospital, ProcedureId, TrayId }
 import ../kit { Kit }
 import ../policy { Policy, YearlyCents }
 import ./kits { subtract }
@@ -12,7 +12,7 @@ pub data Change {
   // What a trimmed or merged tray will hold.
   contents: Kit = Kit.empty(),
   // The procedures that will open other trays than they do now.
-  opened: Map<ProcedureId, List<TrayId>> = Map(),
+  opened: Map<ProcedureId, List<DraftTrayId>> = Map(),
 }
 
 pub type Draft {
@@ -22,7 +22,7 @@ pub type Draft {
   pub readonly pools: List<List<TrayId>>,         // by tray: today's trays that went into it
   pub readonly openers: List<List<ProcedureId>>,  // by tray
   pub readonly cards: List<List<TrayId>>,         // by procedure: what it opens today
-  pub readonly opened: List<List<TrayId>>,        // by procedure
+  pub readonly opened: List<List<DraftTrayId>>,   // by procedure
   pub readonly case_costs: List<Int>,             // by procedure
   pub readonly steps: List<Step> = [],
 }
@@ -40,7 +40,11 @@ pub fn Draft.of_today(hospital: Hospital, policy: Policy) -> Draft {
   // A dormant procedure takes no part.
   opened = List.filled_by(cards.size, id => {
     is_locked = hospital.locked is some(rows) and rows.has(:procedure(id))
-    if is_locked or hospital.procedures[id].per_year > 0 { copy cards[id] } else { List<TrayId>() }
+    if is_locked or hospital.procedures[id].per_year > 0 {
+      copy cards[id]
+    } else {
+      List<DraftTrayId>()
+    }
   })
 
   var openers = List.filled_by(hospital.trays.size, _ => List<ProcedureId>())
@@ -57,13 +61,13 @@ pub fn Draft.of_today(hospital: Hospital, policy: Policy) -> Draft {
 pub fn Draft.layout(self) -> Layout { Layout { trays: @shelf.trays, opened: @opened } }
 pub fn Draft.needs(self, id: ProcedureId) -> read Kit { @hospital.procedures[id].needs }
 pub fn Draft.per_year(self, id: ProcedureId) -> Int { @hospital.procedures[id].per_year }
-pub fn Draft.is_kept(self, tray: TrayId) -> Bool { not @shelf.trays[tray].is_empty() }
+pub fn Draft.is_kept(self, tray: DraftTrayId) -> Bool { not @shelf.trays[tray].is_empty() }
 
 pub fn Draft.is_procedure_locked(self, id: ProcedureId) -> Bool {
   @hospital.locked is some(rows) and rows.has(:procedure(id))
 }
 
-pub fn Draft.is_tray_locked(self, tray: TrayId) -> Bool {
+pub fn Draft.is_tray_locked(self, tray: DraftTrayId) -> Bool {
   rows = @hospital.locked else return false
   rows.has(:tray(tray)) or @openers[tray].any(id => @is_procedure_locked(id))
 }
@@ -88,7 +92,7 @@ pub fn Draft.accept(edit self, change: Change) -> ignorable Bool {
 }
 
 // Whether the tray, with any already merged into it, holds the whole list today.
-fn Draft.holds_today(self, tray: TrayId, list: Kit) -> Bool {
+fn Draft.holds_today(self, tray: DraftTrayId, list: Kit) -> Bool {
   var missing = copy list
   for source in @pools[tray] {
     missing = subtract(missing, @hospital.trays[source].contents)
@@ -123,7 +127,7 @@ pub fn Draft.saving(self, change: Change) -> YearlyCents {
 }
 
 // Returns each procedure whose cost may change, with the trays that it would open.
-fn Draft.affected_by(self, change: Change) -> Map<ProcedureId, List<TrayId>> {
+fn Draft.affected_by(self, change: Change) -> Map<ProcedureId, List<DraftTrayId>> {
   var affected = copy change.opened
   for tray in change.action.trays() {
     for id in @openers[tray] {
@@ -134,7 +138,7 @@ fn Draft.affected_by(self, change: Change) -> Map<ProcedureId, List<TrayId>> {
   affected
 }
 
-fn Draft.reopen(edit self, id: ProcedureId, trays: [TrayId]) {
+fn Draft.reopen(edit self, id: ProcedureId, trays: [DraftTrayId]) {
   for tray in @opened[id] { @openers[tray].retain(opener => opener != id) }
   @opened[id] = trays.filter(tray => @is_kept(tray)).sorted()
   for tray in @opened[id] { @openers[tray].push(id) }
@@ -143,6 +147,6 @@ fn Draft.reopen(edit self, id: ProcedureId, trays: [TrayId]) {
 
 const nothing = Kit.empty()
 
-fn Change.contents_of(self, tray: TrayId) -> read Kit {
+fn Change.contents_of(self, tray: DraftTrayId) -> read Kit {
   if @action is :trim(kept) | :merge(kept, _) and kept == tray { @contents } else { nothing }
 }

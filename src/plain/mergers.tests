@@ -1,6 +1,6 @@
 // The plain mergers, which are all worked out afresh in every round.
 import ./draft { Change, Draft }
-import ../hospital { ProcedureId, TrayId }
+import ../hospital { DraftTrayId, ProcedureId }
 import ../kit { Kit }
 import ./kits { subtract }
 import ./repack { repack }
@@ -10,9 +10,9 @@ const partners_per_tray = 8
 const newcomers_per_merger = 16
 
 // Returns each promising pair once, with the lower id first.
-pub fn promising_pairs(draft: Draft) -> List<(TrayId, TrayId)> {
+pub fn promising_pairs(draft: Draft) -> List<(DraftTrayId, DraftTrayId)> {
   cases = draft.openers.map(openers => F64(openers.sum(id => draft.per_year(id))))
-  var pairs = Set<(TrayId, TrayId)>()
+  var pairs = Set<(DraftTrayId, DraftTrayId)>()
   for tray, partners in List.filled_by(cases.size, tray => best_partners(draft, tray, cases)) {
     for partner in partners { pairs.add((min(tray, partner), max(tray, partner))) }
   }
@@ -22,7 +22,7 @@ pub fn promising_pairs(draft: Draft) -> List<(TrayId, TrayId)> {
 
 // `cases` is how often each tray is opened in a year. The estimates only rank the partners, so
 // floats are good enough.
-fn best_partners(draft: Draft, tray: TrayId, cases: [F64]) -> List<TrayId> {
+fn best_partners(draft: Draft, tray: DraftTrayId, cases: [F64]) -> List<DraftTrayId> {
   if draft.openers[tray].is_empty() or draft.is_tray_locked(tray) { return [] }
   (shelf, policy) = (draft.shelf, draft.policy)
   (clean, wrap) = (F64(policy.clean.units), F64(policy.wrap.units))
@@ -39,7 +39,7 @@ fn best_partners(draft: Draft, tray: TrayId, cases: [F64]) -> List<TrayId> {
     }
   }
 
-  var best = List<(F64, TrayId)>()
+  var best = List<(F64, DraftTrayId)>()
   for other, shared in shelf.overlaps(shelf.trays[tray]) {
     if other == tray or not draft.is_kept(other) or draft.is_tray_locked(other) { continue }
 
@@ -60,12 +60,12 @@ fn best_partners(draft: Draft, tray: TrayId, cases: [F64]) -> List<TrayId> {
 }
 
 // A tray that nobody opens will be retired anyway, so its upkeep is no reason to merge it.
-fn upkeep_at_stake(draft: Draft, tray: TrayId) -> Int {
+fn upkeep_at_stake(draft: Draft, tray: DraftTrayId) -> Int {
   if draft.openers[tray].is_empty() { 0 } else { draft.policy.upkeep.units }
 }
 
 // Returns the merger of two trays, if it saves more than retiring an unopened one of them would.
-pub fn merger(draft: Draft, a: TrayId, b: TrayId) -> Change? {
+pub fn merger(draft: Draft, a: DraftTrayId, b: DraftTrayId) -> Change? {
   if not draft.is_kept(a) or not draft.is_kept(b) { return none }
   (shelf, rates) = (draft.shelf, draft.policy.rates())
   (kept, absorbed) = if prominence(draft, a) >= prominence(draft, b) { (a, b) } else { (b, a) }
@@ -75,7 +75,7 @@ pub fn merger(draft: Draft, a: TrayId, b: TrayId) -> Change? {
   tray_cost = rates.tray(contents.pieces)
 
   // Those who open either tray now open the merged one, unless they're better off without it.
-  var opened = Map<ProcedureId, List<TrayId>>()
+  var opened = Map<ProcedureId, List<DraftTrayId>>()
   for id in openers {
     others = draft.opened[id].filter(tray => tray != a and tray != b)
     missing = shelf.missing(draft.needs(id), others)
@@ -96,7 +96,7 @@ pub fn merger(draft: Draft, a: TrayId, b: TrayId) -> Change? {
 // Compares a merged tray with every unlocked procedure that has cases. Of those that open neither
 // of its two trays and could gain by it, returns the few that would leave the least surplus. If the
 // merger is accepted, the next round of choices offers it to the rest.
-fn likely_newcomers(draft: Draft, contents: Kit, replaced: [TrayId]) -> List<ProcedureId> {
+fn likely_newcomers(draft: Draft, contents: Kit, replaced: [DraftTrayId]) -> List<ProcedureId> {
   rates = draft.policy.rates()
   tray_cost = rates.tray(contents.pieces)
   overlaps = draft.hospital.procedures.map(procedure => shared_pieces(procedure.needs, contents))
@@ -116,6 +116,6 @@ fn likely_newcomers(draft: Draft, contents: Kit, replaced: [TrayId]) -> List<Pro
 }
 
 // A merged tray keeps the id of the larger of its two, unless nobody opens that one.
-fn prominence(draft: Draft, tray: TrayId) -> (Bool, Int) {
+fn prominence(draft: Draft, tray: DraftTrayId) -> (Bool, Int) {
   (not draft.openers[tray].is_empty(), Int(draft.shelf.trays[tray].pieces))
 }

@@ -1,6 +1,6 @@
 // The plain packing of a tray, which sorts all that its openers would take from it.
 import ./draft { Draft }
-import ../hospital { ProcedureId, TrayId }
+import ../hospital { DraftTrayId, ProcedureId }
 import ../kit { InstrumentId, Kit, Line, Pieces, max_pieces }
 import ../policy { YearlyCents }
 
@@ -15,7 +15,12 @@ type Demand { instrument: InstrumentId, quantity: Pieces, cases: Int }
 // each costs a year on the tray than in a pack of its own.
 type Tier { instrument: InstrumentId, count: Pieces, benefit: YearlyCents }
 
-pub fn repack(draft: Draft, replaced: [TrayId], openers: [ProcedureId], trimming: Trimming) -> Kit {
+pub fn repack(
+  draft: Draft,
+  replaced: [DraftTrayId],
+  openers: [ProcedureId],
+  trimming: Trimming,
+) -> Kit {
   rates = draft.policy.rates()
   cleaning = i128(rates.clean) * openers.sum(id => draft.per_year(id))
   demands = demands_on(draft, replaced, openers)
@@ -39,7 +44,7 @@ pub fn repack(draft: Draft, replaced: [TrayId], openers: [ProcedureId], trimming
 }
 
 // Returns what the openers' other trays don't supply, in order of instrument and then of quantity.
-fn demands_on(draft: Draft, replaced: [TrayId], openers: [ProcedureId]) -> List<Demand> {
+fn demands_on(draft: Draft, replaced: [DraftTrayId], openers: [ProcedureId]) -> List<Demand> {
   stock = stock_of(draft, replaced)
   var demands = List<Demand>()
   for id in openers {
@@ -56,7 +61,7 @@ fn demands_on(draft: Draft, replaced: [TrayId], openers: [ProcedureId]) -> List<
 }
 
 // All that these trays' pools hold today, so that a piece that was trimmed too early can go back.
-fn stock_of(draft: Draft, trays: [TrayId]) -> Map<InstrumentId, Int> {
+fn stock_of(draft: Draft, trays: [DraftTrayId]) -> Map<InstrumentId, Int> {
   var stock = Map<InstrumentId, Int>()
   for source in trays.flat_map(tray => copy draft.pools[tray]) {
     for line in draft.hospital.trays[source].contents.lines {

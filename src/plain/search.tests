@@ -1,7 +1,7 @@
 // The plain search, which looks at everything in every round. The one in src/ has to take exactly
 // the same steps.
 import ./draft { Change, Draft }
-import ../hospital { ProcedureId, TrayId }
+import ../hospital { DraftTrayId, ProcedureId }
 import ./mergers { merger, promising_pairs }
 import ../policy { YearlyCents }
 import ./repack { Trimming, repack }
@@ -79,7 +79,7 @@ fn retire_trays(edit draft: Draft) {
 }
 
 // Sends each of the tray's openers to the best of the other trays.
-fn retirement(draft: Draft, tray: TrayId) -> Change {
+fn retirement(draft: Draft, tray: DraftTrayId) -> Change {
   rates = draft.policy.rates()
   var change = Change { action: :retire(tray) }
   for id in draft.openers[tray] {

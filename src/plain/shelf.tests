@@ -1,5 +1,5 @@
 // The plain choice of trays, which sorts every offer at every step.
-import ../hospital { TrayId }
+import ../hospital { DraftTrayId }
 import ../kit { Kit, Pieces, max_pieces }
 import ../policy { Rates }
 import ./kits { subtract }
@@ -15,7 +15,7 @@ const work_per_step = 32
 pub data Shelf { trays: List<Kit> }
 
 // The trays to open, and the cost of one case in cents. Whatever they lack is wrapped separately.
-pub data Choice { trays: List<TrayId>, cost: Int }
+pub data Choice { trays: List<DraftTrayId>, cost: Int }
 
 // Returns how many pieces each tray has in common with the kit.
 pub fn Shelf.overlaps(self, kit: Kit) -> List<Pieces> {
@@ -24,25 +24,31 @@ pub fn Shelf.overlaps(self, kit: Kit) -> List<Pieces> {
 
 pub fn shared_pieces(a: Kit, b: Kit) -> Pieces { a.pieces - subtract(a, b).pieces }
 
-pub fn Shelf.missing(self, needs: Kit, opened: [TrayId]) -> Kit {
+pub fn Shelf.missing(self, needs: Kit, opened: [DraftTrayId]) -> Kit {
   [first, ..] = opened else return needs
   var missing = subtract(needs, @trays[first])
   for tray in opened[1..] { missing = subtract(missing, @trays[tray]) }
   missing
 }
 
-pub fn Shelf.case_cost(self, needs: Kit, opened: [TrayId], rates: Rates) -> Int {
+pub fn Shelf.case_cost(self, needs: Kit, opened: [DraftTrayId], rates: Rates) -> Int {
   opened.sum(tray => rates.tray(@trays[tray].pieces))
     + rates.wrapped_piece * @missing(needs, opened).pieces
 }
 
 // Looks for the cheapest choice that costs less than the ceiling and opens none of the barred
 // trays.
-pub fn Shelf.cheaper(self, needs: Kit, ceiling: Int, barred: [TrayId], rates: Rates) -> Choice? {
+pub fn Shelf.cheaper(
+  self,
+  needs: Kit,
+  ceiling: Int,
+  barred: [DraftTrayId],
+  rates: Rates,
+) -> Choice? {
   @search(needs, barred, Search { rates, ceiling, work_left: work_for_choice })
 }
 
-fn Shelf.search(self, needs: Kit, barred: [TrayId], take search: Search) -> Choice? {
+fn Shelf.search(self, needs: Kit, barred: [DraftTrayId], take search: Search) -> Choice? {
   var overlaps = @overlaps(needs)
   for tray in barred { overlaps[tray] = 0 }
   var offers = List<Offer>()
@@ -55,10 +61,10 @@ fn Shelf.search(self, needs: Kit, barred: [TrayId], take search: Search) -> Choi
 }
 
 // Returns trays that supply all that the whole shelf could, as cheaply as it can find.
-pub fn Shelf.cover(self, needs: Kit, rates: Rates) -> List<TrayId> {
+pub fn Shelf.cover(self, needs: Kit, rates: Rates) -> List<DraftTrayId> {
   // At this price, any tray is worth opening for a single instrument.
   unwrapped = Rates { ..rates, wrapped_piece: rates.tray(max_pieces) + 1 }
-  var opened = List<TrayId>(), missing = needs
+  var opened = List<DraftTrayId>(), missing = needs
   while @best_value(missing, opened, rates) is some(tray) {
     opened.push(tray)
     missing = subtract(missing, @trays[tray])
@@ -71,7 +77,7 @@ pub fn Shelf.cover(self, needs: Kit, rates: Rates) -> List<TrayId> {
 }
 
 // Returns the unopened tray that supplies missing pieces at the lowest cost each.
-fn Shelf.best_value(self, missing: Kit, opened: [TrayId], rates: Rates) -> TrayId? {
+fn Shelf.best_value(self, missing: Kit, opened: [DraftTrayId], rates: Rates) -> DraftTrayId? {
   var overlaps = @overlaps(missing), best: Offer? = none
   for tray in opened { overlaps[tray] = 0 }
   for tray, overlap in overlaps {
@@ -85,7 +91,7 @@ fn Shelf.best_value(self, missing: Kit, opened: [TrayId], rates: Rates) -> TrayI
 }
 
 // A tray that was chosen early may have been made unnecessary by later ones.
-pub fn Shelf.without_spare_trays(self, needs: Kit, opened: [TrayId], rates: Rates) -> Choice {
+pub fn Shelf.without_spare_trays(self, needs: Kit, opened: [DraftTrayId], rates: Rates) -> Choice {
   var best = Choice { trays: opened.sorted(), cost: @case_cost(needs, opened, rates) }
   for spare in opened {
     trays = best.trays.filter(tray => tray != spare)
@@ -97,7 +103,7 @@ pub fn Shelf.without_spare_trays(self, needs: Kit, opened: [TrayId], rates: Rate
 }
 
 // A tray, what it costs to open, and how many missing pieces it would supply.
-type Offer { tray: TrayId, cost: Int, overlap: Pieces }
+type Offer { tray: DraftTrayId, cost: Int, overlap: Pieces }
 
 fn Offer.is_better_value(self, other: Offer) -> Bool {
   @cost * other.overlap < other.cost * @overlap
@@ -107,8 +113,8 @@ type Search {
   rates: Rates,
   ceiling: Int,  // the cost to beat
   work_left: Int,
-  best: List<TrayId>? = none,
-  opened: List<TrayId> = [],
+  best: List<DraftTrayId>? = none,
+  opened: List<DraftTrayId> = [],
 }
 
 // Returns none if the tray can't be in a choice that's under the ceiling. Opening more trays only
@@ -116,7 +122,7 @@ type Search {
 inline fn Search.offer(
   self,
   shelf: Shelf,
-  tray: TrayId,
+  tray: DraftTrayId,
   overlap: Pieces,
   missing: Pieces,
   spent: Int,

@@ -15,7 +15,7 @@ proof fn untouched_by(draft: Draft, change: Change, id: ProcedureId) {
 }
 
 // After a trim that leaves something, an opener only has to look again at the trimmed tray.
-proof fn trimmed_for(draft: Draft, change: Change, id: ProcedureId, trimmed: TrayId) {
+proof fn trimmed_for(draft: Draft, change: Change, id: ProcedureId, trimmed: DraftTrayId) {
   require id < draft.setups.size, change.action == :trim(trimmed), change.contents.pieces > 0
 
   spec after = change.trays_after(draft.shelf.trays)
@@ -120,9 +120,9 @@ proof fn swaps_touched_trays(
   rates: Rates,
   before: [Kit],
   after: [Kit],
-  opened: [TrayId],
-  touched: [TrayId],
-  kept: TrayId,
+  opened: [DraftTrayId],
+  touched: [DraftTrayId],
+  kept: DraftTrayId,
 ) {
   require opened.all_distinct(tray => tray), touched.has(kept)
   require every tray in opened {
@@ -167,7 +167,12 @@ proof fn stays_within_pools(draft: Draft, change: Change, pools: [List<TrayId>])
 }
 
 // What a procedure with no cases opens makes no difference to the yearly cost.
-proof fn costs_as_today(hospital: Hospital, policy: Policy, cards: [Card], opened: [List<TrayId>]) {
+proof fn costs_as_today(
+  hospital: Hospital,
+  policy: Policy,
+  cards: [Card],
+  opened: [List<DraftTrayId>],
+) {
   spec trays = hospital.contents()
 
   require cards.size == opened.size == hospital.procedures.size

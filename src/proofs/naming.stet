@@ -27,7 +27,7 @@ pub proof fn same_if_renamed(
   naming: Naming,
   draft: Draft,
   needs: Kit,
-  opened: [TrayId],
+  opened: [DraftTrayId],
   renamed: [TrayId],
 ) {
   spec drafted = draft.shelf.trays[..]

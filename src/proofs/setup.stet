@@ -4,8 +4,8 @@ proof fn one_more_tray(
   needs: Needs,
   at: Int,
   trays: [Kit],
-  opened: [TrayId],
-  tray: TrayId,
+  opened: [DraftTrayId],
+  tray: DraftTrayId,
   before: Vector,
   supply: Vector,
   after: Vector,
