@@ -3,42 +3,12 @@ import csv
 import unicode
 import ./hospital { Card, Entry, Hospital, Instrument, Lock, Procedure, Tray, TrayId }
 import ./kit { Kit, Line, Pieces, max_pieces }
+import ./sheet { Mistake, Sheet, column_name, has_letter_or_digit, has_line_break }
 
-pub table Sheet | columns: List<Text>                     | optional_columns: List<Text> {
-  instruments   | ["instrument", "grams"]                 | ["same_as"]
-  trays         | ["tray", "instrument", "quantity"]      | []
-  procedures    | ["procedure", "per_year"]               | []
-  needs         | ["procedure", "instrument", "quantity"] | ["emergency"]
-  cards         | ["procedure", "tray"]                   | []
-  locked        | ["kind", "name"]                        | []
-}
+// The text of the four files that every folder has.
+pub data RequiredSheets { instruments: Text, trays: Text, procedures: Text, needs: Text }
 
-pub fn Sheet.file_name(self) -> Text { "{@name}.csv" }
-pub fn Sheet.path_in(self, folder: Path) -> Path { "{folder}/{@file_name()}" }
-
-// A heading matches whatever its case and the spaces around it.
-pub fn column_name(heading: Str) -> Text { unicode.trim(heading).lower_ascii() }
-
-// Two stray quotes, such as ditto marks, make one cell of all the rows between them. That can't be
-// told from a note of several lines, so neither reader lets a cell have a line break.
-pub fn has_line_break(cells: [Text]) -> Bool { cells.any(cell => cell.has('\n') or cell.has('\r')) }
-
-// Trays aren't declared, so a ditto mark or a dash for "the same again" would make a new one.
-// Modifier letters don't count, since some look just like ditto marks, and nor do invisible ones.
-pub fn has_letter_or_digit(name: Str) -> Bool {
-  name.chars.any(char => match unicode.category(char) {
-    :uppercase_letter | :lowercase_letter | :titlecase_letter => true
-    :other_letter => not unicode.is_default_ignorable(char)
-    :decimal_number | :letter_number | :other_number => true
-    else => false
-  })
-}
-
-// The four files that every folder has.
-pub data Sheets { instruments: Text, trays: Text, procedures: Text, needs: Text }
-pub data Mistake { sheet: Sheet, message: Text }
-
-pub fn read_hospital(sheets: Sheets) -> Hospital {
+pub fn read_hospital(sheets: RequiredSheets) -> Hospital {
   var instrument_names = Names { column: "instrument", sheet: :instruments }
   var instruments = List<Instrument>(), is_make = List<Bool>()
   each_row(:instruments, sheets.instruments, row => {
@@ -91,7 +61,7 @@ fn read_trays(text: Str, instruments: Names) -> List<Tray> {
 
 type Listing { name: Text, per_year: u32, entries: List<Entry> = [] }
 
-fn read_procedures(sheets: Sheets, instruments: Names) -> List<Procedure> {
+fn read_procedures(sheets: RequiredSheets, instruments: Names) -> List<Procedure> {
   var names = Names { column: "procedure", sheet: :procedures }, listings = List<Listing>()
   each_row(:procedures, sheets.procedures, row => {
     name = names.declare(row)

@@ -1,7 +1,7 @@
 import random
 
-fn sample() -> Sheets {
-  Sheets {
+fn sample() -> RequiredSheets {
+  RequiredSheets {
     instruments: "instrument,grams\nClamp,40\nSaw,900\n",
     trays: "tray,instrument,quantity\nMajor,Saw,1\nMajor,Clamp,4\n",
     procedures: "procedure,per_year\nHernia,120\n",
@@ -35,15 +35,15 @@ test "a spreadsheet's export is read, whatever its case, spacing and order of co
   trays =
     "\u{feff}Quantity, Tray\u{a0},Instrument,Note\r\n1,Major,saw,\r\n,,,\r\n 3 ,MAJOR, Clamp,x\r\n"
       + "1,major,clamp,\r\n0,Unpacked,Saw,\r\n"
-  hospital = read_hospital(Sheets { ..sample(), trays })
+  hospital = read_hospital(RequiredSheets { ..sample(), trays })
   expect hospital == read_hospital(sample())
   expect hospital.weight(hospital.trays[0].contents) == 1060
 }
 
 test "the emergency column may be left out, and no other" {
   needs = "procedure,instrument,quantity\nHernia,Saw,1\n"
-  expect read_hospital(Sheets { ..sample(), needs }).procedures[0].emergency.is_empty()
-  expect read_hospital(Sheets {
+  expect read_hospital(RequiredSheets { ..sample(), needs }).procedures[0].emergency.is_empty()
+  expect read_hospital(RequiredSheets {
     ..sample(),
     trays: each("", "instrument,quantity\n"),
   }) fails Mistake { sheet: :trays, message: "there's no column named tray" }
@@ -51,7 +51,7 @@ test "the emergency column may be left out, and no other" {
 
 test "two columns that aren't read may have the same heading" {
   trays = "tray,Description,instrument,Description,quantity\nMajor,a,Saw,b,1\nMajor,a,Clamp,c,4\n"
-  expect read_hospital(Sheets { ..sample(), trays }) == read_hospital(sample())
+  expect read_hospital(RequiredSheets { ..sample(), trays }) == read_hospital(sample())
 }
 
 // Puts a column at some place in a sheet that has no quotes.
@@ -81,7 +81,7 @@ fn with_other_columns(edit rng: random.Rng, sheet: Str) -> Text {
 
 test "other columns change nothing, whatever they're called and wherever they are" (seed: Int) {
   var rng = random.new(seed)
-  sheets = Sheets {
+  sheets = RequiredSheets {
     instruments: with_other_columns(edit rng, sample().instruments),
     trays: with_other_columns(edit rng, sample().trays),
     procedures: with_other_columns(edit rng, sample().procedures),
@@ -94,7 +94,7 @@ test "other columns change nothing, whatever they're called and wherever they ar
 test "a column that's read is refused if it comes twice" (seed: Int) {
   var rng = random.new(seed)
   needs = with_column(edit rng, sample().needs, each("quantity", " Procedure", "EMERGENCY"))
-  expect read_hospital(Sheets { ..sample(), needs }) fails Mistake {
+  expect read_hospital(RequiredSheets { ..sample(), needs }) fails Mistake {
     sheet: :needs,
     message: "two columns have the same name, on line 1",
   }
@@ -159,11 +159,14 @@ test "a misplaced quote that takes in no line break is explained by the CSV libr
 test "a damaged sheet is read or refused, and never crashes" (at: u8, byte: u8) {
   var needs = sample().needs.into_bytes()
   needs[Int(at) % needs.size] = byte
-  _ = read_hospital(Sheets { ..sample(), needs: needs.utf8_lossy() }) catch _ { return }
+  _ = read_hospital(RequiredSheets { ..sample(), needs: needs.utf8_lossy() }) catch _ { return }
 }
 
-fn with_makes(rows: Str) -> Sheets {
-  Sheets { ..sample(), instruments: "instrument,grams,same_as\nClamp,40,\nSaw,900,\n" + rows }
+fn with_makes(rows: Str) -> RequiredSheets {
+  RequiredSheets {
+    ..sample(),
+    instruments: "instrument,grams,same_as\nClamp,40,\nSaw,900,\n" + rows,
+  }
 }
 
 fn make_complaint(rows: Str) -> Text {
@@ -177,7 +180,7 @@ fn make_complaint(rows: Str) -> Text {
 test "makes may name an instrument before or after them, whatever the case and spacing" {
   instruments = " Same_As,instrument,grams\n CLAMP ,Pean,45\n,,\n\u{a0},Saw,900\n,Clamp,40\n"
     + "clamp,Crile,35\n"
-  expect read_hospital(Sheets { ..sample(), instruments }).instruments == [
+  expect read_hospital(RequiredSheets { ..sample(), instruments }).instruments == [
     Instrument { name: "Pean", grams: 45, same_as: 2 },
     Instrument { name: "Saw", grams: 900 },
     Instrument { name: "Clamp", grams: 40 },

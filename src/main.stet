@@ -4,13 +4,12 @@
 import cli
 import io
 import system
-import ./bulk/reader
+import ./folder { Misnamed, read_hospital }
 import ./hospital { Hospital }
-import ./input { Mistake, Sheet, Sheets }
-import ./makes
 import ./plan { Plan }
 import ./policy { Policy }
 import ./report { Report }
+import ./sheet { Mistake }
 import ./weight_limit { Overweight }
 
 // Proposes trims and mergers of surgical trays that lower the yearly cost.
@@ -22,47 +21,6 @@ data Options {
 }
 
 Options is cli.Cli { folder as "FOLDER" }
-
-fn read_sheet(folder: Path, sheet: Sheet) -> Text { io.read_text(sheet.path_in(folder)) }
-
-fn read_sheets(folder: Path) -> Sheets {
-  Sheets {
-    instruments: read_sheet(folder, :instruments),
-    trays: read_sheet(folder, :trays),
-    procedures: read_sheet(folder, :procedures),
-    needs: read_sheet(folder, :needs),
-  }
-}
-
-// It asks first, since reading a broken link fails just as reading a file that isn't there does.
-fn read_if_there(folder: Path, sheet: Sheet) -> Text? {
-  if io.exists(sheet.path_in(folder)) { read_sheet(folder, sheet) } else { none }
-}
-
-// Files whose names differ from an optional one's only in capitals.
-data Misnamed { names: List<Text> }
-
-// A missing optional file is no mistake, so these would be passed over without a word.
-fn check_capitals(folder: Path) {
-  optional = [Sheet.cards.file_name(), Sheet.locked.file_name()]
-  names = io.list_names(folder)
-    .filter(name => not optional.has(name) and optional.has(name.lower_ascii()))
-  if not names.is_empty() { fail Misnamed { names } }
-}
-
-fn read_hospital(folder: Path) -> Hospital {
-  var hospital = reader.read_hospital(folder) else input.read_hospital(read_sheets(folder))
-  check_capitals(folder)
-  if read_if_there(folder, :cards) is some(text) {
-    hospital.cards = input.read_cards(text, hospital)
-  }
-
-  if read_if_there(folder, :locked) is some(text) {
-    hospital.locked = input.read_locked(text, hospital)
-  }
-
-  makes.combine(hospital)
-}
 
 fn stop(exit_code: u8, message: Str) -> u8 {
   io.report(exit_code, "trays: {system.unquoted_line(message)}")

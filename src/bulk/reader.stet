@@ -3,8 +3,8 @@
 import parallel
 import unicode
 import ../hospital { Entry, Hospital, Instrument, Procedure, Tray }
-import ../input { Sheet, has_letter_or_digit }
 import ../kit { InstrumentId, Kit, Pieces }
+import ../sheet { Sheet, has_letter_or_digit }
 import ./names { Names, name_in }
 import ./pieces { fold_pieces }
 import ./rows { Heading, Unusual }

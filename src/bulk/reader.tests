@@ -32,7 +32,7 @@ fn quick_reading(files: [Text], piece_size: Size) -> Hospital? {
 }
 
 fn plain_reading(files: [Text]) -> Hospital? {
-  sheets = plain.Sheets {
+  sheets = plain.RequiredSheets {
     instruments: files[0],
     trays: files[1],
     procedures: files[2],

@@ -1,7 +1,7 @@
 // Splits some whole lines of a CSV file into cells. Lines with no quotes are split by SIMD.
 import csv
 import masks
-import ../input { column_name, has_line_break }
+import ../sheet { column_name, has_line_break }
 
 // The quick reader has met something that it leaves to the plain one, which is usually a mistake.
 pub data Unusual {}

@@ -5,6 +5,7 @@ import system { FakeDisk }
 import ../hospital { Hospital }
 import ../input as plain
 import ../kit { Kit }
+import ../sheet { Sheet }
 import ./reader as quick
 
 with Fs, Disk, FileInfo, FileControl = FakeDisk.new()
@@ -86,7 +87,7 @@ fn files_of(edit rng: random.Rng, trays: [Row], needs: [Row]) -> List<Text> {
 }
 
 fn plain_reading(files: [Text]) -> Hospital {
-  plain.read_hospital(plain.Sheets {
+  plain.read_hospital(plain.RequiredSheets {
     instruments: files[0],
     trays: files[1],
     procedures: files[2],
@@ -96,7 +97,7 @@ fn plain_reading(files: [Text]) -> Hospital {
 
 fn quick_reading(files: [Text], piece_size: Size) -> Hospital? {
   for at, file in files {
-    Fs.files["ward/{plain.Sheet.all[at].file_name()}"] = copy file.bytes
+    Fs.files["ward/{Sheet.all[at].file_name()}"] = copy file.bytes
   }
 
   quick.read_hospital("ward", piece_size)
@@ -173,7 +174,7 @@ test "a line break in any cell of any file is refused, at the line where its row
 
   expect quick_reading(files, 1 + rng.below(2000)) is none
   _ = plain_reading(files) catch mistake {
-    expect mistake.sheet == plain.Sheet.all[which]
+    expect mistake.sheet == Sheet.all[which]
     expect mistake.message == "line {row + 1}: a cell has a line break; look for a stray quote"
     return
   }
