@@ -1,6 +1,7 @@
 import random
 import system { FakeDisk }
-import ../input as plain
+import ../sheet { Mistake }
+import ./readings { plain_reading, quick_reading }
 
 with Fs, Disk, FileInfo, FileControl = FakeDisk.new()
 
@@ -23,27 +24,7 @@ fn with_makes(more_rows: Str) -> List<Text> {
   files
 }
 
-fn quick_reading(files: [Text], piece_size: Size) -> Hospital? {
-  for at, file in files {
-    Fs.files["ward/{Sheet.all[at].file_name()}"] = copy file.bytes
-  }
-
-  read_hospital("ward", piece_size)
-}
-
-fn plain_reading(files: [Text]) -> Hospital? {
-  sheets = plain.RequiredSheets {
-    instruments: files[0],
-    trays: files[1],
-    procedures: files[2],
-    needs: files[3],
-  }
-
-  plain.read_hospital(sheets) catch _ { none }
-}
-
 test "the files are read as the plain reader reads them, wherever they're cut" {
-  expect plain_reading(sample()) is not none
   expect quick_reading(sample(), each(1, 2, 7, 16, 17, 40, 4096)) == plain_reading(sample())
 }
 
@@ -55,7 +36,8 @@ test "makes are read as the plain reader reads them, wherever they're cut" {
 
 test "a wrong same_as is left to the plain reader" {
   files = with_makes(each("Sow,1,Rod\n", "rod,1,Rod\n", "Pean,1,Rod\n", "Pin,1,Rod\nSaw,1,Pin\n"))
-  expect plain_reading(files) is none and quick_reading(files, each(1, 4096)) is none
+  expect plain_reading(files) fails Mistake { .. }
+  expect quick_reading(files, each(1, 4096)) is none
 }
 
 test "damaged files are read as the plain reader reads them, or given up" (seed: Int) {
@@ -105,20 +87,22 @@ test "each kind of mistake is left to the plain reader" {
   (sheet, row) = mistakes[each(0..11)]
   var files = sample()
   files[sheet] += row
-  expect plain_reading(files) is none and quick_reading(files, 50) is none
+  expect plain_reading(files) fails Mistake { .. }
+  expect quick_reading(files, 50) is none
 }
 
 test "a line break inside a cell is refused, whether or not a piece ends there" {
   var files = sample()
   files[1] += "Major,Saw,1,\"see\nMajor,Saw,1,note\"\n"
-  expect plain_reading(files) is none and quick_reading(files, each(1, 4096)) is none
+  expect plain_reading(files) fails Mistake { .. }
+  expect quick_reading(files, each(1, 4096)) is none
 }
 
 test "a line that runs past its piece's overhang is left to the plain reader, not cut short" {
   var files = sample()
   files[1] += "Major,Saw,1,{"x".repeat(5000)}\nMinor,Saw,1,\n"
   expect quick_reading(files, 500) is none
-  expect quick_reading(files, 8000) == plain_reading(files) and plain_reading(files) is not none
+  expect quick_reading(files, 8000) == plain_reading(files)
 }
 
 test "a file that isn't UTF-8 is given up, in its heading or in a row" {

@@ -3,10 +3,10 @@
 import random
 import system { FakeDisk }
 import ../hospital { Hospital }
-import ../input as plain
 import ../kit { Kit }
+import ../sample_sheets { with_column }
 import ../sheet { Sheet }
-import ./reader as quick
+import ./readings { plain_reading, quick_reading }
 
 with Fs, Disk, FileInfo, FileControl = FakeDisk.new()
 
@@ -86,23 +86,6 @@ fn files_of(edit rng: random.Rng, trays: [Row], needs: [Row]) -> List<Text> {
   ]
 }
 
-fn plain_reading(files: [Text]) -> Hospital {
-  plain.read_hospital(plain.RequiredSheets {
-    instruments: files[0],
-    trays: files[1],
-    procedures: files[2],
-    needs: files[3],
-  })
-}
-
-fn quick_reading(files: [Text], piece_size: Size) -> Hospital? {
-  for at, file in files {
-    Fs.files["ward/{Sheet.all[at].file_name()}"] = copy file.bytes
-  }
-
-  quick.read_hospital("ward", piece_size)
-}
-
 fn expect_read_back(edit rng: random.Rng, row_count: Int, piece_size: Size) {
   (trays, needs) = (random_rows(edit rng, row_count), random_rows(edit rng, row_count))
   files = files_of(edit rng, trays, needs)
@@ -121,19 +104,6 @@ test "every row is counted once in a file that's far longer than a piece's overh
   expect_read_back(edit rng, 400, 200 + rng.below(3000))
 }
 
-// Puts a column of notes at some place in the file. `notes` has one for each line.
-fn with_notes(edit rng: random.Rng, file: Str, notes: [Text]) -> Text {
-  var text = ""
-  at = rng.below(file.lines()[0].count(",") + 2)
-  for nth, line in file.lines() {
-    var cells = line.split(',').map(cell => Text(cell))
-    cells.insert(at, notes[nth])
-    text += cells.join(",") + if file.has('\r') { "\r\n" } else { "\n" }
-  }
-
-  text
-}
-
 test "whatever quotes are typed in notes, every row is counted or the file is refused" (seed: Int) {
   var rng = random.new(seed)
   (trays, needs) = (random_rows(edit rng, rng.below(20)), random_rows(edit rng, rng.below(20)))
@@ -142,7 +112,7 @@ test "whatever quotes are typed in notes, every row is counted or the file is re
   edit file = files[rng.below(4)]
   var notes = List.filled(file.lines().size, Text("note"))
   for _ in 0..=rng.below(4) { notes[rng.below(notes.size)] = typed[rng.below(typed.size)] }
-  file = with_notes(edit rng, file, notes)
+  file = with_column(edit rng, file, notes)
 
   if quick_reading(files, 1 + rng.below(2000)) is some(hospital) {
     expect_rows(hospital, trays, needs)
@@ -158,7 +128,7 @@ test "a line break in any cell of any file is refused, at the line where its row
   (trays, needs) = (random_rows(edit rng, rng.below(20)), random_rows(edit rng, rng.below(20)))
   var files = files_of(edit rng, trays, needs)
   which = rng.below(4)
-  var lines = with_notes(edit rng, files[which], List.filled(99, Text("")))
+  var lines = with_column(edit rng, files[which], List.filled(99, Text("")))
     .split('\n')
     .map(line => Text(line))
 
