@@ -144,7 +144,7 @@ src/tally.stet then counts the answer again, with none of the search's code.
 After the first round, the search skips whatever no change could have affected. It still takes
 exactly the steps of the plain search in src/plain/, which only the tests use, so change both
 together. Likewise src/bulk/ reads the first four files on all cores, and leaves the other two, and
-any mistake or very long line, to the plain reader in src/input.stet.
+any mistake or very long line, to the plain reader in src/input/.
 
 These are the times on four cores, for the made-up hospital group that test/group.py writes. They
 grow faster than its size does.

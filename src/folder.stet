@@ -3,7 +3,8 @@
 import io
 import ./bulk/reader as quick
 import ./hospital { Hospital }
-import ./input { RequiredSheets }
+import ./input/optional
+import ./input/required { RequiredSheets }
 import ./makes
 import ./sheet { Sheet }
 
@@ -18,7 +19,7 @@ pub fn read_hospital(folder: Path) -> Hospital {
 
 // If the quick reader gives up, the plain one reads the files or says what's wrong with them.
 fn read_required(folder: Path) -> Hospital {
-  quick.read_hospital(folder) else input.read_hospital(RequiredSheets {
+  quick.read_hospital(folder) else required.read_hospital(RequiredSheets {
     instruments: read_sheet(folder, :instruments),
     trays: read_sheet(folder, :trays),
     procedures: read_sheet(folder, :procedures),
@@ -32,11 +33,11 @@ fn read_optional(folder: Path, edit hospital: Hospital) {
   if not misnamed.is_empty() { fail Misnamed { names: misnamed } }
 
   if read_if_there(folder, :cards) is some(text) {
-    hospital.cards = input.read_cards(text, hospital)
+    hospital.cards = optional.read_cards(text, hospital)
   }
 
   if read_if_there(folder, :locked) is some(text) {
-    hospital.locked = input.read_locked(text, hospital)
+    hospital.locked = optional.read_locked(text, hospital)
   }
 }
 

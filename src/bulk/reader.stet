@@ -1,5 +1,5 @@
 // The quick reader, which takes the four files in pieces on all cores. It only ever succeeds, with
-// what ../input.stet would have read, or gives up. That one then explains any mistake.
+// what ../input/required.stet would have read, or gives up. That one then explains any mistake.
 import parallel
 import unicode
 import ../hospital { Entry, Hospital, Instrument, Procedure, Tray }

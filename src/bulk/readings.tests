@@ -1,7 +1,7 @@
 // Gives the four required files, in the order of Sheet.all, to either reader.
 import system { FakeDisk }
 import ../hospital { Hospital }
-import ../input as plain
+import ../input/required as plain
 import ../sheet { Sheet }
 import ./reader as quick
 

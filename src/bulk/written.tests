@@ -4,7 +4,7 @@ import random
 import system { FakeDisk }
 import ../hospital { Hospital }
 import ../kit { Kit }
-import ../sample_sheets { with_column }
+import ../input/samples { with_column }
 import ../sheet { Sheet }
 import ./readings { plain_reading, quick_reading }
 

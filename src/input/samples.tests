@@ -1,8 +1,9 @@
 // CSV text for the readers' tests.
 import random
-import ./hospital { Card, Hospital }
-import ./input { RequiredSheets, read_cards, read_hospital, read_locked }
-import ./sheet { Sheet }
+import ../hospital { Card, Hospital }
+import ../sheet { Sheet }
+import ./optional { read_cards, read_locked }
+import ./required { RequiredSheets, read_hospital }
 
 pub fn sample() -> RequiredSheets {
   RequiredSheets {
