@@ -4,6 +4,7 @@
 // so is refused.
 import cores
 import io
+import ../sheet { Sheet }
 import ./rows { Heading, Unusual }
 
 // A piece is read with this much more, in which its last line has to end.
@@ -11,9 +12,8 @@ const overhang = 4096
 
 // `parse` gets the heading and some whole lines, and `add` gets its results in the file's order.
 pub fn fold_pieces<S: Owned, R: Copy + Owned>(
-  path: Path,
-  required: [Text],
-  optional: [Text],
+  folder: Path,
+  sheet: Sheet,
   piece_size: Size,
   take initial: S,
   parse: concurrent fn(Heading, Str) -> R fails Unusual,
@@ -21,12 +21,13 @@ pub fn fold_pieces<S: Owned, R: Copy + Owned>(
 ) -> S {
   require piece_size > 0
 
-  file = io.open(path)
+  file = io.open(sheet.path_in(folder))
   before = file.stat()
   size = before.size
   first_bytes = file.read_exact(0, min(overhang, size)) else fail Unusual {}
   body = next_line(first_bytes, 0, first_bytes.size == size)
-  heading = Heading.of(first_bytes[..body].utf8() else fail Unusual {}, required, optional)
+  first_line = first_bytes[..body].utf8() else fail Unusual {}
+  heading = Heading.of(first_line, sheet.columns, sheet.optional_columns)
 
   starts = List.filled_by((size - body).ceil_div(piece_size), nth => body + nth * piece_size)
   (result, read_to) = cores.fold(

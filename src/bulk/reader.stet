@@ -20,8 +20,8 @@ pub fn read_hospital(folder: Path, piece_size: Size = usual_piece_size) -> Hospi
 fn read_or_fail(folder: Path, piece_size: Size) -> Hospital {
   instruments = read_declared(folder, :instruments, piece_size)
   procedures = read_declared(folder, :procedures, piece_size)
-  trays = read_lists(folder, :trays, piece_size, instruments.names, Names.new())
-  needs = read_lists(folder, :needs, piece_size, instruments.names, take procedures.names)
+  trays = read_trays(folder, piece_size, instruments.names)
+  needs = read_needs(folder, piece_size, instruments.names, take procedures.names)
 
   same_as = find_same_as(instruments)
   (grams, per_year) = (take instruments.numbers, take procedures.numbers)
@@ -53,9 +53,8 @@ type Declared {
 
 fn read_declared(folder: Path, sheet: Sheet, piece_size: Size) -> Declared {
   fold_pieces(
-    sheet.path_in(folder),
-    sheet.columns,
-    sheet.optional_columns,
+    folder,
+    sheet,
     piece_size,
     Declared { names: Names.new() },
     (heading, text) => {
@@ -63,7 +62,11 @@ fn read_declared(folder: Path, sheet: Sheet, piece_size: Size) -> Declared {
       heading.each_row(text, cells => {
         name = name_in(cells[0]) else fail Unusual {}
         number = u32.of(number_in(cells[1])) else fail Unusual {}
-        rows.push((Text(name), number, Text(unicode.trim(cells[2]))))
+
+        // Only instruments.csv is asked for a third cell. For a procedure it's blank, even if the
+        // file has a `same_as` column.
+        same_as = unicode.trim(cells[2])
+        rows.push((Text(name), number, Text(same_as)))
       })
 
       rows
@@ -93,29 +96,34 @@ fn find_same_as(instruments: Declared) -> List<InstrumentId?> {
 // Each tray's or procedure's entries, as they come.
 type Lists { names: Names, entries: List<List<Entry>> }
 
-// `names` has the procedures. Trays are added to it as they're met.
-fn read_lists(
-  folder: Path,
-  sheet: Sheet,
-  piece_size: Size,
-  instruments: Names,
-  take names: Names,
-) -> Lists {
-  none_yet = List.filled_by(names.list.size, _ => List<Entry>())
+// Trays aren't declared, so their names are added as they're met.
+fn read_trays(folder: Path, piece_size: Size, instruments: Names) -> Lists {
   fold_pieces(
-    sheet.path_in(folder),
-    sheet.columns,
-    sheet.optional_columns,
+    folder,
+    :trays,
     piece_size,
-    Lists { names, entries: none_yet },
+    Lists { names: Names.new(), entries: [] },
     (heading, text) => Piece.of(heading, text, instruments),
-    (edit lists, take piece) => lists.add(sheet, piece),
+    (edit lists, take piece) => lists.add(piece, add_to_tray),
+  )
+}
+
+fn read_needs(folder: Path, piece_size: Size, instruments: Names, take procedures: Names) -> Lists {
+  none_yet = List.filled_by(procedures.list.size, _ => List<Entry>())
+  fold_pieces(
+    folder,
+    :needs,
+    piece_size,
+    Lists { names: procedures, entries: none_yet },
+    (heading, text) => Piece.of(heading, text, instruments),
+    (edit lists, take piece) => lists.add(piece, add_to_procedure),
   )
 }
 
 spec fn Lists.count_of(self, entry: Entry) -> Int { @entries.sum(own => own.count_of(entry)) }
 
-fn Lists.add(edit self, sheet: Sheet, piece: Piece) {
+// `add_run` gets each run's name, as it's written, and its entries.
+fn Lists.add(edit self, piece: Piece, add_run: fn(edit Lists, Str, [Entry]) fails Unusual) {
   // Each of the piece's rows is added to just one list.
   claim if succeeds {
     every entry: Entry {
@@ -130,20 +138,23 @@ fn Lists.add(edit self, sheet: Sheet, piece: Piece) {
     }
 
     next = piece.runs.get(at + 1) else piece.next_run()
-    name = piece.names[run.name..next.name]
-    entries = piece.entries[run.entries..next.entries]
-    if sheet is :needs {
-      id = @names.find(name) else fail Unusual {}
-      @entries[id].extend(entries)
-    } else {
-      checked = name_in(name) else fail Unusual {}
-      if not has_letter_or_digit(checked) { fail Unusual {} }
-      if entries.is_empty() { continue }
-      id = @names.find(checked) else @names.add(checked)
-      if id == @entries.size { @entries.push([]) }
-      @entries[id].extend(entries)
-    }
+    add_run(edit self, piece.names[run.name..next.name], piece.entries[run.entries..next.entries])
   }
+}
+
+// A tray doesn't exist until it has an entry, but its name is checked all the same.
+fn add_to_tray(edit trays: Lists, cell: Str, entries: [Entry]) {
+  name = name_in(cell) else fail Unusual {}
+  if not has_letter_or_digit(name) { fail Unusual {} }
+  if entries.is_empty() { return }
+  id = trays.names.find(name) else trays.names.add(name)
+  if id == trays.entries.size { trays.entries.push([]) }
+  trays.entries[id].extend(entries)
+}
+
+fn add_to_procedure(edit needs: Lists, cell: Str, entries: [Entry]) {
+  id = needs.names.find(cell) else fail Unusual {}
+  needs.entries[id].extend(entries)
 }
 
 // Some rows in a row that are for the same tray or procedure. These are where its parts start.
@@ -166,6 +177,9 @@ fn Piece.of(heading: Heading, text: Str, instruments: Names) -> Piece {
 
     instrument = instruments.find(cells[1]) else fail Unusual {}
     quantity = Pieces.of(number_in(cells[2])) else fail Unusual {}
+
+    // Only needs.csv is asked for a fourth cell. For a tray it's blank, even if the file has an
+    // `emergency` column.
     is_emergency = is_yes(cells[3])
     if quantity > 0 {
       piece.entries.push(Entry { instrument, quantity, is_emergency })

@@ -34,6 +34,12 @@ test "makes are read as the plain reader reads them, wherever they're cut" {
   expect plain_reading(with_makes("")) == hospital
 }
 
+test "a same_as column for procedures is ignored, as an emergency column for trays is" {
+  var files = sample()
+  files[2] = "procedure,per_year,same_as\nHernia,120,Hip\nHip,0,Knee\n"
+  expect quick_reading(files, 4096) == plain_reading(sample())
+}
+
 test "a wrong same_as is left to the plain reader" {
   files = with_makes(each("Sow,1,Rod\n", "rod,1,Rod\n", "Pean,1,Rod\n", "Pin,1,Rod\nSaw,1,Pin\n"))
   expect plain_reading(files) fails Mistake { .. }
