@@ -9,8 +9,9 @@ import sys
 sys.dont_write_bytecode = True
 sys.path.insert(0, os.path.join(os.path.dirname(__file__), "..", "test"))
 from audit import run_and_audit
-from group import write_group
-from made_up import add_makes, write_cards, write_hospital, write_sheet
+from group import write_group, write_pilot
+from made_up import write_hospital
+from sheets import add_makes, write_cards
 
 write_hospital("large", 5000, 2000, 5000)
 
@@ -26,6 +27,5 @@ write_cards("group", cards)
 run_and_audit("group")
 add_makes("group", 0.1, most_extra_grams=10)
 run_and_audit("group")
-write_sheet("group", "locked", "kind name",
-            [("procedure", name) for name in cards if not name.startswith("Specialty 3 ")])
+write_pilot("group", cards)
 run_and_audit("group")

@@ -8,7 +8,7 @@ import sys
 sys.dont_write_bytecode = True
 from audit import rows
 from group import write_group
-from made_up import write_cards, write_sheet
+from sheets import write_cards, write_sheet
 
 # A third of the procedures have 0 cases in "with", and are left out of "without".
 cards = write_group("with", 0.25)

@@ -7,7 +7,7 @@ import random
 import sys
 
 sys.dont_write_bytecode = True
-from made_up import write_sheet
+from sheets import write_sheet
 
 COMMON, PER_SPECIALTY, BASIC_TRAYS = 250, 500, 12
 KINDS = ["forceps", "clamp", "scissors", "retractor", "needle holder", "curette", "elevator"]
@@ -70,6 +70,13 @@ def write_group(folder, scale=1, seed=1):
     write_sheet(folder, "procedures", "procedure per_year", procedures)
     write_sheet(folder, "needs", "procedure instrument quantity emergency", needs)
     return cards
+
+
+def write_pilot(folder, cards, locked_trays=0):
+    """Locks the procedures of every specialty but one, and so many of that one's trays."""
+    write_sheet(folder, "locked", "kind name",
+                [("procedure", name) for name in cards if not name.startswith("Specialty 3 ")]
+                + [("tray", f"Specialty 3 tray {n}") for n in range(locked_trays)])
 
 
 if __name__ == "__main__":

@@ -7,8 +7,9 @@ import sys
 
 sys.dont_write_bytecode = True
 from audit import run_and_audit
-from group import write_group
-from made_up import add_makes, write_cards, write_hospital, write_sheet
+from group import write_group, write_pilot
+from made_up import write_hospital
+from sheets import add_makes, write_cards, write_sheet
 
 demo = os.path.join(os.path.dirname(__file__), "..", "demo")
 run_and_audit(demo)
@@ -32,9 +33,7 @@ run_and_audit("hospital", {"max-grams": 3000})
 cards = write_group("group", 0.25)
 write_cards("group", cards)
 run_and_audit("group")
-write_sheet("group", "locked", "kind name",
-            [("procedure", name) for name in cards if not name.startswith("Specialty 3 ")]
-            + [("tray", f"Specialty 3 tray {n}") for n in range(5)])
+write_pilot("group", cards, locked_trays=5)
 run_and_audit("group")
 
 most = range(65535)

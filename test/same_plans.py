@@ -10,7 +10,8 @@ import sys
 
 sys.dont_write_bytecode = True
 from group import write_group
-from made_up import add_makes, write_hospital
+from made_up import write_hospital
+from sheets import add_makes
 
 write_group("group")
 write_hospital("hospital", 1500, 400, 1000)

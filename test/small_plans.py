@@ -7,7 +7,7 @@ import sys
 
 sys.dont_write_bytecode = True
 from audit import read_grams, read_makes, run_and_audit
-from made_up import write_cards, write_sheet
+from sheets import write_cards, write_sheet
 
 # The first 300 have neither cards nor locks, and the rest have either or both. The last 300 have makes too.
 refused = [0, 0, 0]
