@@ -5,6 +5,8 @@ import re
 import subprocess
 from collections import Counter, defaultdict
 
+from printed import Plan
+
 DEFAULTS = {"max-grams": 10000, "clean": 0.5, "wrap": 2, "open": 6, "upkeep": 300}
 
 
@@ -53,56 +55,27 @@ def read_locks(folder):
     return trays.union(*(cards[name] for name in procedures)), procedures
 
 
-def number(text):
-    return int(text.replace(",", "").replace(".", ""))
+class Hospital:
+    """What a folder's files say, with the makes of each instrument added together."""
 
+    def __init__(self, folder):
+        self.grams = read_grams(folder)
+        self.trays = kits(folder, "trays", "tray")
+        self.per_year = {row["procedure"]: int(row["per_year"]) for row in rows(folder, "procedures")}
+        self.needs = kits(folder, "needs", "procedure")
+        self.emergency = kits(folder, "needs", "procedure", lambda row: row.get("emergency") == "yes")
+        self.cards = read_cards(folder)
+        self.has_lock_file = os.path.exists(f"{folder}/locked.csv")
+        self.locked_trays, self.locked_procedures = read_locks(folder)
+        self.tray_order = {name: at for at, name in enumerate(self.trays)}
+        self.instrument_order = {name: at for at, name in enumerate(self.grams)}
 
-def read_packing_lists(packing, todays_trays, locked, grams, max_grams):
-    """Returns the revised trays, and for each the names of today's trays that it's made from."""
-    trays, made_from = {}, {}
-    for block in [] if packing == "None." else packing.split("\n\n"):
-        name, pieces, weight = re.match(r"(.*): ([\d,]+) instruments?, ([\d,]+) g", block).groups()
-        sources = [name] + re.findall(r"merged with (.*)", block)
-        lines = re.findall(r"^ *([\d,]+) +([\d,]+)  (.*)", block, flags=re.M)
-        tray = Counter({each: number(pack) for pack, _, each in lines})
-        stock = Counter({each: number(today) for _, today, each in lines})
-        assert stock == sum((todays_trays[source] for source in sources), Counter()), name
-        assert not tray - stock and sum(tray.values()) == number(pieces), name
-        assert sum(grams[each] * n for each, n in tray.items()) == number(weight) <= max_grams, name
-        assert (block.splitlines()[1] == "  locked") == (name in locked), name
-        assert name not in locked or (sources == [name] and tray == todays_trays[name]), name
-        trays[name], made_from[name] = tray, sources
-    assert locked <= set(trays)
-    return trays, made_from
+    def is_dormant(self, procedure):
+        return self.per_year[procedure] == 0 and procedure not in self.locked_procedures
 
-
-def check_sources(tray, sources, todays_trays, cases, tray_order):
-    """`cases` has how many of the tray's yearly cases open each of today's trays."""
-    def rank(source):
-        return -sum((tray & todays_trays[source]).values()), -cases[source], tray_order[source]
-
-    assert sources == sorted(sources, key=rank), sources
-    for source in sources:
-        assert tray & todays_trays[source], sources
-        tray = tray - todays_trays[source]
-
-
-def follow_card_change(lines, opens, loose, tray_order, instrument_order):
-    """Makes the listed changes to a card, each of which has to alter it, and returns the new one."""
-    opens, loose, places = set(opens), Counter(loose), []
-    for line in lines:
-        verb, what = line[:13].strip(), line[13:]
-        if verb == "wrapped":
-            count, each, before = re.fullmatch(r"(\d+) x (.*) \(was (\d+)\)", what).groups()
-            assert loose[each] == int(before) != int(count), line
-            loose[each] = int(count)
-            places.append((2, instrument_order[each]))
-        else:
-            assert (what in opens) == (verb == "remove"), line
-            opens ^= {what}
-            places.append((["remove", "add"].index(verb), tray_order[what]))
-    assert places == sorted(set(places)), lines
-    return sorted(opens, key=tray_order.get), +loose
+    def lacking(self, procedure, opens):
+        """Returns what the procedure needs beyond these of today's trays."""
+        return self.needs[procedure] - sum((self.trays[tray] for tray in opens), Counter())
 
 
 class Year:
@@ -131,81 +104,142 @@ class Year:
         return [kinds, self.opened, self.cleaned, self.surplus, packs, cents]
 
 
+def check_packing_list(hospital, listed, max_grams):
+    name, tray = listed.name, listed.contents
+    assert listed.stock == sum((hospital.trays[source] for source in listed.sources), Counter()), name
+    assert not tray - listed.stock and sum(tray.values()) == listed.pieces, name
+    assert sum(hospital.grams[each] * n for each, n in tray.items()) == listed.grams <= max_grams, name
+    assert listed.is_locked == (name in hospital.locked_trays), name
+    assert not listed.is_locked or (listed.sources == [name] and tray == hospital.trays[name]), name
+
+
+def check_trays_accounted_for(hospital, plan):
+    """Each of today's trays goes into one revised tray or is retired, and the locked ones stay."""
+    sources = [source for listed in plan.packing_lists for source in listed.sources]
+    assert sorted(sources + plan.retired) == sorted(hospital.tray_order)
+    assert plan.retired == sorted(plan.retired, key=hospital.tray_order.get)
+    assert hospital.locked_trays <= {listed.name for listed in plan.packing_lists}
+
+
+def check_pick_lists(hospital, plan):
+    """Sets up each procedure's table, today and in the plan, and returns those two years' work."""
+    trays = {listed.name: listed.contents for listed in plan.packing_lists}
+    today, revised = Year(hospital.trays), Year(trays)
+    assert len(plan.pick_lists) == len(hospital.per_year)
+    for pick, (name, cases) in zip(plan.pick_lists, hospital.per_year.items()):
+        needs = hospital.needs[name]
+        assert pick.heading == f"{name}: {cases:,} a year"
+        assert pick.is_locked == (name in hospital.locked_procedures), name
+        assert pick.emergency == +hospital.emergency[name], name
+        assert not hospital.is_dormant(name) or all(trays[tray] & needs for tray in pick.opens), name
+        assert revised.add(cases, needs, pick.opens, pick.wrapped) == pick.surplus, name
+        loose = hospital.lacking(name, pick.opens_today)
+        assert today.add(cases, needs, pick.opens_today, loose) == pick.surplus_today, name
+    return today, revised
+
+
+def check_figures(plan, today, revised, options, must_save):
+    assert plan.packs == {each: (packs, today.packs[each]) for each, packs in revised.packs.items()}
+    assert plan.figures == [[a, b, a - b] for a, b in zip(today.column(options), revised.column(options))]
+    saved = plan.figures[-1][2]
+    assert sum(plan.accepted_savings) == saved
+    assert saved > 0 or not (plan.has_changes or must_save)
+
+
+def check_basis(hospital, plan):
+    basis = (f"Today is {'an estimate' if hospital.cards is None else 'from the cards'}. "
+             f"Locked trays: {len(hospital.locked_trays):,}. "
+             f"Locked procedures: {len(hospital.locked_procedures):,}.")
+    assert plan.basis == ([basis] if hospital.cards is not None or hospital.has_lock_file else [])
+
+
+def check_estimate(hospital, plan):
+    """Without cards, today wraps only what all the trays together lack."""
+    assert plan.on_no_card is None and plan.card_changes is None
+    whole_shelf = Counter()
+    for contents in hospital.trays.values():
+        whole_shelf.update(contents)
+    for pick, name in zip(plan.pick_lists, hospital.per_year):
+        loose = hospital.lacking(name, pick.opens_today)
+        assert all(n == hospital.needs[name][each] - whole_shelf[each] for each, n in loose.items()), name
+
+
+def check_cards(hospital, plan):
+    """Today is what the cards say, and making the listed changes gives the plan's lists."""
+    on_cards = set().union(*hospital.cards.values())
+    assert plan.on_no_card == [tray for tray in hospital.trays if tray not in on_cards]
+    changes = {name: lines for name, *lines in plan.card_changes}
+    assert [name for name, *_ in plan.card_changes] == [name for name in hospital.per_year if changes.get(name)]
+    assert not hospital.locked_procedures & set(changes)
+    for pick, name in zip(plan.pick_lists, hospital.per_year):
+        card = sorted(hospital.cards[name], key=hospital.tray_order.get)
+        assert pick.opens_today == card, name
+        changed = follow_card_change(hospital, changes.get(name, []), card, hospital.lacking(name, card))
+        assert changed == (pick.opens, pick.wrapped), name
+
+
+def follow_card_change(hospital, lines, opens, loose):
+    """Makes the listed changes to a card, each of which has to alter it, and returns the new one."""
+    opens, loose, places = set(opens), Counter(loose), []
+    for line in lines:
+        verb, what = line[:13].strip(), line[13:]
+        if verb == "wrapped":
+            count, each, before = re.fullmatch(r"(\d+) x (.*) \(was (\d+)\)", what).groups()
+            assert loose[each] == int(before) != int(count), line
+            loose[each] = int(count)
+            places.append((2, hospital.instrument_order[each]))
+        else:
+            assert (what in opens) == (verb == "remove"), line
+            opens ^= {what}
+            places.append((["remove", "add"].index(verb), hospital.tray_order[what]))
+    assert places == sorted(set(places)), lines
+    return sorted(opens, key=hospital.tray_order.get), +loose
+
+
+def check_names(hospital, plan):
+    # By revised tray: how many of its yearly cases open each of today's trays.
+    shared_cases, retired = defaultdict(Counter), set(plan.retired)
+    for pick, cases in zip(plan.pick_lists, hospital.per_year.values()):
+        for tray in pick.opens:
+            shared_cases[tray].update(dict.fromkeys(pick.opens_today, cases))
+    for listed in plan.packing_lists:
+        check_sources(hospital, listed, shared_cases[listed.name])
+        check_no_stand_in(hospital, listed, shared_cases[listed.name], retired)
+
+
+def check_sources(hospital, listed, cases):
+    """The sources are in the order of filling, and each adds something to those before it."""
+    def rank(source):
+        return -sum((listed.contents & hospital.trays[source]).values()), -cases[source], hospital.tray_order[source]
+
+    assert listed.sources == sorted(listed.sources, key=rank), listed.sources
+    lacking = listed.contents
+    for source in listed.sources:
+        assert lacking & hospital.trays[source], listed.sources
+        lacking = lacking - hospital.trays[source]
+
+
+def check_no_stand_in(hospital, listed, cases, retired):
+    """No retired tray holds an unlocked tray's whole list, and is better known to its cases."""
+    better_known = {other for other in cases if cases[other] > cases[listed.name]} & retired
+    assert listed.is_locked or all(listed.contents - hospital.trays[other] for other in better_known), listed.name
+
+
+def audit(hospital, plan, options, must_save):
+    for listed in plan.packing_lists:
+        check_packing_list(hospital, listed, options["max-grams"])
+    check_trays_accounted_for(hospital, plan)
+    today, revised = check_pick_lists(hospital, plan)
+    check_figures(plan, today, revised, options, must_save)
+    check_basis(hospital, plan)
+    if hospital.cards is None:
+        check_estimate(hospital, plan)
+    else:
+        check_cards(hospital, plan)
+    check_names(hospital, plan)
+
+
 def run_and_audit(folder, chosen={}, must_save=True):
     arguments = [f"--{name}={value}" for name, value in chosen.items()]
-    plan = subprocess.check_output([os.environ["PROGRAM"], folder] + arguments, text=True)
-    options = DEFAULTS | chosen
-    _, savings, changes, packing, retired, wrapped, picks, *about_cards = (
-        part.strip("\n") for part in re.split(r"^[A-Z ]+\n\n", plan, flags=re.M))
-
-    grams = read_grams(folder)
-    per_year = {row["procedure"]: int(row["per_year"]) for row in rows(folder, "procedures")}
-    needs = kits(folder, "needs", "procedure")
-    emergency = kits(folder, "needs", "procedure", lambda row: row.get("emergency") == "yes")
-    today = Year(kits(folder, "trays", "tray"))
-    cards, (locked_trays, locked_procedures) = read_cards(folder), read_locks(folder)
-    trays, made_from = read_packing_lists(packing, today.trays, locked_trays, grams, options["max-grams"])
-    revised, whole_shelf = Year(trays), Counter()
-    for contents in today.trays.values():
-        whole_shelf.update(contents)
-    sources = [source for each in made_from.values() for source in each]
-    retired = [] if retired == "None." else retired.splitlines()
-    assert sorted(sources + retired) == sorted(today.trays)
-
-    basis = (f"Today is {'an estimate' if cards is None else 'from the cards'}. "
-             f"Locked trays: {len(locked_trays):,}. Locked procedures: {len(locked_procedures):,}.")
-    has_either = cards is not None or os.path.exists(f"{folder}/locked.csv")
-    assert savings.splitlines()[10:] == ([basis] if has_either else [])
-
-    tray_order, instrument_order = ({name: at for at, name in enumerate(names)} for names in [today.trays, grams])
-    assert retired == sorted(retired, key=tray_order.get)
-    if cards is None:
-        assert not about_cards
-    else:
-        on_no_card, paragraphs = about_cards
-        on_cards = set().union(*cards.values())
-        assert on_no_card.splitlines() == ([tray for tray in today.trays if tray not in on_cards] or ["None."])
-        paragraphs = [] if paragraphs == "None." else [each.splitlines() for each in paragraphs.split("\n\n")]
-        card_changes = {name: lines for name, *lines in paragraphs}
-        assert [each[0] for each in paragraphs] == [name for name in per_year if card_changes.get(name)]
-        assert not locked_procedures & set(card_changes)
-
-    blocks, shared_cases = picks.split("\n\n"), defaultdict(Counter)
-    assert len(blocks) == len(per_year)
-    for block, (name, cases) in zip(blocks, per_year.items()):
-        assert block.startswith(f"{name}: {cases:,} a year\n")
-        opens = re.findall(r"^  open +(.*)", block, flags=re.M)
-        loose = Counter({each: int(n) for n, each in re.findall(r"wrapped +(\d+) x (.*)", block)})
-        assert f"surplus    {revised.add(cases, needs[name], opens, loose)} a case" in block, name
-        assert (block.splitlines()[1] == "  locked") == (name in locked_procedures), name
-        assert cases or name in locked_procedures or all(trays[tray] & needs[name] for tray in opens), name
-        planned = (opens, loose)
-        marked = re.findall(r"^  emergency +(\d+) x (.*) \(included\)", block, flags=re.M)
-        assert {each: int(n) for n, each in marked} == +emergency[name], name
-
-        surplus, listed = re.search(r"today +(\d+) surplus, from (.*)", block).groups()
-        opens = [] if listed == "no tray" else listed.split(" + ")
-        loose = needs[name] - sum((today.trays[tray] for tray in opens), Counter())
-        assert today.add(cases, needs[name], opens, loose) == int(surplus), name
-        for tray in planned[0]:
-            shared_cases[tray].update(dict.fromkeys(opens, cases))
-        if cards is None:
-            assert all(n == needs[name][each] - whole_shelf[each] for each, n in loose.items()), name
-        else:
-            assert opens == sorted(cards[name], key=tray_order.get), name
-            lines = card_changes.get(name, [])
-            assert follow_card_change(lines, opens, loose, tray_order, instrument_order) == planned, name
-
-    for name, tray in trays.items():
-        check_sources(tray, made_from[name], today.trays, shared_cases[name], tray_order)
-        better_known = {other for other, cases in shared_cases[name].items() if cases > shared_cases[name][name]}
-        assert name in locked_trays or all(tray - today.trays[other] for other in better_known & set(retired)), name
-
-    listed = re.findall(r"^ *([\d,]+) +([\d,]+)  (.*)", wrapped, flags=re.M)
-    assert {each: (number(packs), number(before)) for packs, before, each in listed} == {
-        each: (packs, today.packs[each]) for each, packs in revised.packs.items()}
-
-    table = [[number(cell) for cell in line.split()[-3:]] for line in savings.splitlines()[1:7]]
-    assert table == [[a, b, a - b] for a, b in zip(today.column(options), revised.column(options))]
-    assert sum(number(line.split()[-1]) for line in changes.splitlines()[1:]) == table[-1][2]
-    assert table[-1][2] > 0 or (changes == "None." and not must_save)
+    printed = subprocess.check_output([os.environ["PROGRAM"], folder] + arguments, text=True)
+    audit(Hospital(folder), Plan(printed), DEFAULTS | chosen, must_save)

@@ -36,6 +36,15 @@ run_and_audit("group")
 write_pilot("group", cards, locked_trays=5)
 run_and_audit("group")
 
+# The last retired tray's name looks like a section's title, or is the next one's.
+write_sheet("titles", "instruments", "instrument grams", [("Clamp", 40), ("Hook", 20)])
+write_sheet("titles", "procedures", "procedure per_year", [("Hip", 200), ("Tracheotomy", 0)])
+write_sheet("titles", "needs", "procedure instrument quantity", [("Hip", "Clamp", 6), ("Tracheotomy", "Hook", 5)])
+for name in ["ENT", "WRAPPED SEPARATELY"]:
+    write_sheet("titles", "trays", "tray instrument quantity", [("Major", "Clamp", 6), (name, "Hook", 5)])
+    write_cards("titles", {"Hip": ["Major"], "Tracheotomy": [name]})
+    run_and_audit("titles")
+
 most = range(65535)
 write_sheet("limits", "instruments", "instrument grams", [(f"I{each}", 65535) for each in most])
 write_sheet("limits", "trays", "tray instrument quantity",
