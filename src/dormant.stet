@@ -5,10 +5,10 @@
 // But they do come up, and staff follow their lists.
 import ./batches { in_batches }
 import ./choice { Chooser }
-import ./draft { Draft }
+import ./draft { Draft, opened_by }
 import ./hospital { DraftTrayId, ProcedureId }
 import ./kit { Kit }
-import ./model { are_useful, can_open, is_dormant }
+import ./model { are_useful, can_open, is_dormant, procedure_cost, yearly_cost }
 import ./naming { Naming }
 import ./needs { Needs }
 import ./shelf { Shelf }
@@ -44,6 +44,18 @@ pub fn layout_with_dormant(draft: Draft, naming: Naming) -> Layout {
   }
 
   layout
+}
+
+// What the dormant procedures open alters no yearly cost.
+pub proof fn dormant_costs_nothing(draft: Draft, layout: Layout) {
+  require draft.is_laid_out_as(layout)
+  claim yearly_cost(draft.hospital, draft.policy, layout.trays, layout.opened) == draft.cost()
+
+  (hospital, rates) = (draft.hospital, draft.policy.rates())
+  prove every id in 0..hospital.procedures.size {
+    procedure_cost(hospital, rates, layout.trays, layout.opened, id)
+      == procedure_cost(hospital, rates, draft.shelf.trays, opened_by(draft.setups), id)
+  }
 }
 
 // By today's tray: the draft's tray that will have its name, or else the one that it went into.

@@ -1,10 +1,7 @@
 // One procedure's needs, laid out for SIMD. Each of its instruments has a lane, so whatever is
 // required, supplied or missing is a few vectors, however many instruments the hospital has.
 import masks
-import ./kit {
-  InstrumentId, Kit, Line, Pieces, count_in, count_of_absent, count_of_line, is_tidy, max_pieces,
-  pieces_in,
-}
+import ./kit { InstrumentId, Kit, Line, Pieces, count_in, max_pieces }
 import ./model { shortfall }
 
 part proofs/needs

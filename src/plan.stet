@@ -1,6 +1,6 @@
 // Turns the search's draft into the plan. Its trays are named, the dormant procedures get their
 // lists, and it's all tallied again before anyone sees it.
-import ./dormant { layout_with_dormant }
+import ./dormant { dormant_costs_nothing, layout_with_dormant }
 import ./draft { Draft, Step, keeps_trays }
 import ./hospital { Hospital, TrayId }
 import ./locks { Locks }
@@ -165,7 +165,7 @@ fn revised_layout(draft: Draft, naming: Naming) -> Layout {
   }
 
   layout = layout_with_dormant(draft, naming)
-  prove yearly_cost(draft.hospital, draft.policy, layout.trays, layout.opened) == draft.cost()
+  proof dormant_costs_nothing(draft, layout)
   named = naming.rename(layout)
   prove every id, procedure in draft.hospital.procedures {
     can_open(named.trays, named.opened[id])
