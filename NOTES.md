@@ -19,9 +19,9 @@
    the plan's lists.
 9. No procedure has an instrument wrapped while another make of it lies unused on the trays that it
    opens. In every rule here, the makes of an instrument count as one.
-10. An unlocked procedure with 0 cases a year is *dormant*. It gets all that it requires, but changes
-    no tray and no yearly figure: SAVINGS, ACCEPTED CHANGES, PACKING LISTS, RETIRED TRAYS and any
-    refusal for weight are as without it.
+10. An unlocked procedure with 0 cases a year is *dormant*. It gets all that it requires, but
+    changes no tray and no yearly figure: SAVINGS, ACCEPTED CHANGES, PACKING LISTS, RETIRED TRAYS
+    and any refusal for weight are as without it.
     - It gets the cheapest choice found for a single case among the final trays, which may be no
       tray. On a tie it keeps today's trays, or those that they went into.
     - It opens no tray that it's no dearer without. So it opens none that has nothing it needs, even
@@ -32,9 +32,9 @@
     with" tray adds something to those before it. That's all that it need do, so it stays in even if
     a later one has the same pieces.
     - The list is filled from today's trays that went into it. They're ranked once, by how many of
-      the listed pieces each holds today, counting no instrument beyond its listed number. A tie goes
-      to the one that more of the merged tray's yearly cases open today, and then to the earlier in
-      trays.csv. The "merged with" lines follow in that order.
+      the listed pieces each holds today, counting no instrument beyond its listed number. A tie
+      goes to the one that more of the merged tray's yearly cases open today, and then to the
+      earlier in trays.csv. The "merged with" lines follow in that order.
     - One that adds nothing to those before it is retired, and isn't in the Today column.
 12. No plan retires a tray that today holds the whole list of an unlocked tray in the plan, if more
     of that tray's yearly cases open the retired one today than open the one that it's named after.
@@ -54,9 +54,9 @@
 - A tray's name needs a letter or digit even on a row with a quantity of 0. Numerals such as Ⅳ and ②
   count as digits. Unicode's modifier letters, some of which look like ditto marks, and its
   invisible ones don't count as letters.
-- A line break is a line feed or a carriage return, and is a mistake even in a heading, a column that
-  isn't read or a row that's otherwise blank. The message gives the file and the line on which the
-  row begins, and says to look for a stray quote. So does that for a quote that's never closed.
+- A line break is a line feed or a carriage return, and is a mistake even in a heading, a column
+  that isn't read or a row that's otherwise blank. The message gives the file and the line on which
+  the row begins, and says to look for a stray quote. So does that for a quote that's never closed.
 - All the files have to be UTF-8, and none may be a link to somewhere outside the folder.
 - A cards.csv or locked.csv that's there but can't be read, such as a broken link, stops the run
   with 2. One with only its headings counts as there. A folder that can't be listed stops it too,

@@ -1,15 +1,22 @@
 # trays
 
-Every instrument on an opened surgical tray is cleaned again, used or not. This command compares
-every tray with every procedure's needs, and proposes trims and mergers that lower the yearly cost
-without leaving anything out. It prints the work saved, revised packing lists, the instruments that
-are better wrapped separately, and what each procedure should open.
+Every instrument on an opened surgical tray has to be cleaned again, even if nobody touched it. This
+command is for supply coordinators who want to cut that work. You tell it what's on each tray and
+what each procedure needs, and it proposes trims and mergers of trays that lower the yearly cost.
+
+In every plan, each procedure gets all that it requires, and no tray is over the weight limit.
+[What's proved, and what's only tested](#whats-proved-and-whats-only-tested) says how far you can
+rely on that and on the figures.
+
+## Try it
+From the top of this project, build the program and run it on the small hospital in demo/:
 
     stet build -o tmp/trays
     tmp/trays demo
-    tmp/trays demo --max-grams 3000 --wrap 3.50
 
-The first run's plan begins:
+The plan begins with the savings:
+
+    SAVINGS
 
                                     Today    Revised      Saved
     Kinds of tray                       6          3          3
@@ -19,36 +26,95 @@ The first run's plan begins:
       wrapped separately                0         36        -36
     Yearly cost                 33,290.00  18,462.00  14,828.00
 
-Here "Today" is an estimate, since demo/ has no cards to say which trays a procedure opens now. It's
-the cheapest set found of today's trays that supplies all that they can. With cards, it's a plain
-tally of them.
+Surplus instruments are those that are opened but not required. The plan goes on to give the changes
+that were accepted, a packing list for each tray, the trays to retire, the instruments that are
+better wrapped separately, and what each procedure should open.
 
-A merged tray is named after the one of its trays that holds most of its list today, and one that
-adds nothing to it is retired. A tray isn't retired in favor of an unlocked twin that fewer of the
-cases open today. An unlocked procedure with 0 cases a year gets a list, but changes no tray and no
-yearly figure, so lock any tray that has to stand by for one.
+Here "Today" is an estimate, since demo/ doesn't say which trays each procedure opens now. The
+program takes the cheapest set that it can find of today's trays that supplies all that they can. To
+get an exact figure, give it your [cards](#cards-and-locks).
 
-## A pilot in one specialty
-Give every procedure's card in cards.csv, and lock the other specialties' procedures in locked.csv.
-demo/pilot/ has both files for a pilot in abdominal surgery, which locks the rest:
+## The files that you provide
+Put these CSV files in one folder, and give that folder in place of `demo`. The first four are
+required. Numbers have to be whole, and any other columns are ignored.
+
+| File | What it gives | Columns |
+|-|-|-|
+| instruments.csv | each instrument's weight | `instrument`, `grams`, and optionally `same_as` |
+| trays.csv | what's on each tray | `tray`, `instrument`, `quantity` |
+| procedures.csv | how often each procedure is done | `procedure`, `per_year` |
+| needs.csv | what each procedure requires | `procedure`, `instrument`, `quantity`, and optionally `emergency` (yes, no or blank) |
+| cards.csv | the trays that each procedure opens today | `procedure`, `tray` |
+| locked.csv | what the plan must leave alone | `kind` (tray or procedure), `name` |
+
+A tray or a procedure can have up to 65,535 instruments. A mistake in a file stops the run, with a
+message that says what's wrong. Take care over these in particular:
+
+- **Write out the tray's name on every row of trays.csv, and check its spelling.** A name with no
+  letter or digit in any alphabet, such as a ditto mark, is refused. But every other name there is a
+  tray, so a misspelling or the word "ditto" makes a second one, which is weighed separately. A
+  16 kg tray could then pass as two of 8 kg. With cards, the second shows up under ON NO CARD TODAY.
+- **Keep each note on one line.** A line break in any cell stops the run, since two stray quotes,
+  such as ditto marks, look just the same and would hide the rows between them.
+- **Name the files in small letters.** A file whose name differs from cards.csv or locked.csv only
+  in capitals stops the run, even if the right one is there too.
+
+## Prices and the weight limit
+The yearly cost is the sum of four prices, in any one currency. Their defaults are only
+placeholders, so set your own with options:
+
+    tmp/trays demo --max-grams 3000 --wrap 3.50
+
+| Option | Default | Meaning |
+|-|-|-|
+| `--clean` | 0.50 | Cleaning one instrument, whether it was on a tray or wrapped |
+| `--open` | 6.00 | Each opened tray, besides its instruments |
+| `--wrap` | 2.00 | Each separately wrapped instrument, besides its cleaning |
+| `--upkeep` | 300.00 | Keeping one kind of tray for a year |
+| `--max-grams` | 10000 | The most that a tray's instruments may weigh. Subtract the container yourself |
+
+The exit code is 0 if there's a plan. It's 1 if a tray is overweight, and either it's locked or no
+way was found to mend it at a saving. It's 2 for a mistake in the files or options, and 3 if the
+plan couldn't be written. A closed pipe, as with `| head`, gives 141.
+
+## Cards and locks
+A procedure's card lists the trays that it opens today, useful or not, and whatever those lack is
+counted as wrapped. cards.csv has a row for each such tray, and has to have every procedure. One
+that opens no tray has a single row, with the tray blank.
+
+With cards, the plan ends with two more sections. ON NO CARD TODAY names the trays that no card has,
+and CARD CHANGES says what to alter on each card. A card only changes if its trays' names or its
+separate packs do, so see PACKING LISTS for what each tray will hold.
+
+A locked tray is never trimmed, retired or merged. It stays, and costs its upkeep, even if nobody
+opens it, and unlocked procedures may start or stop opening it. A locked procedure opens exactly the
+trays on its card, which are all locked too, so it can't be locked without cards.csv. Both are
+marked `locked` in the plan, and it's harmless to lock something twice.
+
+**Lock a vendor's set or a standby tray by name,** with a row such as `tray,Vendor knee`. A tray
+that's on no locked procedure's card may otherwise be merged or retired.
+
+### A pilot in one specialty
+To try changes in just one specialty, give every procedure's card, and lock the other specialties'
+procedures. demo/pilot/ has both files for a pilot in abdominal surgery. This is its locked.csv:
 
     kind,name
     procedure,Hernia repair
     procedure,Lumpectomy
     procedure,Lipoma excision
 
-Put them with the other four files:
+Put them with the other four files, and run the program again:
 
     mkdir -p tmp/pilot
     cp demo/*.csv demo/pilot/*.csv tmp/pilot
     tmp/trays tmp/pilot
 
-Those three keep their cards, and their two trays stay as they are. The pilot saves 9,458.00 a year.
-SAVINGS now ends with
+Those three procedures keep their cards, and their two trays stay as they are, as would any tray
+that they shared with the pilot. The pilot saves 9,458.00 a year. SAVINGS now ends with this line:
 
     Today is from the cards. Locked trays: 2. Locked procedures: 3.
 
-and the plan ends with what to alter on each card, as for this one:
+The plan ends with what to alter on each card, as for this one:
 
     Open cholecystectomy
       remove     Abdominal retractors
@@ -56,24 +122,7 @@ and the plan ends with what to alter on each card, as for this one:
       wrapped    2 x Right-angle clamp (was 0)
       wrapped    1 x Randall stone forceps (was 0)
 
-A tray that the pilot shares with a locked procedure is locked too. One that's on no card isn't, and
-may be merged or retired, so lock a vendor's set or a standby tray with a row such as
-`tray,Vendor knee`.
-
-## Input
-The folder has the first four of these CSV files, as demo/ does, and may have either or both of the
-last two. Other columns are ignored. A file whose name differs from cards.csv or locked.csv only in
-capitals stops the run, even if the right one is there too.
-
-| File | Columns |
-|-|-|
-| instruments.csv | `instrument`, `grams`, and optionally `same_as` |
-| trays.csv | `tray`, `instrument`, `quantity` |
-| procedures.csv | `procedure`, `per_year` |
-| needs.csv | `procedure`, `instrument`, `quantity`, and optionally `emergency` (yes, no or blank) |
-| cards.csv | `procedure`, `tray` |
-| locked.csv | `kind` (tray or procedure), `name` |
-
+## Several makes of one instrument
 If your catalog lists an instrument once for each maker, give each other make a `same_as`:
 
     instrument,grams,same_as
@@ -87,65 +136,81 @@ before or after theirs, and a row with a blank `same_as` is an instrument in its
 mistake to name one that isn't in the file, or that has a `same_as` too, even if nothing uses the
 row.
 
-Makes may differ in weight. A packing list doesn't say which to pack, so the instrument is weighed
-as the heaviest of its own row and its makes that are on any tray today. If the Pean clamp were
-45 g, those 6 would count as 270 g, as would 6 Kelly clamps on another tray. A tray may thus weigh
-less on a scale than in the plan.
+Makes may differ in weight, and a packing list doesn't say which to pack. So on every tray, even a
+locked one, the instrument is weighed as the heaviest of its own row and its makes that are on any
+tray today. If the Pean clamp were 45 g, those 6 would count as 270 g, as would 6 Kelly clamps on
+another tray. A tray may thus weigh less on a scale than in the plan. **It could weigh more** if
+staff pack a heavier make that's on no tray today.
 
-cards.csv has a row for each tray that a procedure opens today, useful or not, and what those trays
-lack is wrapped. Every procedure has to be there. One that opens no tray has a single row, with the
-tray blank. With cards, the plan ends with ON NO CARD TODAY, which names the trays that no card has,
-and CARD CHANGES. A card only changes if its trays' names or its separate packs do, so see PACKING
-LISTS for what each tray will hold.
+## Which trays stay, and what they're called
+A merged tray is named after the one of its trays that holds most of its list today, and a tray that
+adds nothing to it is retired. A tray isn't retired in favor of an unlocked twin that fewer of the
+cases open today.
 
-A locked tray is never trimmed, retired or merged. It stays, and costs its upkeep, even if nobody
-opens it, and unlocked procedures may start or stop opening it. A locked procedure opens exactly the
-trays on its card, which are all locked too, so it can't be locked without cards.csv. Both are
-marked `locked` in the plan. Repeated rows are harmless.
+An unlocked procedure with 0 cases a year is called *dormant*. It gets a list of what to open, but
+it changes no tray and no yearly figure. **Lock any tray that has to stand by for one.**
 
-A note can't have several lines. A line break in any cell stops the run, since two stray quotes,
-such as ditto marks, look just the same and would hide the rows between them.
+## What's proved, and what's only tested
+A rule that's *proved* has been shown by the compiler to hold for every hospital. One that's
+*checked* is tested by the program on every run, before it prints anything. One that's *only tested*
+has been tried on examples and on many made-up hospitals.
 
-Write out the tray's name on every row of trays.csv, and check its spelling. A name with no letter
-or digit in any alphabet, such as a ditto mark, is a mistake. But trays aren't declared, so the word
-"ditto", like a misspelling, still makes a second tray, whose weight is checked separately: a 16 kg
-tray could pass as two of 8 kg. With cards, that second tray shows up under ON NO CARD TODAY.
+### The rules that you rely on
+- **Nothing is left out.** It's proved that every procedure gets at least the required number of
+  every instrument, with its emergency ones on top of its routine ones. Only what its trays lack is
+  wrapped, and it opens no tray that's gone. It's checked that it opens none twice.
+- **No tray is over the weight limit.** This is checked, and it's proved that the weights are added
+  up correctly and that no plan gets past the check. If no tray is overweight today, it's proved
+  that there's a plan, and a refusal names only trays that are.
+- **The figures are exact.** It's proved that each surplus is what you'd get by laying the
+  instruments out and counting them, and that the yearly totals and costs add up every case at your
+  prices. "Today" uses your trays as they are, and your cards if you gave them.
+- **Every change saves money.** It's proved that each accepted change lowers the yearly cost, and
+  that those savings add up to the total, to the cent.
+- **What you lock stays as it is.** Every proposed change is checked against the locks. From that
+  it's proved that a locked tray holds what it does today and is in no merger, and that a locked
+  procedure opens exactly the trays on its card. It's also proved that what's locked is just what
+  locked.csv names, and the trays on those procedures' cards.
+- **No tray needs instruments from elsewhere.** It's checked that a revised tray holds no more of
+  anything than the trays that it's made from, and that none of those is used twice. From that it's
+  proved that each of today's trays either goes into one revised tray or is retired.
+- **The card changes lead to the plan.** It's proved that a card's changes are exactly the trays and
+  packs that differ between today and the plan. Which cards are listed is only tested.
 
-Numbers are whole. A tray or a procedure can have up to 65,535 instruments. The yearly cost is the
-sum of the four prices below, which are in any one currency. Their defaults are only placeholders.
+### The limits of those proofs
+- **Reading your files and options, and printing the plan, are only tested.** The proofs start from
+  the rows that were read, and end just before the plan is printed. So it's only tested that a
+  mistake in a file stops the run. The tests also recount the printed plans of large hospitals and
+  900 tiny ones from their files.
+- **The plan may not be the cheapest.** How good the proposals are is only tested. So is the
+  estimate of today, which may not be the cheapest either. Without cards, the saving is exact only
+  against that estimate.
+- **A way to mend an overweight tray can be missed,** and the plan is then refused. It's tested that
+  a single one is mended if trimming or emptying it would save money, but only with instruments of
+  equal weight. With unequal weights, or several overweight trays, a way is sometimes missed.
+- **The proofs cover runs that finish.** That the program never crashes, and always ends, is only
+  tested.
 
-| Option | Default | Meaning |
-|-|-|-|
-| `--clean` | 0.50 | Cleaning one instrument, whether it was on a tray or wrapped |
-| `--open` | 6.00 | Each opened tray, besides its instruments |
-| `--wrap` | 2.00 | Each separately wrapped instrument, besides its cleaning |
-| `--upkeep` | 300.00 | Keeping one kind of tray for a year |
-| `--max-grams` | 10000 | The most that a tray's instruments may weigh. Subtract the container
-yourself |
+### Makes, names and dormant procedures
+It's proved that the step that combines makes adds them up and weighs them as described above, and
+that it alters nothing if there's no `same_as`. The rules above then count all the makes as one. But
+it's only tested that each `same_as` is matched to the right row, and that this step comes before
+the plan is made.
 
-The exit code is 0 for a plan, 1 if a tray is overweight and it's locked or no way was found to mend
-it at a saving, 2 for a mistake in the files or options, and 3 if the plan couldn't be written. A
-closed pipe, as with `| head`, gives 141.
+It's proved that no "merged with" tray holds more of the list today than the tray that gives the
+name, that each adds something to those before it, and that naming alters no cost. The order of
+those lines, how ties are settled, which of two twins stays, and which mergers count as
+retirements are only tested.
 
-## How it works
-src/grid.stet compares one quantity vector with all trays, or with all procedures, up to 64 at a
-time by SIMD. With that, src/search.stet proposes new choices of trays, trims, mergers and
-retirements until src/draft.stet accepts no more. Every pair of trays is scored, and each tray's 8
-best mergers are packed and compared with every procedure. This is a local search, so a cheaper plan
-may exist. If it leaves some trays overweight, it's run once more, with those lightened first. The
-search passes over what src/locks.stet marks as locked, so a tray's 8 best mergers are all with
-unlocked trays. Before any of this, src/makes.stet adds each instrument's makes together.
+It's proved that choosing the dormant procedures' lists alters no tray, no other list and no yearly
+cost, and it's checked that each tray on such a list has something that's needed. That these
+procedures don't sway the rest of the plan is only tested.
 
-Once the lists are final, src/naming.stet decides which of today's trays each is made from and named
-after. The unlocked procedures with 0 cases a year take no part until then, when src/dormant.stet gives
-each the cheapest choice that it finds for a single case. Neither step is counted as a change.
-src/tally.stet then counts the answer again, with none of the search's code.
+It's also only tested that what's locked doesn't spoil a merger of other trays, and that a refusal
+names just the locked overweight trays if there are any, or else those that were left by the better
+of the program's two tries.
 
-After the first round, the search skips whatever no change could have affected. It still takes
-exactly the steps of the plain search in src/plain/, which only the tests use, so change both
-together. Likewise src/bulk/ reads the first four files on all cores, and leaves the other two, and
-any mistake or very long line, to the plain reader in src/input/.
-
+## How long it takes
 These are the times on four cores, for the made-up hospital group that test/group.py writes. They
 grow faster than its size does.
 
@@ -161,102 +226,36 @@ It's far slower if opening a tray or cleaning costs little, since many more sets
 close. The two groups take 5 s and 90 s with `--open 0`, 1 s and 15 s with `--clean 0`, and 11 s and
 135 s with both. The larger takes 47 s with `--open 1`.
 
-## What's proved, and what isn't
-The proofs compare the code with src/model.stet, which lays the instruments out and counts them.
-Three limits apply to all of them:
-- They start at the rows that were read and end at the plan before it's printed. Reading the files
-  and options, and printing, are only tested, except where the quick reader is named below.
-- They cover runs that finish. That the program never crashes, and always ends, is only tested.
-- They don't say that the plan is the cheapest, or that an estimate of today is. Without cards, the
-  saving is exact only against that estimate.
+## For programmers
+NOTES.md has the rules in full. A run goes through these stages:
 
-**Proved:**
-- A tray or a procedure has the sum of its rows for each instrument. A procedure's emergency rows
-  are required on top of its routine ones.
-- The makes of an instrument are added together on each tray, in each procedure's needs and in its
-  emergency counts. With no `same_as`, this alters nothing. Every count below is such a sum.
-- An instrument is weighed as the heaviest of its own row and its makes that are on a tray today.
-  Every weight below is reckoned that way, so a scale may show less. It could show more if staff
-  pack a heavier make that's on no tray today.
-- Today and in the plan, every procedure receives at least the required number of every instrument.
-  It opens no tray twice, and none that's gone. Only what its trays lack is wrapped, so one make is
-  never wrapped while another lies unused on them.
-- A procedure's surplus is what's left over of each instrument, added up. The yearly totals add up
-  every case, and the yearly cost is those totals at the four prices.
-- Choosing trays at the end for the procedures with 0 cases a year alters no tray, no other
-  procedure's choice and no yearly cost. That they don't sway the search is only tested.
-- No tray that's listed as "merged with" holds more of the merged tray's list today than the one
-  that it's named after, and each has a piece of the list that those before it lack. Naming the
-  trays alters no yearly cost.
-- The "Today" figures use your trays as they are. With cards, they have each procedure open just the
-  trays on its card.
-- What's locked is exactly what locked.csv names, plus the trays on a locked procedure's card. In
-  the plan, a locked tray holds what it does today and is part of no merger, and a locked procedure
-  opens exactly the trays on its card.
-- A card change removes and adds exactly the trays that differ between today's list and the plan's.
-  It gives the old and new number of packs for exactly the instruments whose number differs. Which
-  procedures are listed under CARD CHANGES is only tested.
-- Each accepted change lowers the yearly cost, by exactly the saving that's recorded for it. A
-  change that the search proposes is accepted if it lowers the cost and passes the first check in
-  the next list. Otherwise it alters nothing.
-- If no tray is overweight today, there's a plan, and a refusal names only trays that are. That an
-  overweight tray gets mended is only tested, and a way to mend it can be missed.
-- The SIMD comparison of trays with needs gives the same counts as a plain tally, for up to 65,535
-  pieces, and its copy of the trays is never out of date. The SIMD sums that price a change are
-  exact too.
-- The quick reader's SIMD code finds exactly the commas and line feeds. Each row that the reader
-  keeps is added to exactly one tray or procedure.
+1. src/folder.stet reads the files. The quick reader in src/bulk/ reads the first four on all cores,
+   and leaves the other two, and any mistake or very long line, to the plain reader in src/input/.
+   src/makes.stet then adds each instrument's makes together.
+2. src/search.stet proposes new choices of trays, trims, mergers and retirements, until
+   src/draft.stet accepts no more. It uses src/grid.stet to compare one list with up to 64 trays or
+   procedures at a time, by SIMD. Every pair of unlocked trays is scored, and each tray's 8 best
+   mergers are packed and compared with every procedure. If that leaves a tray overweight,
+   src/weight_limit.stet runs the search once more, with such trays lightened first.
+3. src/plan.stet turns the draft into the plan. src/naming.stet names the trays, src/dormant.stet
+   chooses lists for the dormant procedures, and src/tally.stet counts everything again, with none
+   of the search's code.
+4. src/report.stet prints it.
 
-**Checked on every run,** before anything is printed:
-- A proposed change is refused if it packs a tray over the weight limit, packs more of an instrument
-  than the trays that it's made from hold today, names a tray twice, changes a locked tray or
-  changes what a locked procedure opens. From that it's proved that what's locked stays, and that no
-  revised tray holds more of anything than the trays that it's made from.
-- When the trays are named, none of today's is used twice. From that it's proved that each either
-  goes into one revised tray or is retired.
-- No tray in the plan is over the weight limit. It's proved that the weight is added up correctly,
-  and that no plan gets past this check.
-- No tray comes twice in a procedure's list for today, or in the final list of a procedure with 0
-  cases a year.
-- A tray is left off the list of an unlocked procedure with 0 cases a year if it has nothing that
-  the procedure needs. From that it's proved that no plan has such a procedure open one.
-- The accepted savings add up to the fall in yearly cost, to the cent. It's proved that this check
-  never fails.
-- The pieces of a file that the quick reader reads join up to the whole file. If they don't, the
-  plain reader takes over.
+The proofs compare the code with src/model.stet, which lays the instruments out and counts them. The
+SIMD code that compares trays with needs and that prices a change is proved to be exact, for lists
+of up to 65,535 pieces. The search's other SIMD code is only tested, but it only proposes, so a slip
+there could cost savings or skew the estimate of today without breaking a rule. It's proved that the
+quick reader finds every comma and line feed, and adds each row that it keeps to just one list. It
+checks that the pieces it reads join up to the whole file, and otherwise leaves the file to the
+plain reader.
 
-**Only tested:**
-- The rest of reading the files: cells, numbers, names, which list a row belongs to, and that a
-  mistake stops the run, as a line break in a cell does. Both readers are compared with the rows
-  that a test wrote, with stray quotes among them too, and with each other on damaged files. Reading
-  cards.csv and locked.csv is tried on examples, including files that are there but can't be read.
-  That a file such as Locked.csv stops the run is tried with capitals anywhere in either name, and
-  that a tray's name needs a letter or digit is tried with many marks and alphabets.
-- Which row a `same_as` names, that a wrong one is refused with its line, and that the makes are
-  added together before the plan is made. The rules above about makes rely on all three. Giving a
-  tenth of a large group's instruments a second make of the same weight is checked to leave its plan
-  byte for byte the same.
-- The order of a merged tray's other trays, how ties are settled, and which mergers count as
-  retirements.
-- That no tray is retired if it holds the whole list of an unlocked tray in the plan, and more of
-  that tray's cases open it today than open the one that it's named after. Every such pair is
-  compared, in drawn hospitals and in every audited plan.
-- That an unlocked procedure with 0 cases a year changes no tray, yearly figure or refusal. Drawn
-  hospitals are planned with and without those, and so is a group of 500 trays.
-- That a refusal names just the locked overweight trays, if there are any.
-- That what's locked doesn't crowd out or spoil a merger. Adding locked procedures, with trays that
-  are no use to the rest, is checked to change none of the search's steps.
-- How good the proposals are, and that the estimate of today supplies all that today's trays can.
-  The choice of trays is compared with trying every set, as is the final list of a procedure with 0
-  cases a year. The search's other SIMD code, including the grid's excerpts, only proposes, so a
-  slip there could cost savings or skew the estimate for today, but can't break a rule above.
-- That a single overweight tray is mended if trimming or emptying it would save money. This is
-  compared with trying every trim, but only for instruments of equal weight. With unequal weights,
-  or several overweight trays, a way to mend them is sometimes missed, and the plan is refused.
-- That the second search can mend several trays at once, and that a refusal names the shorter of the
-  two searches' lists. These are tried on a few examples.
-- The search takes the same steps as the plain one, and five large plans stay the same byte for
-  byte.
-- Printing the plan, with its lists of yearly packs and of today's counts. test/audit.py checks it
-  against the files by a tally of its own, for large hospitals and 900 tiny ones. Where there are
-  cards, it makes the printed card changes, and checks that they give the printed lists.
+Run `stet prove --thorough` and `stet test --thorough --scripts` after a change. Most tests are
+beside the module that they try, and these are elsewhere:
+
+- src/command/ runs the whole command on small hospitals, with a file for each subject.
+- src/plain/ is a slow, plain search. The real one skips whatever no change could have affected, but
+  has to take exactly the same steps, so change both together.
+- The scripts in test/ run the built program. test/audit.py checks its plans by a tally of its own,
+  and test/same_plans.py checks that large plans stay the same, byte for byte.
+- slow/large.py audits still larger plans, and has to be run by hand.
